@@ -5,3 +5,17 @@ pub data Span { start: Size, end: Size } where start <= end
 pub fn Span.text_in(self, script: Str) -> Str { script[@start..@end] }
 
 pub fn Span.contains(self, inner: Span) -> Bool { @start <= inner.start and inner.end <= @end }
+
+// Sorts the spans, and joins those that overlap.
+pub fn merged(spans: [Span]) -> List<Span> {
+  var joined = List<Span>()
+  for next in spans.sorted_by(part => part.start) {
+    if joined.last() is some(last) and next.start < last.end {
+      joined[joined.size - 1] = Span { start: last.start, end: max(last.end, next.end) }
+    } else {
+      joined.push(next)
+    }
+  }
+
+  joined
+}

@@ -1,0 +1,153 @@
+// Telling stage directions from speech. Square brackets settle it. Without them, the wording has
+// to.
+import ./span { Span }
+import ./words
+
+const stage_words = Set.of(words.keys("""
+  enter enters entering exit exits exeunt aside within offstage dies falls fight draws stabs kneels
+  rises sits stands sings reads laughs sighs weeps whispers sleeps wakes vanishes vanish descends
+  withdraws retires beckons kisses embrace leaves crosses knock knocks knocking alarum alarums
+  flourish sennet hautboys trumpet trumpets drum drums thunder lightning music bell rings pause
+  beat silence lights blackout curtain tableau song finis intermission
+  """))
+const personal_words = Set.of(words.keys("""
+  i i'm i'll i've i'd me my mine we we'll we're us let's our you you're you'll your thou thee thy
+  thine ye o oh
+  """))
+const filler_words = words.keys("a an the and he she they all up down out fade long")
+const counting_words = words.keys("a an two three four all both several")
+const captions: List<Text> = ["scene", "setting", "time", "place", "at rise"]
+
+// A direction doesn't ask, exclaim or address anyone.
+fn sounds_spoken(text: Str) -> Bool {
+  text.has('?') or text.has('!') or words.keys(text).any(key => personal_words.has(key))
+}
+
+fn has_stage_word(text: Str) -> Bool { words.keys(text).any(key => stage_words.has(key)) }
+
+fn has_only_stage_words(text: Str) -> Bool {
+  has_stage_word(text)
+    and words.keys(text).all(key => stage_words.has(key) or filler_words.has(key))
+}
+
+// True of "Enter Ross" and "Exit a servant", but not of "Enter our gates".
+fn is_entrance_or_exit(text: Str) -> Bool {
+  spelled = words.split(text)
+  [first, ..] = spelled else return false
+  if not words.is_capitalized(first) { return false }
+
+  match words.keys(text) {
+    ["exeunt" | "manet" | "manent", ..] | ["exit"] => not text.has('?') and not text.has('!')
+    ["enter" | "exit", next, ..] | ["re", "enter", next, ..] => {
+      names_someone = counting_words.has(next) or spelled[1..].any(words.is_capitalized)
+      names_someone and not sounds_spoken(text) and not text.contains("{first},")
+    }
+    else => false
+  }
+}
+
+// Whether a line is a direction wherever it stands, even in the middle of a speech.
+pub fn is_cue(line: Str) -> Bool {
+  text = line.trim_chars(ascii_set(" \t_*"))
+  if text.has('[') or text.starts_with("(") {
+    return is_entrance_or_exit(text.cut('[').0.cut('(').0)
+  }
+
+  // Sound effects may come first, as in "Thunder. Enter three Witches."
+  (opening, rest) = text.cut('.')
+  if is_entrance_or_exit(text) { return true }
+  if has_only_stage_words(opening) and is_entrance_or_exit(rest else "") { return true }
+
+  caption = text.cut(':').0.trim_suffix(".")
+  if words.is_in_capitals(caption) and captions.has(caption.lower_ascii()) { return true }
+
+  // Someone may well say "Silence." or "The end.", so those count only in capitals or unpunctuated.
+  is_set_apart =
+    words.is_in_capitals(text) or (text.bytes.last() is some(last) and last.is_letter())
+  if not is_set_apart or not words.is_capitalized(text) or text.has('!') or text.has(':') {
+    return false
+  }
+
+  has_only_stage_words(text)
+    or words.keys(text) is ["end"]
+      | ["the", "end"]
+      | ["act", "drop"]
+      | ["end", "of", "act" | "scene" | "play", ..]
+}
+
+// Where a direction begins in a line such as "I go, my lord.    Exit Servant."
+pub fn trailing_exit(line: Str) -> Size? {
+  start = try (line.bytes.find_bytes("Exeunt") else line.bytes.find_bytes("Exit"))
+  if ends_sentence(line[..start]) and is_entrance_or_exit(line[start..]) { start } else { none }
+}
+
+fn ends_sentence(text: Str) -> Bool {
+  text.trim_end_chars(ascii_set(" \t\r\n_")).bytes.last() is some('.' | '!' | '?')
+}
+
+// Whether a paragraph with no label is a direction, and not more of the speech before it. `names`
+// has the words of the speakers' names, and `is_indented` compares it with that speech.
+pub fn is_unmarked(lines: [Str], names: Set<Text>, is_indented: Bool) -> Bool {
+  [first, ..] = lines else return false
+  if first.trim().starts_with("[") or first.trim().starts_with("(") { return false }
+  if lines.any(sounds_spoken) { return false }
+  if is_cue(first) { return true }
+
+  // A longer paragraph is likelier to be a song or a letter.
+  lines.size <= 2
+    and (is_indented
+      or has_stage_word(first)
+      or words.keys(first).first_items(2).any(key => names.has(key)))
+}
+
+// The outermost pairs of a kind of bracket, and the offsets of those that are never closed.
+fn pairs(script: Str, within: Span, opener: u8, closer: u8) -> (List<Span>, List<Size>) {
+  var closed = List<Span>(), open = List<Size>()
+  for at in within.start..within.end {
+    if script[at] == opener { open.push(at) }
+    if script[at] == closer and open.pop() is some(start) {
+      closed.push(Span { start, end: at + 1 })
+    }
+  }
+
+  (span.merged(closed), open)
+}
+
+// What's in square brackets. Old editions leave one open, as in "[Exit.", and it ends with its
+// line.
+pub fn in_brackets(script: Str, within: Span) -> List<Span> {
+  (closed, open) = pairs(script, within, '[', ']')
+  var unclosed = List<Span>()
+  for start in open {
+    if unclosed.last() is some(last) and start < last.end { continue }
+    rest_of_line = script[start..within.end].cut_in(ascii_set("\r\n")).0
+    unclosed.push(Span { start, end: start + rest_of_line.size })
+  }
+
+  span.merged(closed + unclosed)
+}
+
+pub fn in_parentheses(script: Str, within: Span) -> List<Span> { pairs(script, within, '(', ')').0 }
+
+// Picks the directions from all of a script's parentheses. Modern plays put their directions in
+// parentheses, but Shakespeare's characters speak in them, so the script's habit decides the
+// doubtful ones.
+pub fn among_parentheses(script: Str, parentheses: [Span]) -> List<Span> {
+  evident = parentheses.filter(pair => is_evident_direction(script, pair))
+  if evident.size * 2 > parentheses.size { copy parentheses } else { evident }
+}
+
+fn is_evident_direction(script: Str, pair: Span) -> Bool {
+  text = pair.text_in(script)
+  keys = words.keys(text)
+  if sounds_spoken(text) { return false }
+  keys.size <= 2
+    or has_stage_word(text)
+    or keys[0].ends_with("ly")
+    or keys[0].ends_with("ing")
+    or not interrupts_sentence(script[..pair.start])
+}
+
+fn interrupts_sentence(before: Str) -> Bool {
+  before.trim_end().bytes.last() is some('a'..='z' | ',' | ';')
+}

@@ -1,0 +1,75 @@
+fn whole(text: Str) -> Span { Span { start: 0, end: text.size } }
+
+fn bracketed(text: Str) -> List<Str> {
+  in_brackets(text, whole(text)).map(part => part.text_in(text))
+}
+
+fn parenthesized(text: Str) -> List<Str> {
+  among_parentheses(text, in_parentheses(text, whole(text))).map(part => part.text_in(text))
+}
+
+test "brackets may nest, cross lines or be left open" {
+  expect bracketed("a [b [c] d] e [f\ng] h] i") == ["[b [c] d]", "[f\ng]"]
+  expect bracketed("Away! [Exit.\r\nStay. [Aside] Fool.") == ["[Exit.", "[Aside]"]
+}
+
+test "parentheses are directions in a modern play" {
+  expect parenthesized("Yes (softly). No. (She nods.) Well (as if to say, who, me?) no")
+    == ["(softly)", "(She nods.)", "(as if to say, who, me?)"]
+}
+
+test "Shakespeare's parentheses are spoken" {
+  text = "our valiant Hamlet\n(For so this side of our known world esteem'd him)\n"
+    + "Did slay (as it doth well appear) this Fortinbras. (Aside) Hush."
+  expect parenthesized(text) == ["(Aside)"]
+}
+
+test "entrances, exits and effects need no brackets" {
+  line = each(
+    "Enter Ross and Angus.",
+    " _Re-enter Lady Macbeth._",
+    "Enter a messenger",
+    "Enter Hamlet [reading].",
+    "ENTER HAMLET",
+    "Exit.",
+    "Exeunt all but Hamlet",
+    "Thunder and lightning. Enter three Witches.",
+    "Knocking within",
+    "CURTAIN.",
+    "THE END",
+    "END OF ACT I",
+    "SETTING: A kitchen.",
+  )
+  expect is_cue(line)
+}
+
+test "speech may use the words of the stage" {
+  line = each(
+    "",
+    "Enter our gates; dispose of us and ours,",
+    "Enter the castle and be done.",
+    "Enter, sir, the castle of Macbeth.",
+    "enter Paris by night",
+    "They have their exits and their entrances,",
+    "Silence.",
+    "SILENCE!",
+    "[Aside] Glamis, and Thane of Cawdor",
+    "Knock, knock, knock!",
+  )
+  expect not is_cue(line)
+}
+
+test "an exit may end a line of speech" {
+  expect trailing_exit("I go.   Exit Servant.") == 8
+  expect trailing_exit("Take Exit Nine.") is none
+}
+
+test "a paragraph with no label goes by its wording and its indent" {
+  names = Set.of(words.keys("Nora"))
+  expect is_unmarked(["A bell rings."], names, false)
+  expect is_unmarked(["Nora hides the macaroons."], names, false)
+  expect is_unmarked(["A table is set."], names, true)
+  expect not is_unmarked(["The time is out of joint."], names, false)
+  expect not is_unmarked(["I go, and it is done. The bell invites me."], names, true)
+  expect not is_unmarked(["[Sings.] The poor soul sat sighing"], names, true)
+}
