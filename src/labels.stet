@@ -1,0 +1,159 @@
+// Finding speaker labels. One line can't show whether "Horatio." names a speaker or is spoken, so
+// this finds candidates, and then judges each by the habits of the whole script.
+import ./span { Span }
+import ./words
+
+// What sets a name off from its speech. `gap` is a line break, a tab, two spaces or a direction.
+type Ending = period | colon | gap
+
+data Form { is_in_capitals: Bool, ending: Ending }
+
+// The start of a line that looks like a label. `size` is how many of the line's bytes it takes.
+pub type Candidate { pub readonly name: Text, pub readonly size: Size, form: Form, indent: Size }
+
+// What comes before a candidate's line. A break is a heading or a direction.
+pub type Position = after_blank | after_break | mid_paragraph | in_brackets
+
+const emphasis = ascii_set("_*")
+const max_name_words = 8
+const particles = words.keys("and of the de la du van von")
+const abbreviations = words.keys("mr mrs ms dr st mme mlle prof rev capt col sgt lt")
+const interjections = words.keys("""
+  i o oh ah yes no ay nay well now so look listen come hark wait stop why what good never nothing
+  remember farewell title author
+  """)
+
+// Whether what's between two words keeps them in one name.
+fn joins_name(previous: Str, between: Str) -> Bool {
+  match between {
+    " " | "-" | " & " | "/" | " #" => true
+    ", " => words.is_in_capitals(previous)
+    ". " => abbreviations.has(words.key(previous)) or previous.to_int() is not none
+    else => false
+  }
+}
+
+fn is_name_word(word: Str) -> Bool { words.is_capitalized(word) or word[0].is_digit() }
+
+fn is_name_in_capitals(name: Str) -> Bool {
+  words.split(name).all(word => {
+    words.is_in_capitals(word.trim_prefix("Mc")) or word[0].is_digit() or particles.has(word)
+  })
+}
+
+// Reads what follows a name, and says how much of it belongs to the label.
+fn parse_ending(after_name: Str) -> (Ending, Size)? {
+  rest = after_name.trim_start_chars(emphasis)
+  taken = after_name.size - rest.size
+  if rest.starts_with(".") and not rest.starts_with("..") { return (:period, taken + 1) }
+  if rest.trim_start().strip_prefix(":") is some(speech) {
+    return (:colon, after_name.size - speech.size)
+  }
+
+  // A direction may come before the mark, as in "NORA (softly): Yes."
+  direction = rest.trim_prefix(",").trim_start()
+  if direction.starts_with("[") or direction.starts_with("(") {
+    closer = if direction.starts_with("[") { "]" } else { ")" }
+    return match direction.cut_text(closer).1?.get(0) {
+      some('.') => (:period, taken)
+      some(':') => (:colon, taken)
+      else => (:gap, taken)
+    }
+  }
+
+  if rest.is_blank() or rest.starts_with("\t") or rest.starts_with("  ") {
+    (:gap, taken)
+  } else {
+    none
+  }
+}
+
+pub fn parse(line: Str) -> Candidate? {
+  indent = line.size - line.trim_start().size
+  spans = words.find(line, Span { start: 0, end: line.size })
+  start = (try spans.first()).start
+  if not line[..start].trim().trim_chars(emphasis).is_empty() { return none }
+
+  // The longest name wins, so that "MRS. LINDE." isn't taken for "MRS."
+  var longest: Candidate? = none
+  for index, word in spans.first_items(max_name_words) {
+    text = word.text_in(line)
+    if index > 0 {
+      previous = spans[index - 1]
+      if not joins_name(previous.text_in(line), line[previous.end..word.start]) { break }
+      if particles.has(text) { continue }
+    }
+
+    if not is_name_word(text) { break }
+    name = line[start..word.end]
+    if name.to_int() is not none or interjections.has(words.key(name)) { continue }
+    (ending, size) = parse_ending(line[word.end..]) else continue
+    form = Form { is_in_capitals: is_name_in_capitals(name), ending }
+    longest = Candidate { name, size: word.end + size, form, indent }
+  }
+
+  longest
+}
+
+// How a script writes its labels.
+pub type Habits {
+  form: Form,
+  indent: Size,
+  // Whether blank lines separate its speeches.
+  is_spaced: Bool,
+  // The names that appear in the usual form, where a speech would begin.
+  names: Set<Text>,
+}
+
+fn commonest<T: Key + Copy + Owned>(items: [T]) -> T? {
+  var counts = Map<T, Int>()
+  for item in items { counts.increment(item) }
+  counts.entry_list().max_by(entry => entry.value)?.key
+}
+
+pub fn Habits.of(found: [(Candidate, Position)]) -> Habits? {
+  form = try commonest(found.map(((candidate, _)) => candidate.form))
+  usual = found.filter(((candidate, _)) => candidate.form == form)
+  is_spaced = usual.count(((_, position)) => position is :after_blank)
+    > usual.count(((_, position)) => position is :mid_paragraph)
+  sure = usual.filter(((_, position)) => may_begin_speech(position, is_spaced))
+  Habits {
+    form,
+    indent: try commonest(usual.map(((candidate, _)) => candidate.indent)),
+    is_spaced,
+    names: Set.of(sure.map(((candidate, _)) => words.key(candidate.name))),
+  }
+}
+
+table may_begin_speech(position: Position, is_spaced: Bool) -> Bool {
+  :after_blank or :after_break | _     => true
+  :mid_paragraph               | false => true
+  _                            | _     => false
+}
+
+// Whether a candidate is in the script's usual form, and that form couldn't be a title's.
+pub fn Habits.is_unmistakable(self, candidate: Candidate) -> Bool {
+  candidate.form == @form and @form.ending is not :gap
+}
+
+pub fn Habits.accepts(self, candidate: Candidate, position: Position) -> Bool {
+  form = candidate.form
+  is_known = @names.has(words.key(candidate.name))
+  may_begin = may_begin_speech(position, @is_spaced)
+  opens_paragraph = position is :after_blank | :after_break
+  if form.is_in_capitals and form.ending is :colon and (form == @form or is_known) { return true }
+  if position is :in_brackets { return false }
+  if form.is_in_capitals {
+    return opens_paragraph
+      or if form == @form { may_begin or is_known } else { may_begin and is_known }
+  }
+
+  match form.ending {
+    :colon =>
+      @form.ending is :colon and (is_known or opens_paragraph or (may_begin and form == @form))
+    :gap => may_begin and (@form.ending is :gap or (is_known and not @form.is_in_capitals))
+    // Any short sentence looks like this form, so only its indent can set it off within a
+    // paragraph.
+    :period => form == @form and (opens_paragraph or (may_begin and candidate.indent == @indent))
+  }
+}
