@@ -7,16 +7,19 @@ const stage_words = Set.of(words.keys("""
   enter enters entering exit exits exeunt aside within offstage dies falls fight draws stabs kneels
   rises sits stands sings reads laughs sighs weeps whispers sleeps wakes vanishes vanish descends
   withdraws retires beckons kisses embrace leaves crosses knock knocks knocking alarum alarums
-  flourish sennet hautboys trumpet trumpets drum drums thunder lightning music bell rings pause
+  flourish sennet hautboys trumpet trumpets drum drums thunder lightning music rings pause
   beat silence lights blackout curtain tableau song finis intermission
   """))
 const personal_words = Set.of(words.keys("""
   i i'm i'll i've i'd me my mine we we'll we're us let's our you you're you'll your thou thee thy
   thine ye o oh
   """))
-const filler_words = words.keys("a an the and he she they all up down out fade long")
+const filler_words = words.keys("a an the and he she they all up down out fade long bell")
 const counting_words = words.keys("a an two three four all both several")
-const captions: List<Text> = ["scene", "setting", "time", "place", "at rise"]
+const captions: List<Text> = ["SCENE", "SETTING", "TIME", "PLACE", "AT RISE"]
+
+// A line this long may have been wrapped, so the next can be more of the same direction.
+const wrapped_line_bytes = 55
 
 // A direction doesn't ask, exclaim or address anyone.
 fn sounds_spoken(text: Str) -> Bool {
@@ -58,8 +61,7 @@ pub fn is_cue(line: Str) -> Bool {
   if is_entrance_or_exit(text) { return true }
   if has_only_stage_words(opening) and is_entrance_or_exit(rest else "") { return true }
 
-  caption = text.cut(':').0.trim_suffix(".")
-  if words.is_in_capitals(caption) and captions.has(caption.lower_ascii()) { return true }
+  if captions.has(text.cut(':').0) or text.starts_with("SCENE.") { return true }
 
   // Someone may well say "Silence." or "The end.", so those count only in capitals or unpunctuated.
   is_set_apart =
@@ -91,13 +93,19 @@ pub fn is_unmarked(lines: [Str], names: Set<Text>, is_indented: Bool) -> Bool {
   [first, ..] = lines else return false
   if first.trim().starts_with("[") or first.trim().starts_with("(") { return false }
   if lines.any(sounds_spoken) { return false }
-  if is_cue(first) { return true }
+  if is_cue(first) {
+    return first.size >= wrapped_line_bytes or first.trim().ends_with(",")
+  }
 
   // A longer paragraph is likelier to be a song or a letter.
-  lines.size <= 2
-    and (is_indented
-      or has_stage_word(first)
-      or words.keys(first).first_items(2).any(key => names.has(key)))
+  lines.size <= 2 and (is_indented or has_stage_word(first) or narrates(first, names))
+}
+
+// True of "Nora hides the macaroons", but not of "Nora is hiding them".
+fn narrates(line: Str, names: Set<Text>) -> Bool {
+  keys = words.keys(line).filter(key => key != "the")
+  verb = keys.find_where(key => not names.has(key)) else return false
+  verb > 0 and keys[verb].ends_with("s") and keys[verb] is not "is" | "was" | "has" | "does"
 }
 
 // The outermost pairs of a kind of bracket, and the offsets of those that are never closed.

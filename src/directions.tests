@@ -53,6 +53,8 @@ test "speech may use the words of the stage" {
     "They have their exits and their entrances,",
     "Silence.",
     "SILENCE!",
+    "TIME.",
+    "BELL.",
     "[Aside] Glamis, and Thane of Cawdor",
     "Knock, knock, knock!",
   )
@@ -69,6 +71,8 @@ test "a paragraph with no label goes by its wording and its indent" {
   expect is_unmarked(["A bell rings."], names, false)
   expect is_unmarked(["Nora hides the macaroons."], names, false)
   expect is_unmarked(["A table is set."], names, true)
+  expect not is_unmarked(["Nora is gone."], names, false)
+  expect not is_unmarked(["Exit Ghost", "The time is out of joint."], names, false)
   expect not is_unmarked(["The time is out of joint."], names, false)
   expect not is_unmarked(["I go, and it is done. The bell invites me."], names, true)
   expect not is_unmarked(["[Sings.] The poor soul sat sighing"], names, true)
