@@ -114,8 +114,9 @@ fn commonest<T: Key + Copy + Owned>(items: [T]) -> T? {
 pub fn Habits.of(found: [(Candidate, Position)]) -> Habits? {
   form = try commonest(found.map(((candidate, _)) => candidate.form))
   usual = found.filter(((candidate, _)) => candidate.form == form)
-  is_spaced = usual.count(((_, position)) => position is :after_blank)
-    > usual.count(((_, position)) => position is :mid_paragraph)
+  spaced = usual.count(((_, position)) => position is :after_blank)
+  unspaced = usual.count(((_, position)) => position is :mid_paragraph)
+  is_spaced = spaced > 0 and spaced >= unspaced
   sure = usual.filter(((_, position)) => may_begin_speech(position, is_spaced))
   Habits {
     form,
@@ -131,9 +132,11 @@ table may_begin_speech(position: Position, is_spaced: Bool) -> Bool {
   _                            | _     => false
 }
 
+pub fn Habits.is_usual(self, candidate: Candidate) -> Bool { candidate.form == @form }
+
 // Whether a candidate is in the script's usual form, and that form couldn't be a title's.
 pub fn Habits.is_unmistakable(self, candidate: Candidate) -> Bool {
-  candidate.form == @form and @form.ending is not :gap
+  @is_usual(candidate) and @form.ending is not :gap
 }
 
 pub fn Habits.accepts(self, candidate: Candidate, position: Position) -> Bool {

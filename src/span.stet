@@ -19,3 +19,9 @@ pub fn merged(spans: [Span]) -> List<Span> {
 
   joined
 }
+
+// Whether an offset is in one of these spans, which are in order and don't overlap.
+pub fn covers(spans: [Span], offset: Size) -> Bool {
+  spans.get(spans.partition_point(part => part.end <= offset)) is some(next)
+    and next.start <= offset
+}

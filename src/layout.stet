@@ -1,0 +1,228 @@
+// Decides what each line of a script is.
+import ./directions
+import ./headings { Place }
+import ./labels { Candidate, Habits, Position }
+import ./span { Span }
+import ./words
+
+pub type Kind =
+  | blank
+  | heading(Place)
+  | label(Candidate)  // Speech may follow on the same line.
+  | direction
+  | apparatus  // It's about the play, as a cast list or a license is.
+  | text
+
+pub data Line { span: Span, kind: Kind }
+
+pub fn classify(script: Str) -> List<Line> {
+  var lines =
+    split_lines(script).map(line => Line { span: line, kind: first_guess(line.text_in(script)) })
+  mark_gutenberg_notices(script, edit lines)
+  mark_cast_lists(script, edit lines)
+  mark_prologue_speakers(script, edit lines)
+  settle_labels(script, edit lines)
+  mark_bare_directions(script, edit lines)
+  lines
+}
+
+// Lines may end in LF, CR LF or CR.
+fn split_lines(script: Str) -> List<Span> {
+  var lines = List<Span>(), start = script.size - script.trim_prefix("\u{feff}").size
+  while start < script.size {
+    end = start + script[start..].cut_in(ascii_set("\r\n")).0.size
+    lines.push(Span { start, end })
+    start = end + if script[end..].starts_with("\r\n") { 2 } else { 1 }
+  }
+
+  lines
+}
+
+fn first_guess(line: Str) -> Kind {
+  if words.split(line).is_empty() { return :blank }
+  if headings.parse(line) is some(heading) { return :heading(heading) }
+  if directions.is_cue(line) {
+    return if words.keys(line) is ["the", "end"] | ["finis"] { :apparatus } else { :direction }
+  }
+
+  if labels.parse(line) is some(candidate) { :label(candidate) } else { :text }
+}
+
+fn mark(edit lines: [Line], kind: Kind) {
+  for edit line in lines { line.kind = kind }
+}
+
+// The first line at or after `from` that satisfies `stops`, or the end.
+fn run_end(lines: [Line], from: Size, stops: fn(Kind) -> Bool) -> Size {
+  from + (lines[from..].find_where(line => stops(line.kind)) else lines[from..].size)
+}
+
+fn mark_gutenberg_notices(script: Str, edit lines: [Line]) {
+  if lines.find_where(line => is_notice(line.span.text_in(script), "start")) is some(header_end) {
+    mark(edit lines[..header_end + 1], :apparatus)
+  }
+
+  if lines.find_where(line => is_notice(line.span.text_in(script), "end")) is some(footer) {
+    mark(edit lines[footer..], :apparatus)
+  }
+}
+
+fn is_notice(line: Str, first_word: Str) -> Bool {
+  line.lower_ascii().contains("project gutenberg") and words.keys(line).first() == first_word
+}
+
+fn is_cast_title(line: Str) -> Bool {
+  is_spoken =
+    line.trim().bytes.last() is some('.' | ',' | '?' | '!') and not words.is_in_capitals(line)
+  match words.keys(line) {
+    ["dramatis", _] => true
+    ["cast" | "characters" | "persons"]
+      | ["cast", "of", "characters"]
+      | ["persons", "represented"]
+      | ["the", "characters"]
+      | ["characters" | "persons", "in" | "of", "the", "play"]
+      | ["the", "persons", "of", "the", "play"] =>
+        words.is_capitalized(line.trim()) and not is_spoken
+    else => false
+  }
+}
+
+// A cast list runs to the next heading. If there's none, it's one paragraph.
+fn mark_cast_lists(script: Str, edit lines: [Line]) {
+  for at in 0..lines.size {
+    if lines[at].kind is :apparatus or not is_cast_title(lines[at].span.text_in(script)) {
+      continue
+    }
+
+    var end = run_end(lines, at, kind => kind is :heading(_))
+    if end == lines.size {
+      end = run_end(
+        lines,
+        run_end(lines, at + 1, kind => kind is not :blank),
+        kind => kind is :blank,
+      )
+    }
+
+    mark(edit lines[at..end], :apparatus)
+  }
+}
+
+// In a play within the play, the Prologue is a speaker, and the scene goes on.
+fn mark_prologue_speakers(script: Str, edit lines: [Line]) {
+  var is_in_dialogue = false
+  for at in 0..lines.size {
+    if lines[at].kind is :label(_) { is_in_dialogue = true }
+    :heading(heading) = lines[at].kind else continue
+    is_speaker = is_in_dialogue
+      and heading == Place { section: :prologue }
+      and lines.get(at + 1)?.kind is some(:text)
+    if is_speaker and labels.parse(lines[at].span.text_in(script)) is some(candidate) {
+      lines[at].kind = :label(candidate)
+    } else {
+      is_in_dialogue = false
+    }
+  }
+}
+
+// The brackets and parentheses that open and close within a paragraph, in order.
+fn enclosures(script: Str, lines: [Line]) -> List<Span> {
+  var found = List<Span>()
+  for paragraph in lines.split_where(line => line.kind is :blank | :heading(_)) {
+    first = paragraph.first() else continue
+    within = Span { start: first.span.start, end: paragraph[paragraph.size - 1].span.end }
+    found += directions.in_brackets(script, within) + directions.in_parentheses(script, within)
+  }
+
+  span.merged(found)
+}
+
+fn position(script: Str, lines: [Line], at: Size, enclosed: [Span]) -> Position {
+  previous = lines.get(at - 1) else return :after_break
+  if span.covers(enclosed, lines[at].span.start) { return :in_brackets }
+  if is_break(script, previous) { return :after_break }
+  if previous.kind is not :blank { return :mid_paragraph }
+
+  // Even a script that doesn't space its speeches may put a blank line after a heading.
+  if lines.get(at - 2) is some(earlier) and is_break(script, earlier) {
+    :after_break
+  } else {
+    :after_blank
+  }
+}
+
+fn is_break(script: Str, line: Line) -> Bool {
+  text = line.span.text_in(script).trim().bytes
+  line.kind is :heading(_) | :direction | :apparatus
+    or (text.first() is some('[' | '(') and text.last() is some(']' | ')'))
+}
+
+// Turns the candidates that aren't labels into text, and sets the front matter aside.
+fn settle_labels(script: Str, edit lines: [Line]) {
+  enclosed = enclosures(script, lines)
+  var found = List<(Size, Candidate, Position)>()
+  for at, line in lines {
+    if line.kind is :label(candidate) {
+      found.push((at, candidate, position(script, lines, at, enclosed)))
+    }
+  }
+
+  habits = Habits.of(found.map(((_, candidate, place)) => (candidate, place))) else return
+  first_heading = lines.find_where(line => line.kind is :heading(_))
+  for (at, candidate, place) in found {
+    may_be_title =
+      first_heading is some(heading) and at < heading and not habits.is_unmistakable(candidate)
+    if may_be_title or not habits.accepts(candidate, place) { lines[at].kind = :text }
+  }
+
+  if first_heading is some(first) { mark_contents(edit lines, first, habits) }
+}
+
+// A table of contents is a run of headings with next to no speech, after which its first heading
+// comes again.
+fn mark_contents(edit lines: [Line], first: Size, habits: Habits) {
+  again = run_end(lines, first + 1, kind => kind == lines[first].kind)
+  listed = lines[first..again].count(line => line.kind is :heading(_))
+  speeches =
+    lines[first..again].count(line => line.kind is :label(label) and habits.is_usual(label))
+  if again < lines.size and speeches * 2 < listed { mark(edit lines[..again], :apparatus) }
+}
+
+// Whether the script evidently encloses all of its directions, so that there's no need to guess.
+fn encloses_directions(script: Str, lines: [Line]) -> Bool {
+  not enclosures(script, lines).is_empty()
+    and lines.all(
+      line => line.kind is not :direction or not words.keys(line.span.text_in(script)).has("enter")
+    )
+}
+
+fn indent(line: Str) -> Size { line.size - line.trim_start().size }
+
+fn mark_bare_directions(script: Str, edit lines: [Line]) {
+  if encloses_directions(script, lines) { return }
+  var names = Set<Text>(), speech_indent = 0
+  for line in lines {
+    if line.kind is :label(label) { names.extend(words.keys(label.name)) }
+  }
+
+  var at = 0, awaits_speech = false
+  while at < lines.size {
+    start = if lines[at].kind is :blank { at + 1 } else { at }
+    at = run_end(lines, at + 1, kind => kind is not :text)
+    paragraph = lines[start..at].map(line => line.span.text_in(script))
+    last = paragraph.last() else continue
+
+    // One space is Project Gutenberg's mark of a direction. Verse and songs are indented by more.
+    extra_indent = indent(paragraph[0]) - speech_indent
+    is_indented = extra_indent == 1 or extra_indent >= 8
+    if lines[start].kind is :text | :direction
+        and not awaits_speech
+        and directions.is_unmarked(paragraph, names, is_indented) {
+      mark(edit lines[start..at], :direction)
+    } else if lines[start].kind is :label(_) {
+      speech_indent = indent(last)
+    }
+
+    // Some scripts leave a blank line between a label and its speech.
+    awaits_speech = lines[at - 1].kind is :label(label) and last[label.size..].is_blank()
+  }
+}
