@@ -148,7 +148,7 @@ pub fn Habits.accepts(self, candidate: Candidate, position: Position) -> Bool {
   if position is :in_brackets { return false }
   if form.is_in_capitals {
     return opens_paragraph
-      or if form == @form { may_begin or is_known } else { may_begin and is_known }
+      or if form.ending == @form.ending { may_begin or is_known } else { may_begin and is_known }
   }
 
   match form.ending {

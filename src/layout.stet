@@ -156,6 +156,11 @@ fn is_break(script: Str, line: Line) -> Bool {
     or (text.first() is some('[' | '(') and text.last() is some(']' | ')'))
 }
 
+fn habits_from(found: [(Size, Candidate, Position)], first_line: Size) -> Habits? {
+  later = found.filter(((at, _, _)) => at >= first_line)
+  Habits.of(later.map(((_, candidate, place)) => (candidate, place)))
+}
+
 // Turns the candidates that aren't labels into text, and sets the front matter aside.
 fn settle_labels(script: Str, edit lines: [Line]) {
   enclosed = enclosures(script, lines)
@@ -166,8 +171,9 @@ fn settle_labels(script: Str, edit lines: [Line]) {
     }
   }
 
-  habits = Habits.of(found.map(((_, candidate, place)) => (candidate, place))) else return
+  // A title page says nothing about how the play itself is laid out.
   first_heading = lines.find_where(line => line.kind is :heading(_))
+  habits = habits_from(found, first_heading else 0) else habits_from(found, 0) else return
   for (at, candidate, place) in found {
     may_be_title =
       first_heading is some(heading) and at < heading and not habits.is_unmistakable(candidate)

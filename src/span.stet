@@ -6,6 +6,10 @@ pub fn Span.text_in(self, script: Str) -> Str { script[@start..@end] }
 
 pub fn Span.contains(self, inner: Span) -> Bool { @start <= inner.start and inner.end <= @end }
 
+pub fn Span.has(self, offset: Int) -> Bool { @start <= offset < @end }
+
+pub fn Span.is_apart_from(self, other: Span) -> Bool { @end <= other.start or other.end <= @start }
+
 // Sorts the spans, and joins those that overlap.
 pub fn merged(spans: [Span]) -> List<Span> {
   var joined = List<Span>()
@@ -22,6 +26,43 @@ pub fn merged(spans: [Span]) -> List<Span> {
 
 // Whether an offset is in one of these spans, which are in order and don't overlap.
 pub fn covers(spans: [Span], offset: Size) -> Bool {
-  spans.get(spans.partition_point(part => part.end <= offset)) is some(next)
-    and next.start <= offset
+  spans.get(spans.partition_point(part => part.end <= offset)) is some(next) and next.has(offset)
+}
+
+// What's left of `whole` when the cuts are taken out. They may overlap, and be in any order.
+pub fn without(whole: Span, cuts: [Span]) -> List<Span> {
+  claim every part in result {
+    whole.contains(part) and every cut in cuts { part.is_apart_from(cut) }
+  }
+
+  // Nothing else is taken out.
+  claim every offset in whole.start..whole.end {
+    result.any(part => part.has(offset)) or cuts.any(cut => cut.has(offset))
+  }
+
+  var parts = List<Span>(), start = whole.start
+  ordered = cuts.sorted_by(cut => cut.start)
+  for done, cut in ordered {
+    invariant whole.start <= start and every earlier in ordered[..done] { earlier.end <= start }
+    invariant every part in parts {
+      whole.contains(part) and every other in ordered { part.is_apart_from(other) }
+    }
+
+    invariant every offset in whole.start..min(start, whole.end) {
+      parts.any(part => part.has(offset)) or ordered.any(other => other.has(offset))
+    }
+
+    end = min(cut.start, whole.end)
+    if start < end { parts.push(Span { start, end }) }
+    start = max(start, cut.end)
+  }
+
+  if start < whole.end { parts.push(Span { start, end: whole.end }) }
+  parts
+}
+
+test "cuts may overlap, be out of order and reach outside" {
+  cuts = [Span { start: 8, end: 20 }, Span { start: 3, end: 5 }, Span { start: 4, end: 6 }]
+  expect without(Span { start: 1, end: 10 }, cuts)
+    == [Span { start: 1, end: 3 }, Span { start: 6, end: 8 }]
 }
