@@ -17,7 +17,6 @@ pub type Position = after_blank | after_break | mid_paragraph | in_brackets
 const emphasis = ascii_set("_*")
 const max_name_words = 8
 const particles = words.keys("and of the de la du van von")
-const abbreviations = words.keys("mr mrs ms dr st mme mlle prof rev capt col sgt lt")
 const interjections = words.keys("""
   i o oh ah yes no ay nay well now so look listen come hark wait stop why what good never nothing
   remember farewell title author
@@ -28,7 +27,7 @@ fn joins_name(previous: Str, between: Str) -> Bool {
   match between {
     " " | "-" | " & " | "/" | " #" => true
     ", " => words.is_in_capitals(previous)
-    ". " => abbreviations.has(words.key(previous)) or previous.to_int() is not none
+    ". " => words.is_abbreviation(previous) or previous.to_int() is not none
     else => false
   }
 }

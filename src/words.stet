@@ -56,3 +56,8 @@ pub fn is_capitalized(text: Str) -> Bool {
 pub fn is_in_capitals(text: Str) -> Bool {
   text.chars.any(unicode.is_upper) and not text.chars.any(unicode.is_lower)
 }
+
+const abbreviations = keys("mr mrs ms dr st mme mlle prof rev capt col sgt lt")
+
+// Whether a period after this word is part of a title, as in "Mrs. Linde".
+pub fn is_abbreviation(word: Str) -> Bool { abbreviations.has(key(word)) }
