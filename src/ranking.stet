@@ -1,5 +1,7 @@
 // Ranks the speakers and the neighbors of a search's hits.
-import ./play { Word }
+import ./play { Term, Word }
+import ./search
+import ./words as spelling
 
 // A speaker has this many of the hits, and says `words` words in the whole play.
 pub data SpeakerUse { speaker: Size, hits: Size, words: Size } where hits > 0 and words > 0
@@ -59,3 +61,57 @@ pub fn speakers(words: [Word], hits: [Size]) -> List<SpeakerUse> {
   rows.sort_with((a, b) => a.is_above(b))
   rows
 }
+
+// A term is near this many of the hits.
+pub data Neighbor { term: Size, hits: Size }
+
+// `size` is the number of words in each hit. Of two terms that tie, the rarer in the play is first,
+// since it's less likely to be there by chance.
+pub fn neighbors(words: [Word], terms: [Term], hits: [Size], size: Size) -> List<Neighbor> {
+  require hits.all(hit => hit < words.size)
+  claim every row in result {
+    row.hits == hits.count(hit => search.is_near(words, hit, size, row.term))
+  }
+
+  claim every term: Size {
+    if hits.any(hit => search.is_near(words, hit, size, term)) {
+      result.any(row => row.term == term)
+    }
+  }
+
+  claim every at in 1..result.size { result[at - 1].hits >= result[at].hits }
+
+  rows = count_neighbors(words, hits, size).map((term, count) => Neighbor { term, hits: count })
+  rows.sorted_by(row => (-row.hits, terms[row.term].count))
+}
+
+fn count_neighbors(words: [Word], hits: [Size], size: Size) -> Map<Size, Size> {
+  require hits.all(hit => hit < words.size)
+  claim every term: Size {
+    (result.get(term) else 0) == hits.count(hit => search.is_near(words, hit, size, term))
+  }
+
+  var counts = Map<Size, Size>()
+  for done, hit in hits {
+    invariant every term: Size {
+      (counts.get(term) else 0)
+        == hits[..done].count(each => search.is_near(words, each, size, term))
+    }
+
+    for term in search.neighbors_of(words, hit, size) { counts.get_or_insert(term, 0) += 1 }
+  }
+
+  counts
+}
+
+const little_words = Set.of(spelling.keys("""
+  a an the this that these those and but or nor if as so than then not no yet
+  of to in on at by for from with into upon unto up out
+  i me my mine we us our you your thou thee thy thine ye he him his she her it its they them their
+  am is are art was were be been have has hath hast had do does doth dost did
+  will shall would should may might can could must
+  who whom which what when where why how there here o oh th tis i'll i'm it's don't
+  """))
+
+// These are near every word, so they'd crowd the telling neighbors out.
+pub fn is_little_word(key: Str) -> Bool { little_words.has(key) }

@@ -24,3 +24,22 @@ test "speakers who tie are in the order that they first use the word" {
 }
 
 test "no hits have no speakers" { expect speakers(samples.macbeth().words, []).is_empty() }
+
+test "a neighbor counts once for each hit, and the rarer wins a tie" {
+  play = Play.new("ANN: red red cold hand\nBOB: pale red hand\nANN: cold")
+  ranked = neighbors(play.words, play.terms, hits_of(play, "hand"), 1)
+  expect ranked.map(row => "{play.terms[row.term].key} {row.hits}") == ["red 2", "pale 1", "cold 1"]
+}
+
+test "choosing a row of either list leaves as many hits as it says" (choice: u16) {
+  play = samples.macbeth()
+  query = Query { phrase: [play.words[choice % play.words.size].term] }
+  hits = search.find(play.words, query)
+  for row in neighbors(play.words, play.terms, hits, 1) {
+    expect search.find(play.words, Query { ..query, neighbors: [row.term] }).size == row.hits
+  }
+
+  for row in speakers(play.words, hits) {
+    expect search.find(play.words, Query { ..query, speaker: row.speaker }).size == row.hits
+  }
+}
