@@ -1,5 +1,8 @@
 // The state of the interface, and what a student can do to it. It knows nothing of keys or files.
 import ./play { Play }
+import ./results { Results }
+import ./search { Query }
+import ./words
 
 pub type App {
   pub readonly play: Frozen<Play>,
@@ -7,6 +10,12 @@ pub type App {
   // The terms that begin with what's typed.
   pub readonly suggestions: List<Size>,
   pub suggestion_row: Size = 0,
+  pub readonly is_asking: Bool = true,
+  // These always have a hit.
+  pub readonly results: Frozen<Results>? = none,
+  pub line_row: Size = 0,
+  // A message that's shown until the next key.
+  pub notice: Text = "",
 }
 
 pub fn App.new(take play: Play) -> App {
@@ -17,4 +26,31 @@ pub fn App.new(take play: Play) -> App {
 pub fn App.suggest(edit self) {
   @suggestions = @play.terms_starting_with(@typed)
   @suggestion_row = 0
+}
+
+pub fn App.ask_for_word(edit self) {
+  @typed.clear()
+  @suggest()
+  @is_asking = true
+}
+
+pub fn App.stop_asking(edit self) { @is_asking = false }
+
+// The selected suggestion, or else the several words that were typed.
+fn App.chosen_phrase(self) -> List<Size>? {
+  if @suggestions.get(@suggestion_row) is some(term) { return [term] }
+  var phrase = List<Size>()
+  for word in words.split(@typed) { phrase.push(try @play.find_term(word)) }
+  if phrase.is_empty() { none } else { phrase }
+}
+
+pub fn App.look_up(edit self) {
+  found = @chosen_phrase().map(phrase => Results.new(@play.value, Query { phrase }))
+  if found is some(fresh) and not fresh.hits.is_empty() {
+    @results = Frozen.of(fresh)
+    @line_row = 0
+    @is_asking = false
+  } else {
+    @notice = "Nobody says \"{@typed.trim()}\" in this play."
+  }
 }

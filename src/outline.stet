@@ -6,6 +6,10 @@ import ./span { Span }
 
 pub data Scene { place: Place, lines: List<Span> }
 
+pub fn Scene.span(self) -> Span {
+  Span { start: @lines[0].start, end: @lines[@lines.size - 1].end }
+}
+
 pub type Speech {
   pub readonly scene: Size,
   pub readonly name: Text,

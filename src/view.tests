@@ -1,7 +1,10 @@
 import extra/tui { Frame }
 import ./samples
 
-// Types the keys one at a time at a screen of 80 by 24.
+const down = "\x1b[B"
+const escape = "\x1b"
+
+// Types the keys at a screen of 80 by 24.
 fn frame_after(keys: Str) -> Frame {
   var app = App.new(samples.macbeth()), session = ui.Session.new((80, 24))
   _ = render(edit session, edit app)
@@ -21,4 +24,39 @@ test "typing lists the words that begin that way, with their counts" {
     and screen.contains("1  bloody")
     and not screen.contains("hand")
   expect screen.contains("spoken by 8 speakers")
+}
+
+// The column at which each highlighted hit starts, in the list of lines.
+fn hit_columns(frame: Frame) -> List<Size> {
+  frame.runs()[..17].filter_map(row => {
+    tui.row_width(row[..try row.find_where(run => run.style.color == excerpts.hit_style.color)])
+  })
+}
+
+test "every use is lined up in one column" {
+  frame = frame_after("blood\r")
+  expect frame.text().contains(`13 uses of "blood"`)
+  columns = hit_columns(frame)
+  expect columns.size == 13 and columns.all(column => column == columns[0])
+}
+
+test "the selected line's sentence and citation are shown" {
+  screen = screen_after("blood\r{down}{down}")
+  expect screen.contains("Act 2, Scene 2, LADY MACBETH")
+    and screen.contains("They must lie there: go")
+}
+
+test "a suggestion or a phrase can be looked up" {
+  expect screen_after("bloo{down}\r").contains(`1 use of "bloody"`)
+  expect screen_after("To  bed!\r").contains(`5 uses of "to bed"`)
+}
+
+test "a word that's only in directions isn't found" {
+  typed = each("exeunt", "bell rings", "bed blood")
+  expect screen_after("{typed}\r").contains("Nobody says \"{typed}\" in this play.")
+}
+
+test "a new search can be made or abandoned" {
+  expect screen_after("blood\r{down}{down}/quit\r").contains(`1 use of "quit"`)
+  expect screen_after("blood\r/quit{escape}").contains(`13 uses of "blood"`)
 }
