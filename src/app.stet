@@ -14,6 +14,9 @@ pub type App {
   // These always have a hit.
   pub readonly results: Frozen<Results>? = none,
   pub line_row: Size = 0,
+  pub neighbor_row: Size = 0,
+  pub speaker_row: Size = 0,
+  shows_little_words: Bool = false,
   // A message that's shown until the next key.
   pub notice: Text = "",
 }
@@ -45,12 +48,48 @@ fn App.chosen_phrase(self) -> List<Size>? {
 }
 
 pub fn App.look_up(edit self) {
-  found = @chosen_phrase().map(phrase => Results.new(@play.value, Query { phrase }))
+  found =
+    @chosen_phrase().map(phrase => Results.new(@play.value, Query { phrase }, @shows_little_words))
   if found is some(fresh) and not fresh.hits.is_empty() {
     @results = Frozen.of(fresh)
-    @line_row = 0
+    (@line_row, @neighbor_row, @speaker_row) = (0, 0, 0)
     @is_asking = false
   } else {
     @notice = "Nobody says \"{@typed.trim()}\" in this play."
   }
+}
+
+fn App.narrow_to(edit self, query: Query) {
+  found = Results.new(@play.value, query, @shows_little_words)
+  (@line_row, @neighbor_row) = (0, 0)
+  @speaker_row = found.speakers.find_where(row => query.speaker == row.speaker) else 0
+  @results = Frozen.of(found)
+}
+
+// Narrows the lines to the selected neighbor, or undoes that.
+pub fn App.toggle_neighbor(edit self) {
+  found = @results else return
+  term = (found.neighbors.get(@neighbor_row) else return).term
+  chosen = found.query.neighbors
+  neighbors = if chosen.has(term) { chosen.filter(other => other != term) } else { chosen + [term] }
+  @narrow_to(Query { ..found.query, neighbors })
+}
+
+// Narrows the lines to the selected speaker, or undoes that.
+pub fn App.toggle_speaker(edit self) {
+  found = @results else return
+  selected = found.speakers[@speaker_row].speaker
+  speaker: Size? = if found.query.speaker == selected { none } else { selected }
+  @narrow_to(Query { ..found.query, speaker })
+}
+
+pub fn App.show_all_lines(edit self) {
+  if @results is some(found) { @narrow_to(Query { phrase: found.query.phrase }) }
+}
+
+pub fn App.toggle_little_words(edit self) {
+  found = @results else return
+  @shows_little_words = not @shows_little_words
+  @results = Frozen.of(Results.new(@play.value, found.query, @shows_little_words))
+  @neighbor_row = 0
 }

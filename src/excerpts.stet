@@ -6,6 +6,7 @@ import ./span { Span }
 pub const unspoken_style = Style { dim: true, italic: true }
 pub const label_style = Style { dim: true, color: :cyan }
 pub const hit_style = Style { color: :yellow, bold: true }
+pub const neighbor_style = Style { color: :green, underline: true }
 
 pub fn styled(part: Span, style: Style) -> StyledRange {
   StyledRange { start: part.start, end: part.end, style }

@@ -12,6 +12,8 @@ pub data Query {
   speaker: Size? = none,
 }
 
+pub fn Query.is_narrowed(self) -> Bool { @speaker is not none or not @neighbors.is_empty() }
+
 // Whether a term is within five words of a hit of `size` words, in the same speech.
 pub spec fn is_near(words: [Word], hit: Int, size: Int, term: Int) -> Bool {
   0 <= hit < words.size and any at in 0..words.size {

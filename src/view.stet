@@ -5,6 +5,7 @@ import ./app { App }
 import ./excerpts
 import ./play { Play }
 import ./results { Results }
+import ./search
 
 const muted = Style { dim: true }
 
@@ -15,7 +16,8 @@ pub fn show(edit app: App) {
     false
   })
 
-  if not app.is_asking and app.results is some(found) {
+  shown = copy app.results
+  if not app.is_asking and shown is some(found) {
     concordance_screen(edit app, found.value)
   } else {
     search_screen(edit app)
@@ -57,10 +59,20 @@ fn search_screen(edit app: App) {
   if app.results is not none and ui.is_pressed(:escape, help: "back") { app.stop_asking() }
 }
 
+const side_columns = 33
+
 fn concordance_screen(edit app: App, found: Results) {
   ui.autofocus("lines")
-  lines_panel(edit app, found)
+  ui.row(() => {
+    lines_panel(edit app, found)
+    ui.column(width: :fixed(side_columns), () => {
+      neighbors_panel(edit app, found)
+      speakers_panel(edit app, found)
+    })
+  })
+
   sentence_panel(app.play.value, found, found.hits[app.line_row])
+  if found.query.is_narrowed() and ui.is_pressed(:escape, help: "all") { app.show_all_lines() }
   if ui.is_pressed(:char('/'), help: "word") { app.ask_for_word() }
   if ui.is_pressed(:char('q'), help: "quit") { ui.quit() }
 }
@@ -73,6 +85,8 @@ fn lines_panel(edit app: App, found: Results) {
     app.line_row = ui.list("lines", found.hits.size, app.line_row, row => {
       line(app, found, found.hits[row], columns >= min_columns_for_speakers)
     })
+
+    if ui.is_pressed(:tab, help: "lists") { ui.focus("neighbors") }
   }))
 }
 
@@ -99,7 +113,9 @@ fn line(app: App, found: Results, hit: Size, shows_speaker: Bool) {
 }
 
 fn highlights(play: Play, found: Results, hit: Size) -> List<StyledRange> {
-  [excerpts.styled(found.span_of(play, hit), excerpts.hit_style)]
+  found.neighbor_spans(play, hit)
+      .map(neighbor => excerpts.styled(neighbor, excerpts.neighbor_style))
+    + [excerpts.styled(found.span_of(play, hit), excerpts.hit_style)]
 }
 
 // The selected line's citation, and the sentence that a bookmark would quote.
@@ -111,3 +127,70 @@ fn sentence_panel(play: Play, found: Results, hit: Size) {
     )
   })
 }
+
+fn choice(text: Str, is_chosen: Bool) {
+  if is_chosen {
+    ui.label("✓ {text}", style: Style { color: :green, bold: true })
+  } else {
+    ui.label(text)
+  }
+}
+
+const neighbor_columns = [
+  ui.TableColumn { title: "Word" },
+  ui.TableColumn { title: "Lines", width: :fit, align: :right },
+]
+
+fn neighbors_panel(edit app: App, found: Results) {
+  ui.panel("Neighbors, within {search.reach} words", () => {
+    app.neighbor_row = ui.table_list(
+      "neighbors",
+      neighbor_columns,
+      found.neighbors.size,
+      app.neighbor_row,
+      (row, column) => {
+        neighbor = found.neighbors[row]
+        match column {
+          0 => choice(app.play.terms[neighbor.term].key, found.query.neighbors.has(neighbor.term))
+          else => ui.label("{neighbor.hits}", align: :right)
+        }
+      },
+    )
+    if ui.is_pressed(:enter, help: "choose") { app.toggle_neighbor() }
+    if ui.is_pressed(:char('l'), help: "little words") { app.toggle_little_words() }
+    if ui.is_pressed(:tab, help: "speakers") { ui.focus("speakers") }
+  })
+}
+
+const speaker_columns = [
+  ui.TableColumn { title: "Name" },
+  ui.TableColumn { title: "Rate", width: :fit, align: :right },
+  ui.TableColumn { title: "Uses/words", width: :fit, align: :right },
+]
+
+fn speakers_panel(edit app: App, found: Results) {
+  ui.panel("Speakers, per 1,000 words", () => {
+    app.speaker_row = ui.table_list(
+      "speakers",
+      speaker_columns,
+      found.speakers.size,
+      app.speaker_row,
+      (row, column) => {
+        use = found.speakers[row]
+        match column {
+          0 => choice(app.play.speakers[use.speaker], found.query.speaker == use.speaker)
+          1 => ui.label(rate(use.hits, use.words), align: :right)
+          else => ui.label("{use.hits}/{use.words}", align: :right)
+        }
+      },
+    )
+
+    // This is what a speaker's rate is high or low against.
+    (hits, words) = (found.speakers.sum(use => use.hits), app.play.words.size)
+    ui.label("Whole play: {rate(hits, words)}, {hits}/{words}", style: muted)
+    if ui.is_pressed(:enter, help: "choose") { app.toggle_speaker() }
+    if ui.is_pressed(:tab, help: "lines") { ui.focus("lines") }
+  })
+}
+
+fn rate(hits: Int, words: Int) -> Text { (F64(hits) * 1000.0 / F64(words)).to_fixed(1) }

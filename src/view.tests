@@ -5,8 +5,8 @@ const down = "\x1b[B"
 const escape = "\x1b"
 
 // Types the keys at a screen of 80 by 24.
-fn frame_after(keys: Str) -> Frame {
-  var app = App.new(samples.macbeth()), session = ui.Session.new((80, 24))
+fn frame_after(keys: Str, script: Str = samples.macbeth_script()) -> Frame {
+  var app = App.new(Play.new(script)), session = ui.Session.new((80, 24))
   _ = render(edit session, edit app)
   session.send_keys(keys, uses_alt: false)
   render(edit session, edit app)
@@ -16,7 +16,9 @@ fn render(edit session: ui.Session, edit app: App) -> Frame {
   session.render((edit provider) => with ui.View = edit provider { show(edit app) })
 }
 
-fn screen_after(keys: Str) -> Text { frame_after(keys).text() }
+fn screen_after(keys: Str, script: Str = samples.macbeth_script()) -> Text {
+  frame_after(keys, script).text()
+}
 
 test "typing lists the words that begin that way, with their counts" {
   screen = screen_after("Bloo")
@@ -59,4 +61,41 @@ test "a word that's only in directions isn't found" {
 test "a new search can be made or abandoned" {
   expect screen_after("blood\r{down}{down}/quit\r").contains(`1 use of "quit"`)
   expect screen_after("blood\r/quit{escape}").contains(`13 uses of "blood"`)
+}
+
+const war = """
+  ACT 1
+  KING: The long war. The long cold war. Peace will come to us all, but war first.
+  PAGE: Cold war!
+  """
+
+test "the side lists show their ranks and raw counts" {
+  rows = screen_after("war\r", war)
+    .lines()
+    .map(row => row.split_text("│").join(" ").words().list().join(" "))
+  expect rows[2].contains("cold 3") and rows[3].contains("peace 2")
+  page = rows.find("PAGE 500.0 1/2") else panic("the page is listed")
+  expect rows[page + 1] == "KING 187.5 3/16" and rows.has("Whole play: 222.2, 4/18")
+}
+
+test "choosing a neighbor narrows the lines, and choosing it again undoes that" {
+  expect screen_after("war\r\t{down}\r", war).contains(`2 uses of "war" near "peace"`)
+  expect screen_after("war\r\t{down}\r\r", war).contains(`4 uses of "war" ─`)
+}
+
+test "choosing a speaker narrows the lines, in place of any other" {
+  expect screen_after("war\r\t\t\r", war).contains(`1 use of "war" by PAGE`)
+  expect screen_after("war\r\t\t\r{down}\r", war).contains(`3 uses of "war" by KING`)
+  expect screen_after("war\r\t\t{down}\r\r", war).contains(`4 uses of "war" ─`)
+}
+
+test "both narrow together, until Esc" {
+  keys = "war\r\t\r\t{down}\r"
+  expect screen_after(keys, war).contains(`2 uses of "war" near "cold" by KING`)
+  expect screen_after("{keys}{escape}", war).contains(`4 uses of "war" ─`)
+}
+
+test "little words are listed only on request" {
+  expect not screen_after("war\r", war).contains("│the ")
+  expect screen_after("war\r\tl", war).contains("│the ")
 }
