@@ -1,5 +1,6 @@
 // The state of the interface, and what a student can do to it. It knows nothing of keys or files.
 import ./play { Play }
+import ./reader { Reader }
 import ./results { Results }
 import ./search { Query }
 import ./words
@@ -17,6 +18,8 @@ pub type App {
   pub neighbor_row: Size = 0,
   pub speaker_row: Size = 0,
   shows_little_words: Bool = false,
+  // While a scene is open, it covers the screen that it was opened from.
+  pub reader: Reader? = none,
   // A message that's shown until the next key.
   pub notice: Text = "",
 }
@@ -92,4 +95,8 @@ pub fn App.toggle_little_words(edit self) {
   @shows_little_words = not @shows_little_words
   @results = Frozen.of(Results.new(@play.value, found.query, @shows_little_words))
   @neighbor_row = 0
+}
+
+pub fn App.open_line(edit self) {
+  if @results is some(found) { @reader = Reader.at_word(@play.value, found.hits[@line_row]) }
 }

@@ -30,6 +30,13 @@ pub fn Results.span_of(self, play: Play, hit: Size) -> Span {
   Span { start: play.words[hit].span.start, end: play.words[hit + @query.phrase.size - 1].span.end }
 }
 
+// The hits that touch a part of the script.
+pub fn Results.spans_in(self, play: Play, part: Span) -> List<Span> {
+  first = @hits.partition_point(hit => @span_of(play, hit).end <= part.start)
+  end = @hits.partition_point(hit => @span_of(play, hit).start < part.end)
+  @hits[first..end].map(hit => @span_of(play, hit))
+}
+
 // Where the chosen neighbors are around a hit.
 pub fn Results.neighbor_spans(self, play: Play, hit: Size) -> List<Span> {
   end = min(hit + @query.phrase.size + search.reach, play.words.size)

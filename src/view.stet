@@ -1,9 +1,10 @@
 // What each screen shows, and what each key does.
 import extra/term_ui as ui
-import extra/tui { Style, StyledRange }
+import extra/tui { Frame, Style, StyledRange }
 import ./app { App }
 import ./excerpts
 import ./play { Play }
+import ./reader { Reader, Viewport }
 import ./results { Results }
 import ./search
 
@@ -17,7 +18,9 @@ pub fn show(edit app: App) {
   })
 
   shown = copy app.results
-  if not app.is_asking and shown is some(found) {
+  if app.reader is some(reader) {
+    scene_screen(edit app, reader)
+  } else if not app.is_asking and shown is some(found) {
     concordance_screen(edit app, found.value)
   } else {
     search_screen(edit app)
@@ -86,6 +89,7 @@ fn lines_panel(edit app: App, found: Results) {
       line(app, found, found.hits[row], columns >= min_columns_for_speakers)
     })
 
+    if ui.is_pressed(:enter, help: "scene") { app.open_line() }
     if ui.is_pressed(:tab, help: "lists") { ui.focus("neighbors") }
   }))
 }
@@ -194,3 +198,51 @@ fn speakers_panel(edit app: App, found: Results) {
 }
 
 fn rate(hits: Int, words: Int) -> Text { (F64(hits) * 1000.0 / F64(words)).to_fixed(1) }
+
+fn scene_screen(edit app: App, reader: Reader) {
+  citation = app.play.citation(app.play.sentences[reader.sentence].speech)
+  ui.panel(citation, () => ui.with_size((columns, rows) => {
+    viewport = Viewport { columns: max(columns - margin_columns, 1), rows }
+    ui.canvas((edit frame) => draw_scene(edit frame, app, reader, viewport))
+    ui.on_event(event => {
+      edit moved = app.reader else return false
+      move_reader(edit moved, app.play.value, viewport, event)
+    })
+  }))
+
+  if ui.is_pressed(:escape, help: "back") { app.reader = none }
+  if ui.is_pressed(:char('q'), help: "quit") { ui.quit() }
+}
+
+// Returns false if the event isn't one that moves.
+fn move_reader(edit reader: Reader, play: Play, viewport: Viewport, event: tui.Event) -> Bool {
+  match event {
+    :key(:up, :plain) | :mouse(tui.MouseEvent { act: :scroll_up, .. }) => reader.step(play, -1)
+    :key(:down, :plain) | :mouse(tui.MouseEvent { act: :scroll_down, .. }) => reader.step(play, 1)
+    :key(:page_up, :plain) => reader.scroll(play, viewport, -1)
+    :key(:page_down, :plain) => reader.scroll(play, viewport, 1)
+    else => return false
+  }
+
+  true
+}
+
+const margin_columns = 3
+
+fn draw_scene(edit frame: Frame, app: App, reader: Reader, viewport: Viewport) {
+  play = app.play.value
+  selected = play.sentences[reader.sentence].span
+  for number, row in reader.visible_rows(play, viewport) {
+    var styles: List<StyledRange> = [excerpts.styled(selected, Style { reverse: true })]
+    if app.results is some(found) {
+      for hit in found.spans_in(play, row) {
+        styles.push(excerpts.styled(hit, Style {
+          ..excerpts.hit_style,
+          reverse: selected.contains(hit),
+        }))
+      }
+    }
+
+    frame.put_row(margin_columns, number, excerpts.runs(play, row, styles))
+  }
+}

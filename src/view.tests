@@ -1,4 +1,3 @@
-import extra/tui { Frame }
 import ./samples
 
 const down = "\x1b[B"
@@ -98,4 +97,17 @@ test "both narrow together, until Esc" {
 test "little words are listed only on request" {
   expect not screen_after("war\r", war).contains("│the ")
   expect screen_after("war\r\tl", war).contains("│the ")
+}
+
+test "a line opens into its scene, with its sentence selected" {
+  frame = frame_after("bell\r\r")
+  expect frame.text().contains("Act 2, Scene 1, MACBETH")
+    and frame.text().contains("[_A bell rings._]")
+  expect ui.highlighted_text(frame).trim() == "The bell invites me."
+}
+
+test "the citation follows the selected sentence, and Esc returns to the same line" {
+  keys = "blood\r{down}{down}"
+  expect screen_after("{keys}\r{down}").contains("Act 2, Scene 2, MACBETH")
+  expect screen_after("{keys}\r{down}{escape}") == screen_after(keys)
 }

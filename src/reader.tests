@@ -1,0 +1,40 @@
+const script = """
+  SCENE 1
+  ANN: Before.
+  SCENE 2
+  [A room.]
+
+  BOB: One. Two is much longer.
+  ANN: Three.
+  [Exit.]
+  SCENE 3
+  ANN: After.
+  """
+const small = Viewport { columns: 16, rows: 3 }
+
+fn shown(reader: Reader, play: Play) -> List<Str> {
+  reader.visible_rows(play, small).map(row => row.text_in(script))
+}
+
+test "a scene opens with the word in the middle row, and long lines wrapped" {
+  play = Play.new(script)
+  expect shown(Reader.at_word(play, 5), play)
+    == ["BOB: One. Two is ", "much longer.", "ANN: Three."]
+}
+
+test "stepping stops at the ends of the scene" {
+  (direction, last) = each((1, 3), (-1, 1))
+  play = Play.new(script)
+  var reader = Reader.at_sentence(play, 2)
+  for _ in 0..5 { reader.step(play, direction) }
+  expect reader.sentence == last
+}
+
+test "scrolling reaches the scene's first and last lines" {
+  play = Play.new(script)
+  var reader = Reader.at_sentence(play, 2)
+  for _ in 0..5 { reader.scroll(play, small, -1) }
+  expect shown(reader, play) == ["SCENE 2", "[A room.]", ""] and reader.sentence == 1
+  for _ in 0..5 { reader.scroll(play, small, 1) }
+  expect shown(reader, play) == ["much longer.", "ANN: Three.", "[Exit.]"] and reader.sentence == 3
+}
