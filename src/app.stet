@@ -1,9 +1,16 @@
 // The state of the interface, and what a student can do to it. It knows nothing of keys or files.
+import ./bookmarks { Bookmark, Change }
 import ./play { Play }
 import ./reader { Reader }
 import ./results { Results }
 import ./search { Query }
 import ./words
+
+// A bookmark and its sentence, unless the script no longer has that.
+pub data Mark { bookmark: Bookmark, sentence: Size? }
+
+// Work that needs a file, which main does.
+pub type Request = | save(Change)
 
 pub type App {
   pub readonly play: Frozen<Play>,
@@ -20,13 +27,19 @@ pub type App {
   shows_little_words: Bool = false,
   // While a scene is open, it covers the screen that it was opened from.
   pub reader: Reader? = none,
+  // In the play's order.
+  pub readonly marks: List<Mark>,
+  pub mark_row: Size = 0,
+  pub shows_marks: Bool = false,
+  pub request: Request? = none,
   // A message that's shown until the next key.
   pub notice: Text = "",
 }
 
-pub fn App.new(take play: Play) -> App {
+pub fn App.new(take play: Play, saved: [Bookmark]) -> App {
   suggestions = play.terms_starting_with("")
-  App { play: Frozen.of(play), suggestions }
+  marks = marks_of(play, saved)
+  App { play: Frozen.of(play), suggestions, marks }
 }
 
 pub fn App.suggest(edit self) {
@@ -99,4 +112,33 @@ pub fn App.toggle_little_words(edit self) {
 
 pub fn App.open_line(edit self) {
   if @results is some(found) { @reader = Reader.at_word(@play.value, found.hits[@line_row]) }
+}
+
+fn marks_of(play: Play, saved: [Bookmark]) -> List<Mark> {
+  marks = saved.map(bookmark => Mark { bookmark, sentence: bookmark.sentence_in(play) })
+  marks.sorted_by(mark => mark.sentence else play.sentences.size)
+}
+
+pub fn App.is_marked(self, sentence: Size) -> Bool { @marks.any(mark => mark.sentence == sentence) }
+
+fn App.change_bookmarks(edit self, change: Change) {
+  var kept = @marks.map(mark => mark.bookmark)
+  bookmarks.apply(edit kept, change)
+  @marks = marks_of(@play.value, kept)
+  @request = :save(change)
+}
+
+pub fn App.toggle_mark(edit self, sentence: Size) {
+  bookmark = Bookmark.new(@play.value, sentence)
+  @change_bookmarks(if @is_marked(sentence) { :remove(bookmark) } else { :add(bookmark) })
+}
+
+pub fn App.remove_selected_mark(edit self) {
+  if @marks.get(@mark_row) is some(mark) { @change_bookmarks(:remove(mark.bookmark)) }
+}
+
+pub fn App.open_selected_mark(edit self) {
+  if @marks.get(@mark_row)?.sentence is some(sentence) {
+    @reader = Reader.at_sentence(@play.value, sentence)
+  }
 }

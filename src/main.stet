@@ -6,7 +6,9 @@ import io
 import screen_io { ScreenIo }
 import terminal
 import extra/term_ui as ui
-import ./app { App }
+import ./app { App, Request }
+import ./bookmarks
+import ./files { Files }
 import ./play { Play }
 import ./view
 
@@ -20,14 +22,29 @@ type Failure { message: LogLine }
 // How long the program has to finish after a signal such as SIGTERM.
 const time_to_stop = 5s
 
+// Does what the student asked for, and returns what to tell them, if anything.
+fn perform(request: Request, files: Files) -> Text {
+  match request {
+    :save(change) => {
+      files.save_change(change) catch e { return "That change wasn't saved: {e}" }
+      ""
+    }
+  }
+}
+
+fn run_view(edit app: App, files: Files) -> ui.Ending {
+  // No key uses Alt, so Esc and a quick second key are two keys.
+  options = ui.Options { uses_alt: false }
+  ui.run(edit app, options, (edit draft, edit provider) => with ui.View = edit provider {
+    view.show(edit draft)
+    if draft.request.take() is some(request) { draft.notice = perform(request, files) }
+  })
+}
+
 // Takes over the terminal, runs the view until it ends, and then puts the terminal back.
-fn run_on_screen(edit app: App) -> ui.Ending {
+fn run_on_screen(edit app: App, files: Files) -> ui.Ending {
   (ending, received) = terminal.full_screen(time_to_stop, screen => with ScreenIo = screen.io() {
-    ui.run(
-      edit app,
-      ui.Options { uses_alt: false },
-      (edit draft, edit provider) => with ui.View = edit provider { view.show(edit draft) },
-    )
+    run_view(edit app, files)
   }) catch e {
     fail Failure { message: "can't use the terminal: {e}" }
   }
@@ -48,8 +65,17 @@ fn load_play(path: Path) -> Play {
 }
 
 fn run(options: Options) -> u8 {
-  var app = App.new(load_play(options.script.path()))
-  match run_on_screen(edit app) {
+  loaded = load_play(options.script.path())
+  files = Files.new(options.script.text()) catch e {
+    fail Failure { message: "there's nowhere to keep bookmarks: {e}" }
+  }
+
+  saved = bookmarks.load(files.bookmarks_path()) catch e {
+    fail Failure { message: "can't read the bookmarks in {files.bookmarks_path().display()}: {e}" }
+  }
+
+  var app = App.new(loaded, saved)
+  match run_on_screen(edit app, files) {
     :quit => 0
     :interrupted => 130  // as a shell reports Ctrl-C
   }

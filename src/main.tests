@@ -73,3 +73,28 @@ test "the terminal is put back after SIGTERM" with scenarios {
     expect process.terminal_output().contains("\x1b[?1049l")
   })
 }
+
+const bookmarks_file = "/home/ann/.local/share/concordance/macbeth.txt.json"
+
+test "bookmarks from two windows survive their being killed" with scenarios {
+  with_machine(() => {
+    (first, second) = (open_macbeth(), open_macbeth())
+    first.type_text("bell\rb")
+    press(second, "murky\rb", "* 5.1")
+    press(first, "", "* 2.1")
+    first.signal(:kill)
+    second.signal(:kill)
+    press(open_macbeth(), "blood\rv", "2 bookmarks")
+  })
+}
+
+test "a damaged file of bookmarks is reported, and left alone" with scenarios {
+  with_machine(() => {
+    process = open_macbeth()
+    write_file(bookmarks_file, "my essay")
+    press(process, "bell\rb", "That change wasn't saved")
+    result = run_command("plays/macbeth.txt")
+    expect result.exit_code == 1 and result.stderr.contains(bookmarks_file)
+    expect scenarios.read_file(bookmarks_file) == "my essay"
+  })
+}

@@ -1,7 +1,7 @@
 // What each screen shows, and what each key does.
 import extra/term_ui as ui
 import extra/tui { Frame, Style, StyledRange }
-import ./app { App }
+import ./app { App, Mark }
 import ./excerpts
 import ./play { Play }
 import ./reader { Reader, Viewport }
@@ -9,6 +9,8 @@ import ./results { Results }
 import ./search
 
 const muted = Style { dim: true }
+const mark_style = Style { color: :magenta, bold: true }
+const mark_sign = "*"
 
 // This runs several times for each key, so it changes the state only inside a handler.
 pub fn show(edit app: App) {
@@ -20,6 +22,8 @@ pub fn show(edit app: App) {
   shown = copy app.results
   if app.reader is some(reader) {
     scene_screen(edit app, reader)
+  } else if app.shows_marks {
+    bookmarks_screen(edit app)
   } else if not app.is_asking and shown is some(found) {
     concordance_screen(edit app, found.value)
   } else {
@@ -76,6 +80,11 @@ fn concordance_screen(edit app: App, found: Results) {
 
   sentence_panel(app.play.value, found, found.hits[app.line_row])
   if found.query.is_narrowed() and ui.is_pressed(:escape, help: "all") { app.show_all_lines() }
+  if ui.is_pressed(:char('b'), help: "mark") {
+    app.toggle_mark(app.play.sentence_of(found.hits[app.line_row]))
+  }
+
+  if ui.is_pressed(:char('v'), help: "marks") { app.shows_marks = true }
   if ui.is_pressed(:char('/'), help: "word") { app.ask_for_word() }
   if ui.is_pressed(:char('q'), help: "quit") { ui.quit() }
 }
@@ -99,6 +108,7 @@ fn line(app: App, found: Results, hit: Size, shows_speaker: Bool) {
   speech = play.words[hit].speech
   scene = play.scene_of(speech)
   ui.row(gap: 1, () => {
+    ui.label(if app.is_marked(play.sentence_of(hit)) { mark_sign } else { " " }, style: mark_style)
     ui.label(scene.place.short_title(), style: muted, width: :fixed(5))
     if shows_speaker {
       ui.label(play.speeches[speech].name, style: Style { color: :cyan }, width: :fixed(12))
@@ -210,6 +220,7 @@ fn scene_screen(edit app: App, reader: Reader) {
     })
   }))
 
+  if ui.is_pressed(:char('b'), help: "mark") { app.toggle_mark(reader.sentence) }
   if ui.is_pressed(:escape, help: "back") { app.reader = none }
   if ui.is_pressed(:char('q'), help: "quit") { ui.quit() }
 }
@@ -232,6 +243,8 @@ const margin_columns = 3
 fn draw_scene(edit frame: Frame, app: App, reader: Reader, viewport: Viewport) {
   play = app.play.value
   selected = play.sentences[reader.sentence].span
+  marked =
+    app.marks.filter_map(mark => mark.sentence).map(sentence => play.sentences[sentence].span)
   for number, row in reader.visible_rows(play, viewport) {
     var styles: List<StyledRange> = [excerpts.styled(selected, Style { reverse: true })]
     if app.results is some(found) {
@@ -243,6 +256,38 @@ fn draw_scene(edit frame: Frame, app: App, reader: Reader, viewport: Viewport) {
       }
     }
 
+    if marked.any(sentence => not sentence.is_apart_from(row)) {
+      frame.put(1, number, mark_sign, mark_style)
+    }
+
     frame.put_row(margin_columns, number, excerpts.runs(play, row, styles))
   }
+}
+
+fn bookmarks_screen(edit app: App) {
+  ui.panel(app.marks.size.with_noun("bookmark", "bookmarks"), padding: (1, 0), () => {
+    if app.marks.is_empty() {
+      ui.text("Press b on a line, or in a scene, to bookmark its sentence.")
+    }
+
+    app.mark_row =
+      ui.list("marks", app.marks.size, app.mark_row, row => bookmark_item(app.marks[row]))
+  })
+
+  if ui.is_pressed(:enter, help: "scene") { app.open_selected_mark() }
+  if ui.is_pressed(:char('d'), help: "delete") { app.remove_selected_mark() }
+  if ui.is_pressed(:escape, help: "back") { app.shows_marks = false }
+  if ui.is_pressed(:char('q'), help: "quit") { ui.quit() }
+}
+
+fn bookmark_item(mark: Mark) {
+  ui.label(mark.bookmark.citation, style: Style { color: :cyan })
+  if mark.sentence is none {
+    ui.label("The script no longer has this, so it won't be printed.", style: Style { color: :red })
+  }
+
+  ui.column(
+    padding: (2, 0),
+    () => ui.text(mark.bookmark.text.replace("\r\n", "\n").replace("\r", "\n")),
+  )
 }

@@ -1,3 +1,4 @@
+import ./bookmarks { Bookmark }
 import ./samples
 
 const down = "\x1b[B"
@@ -5,7 +6,7 @@ const escape = "\x1b"
 
 // Types the keys at a screen of 80 by 24.
 fn frame_after(keys: Str, script: Str = samples.macbeth_script()) -> Frame {
-  var app = App.new(Play.new(script)), session = ui.Session.new((80, 24))
+  var app = App.new(Play.new(script), []), session = ui.Session.new((80, 24))
   _ = render(edit session, edit app)
   session.send_keys(keys, uses_alt: false)
   render(edit session, edit app)
@@ -110,4 +111,42 @@ test "the citation follows the selected sentence, and Esc returns to the same li
   keys = "blood\r{down}{down}"
   expect screen_after("{keys}\r{down}").contains("Act 2, Scene 2, MACBETH")
   expect screen_after("{keys}\r{down}{escape}") == screen_after(keys)
+}
+
+test "b bookmarks a line's sentence, and b again removes it" {
+  expect screen_after("bell\rb").contains("* 2.1")
+  expect screen_after("bell\rbv").contains("The bell invites me.")
+  expect screen_after(each("bell\rbbv", "bell\rbvd")).contains("0 bookmarks")
+}
+
+test "any sentence of a scene can be bookmarked, and a bookmark opens into its scene" {
+  keys = "war\r\r{down}b"
+  expect screen_after(keys, war).contains("* KING")
+  expect ui.highlighted_text(frame_after("{keys}{escape}v\r", war)).trim() == "The long cold war."
+}
+
+test "a bookmark that the script no longer has is flagged" {
+  stale = Bookmark { citation: "Act 1, KING", text: "Gone.", repeat: 0 }
+  var app = App.new(Play.new(war), [stale]), session = ui.Session.new((80, 24))
+  _ = render(edit session, edit app)
+  session.send_keys("war\rv\r")
+  expect render(edit session, edit app).text().contains("The script no longer has this")
+}
+
+test "no keys, clicks or screen size leave a selection off its list" (
+  choices: List<u8>,
+  columns: u8,
+  rows: u8,
+) {
+  var app = App.new(Play.new(war), []), session = ui.Session.new((Int(columns / 2), Int(rows / 8)))
+  _ = render(edit session, edit app)
+  session.send_keys("\r")
+  _ = render(edit session, edit app)
+  for choice in choices {
+    events = session.active_events()
+    if events.is_empty() { break }
+    session.send_event(events[choice % events.size])
+    _ = render(edit session, edit app)
+    expect app.results is some(found) and app.line_row < found.hits.size
+  }
 }

@@ -1,0 +1,21 @@
+// The files that go with a script.
+import io
+import settings
+import ./bookmarks { Change }
+
+// Bookmarks aren't kept beside the script, since a class may share a read-only copy of it.
+pub type Files { data_folder: Path, script_name: Text }
+
+pub fn Files.new(script_path: Str) -> Files {
+  data_folder = settings.path("XDG_DATA_HOME/concordance")
+    else settings.path("HOME/.local/share/concordance")
+    else fail settings.invalid("HOME", "it isn't set")
+  Files { data_folder, script_name: script_path.cut_last('/').1 else script_path }
+}
+
+pub fn Files.bookmarks_path(self) -> Path { "{@data_folder}/{@script_name}.json" }
+
+pub fn Files.save_change(self, change: Change) {
+  io.make_private_folders(@data_folder)
+  bookmarks.save(@bookmarks_path(), change)
+}
