@@ -1,6 +1,7 @@
 // The state of the interface, and what a student can do to it. It knows nothing of keys or files.
 import ./bookmarks { Bookmark, Change }
 import ./play { Play }
+import ./quotations
 import ./reader { Reader }
 import ./results { Results }
 import ./search { Query }
@@ -10,7 +11,7 @@ import ./words
 pub data Mark { bookmark: Bookmark, sentence: Size? }
 
 // Work that needs a file, which main does.
-pub type Request = | save(Change)
+pub type Request = save(Change) | print
 
 pub type App {
   pub readonly play: Frozen<Play>,
@@ -141,4 +142,11 @@ pub fn App.open_selected_mark(edit self) {
   if @marks.get(@mark_row)?.sentence is some(sentence) {
     @reader = Reader.at_sentence(@play.value, sentence)
   }
+}
+
+pub fn App.stale_mark_count(self) -> Size { @marks.count(mark => mark.sentence is none) }
+
+pub fn App.quotation_sheet(self) -> Text {
+  marked = Set.of(@marks.filter_map(mark => mark.sentence))
+  quotations.sheet(@play.value, quotations.passages(@play.value, marked))
 }

@@ -19,3 +19,19 @@ pub fn Files.save_change(self, change: Change) {
   io.make_private_folders(@data_folder)
   bookmarks.save(@bookmarks_path(), change)
 }
+
+// Writes the sheet to the working folder, and returns its name. It never replaces a file, since a
+// student may have added notes to an earlier sheet.
+pub fn Files.save_sheet(self, sheet: Str) -> Text {
+  claim never uses files except [io.save_new]
+  claim before io.save_new(_, contents) { contents == sheet.bytes }
+
+  stem = @script_name.cut_last('.').0
+  var number = 0
+  loop {
+    number += 1
+    name = if number == 1 { "{stem}-quotations.txt" } else { "{stem}-quotations-{number}.txt" }
+    io.save_new("./{name}", sheet) catch io.Error { reason: :exists, .. } { continue }
+    return name
+  }
+}

@@ -1,4 +1,4 @@
-// concordance SCRIPT
+// concordance [--print] SCRIPT
 //
 // Loads a play, and shows its concordance on the terminal until the student quits.
 import cli
@@ -13,7 +13,10 @@ import ./play { Play }
 import ./view
 
 // Lines up every use of a word in a play. SCRIPT is the play, as plain text.
-data Options { script: cli.File }
+data Options {
+  script: cli.File,
+  print: Bool,  // write the bookmarked quotations to standard output, and exit
+}
 
 Options is cli.Cli { script as "SCRIPT" }
 
@@ -22,12 +25,27 @@ type Failure { message: LogLine }
 // How long the program has to finish after a signal such as SIGTERM.
 const time_to_stop = 5s
 
+fn stale_warning(app: App) -> Text? {
+  count = app.stale_mark_count()
+  if count == 0 { return none }
+  "Left out {count.with_noun("bookmark", "bookmarks")} that the script no longer has."
+}
+
 // Does what the student asked for, and returns what to tell them, if anything.
-fn perform(request: Request, files: Files) -> Text {
+fn perform(request: Request, app: App, files: Files) -> Text {
   match request {
     :save(change) => {
       files.save_change(change) catch e { return "That change wasn't saved: {e}" }
       ""
+    }
+    :print => {
+      sheet = app.quotation_sheet()
+      if sheet.is_empty() {
+        return "There's nothing to print. Press b to bookmark a line."
+      }
+
+      name = files.save_sheet(sheet) catch e { return "Nothing was printed: {e}" }
+      "Printed to {name}. {stale_warning(app) else ""}"
     }
   }
 }
@@ -37,7 +55,7 @@ fn run_view(edit app: App, files: Files) -> ui.Ending {
   options = ui.Options { uses_alt: false }
   ui.run(edit app, options, (edit draft, edit provider) => with ui.View = edit provider {
     view.show(edit draft)
-    if draft.request.take() is some(request) { draft.notice = perform(request, files) }
+    if draft.request.take() is some(request) { draft.notice = perform(request, draft, files) }
   })
 }
 
@@ -56,12 +74,25 @@ fn run_on_screen(edit app: App, files: Files) -> ui.Ending {
 
 fn load_play(path: Path) -> Play {
   script = io.read_text(path) catch e { fail Failure { message: "can't read the script: {e}" } }
+
+  // Quotations are printed unchanged, so an escape sequence in one would reach the terminal.
+  if script.has('\x1b') or script.has('\0') {
+    fail Failure { message: "the script isn't plain UTF-8 text" }
+  }
+
   loaded = Play.new(script)
   if loaded.words.is_empty() {
     fail Failure { message: "found no speeches: each needs a label, such as HAMLET. or Nora:" }
   }
 
   loaded
+}
+
+fn print_quotations(app: App) {
+  if stale_warning(app) is some(warning) { io.print_error("concordance: {warning}") }
+  sheet = app.quotation_sheet()
+  if sheet.is_empty() { fail Failure { message: "there are no bookmarks to print" } }
+  io.write_stdout(sheet) catch e { fail Failure { message: "can't print: {e}" } }
 }
 
 fn run(options: Options) -> u8 {
@@ -75,6 +106,11 @@ fn run(options: Options) -> u8 {
   }
 
   var app = App.new(loaded, saved)
+  if options.print {
+    print_quotations(app)
+    return 0
+  }
+
   match run_on_screen(edit app, files) {
     :quit => 0
     :interrupted => 130  // as a shell reports Ctrl-C

@@ -52,6 +52,8 @@ test "it says what's wrong with a script" with scenarios {
     write_file("essay", "There is no dialogue here.")
     write_file("binary", [0xff])
     expect run_command("x") == refusal(`can't read the script: "x": no such file or folder`)
+    write_file("escapes", "ANN: \x1b[2JHello.")
+    expect run_command("escapes") == refusal("the script isn't plain UTF-8 text")
     expect run_command("binary").stderr.contains("UTF-8")
     expect run_command("essay")
       == refusal("found no speeches: each needs a label, such as HAMLET. or Nora:")
@@ -96,5 +98,33 @@ test "a damaged file of bookmarks is reported, and left alone" with scenarios {
     result = run_command("plays/macbeth.txt")
     expect result.exit_code == 1 and result.stderr.contains(bookmarks_file)
     expect scenarios.read_file(bookmarks_file) == "my essay"
+  })
+}
+
+const bell = "The bell invites me.\n    -- Act 2, Scene 1, MACBETH\n\n"
+const murky = "Hell is murky!\n    -- Act 5, Scene 1, LADY MACBETH\n\n"
+
+test "quotations print in the play's order, and never over another file" with scenarios {
+  with_machine(() => {
+    process = open_macbeth()
+    press(process, "murky\rp", "There's nothing to print")
+    press(process, "bp", "Printed to macbeth-quotations.txt")
+    press(process, "/bell\rbp", "Printed to macbeth-quotations-2.txt")
+    expect scenarios.read_file("macbeth-quotations.txt") == murky
+    expect scenarios.read_file("macbeth-quotations-2.txt") == bell + murky
+    expect run_command("--print plays/macbeth.txt") == CommandResult { stdout: bell + murky }
+  })
+}
+
+test "a quotation that no longer matches the script isn't printed, or forgotten" with scenarios {
+  with_machine(() => {
+    expect run_command("--print plays/macbeth.txt") == refusal("there are no bookmarks to print")
+    press(open_macbeth(), "murky\rb/bell\rbv", "2 bookmarks")
+    write_file("plays/macbeth.txt", samples.macbeth_script().replace("murky!", "murky."))
+    warning = "concordance: Left out 1 bookmark that the script no longer has.\n"
+    expect run_command("--print plays/macbeth.txt")
+      == CommandResult { stdout: bell, stderr: warning }
+    write_file("plays/macbeth.txt", samples.macbeth_script())
+    expect run_command("--print plays/macbeth.txt") == CommandResult { stdout: bell + murky }
   })
 }

@@ -85,6 +85,7 @@ fn concordance_screen(edit app: App, found: Results) {
   }
 
   if ui.is_pressed(:char('v'), help: "marks") { app.shows_marks = true }
+  if ui.is_pressed(:char('p'), help: "print") { app.request = :print }
   if ui.is_pressed(:char('/'), help: "word") { app.ask_for_word() }
   if ui.is_pressed(:char('q'), help: "quit") { ui.quit() }
 }
@@ -172,7 +173,7 @@ fn neighbors_panel(edit app: App, found: Results) {
     )
     if ui.is_pressed(:enter, help: "choose") { app.toggle_neighbor() }
     if ui.is_pressed(:char('l'), help: "little words") { app.toggle_little_words() }
-    if ui.is_pressed(:tab, help: "speakers") { ui.focus("speakers") }
+    if ui.is_pressed(:tab, help: "next") { ui.focus("speakers") }
   })
 }
 
@@ -203,7 +204,7 @@ fn speakers_panel(edit app: App, found: Results) {
     (hits, words) = (found.speakers.sum(use => use.hits), app.play.words.size)
     ui.label("Whole play: {rate(hits, words)}, {hits}/{words}", style: muted)
     if ui.is_pressed(:enter, help: "choose") { app.toggle_speaker() }
-    if ui.is_pressed(:tab, help: "lines") { ui.focus("lines") }
+    if ui.is_pressed(:tab, help: "next") { ui.focus("lines") }
   })
 }
 
@@ -221,6 +222,7 @@ fn scene_screen(edit app: App, reader: Reader) {
   }))
 
   if ui.is_pressed(:char('b'), help: "mark") { app.toggle_mark(reader.sentence) }
+  if ui.is_pressed(:char('p'), help: "print") { app.request = :print }
   if ui.is_pressed(:escape, help: "back") { app.reader = none }
   if ui.is_pressed(:char('q'), help: "quit") { ui.quit() }
 }
@@ -276,6 +278,7 @@ fn bookmarks_screen(edit app: App) {
 
   if ui.is_pressed(:enter, help: "scene") { app.open_selected_mark() }
   if ui.is_pressed(:char('d'), help: "delete") { app.remove_selected_mark() }
+  if ui.is_pressed(:char('p'), help: "print") { app.request = :print }
   if ui.is_pressed(:escape, help: "back") { app.shows_marks = false }
   if ui.is_pressed(:char('q'), help: "quit") { ui.quit() }
 }
