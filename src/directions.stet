@@ -33,7 +33,7 @@ fn has_only_stage_words(text: Str) -> Bool {
     and words.keys(text).all(key => stage_words.has(key) or filler_words.has(key))
 }
 
-// True of "Enter Ross" and "Exit a servant", but not of "Enter our gates".
+// True of "Enter Ross" and "Ross exits", but not of "Enter our gates".
 fn is_entrance_or_exit(text: Str) -> Bool {
   spelled = words.split(text)
   [first, ..] = spelled else return false
@@ -44,6 +44,10 @@ fn is_entrance_or_exit(text: Str) -> Bool {
     ["enter" | "exit", next, ..] | ["re", "enter", next, ..] => {
       names_someone = counting_words.has(next) or spelled[1..].any(words.is_capitalized)
       names_someone and not sounds_spoken(text) and not text.contains("{first},")
+    }
+    ["they" | "all" | "both", "enter" | "exit"] => not sounds_spoken(text)
+    [_, "enters" | "exits"] | [_, _, "enters" | "exits"] => {
+      text.trim().trim_suffix(".") == spelled.join(" ") and not sounds_spoken(text)
     }
     else => false
   }
@@ -98,7 +102,15 @@ pub fn is_unmarked(lines: [Str], names: Set<Text>, is_indented: Bool) -> Bool {
   }
 
   // A longer paragraph is likelier to be a song or a letter.
-  lines.size <= 2 and (is_indented or has_stage_word(first) or narrates(first, names))
+  lines.size <= 2
+    and (is_indented
+      or is_in_italics(lines.join(" ").trim())
+      or has_stage_word(first)
+      or narrates(first, names))
+}
+
+fn is_in_italics(text: Str) -> Bool {
+  ["_", "*"].any(mark => text.starts_with(mark) and text.trim_suffix(".").ends_with(mark))
 }
 
 // True of "Nora hides the macaroons", but not of "Nora is hiding them".

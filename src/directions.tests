@@ -32,6 +32,8 @@ test "entrances, exits and effects need no brackets" {
     "Enter Hamlet [reading].",
     "ENTER HAMLET",
     "Exit.",
+    "Lady Macbeth exits.",
+    "They exit.",
     "Exeunt all but Hamlet",
     "Thunder and lightning. Enter three Witches.",
     "Knocking within",
@@ -54,6 +56,9 @@ test "speech may use the words of the stage" {
     "Silence.",
     "SILENCE!",
     "TIME.",
+    "ANN: He enters.",
+    "ANN  He enters.",
+    "Who enters?",
     "BELL.",
     "[Aside] Glamis, and Thane of Cawdor",
     "Knock, knock, knock!",
@@ -70,6 +75,7 @@ test "a paragraph with no label goes by its wording and its indent" {
   names = Set.of(words.keys("Nora"))
   expect is_unmarked(["A bell rings."], names, false)
   expect is_unmarked(["Nora hides the macaroons."], names, false)
+  expect is_unmarked(["_He climbs the wall._"], names, false)
   expect is_unmarked(["A table is set."], names, true)
   expect not is_unmarked(["Nora is gone."], names, false)
   expect not is_unmarked(["Exit Ghost", "The time is out of joint."], names, false)
