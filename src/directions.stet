@@ -87,7 +87,7 @@ pub fn trailing_exit(line: Str) -> Size? {
   if ends_sentence(line[..start]) and is_entrance_or_exit(line[start..]) { start } else { none }
 }
 
-fn ends_sentence(text: Str) -> Bool {
+pub fn ends_sentence(text: Str) -> Bool {
   text.trim_end_chars(ascii_set(" \t\r\n_")).bytes.last() is some('.' | '!' | '?')
 }
 

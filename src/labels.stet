@@ -4,7 +4,7 @@ import ./span { Span }
 import ./words
 
 // What sets a name off from its speech. `gap` is a line break, a tab, two spaces or a direction.
-type Ending = period | colon | gap
+type Ending = period | colon | gap | space
 
 data Form { is_in_capitals: Bool, ending: Ending }
 
@@ -12,14 +12,15 @@ data Form { is_in_capitals: Bool, ending: Ending }
 pub type Candidate { pub readonly name: Text, pub readonly size: Size, form: Form, indent: Size }
 
 // What comes before a candidate's line. A break is a heading or a direction.
-pub type Position = after_blank | after_break | mid_paragraph | in_brackets
+pub type Position = after_blank | after_break | after_sentence | mid_paragraph | in_brackets
 
 const emphasis = ascii_set("_*")
 const max_name_words = 8
 const particles = words.keys("and of the de la du van von")
+const roles = words.keys("man woman boy girl lord lady witch citizen servant soldier guard")
 const interjections = words.keys("""
   i o oh ah yes no ay nay well now so look listen come hark wait stop why what good never nothing
-  remember farewell title author
+  ok okay help remember farewell title author
   """)
 
 // Whether what's between two words keeps them in one name.
@@ -40,6 +41,13 @@ fn is_name_in_capitals(name: Str) -> Bool {
   })
 }
 
+// True of the words between the name and the colon in "NURSE, calling:" or "ORGON, to Dorine:".
+fn is_manner(text: Str) -> Bool {
+  keys = words.keys(text)
+  1 <= keys.size <= 4
+    and (keys[0] is "to" | "aside" or keys[0].ends_with("ing") or keys[0].ends_with("ly"))
+}
+
 // Reads what follows a name, and says how much of it belongs to the label.
 fn parse_ending(after_name: Str) -> (Ending, Size)? {
   rest = after_name.trim_start_chars(emphasis)
@@ -47,6 +55,14 @@ fn parse_ending(after_name: Str) -> (Ending, Size)? {
   if rest.starts_with(".") and not rest.starts_with("..") { return (:period, taken + 1) }
   if rest.trim_start().strip_prefix(":") is some(speech) {
     return (:colon, after_name.size - speech.size)
+  }
+
+  if rest.strip_prefix(", ")?.cut(':') is some((manner, some(speech))) and is_manner(manner) {
+    return (:colon, after_name.size - speech.size)
+  }
+
+  if rest.strip_prefix(" ") is some(speech) and words.is_capitalized(speech) {
+    return (:space, taken)
   }
 
   // A direction may come before the mark, as in "NORA (softly): Yes."
@@ -83,11 +99,20 @@ pub fn parse(line: Str) -> Candidate? {
       if particles.has(text) { continue }
     }
 
-    if not is_name_word(text) { break }
+    if not is_name_word(text) and not (index > 0 and roles.has(text)) { break }
     name = line[start..word.end]
     if name.to_int() is not none or interjections.has(words.key(name)) { continue }
     (ending, size) = parse_ending(line[word.end..]) else continue
     form = Form { is_in_capitals: is_name_in_capitals(name), ending }
+
+    // Only its capitals set a name off from one space, and the I of "HAMLET I die" is spoken.
+    if ending is :space
+        and (not form.is_in_capitals
+          or text is "I" | "O" | "A"
+          or words.key(text).starts_with("i'")) {
+      continue
+    }
+
     longest = Candidate { name, size: word.end + size, form, indent }
   }
 
@@ -114,7 +139,7 @@ pub fn Habits.of(found: [(Candidate, Position)]) -> Habits? {
   form = try commonest(found.map(((candidate, _)) => candidate.form))
   usual = found.filter(((candidate, _)) => candidate.form == form)
   spaced = usual.count(((_, position)) => position is :after_blank)
-  unspaced = usual.count(((_, position)) => position is :mid_paragraph)
+  unspaced = usual.count(((_, position)) => position is :after_sentence | :mid_paragraph)
   is_spaced = spaced > 0 and spaced >= unspaced
   sure = usual.filter(((_, position)) => may_begin_speech(position, is_spaced))
   Habits {
@@ -126,16 +151,16 @@ pub fn Habits.of(found: [(Candidate, Position)]) -> Habits? {
 }
 
 table may_begin_speech(position: Position, is_spaced: Bool) -> Bool {
-  :after_blank or :after_break | _     => true
-  :mid_paragraph               | false => true
-  _                            | _     => false
+  :after_blank or :after_break      | _     => true
+  :after_sentence or :mid_paragraph | false => true
+  _                                 | _     => false
 }
 
 pub fn Habits.is_usual(self, candidate: Candidate) -> Bool { candidate.form == @form }
 
 // Whether a candidate is in the script's usual form, and that form couldn't be a title's.
 pub fn Habits.is_unmistakable(self, candidate: Candidate) -> Bool {
-  @is_usual(candidate) and @form.ending is not :gap
+  @is_usual(candidate) and @form.ending is :period | :colon
 }
 
 pub fn Habits.accepts(self, candidate: Candidate, position: Position) -> Bool {
@@ -145,12 +170,13 @@ pub fn Habits.accepts(self, candidate: Candidate, position: Position) -> Bool {
   opens_paragraph = position is :after_blank | :after_break
   if form.is_in_capitals and form.ending is :colon and (form == @form or is_known) { return true }
   if position is :in_brackets { return false }
-  if form.is_in_capitals {
-    return opens_paragraph
-      or if form.ending == @form.ending { may_begin or is_known } else { may_begin and is_known }
+  if form.is_in_capitals and form.ending == @form.ending {
+    return may_begin or is_known or position is :after_sentence
   }
 
   match form.ending {
+    :space => may_begin and is_known
+    _ if form.is_in_capitals => opens_paragraph or (may_begin and is_known)
     :colon =>
       @form.ending is :colon and (is_known or opens_paragraph or (may_begin and form == @form))
     :gap => may_begin and (@form.ending is :gap or (is_known and not @form.is_in_capitals))

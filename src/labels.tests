@@ -56,3 +56,15 @@ test "a label survives a missing blank line or a change of form" {
   expect is_accepted("NORA: Hello.", "MAID.", :after_blank)
   expect is_accepted("MACBETH", "First Witch", :after_blank)
 }
+
+test "one space is enough after a name in capitals" {
+  speech = each("To be.", "I die.", "I’ll go.", "O God!")
+  expect split_label("KING LEAR {speech}") == ("KING LEAR", speech)
+  expect is_accepted("LEAR", "LEAR Blow, winds.", :after_blank)
+  expect not is_accepted("LEAR", "NOT Cordelia.", :after_blank)
+}
+
+test "a label may have a role or a manner in lower case" {
+  expect split_label("Old man: Hm.") == ("Old man", "Hm.")
+  expect split_label("NURSE, calling: Juliet!") == ("NURSE", "Juliet!")
+}

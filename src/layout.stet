@@ -140,7 +140,9 @@ fn position(script: Str, lines: [Line], at: Size, enclosed: [Span]) -> Position 
   previous = lines.get(at - 1) else return :after_break
   if span.covers(enclosed, lines[at].span.start) { return :in_brackets }
   if is_break(script, previous) { return :after_break }
-  if previous.kind is not :blank { return :mid_paragraph }
+  if previous.kind is not :blank {
+    return if ends_sentence(script, previous) { :after_sentence } else { :mid_paragraph }
+  }
 
   // Even a script that doesn't space its speeches may put a blank line after a heading.
   if lines.get(at - 2) is some(earlier) and is_break(script, earlier) {
@@ -148,6 +150,11 @@ fn position(script: Str, lines: [Line], at: Size, enclosed: [Span]) -> Position 
   } else {
     :after_blank
   }
+}
+
+fn ends_sentence(script: Str, line: Line) -> Bool {
+  label_size = if line.kind is :label(label) { label.size } else { 0 }
+  directions.ends_sentence(line.span.text_in(script)[label_size..])
 }
 
 fn is_break(script: Str, line: Line) -> Bool {

@@ -95,3 +95,8 @@ const scraps =
 test "any jumble of a script's parts can be read" (choices: List<u8>) {
   _ = summary(choices.map(choice => scraps[choice % scraps.size]).join(""))
 }
+
+test "a new speaker is found where a blank line is missing" {
+  expect summary("ANN. Who?\nBOB. Nay.\n\nANN.\nMURDER.\n\nANN. He.\n\nANN. Go.")[..3]
+    == [" ANN: who", " BOB: nay", " ANN: murder"]
+}
