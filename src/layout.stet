@@ -168,6 +168,14 @@ fn habits_from(found: [(Size, Candidate, Position)], first_line: Size) -> Habits
   Habits.of(later.map(((_, candidate, place)) => (candidate, place)))
 }
 
+// What comes before the first heading is a title or a cast list, unless the script is an excerpt or
+// a chorus opens it.
+fn is_front_matter(candidate: Candidate, first_heading: Kind, habits: Habits) -> Bool {
+  is_excerpt = first_heading is :heading(place) and max(place.act else 1, place.scene else 1) > 1
+  is_chorus = words.key(candidate.name) is "chorus" | "narrator"
+  not (habits.is_unmistakable(candidate) and (is_excerpt or is_chorus))
+}
+
 // Turns the candidates that aren't labels into text, and sets the front matter aside.
 fn settle_labels(script: Str, edit lines: [Line]) {
   enclosed = enclosures(script, lines)
@@ -182,9 +190,10 @@ fn settle_labels(script: Str, edit lines: [Line]) {
   first_heading = lines.find_where(line => line.kind is :heading(_))
   habits = habits_from(found, first_heading else 0) else habits_from(found, 0) else return
   for (at, candidate, place) in found {
-    may_be_title =
-      first_heading is some(heading) and at < heading and not habits.is_unmistakable(candidate)
-    if may_be_title or not habits.accepts(candidate, place) { lines[at].kind = :text }
+    is_before_play = first_heading is some(first)
+      and at < first
+      and is_front_matter(candidate, lines[first].kind, habits)
+    if is_before_play or not habits.accepts(candidate, place) { lines[at].kind = :text }
   }
 
   if first_heading is some(first) { mark_contents(edit lines, first, habits) }

@@ -100,3 +100,8 @@ test "a new speaker is found where a blank line is missing" {
   expect summary("ANN. Who?\nBOB. Nay.\n\nANN.\nMURDER.\n\nANN. He.\n\nANN. Go.")[..3]
     == [" ANN: who", " BOB: nay", " ANN: murder"]
 }
+
+test "before the first act, a chorus speaks and a cast list doesn't" {
+  expect summary("ANN: a baker\n\nCHORUS: Behold.\n\nACT I\nANN: Hello.")
+    == [" CHORUS: behold", "1 ANN: hello"]
+}
