@@ -85,6 +85,11 @@ pub fn parse(line: Str) -> Place? {
   if part.scene is none and parse_part(keys[used..]) is some((next, 2)) and next.scene is not none {
     heading.scene = next.scene
     used += 2
+  } else if spans.get(used) is some(number)
+      and text[spans[used - 1].end..number.start] == "."
+      and keys[used].to_int() is some(scene) {
+    heading = Place { act: part.act else part.scene, scene }  // as in "Scene 3.2"
+    used += 1
   }
 
   if not words.is_capitalized(spans[skipped].text_in(text)) { return none }

@@ -15,7 +15,8 @@ test "an act's number may be written in any usual way" {
 test "a scene's heading may describe it, or name its act" {
   expect parse("SCENE XIV. A heath.") == Place { scene: 14 }
   expect parse("Scene 2 — The kitchen") == Place { scene: 2 }
-  expect parse(each("Act 2, Scene 3", "ACT II. SCENE III. A hall.")) == Place { act: 2, scene: 3 }
+  expect parse(each("Act 2, Scene 3", "Scene 2.3", "ACT II. SCENE III. A hall."))
+    == Place { act: 2, scene: 3 }
 }
 
 test "speech that begins like a heading isn't one" {
