@@ -68,6 +68,10 @@ fn search_screen(edit app: App) {
 
 const side_columns = 33
 
+fn help_if(is_shown: Bool, help: Str) -> Str {
+  if is_shown { help } else { "" }
+}
+
 fn concordance_screen(edit app: App, found: Results) {
   ui.autofocus("lines")
   ui.row(() => {
@@ -80,12 +84,15 @@ fn concordance_screen(edit app: App, found: Results) {
 
   sentence_panel(app.play.value, found, found.hits[app.line_row])
   if found.query.is_narrowed() and ui.is_pressed(:escape, help: "all") { app.show_all_lines() }
-  if ui.is_pressed(:char('b'), help: "mark") {
+
+  // The side lists need the line of help for their own keys.
+  is_on_lines = ui.has_focus("lines")
+  if ui.is_pressed(:char('b'), help: help_if(is_on_lines, "mark")) {
     app.toggle_mark(app.play.sentence_of(found.hits[app.line_row]))
   }
 
-  if ui.is_pressed(:char('v'), help: "marks") { app.shows_marks = true }
-  if ui.is_pressed(:char('p'), help: "print") { app.request = :print }
+  if ui.is_pressed(:char('v'), help: help_if(is_on_lines, "marks")) { app.shows_marks = true }
+  if ui.is_pressed(:char('p'), help: help_if(is_on_lines, "print")) { app.request = :print }
   if ui.is_pressed(:char('/'), help: "word") { app.ask_for_word() }
   if ui.is_pressed(:char('q'), help: "quit") { ui.quit() }
 }
@@ -215,10 +222,7 @@ fn scene_screen(edit app: App, reader: Reader) {
   ui.panel(citation, () => ui.with_size((columns, rows) => {
     viewport = Viewport { columns: max(columns - margin_columns, 1), rows }
     ui.canvas((edit frame) => draw_scene(edit frame, app, reader, viewport))
-    ui.on_event(event => {
-      edit moved = app.reader else return false
-      move_reader(edit moved, app.play.value, viewport, event)
-    })
+    if edit app.reader is some(moved) { move_reader(edit moved, app.play.value, viewport) }
   }))
 
   if ui.is_pressed(:char('b'), help: "mark") { app.toggle_mark(reader.sentence) }
@@ -227,17 +231,20 @@ fn scene_screen(edit app: App, reader: Reader) {
   if ui.is_pressed(:char('q'), help: "quit") { ui.quit() }
 }
 
-// Returns false if the event isn't one that moves.
-fn move_reader(edit reader: Reader, play: Play, viewport: Viewport, event: tui.Event) -> Bool {
-  match event {
-    :key(:up, :plain) | :mouse(tui.MouseEvent { act: :scroll_up, .. }) => reader.step(play, -1)
-    :key(:down, :plain) | :mouse(tui.MouseEvent { act: :scroll_down, .. }) => reader.step(play, 1)
-    :key(:page_up, :plain) => reader.scroll(play, viewport, -1)
-    :key(:page_down, :plain) => reader.scroll(play, viewport, 1)
-    else => return false
-  }
+fn move_reader(edit reader: Reader, play: Play, viewport: Viewport) {
+  if ui.is_pressed(:up, help: "previous") { reader.step(play, -1) }
+  if ui.is_pressed(:down, help: "next sentence") { reader.step(play, 1) }
+  if ui.is_pressed(:page_up) { reader.scroll(play, viewport, -1) }
+  if ui.is_pressed(:page_down) { reader.scroll(play, viewport, 1) }
+  ui.on_event(event => {
+    match event {
+      :mouse(tui.MouseEvent { act: :scroll_up, .. }) => reader.step(play, -1)
+      :mouse(tui.MouseEvent { act: :scroll_down, .. }) => reader.step(play, 1)
+      else => return false
+    }
 
-  true
+    true
+  })
 }
 
 const margin_columns = 3

@@ -150,3 +150,13 @@ test "no keys, clicks or screen size leave a selection off its list" (
     expect app.results is some(found) and app.line_row < found.hits.size
   }
 }
+
+test "each screen's keys fit on one line" {
+  keys = each("", "\t", "\t\r", "\t\r\t", "\t\r\t\t", "\r", "v")
+  rows = screen_after("blood\r{keys}").lines()
+  expect rows[22].starts_with("╰") and rows[23].contains("q quit")
+}
+
+test "the selected line is highlighted" {
+  expect ui.highlighted_text(frame_after("blood\r{down}")).contains("gouts of blood")
+}
