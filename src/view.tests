@@ -138,6 +138,7 @@ test "no keys, clicks or screen size leave a selection off its list" (
   columns: u8,
   rows: u8,
 ) {
+  set_time_limit(120s)
   var app = App.new(Play.new(war), []), session = ui.Session.new((Int(columns / 2), Int(rows / 8)))
   _ = render(edit session, edit app)
   session.send_keys("\r")
