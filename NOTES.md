@@ -12,3 +12,23 @@
 4. Speakers are ranked by their uses relative to how much they say, and the raw counts beside them are true.
 5. Every printed quotation matches the script letter for letter, under the right act, scene and speaker.
 6. I don't lose a bookmark unless I remove it, and printing never overwrites a file of mine.
+
+## Other rules
+- Case and the shape of an apostrophe don't distinguish words, but accents and endings do: "blood" doesn't find "blood's".
+- A hyphen separates words, so "to-morrow" is two words, and is found as a phrase. An apostrophe at a word's edge is ignored.
+- Enter in the search box looks up the highlighted suggestion, which is the typed word itself if anyone says it.
+- A neighbor is within five spoken words, in the same speech. Neighbors rank by how many lines they're near, and the rarer word wins a tie.
+- Several neighbors can be chosen, and a line must have them all. They move to the top of their list. One speaker can be chosen at a time.
+- Choosing neighbors narrows the speakers' uses too, but their totals of words are always for the whole play.
+- Speakers who never use the word aren't listed. There's no minimum size of part, and ties go by first use.
+- Labels that differ only in case are one speaker. "ALL" and "ROSS and ANGUS" are speakers of their own.
+- A title page, contents, a cast list, Project Gutenberg's notices and text before a scene's first label aren't spoken.
+- A prologue or an epilogue with no label is spoken by "Prologue" or "Epilogue".
+- Citations use Arabic numbers, and leave out an act or a scene that the script doesn't give.
+- A blank line ends a sentence. A direction that interrupts a sentence stays in its quotation.
+- Quotations print in the play's order, and bookmarked sentences that follow each other in a speech print as one.
+- If the sheet's name is taken, the next is numbered, as in macbeth-quotations-2.txt.
+- Bookmarks are saved at each change, under the script's file name, in $XDG_DATA_HOME/concordance or ~/.local/share/concordance. Another window sees them when it next starts.
+- A bookmark whose sentence is no longer in the script is kept and flagged, and isn't printed.
+- A bookmark that can't be saved is reported, and lasts for that run. A damaged file of bookmarks stops the program from starting, and is never overwritten.
+- A script that isn't UTF-8, has an escape or NUL character, or has no speeches is refused with exit code 1.
