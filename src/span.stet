@@ -44,6 +44,8 @@ pub fn without(whole: Span, cuts: [Span]) -> List<Span> {
   ordered = cuts.sorted_by(cut => cut.start)
   for done, cut in ordered {
     invariant whole.start <= start and every earlier in ordered[..done] { earlier.end <= start }
+
+    // A part starts after the earlier cuts, and ends before the later ones since they're sorted.
     invariant every part in parts {
       whole.contains(part) and every other in ordered { part.is_apart_from(other) }
     }
