@@ -51,8 +51,9 @@ fn perform(request: Request, app: App, files: Files) -> Text {
 }
 
 fn run_view(edit app: App, files: Files) -> ui.Ending {
-  // No key uses Alt, so Esc and a quick second key are two keys.
-  options = ui.Options { uses_alt: false }
+  // No key uses Alt, so Esc and a quick second key are two keys. Leaving type-ahead also lets an
+  // Enter that was typed while the script loaded count as one.
+  options = ui.Options { uses_alt: false, leaves_type_ahead: true }
   ui.run(edit app, options, (edit draft, edit provider) => with ui.View = edit provider {
     view.show(edit draft)
     if draft.request.take() is some(request) { draft.notice = perform(request, draft, files) }

@@ -128,3 +128,9 @@ test "a quotation that no longer matches the script isn't printed, or forgotten"
     expect run_command("--print plays/macbeth.txt") == CommandResult { stdout: bell + murky }
   })
 }
+
+test "a word that's typed while the script loads is looked up" with scenarios {
+  with_machine(
+    () => press(start_command("plays/macbeth.txt", has_terminal: true), "blood\n", "13 uses")
+  )
+}
