@@ -134,3 +134,13 @@ test "a word that's typed while the script loads is looked up" with scenarios {
     () => press(start_command("plays/macbeth.txt", has_terminal: true), "blood\n", "13 uses")
   )
 }
+
+test "a quotation leaves out its label's manner, and cites the name" with scenarios {
+  script = samples.crucible.replace("get ", each("get ", "get\n"))
+  with_machine(() => {
+    write_file("crucible.txt", script)
+    press(start_command("crucible.txt", has_terminal: true), "name\rbv", "1 bookmark")
+    expect run_command("--print crucible.txt")
+      == CommandResult { stdout: "Because it is my name!\n    -- Act 1, PROCTOR\n\n" }
+  })
+}

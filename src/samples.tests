@@ -5,3 +5,20 @@ const macbeth_bytes: [u8] = embed "../samples/macbeth.txt"
 pub fn macbeth_script() -> Text { macbeth_bytes.utf8() else panic("the sample is UTF-8") }
 
 pub fn macbeth() -> Play { Play.new(macbeth_script()) }
+
+// Its labels say how each line is spoken.
+pub const crucible = """
+  ACT ONE
+
+  PARRIS: Out of here!
+
+  ABIGAIL: Uncle? The doctor is here.
+
+  SUSANNA, craning around Parris to get a look at Betty: He bid me come and tell you.
+
+  PARRIS: Then he must search on.
+
+  MRS. PUTNAM, full of breath, shiny-eyed: It is a marvel.
+
+  PROCTOR, with a cry of his whole soul: Because it is my name!
+  """

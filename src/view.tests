@@ -69,10 +69,15 @@ const war = """
   PAGE: Cold war!
   """
 
-test "the side lists show their ranks and raw counts" {
-  rows = screen_after("war\r", war)
+// The screen's rows once a word is looked up, without their borders and padding.
+fn rows_for(word: Str, script: Str) -> List<Text> {
+  screen_after("{word}\r", script)
     .lines()
     .map(row => row.split_text("│").join(" ").words().list().join(" "))
+}
+
+test "the side lists show their ranks and raw counts" {
+  rows = rows_for("war", war)
   expect rows[2].contains("cold 3") and rows[3].contains("peace 2")
   page = rows.find("PAGE 500.0 1/2") else panic("the page is listed")
   expect rows[page + 1] == "KING 187.5 3/16" and rows.has("Whole play: 222.2, 4/18")
@@ -160,4 +165,39 @@ test "each screen's keys fit on one line" {
 
 test "the selected line is highlighted" {
   expect ui.highlighted_text(frame_after("blood\r{down}")).contains("gouts of blood")
+}
+
+// The list of a word's speakers, each with a rate and its raw counts.
+fn speakers_of(word: Str, script: Str) -> List<Text> {
+  rows_for(word, script).filter(row => {
+    row.cut_last('/').1?.to_int() is not none and not row.starts_with("Whole play")
+  })
+}
+
+fn is_unspoken(word: Str, script: Str) -> Bool {
+  screen_after("{word}\r", script).contains("Nobody says \"{word}\"")
+}
+
+test "a label's manner isn't spoken, and its name gets the speech" {
+  script = samples.crucible.replace("get ", each("get ", "get\n"))
+  expect screen_after("", script).contains("29 words, spoken by 5 speakers")
+  for word in ["craning", "Betty", "Putnam", "breath", "soul"] { expect is_unspoken(word, script) }
+  expect speakers_of("Bid", script) == ["SUSANNA 142.9 1/7"]
+  expect speakers_of("Marvel", script) == ["MRS. PUTNAM 250.0 1/4"]
+}
+
+test "a name that isn't in capitals has a manner only where it opens a paragraph" {
+  script = """
+    Parris: Out of here!
+
+    Abigail: I will go.
+
+    Parris, in terror: Stay with me.
+
+    Abigail: Very well. But,
+    Parris, hear this: I never lied.
+    """
+  expect is_unspoken("terror", script)
+  expect speakers_of("Stay", script) == ["Parris 166.7 1/6"]
+  expect speakers_of(each("Lied", "Parris"), script) == ["Abigail 83.3 1/12"]
 }
