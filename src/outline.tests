@@ -105,3 +105,58 @@ test "before the first act, a chorus speaks and a cast list doesn't" {
   expect summary("ANN: a baker\n\nCHORUS: Behold.\n\nACT I\nANN: Hello.")
     == [" CHORUS: behold", "1 ANN: hello"]
 }
+
+// A manner's words include some that could pass for a name, a label or a direction.
+const manner_words: List<Text> = [
+  "softly", "to", "his", "shiny-eyed", "Ann", "Lady Grey", "Mrs. Grey", "exits", "you", "(so)",
+]
+
+table Joint  | written: Str {
+  space      | " "
+  comma      | ", "
+  wrap       | "\n"
+  comma_wrap | ",\n"
+}
+
+type Manner = List<(Joint, u8)>
+
+// Writes what comes between a name and its colon, which may be nothing.
+fn written(manner: Manner) -> Text {
+  var text = ""
+  for (joint, choice) in manner {
+    text.add(if text.is_empty() { ",{joint.written.trim_prefix(",")}" } else { joint.written })
+    text.add(manner_words[choice % manner_words.size])
+  }
+
+  text
+}
+
+table Style | between: Str | has_capitals: Bool {
+  spaced    | "\n\n"       | true
+  unspaced  | "\n"         | true
+  casual    | "\n\n"       | false
+}
+
+test "a manner changes neither who speaks nor what's said" (
+  style: Style,
+  has_crlf: Bool,
+  turns: List<(u8, Manner, Saying)>,
+) {
+  titles: List<Text> = ["Ann", "Mrs. Grey", "First Witch", "Duke of York"]
+  names = titles.map(title => if style.has_capitals { title.upper_ascii() } else { title })
+  var speeches = List<Text>(), expected = List<Text>()
+  for (choice, manner, saying) in turns {
+    name = names[choice % names.size]
+    speeches.push("{name}{written(manner)}: {saying.written}")
+    expected.push("1 {name}: {saying.spoken}")
+
+    // Only a name in capitals does without a plain label.
+    if not style.has_capitals {
+      speeches.push("{name}: Amen.")
+      expected.push("1 {name}: amen")
+    }
+  }
+
+  script = "ACT I\n\n{speeches.join(style.between)}"
+  expect summary(script.replace("\n", if has_crlf { "\r\n" } else { "\n" })) == expected
+}
