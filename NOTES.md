@@ -2,11 +2,12 @@
 
 ## Open questions
 - **What does a "plain script" look like?** SPEC.md names no format. The program reads the layouts that students are likely to download or type, and has to guess where a direction isn't marked.
+- **Should `Dorine, aside:` be a label in a script with no blank lines?** A name that isn't in capitals may have a manner only where it opens a paragraph, which is taken to mean after a blank line, a heading or a direction. Elsewhere that line is read as speech.
 - **How long is a quotation?** It's taken to be the sentence around the word.
 - **What does "print" mean?** It's taken to be plain text, in a file or on standard output. No printer is driven.
 
 ## Rules that must always hold
-1. Stage directions and speaker labels never count as spoken words.
+1. Stage directions and speaker labels never count as spoken words. That covers a label's manner, and the speech after a label belongs to the name in it.
 2. I see every use of my word, once each, in the play's order, with the word in the center.
 3. Choosing a neighbor or a speaker leaves just the lines that have it, as many as the list said.
 4. Speakers are ranked by their uses relative to how much they say, and the raw counts beside them are true.
@@ -22,6 +23,9 @@
 - Choosing neighbors narrows the speakers' uses too, but their totals of words are always for the whole play.
 - Speakers who never use the word aren't listed. There's no minimum size of part, and ties go by first use.
 - Labels that differ only in case are one speaker. "ALL" and "ROSS and ANGUS" are speakers of their own.
+- In a script whose labels end in a colon, a name in capitals may have a manner on any line that isn't in brackets. If blank lines separate the speeches, the line before mustn't break off in mid-sentence. In other scripts, only a short and evident manner counts, as in "NURSE, calling:".
+- A manner doesn't run past a blank line, or end at a colon in brackets or parentheses. It runs on to a line that looks like a label only from one that breaks off in mid-sentence. With no blank lines between speeches, a label of the usual form wins unless it follows a word such as "to" or "Mrs.".
+- A comma joins names only after a word in capitals, so "Ross, Angus:" is Ross with a manner.
 - A title page, contents, a cast list, Project Gutenberg's notices and text before a scene's first label aren't spoken.
 - A prologue or an epilogue with no label is spoken by "Prologue" or "Epilogue".
 - Citations use Arabic numbers, and leave out an act or a scene that the script doesn't give.

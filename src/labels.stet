@@ -8,8 +8,16 @@ type Ending = period | colon | gap | space
 
 data Form { is_in_capitals: Bool, ending: Ending }
 
-// The start of a line that looks like a label. `size` is how many of the line's bytes it takes.
-pub type Candidate { pub readonly name: Text, pub readonly size: Size, form: Form, indent: Size }
+// The start of a line that looks like a label.
+pub type Candidate {
+  pub readonly name: Text,
+  // How many bytes it takes, from the start of its line. A manner may take it past that line's end.
+  pub readonly size: Size,
+  form: Form,
+  indent: Size,
+  // Whether it says how the line is spoken, as "PROCTOR, with a cry:" does.
+  has_manner: Bool,
+}
 
 // What comes before a candidate's line. A break is a heading or a direction.
 pub type Position = after_blank | after_break | after_sentence | mid_paragraph | in_brackets
@@ -18,6 +26,7 @@ const emphasis = ascii_set("_*")
 const max_name_words = 8
 const particles = words.keys("and of the de la du van von")
 const roles = words.keys("man woman boy girl lord lady witch citizen servant soldier guard")
+const linking_words = words.keys("and at behind beside for from of on over the to toward with")
 const interjections = words.keys("""
   i o oh ah yes no ay nay well now so look listen come hark wait stop why what good never nothing
   ok okay help remember farewell title author
@@ -42,7 +51,8 @@ fn is_name_in_capitals(name: Str) -> Bool {
 }
 
 // True of the words between the name and the colon in "NURSE, calling:" or "ORGON, to Dorine:".
-fn is_manner(text: Str) -> Bool {
+// These show a manner even in a script whose other labels don't end in a colon.
+fn is_evident_manner(text: Str) -> Bool {
   keys = words.keys(text)
   1 <= keys.size <= 4
     and (keys[0] is "to" | "aside" or keys[0].ends_with("ing") or keys[0].ends_with("ly"))
@@ -57,7 +67,8 @@ fn parse_ending(after_name: Str) -> (Ending, Size)? {
     return (:colon, after_name.size - speech.size)
   }
 
-  if rest.strip_prefix(", ")?.cut(':') is some((manner, some(speech))) and is_manner(manner) {
+  if rest.strip_prefix(", ")?.cut(':') is some((manner, some(speech)))
+      and is_evident_manner(manner) {
     return (:colon, after_name.size - speech.size)
   }
 
@@ -83,14 +94,15 @@ fn parse_ending(after_name: Str) -> (Ending, Size)? {
   }
 }
 
-pub fn parse(line: Str) -> Candidate? {
-  indent = line.size - line.trim_start().size
-  spans = words.find(line, Span { start: 0, end: line.size })
-  start = (try spans.first()).start
-  if not line[..start].trim().trim_chars(emphasis).is_empty() { return none }
+pub fn indent(line: Str) -> Size { line.size - line.trim_start().size }
 
-  // The longest name wins, so that "MRS. LINDE." isn't taken for "MRS."
-  var longest: Candidate? = none
+// The names that a line could begin with, from the shortest, each with its last word.
+fn leading_names(line: Str) -> List<(Span, Str)> {
+  var names = List<(Span, Str)>()
+  spans = words.find(line, Span { start: 0, end: line.size })
+  start = (spans.first() else return names).start
+  if not line[..start].trim().trim_chars(emphasis).is_empty() { return names }
+
   for index, word in spans.first_items(max_name_words) {
     text = word.text_in(line)
     if index > 0 {
@@ -102,29 +114,62 @@ pub fn parse(line: Str) -> Candidate? {
     if not is_name_word(text) and not (index > 0 and roles.has(text)) { break }
     name = line[start..word.end]
     if name.to_int() is not none or interjections.has(words.key(name)) { continue }
-    (ending, size) = parse_ending(line[word.end..]) else continue
+    names.push((Span { start, end: word.end }, text))
+  }
+
+  names
+}
+
+pub fn parse(line: Str) -> Candidate? {
+  // The longest name wins, so that "MRS. LINDE." isn't taken for "MRS."
+  var longest: Candidate? = none
+  for (found, last_word) in leading_names(line) {
+    name = found.text_in(line)
+    (ending, size) = parse_ending(line[found.end..]) else continue
     form = Form { is_in_capitals: is_name_in_capitals(name), ending }
 
     // Only its capitals set a name off from one space, and the I of "HAMLET I die" is spoken.
     if ending is :space
         and (not form.is_in_capitals
-          or text is "I" | "O" | "A"
-          or words.key(text).starts_with("i'")) {
+          or last_word is "I" | "O" | "A"
+          or words.key(last_word).starts_with("i'")) {
       continue
     }
 
-    longest = Candidate { name, size: word.end + size, form, indent }
+    has_manner = line[found.end..found.end + size].has(',')
+    longest = Candidate { name, size: found.end + size, form, indent: indent(line), has_manner }
   }
 
   longest
+}
+
+pub fn Candidate.is_plain_with_colon(self) -> Bool { @form.ending is :colon and not @has_manner }
+
+// Speech can look like a label with a manner, as "Parris, hear this:" does.
+fn Candidate.needs_plain_label(self) -> Bool { @has_manner and not @form.is_in_capitals }
+
+// Whether a comma in this name is between names, as it isn't in "PARRIS, Betty" or "PARRIS, 45".
+fn joins_only_names(name: Str) -> Bool {
+  not name.has(',')
+    or (is_name_in_capitals(name) and name.split(',').all(part => part.trim().to_int() is none))
+}
+
+// The last word of a line that breaks off in the middle of a sentence.
+fn open_end(line: Str) -> Str? {
+  last = try words.find(line, Span { start: 0, end: line.size }).last()
+  (word, marks) = (last.text_in(line), line[last.end..].trim())
+  is_finished = marks.chars.any(mark => mark is '.' | '!' | '?' | '…' | '-' | '–' | '—' | ']')
+  if not is_finished or (marks == "." and words.is_abbreviation(word)) { word } else { none }
 }
 
 // How a script writes its labels.
 pub type Habits {
   form: Form,
   indent: Size,
-  // Whether blank lines separate its speeches.
+  // Whether blank lines separate its speeches, and whether they don't. A script shows neither if
+  // each of its labels follows a heading or a direction.
   is_spaced: Bool,
+  is_unspaced: Bool,
   // The names that appear in the usual form, where a speech would begin.
   names: Set<Text>,
 }
@@ -141,14 +186,31 @@ pub fn Habits.of(found: [(Candidate, Position)]) -> Habits? {
   spaced = usual.count(((_, position)) => position is :after_blank)
   unspaced = usual.count(((_, position)) => position is :after_sentence | :mid_paragraph)
   is_spaced = spaced > 0 and spaced >= unspaced
-  sure = usual.filter(((_, position)) => may_begin_speech(position, is_spaced))
+  sure = usual.filter(((candidate, position)) => {
+    may_begin_speech(position, is_spaced) and not candidate.needs_plain_label()
+  })
+
   Habits {
     form,
     indent: try commonest(usual.map(((candidate, _)) => candidate.indent)),
     is_spaced,
+    is_unspaced: unspaced > spaced,
     names: Set.of(sure.map(((candidate, _)) => words.key(candidate.name))),
   }
 }
+
+// The habits of a script like The Crucible, for trying whether a script has manners.
+pub fn Habits.with_colons() -> Habits {
+  Habits {
+    form: Form { is_in_capitals: true, ending: :colon },
+    indent: 0,
+    is_spaced: true,
+    is_unspaced: false,
+    names: Set(),
+  }
+}
+
+pub fn Habits.has_colons(self) -> Bool { @form.ending is :colon }
 
 table may_begin_speech(position: Position, is_spaced: Bool) -> Bool {
   :after_blank or :after_break      | _     => true
@@ -170,6 +232,8 @@ pub fn Habits.accepts(self, candidate: Candidate, position: Position) -> Bool {
   opens_paragraph = position is :after_blank | :after_break
   if form.is_in_capitals and form.ending is :colon and (form == @form or is_known) { return true }
   if position is :in_brackets { return false }
+
+  if candidate.needs_plain_label() { return false }  // `accepts_manner` decides these.
   if form.is_in_capitals and form.ending == @form.ending {
     return may_begin or is_known or position is :after_sentence
   }
@@ -184,4 +248,52 @@ pub fn Habits.accepts(self, candidate: Candidate, position: Position) -> Bool {
     // paragraph.
     :period => form == @form and (opens_paragraph or (may_begin and candidate.indent == @indent))
   }
+}
+
+// Reads a name and a comma as the start of a label, which a colon ends after `size` bytes.
+pub fn Habits.parse_with_manner(self, line: Str, size: Size) -> Candidate? {
+  if not line.first_bytes(size).has(',') { return none }
+  (found, _) = try leading_names(line).last_where(((each, _)) => {
+    line[each.end..].trim_start_chars(emphasis).starts_with(",")
+      and joins_only_names(each.text_in(line))
+  })
+
+  name = found.text_in(line)
+
+  // What follows the comma in "MACBETH, LENNOX:" is another speaker.
+  is_joint = parse(line) is some(plain)
+    and plain.name.size > name.size
+    and plain.is_plain_with_colon()
+    and (plain.form.is_in_capitals or @names.has(words.key(plain.name[name.size + 1..].trim())))
+  if is_joint { return none }
+
+  form = Form { is_in_capitals: is_name_in_capitals(name), ending: :colon }
+  Candidate { name, size, form, indent: indent(line), has_manner: true }
+}
+
+// `previous` is the line before, and `plain_names` has the names in the script's plain labels, as
+// they're spelled.
+pub fn Habits.accepts_manner(
+  self,
+  candidate: Candidate,
+  position: Position,
+  previous: Str,
+  plain_names: Set<Text>,
+) -> Bool {
+  if candidate.needs_plain_label() {
+    return position is :after_blank | :after_break and plain_names.has(candidate.name)
+  }
+
+  may_begin_speech(position, @is_spaced)
+    or (position is not :in_brackets and open_end(previous) is none)
+}
+
+// Whether a manner could run on from this line to the next, though that looks like a label or a
+// direction. "SUSANNA, turning to" does run on to "BETTY:", but "BETTY, come here." doesn't.
+pub fn Habits.may_run_on(self, line: Str, next_label: Candidate?) -> Bool {
+  last_word = open_end(line) else return false
+
+  // With no blank lines to end speeches, it takes more to overrule a label of the usual form.
+  is_sure = @is_unspaced and next_label is some(label) and @is_usual(label)
+  not is_sure or linking_words.has(last_word) or words.is_abbreviation(last_word)
 }

@@ -1,7 +1,7 @@
 // Decides what each line of a script is.
 import ./directions
 import ./headings { Place }
-import ./labels { Candidate, Habits, Position }
+import ./labels { Candidate, Habits, Position, indent }
 import ./span { Span }
 import ./words
 
@@ -163,22 +163,7 @@ fn is_break(script: Str, line: Line) -> Bool {
     or (text.first() is some('[' | '(') and text.last() is some(']' | ')'))
 }
 
-fn habits_from(found: [(Size, Candidate, Position)], first_line: Size) -> Habits? {
-  later = found.filter(((at, _, _)) => at >= first_line)
-  Habits.of(later.map(((_, candidate, place)) => (candidate, place)))
-}
-
-// What comes before the first heading is a title or a cast list, unless the script is an excerpt or
-// a chorus opens it.
-fn is_front_matter(candidate: Candidate, first_heading: Kind, habits: Habits) -> Bool {
-  is_excerpt = first_heading is :heading(place) and max(place.act else 1, place.scene else 1) > 1
-  is_chorus = words.key(candidate.name) is "chorus" | "narrator"
-  not (habits.is_unmistakable(candidate) and (is_excerpt or is_chorus))
-}
-
-// Turns the candidates that aren't labels into text, and sets the front matter aside.
-fn settle_labels(script: Str, edit lines: [Line]) {
-  enclosed = enclosures(script, lines)
+fn candidates(script: Str, lines: [Line], enclosed: [Span]) -> List<(Size, Candidate, Position)> {
   var found = List<(Size, Candidate, Position)>()
   for at, line in lines {
     if line.kind is :label(candidate) {
@@ -186,17 +171,109 @@ fn settle_labels(script: Str, edit lines: [Line]) {
     }
   }
 
-  // A title page says nothing about how the play itself is laid out.
+  found
+}
+
+// A title page says nothing about how the play itself is laid out, unless it's all that there is.
+fn habits_from(found: [(Size, Candidate, Position)], first_heading: Size?) -> Habits? {
+  later = found[found.partition_point(((at, _, _)) => at < (first_heading else 0))..]
+  sample = if later.is_empty() { found } else { later }
+  Habits.of(sample.map(((_, candidate, place)) => (candidate, place)))
+}
+
+// What comes before the first heading is a title or a cast list, unless the script is an excerpt or
+// a chorus opens it.
+fn is_before_play(
+  lines: [Line],
+  first_heading: Size?,
+  at: Size,
+  candidate: Candidate,
+  habits: Habits,
+) -> Bool {
+  first = first_heading else return false
+  if at >= first { return false }
+  is_excerpt =
+    lines[first].kind is :heading(place) and max(place.act else 1, place.scene else 1) > 1
+  is_chorus = words.key(candidate.name) is "chorus" | "narrator"
+  not (habits.is_unmistakable(candidate) and (is_excerpt or is_chorus))
+}
+
+// Turns the candidates that aren't labels into text, finds the labels that have a manner, and sets
+// the front matter aside.
+fn settle_labels(script: Str, edit lines: [Line]) {
+  enclosed = enclosures(script, lines)
+  found = candidates(script, lines, enclosed)
   first_heading = lines.find_where(line => line.kind is :heading(_))
-  habits = habits_from(found, first_heading else 0) else habits_from(found, 0) else return
-  for (at, candidate, place) in found {
-    is_before_play = first_heading is some(first)
-      and at < first
-      and is_front_matter(candidate, lines[first].kind, habits)
-    if is_before_play or not habits.accepts(candidate, place) { lines[at].kind = :text }
+
+  // Labels with a manner may be all that shows that a script's labels end in a colon.
+  var trial: List<Line> = copy lines
+  mark_manners(script, edit trial, enclosed, Habits.with_colons())
+  habits = match habits_from(candidates(script, trial, enclosed), first_heading) {
+    some(tried) if tried.has_colons() => tried
+    else => habits_from(found, first_heading) else return
   }
 
+  for (at, candidate, place) in found {
+    if is_before_play(lines, first_heading, at, candidate, habits)
+        or not habits.accepts(candidate, place) {
+      lines[at].kind = :text
+    }
+  }
+
+  if habits.has_colons() { mark_manners(script, edit lines, enclosed, habits) }
   if first_heading is some(first) { mark_contents(edit lines, first, habits) }
+}
+
+// Finds labels such as "PROCTOR, with a cry:". If one runs on, its later lines become text.
+fn mark_manners(script: Str, edit lines: [Line], enclosed: [Span], habits: Habits) {
+  first_heading = lines.find_where(line => line.kind is :heading(_))
+  var plain_names = Set<Text>()
+  for line in lines {
+    if line.kind is :label(label) and label.is_plain_with_colon() { plain_names.add(label.name) }
+  }
+
+  // Going backward, `colon` is where a label that began on this line would end. Any line that it
+  // would cover is text already, or is before `covered_end`.
+  var colon: Size? = none, covered_end = lines.size
+  for at in reverse 0..lines.size {
+    line = lines[at].span
+    if lines[at].kind is :blank | :heading(_) | :apparatus {
+      colon = none
+    } else if first_colon(script, line, enclosed) is some(own) {
+      (colon, covered_end) = (own, at + 1)
+    } else if colon is not none and not runs_on(line.text_in(script), lines[at + 1].kind, habits) {
+      colon = none
+    }
+
+    if lines[at].kind is :direction { continue }
+    size = (colon else continue) + 1 - line.start
+    candidate = habits.parse_with_manner(line.text_in(script), size) else continue
+    previous = lines.get(at - 1)?.span.text_in(script) else ""
+    place = position(script, lines, at, enclosed)
+    if habits.accepts_manner(candidate, place, previous, plain_names)
+        and not is_before_play(lines, first_heading, at, candidate, habits) {
+      mark(edit lines[at..covered_end], :text)
+      lines[at].kind = :label(candidate)
+      covered_end = at + 1
+    }
+  }
+}
+
+// A colon inside a direction ends no label.
+fn first_colon(script: Str, line: Span, enclosed: [Span]) -> Size? {
+  for at in line.start..line.end {
+    if script[at] == ':' and not span.covers(enclosed, at) { return at }
+  }
+
+  none
+}
+
+fn runs_on(line: Str, next: Kind, habits: Habits) -> Bool {
+  match next {
+    :text => true
+    :label(label) => habits.may_run_on(line, label)
+    else => habits.may_run_on(line, none)
+  }
 }
 
 // A table of contents is a run of headings with next to no speech, after which its first heading
@@ -216,8 +293,6 @@ fn encloses_directions(script: Str, lines: [Line]) -> Bool {
       line => line.kind is not :direction or not words.keys(line.span.text_in(script)).has("enter")
     )
 }
-
-fn indent(line: Str) -> Size { line.size - line.trim_start().size }
 
 fn mark_bare_directions(script: Str, edit lines: [Line]) {
   if encloses_directions(script, lines) { return }
@@ -245,6 +320,7 @@ fn mark_bare_directions(script: Str, edit lines: [Line]) {
     }
 
     // Some scripts leave a blank line between a label and its speech.
-    awaits_speech = lines[at - 1].kind is :label(label) and last[label.size..].is_blank()
+    awaits_speech = lines[start].kind is :label(label)
+      and script[lines[start].span.start + label.size..lines[at - 1].span.end].is_blank()
   }
 }

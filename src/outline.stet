@@ -26,7 +26,7 @@ pub spec fn is_clear_of(part: Span, label: Span, unspoken: [Span]) -> Bool {
 
 pub data Outline { scenes: List<Scene>, speeches: List<Speech> }
 
-// A speech whose directions haven't been found yet. Its label is on the first of its lines.
+// A speech whose directions haven't been found yet. Its label begins the first of its lines.
 data Draft { scene: Size, name: Text, label: Span, lines: List<Line> }
 
 fn Draft.body(self) -> Span {
@@ -86,7 +86,9 @@ fn finish(script: Str, draft: Draft, parenthesized: Set<Span>) -> Speech {
   unspoken = span.merged(
     directions.in_brackets(script, body)
       + directions.in_parentheses(script, body).filter(pair => parenthesized.has(pair))
-      + draft.lines.filter_map(line => bare_direction(script, line))
+      + draft.lines
+        .filter_map(line => bare_direction(script, line))
+        .filter(direction => direction.start >= body.start)
   )
   spoken = span.without(body, unspoken)
   Speech { scene: draft.scene, name: draft.name, label: draft.label, directions: unspoken, spoken }

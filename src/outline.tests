@@ -89,7 +89,7 @@ test "a play reads the same in every edition" (edition: Edition, turns: List<Tur
 }
 
 const scraps =
-  "\n|\n\n|\r| |.|:|[|]|(|)|_|é|’|ANN|Bob|ACT I|SCENE 2|PROLOGUE|CAST|THE|Exit|Enter ".split('|')
+  "\n|\n\n|\r| |.|,|:|[|]|(|)|_|é|’|ANN|Bob|ACT I|SCENE 2|PROLOGUE|CAST|THE|Exit|Enter ".split('|')
     .map(scrap => "{scrap}")
 
 test "any jumble of a script's parts can be read" (choices: List<u8>) {
@@ -107,9 +107,12 @@ test "before the first act, a chorus speaks and a cast list doesn't" {
 }
 
 // A manner's words include some that could pass for a name, a label or a direction.
-const manner_words: List<Text> = [
-  "softly", "to", "his", "shiny-eyed", "Ann", "Lady Grey", "Mrs. Grey", "exits", "you", "(so)",
+const first_words: List<Text> = [
+  "softly", "to", "his", "shiny-eyed", "Lady Grey", "exits", "you", "(so)",
 ]
+
+// Straight after the comma, a speaker's name would make a joint label.
+const later_words: List<Text> = first_words + ["Ann", "Mrs. Grey"]
 
 table Joint  | written: Str {
   space      | " "
@@ -124,8 +127,11 @@ type Manner = List<(Joint, u8)>
 fn written(manner: Manner) -> Text {
   var text = ""
   for (joint, choice) in manner {
-    text.add(if text.is_empty() { ",{joint.written.trim_prefix(",")}" } else { joint.written })
-    text.add(manner_words[choice % manner_words.size])
+    text += if text.is_empty() {
+      ",{joint.written.trim_prefix(",")}{first_words[choice % first_words.size]}"
+    } else {
+      "{joint.written}{later_words[choice % later_words.size]}"
+    }
   }
 
   text
@@ -159,4 +165,63 @@ test "a manner changes neither who speaks nor what's said" (
 
   script = "ACT I\n\n{speeches.join(style.between)}"
   expect summary(script.replace("\n", if has_crlf { "\r\n" } else { "\n" })) == expected
+}
+
+test "a name in capitals needs no other label, and its manner may have any words" {
+  manner = each(
+    "with a cry",
+    "Quietly",
+    "Betty, Mercy and Ann watching",
+    "MRS. GREY beside him",
+    "35, a farmer",
+    "he rises. Exit Ann",
+    "[a note: see below] rising",
+    "turning to\nANN",
+    "turning to Mrs.\nGREY",
+    "as\nAnn exits\nslowly",
+  )
+  expect summary("MR. GREY, {manner}: Time flies: go.") == [" MR. GREY: time flies go"]
+}
+
+test "a manner may run on to a line that looks like another speaker's label" {
+  expect summary("ANN: One.\n\nBOB, eyeing {each("poor", "(as ever)")}\n{each("Ann", "ANN")}: Two.")
+    == [" ANN: one", " BOB: two"]
+  expect summary("Ann, eyeing\nBob: One.\n\n[Exit.]\n\nAnn: Two.") == [" Ann: one", " Ann: two"]
+}
+
+test "a joint label keeps all its names, with a manner or without" {
+  name = each("MACBETH, LENNOX", "ROSS, ANGUS, and LENNOX", "ROSS and ANGUS")
+  expect summary("{name}{each("", ", both at once")}: What?") == [" {name}: what"]
+  expect summary("ANN: Go.\n\nBOB, Ann: No.") == [" ANN: go", " BOB, Ann: no"]
+  expect summary("ANN: Go.\n\nBOB, Ann beside him: No.") == [" ANN: go", " BOB: no"]
+}
+
+test "a name that isn't in capitals needs a plain label that's spelled the same" {
+  other = each("", "BOB: No.\n\n", "Bob, in terror: No.\n\n", "Ann: I told\nBob: no.\n\n")
+  line = each("Bob, hear this: go.", "Bob, truly: go.")
+  speeches = summary("Bob: a baker\n\nACT I\n\n{other}Ann: One.\n\nAnn: Two.\n\n{line}")
+  expect speeches[speeches.size - 1].starts_with("1 Ann: two bob")
+}
+
+test "a name in capitals has a manner only where a speech could begin" {
+  before = "BOB: One.\n\nANN: Two.\n\nANN: I call"
+  expect summary("{before}{each(".", "—", ". [Exit.]")}\nBOB, in a rage: Go.")[2..]
+    == [" ANN: i call", " BOB: go"]
+  expect summary("{before}\nBOB, in a rage: go.")[2..] == [" ANN: i call bob in a rage go"]
+  expect summary("{before} [to him.\nBOB, in a rage: sits.]")[2..] == [" ANN: i call"]
+}
+
+test "a manner doesn't take the next speech's colon" {
+  between = each(".\n", "--\n", "\n", "\n\n", ".\n[Exit.]\n")
+  expect summary("ANN: One.\nANN: Two.\nANN: Now.\nJOHN, come here{between}BOB: Go.")[2..]
+    == [" ANN: now john come here", " BOB: go"]
+}
+
+test "a script whose labels don't end in a colon has only the evident manners" {
+  expect summary("ANN. One.\n\nANN. Two.\n\nBOB, hear this: go.\n\nNURSE, calling: Ann!")
+    == [" ANN: one", " ANN: two bob hear this go", " NURSE: ann"]
+}
+
+test "a cast list isn't taken for labels with manners" {
+  expect summary("ANN, a baker: aged forty\n\nACT I\n\nANN: Hello.") == ["1 ANN: hello"]
 }
