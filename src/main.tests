@@ -144,3 +144,22 @@ test "a quotation leaves out its label's manner, and cites the name" with scenar
       == CommandResult { stdout: "Because it is my name!\n    -- Act 1, PROCTOR\n\n" }
   })
 }
+
+test "an old bookmark that's now read differently is kept and flagged" with scenarios {
+  (script, citation, text) = each(
+    (
+      samples.crucible,
+      "Act 1, MRS",
+      "PROCTOR, with a cry of his whole soul: Because it is my name!",
+    ),
+    (samples.pygmalion, "Act 2, MRS. PEARCE", "Pickering returns to the hearthrug."),
+  )
+  saved = `{"bookmarks":[{"citation":"` + citation + `","text":"` + text + `","repeat":0}]}`
+  with_machine(() => {
+    write_file("plays/macbeth.txt", script)
+    write_file(bookmarks_file, saved)
+    press(open_macbeth(), "you\rbv", "The script no longer has this")
+    expect not run_command("--print plays/macbeth.txt").stdout.contains(text)
+    expect scenarios.read_file(bookmarks_file) is some(kept) and kept.contains(text)
+  })
+}

@@ -22,3 +22,24 @@ pub const crucible = """
 
   PROCTOR, with a cry of his whole soul: Because it is my name!
   """
+
+// Its directions between speeches are unmarked.
+pub const pygmalion = """
+  ACT II
+
+  HIGGINS [rising] What is the matter?
+
+  MRS. PEARCE. A young woman wants to see you, sir.
+
+  The flower girl enters in state. She has a hat with three ostrich
+  feathers, orange, sky-blue, and red. She has a nearly clean apron, and
+  the shoddy coat has been tidied a little.
+
+  Pickering returns to the hearthrug.
+
+  HIGGINS. Be off with you.
+
+  I don't want you.
+
+  LIZA. Then I shall go.
+  """

@@ -201,3 +201,23 @@ test "a name that isn't in capitals has a manner only where it opens a paragraph
   expect speakers_of("Stay", script) == ["Parris 166.7 1/6"]
   expect speakers_of(each("Lied", "Parris"), script) == ["Abigail 83.3 1/12"]
 }
+
+test "narration between speeches adds to nobody's counts" {
+  script = samples.pygmalion
+  expect screen_after("", script).contains("24 words, spoken by 3 speakers")
+  expect is_unspoken(each("ostrich", "hearthrug"), script)
+  expect screen_after("you\r", script).contains(`3 uses of "you"`)
+  expect speakers_of("You", script) == ["HIGGINS 166.7 2/12", "MRS. PEARCE 125.0 1/8"]
+}
+
+test "narration shows in its scene as a direction" {
+  runs = frame_after("matter\r\r", samples.pygmalion).runs().flat_map(row => row)
+  line = each(samples.pygmalion.lines()[6..9] + ["Pickering returns to the hearthrug."])
+  expect runs.any(run => run.text == line and run.style == excerpts.unspoken_style)
+}
+
+test "a paragraph is speech after one in brackets, or with its label repeated" {
+  expect is_unspoken("rain", "{samples.pygmalion}\n\nThe rain has stopped.")
+  script = "{samples.pygmalion}\n\n{each("[She waits.]\n\n", "LIZA. ")}The rain has stopped."
+  expect speakers_of("Rain", script) == ["LIZA 125.0 1/8"]
+}
