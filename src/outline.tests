@@ -225,3 +225,42 @@ test "a script whose labels don't end in a colon has only the evident manners" {
 test "a cast list isn't taken for labels with manners" {
   expect summary("ANN, a baker: aged forty\n\nACT I\n\nANN: Hello.") == ["1 ANN: hello"]
 }
+
+// A paragraph with no label, and the words that it adds if it's more of the speech before it.
+table Paragraph | written: Str                  | spoken: Str                 | could_narrate: Bool {
+  short         | "The rain has stopped."       | " the rain has stopped"     | true
+  long          | "It is\nlate,\nand\n  cold."  | " it is late and cold"      | true
+  qualified     | "It is [by now] late."        | " it is late"               | true
+  question      | "Is it\nlate?"                | " is it late"               | false
+  exclamation   | "So late!"                    | " so late"                  | false
+  first_person  | "It is late,\nand we’ve won." | " it is late and we've won" | false
+  second_person | "Please yourself."            | " please yourself"          | false
+  indented      | "    It is late."             | " it is late"               | false
+  bracketed     | "[It is\nlate.]"              | ""                          | false
+  parenthesized | "(Pause.)"                    | ""                          | false
+}
+
+test "narration adds nothing to a speech, and every other paragraph still does" (
+  has_capitals: Bool,
+  has_colons: Bool,
+  has_crlf: Bool,
+  turns: List<(Role, Bool, List<Paragraph>)>,
+) {
+  (ann, mark) = (if has_capitals { "ANN" } else { "Ann" }, if has_colons { ":" } else { "." })
+  var script = "ACT I\n\n{ann}{mark} Go on.\n\n{ann}{mark} Go on.", expected = List<Text>()
+  expected += ["1 {ann}: go on", "1 {ann}: go on"]
+  for (role, has_direction, paragraphs) in turns {
+    name: Text = if has_capitals { role.title.upper_ascii() } else { role.title }
+    script.add("\n\n{name}{mark} {if has_direction { "[Rising.] " } else { "" }}It is so.")
+    var speech = "1 {name}: it is so", follows_enclosed = false
+    for paragraph in paragraphs {
+      script.add("\n\n{paragraph.written}")
+      if follows_enclosed or not paragraph.could_narrate { speech.add(paragraph.spoken) }
+      follows_enclosed = paragraph is :bracketed | :parenthesized
+    }
+
+    expected.push(speech)
+  }
+
+  expect summary(script.replace("\n", if has_crlf { "\r\n" } else { "\n" })) == expected
+}
