@@ -3,11 +3,12 @@
 ## Open questions
 - **What does a "plain script" look like?** SPEC.md names no format. The program reads the layouts that students are likely to download or type, and has to guess where a direction isn't marked.
 - **Should `Dorine, aside:` be a label in a script with no blank lines?** A name that isn't in capitals may have a manner only where it opens a paragraph, which is taken to mean after a blank line, a heading or a direction. Elsewhere that line is read as speech.
+- **Is a prologue or an epilogue with no label narration?** It's taken to be a speech, so the rule for narration leaves all of its paragraphs alone.
 - **How long is a quotation?** It's taken to be the sentence around the word.
 - **What does "print" mean?** It's taken to be plain text, in a file or on standard output. No printer is driven.
 
 ## Rules that must always hold
-1. Stage directions and speaker labels never count as spoken words. That covers a label's manner, and the speech after a label belongs to the name in it.
+1. Stage directions and speaker labels never count as spoken words. That covers a label's manner, and the speech after a label belongs to the name in it. Narration that README.md's rule makes a direction adds nothing to anyone's counts, and still shows in its scene.
 2. I see every use of my word, once each, in the play's order, with the word in the center.
 3. Choosing a neighbor or a speaker leaves just the lines that have it, as many as the list said.
 4. Speakers are ranked by their uses relative to how much they say, and the raw counts beside them are true.
@@ -26,6 +27,9 @@
 - In a script whose labels end in a colon, a name in capitals may have a manner on any line that isn't in brackets. If blank lines separate the speeches, the line before mustn't break off in mid-sentence. In other scripts, only a short and evident manner counts, as in "NURSE, calling:".
 - A manner doesn't run past a blank line, or end at a colon in brackets or parentheses. It runs on to a line that looks like a label only from one that breaks off in mid-sentence. With no blank lines between speeches, a label of the usual form wins unless it follows a word such as "to" or "Mrs.".
 - A comma joins names only after a word in capitals, so "Ross, Angus:" is Ross with a manner.
+- For narration, the words for the speaker or the hearer are the first- and second-person pronouns, with forms such as "yourself", "we've" and "let's". "O" and "oh" aren't among them.
+- A paragraph is indented if its first line begins with any space. It's in brackets only if all its words are, so "[Rising] It is late." can be narration. A label that has only directions after it has no speech yet.
+- Narration may begin with a speaker's title, as in "MRS. PEARCE returns.", and that isn't the label "MRS."
 - A title page, contents, a cast list, Project Gutenberg's notices and text before a scene's first label aren't spoken.
 - A prologue or an epilogue with no label is spoken by "Prologue" or "Epilogue".
 - Citations use Arabic numbers, and leave out an act or a scene that the script doesn't give.
@@ -33,6 +37,6 @@
 - Quotations print in the play's order, and bookmarked sentences that follow each other in a speech print as one.
 - If the sheet's name is taken, the next is numbered, as in macbeth-quotations-2.txt.
 - Bookmarks are saved at each change, under the script's file name, in $XDG_DATA_HOME/concordance or ~/.local/share/concordance. Another window sees them when it next starts.
-- A bookmark whose sentence is no longer in the script is kept and flagged, and isn't printed.
+- A bookmark whose sentence is no longer in the script, or is now read differently or as another speaker's, is kept and flagged, and isn't printed.
 - A bookmark that can't be saved is reported, and lasts for that run. A damaged file of bookmarks stops the program from starting, and is never overwritten.
 - A script that isn't UTF-8, has an escape or NUL character, or has no speeches is refused with exit code 1.

@@ -2,6 +2,7 @@
 import ./directions
 import ./headings { Place }
 import ./labels { Candidate, Habits, Position, indent }
+import ./narration
 import ./span { Span }
 import ./words
 
@@ -15,6 +16,11 @@ pub type Kind =
 
 pub data Line { span: Span, kind: Kind }
 
+// Where the line's label ends, which may be on a later line, or else where the line starts.
+pub fn Line.body_start(self) -> Size {
+  @span.start + if @kind is :label(label) { label.size } else { 0 }
+}
+
 pub fn classify(script: Str) -> List<Line> {
   var lines =
     split_lines(script).map(line => Line { span: line, kind: first_guess(line.text_in(script)) })
@@ -23,6 +29,7 @@ pub fn classify(script: Str) -> List<Line> {
   mark_prologue_speakers(script, edit lines)
   settle_labels(script, edit lines)
   mark_bare_directions(script, edit lines)
+  narration.mark(script, edit lines)
   lines
 }
 
@@ -48,12 +55,12 @@ fn first_guess(line: Str) -> Kind {
   if labels.parse(line) is some(candidate) { :label(candidate) } else { :text }
 }
 
-fn mark(edit lines: [Line], kind: Kind) {
+pub fn mark(edit lines: [Line], kind: Kind) {
   for edit line in lines { line.kind = kind }
 }
 
 // The first line at or after `from` that satisfies `stops`, or the end.
-fn run_end(lines: [Line], from: Size, stops: fn(Kind) -> Bool) -> Size {
+pub fn run_end(lines: [Line], from: Size, stops: fn(Kind) -> Bool) -> Size {
   from + (lines[from..].find_where(line => stops(line.kind)) else lines[from..].size)
 }
 
@@ -153,8 +160,7 @@ fn position(script: Str, lines: [Line], at: Size, enclosed: [Span]) -> Position 
 }
 
 fn ends_sentence(script: Str, line: Line) -> Bool {
-  label_size = if line.kind is :label(label) { label.size } else { 0 }
-  directions.ends_sentence(line.span.text_in(script)[label_size..])
+  directions.ends_sentence(script[line.body_start()..line.span.end])
 }
 
 fn is_break(script: Str, line: Line) -> Bool {
@@ -163,7 +169,11 @@ fn is_break(script: Str, line: Line) -> Bool {
     or (text.first() is some('[' | '(') and text.last() is some(']' | ')'))
 }
 
-fn candidates(script: Str, lines: [Line], enclosed: [Span]) -> List<(Size, Candidate, Position)> {
+pub fn candidates(
+  script: Str,
+  lines: [Line],
+  enclosed: [Span],
+) -> List<(Size, Candidate, Position)> {
   var found = List<(Size, Candidate, Position)>()
   for at, line in lines {
     if line.kind is :label(candidate) {
@@ -320,7 +330,7 @@ fn mark_bare_directions(script: Str, edit lines: [Line]) {
     }
 
     // Some scripts leave a blank line between a label and its speech.
-    awaits_speech = lines[start].kind is :label(label)
-      and script[lines[start].span.start + label.size..lines[at - 1].span.end].is_blank()
+    awaits_speech = lines[start].kind is :label(_)
+      and script[lines[start].body_start()..lines[at - 1].span.end].is_blank()
   }
 }

@@ -198,7 +198,7 @@ test "a joint label keeps all its names, with a manner or without" {
 
 test "a name that isn't in capitals needs a plain label that's spelled the same" {
   other = each("", "BOB: No.\n\n", "Bob, in terror: No.\n\n", "Ann: I told\nBob: no.\n\n")
-  line = each("Bob, hear this: go.", "Bob, truly: go.")
+  line = each("Bob, hear this: go!", "Bob, truly: go!")
   speeches = summary("Bob: a baker\n\nACT I\n\n{other}Ann: One.\n\nAnn: Two.\n\n{line}")
   expect speeches[speeches.size - 1].starts_with("1 Ann: two bob")
 }
@@ -218,7 +218,7 @@ test "a manner doesn't take the next speech's colon" {
 }
 
 test "a script whose labels don't end in a colon has only the evident manners" {
-  expect summary("ANN. One.\n\nANN. Two.\n\nBOB, hear this: go.\n\nNURSE, calling: Ann!")
+  expect summary("ANN. One.\n\nANN. Two.\n\nBOB, hear this: go!\n\nNURSE, calling: Ann!")
     == [" ANN: one", " ANN: two bob hear this go", " NURSE: ann"]
 }
 
@@ -263,4 +263,56 @@ test "narration adds nothing to a speech, and every other paragraph still does" 
   }
 
   expect summary(script.replace("\n", if has_crlf { "\r\n" } else { "\n" })) == expected
+}
+
+// The last speech of a script in Shaw's layout that ends like this.
+fn last_speech(ending: Str) -> Text {
+  speeches = summary("MRS. GREY [rising] One.\n\nANN. Two.\n\nANN. Now.\n\n{ending}")
+  speeches[speeches.size - 1]
+}
+
+test "narration may begin with a name, a bracket or an entrance" {
+  paragraph = each(
+    "MRS. GREY returns to the hearthrug.",
+    "It is late.\nMRS. GREY returns to the hearthrug.",
+    "[Later] It is late.",
+    "Enter Bob.\nIt is late.",
+    "Enter Bob.\n\nIt is late.",
+    "[Later] It is late. [Dusk]\n\nIt is cold.",
+  )
+  expect last_speech("BOB. Go.\n\n{paragraph}") == " BOB: go"
+  expect last_speech("BOB. Go. [He waits.]\n\nIt is late.") == " BOB: go"
+  expect last_speech("DR. It is late.") == " DR: it is late"
+}
+
+test "a speech goes on after a paragraph in brackets, however that's written" {
+  direction = each("_[He waits.]_", "[He waits].", "[Exit Ann.", "[He waits.\n\nShe goes.]")
+  expect last_speech("BOB. Go.\n\n{direction}\n\nIt is late.") == " BOB: go it is late"
+}
+
+test "a label with no speech yet gets the next paragraph, and just that one" {
+  label = each("BOB.", "BOB [rising]", "BOB (rising).", "BOB.\n\nEnter Ann.")
+  expect last_speech("{label}\n\nIt is late.\n\nIt is cold.") == " BOB: it is late"
+}
+
+test "any word for the speaker or the hearer keeps a paragraph in its speech" {
+  word = each("I'd", "myself", "ours", "let's", "you've", "d'you", "yours", "thou'rt", "thyself")
+  expect last_speech("BOB. Go.\n\nSo {word} go.") == " BOB: go so {word.lower_ascii()} go"
+}
+
+test "there's no narration unless speeches are spaced, and most begin on their label's line" {
+  before =
+    each("ANN.\nOne.\n\nANN. Two.\n\nANN [rising]\nNow.\n\n", "ANN. One.\nANN. Two.\nANN. Now.\n")
+  expect summary("{before}BOB. Go.\n\nIt is late.")[3] == " BOB: go it is late"
+}
+
+test "a direction before or beside each label doesn't hide the layout" {
+  script = "ANN [rising\nslowly] One.\n\n[A pause.]\n\nBOB [rising\ntoo] Two.\n\nIt is late."
+  expect summary(script) == [" ANN: one", " BOB: two"]
+}
+
+test "a prologue with no label isn't narration" {
+  expect summary("PROLOGUE\n\nTwo houses.\n\nOne grudge.\n\nACT I\n\nANN. One.\n\nBOB. Two.")[0]
+    == "Pro Prologue: two houses one grudge"
+  expect summary("PROLOGUE\n\nANN. One.\n\nIt is late.\n\nBOB. Two.")[0] == "Pro ANN: one"
 }
