@@ -36,6 +36,8 @@ pub type App {
   // A message that's shown until the next key.
   pub notice: Text = "",
 }
+  // The lines and the lists that are shown are always right for their query.
+  claim if @results is some(found) { found.value.is_true_of(@play.words) }
 
 pub fn App.new(take play: Play, saved: [Bookmark]) -> App {
   suggestions = play.terms_starting_with("")
@@ -77,6 +79,8 @@ pub fn App.look_up(edit self) {
 }
 
 fn App.narrow_to(edit self, query: Query) {
+  claim @results is some(found) and found.query == query
+
   found = Results.new(@play.value, query, @shows_little_words)
   (@line_row, @neighbor_row) = (0, 0)
   @speaker_row = found.speakers.find_where(row => query.speaker == row.speaker) else 0
@@ -85,15 +89,42 @@ fn App.narrow_to(edit self, query: Query) {
 
 // Narrows the lines to the selected neighbor, or undoes that.
 pub fn App.toggle_neighbor(edit self) {
+  // That leaves just the lines that have it, as many as its row said.
+  claim if old @results is some(before)
+      and before.neighbors.get(old @neighbor_row) is some(row)
+      and not before.query.neighbors.has(row.term) {
+    @results is some(after)
+      and after.hits == search.wanted_near(@play.words, before.query, row.term)
+      and after.hits.size == row.hits
+  }
+
   found = @results else return
-  term = (found.neighbors.get(@neighbor_row) else return).term
+  selected = found.neighbors.get(@neighbor_row) else return
+  term = selected.term
   chosen = found.query.neighbors
   neighbors = if chosen.has(term) { chosen.filter(other => other != term) } else { chosen + [term] }
-  @narrow_to(Query { ..found.query, neighbors })
+  query = Query { ..found.query, neighbors }
+  proof if not chosen.has(term) {
+    search.narrows_by_neighbor(@play.words, found.query, term, query)
+    prove selected.hits
+      == found.hits.count(hit => search.is_near(@play.words, hit, found.query.phrase.size, term))
+    prove search.wanted(@play.words, query).size == selected.hits
+  }
+
+  @narrow_to(query)
 }
 
 // Narrows the lines to the selected speaker, or undoes that.
 pub fn App.toggle_speaker(edit self) {
+  // That leaves just the speaker's lines with the chosen neighbors, as many as the row said.
+  claim if old @results is some(before)
+      and before.speakers.get(old @speaker_row) is some(row)
+      and before.query.speaker != row.speaker {
+    @results is some(after)
+      and after.hits == search.wanted(@play.words, Query { ..before.query, speaker: row.speaker })
+      and after.hits.size == row.hits
+  }
+
   found = @results else return
   selected = found.speakers[@speaker_row].speaker
   speaker: Size? = if found.query.speaker == selected { none } else { selected }

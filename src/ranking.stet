@@ -70,7 +70,7 @@ pub data Neighbor { term: Size, hits: Size }
 pub fn neighbors(words: [Word], terms: [Term], hits: [Size], size: Size) -> List<Neighbor> {
   require hits.all(hit => hit < words.size)
   claim every row in result {
-    row.hits == hits.count(hit => search.is_near(words, hit, size, row.term))
+    row.hits > 0 and row.hits == hits.count(hit => search.is_near(words, hit, size, row.term))
   }
 
   claim every term: Size {
@@ -79,7 +79,9 @@ pub fn neighbors(words: [Word], terms: [Term], hits: [Size], size: Size) -> List
     }
   }
 
-  claim every at in 1..result.size { result[at - 1].hits >= result[at].hits }
+  claim every at, row in result {
+    every above in 0..at { result[above].hits >= row.hits }
+  }
 
   rows = count_neighbors(words, hits, size).map((term, count) => Neighbor { term, hits: count })
   rows.sorted_by(row => (-row.hits, terms[row.term].count))
@@ -90,6 +92,8 @@ fn count_neighbors(words: [Word], hits: [Size], size: Size) -> Map<Size, Size> {
   claim every term: Size {
     (result.get(term) else 0) == hits.count(hit => search.is_near(words, hit, size, term))
   }
+
+  claim every _, count in result { count > 0 }
 
   var counts = Map<Size, Size>()
   for done, hit in hits {

@@ -1,5 +1,5 @@
 // What a query finds: its lines, and the two lists that narrow them.
-import ./play { Play }
+import ./play { Play, Word }
 import ./ranking { Neighbor, SpeakerUse }
 import ./search { Query }
 import ./span { Span }
@@ -12,17 +12,86 @@ pub type Results {
   pub readonly speakers: List<SpeakerUse>,
 }
 
+// Whether the lines are the query's, and each row of a list has the number of lines that choosing
+// it would leave, which is never none.
+pub spec fn Results.is_true_of(self, words: [Word]) -> Bool {
+  @hits == search.wanted(words, @query)
+    and every row in @neighbors {
+      row.hits > 0
+        and row.hits == @hits.count(hit => search.is_near(words, hit, @query.phrase.size, row.term))
+    }
+    and every row in @speakers {
+      row.hits == search.wanted(words, Query { ..@query, speaker: row.speaker }).size
+    }
+}
+
 pub fn Results.new(play: Play, query: Query, shows_little_words: Bool) -> Results {
+  claim result.query == query and result.is_true_of(play.words)
+
+  // Every neighbor is listed, unless it's a little word that's hidden and hasn't been chosen.
+  claim every term in 0..play.terms.size {
+    if result.hits.any(hit => search.is_near(play.words, hit, query.phrase.size, term)) {
+      result.neighbors.any(row => row.term == term)
+        == (shows_little_words
+          or query.neighbors.has(term)
+          or not ranking.is_little_word(play.terms[term].key))
+    }
+  }
+
+  // Every speaker who has a hit is listed, whoever is chosen.
+  claim every hit in search.wanted(play.words, Query { ..query, speaker: none }) {
+    result.speakers.any(row => row.speaker == play.words[hit].speaker)
+  }
+
+  // They're ranked by their uses over all that they say in the play.
+  claim every row in result.speakers {
+    row.words == play.words.count(word => word.speaker == row.speaker)
+  }
+
+  claim every at in 1..result.speakers.size {
+    (above, below) = (result.speakers[at - 1], result.speakers[at])
+    above.hits * below.words >= below.hits * above.words
+  }
+
+  // Putting the chosen neighbors first keeps the list in order, since they're near every line.
+  claim every at in 1..result.neighbors.size {
+    result.neighbors[at - 1].hits >= result.neighbors[at].hits
+  }
+
   hits = search.find(play.words, query)
   ranked = ranking.neighbors(play.words, play.terms, hits, query.phrase.size)
+  prove every row in ranked {
+    row.hits <= hits.size and if query.neighbors.has(row.term) { row.hits == hits.size }
+  } by {
+    prove if query.neighbors.has(row.term) {
+      every hit in hits { search.is_near(play.words, hit, query.phrase.size, row.term) }
+    }
+  }
+
   chosen = ranked.filter(row => query.neighbors.has(row.term))
   others = ranked.filter(row => {
     not query.neighbors.has(row.term)
       and (shows_little_words or not ranking.is_little_word(play.terms[row.term].key))
   })
 
+  prove every row in chosen { row.hits == hits.size }
+  prove every row in others { row.hits <= hits.size }
+  prove every j in 0..others.size {
+    every i in 0..j { others[i].hits >= others[j].hits }
+  }
+
+  prove every row in chosen + others { ranked.has(row) }
+
   // Choosing a speaker leaves the others in their list, to compare with and to switch to.
-  speakers = ranking.speakers(play.words, search.find(play.words, Query { ..query, speaker: none }))
+  everyones = search.find(play.words, Query { ..query, speaker: none })
+  speakers = ranking.speakers(play.words, everyones)
+  prove every row in speakers {
+    row.hits == search.wanted(play.words, Query { ..query, speaker: row.speaker }).size
+  } by {
+    search.narrows_by_speaker(play.words, query, row.speaker)
+    prove row.hits == everyones.count(hit => play.words.get(hit)?.speaker == row.speaker)
+  }
+
   Results { query, hits, neighbors: chosen + others, speakers }
 }
 

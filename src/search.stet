@@ -34,6 +34,58 @@ pub spec fn is_wanted(words: [Word], query: Query, hit: Int) -> Bool {
     and every term in query.neighbors { is_near(words, hit, query.phrase.size, term) }
 }
 
+pub spec fn wanted(words: [Word], query: Query) -> [Int] {
+  range_list(0, words.size).filter(hit => is_wanted(words, query, hit))
+}
+
+// The query's hits that have a term near them.
+pub spec fn wanted_near(words: [Word], query: Query, term: Int) -> [Int] {
+  wanted(words, query).filter(hit => is_near(words, hit, query.phrase.size, term))
+}
+
+// Choosing a neighbor leaves just the hits that it's near.
+pub proof fn narrows_by_neighbor(words: [Word], query: Query, term: Size, narrowed: Query) {
+  require narrowed.phrase == query.phrase and narrowed.speaker == query.speaker
+  require narrowed.neighbors == query.neighbors + [term]
+  claim wanted(words, narrowed) == wanted_near(words, query, term)
+
+  prove narrowed.neighbors[query.neighbors.size] == term
+  prove every at, other in query.neighbors { narrowed.neighbors[at] == other }
+
+  filter_twice(
+    range_list(0, words.size),
+    hit => is_wanted(words, query, hit),
+    hit => is_near(words, hit, query.phrase.size, term),
+    hit => is_wanted(words, narrowed, hit),
+  )
+}
+
+// Choosing a speaker leaves just that speaker's hits.
+pub proof fn narrows_by_speaker(words: [Word], query: Query, speaker: Size) {
+  claim wanted(words, Query { ..query, speaker })
+    == wanted(words, Query { ..query, speaker: none })
+      .filter(hit => words.get(hit)?.speaker == speaker)
+
+  filter_twice(
+    range_list(0, words.size),
+    hit => is_wanted(words, Query { ..query, speaker: none }, hit),
+    hit => words.get(hit)?.speaker == speaker,
+    hit => is_wanted(words, Query { ..query, speaker }, hit),
+  )
+}
+
+proof fn filter_twice(
+  hits: [Int],
+  first: fn(Int) -> Bool,
+  second: fn(Int) -> Bool,
+  both: fn(Int) -> Bool,
+) {
+  require every hit in hits { both(hit) == (first(hit) and second(hit)) }
+  claim hits.filter(both) == hits.filter(first).filter(second)
+
+  if hits.size > 0 { filter_twice(hits[..hits.size - 1], first, second, both) }
+}
+
 pub fn neighbors_of(words: [Word], hit: Size, size: Size) -> Set<Size> {
   require hit < words.size
   claim every term: Size { result.has(term) == is_near(words, hit, size, term) }
@@ -79,6 +131,7 @@ pub fn find(words: [Word], query: Query) -> List<Size> {
   }
 
   claim every at in 1..result.size { result[at - 1] < result[at] }
+  claim result == wanted(words, query)
 
   var hits = List<Size>()
   for hit in 0..words.size {
