@@ -10,6 +10,22 @@ pub fn Span.has(self, offset: Int) -> Bool { @start <= offset < @end }
 
 pub fn Span.is_apart_from(self, other: Span) -> Bool { @end <= other.start or other.end <= @start }
 
+// Whether each span ends before the later ones start.
+pub spec fn are_in_order(spans: [Span]) -> Bool {
+  every later in 0..spans.size {
+    every earlier in 0..later { spans[earlier].end <= spans[later].start }
+  }
+}
+
+// Adds a span to the list, or to its last span if that ends just there.
+pub fn add_joined(edit spans: List<Span>, next: Span) {
+  if spans.last()?.end == next.start {
+    spans[spans.size - 1].end = next.end
+  } else {
+    spans.push(next)
+  }
+}
+
 // Sorts the spans, and joins those that overlap.
 pub fn merged(spans: [Span]) -> List<Span> {
   var joined = List<Span>()

@@ -11,29 +11,116 @@ fn is_word_char(char: Char) -> Bool {
     or unicode.category(char) is :nonspacing_mark | :spacing_mark
 }
 
-// Finds the words in a part of the script. A word is a run of letters and digits, and may have
-// apostrophes inside it. One at either end is left out, since it may be a quotation mark.
+// Here a digit or an accent counts as a letter.
+spec fn is_in_letter(script: Str, part: Span, offset: Int) -> Bool {
+  any start in part.start..part.end {
+    script.bytes.decode_char(start) is some((char, size))
+      and start <= offset < start + size
+      and is_word_char(char)
+  }
+}
+
+spec fn is_in_inner_apostrophe(script: Str, part: Span, offset: Int) -> Bool {
+  any start in part.start..part.end {
+    script.bytes.decode_char(start) is some((char, size))
+      and start <= offset < start + size
+      and is_apostrophe(char)
+      and is_in_letter(script, part, start - 1)
+      and is_in_letter(script, part, start + size)
+  }
+}
+
+spec fn is_in_word(script: Str, part: Span, offset: Int) -> Bool {
+  is_in_letter(script, part, offset) or is_in_inner_apostrophe(script, part, offset)
+}
+
+// A word is a whole run of letters and digits in a part of the script, and may have apostrophes
+// inside it. One at either end is left out, since it may be a quotation mark.
+pub spec fn is_word(script: Str, part: Span, word: Span) -> Bool {
+  part.contains(word)
+    and word.start < word.end
+    and every offset in word.start..word.end { is_in_word(script, part, offset) }
+    and not is_in_word(script, part, word.start - 1)
+    and not is_in_word(script, part, word.end)
+}
+
+// Finds the words in a part of the script.
 pub fn find(script: Str, within: Span) -> List<Span> {
-  claim every word in result { within.contains(word) }
+  require script.slice(within.start, within.end) is not none
 
-  var found = List<Span>(), joins_at: Int? = none
-  for (offset, char) in unicode.char_indices(within.text_in(script)) {
-    start = within.start + offset
-    end = start + char.utf8_size()
-    if is_word_char(char) {
-      if joins_at == start and found.pop() is some(word) {
-        found.push(Span { start: word.start, end })
-      } else {
-        found.push(Span { start, end })
-      }
+  // It finds every word, once and in order, and nothing else.
+  claim every word in result { is_word(script, within, word) }
+  claim every word: Span {
+    if is_word(script, within, word) { result.has(word) }
+  }
 
-      joins_at = end
-    } else if is_apostrophe(char) and found.last()?.end == start {
-      joins_at = end
+  claim span.are_in_order(result)
+
+  var found = List<Span>(), start = within.start, follows_letter = false
+  while start < within.end {
+    invariant within.start <= start <= within.end
+    invariant follows_letter == is_in_letter(script, within, start - 1)
+    invariant span.are_in_order(found)
+    invariant every word in found {
+      within.start <= word.start < word.end <= start
+        and every offset in word.start..word.end { is_in_word(script, within, offset) }
+        and not is_in_word(script, within, word.start - 1)
+        and (word.end == start or not is_in_word(script, within, word.end))
     }
+
+    invariant is_in_word(script, within, start - 1) == (found.last()?.end == start)
+    invariant every offset in within.start..start {
+      if is_in_word(script, within, offset) { found.any(word => word.has(offset)) }
+    }
+
+    (char, size) = script.bytes.decode_char(start) else panic("it steps by whole characters")
+    end = start + size
+    is_letter = is_word_char(char)
+    proof bytes_of_char(script, within, start, char, size)
+    prove end <= within.end
+    is_kept =
+      is_letter or (is_apostrophe(char) and follows_letter and is_letter_at(script, within, end))
+    prove every offset in start..end { is_in_word(script, within, offset) == is_kept }
+    if is_kept { span.add_joined(edit found, Span { start, end }) }
+
+    (start, follows_letter) = (end, is_letter)
+  }
+
+  prove every word: Span {
+    if is_word(script, within, word) { found.has(word) }
+  } by {
+    prove is_in_word(script, within, word.start)
+    if found.first_where(other => other.has(word.start)) is some(other) { prove other == word }
   }
 
   found
+}
+
+fn is_letter_at(script: Str, part: Span, start: Size) -> Bool {
+  proved require part.start <= start and script.bytes.is_boundary(start)
+  claim result == is_in_letter(script, part, start)
+
+  start < part.end and script.bytes.decode_char(start) is some((char, _)) and is_word_char(char)
+}
+
+// Characters don't overlap, so each byte goes by the one that it's in.
+proof fn bytes_of_char(script: Str, part: Span, start: Size, char: Char, size: Size) {
+  require part.has(start), script.bytes.decode_char(start) == (char, size)
+  claim script.bytes.is_boundary(start + size)
+  claim every offset in start..start + size {
+    is_in_letter(script, part, offset) == is_word_char(char)
+  }
+
+  claim every offset in start..start + size {
+    is_in_inner_apostrophe(script, part, offset)
+      == (is_apostrophe(char)
+        and is_in_letter(script, part, start - 1)
+        and is_in_letter(script, part, start + size))
+  }
+
+  utf8_chars_cut(script.bytes, start)
+  utf8_rest(script.bytes[start..])
+  if start + size < script.size { utf8_rest(script.bytes[start..][size..]) }
 }
 
 // The form in which words are compared. Case and the shape of an apostrophe don't matter.
