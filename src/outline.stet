@@ -18,6 +18,7 @@ pub type Speech {
   pub readonly spoken: List<Span>,
 }
   claim every part in @spoken { is_clear_of(part, @label, @directions) }
+  claim span.are_in_order(@spoken)
 
 // Whether a part of a speech has nothing of its label or its directions.
 pub spec fn is_clear_of(part: Span, label: Span, unspoken: [Span]) -> Bool {

@@ -42,11 +42,11 @@ pub fn Play.new(script: Str) -> Play {
 }
 
 fn Play.index_speech(edit self, speech: Size) {
-  spoken = @speeches[speech].spoken
+  spoken = words.locate(@script, @speeches[speech].spoken)
   speaker = @speaker_number(@speeches[speech].name)
-  for found in spoken.flat_map(part => words.find(@script, part)) {
-    term = @count_use(words.key(found.text_in(@script)))
-    @words.push(Word { span: found, term, speaker, speech })
+  for found in spoken {
+    term = @count_use(words.key(found.word.text_in(@script)))
+    @words.push(Word { span: found.word, term, speaker, speech })
   }
 
   @sentences += sentences.split(@script, spoken).map(found => Sentence { span: found, speech })

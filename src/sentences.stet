@@ -1,16 +1,61 @@
 // Divides a speech into sentences, which are what a student quotes.
 import ./span { Span }
-import ./words
+import ./words { Located }
 
-// A word, and the unbroken stretch of speech that it's in.
-data Located { word: Span, part: Span }
+// `found` is the words of one speech. A sentence includes its punctuation, and any direction that
+// interrupts it.
+pub fn split(script: Str, found: [Located]) -> List<Span> {
+  proved require words.are_in_order(found)
 
-// `spoken` is the parts of one speech, in order. A sentence includes its punctuation, and any
-// direction that interrupts it.
-pub fn split(script: Str, spoken: [Span]) -> List<Span> {
-  found = spoken.flat_map(part => words.find(script, part).map(word => Located { word, part }))
+  // Each word is whole in one sentence, and no other sentence has any of it.
+  claim span.are_in_order(result)
+  claim every each in found { result.any(sentence => sentence.contains(each.word)) }
+
+  // A sentence has a word, and begins and ends in speech, never in a direction or a label.
+  claim every sentence in result {
+    found.any(first => sentence.contains(first.word) and first.part.start <= sentence.start)
+      and found.any(last => sentence.contains(last.word) and sentence.end <= last.part.end)
+  }
+
+  // It's divided at every boundary, and nowhere else.
+  claim every at in 1..found.size {
+    every sentence in result {
+      if sentence.contains(found[at - 1].word) {
+        sentence.contains(found[at].word) != is_boundary(script, found[at - 1], found[at].word)
+      }
+    }
+  }
+
   var sentences = List<Span>(), first = 0
   for at, last in found {
+    invariant 0 <= first <= at and (at < found.size or first == at)
+    invariant span.are_in_order(sentences)
+    invariant if first < found.size {
+      every sentence in sentences { sentence.end <= opening(script, found[first]) }
+    }
+
+    invariant every done in 0..first {
+      sentences.any(sentence => sentence.contains(found[done].word))
+    }
+
+    invariant every sentence in sentences {
+      found.any(each => sentence.contains(each.word) and each.part.start <= sentence.start)
+        and found.any(each => sentence.contains(each.word) and sentence.end <= each.part.end)
+    }
+
+    invariant every next in first + 1..at + 1 {
+      not is_boundary(script, found[next - 1], found[next].word)
+    }
+
+    invariant every next in 1..found.size {
+      every sentence in sentences {
+        if sentence.contains(found[next - 1].word) {
+          sentence.contains(found[next].word)
+            != is_boundary(script, found[next - 1], found[next].word)
+        }
+      }
+    }
+
     var limit = last.part.end
     if found.get(at + 1) is some(next) {
       if not is_boundary(script, last, next.word) { continue }
@@ -27,8 +72,13 @@ pub fn split(script: Str, spoken: [Span]) -> List<Span> {
 
 // Where a sentence starts, counting the marks before its first word.
 fn opening(script: Str, first: Located) -> Size {
+  claim first.part.start <= result <= first.word.start
+
   var before = script[first.part.start..first.word.start], start = first.word.start
-  while before.next_back() is some(char) and is_opening_mark(char) { start -= char.utf8_size() }
+  while before.next_back() is some(char) and is_opening_mark(char) {
+    start = first.part.start + before.size
+  }
+
   start
 }
 

@@ -3,7 +3,7 @@ import ./directions
 fn sentences_of(speech: Str) -> List<Str> {
   whole = Span { start: 0, end: speech.size }
   spoken = span.without(whole, directions.in_brackets(speech, whole))
-  split(speech, spoken).map(sentence => sentence.text_in(speech))
+  split(speech, words.locate(speech, spoken)).map(sentence => sentence.text_in(speech))
 }
 
 test "a sentence keeps its punctuation and its line breaks" {
@@ -30,7 +30,7 @@ test "every spoken word is in exactly one sentence" (choices: List<u8>) {
   speech = choices.map(choice => scraps[choice % scraps.size]).join("")
   whole = Span { start: 0, end: speech.size }
   spoken = span.without(whole, directions.in_brackets(speech, whole))
-  found = split(speech, spoken)
+  found = split(speech, words.locate(speech, spoken))
   for word in spoken.flat_map(part => words.find(speech, part)) {
     expect found.count(sentence => sentence.contains(word)) == 1
   }

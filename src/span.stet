@@ -51,6 +51,8 @@ pub fn without(whole: Span, cuts: [Span]) -> List<Span> {
     whole.contains(part) and every cut in cuts { part.is_apart_from(cut) }
   }
 
+  claim are_in_order(result)
+
   // Nothing else is taken out.
   claim every offset in whole.start..whole.end {
     result.any(part => part.has(offset)) or cuts.any(cut => cut.has(offset))
@@ -60,6 +62,8 @@ pub fn without(whole: Span, cuts: [Span]) -> List<Span> {
   ordered = cuts.sorted_by(cut => cut.start)
   for done, cut in ordered {
     invariant whole.start <= start and every earlier in ordered[..done] { earlier.end <= start }
+
+    invariant are_in_order(parts) and every part in parts { part.end <= start }
 
     // A part starts after the earlier cuts, and ends before the later ones since they're sorted.
     invariant every part in parts {

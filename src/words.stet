@@ -96,6 +96,55 @@ pub fn find(script: Str, within: Span) -> List<Span> {
   found
 }
 
+// A word, and the unbroken stretch of speech that it's in.
+pub data Located { word: Span, part: Span }
+
+// Whether the words are in order, and each has some of its part.
+pub spec fn are_in_order(found: [Located]) -> Bool {
+  every at, each in found {
+    each.part.start <= each.word.start < each.word.end <= each.part.end
+      and every earlier in 0..at { found[earlier].word.end <= each.word.start }
+  }
+}
+
+// Finds the words in all the parts of a speech.
+pub fn locate(script: Str, parts: [Span]) -> List<Located> {
+  proved require span.are_in_order(parts)
+  claim every each in result {
+    parts.has(each.part) and is_word(script, each.part, each.word)
+  }
+
+  claim every part in parts {
+    every word: Span {
+      if is_word(script, part, word) { result.any(each => each.word == word) }
+    }
+  }
+
+  claim are_in_order(result)
+
+  var found = List<Located>()
+  for done, part in parts {
+    invariant are_in_order(found)
+    invariant every each in found {
+      parts.has(each.part) and is_word(script, each.part, each.word)
+    }
+
+    invariant every each in found {
+      every later in done..parts.size { each.word.end <= parts[later].start }
+    }
+
+    invariant every earlier in 0..done {
+      every word: Span {
+        if is_word(script, parts[earlier], word) { found.any(each => each.word == word) }
+      }
+    }
+
+    found += find(script, part).map(word => Located { word, part })
+  }
+
+  found
+}
+
 fn is_letter_at(script: Str, part: Span, start: Size) -> Bool {
   proved require part.start <= start and script.bytes.is_boundary(start)
   claim result == is_in_letter(script, part, start)
