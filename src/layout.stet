@@ -21,7 +21,20 @@ pub fn Line.body_start(self) -> Size {
   @span.start + if @kind is :label(label) { label.size } else { 0 }
 }
 
+pub spec fn are_in_order(lines: [Line]) -> Bool {
+  every at, line in lines {
+    every earlier in 0..at { lines[earlier].span.end <= line.span.start }
+  }
+}
+
+// Deciding what the lines are doesn't move them.
+pub spec fn have_same_spans(lines: [Line], before: [Line]) -> Bool {
+  lines.size == before.size and every at, line in lines { line.span == before[at].span }
+}
+
 pub fn classify(script: Str) -> List<Line> {
+  claim are_in_order(result)
+
   var lines =
     split_lines(script).map(line => Line { span: line, kind: first_guess(line.text_in(script)) })
   mark_gutenberg_notices(script, edit lines)
@@ -35,8 +48,12 @@ pub fn classify(script: Str) -> List<Line> {
 
 // Lines may end in LF, CR LF or CR.
 fn split_lines(script: Str) -> List<Span> {
+  claim span.are_in_order(result)
+
   var lines = List<Span>(), start = script.size - script.trim_prefix("\u{feff}").size
   while start < script.size {
+    invariant span.are_in_order(lines) and every line in lines { line.end <= start }
+
     end = start + script[start..].cut_in(ascii_set("\r\n")).0.size
     lines.push(Span { start, end })
     start = end + if script[end..].starts_with("\r\n") { 2 } else { 1 }
@@ -56,6 +73,8 @@ fn first_guess(line: Str) -> Kind {
 }
 
 pub fn mark(edit lines: [Line], kind: Kind) {
+  claim have_same_spans(lines, old lines)
+
   for edit line in lines { line.kind = kind }
 }
 
@@ -65,6 +84,8 @@ pub fn run_end(lines: [Line], from: Size, stops: fn(Kind) -> Bool) -> Size {
 }
 
 fn mark_gutenberg_notices(script: Str, edit lines: [Line]) {
+  claim have_same_spans(lines, old lines)
+
   if lines.find_where(line => is_notice(line.span.text_in(script), "start")) is some(header_end) {
     mark(edit lines[..header_end + 1], :apparatus)
   }
@@ -96,6 +117,8 @@ fn is_cast_title(line: Str) -> Bool {
 
 // A cast list runs to the next heading. If there's none, it's one paragraph.
 fn mark_cast_lists(script: Str, edit lines: [Line]) {
+  claim have_same_spans(lines, old lines)
+
   for at in 0..lines.size {
     if lines[at].kind is :apparatus or not is_cast_title(lines[at].span.text_in(script)) {
       continue
@@ -116,6 +139,8 @@ fn mark_cast_lists(script: Str, edit lines: [Line]) {
 
 // In a play within the play, the Prologue is a speaker, and the scene goes on.
 fn mark_prologue_speakers(script: Str, edit lines: [Line]) {
+  claim have_same_spans(lines, old lines)
+
   var is_in_dialogue = false
   for at in 0..lines.size {
     if lines[at].kind is :label(_) { is_in_dialogue = true }
@@ -211,6 +236,8 @@ fn is_before_play(
 // Turns the candidates that aren't labels into text, finds the labels that have a manner, and sets
 // the front matter aside.
 fn settle_labels(script: Str, edit lines: [Line]) {
+  claim have_same_spans(lines, old lines)
+
   enclosed = enclosures(script, lines)
   found = candidates(script, lines, enclosed)
   first_heading = lines.find_where(line => line.kind is :heading(_))
@@ -236,6 +263,8 @@ fn settle_labels(script: Str, edit lines: [Line]) {
 
 // Finds labels such as "PROCTOR, with a cry:". If one runs on, its later lines become text.
 fn mark_manners(script: Str, edit lines: [Line], enclosed: [Span], habits: Habits) {
+  claim have_same_spans(lines, old lines)
+
   first_heading = lines.find_where(line => line.kind is :heading(_))
   var plain_names = Set<Text>()
   for line in lines {
@@ -289,6 +318,8 @@ fn runs_on(line: Str, next: Kind, habits: Habits) -> Bool {
 // A table of contents is a run of headings with next to no speech, after which its first heading
 // comes again.
 fn mark_contents(edit lines: [Line], first: Size, habits: Habits) {
+  claim have_same_spans(lines, old lines)
+
   again = run_end(lines, first + 1, kind => kind == lines[first].kind)
   listed = lines[first..again].count(line => line.kind is :heading(_))
   speeches =
@@ -305,6 +336,8 @@ fn encloses_directions(script: Str, lines: [Line]) -> Bool {
 }
 
 fn mark_bare_directions(script: Str, edit lines: [Line]) {
+  claim have_same_spans(lines, old lines)
+
   if encloses_directions(script, lines) { return }
   var names = Set<Text>(), speech_indent = 0
   for line in lines {

@@ -94,6 +94,8 @@ fn has_label(script: Str, line: Line, names: Set<List<Text>>) -> Bool {
 }
 
 pub fn mark(script: Str, edit lines: [Line]) {
+  claim layout.have_same_spans(lines, old lines)
+
   if not has_blank_lines_between_speeches(script, lines) { return }
   enclosed = enclosures(script, lines)
   if not most_speeches_begin_on_label_line(script, lines, enclosed) { return }
