@@ -32,6 +32,12 @@ pub spec fn is_clear_of(part: Span, label: Span, unspoken: [Span]) -> Bool {
   label.end <= part.start and every direction in unspoken { part.is_apart_from(direction) }
 }
 
+// Whether a span begins and ends in what a speech has spoken. It may have directions between.
+pub spec fn is_quoted_from(quoted: Span, speech: Speech) -> Bool {
+  speech.spoken.any(part => part.has(quoted.start))
+    and speech.spoken.any(part => part.has(quoted.end - 1))
+}
+
 // Whether each speech ends before the later ones' labels.
 pub spec fn are_in_order(speeches: [Speech]) -> Bool {
   every at, speech in speeches {

@@ -58,6 +58,18 @@ pub type Play {
   }
   claim numbers_terms(@term_by_key, @terms) and numbers_speakers(@speaker_by_key, @speakers)
   claim every number, term in @terms { term.count == @words.count(word => word.term == number) }
+  // Each word is whole in just one sentence, which is of the word's own speech.
+  claim every word in @words { @sentences.any(sentence => sentence.holds(word)) }
+  claim every at, sentence in @sentences {
+    every earlier in 0..at { @sentences[earlier].span.end <= sentence.span.start }
+  }
+  claim every sentence in @sentences {
+    @speeches.get(sentence.speech) is some(speech) and outline.is_quoted_from(sentence.span, speech)
+  }
+
+pub spec fn Sentence.holds(self, word: Word) -> Bool {
+  @span.contains(word.span) and @speech == word.speech
+}
 
 spec fn is_spoken(script: Str, speech: Speech, word: Span) -> Bool {
   any part in speech.spoken { words.is_word(script, part, word) }
@@ -125,7 +137,27 @@ fn Play.add_speech(edit self, take added: Speech) {
   }
 
   prove every at, found in spoken { @words[before.size + at].span == found.word }
-  @sentences += sentences.split(@script, spoken).map(found => Sentence { span: found, speech })
+  spec earlier = @sentences
+  prove every sentence in earlier { sentence.span.end <= added.label.start }
+  spans = sentences.split(@script, spoken)
+  prove every found in spans {
+    outline.is_quoted_from(found, added) and found.start >= added.label.start
+  }
+
+  @sentences += spans.map(found => Sentence { span: found, speech })
+  prove every at, found in spans {
+    @sentences[earlier.size + at] == Sentence { span: found, speech }
+  }
+
+  prove every word in before { @sentences.any(sentence => sentence.holds(word)) }
+  prove every at in before.size..@words.size {
+    @sentences.any(sentence => sentence.holds(@words[at]))
+  } by {
+    if spans.find_where(found => found.contains(spoken[at - before.size].word)) is some(own) {
+      prove @sentences[earlier.size + own].holds(@words[at])
+    }
+  }
+
   @speeches.push(added)
 }
 
@@ -175,6 +207,10 @@ pub fn Play.terms_starting_with(self, typed: Str) -> List<Size> {
 }
 
 pub fn Play.sentence_of(self, word: Size) -> Size {
+  require word < @words.size
+  claim result < @sentences.size and @sentences[result].holds(@words[word])
+
+  prove @sentences.is_partitioned(sentence => sentence.span.end <= @words[word].span.start)
   @sentences.partition_point(sentence => sentence.span.end <= @words[word].span.start)
 }
 
@@ -182,5 +218,10 @@ pub fn Play.scene_of(self, speech: Size) -> read Scene { @scenes[@speeches[speec
 
 // As in "Act 1, Scene 5, LADY MACBETH".
 pub fn Play.citation(self, speech: Size) -> Text {
+  claim result.bytes
+    == @scenes[@speeches[speech].scene].place.title().bytes
+      + ", ".bytes
+      + @speeches[speech].name.bytes
+
   "{@scene_of(speech).place.title()}, {@speeches[speech].name}"
 }

@@ -14,6 +14,8 @@ pub type Reader {
 pub data Viewport { columns: Size, rows: Size }
 
 pub fn Reader.at_word(play: Play, word: Size) -> Reader {
+  claim play.sentences[result.sentence].holds(play.words[word])
+
   Reader { sentence: play.sentence_of(word), anchor: play.words[word].span.start }
 }
 
