@@ -1,7 +1,7 @@
 // The state of the interface, and what a student can do to it. It knows nothing of keys or files.
 import ./bookmarks { Bookmark, Change }
 import ./play { Play }
-import ./quotations
+import ./quotations { Passage }
 import ./reader { Reader }
 import ./results { Results }
 import ./search { Query }
@@ -38,8 +38,11 @@ pub type App {
 }
   // The lines and the lists that are shown are always right for their query.
   claim if @results is some(found) { found.value.is_true_of(@play.words) }
+  claim every mark in @marks { mark.sentence == mark.bookmark.sentence_in(@play.value) }
 
 pub fn App.new(take play: Play, saved: [Bookmark]) -> App {
+  claim every bookmark: Bookmark { result.has_bookmark(bookmark) == saved.has(bookmark) }
+
   suggestions = play.terms_starting_with("")
   marks = marks_of(play, saved)
   App { play: Frozen.of(play), suggestions, marks }
@@ -147,13 +150,30 @@ pub fn App.open_line(edit self) {
 }
 
 fn marks_of(play: Play, saved: [Bookmark]) -> List<Mark> {
+  claim every mark in result {
+    saved.has(mark.bookmark) and mark.sentence == mark.bookmark.sentence_in(play)
+  }
+
+  claim every bookmark in saved { result.any(mark => mark.bookmark == bookmark) }
+
   marks = saved.map(bookmark => Mark { bookmark, sentence: bookmark.sentence_in(play) })
   marks.sorted_by(mark => mark.sentence else play.sentences.size)
 }
 
 pub fn App.is_marked(self, sentence: Size) -> Bool { @marks.any(mark => mark.sentence == sentence) }
 
+pub spec fn App.has_bookmark(self, bookmark: Bookmark) -> Bool {
+  @marks.any(mark => mark.bookmark == bookmark)
+}
+
 fn App.change_bookmarks(edit self, change: Change) {
+  claim @request == :save(change)
+  claim every bookmark: Bookmark {
+    @has_bookmark(bookmark)
+      == (change == :add(bookmark)
+        or ((old self).has_bookmark(bookmark) and change != :remove(bookmark)))
+  }
+
   var kept = @marks.map(mark => mark.bookmark)
   bookmarks.apply(edit kept, change)
   @marks = marks_of(@play.value, kept)
@@ -161,11 +181,26 @@ fn App.change_bookmarks(edit self, change: Change) {
 }
 
 pub fn App.toggle_mark(edit self, sentence: Size) {
+  // It marks or unmarks this sentence, and leaves every other bookmark, even one that's flagged.
+  claim @is_marked(sentence) != (old self).is_marked(sentence)
+  claim every mark in old @marks { mark.sentence == sentence or @has_bookmark(mark.bookmark) }
+  claim every mark in @marks {
+    mark.sentence == sentence or (old self).has_bookmark(mark.bookmark)
+  }
+
   bookmark = Bookmark.new(@play.value, sentence)
+  prove every mark in @marks { (mark.sentence == sentence) == (mark.bookmark == bookmark) } by {
+    bookmarks.is_only_bookmark(@play.value, mark.bookmark, sentence)
+  }
+
   @change_bookmarks(if @is_marked(sentence) { :remove(bookmark) } else { :add(bookmark) })
 }
 
 pub fn App.remove_selected_mark(edit self) {
+  claim every mark in old @marks {
+    @has_bookmark(mark.bookmark) == ((old @marks).get(old @mark_row)?.bookmark != mark.bookmark)
+  }
+
   if @marks.get(@mark_row) is some(mark) { @change_bookmarks(:remove(mark.bookmark)) }
 }
 
@@ -177,7 +212,16 @@ pub fn App.open_selected_mark(edit self) {
 
 pub fn App.stale_mark_count(self) -> Size { @marks.count(mark => mark.sentence is none) }
 
-pub fn App.quotation_sheet(self) -> Text {
-  marked = Set.of(@marks.filter_map(mark => mark.sentence))
-  quotations.sheet(@play.value, quotations.passages(@play.value, marked))
+fn App.marked_passages(self) -> List<Passage> {
+  claim every number, sentence in @play.sentences {
+    if @is_marked(number) {
+      result.any(passage => passage.holds(sentence))
+    } else {
+      result.all(passage => passage.span.is_apart_from(sentence.span))
+    }
+  }
+
+  quotations.passages(@play.value, Set.of(@marks.filter_map(mark => mark.sentence)))
 }
+
+pub fn App.quotation_sheet(self) -> Text { quotations.sheet(@play.value, @marked_passages()) }

@@ -23,7 +23,7 @@ spec fn are_marked_and_in_order(quoted: [Passage], play: Play, marked: Set<Size>
   }
 }
 
-spec fn Passage.holds(self, sentence: Sentence) -> Bool {
+pub spec fn Passage.holds(self, sentence: Sentence) -> Bool {
   @span.contains(sentence.span) and @speech == sentence.speech
 }
 
