@@ -32,14 +32,24 @@ const interjections = words.keys("""
   ok okay help remember farewell title author
   """)
 
-// Whether what's between two words keeps them in one name.
-fn joins_name(previous: Str, between: Str) -> Bool {
+// Whether what's between two words keeps them in one name. `name` is that name so far, and ends
+// with the word `previous`.
+fn joins_name(name: Str, previous: Str, between: Str) -> Bool {
   match between {
     " " | "-" | " & " | "/" | " #" => true
     ", " => words.is_in_capitals(previous)
-    ". " => words.is_abbreviation(previous) or previous.to_int() is not none
+    ". " => words.is_abbreviation(previous) or ends_in_ordinal(name)
     else => false
   }
+}
+
+// The period in "1. WITCH" is part of the name, but the one in "GUARD 2. Yes." ends it.
+fn ends_in_ordinal(name: Str) -> Bool {
+  parts = name.words().list()
+  begins_name = parts.get(parts.size - 2)
+      .map(link => link == "&" or link.ends_with(",") or particles.has(words.key(link)))
+    else true
+  begins_name and parts.last()?.to_int() is not none
 }
 
 fn is_name_word(word: Str) -> Bool { words.is_capitalized(word) or word[0].is_digit() }
@@ -107,7 +117,14 @@ fn leading_names(line: Str) -> List<(Span, Str)> {
     text = word.text_in(line)
     if index > 0 {
       previous = spans[index - 1]
-      if not joins_name(previous.text_in(line), line[previous.end..word.start]) { break }
+      if not joins_name(
+        line[start..previous.end],
+        previous.text_in(line),
+        line[previous.end..word.start],
+      ) {
+        break
+      }
+
       if particles.has(text) { continue }
     }
 

@@ -316,3 +316,14 @@ test "a prologue with no label isn't narration" {
     == "Pro Prologue: two houses one grudge"
   expect summary("PROLOGUE\n\nANN. One.\n\nIt is late.\n\nBOB. Two.")[0] == "Pro ANN: one"
 }
+
+test "a name that ends in a number doesn't take the first word of its speech" {
+  (written, spoken) =
+    each(("Yes.", "yes"), ("Mrs. Grey is here.", "mrs grey is here"), ("NO I say.", "no i say"))
+  expect summary("ANN. Who?\n\nGUARD 2. {written}") == [" ANN: who", " GUARD 2: {spoken}"]
+}
+
+test "a name may begin with numbers that have periods" {
+  name = each("1. WITCH", "THE 2. WITCH", "1. and 2. WITCH", "1. WITCH, 2. WITCH & 3. WITCH")
+  expect summary("ANN. Who?\n\n{name}. Yes.") == [" ANN: who", " {name}: yes"]
+}
