@@ -63,7 +63,10 @@ pub fn is_cue(line: Str) -> Bool {
   // Sound effects may come first, as in "Thunder. Enter three Witches."
   (opening, rest) = text.cut('.')
   if is_entrance_or_exit(text) { return true }
-  if has_only_stage_words(opening) and is_entrance_or_exit(rest else "") { return true }
+  if has_only_stage_words(opening) and is_entrance_or_exit(rest else "") {
+    // But "and dies. Exit." is the end of a speech.
+    return words.is_capitalized(opening) or trailing_exit(text) is none
+  }
 
   if captions.has(text.cut(':').0) or text.starts_with("SCENE.") { return true }
 
@@ -83,8 +86,19 @@ pub fn is_cue(line: Str) -> Bool {
 
 // Where a direction begins in a line such as "I go, my lord.    Exit Servant."
 pub fn trailing_exit(line: Str) -> Size? {
-  start = try (line.bytes.find_bytes("Exeunt") else line.bytes.find_bytes("Exit"))
-  if ends_sentence(line[..start]) and is_entrance_or_exit(line[start..]) { start } else { none }
+  for word in ["Exeunt", "Exit"] {
+    var from = 0
+    while line.bytes[from..].find_bytes(word) is some(offset) {
+      start = from + offset
+      if ends_sentence(line[..start]) {
+        return if is_entrance_or_exit(line[start..]) { start } else { none }
+      }
+
+      from = start + word.size
+    }
+  }
+
+  none
 }
 
 pub fn ends_sentence(text: Str) -> Bool {

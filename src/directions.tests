@@ -69,6 +69,8 @@ test "speech may use the words of the stage" {
 test "an exit may end a line of speech" {
   expect trailing_exit("I go.   Exit Servant.") == 8
   expect trailing_exit("Take Exit Nine.") is none
+  expect trailing_exit("Take Exit Nine.   Exit Servant.") == 18
+  expect not is_cue("and dies.   Exit Servant.") and is_cue("and trumpets. Enter Ross.")
 }
 
 test "a paragraph with no label goes by its wording and its indent" {
