@@ -29,7 +29,7 @@
 - A comma joins names only after a word in capitals, so "Ross, Angus:" is Ross with a manner.
 - For narration, the words for the speaker or the hearer are the first- and second-person pronouns, with forms such as "yourself", "we've" and "let's". "O" and "oh" aren't among them.
 - A paragraph is indented if its first line begins with any space. It's in brackets only if all its words are, so "[Rising] It is late." can be narration. A label that has only directions after it has no speech yet.
-- Narration may begin with a speaker's title, as in "MRS. PEARCE returns.", and that isn't the label "MRS."
+- A line of narration or of speech may begin with a speaker's title, as in "MRS. PEARCE returns.", and that isn't the label "MRS."
 - A title page, contents, a cast list, Project Gutenberg's notices and text before a scene's first label aren't spoken.
 - A prologue or an epilogue with no label is spoken by "Prologue" or "Epilogue".
 - Citations use Arabic numbers, and leave out an act or a scene that the script doesn't give.

@@ -119,8 +119,14 @@ pub fn is_unmarked(lines: [Str], names: Set<Text>, is_indented: Bool) -> Bool {
   lines.size <= 2
     and (is_indented
       or is_in_italics(lines.join(" ").trim())
-      or has_stage_word(first)
+      or outside_directions(first).any(part => has_stage_word(part.text_in(first)))
       or narrates(first, names))
+}
+
+// The parts of a line that aren't in brackets, in parentheses or in an exit at its end.
+fn outside_directions(line: Str) -> List<Span> {
+  whole = Span { start: 0, end: trailing_exit(line) else line.size }
+  span.without(whole, in_brackets(line, whole) + in_parentheses(line, whole))
 }
 
 fn is_in_italics(text: Str) -> Bool {

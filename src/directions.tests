@@ -85,3 +85,9 @@ test "a paragraph with no label goes by its wording and its indent" {
   expect not is_unmarked(["I go, and it is done. The bell invites me."], names, true)
   expect not is_unmarked(["[Sings.] The poor soul sat sighing"], names, true)
 }
+
+test "a direction in a paragraph doesn't make all of it one" {
+  direction = each("[Dies.]", "(Pause.)", "[Exit.", "   Exit Nora.")
+  expect not is_unmarked(["The rest is dust. {direction}"], Set(), false)
+  expect is_unmarked(["The table falls. {direction}"], Set(), false)
+}

@@ -17,6 +17,7 @@ pub type Candidate {
   indent: Size,
   // Whether it says how the line is spoken, as "PROCTOR, with a cry:" does.
   has_manner: Bool,
+  is_emphasized: Bool,
 }
 
 // What comes before a candidate's line. A break is a heading or a direction.
@@ -106,6 +107,10 @@ fn parse_ending(after_name: Str) -> (Ending, Size)? {
 
 pub fn indent(line: Str) -> Size { line.size - line.trim_start().size }
 
+fn is_emphasized(line: Str) -> Bool {
+  line.trim_start().bytes.first() is some(mark) and emphasis.has(mark)
+}
+
 // The names that a line could begin with, from the shortest, each with its last word.
 fn leading_names(line: Str) -> List<(Span, Str)> {
   var names = List<(Span, Str)>()
@@ -154,7 +159,14 @@ pub fn parse(line: Str) -> Candidate? {
     }
 
     has_manner = line[found.end..found.end + size].has(',')
-    longest = Candidate { name, size: found.end + size, form, indent: indent(line), has_manner }
+    longest = Candidate {
+      name,
+      size: found.end + size,
+      form,
+      indent: indent(line),
+      has_manner,
+      is_emphasized: is_emphasized(line),
+    }
   }
 
   longest
@@ -189,6 +201,8 @@ pub type Habits {
   is_unspaced: Bool,
   // The names that appear in the usual form, where a speech would begin.
   names: Set<Text>,
+  // Those of them that appear in italics or bold, if most labels do.
+  emphasized_names: Set<Text>? = none,
 }
 
 fn commonest<T: Key + Copy + Owned>(items: [T]) -> T? {
@@ -207,13 +221,19 @@ pub fn Habits.of(found: [(Candidate, Position)]) -> Habits? {
     may_begin_speech(position, is_spaced) and not candidate.needs_plain_label()
   })
 
+  emphasized = sure.filter(((candidate, _)) => candidate.is_emphasized)
   Habits {
     form,
     indent: try commonest(usual.map(((candidate, _)) => candidate.indent)),
     is_spaced,
     is_unspaced: unspaced > spaced,
-    names: Set.of(sure.map(((candidate, _)) => words.key(candidate.name))),
+    names: names_of(sure),
+    emphasized_names: if emphasized.size * 2 > sure.size { names_of(emphasized) } else { none },
   }
+}
+
+fn names_of(found: [(Candidate, Position)]) -> Set<Text> {
+  Set.of(found.map(((candidate, _)) => words.key(candidate.name)))
 }
 
 // The habits of a script like The Crucible, for trying whether a script has manners.
@@ -261,9 +281,11 @@ pub fn Habits.accepts(self, candidate: Candidate, position: Position) -> Bool {
     :colon =>
       @form.ending is :colon and (is_known or opens_paragraph or (may_begin and form == @form))
     :gap => may_begin and (@form.ending is :gap or (is_known and not @form.is_in_capitals))
-    // Any short sentence looks like this form, so only its indent can set it off within a
-    // paragraph.
-    :period => form == @form and (opens_paragraph or (may_begin and candidate.indent == @indent))
+    // Any short sentence looks like this form, so it needs the script's italics, and within a
+    // paragraph its indent.
+    :period => form == @form
+      and (@emphasized_names?.has(words.key(candidate.name)) else true)
+      and (opens_paragraph or (may_begin and candidate.indent == @indent))
   }
 }
 
@@ -285,7 +307,14 @@ pub fn Habits.parse_with_manner(self, line: Str, size: Size) -> Candidate? {
   if is_joint { return none }
 
   form = Form { is_in_capitals: is_name_in_capitals(name), ending: :colon }
-  Candidate { name, size, form, indent: indent(line), has_manner: true }
+  Candidate {
+    name,
+    size,
+    form,
+    indent: indent(line),
+    has_manner: true,
+    is_emphasized: is_emphasized(line),
+  }
 }
 
 // `previous` is the line before, and `plain_names` has the names in the script's plain labels, as

@@ -41,6 +41,7 @@ pub fn classify(script: Str) -> List<Line> {
   mark_cast_lists(script, edit lines)
   mark_prologue_speakers(script, edit lines)
   settle_labels(script, edit lines)
+  unmark_titles(script, edit lines)
   mark_bare_directions(script, edit lines)
   narration.mark(script, edit lines)
   lines
@@ -259,6 +260,24 @@ fn settle_labels(script: Str, edit lines: [Line]) {
 
   if habits.has_colons() { mark_manners(script, edit lines, enclosed, habits) }
   if first_heading is some(first) { mark_contents(edit lines, first, habits) }
+}
+
+// "MRS. PEARCE returns." looks as if it had the label "MRS.", but that's the start of a name.
+fn unmark_titles(script: Str, edit lines: [Line]) {
+  claim have_same_spans(lines, old lines)
+
+  var name_openings = Set<List<Text>>()
+  for line in lines {
+    if line.kind is :label(label) {
+      name_openings.add(copy words.keys(label.name).first_items(2))
+    }
+  }
+
+  for edit line in lines {
+    if not (line.kind is :label(label) and words.is_abbreviation(label.name)) { continue }
+    opening = words.keys(line.span.text_in(script))
+    if opening.size >= 2 and name_openings.has(opening[..2]) { line.kind = :text }
+  }
 }
 
 // Finds labels such as "PROCTOR, with a cry:". If one runs on, its later lines become text.

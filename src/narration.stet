@@ -84,26 +84,12 @@ fn most_speeches_begin_on_label_line(script: Str, lines: [Line], enclosed: [Span
   on_label_line * 2 > speeches
 }
 
-// "MRS. PEARCE returns." looks as if it had the label "MRS.", but that's the start of a name.
-// `names` has the first two words of each speaker's.
-fn has_label(script: Str, line: Line, names: Set<List<Text>>) -> Bool {
-  :label(label) = line.kind else return false
-  if not words.is_abbreviation(label.name) { return true }
-  opening = words.keys(line.span.text_in(script))
-  opening.size < 2 or not names.has(opening[..2])
-}
-
 pub fn mark(script: Str, edit lines: [Line]) {
   claim layout.have_same_spans(lines, old lines)
 
   if not has_blank_lines_between_speeches(script, lines) { return }
   enclosed = enclosures(script, lines)
   if not most_speeches_begin_on_label_line(script, lines, enclosed) { return }
-
-  var names = Set<List<Text>>()
-  for line in lines {
-    if line.kind is :label(label) { names.add(copy words.keys(label.name).first_items(2)) }
-  }
 
   // A prologue or an epilogue is a speech even with no label, so its paragraphs are left alone.
   var is_in_address = false, awaits_speech = false, follows_enclosed = false, end = 0
@@ -116,14 +102,9 @@ pub fn mark(script: Str, edit lines: [Line]) {
     }
 
     if lines[start].kind is :blank | :heading(_) | :apparatus { continue }
-    while lines.get(end) is some(next)
-        and next.kind is :text | :direction | :label(_)
-        and not has_label(script, next, names) {
-      end += 1
-    }
-
+    end = layout.run_end(lines, end, kind => kind is not :text | :direction)
     paragraph = Span { start: lines[start].span.start, end: lines[end - 1].span.end }
-    is_labeled = has_label(script, lines[start], names)
+    is_labeled = lines[start].kind is :label(_)
     is_excepted = is_labeled or is_in_address or awaits_speech or follows_enclosed
     if not is_excepted and reads_as_narration(paragraph.text_in(script)) {
       layout.mark(edit lines[start..end], :direction)

@@ -327,3 +327,15 @@ test "a name may begin with numbers that have periods" {
   name = each("1. WITCH", "THE 2. WITCH", "1. and 2. WITCH", "1. WITCH, 2. WITCH & 3. WITCH")
   expect summary("ANN. Who?\n\n{name}. Yes.") == [" ANN: who", " {name}: yes"]
 }
+
+test "speech may begin with a speaker's title" {
+  name = each("Mrs. Grey", "MRS. GREY")
+  between = each("\n", "\n\n[A pause.]\n\n")
+  expect summary("{name}. One.{between}{name} is my name.") == [" {name}: one mrs grey is my name"]
+}
+
+test "where labels are in italics, a short sentence that isn't is speech" {
+  script = "_Ann_. Who comes?\n\n_Bob_. Not yet.\n\n[A pause.]\n\n"
+  expect summary("{script}Tomorrow.")[1..] == [" Bob: not yet tomorrow"]
+  expect summary("{script}Ann. Go on.")[1..] == [" Bob: not yet", " Ann: go on"]
+}
