@@ -87,14 +87,10 @@ pub fn is_cue(line: Str) -> Bool {
 // Where a direction begins in a line such as "I go, my lord.    Exit Servant."
 pub fn trailing_exit(line: Str) -> Size? {
   for word in ["Exeunt", "Exit"] {
-    var from = 0
-    while line.bytes[from..].find_bytes(word) is some(offset) {
-      start = from + offset
-      if ends_sentence(line[..start]) {
-        return if is_entrance_or_exit(line[start..]) { start } else { none }
-      }
-
-      from = start + word.size
+    // The speech may have the word too, and the direction may have it twice.
+    for found in [line.bytes.find_bytes(word), line.bytes.find_last_bytes(word)] {
+      start = found else continue
+      if ends_sentence(line[..start]) and is_entrance_or_exit(line[start..]) { return start }
     }
   }
 
@@ -116,17 +112,19 @@ pub fn is_unmarked(lines: [Str], names: Set<Text>, is_indented: Bool) -> Bool {
   }
 
   // A longer paragraph is likelier to be a song or a letter.
+  wording = without_directions(first)
   lines.size <= 2
     and (is_indented
       or is_in_italics(lines.join(" ").trim())
-      or outside_directions(first).any(part => has_stage_word(part.text_in(first)))
-      or narrates(first, names))
+      or has_stage_word(wording)
+      or narrates(wording, names))
 }
 
-// The parts of a line that aren't in brackets, in parentheses or in an exit at its end.
-fn outside_directions(line: Str) -> List<Span> {
+// What a line has that isn't in brackets, in parentheses or in an exit at its end.
+fn without_directions(line: Str) -> Text {
   whole = Span { start: 0, end: trailing_exit(line) else line.size }
-  span.without(whole, in_brackets(line, whole) + in_parentheses(line, whole))
+  parts = span.without(whole, in_brackets(line, whole) + in_parentheses(line, whole))
+  parts.map(part => part.text_in(line)).join(" ")
 }
 
 fn is_in_italics(text: Str) -> Bool {

@@ -70,6 +70,7 @@ test "an exit may end a line of speech" {
   expect trailing_exit("I go.   Exit Servant.") == 8
   expect trailing_exit("Take Exit Nine.") is none
   expect trailing_exit("Take Exit Nine.   Exit Servant.") == 18
+  expect trailing_exit("No. Exit is a word I hate.  Exit.") == 28
   expect not is_cue("and dies.   Exit Servant.") and is_cue("and trumpets. Enter Ross.")
 }
 
@@ -89,5 +90,6 @@ test "a paragraph with no label goes by its wording and its indent" {
 test "a direction in a paragraph doesn't make all of it one" {
   direction = each("[Dies.]", "(Pause.)", "[Exit.", "   Exit Nora.")
   expect not is_unmarked(["The rest is dust. {direction}"], Set(), false)
+  expect not is_unmarked(["Nora. {direction}"], Set.of(words.keys("Nora")), false)
   expect is_unmarked(["The table falls. {direction}"], Set(), false)
 }

@@ -211,8 +211,14 @@ fn commonest<T: Key + Copy + Owned>(items: [T]) -> T? {
   counts.entry_list().max_by(entry => entry.value)?.key
 }
 
+fn commonest_form(found: [(Candidate, Position)]) -> Form? {
+  commonest(found.map(((candidate, _)) => candidate.form))
+}
+
 pub fn Habits.of(found: [(Candidate, Position)]) -> Habits? {
-  form = try commonest(found.map(((candidate, _)) => candidate.form))
+  // A direction that wraps may have a name at the start of a line.
+  unenclosed = found.filter(((_, position)) => position is not :in_brackets)
+  form = try (commonest_form(unenclosed) else commonest_form(found))
   usual = found.filter(((candidate, _)) => candidate.form == form)
   spaced = usual.count(((_, position)) => position is :after_blank)
   unspaced = usual.count(((_, position)) => position is :after_sentence | :mid_paragraph)

@@ -339,3 +339,8 @@ test "where labels are in italics, a short sentence that isn't is speech" {
   expect summary("{script}Tomorrow.")[1..] == [" Bob: not yet tomorrow"]
   expect summary("{script}Ann. Go on.")[1..] == [" Bob: not yet", " Ann: go on"]
 }
+
+test "names in a direction that wraps don't decide what labels look like" {
+  expect summary("Eve: Look. [She turns to\nANN. Then to\nBOB. They go.] Now.")
+    == [" Eve: look now"]
+}
