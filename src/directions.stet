@@ -131,11 +131,15 @@ fn is_in_italics(text: Str) -> Bool {
   ["_", "*"].any(mark => text.starts_with(mark) and text.trim_suffix(".").ends_with(mark))
 }
 
-// True of "Nora hides the macaroons", but not of "Nora is hiding them".
+// True of "Nora hides the macaroons", but not of "Nora is hiding them" or "Nora, yes".
 fn narrates(line: Str, names: Set<Text>) -> Bool {
-  keys = words.keys(line).filter(key => key != "the")
-  verb = keys.find_where(key => not names.has(key)) else return false
-  verb > 0 and keys[verb].ends_with("s") and keys[verb] is not "is" | "was" | "has" | "does"
+  found = words.find(line, Span { start: 0, end: line.size })
+  keys = found.map(word => words.key(word.text_in(line)))
+  verb = keys.find_where(key => key != "the" and not names.has(key)) else return false
+  keys[..verb].any(key => key != "the")
+    and line[found[verb - 1].end..found[verb].start].bytes.find_in(ascii_set(".,;:")) is none
+    and keys[verb].ends_with("s")
+    and keys[verb] is not "is" | "was" | "has" | "does"
 }
 
 // The outermost pairs of a kind of bracket, and the offsets of those that are never closed.

@@ -81,6 +81,7 @@ test "a paragraph with no label goes by its wording and its indent" {
   expect is_unmarked(["_He climbs the wall._"], names, false)
   expect is_unmarked(["A table is set."], names, true)
   expect not is_unmarked(["Nora is gone."], names, false)
+  expect not is_unmarked([each("Nora, yes.", "Nora. Yes.")], names, false)
   expect not is_unmarked(["Exit Ghost", "The time is out of joint."], names, false)
   expect not is_unmarked(["The time is out of joint."], names, false)
   expect not is_unmarked(["I go, and it is done. The bell invites me."], names, true)
