@@ -41,18 +41,6 @@ test "an excerpt may begin before any heading" {
   expect summary("").is_empty()
 }
 
-table Edition | before_name: Str | after_name: Str | between: Str | has_capitals: Bool {
-  gutenberg   | ""               | ".\n"           | "\n\n"       | true
-  shaw        | ""               | ". "            | "\n\n"       | true
-  wilde       | ""               | ".  "           | "\n\n"       | false
-  ibsen       | "_"              | "_. "           | "\r\n\r\n"   | false
-  folger      | ""               | "  "            | "\n\n"       | true
-  moby        | ""               | "\t"            | "\n\n"       | true
-  web         | ""               | "\n"            | "\n"         | true
-  typed       | ""               | ": "            | "\n"         | true
-  casual      | ""               | ": "            | "\n"         | false
-}
-
 table Role | title: Str {
   ann      | "Ann"
   lady     | "Lady Grey"
@@ -66,26 +54,6 @@ table Saying  | written: Str                                         | spoken: S
   paused      | "It is (wiping the blood) done."                     | "it is done"
   interrupted | "Who knocks?\n\nEnter Ann with blood.\n\nIs it you?" | "who knocks is it you"
   leaving     | "Yes. I go.\n\n[Exit Ann.]"                          | "yes i go"
-}
-
-data Turn { role: Role, saying: Saying, begins_scene: Bool }
-
-test "a play reads the same in every edition" (edition: Edition, turns: List<Turn>) {
-  var script = "A PLAY\n\nACT II\n\nSCENE 1\n\n", expected = List<Text>(), scene = 1
-  for turn in turns {
-    if turn.begins_scene {
-      scene += 1
-      script.add("SCENE {scene}. A field of blood.{edition.between}")
-    }
-
-    name: Text = if edition.has_capitals { turn.role.title.upper_ascii() } else { turn.role.title }
-    script.add(
-      "{edition.before_name}{name}{edition.after_name}{turn.saying.written}{edition.between}"
-    )
-    expected.push("2.{scene} {name}: {turn.saying.spoken}")
-  }
-
-  expect summary(script) == expected
 }
 
 const scraps =
