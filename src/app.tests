@@ -1,0 +1,213 @@
+// Compares the app with a plain model, which knows how its play was written and never reads a
+// script.
+
+// With so few, words are often near each other, and sentences are often repeated.
+type Term = blood | hand | night | the
+type Name = ann | bob | eve
+
+type Saying = List<Term> where 1 <= it.size <= 8
+
+data Speech { name: Name, sayings: List<Saying>, begins_scene: Bool } where 1 <= sayings.size <= 3
+
+type Speeches = List<Speech> where 1 <= it.size <= 8
+
+data Use { term: Term, name: Name, speech: Int, sentence: Int }
+data Quotation { text: Text, citation: Text, speech: Int }
+
+type Model {
+  script: Text = "ACT 1\nSCENE 1\n",
+  spoken: List<Use> = [],
+  sentences: List<Quotation> = [],
+  phrase: List<Term> = [],
+  neighbors: List<Term> = [],
+  speaker: Name? = none,
+  shows_little_words: Bool = false,
+  marked: Set<Int> = Set(),
+}
+
+fn Model.new(speeches: [Speech]) -> Model {
+  var model = Model {}, scene = 1
+  for number, speech in speeches {
+    if speech.begins_scene {
+      scene += 1
+      model.script.add("SCENE {scene}\n")
+    }
+
+    label = speech.name.name.upper_ascii()
+    model.script.add("{label}: [Blood on the hand.]")
+    for saying in speech.sayings {
+      sentence = model.sentences.size
+      model.spoken += saying.map(term => Use { term, name: speech.name, speech: number, sentence })
+      spelled = saying.map(term => term.name).join(" ")
+      text = "{spelled[..1].upper_ascii()}{spelled[1..]}!"
+      model.sentences.push(Quotation {
+        text,
+        citation: "Act 1, Scene {scene}, {label}",
+        speech: number,
+      })
+
+      model.script.add(" {text}")
+    }
+
+    model.script.add("\n")
+  }
+
+  model
+}
+
+fn Model.is_said(self, term: Term, at: Int, speech: Int) -> Bool {
+  @spoken.get(at) is some(use) and use.term == term and use.speech == speech
+}
+
+fn Model.uses_of(self, phrase: [Term]) -> List<Int> {
+  List.filled_by(@spoken.size, at => Int(at)).filter(hit => {
+    every offset, term in phrase { @is_said(term, hit + offset, @spoken[hit].speech) }
+  })
+}
+
+fn Model.is_near(self, hit: Int, term: Term) -> Bool {
+  any distance in 1..=5 {
+    @is_said(term, hit - distance, @spoken[hit].speech)
+      or @is_said(term, hit + @phrase.size - 1 + distance, @spoken[hit].speech)
+  }
+}
+
+fn Model.lines_by(self, speaker: Name?) -> List<Int> {
+  @uses_of(@phrase).filter(hit => {
+    @neighbors.all(term => @is_near(hit, term))
+      and (speaker is none or speaker == @spoken[hit].name)
+  })
+}
+
+fn Model.sheet(self) -> Text {
+  var sheet = ""
+  for number, sentence in @sentences {
+    if not @marked.has(number) { continue }
+    goes_on = @marked.has(number + 1) and @sentences[number + 1].speech == sentence.speech
+    sheet.add(
+      if goes_on { "{sentence.text} " } else { "{sentence.text}\n    -- {sentence.citation}\n\n" }
+    )
+  }
+
+  sheet
+}
+
+fn App.found(self) -> Frozen<Results> { @results else panic("a word has been looked up") }
+
+fn App.neighbor_rows(self) -> List<(Term, Int)> {
+  @found().neighbors.map(
+    row => (Term.from_name(@play.terms[row.term].key) else panic("it's a term"), Int(row.hits))
+  )
+}
+
+fn App.speaker_rows(self) -> List<(Name, Int, Int)> {
+  @found().speakers.map(row => {
+    name = Name.from_name(@play.speakers[row.speaker].lower_ascii()) else panic("it's a name")
+    (name, Int(row.hits), Int(row.words))
+  })
+}
+
+fn expect_same(app: App, model: Model) {
+  lines = model.lines_by(model.speaker)
+  expect app.found().hits.map(hit => Int(hit)) == lines and not lines.is_empty()
+
+  neighbors = Term.all
+    .filter(term => term is not :the or model.shows_little_words or model.neighbors.has(term))
+    .map(term => (term, Int(lines.count(hit => model.is_near(hit, term)))))
+  expect app.neighbor_rows().sorted_by(row => Int(row.0)) == neighbors.filter(row => row.1 > 0)
+  expect app.neighbor_rows()
+    .map(((term, count)) => (not model.neighbors.has(term), -count, model.uses_of([term]).size))
+    .is_sorted()
+
+  speakers = Name.all
+    .map(
+      name => (
+        name,
+        Int(model.lines_by(name).size),
+        Int(model.spoken.count(use => use.name == name)),
+      )
+    )
+    .filter(row => row.1 > 0)
+    .sorted_by(((name, hits, total)) => (-F64(hits) / F64(total), model.lines_by(name)[0]))
+  expect app.speaker_rows() == speakers
+  expect app.quotation_sheet() == model.sheet()
+}
+
+// The numbers pick rows.
+type Action =
+  | look_up(Term, Term?)
+  | neighbor(u8)
+  | speaker(u8)
+  | show_all
+  | little_words
+  | mark(u8)
+  | restart
+
+fn search_for(edit app: App, edit model: Model, phrase: [Term]) {
+  app.ask_for_word()
+  app.typed = phrase.map(term => term.name).join(" ")
+  app.suggest()
+  app.look_up()
+  expect app.is_asking == model.uses_of(phrase).is_empty()
+  if not app.is_asking {
+    (model.phrase, model.neighbors, model.speaker) = (copy phrase, [], none)
+  }
+}
+
+fn perform(action: Action, edit app: App, edit model: Model, saved: [Bookmark]) {
+  match action {
+    :look_up(first, some(second)) => search_for(edit app, edit model, [first, second])
+    :look_up(term, none) => search_for(edit app, edit model, [term])
+    :neighbor(pick) => {
+      rows = app.neighbor_rows()
+      app.neighbor_row = pick % max(rows.size, 1)
+      if rows.get(app.neighbor_row) is some((term, _)) {
+        others = model.neighbors.filter(other => other != term)
+        model.neighbors = if model.neighbors.has(term) { others } else { others + [term] }
+      }
+
+      app.toggle_neighbor()
+    }
+    :speaker(pick) => {
+      app.speaker_row = pick % app.speaker_rows().size
+      name = app.speaker_rows()[app.speaker_row].0
+      model.speaker = if model.speaker == name { none } else { name }
+      app.toggle_speaker()
+    }
+    :show_all => {
+      (model.neighbors, model.speaker) = ([], none)
+      app.show_all_lines()
+    }
+    :little_words => {
+      model.shows_little_words = not model.shows_little_words
+      app.toggle_little_words()
+    }
+    :mark(pick) => {
+      lines = model.lines_by(model.speaker)
+      app.line_row = pick % lines.size
+      sentence = model.spoken[lines[app.line_row]].sentence
+      if not model.marked.add(sentence) { _ = model.marked.swap_remove(sentence) }
+      app.open_line()
+      app.toggle_mark(app.reader?.sentence else panic("the scene is open"))
+    }
+    :restart => {
+      app = App.new(Play.new(model.script), saved)
+      model.shows_little_words = false
+      search_for(edit app, edit model, [model.spoken[0].term])
+    }
+  }
+}
+
+test "the lines, the lists and the sheet agree with a plain model" (
+  speeches: Speeches,
+  actions: List<Action>,
+) {
+  set_time_limit(120s)
+  var model = Model.new(speeches), saved = List<Bookmark>()
+  var app = App.new(Play.new(model.script), saved)
+  for action in [Action.restart] + actions {
+    perform(action, edit app, edit model, saved)
+    if app.request.take() is some(:save(change)) { bookmarks.apply(edit saved, change) }
+    expect_same(app, model)
+  }
+}
