@@ -94,3 +94,30 @@ test "a direction in a paragraph doesn't make all of it one" {
   expect not is_unmarked(["Nora. {direction}"], Set.of(words.keys("Nora")), false)
   expect is_unmarked(["The table falls. {direction}"], Set(), false)
 }
+
+table Mark | written: Str {
+  open     | "["
+  close    | "]"
+  letter   | "a"
+  newline  | "\n"
+}
+
+// Whether the bracket at `open` encloses an offset, by counting the brackets after it.
+fn encloses(marks: [Mark], open: Size, offset: Size) -> Bool {
+  var depth = 0
+  for at in open..marks.size {
+    depth += Int(marks[at] is :open) - Int(marks[at] is :close)
+    if depth == 0 { return offset <= at }
+  }
+
+  not marks[open..offset + 1].has(:newline)
+}
+
+test "all that's in brackets is found, and nothing else" (marks: List<Mark>) {
+  text = marks.map(mark => mark.written).join("")
+  found = in_brackets(text, whole(text))
+  for offset in 0..marks.size {
+    expect found.any(part => part.has(offset))
+      == any open in 0..=offset { marks[open] is :open and encloses(marks, open, offset) }
+  }
+}

@@ -1,3 +1,4 @@
+import ./samples
 import ./words
 
 // A line for each speech, with its place, its speaker and its spoken words.
@@ -56,12 +57,8 @@ table Saying  | written: Str                                         | spoken: S
   leaving     | "Yes. I go.\n\n[Exit Ann.]"                          | "yes i go"
 }
 
-const scraps =
-  "\n|\n\n|\r| |.|,|:|[|]|(|)|_|é|’|ANN|Bob|ACT I|SCENE 2|PROLOGUE|CAST|THE|Exit|Enter ".split('|')
-    .map(scrap => "{scrap}")
-
 test "any jumble of a script's parts can be read" (choices: List<u8>) {
-  _ = summary(choices.map(choice => scraps[choice % scraps.size]).join(""))
+  _ = summary(samples.jumble(choices))
 }
 
 test "a new speaker is found where a blank line is missing" {

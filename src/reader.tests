@@ -1,3 +1,6 @@
+import ./excerpts
+import ./samples
+
 const script = """
   SCENE 1
   ANN: Before.
@@ -37,4 +40,21 @@ test "scrolling reaches the scene's first and last lines" {
   expect shown(reader, play) == ["SCENE 2", "[A room.]", ""] and reader.sentence == 1
   for _ in 0..5 { reader.scroll(play, small, 1) }
   expect shown(reader, play) == ["much longer.", "ANN: Three.", "[Exit.]"] and reader.sentence == 3
+}
+
+test "any word of any script opens into its scene, and is in view" (choices: List<u8>) {
+  play = Play.new(samples.jumble(choices))
+  for number, word in play.words {
+    var reader = Reader.at_word(play, number)
+    rows = reader.visible_rows(play, small)
+    expect rows.any(row => row.has(word.span.start))
+    for row in rows {
+      expect excerpts.runs(play, row, []).map(run => run.text).join("") == row.text_in(play.script)
+    }
+
+    for half_screens in [1, 9, -1, -9] {
+      reader.scroll(play, small, half_screens)
+      expect play.scene_of(word.speech).span().contains(play.sentences[reader.sentence].span)
+    }
+  }
 }

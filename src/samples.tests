@@ -43,3 +43,13 @@ pub const pygmalion = """
 
   LIZA. Then I shall go.
   """
+
+const scraps = (
+  "\n|\n\n|\r| |.|,|:|[|]|(|)|_|é|’|ANN|Bob|ACT I|SCENE 2|PROLOGUE|CAST|THE|Exit|Enter |"
+    + "\nANN: |\n\nBOB. |\nANN, to\n|\nMRS. |\nEPILOGUE\n|\nTHE END\n|go|!|“|2|\t|\u{300}|\u{feff}"
+).split('|').map(scrap => "{scrap}")
+
+// Scraps of labels, headings, directions and speech, in any order.
+pub fn jumble(choices: [u8]) -> Text {
+  choices.map(choice => scraps[choice % scraps.size]).join("")
+}

@@ -221,3 +221,26 @@ test "a paragraph is speech after one in brackets, or with its label repeated" {
   script = "{samples.pygmalion}\n\n{each("[She waits.]\n\n", "LIZA. ")}The rain has stopped."
   expect speakers_of("Rain", script) == ["LIZA 125.0 1/8"]
 }
+
+test "b in a scene bookmarks the highlighted sentence, however it was reached" {
+  (moves, sentence) = each(
+    ("{down}{down}\x1b[A", "The long cold war."),
+    ("\x1b[6~", "Cold war!"),
+    ("\x1b[6~\x1b[5~", "The long war."),
+  )
+  expect ui.highlighted_text(frame_after("war\r\r{moves}", war)).trim() == sentence
+  screen = screen_after("war\r\r{moves}b{escape}v", war)
+  expect screen.contains("1 bookmark") and screen.contains(sentence)
+}
+
+test "b bookmarks the selected line once the lines are narrowed" {
+  screen = screen_after("war\r\t\r\t\t{down}{down}bv", war)
+  expect screen.contains("1 bookmark")
+    and screen.contains("Act 1, PAGE")
+    and screen.contains("Cold war!")
+}
+
+test "d deletes just the selected bookmark" {
+  screen = screen_after("war\rb{down}bv{down}d", war)
+  expect screen.contains("The long war.") and not screen.contains("The long cold war.")
+}
