@@ -97,8 +97,9 @@ pub fn Play.new(script: Str) -> Play {
 
   Outline { scenes, speeches } = outline.parse(script)
   var play = Play { script, scenes }
-  for done, speech in speeches {
-    invariant play.speeches == speeches[..done]
+  spec parsed = speeches
+  for done, speech in take speeches {
+    invariant play.speeches == parsed[..done]
 
     play.add_speech(speech)
   }
