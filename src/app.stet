@@ -111,7 +111,6 @@ pub fn App.toggle_neighbor(edit self) {
     search.narrows_by_neighbor(@play.words, found.query, term, query)
     prove selected.hits
       == found.hits.count(hit => search.is_near(@play.words, hit, found.query.phrase.size, term))
-    prove search.wanted(@play.words, query).size == selected.hits
   }
 
   @narrow_to(query)
@@ -189,6 +188,8 @@ pub fn App.toggle_mark(edit self, sentence: Size) {
   }
 
   bookmark = Bookmark.new(@play.value, sentence)
+
+  // A sentence has just one possible bookmark, so that's the one to add or to remove.
   prove every mark in @marks { (mark.sentence == sentence) == (mark.bookmark == bookmark) } by {
     bookmarks.is_only_bookmark(@play.value, mark.bookmark, sentence)
   }

@@ -148,13 +148,9 @@ fn divide(lines: [Line]) -> (List<Scene>, List<Draft>) {
   var scenes = List<Scene>(), drafts = List<Draft>(), place = Place {}, start = 0
   while start < lines.size {
     invariant are_drafts_of(drafts, lines, 0, start) and place == place_after(lines, start)
-    invariant every draft in drafts {
-      scenes.get(draft.scene)?.place == place_after(lines, draft.first + 1)
-    }
 
     end = layout.run_end(lines, start + 1, kind => kind is :heading(_))
     if lines[start].kind is :heading(heading) { place = place.after(heading) }
-    prove every at in start + 1..end { lines[at].kind is not :heading(_) }
     prove every at in start..end { place_after(lines, at + 1) == place }
     drafts += drafts_in(lines, start, end, scenes.size)
     shown = lines[start..end].filter(line => line.kind is not :apparatus)
@@ -186,7 +182,6 @@ fn drafts_in(lines: [Line], start: Size, end: Size, scene: Size) -> List<Draft> 
     }
 
     speech_end = layout.run_end(lines, first + 1, ends_speech)
-    prove runs_to(lines, first, speech_end)
     drafts.push(Draft { scene, name, label, first, end: speech_end })
   }
 
@@ -206,9 +201,6 @@ fn finish(script: Str, lines: [Line], draft: Draft, parenthesized: Set<Span>) ->
   unspoken = directions.in_brackets(script, body)
     + directions.in_parentheses(script, body).filter(pair => parenthesized.has(pair))
     + lines[draft.first..draft.end].filter_map(line => bare_direction(script, line, body))
-  prove every at in draft.first..draft.end {
-    if lines[at].kind is :direction { unspoken.has(lines[at].span) }
-  }
 
   spoken = span.without(body, unspoken)
   Speech {

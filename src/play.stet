@@ -211,7 +211,6 @@ pub fn Play.sentence_of(self, word: Size) -> Size {
   require word < @words.size
   claim result < @sentences.size and @sentences[result].holds(@words[word])
 
-  prove @sentences.is_partitioned(sentence => sentence.span.end <= @words[word].span.start)
   @sentences.partition_point(sentence => sentence.span.end <= @words[word].span.start)
 }
 

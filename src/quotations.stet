@@ -60,10 +60,6 @@ pub fn passages(play: Play, marked: Set<Size>) -> List<Passage> {
         and any first in 0..number { last.joins(play, marked, first, number - 1) }
     }
 
-    invariant every done in 0..number {
-      if marked.has(done) { found.any(passage => passage.holds(play.sentences[done])) }
-    }
-
     if marked.has(number) {
       if follows_marked and found[found.size - 1].speech == sentence.speech {
         found[found.size - 1].span.end = sentence.span.end

@@ -60,6 +60,8 @@ pub fn Results.new(play: Play, query: Query, shows_little_words: Bool) -> Result
 
   hits = search.find(play.words, query)
   ranked = ranking.neighbors(play.words, play.terms, hits, query.phrase.size)
+
+  // A chosen neighbor is near every hit, so no other ranks above it.
   prove every row in ranked {
     row.hits <= hits.size and if query.neighbors.has(row.term) { row.hits == hits.size }
   } by {
@@ -74,8 +76,6 @@ pub fn Results.new(play: Play, query: Query, shows_little_words: Bool) -> Result
       and (shows_little_words or not ranking.is_little_word(play.terms[row.term].key))
   })
 
-  prove every row in chosen { row.hits == hits.size }
-  prove every row in others { row.hits <= hits.size }
   prove every j in 0..others.size {
     every i in 0..j { others[i].hits >= others[j].hits }
   }

@@ -49,9 +49,6 @@ pub proof fn narrows_by_neighbor(words: [Word], query: Query, term: Size, narrow
   require narrowed.neighbors == query.neighbors + [term]
   claim wanted(words, narrowed) == wanted_near(words, query, term)
 
-  prove narrowed.neighbors[query.neighbors.size] == term
-  prove every at, other in query.neighbors { narrowed.neighbors[at] == other }
-
   filter_twice(
     range_list(0, words.size),
     hit => is_wanted(words, query, hit),

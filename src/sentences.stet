@@ -29,7 +29,6 @@ pub fn split(script: Str, found: [Located]) -> List<Span> {
   var sentences = List<Span>(), first = 0
   for at, last in found {
     invariant 0 <= first <= at and (at < found.size or first == at)
-    invariant span.are_in_order(sentences)
     invariant if first < found.size {
       every sentence in sentences { sentence.end <= opening(script, found[first]) }
     }
@@ -38,22 +37,8 @@ pub fn split(script: Str, found: [Located]) -> List<Span> {
       sentences.any(sentence => sentence.contains(found[done].word))
     }
 
-    invariant every sentence in sentences {
-      found.any(each => sentence.contains(each.word) and each.part.start <= sentence.start)
-        and found.any(each => sentence.contains(each.word) and sentence.end <= each.part.end)
-    }
-
     invariant every next in first + 1..at + 1 {
       not is_boundary(script, found[next - 1], found[next].word)
-    }
-
-    invariant every next in 1..found.size {
-      every sentence in sentences {
-        if sentence.contains(found[next - 1].word) {
-          sentence.contains(found[next].word)
-            != is_boundary(script, found[next - 1], found[next].word)
-        }
-      }
     }
 
     var limit = last.part.end

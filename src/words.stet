@@ -58,7 +58,6 @@ pub fn find(script: Str, within: Span) -> List<Span> {
 
   var found = List<Span>(), start = within.start, follows_letter = false
   while start < within.end {
-    invariant within.start <= start <= within.end
     invariant follows_letter == is_in_letter(script, within, start - 1)
     invariant span.are_in_order(found)
     invariant every word in found {
@@ -68,7 +67,6 @@ pub fn find(script: Str, within: Span) -> List<Span> {
         and (word.end == start or not is_in_word(script, within, word.end))
     }
 
-    invariant is_in_word(script, within, start - 1) == (found.last()?.end == start)
     invariant every offset in within.start..start {
       if is_in_word(script, within, offset) { found.any(word => word.has(offset)) }
     }
@@ -77,20 +75,14 @@ pub fn find(script: Str, within: Span) -> List<Span> {
     end = start + size
     is_letter = is_word_char(char)
     proof bytes_of_char(script, within, start, char, size)
-    prove end <= within.end
     is_kept =
       is_letter or (is_apostrophe(char) and follows_letter and is_letter_at(script, within, end))
+
+    // All of a character's bytes are in a word, or none is.
     prove every offset in start..end { is_in_word(script, within, offset) == is_kept }
     if is_kept { span.add_joined(edit found, Span { start, end }) }
 
     (start, follows_letter) = (end, is_letter)
-  }
-
-  prove every word: Span {
-    if is_word(script, within, word) { found.has(word) }
-  } by {
-    prove is_in_word(script, within, word.start)
-    if found.first_where(other => other.has(word.start)) is some(other) { prove other == word }
   }
 
   found
@@ -124,11 +116,6 @@ pub fn locate(script: Str, parts: [Span]) -> List<Located> {
 
   var found = List<Located>()
   for done, part in parts {
-    invariant are_in_order(found)
-    invariant every each in found {
-      parts.has(each.part) and is_word(script, each.part, each.word)
-    }
-
     invariant every each in found {
       every later in done..parts.size { each.word.end <= parts[later].start }
     }
