@@ -4,6 +4,7 @@
 - **What does a "plain script" look like?** SPEC.md names no format. The program reads the layouts that students are likely to download or type, and has to guess where a direction isn't marked.
 - **Should `Dorine, aside:` be a label in a script with no blank lines?** A name that isn't in capitals may have a manner only where it opens a paragraph, which is taken to mean after a blank line, a heading or a direction. Elsewhere that line is read as speech.
 - **Is a prologue or an epilogue with no label narration?** It's taken to be a speech, so the rule for narration leaves all of its paragraphs alone.
+- **Who says a line that could be speech, a label or a direction?** Where labels look like `Jack.`, a paragraph that begins `Tomorrow.` is taken for a new speaker's. `Silence. Exit Ann.` is taken to be all direction. A script's habits go by most of its lines, so a very short one can be misread if such lines outnumber its labels, or if a name of one letter, which counts as capitals, has half of them.
 - **How long is a quotation?** It's taken to be the sentence around the word.
 - **What does "print" mean?** It's taken to be plain text, in a file or on standard output. No printer is driven.
 
@@ -30,6 +31,9 @@
 - For narration, the words for the speaker or the hearer are the first- and second-person pronouns, with forms such as "yourself", "we've" and "let's". "O" and "oh" aren't among them.
 - A paragraph is indented if its first line begins with any space. It's in brackets only if all its words are, so "[Rising] It is late." can be narration. A label that has only directions after it has no speech yet.
 - A line of narration or of speech may begin with a speaker's title, as in "MRS. PEARCE returns.", and that isn't the label "MRS."
+- A period after a number ends the label in "GUARD 2. Yes.", but is part of the name in "1. WITCH".
+- Where most labels look like "_Nora_.", a name in that form without italics is a label only if it has them elsewhere.
+- Whether a paragraph's wording is a direction's goes by its words outside brackets, parentheses and a closing exit.
 - A title page, contents, a cast list, Project Gutenberg's notices and text before a scene's first label aren't spoken.
 - A prologue or an epilogue with no label is spoken by "Prologue" or "Epilogue".
 - Citations use Arabic numbers, and leave out an act or a scene that the script doesn't give.
