@@ -309,3 +309,12 @@ test "names in a direction that wraps don't decide what labels look like" {
   expect summary("Eve: Look. [She turns to\nANN. Then to\nBOB. They go.] Now.")
     == [" Eve: look now"]
 }
+
+test "a heading may begin a page" {
+  expect summary("ACT I\n\nANN. One.\n\n\u{c}ACT II\n\nANN. Two.") == ["1 ANN: one", "2 ANN: two"]
+}
+
+test "a no-break space doesn't hide a heading or a label" {
+  script = "Act 1\u{a0}\n\nANN: One.\n\n\u{a0}BOB: Two.\n\nLADY\u{a0}GREY\u{a0}: Three."
+  expect summary(script) == ["1 ANN: one", "1 BOB: two", "1 LADY GREY: three"]
+}
