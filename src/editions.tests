@@ -198,11 +198,22 @@ table Newline | written: Str | in_speech: Str {
   mixed       | "\r\n"       | "\n"
 }
 
+// A web page or a word processor may have its own kind of space.
+table Space | written: Str {
+  plain     | " "
+  no_break  | "\u{a0}"
+  narrow    | "\u{202f}"
+  em        | "\u{2003}"
+}
+
 data Printing {
   edition: Edition,
   heading: Heading = :shakespeare,
   matter: Matter = :title,
   newline: Newline = :lf,
+  space: Space = :plain,
+  // Whether each heading and each speech begins a page, with a form feed.
+  has_pages: Bool = false,
 }
 
 type Division = same_scene | new_scene | new_act
@@ -283,13 +294,22 @@ fn Book.new(printing: Printing, turns: [Turn]) -> Book {
   book
 }
 
-fn Book.write(edit self, text: Str) { @script.add(text.replace("\n", @printing.newline.written)) }
+fn Book.print(edit self, text: Str, newline: Str) {
+  @script.add(text.replace("\n", newline).replace(" ", @printing.space.written))
+}
+
+fn Book.write(edit self, text: Str) { @print(text, @printing.newline.written) }
 
 fn Book.write_in_speech(edit self, text: Str) {
-  @script.add(text.replace("\n", @printing.newline.in_speech + @printing.edition.indent))
+  @print(text, @printing.newline.in_speech + @printing.edition.indent)
+}
+
+fn Book.turn_page(edit self) {
+  if @printing.has_pages { @write("\u{c}") }
 }
 
 fn Book.write_heading(edit self, form: Str, number: Int) {
+  @turn_page()
   @write(form.replace("#", "{number}") + @printing.edition.between)
 }
 
@@ -307,6 +327,7 @@ fn Book.divide(edit self, division: Division) {
 fn Book.write_speech(edit self, turn: Turn) {
   edition = @printing.edition
   name: Text = if edition.has_capitals { unicode.upper(turn.role.title) } else { turn.role.title }
+  @turn_page()
   @write("{edition.before}{name}{edition.after}")
   @write_in_speech(turn.opening.written)
   first_pause: Pause = if turn.opening is :own_line { :own_line } else { :line }
@@ -388,4 +409,17 @@ test "repeating the label settles a paragraph that's ambiguous" {
   settled = readings_of("{before}Bob.  {paragraph}")[2..]
   expect settled.map(reading => reading.text).join(" ") == paragraph
   expect settled.all(reading => reading.citation == "Act 1, Bob")
+}
+
+test "any kind of space reads as a space, and a page break as nothing" {
+  (edition, space) = (each(Edition.all), each(Space.all))
+  turns = Role.all.map(role => Turn {
+    role,
+    first: :known(:plain),
+    more: [(:space, :known(:titled))],
+    closing: :bare,
+    division: :new_scene,
+  })
+
+  expect_reads_back(Printing { edition, space, has_pages: true }, turns)
 }
