@@ -19,6 +19,7 @@
 ## Other rules
 - Case and the shape of an apostrophe don't distinguish words, but accents and endings do: "blood" doesn't find "blood's".
 - A hyphen separates words, so "to-morrow" is two words, and is found as a phrase. An apostrophe at a word's edge is ignored.
+- Any kind of space, such as a no-break space, reads as a plain one. A form feed at the start of a line is ignored.
 - Enter in the search box looks up the highlighted suggestion, which is the typed word itself if anyone says it.
 - A neighbor is within five spoken words, in the same speech. Neighbors rank by how many lines they're near, and the rarer word wins a tie.
 - Several neighbors can be chosen, and a line must have them all. They move to the top of their list. One speaker can be chosen at a time.

@@ -1,5 +1,6 @@
 // Telling stage directions from speech. Square brackets settle it. Without them, the wording has
 // to.
+import unicode
 import ./span { Span }
 import ./words
 
@@ -98,7 +99,8 @@ pub fn trailing_exit(line: Str) -> Size? {
 }
 
 pub fn ends_sentence(text: Str) -> Bool {
-  text.trim_end_chars(ascii_set(" \t\r\n_")).bytes.last() is some('.' | '!' | '?')
+  unicode.trim_where(text, char => char.is_space() or char == '_').bytes.last()
+    is some('.' | '!' | '?')
 }
 
 // Whether a paragraph with no label is a direction, and not more of the speech before it. `names`
@@ -191,5 +193,5 @@ fn is_evident_direction(script: Str, pair: Span) -> Bool {
 }
 
 fn interrupts_sentence(before: Str) -> Bool {
-  before.trim_end().bytes.last() is some('a'..='z' | ',' | ';')
+  words.trim_end(before).bytes.last() is some('a'..='z' | ',' | ';')
 }

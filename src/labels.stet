@@ -172,6 +172,8 @@ pub fn parse(line: Str) -> Candidate? {
   longest
 }
 
+pub fn Candidate.with_size(self, size: Size) -> Candidate { Candidate { ..self, size } }
+
 pub fn Candidate.is_plain_with_colon(self) -> Bool { @form.ending is :colon and not @has_manner }
 
 // Speech can look like a label with a manner, as "Parris, hear this:" does.

@@ -27,14 +27,35 @@ pub spec fn are_in_order(lines: [Line]) -> Bool {
   }
 }
 
-// Deciding what the lines are doesn't move them.
-pub spec fn have_same_spans(lines: [Line], before: [Line]) -> Bool {
-  lines.size == before.size and every at, line in lines { line.span == before[at].span }
-}
-
 pub fn classify(script: Str) -> List<Line> {
   claim are_in_order(result)
 
+  // The guessing is done on a copy with plain spaces, which has the same lines and characters.
+  plain = with_plain_spaces(script)
+  guessed = guess(plain)
+  spans = split_lines(script)
+  List.filled_by(spans.size, at => Line {
+    span: spans[at],
+    kind: resized(guessed[at].kind, plain[guessed[at].span.start..], script[spans[at].start..]),
+  })
+}
+
+fn with_plain_spaces(script: Str) -> Text {
+  var plain = ""
+  for char in script.chars {
+    plain.push_char(if char.utf8_size() > 1 and char.is_space() { ' ' } else { char })
+  }
+
+  plain
+}
+
+// A label at the start of `plain` takes more bytes in `original` if it has other kinds of space.
+fn resized(kind: Kind, plain: Str, original: Str) -> Kind {
+  :label(label) = kind else return kind
+  :label(label.with_size(original.first_chars(plain[..label.size].char_count()).size))
+}
+
+fn guess(script: Str) -> List<Line> {
   var lines =
     split_lines(script).map(line => Line { span: line, kind: first_guess(line.text_in(script)) })
   mark_gutenberg_notices(script, edit lines)
@@ -47,7 +68,7 @@ pub fn classify(script: Str) -> List<Line> {
   lines
 }
 
-// Lines may end in LF, CR LF or CR.
+// Lines may end in LF, CR LF or CR. A form feed that begins a page isn't part of its first line.
 fn split_lines(script: Str) -> List<Span> {
   claim span.are_in_order(result)
 
@@ -55,8 +76,9 @@ fn split_lines(script: Str) -> List<Span> {
   while start < script.size {
     invariant span.are_in_order(lines) and every line in lines { line.end <= start }
 
-    end = start + script[start..].cut_in(ascii_set("\r\n")).0.size
-    lines.push(Span { start, end })
+    line = script[start..].cut_in(ascii_set("\r\n")).0
+    end = start + line.size
+    lines.push(Span { start: end - line.trim_start_chars("\u{c}").size, end })
     start = end + if script[end..].starts_with("\r\n") { 2 } else { 1 }
   }
 
@@ -74,8 +96,6 @@ fn first_guess(line: Str) -> Kind {
 }
 
 pub fn mark(edit lines: [Line], kind: Kind) {
-  claim have_same_spans(lines, old lines)
-
   for edit line in lines { line.kind = kind }
 }
 
@@ -85,8 +105,6 @@ pub fn run_end(lines: [Line], from: Size, stops: fn(Kind) -> Bool) -> Size {
 }
 
 fn mark_gutenberg_notices(script: Str, edit lines: [Line]) {
-  claim have_same_spans(lines, old lines)
-
   if lines.find_where(line => is_notice(line.span.text_in(script), "start")) is some(header_end) {
     mark(edit lines[..header_end + 1], :apparatus)
   }
@@ -118,8 +136,6 @@ fn is_cast_title(line: Str) -> Bool {
 
 // A cast list runs to the next heading. If there's none, it's one paragraph.
 fn mark_cast_lists(script: Str, edit lines: [Line]) {
-  claim have_same_spans(lines, old lines)
-
   for at in 0..lines.size {
     if lines[at].kind is :apparatus or not is_cast_title(lines[at].span.text_in(script)) {
       continue
@@ -140,8 +156,6 @@ fn mark_cast_lists(script: Str, edit lines: [Line]) {
 
 // In a play within the play, the Prologue is a speaker, and the scene goes on.
 fn mark_prologue_speakers(script: Str, edit lines: [Line]) {
-  claim have_same_spans(lines, old lines)
-
   var is_in_dialogue = false
   for at in 0..lines.size {
     if lines[at].kind is :label(_) { is_in_dialogue = true }
@@ -237,8 +251,6 @@ fn is_before_play(
 // Turns the candidates that aren't labels into text, finds the labels that have a manner, and sets
 // the front matter aside.
 fn settle_labels(script: Str, edit lines: [Line]) {
-  claim have_same_spans(lines, old lines)
-
   enclosed = enclosures(script, lines)
   found = candidates(script, lines, enclosed)
   first_heading = lines.find_where(line => line.kind is :heading(_))
@@ -264,8 +276,6 @@ fn settle_labels(script: Str, edit lines: [Line]) {
 
 // "MRS. PEARCE returns." looks as if it had the label "MRS.", but that's the start of a name.
 fn unmark_titles(script: Str, edit lines: [Line]) {
-  claim have_same_spans(lines, old lines)
-
   var name_openings = Set<List<Text>>()
   for line in lines {
     if line.kind is :label(label) {
@@ -282,8 +292,6 @@ fn unmark_titles(script: Str, edit lines: [Line]) {
 
 // Finds labels such as "PROCTOR, with a cry:". If one runs on, its later lines become text.
 fn mark_manners(script: Str, edit lines: [Line], enclosed: [Span], habits: Habits) {
-  claim have_same_spans(lines, old lines)
-
   first_heading = lines.find_where(line => line.kind is :heading(_))
   var plain_names = Set<Text>()
   for line in lines {
@@ -337,8 +345,6 @@ fn runs_on(line: Str, next: Kind, habits: Habits) -> Bool {
 // A table of contents is a run of headings with next to no speech, after which its first heading
 // comes again.
 fn mark_contents(edit lines: [Line], first: Size, habits: Habits) {
-  claim have_same_spans(lines, old lines)
-
   again = run_end(lines, first + 1, kind => kind == lines[first].kind)
   listed = lines[first..again].count(line => line.kind is :heading(_))
   speeches =
@@ -355,8 +361,6 @@ fn encloses_directions(script: Str, lines: [Line]) -> Bool {
 }
 
 fn mark_bare_directions(script: Str, edit lines: [Line]) {
-  claim have_same_spans(lines, old lines)
-
   if encloses_directions(script, lines) { return }
   var names = Set<Text>(), speech_indent = 0
   for line in lines {

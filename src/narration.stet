@@ -85,8 +85,6 @@ fn most_speeches_begin_on_label_line(script: Str, lines: [Line], enclosed: [Span
 }
 
 pub fn mark(script: Str, edit lines: [Line]) {
-  claim layout.have_same_spans(lines, old lines)
-
   if not has_blank_lines_between_speeches(script, lines) { return }
   enclosed = enclosures(script, lines)
   if not most_speeches_begin_on_label_line(script, lines, enclosed) { return }

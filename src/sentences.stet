@@ -1,4 +1,5 @@
 // Divides a speech into sentences, which are what a student quotes.
+import unicode
 import ./span { Span }
 import ./words { Located }
 
@@ -47,7 +48,7 @@ pub fn split(script: Str, found: [Located]) -> List<Span> {
       limit = min(limit, opening(script, next))
     }
 
-    closing = script[last.word.end..limit].cut_in(ascii_set("\r\n")).0.trim_end()
+    closing = words.trim_end(script[last.word.end..limit].cut_in(ascii_set("\r\n")).0)
     sentences.push(Span { start: opening(script, found[first]), end: last.word.end + closing.size })
     first = at + 1
   }
@@ -76,8 +77,8 @@ fn is_boundary(script: Str, last: Located, next: Span) -> Bool {
   if between.count("\n") > 1 or between.count("\r") > 1 { return true }
 
   marks = script[last.word.end..min(last.part.end, next.start)]
-  is_abbreviated =
-    between == "." or (marks.trim() == "." and words.is_abbreviation(last.word.text_in(script)))
+  is_abbreviated = between == "."
+    or (unicode.trim(marks) == "." and words.is_abbreviation(last.word.text_in(script)))
   marks.bytes.find_in(ascii_set(".!?")) is not none
     and words.is_capitalized(next.text_in(script))
     and not is_abbreviated

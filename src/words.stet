@@ -172,6 +172,13 @@ pub fn split(text: Str) -> List<Str> {
 
 pub fn keys(text: Str) -> List<Text> { split(text).map(word => key(word)) }
 
+// Unlike `Str.trim_end`, this knows every kind of space.
+pub fn trim_end(text: Str) -> Str {
+  claim result.size <= text.size
+
+  unicode.split_suffix_where(text, char => char.is_space()).0
+}
+
 pub fn is_capitalized(text: Str) -> Bool {
   text.bytes.decode_char(0) is some((first, _)) and unicode.is_upper(first)
 }
