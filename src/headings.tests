@@ -48,3 +48,9 @@ test "prologues, inductions and epilogues" {
   expect title_after(["ACT V", "SCENE I", "EPILOGUE"]) == "Epilogue"
   expect Place { section: :induction, scene: 2 }.short_title() == "Ind.2"
 }
+
+test "a number may have two words, or follow the word that it counts" {
+  expect parse("SCENE TWENTY-ONE") == Place { scene: 21 }
+  expect parse("SCENE THIRTY") == Place { scene: 30 }
+  expect parse(each("ACT SECOND.", "Act the Second")) == Place { act: 2 }
+}
