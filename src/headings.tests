@@ -54,3 +54,68 @@ test "a number may have two words, or follow the word that it counts" {
   expect parse("SCENE THIRTY") == Place { scene: 30 }
   expect parse(each("ACT SECOND.", "Act the Second")) == Place { act: 2 }
 }
+
+const units = words.keys("""
+  one first two second three third four fourth five fifth six sixth seven seventh eight eighth
+  nine ninth ten tenth eleven eleventh twelve twelfth thirteen thirteenth fourteen fourteenth
+  fifteen fifteenth sixteen sixteenth seventeen seventeenth eighteen eighteenth nineteen nineteenth
+  """)
+const round_numbers = words.keys("""
+  twenty twentieth thirty thirtieth forty fortieth fifty fiftieth sixty sixtieth
+  seventy seventieth eighty eightieth ninety ninetieth
+  """)
+
+fn in_words(number: Int, is_ordinal: Bool, joint: Str) -> Text {
+  word: Text = if number < 20 {
+    units[(number - 1) * 2 + Int(is_ordinal)]
+  } else if number % 10 == 0 {
+    round_numbers[(number / 10 - 2) * 2 + Int(is_ordinal)]
+  } else {
+    return in_words(number / 10 * 10, false, joint)
+      + joint
+      + in_words(number % 10, is_ordinal, joint)
+  }
+
+  word[..1].upper_ascii() + word[1..]
+}
+
+fn in_roman(number: Int) -> Text {
+  for (value, letters) in [
+    (90, "XC"),
+    (50, "L"),
+    (40, "XL"),
+    (10, "X"),
+    (9, "IX"),
+    (5, "V"),
+    (4, "IV"),
+    (1, "I"),
+  ] {
+    if number >= value { return letters + in_roman(number - value) }
+  }
+
+  ""
+}
+
+test "every number below 100 reads as itself, however it's written" {
+  (kind, joint, ending) = (each("Act", "Scene"), each("-", " "), each("", ".", ". One year later."))
+  for number in 1..100 {
+    expected = if kind == "Act" { Place { act: number } } else { Place { scene: number } }
+    ordinal = in_words(number, true, joint)
+    forms: List<Text> = [
+      "{kind} {number}",
+      "{kind} {in_roman(number)}",
+      "{kind} {in_words(number, false, joint)}",
+      "{kind} {ordinal}",
+      "{kind} the {ordinal}",
+      "{ordinal} {kind}",
+      "The {ordinal} {kind}",
+    ]
+    for form in forms {
+      expect parse(form + ending) == expected
+      expect parse((form + ending).upper_ascii()) == expected
+      if kind == "Act" {
+        expect parse("{form}, Scene the {ordinal}") == Place { act: number, scene: number }
+      }
+    }
+  }
+}
