@@ -42,12 +42,29 @@ pub fn Place.short_title(self) -> Text {
   parts.join(".")
 }
 
-const cardinals = words.keys(
-  "one two three four five six seven eight nine ten eleven twelve thirteen fourteen fifteen "
-    + "sixteen seventeen eighteen nineteen twenty"
-)
+const small_cardinals = words.keys("""
+  one two three four five six seven eight nine ten eleven twelve thirteen fourteen fifteen sixteen
+  seventeen eighteen nineteen
+  """)
+const small_ordinals = words.keys("""
+  first second third fourth fifth sixth seventh eighth ninth tenth eleventh twelfth thirteenth
+  fourteenth fifteenth sixteenth seventeenth eighteenth nineteenth
+  """)
+const tens = words.keys("twenty thirty forty fifty sixty seventy eighty ninety")
+const cardinals = spell_numbers(small_cardinals, tens)
+const ordinals = spell_numbers(small_ordinals, tens.map(ten => "{ten.trim_suffix("y")}ieth"))
 
-const ordinals = words.keys("first second third fourth fifth sixth seventh eighth ninth tenth")
+// The numbers from 1 to 99, given the words for those below 20 and for the multiples of ten.
+fn spell_numbers(small: [Text], round: [Text]) -> List<Text> {
+  var spelled: List<Text> = copy small
+  for at, ten in tens {
+    spelled.push(round[at])
+    spelled += small[..9].map(unit => "{ten} {unit}")
+  }
+
+  spelled
+}
+
 const roman_tens: List<Text> = ["", "x", "xx", "xxx", "xl", "l", "lx", "lxx", "lxxx", "xc"]
 const roman_units: List<Text> = ["", "i", "ii", "iii", "iv", "v", "vi", "vii", "viii", "ix"]
 const numerals = List.filled_by(100, n => "{roman_tens[n / 10]}{roman_units[n % 10]}")
@@ -64,12 +81,44 @@ fn numbered(kind: Str, number: Int) -> Place? {
   }
 }
 
-// Reads "act two", "second act" or "prologue" from the first words, and says how many it took.
-fn parse_part(keys: [Text]) -> (Place, Size)? {
+// As many as "Act the Twenty-First, Scene the Twenty-First" has.
+const max_heading_words = 8
+
+// The first words of a line, taking a number such as "twenty-one" as one.
+fn find_terms(text: Str) -> List<Span> {
+  var terms = List<Span>()
+  for word in words.find(text, Span { start: 0, end: text.size }).first_items(max_heading_words) {
+    if terms.last() is some(last) and is_compound(text, last, word) {
+      terms[terms.size - 1].end = word.end
+    } else {
+      terms.push(word)
+    }
+  }
+
+  terms
+}
+
+fn is_compound(text: Str, first: Span, second: Span) -> Bool {
+  if not tens.has(words.key(first.text_in(text))) { return false }
+  key = term_key(text[first.start..second.end])
+  text[first.end..second.start] is " " | "-" and (cardinals.has(key) or ordinals.has(key))
+}
+
+fn term_key(term: Str) -> Text { words.keys(term).join(" ") }
+
+// Reads "act two", "second act", "Act the Second" or "prologue" from the first terms, and says how
+// many it took.
+fn parse_part(terms: [Str]) -> (Place, Size)? {
+  keys = terms.first_items(3).map(term_key)
   if Section.from_name(try keys.first()) is some(section) { return (Place { section }, 1) }
   [first, second, ..] = keys else return none
   if ordinals.find(first) is some(index) { return (try numbered(second, index + 1), 2) }
-  (try numbered(first, try parse_number(second)), 2)
+  if parse_number(second) is some(number) { return (try numbered(first, number), 2) }
+
+  // It needs a capital, since someone may say "Act first."
+  last = if second == "the" { 2 } else { 1 }
+  if not words.is_capitalized(try terms.get(last)) { return none }
+  (try numbered(first, (try ordinals.find(keys[last])) + 1), last + 1)
 }
 
 // Reads a line such as "ACT I", "Act 2, Scene 3" or "SCENE IV. A heath."
@@ -77,22 +126,24 @@ pub fn parse(line: Str) -> Place? {
   text = line.trim_chars(ascii_set(" \t#*=_"))
   if not words.is_capitalized(text) { return none }
 
-  spans = words.find(text, Span { start: 0, end: text.size })
-  keys = spans.first_items(5).map(word => words.key(word.text_in(text)))
-  skipped = if keys.first() == "the" { 1 } else { 0 }
-  (part, size) = try parse_part(keys[skipped..])
+  spans = find_terms(text)
+  terms = spans.map(term => term.text_in(text))
+  skipped = if words.key(try terms.first()) == "the" { 1 } else { 0 }
+  (part, size) = try parse_part(terms[skipped..])
   var heading = part, used = skipped + size
-  if part.scene is none and parse_part(keys[used..]) is some((next, 2)) and next.scene is not none {
+  if part.scene is none
+      and parse_part(terms[used..]) is some((next, next_size))
+      and next.scene is not none {
     heading.scene = next.scene
-    used += 2
+    used += next_size
   } else if spans.get(used) is some(number)
       and text[spans[used - 1].end..number.start] == "."
-      and keys[used].to_int() is some(scene) {
+      and terms[used].to_int() is some(scene) {
     heading = Place { act: part.act else part.scene, scene }  // as in "Scene 3.2"
     used += 1
   }
 
-  if not words.is_capitalized(spans[skipped].text_in(text)) { return none }
+  if not words.is_capitalized(terms[skipped]) { return none }
   end = spans[used - 1].end
   if can_follow_heading(text[end..], words.is_in_capitals(text[..end]), heading) {
     heading

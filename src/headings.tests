@@ -22,9 +22,11 @@ test "a scene's heading may describe it, or name its act" {
 test "speech that begins like a heading isn't one" {
   line = each(
     "",
+    "Ⅳ",
     "Act",
     "Act one part, and I another",
     "act two.",
+    "Act first.",
     "Scene individable, or poem unlimited.",
     "Prologue to the omen coming on",
     "PROLOGUE. For us, and for our tragedy",
