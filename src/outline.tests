@@ -318,3 +318,17 @@ test "a no-break space doesn't hide a heading or a label" {
   script = "Act 1\u{a0}\n\nANN: One.\n\n\u{a0}BOB: Two.\n\nLADY\u{a0}GREY\u{a0}: Three."
   expect summary(script) == ["1 ANN: one", "1 BOB: two", "1 LADY GREY: three"]
 }
+
+test "a direction that names another act isn't a heading" {
+  expect summary("ACT III\n\n[The room is as it was in\nAct I. It is evening.]\n\nANN. Go.")
+    == ["3 ANN: go"]
+}
+
+test "nothing in square brackets begins or ends a speech" {
+  direction = each(
+    "[He turns to\nANN: she weeps.]",
+    "[He waits.\n\nANN: still at the window.]",
+    "[A card says\nTHE END\nin red.]",
+  )
+  expect summary("ANN: One.\n\nBOB: Two. {direction} Three.") == [" ANN: one", " BOB: two three"]
+}
