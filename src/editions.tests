@@ -423,3 +423,36 @@ test "any kind of space reads as a space, and a page break as nothing" {
 
   expect_reads_back(Printing { edition, space, has_pages: true }, turns)
 }
+
+// Lines that would begin or end a speech if they stood alone.
+table Lookalike | written: Str {
+  act           | "Act I. It is evening,"
+  scene         | "SCENE 3"
+  epilogue      | "Epilogue"
+  colon         | "ANN: she weeps,"
+  manner        | "ANN, weeping: so"
+  period        | "ANN. She weeps,"
+  plain_name    | "Night. A room,"
+  alone         | "LADY GREY"
+  entrance      | "Enter Ann"
+  cast          | "CHARACTERS"
+  ending        | "THE END"
+}
+
+test "a direction in square brackets may have any line in it" {
+  (edition, lookalike) = (each(Edition.all), each(Lookalike.all))
+  is_heading = lookalike is :act | :scene | :epilogue
+
+  // A heading that opens a paragraph shows that a bracket was left open.
+  for before in ["She sees\n", "She sees.\n", if is_heading { "" } else { "She sees.\n\n" }] {
+    for after in ["", "\nand so on"] {
+      book = Book.new(Printing { edition }, [
+        plain_turn,
+        Turn { ..plain_turn, more: [(:bracketed, :known(:knocking))] },
+        plain_turn,
+      ])
+      script = book.script.replace("He waits. Will she come?", before + lookalike.written + after)
+      expect readings_of(script) == book.readings
+    }
+  }
+}
