@@ -171,6 +171,15 @@ pub fn in_brackets(script: Str, within: Span) -> List<Span> {
   span.merged(closed + unclosed)
 }
 
+// The square brackets that close, apart from an old edition's "[Exit.", which may be followed by
+// its "Aside.]".
+pub fn in_closed_brackets(script: Str) -> List<Span> {
+  pairs(script, Span { start: 0, end: script.size }, '[', ']').0.filter(pair => {
+    opening = script[pair.start + 1..pair.end].cut_in(ascii_set("\r\n")).0
+    not (ends_sentence(opening) and words.keys(opening) is ["exit" | "exeunt", ..])
+  })
+}
+
 pub fn in_parentheses(script: Str, within: Span) -> List<Span> { pairs(script, within, '(', ')').0 }
 
 // Picks the directions from all of a script's parentheses. Modern plays put their directions in

@@ -21,6 +21,11 @@ pub fn Line.body_start(self) -> Size {
   @span.start + if @kind is :label(label) { label.size } else { 0 }
 }
 
+// Whether one of these pairs of brackets is still open from an earlier line.
+fn Line.begins_inside(self, pairs: [Span]) -> Bool {
+  @span.start > 0 and span.covers(pairs, @span.start - 1)
+}
+
 pub spec fn are_in_order(lines: [Line]) -> Bool {
   every at, line in lines {
     every earlier in 0..at { lines[earlier].span.end <= line.span.start }
@@ -58,10 +63,15 @@ fn resized(kind: Kind, plain: Str, original: Str) -> Kind {
 fn guess(script: Str) -> List<Line> {
   var lines =
     split_lines(script).map(line => Line { span: line, kind: first_guess(line.text_in(script)) })
+  bracketed = sure_brackets(script, lines)
+  for edit line in lines {
+    if line.begins_inside(bracketed) { line.kind = :text }
+  }
+
   mark_gutenberg_notices(script, edit lines)
-  mark_cast_lists(script, edit lines)
+  mark_cast_lists(script, edit lines, bracketed)
   mark_prologue_speakers(script, edit lines)
-  settle_labels(script, edit lines)
+  settle_labels(script, edit lines, bracketed)
   unmark_titles(script, edit lines)
   mark_bare_directions(script, edit lines)
   narration.mark(script, edit lines)
@@ -93,6 +103,18 @@ fn first_guess(line: Str) -> Kind {
   }
 
   if labels.parse(line) is some(candidate) { :label(candidate) } else { :text }
+}
+
+// The square brackets that settle what's in them, however many lines they take. If a pair holds two
+// labels, or a heading that opens a paragraph, it's likelier that one was left open by mistake.
+fn sure_brackets(script: Str, lines: [Line]) -> List<Span> {
+  directions.in_closed_brackets(script).filter(pair => {
+    first = lines.partition_point(line => line.span.start <= pair.start)
+    end = lines.partition_point(line => line.span.start < pair.end)
+    lines[first..end].count(line => line.kind is :label(_)) <= 1 and every at in first..end {
+      not (lines[at].kind is :heading(_) and lines[at - 1].kind is :blank)
+    }
+  })
 }
 
 pub fn mark(edit lines: [Line], kind: Kind) {
@@ -135,9 +157,11 @@ fn is_cast_title(line: Str) -> Bool {
 }
 
 // A cast list runs to the next heading. If there's none, it's one paragraph.
-fn mark_cast_lists(script: Str, edit lines: [Line]) {
+fn mark_cast_lists(script: Str, edit lines: [Line], bracketed: [Span]) {
   for at in 0..lines.size {
-    if lines[at].kind is :apparatus or not is_cast_title(lines[at].span.text_in(script)) {
+    if lines[at].kind is :apparatus
+        or lines[at].begins_inside(bracketed)
+        or not is_cast_title(lines[at].span.text_in(script)) {
       continue
     }
 
@@ -250,8 +274,8 @@ fn is_before_play(
 
 // Turns the candidates that aren't labels into text, finds the labels that have a manner, and sets
 // the front matter aside.
-fn settle_labels(script: Str, edit lines: [Line]) {
-  enclosed = enclosures(script, lines)
+fn settle_labels(script: Str, edit lines: [Line], bracketed: [Span]) {
+  enclosed = span.merged(enclosures(script, lines) + bracketed)
   found = candidates(script, lines, enclosed)
   first_heading = lines.find_where(line => line.kind is :heading(_))
 

@@ -332,3 +332,9 @@ test "nothing in square brackets begins or ends a speech" {
   )
   expect summary("ANN: One.\n\nBOB: Two. {direction} Three.") == [" ANN: one", " BOB: two three"]
 }
+
+test "a bracket that's left open doesn't reach a stray one in a later speech" {
+  expect summary("ANN. One. [Exit.\n\nBOB. Two.]") == [" ANN: one", " BOB: two"]
+  expect summary("ANN. One. [Sits.\n\nBOB. Two.\n\nANN. Go.]").size == 3
+  expect summary("ANN. One. [Sits.\n\nSCENE 2\n\nBOB. Two.]") == [" ANN: one", "2 BOB: two"]
+}
