@@ -338,3 +338,15 @@ test "a bracket that's left open doesn't reach a stray one in a later speech" {
   expect summary("ANN. One. [Sits.\n\nBOB. Two.\n\nANN. Go.]").size == 3
   expect summary("ANN. One. [Sits.\n\nSCENE 2\n\nBOB. Two.]") == [" ANN: one", "2 BOB: two"]
 }
+
+test "speech that names an act isn't a heading" {
+  script = "ACT III\n\nANN. I fell asleep in the middle of\nAct II. Did you?\n\nBOB. No."
+  expect summary(script) == ["3 ANN: i fell asleep in the middle of act ii did you", "3 BOB: no"]
+  expect summary("ACT I\n\nANN.\nAct two. Places!\n\nANN.\nGo.")
+    == ["1 ANN: act two places", "1 ANN: go"]
+}
+
+test "the Prologue of a play within the play may have a blank line after his label" {
+  script = "ACT 3\n\nSCENE 2\n\nHAMLET\n\nHush.\n\nPROLOGUE\n\nFor us.\n\nHAMLET\n\nIs this all?"
+  expect summary(script) == ["3.2 HAMLET: hush", "3.2 PROLOGUE: for us", "3.2 HAMLET: is this all"]
+}
