@@ -1,6 +1,7 @@
 // Writes made-up plays as different publishers would, and expects each to read back as it was made.
 import unicode
 import ./play { Play }
+import ./words as spelling
 
 // `before` and `after` go around a name, and `indent` begins each of a speech's later lines.
 table Edition | before: Str    | after: Str | indent: Str | between: Str | has_capitals: Bool {
@@ -455,4 +456,52 @@ test "a direction in square brackets may have any line in it" {
       expect readings_of(script) == book.readings
     }
   }
+}
+
+test "a speech or a direction may go on with the words of a heading" {
+  edition = each(Edition.all)
+  heading = each("Act II.", "Act two—at last.", "Scene 3: the storm!", "Second Act.", "Epilogue.")
+  book = Book.new(Printing { edition }, [
+    plain_turn,
+    Turn { ..plain_turn, first: :known(:going) },
+    plain_turn,
+  ])
+  openings = [
+    "",
+    "We met in\n",
+    "It was a long play and the house was warm, and we all slept through\n",
+    "(The room is just as it\nwas in\n",
+  ]
+  for opening in openings {
+    is_direction = opening.starts_with("(")
+    written = "{opening}{heading}{if is_direction { ")" } else { "" }} I go."
+    found = readings_of(book.script.replace("I go.", written))
+    expect found.all(reading => reading.citation == book.readings[0].citation)
+    expect found[1..found.size - 1].map(reading => reading.words).join(" ")
+      == spelling.keys(if is_direction { "I go." } else { written }).join(" ")
+  }
+}
+
+test "a heading may come straight after a speech, however that ends" {
+  (edition, heading) = (each(Edition.all), each(Heading.all))
+  turns = [plain_turn, Turn { ..plain_turn, division: :new_scene }]
+  book = Book.new(Printing { edition, heading }, turns)
+  for ending in ["blood.\n", "blood\n", "blood—\n", "blood.\nExeunt\n"] {
+    found = readings_of(book.script.replace("blood.{edition.between}", ending))
+    expect found.map(reading => reading.citation) == book.readings.map(reading => reading.citation)
+  }
+}
+
+test "a Prologue who speaks within a scene doesn't end it" {
+  edition = each(Edition.all)
+  book = Book.new(Printing { edition }, [
+    plain_turn,
+    plain_turn,
+    Turn { ..plain_turn, role: :chorus },
+    plain_turn,
+  ])
+  script = book.script.replace("Chorus", "Prologue").replace("CHORUS", "PROLOGUE")
+  found = readings_of(script.replace("\nBlood will", each("\nBlood will", "\n\nBlood will")))
+  expect found.map(reading => reading.citation.upper_ascii())
+    == ["ANN", "ANN", "PROLOGUE", "ANN"].map(name => "ACT 2, SCENE 1, {name}")
 }
