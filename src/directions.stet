@@ -17,6 +17,7 @@ const personal_words = Set.of(words.keys("""
   """))
 const filler_words = words.keys("a an the and he she they all up down out fade long bell")
 const counting_words = words.keys("a an two three four all both several")
+const leading_words = words.keys("and at during for from in of since the through to until with")
 const captions: List<Text> = ["SCENE", "SETTING", "TIME", "PLACE", "AT RISE"]
 
 // A line this long may have been wrapped, so the next can be more of the same direction.
@@ -96,6 +97,14 @@ pub fn trailing_exit(line: Str) -> Size? {
   }
 
   none
+}
+
+// Whether a line evidently goes on in the next, and hasn't just been typed without its period.
+pub fn is_wrapped(line: Str) -> Bool {
+  text = line.trim()
+  last = words.split(text).last() else return false
+  text.ends_with(",")
+    or (text.ends_with(last) and (text.size >= wrapped_line_bytes or leading_words.has(last)))
 }
 
 pub fn ends_sentence(text: Str) -> Bool {

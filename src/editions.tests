@@ -460,7 +460,7 @@ test "a direction in square brackets may have any line in it" {
 
 test "a speech or a direction may go on with the words of a heading" {
   edition = each(Edition.all)
-  heading = each("Act II.", "Act two—at last.", "Scene 3: the storm!", "Second Act.", "Epilogue.")
+  heading = each("Act II.", "Act two—at last.", "Scene 3: the storm.", "Second Act.", "Epilogue.")
   book = Book.new(Printing { edition }, [
     plain_turn,
     Turn { ..plain_turn, first: :known(:going) },

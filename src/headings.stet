@@ -152,6 +152,13 @@ pub fn parse(line: Str) -> Place? {
   }
 }
 
+// Whether a line that reads as a heading could as well be the end of a sentence, as "Act II."
+// could.
+pub fn could_be_spoken(line: Str) -> Bool {
+  not words.is_in_capitals(words.split(line)[0])
+    and line.bytes.find_in(ascii_set(".!?")) is not none
+}
+
 // Speech can begin with a heading's words too, as in "Act one part, and I another".
 fn can_follow_heading(rest: Str, is_in_capitals: Bool, heading: Place) -> Bool {
   if rest is "" | "." | ":" { return true }

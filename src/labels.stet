@@ -174,6 +174,9 @@ pub fn parse(line: Str) -> Candidate? {
 
 pub fn Candidate.with_size(self, size: Size) -> Candidate { Candidate { ..self, size } }
 
+// Whether it looks more like a label than a short sentence such as "Tomorrow." does.
+pub fn Candidate.stands_out(self) -> Bool { @form.is_in_capitals or @form.ending is :colon }
+
 pub fn Candidate.is_plain_with_colon(self) -> Bool { @form.ending is :colon and not @has_manner }
 
 // Speech can look like a label with a manner, as "Parris, hear this:" does.

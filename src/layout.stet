@@ -68,6 +68,7 @@ fn guess(script: Str) -> List<Line> {
     if line.begins_inside(bracketed) { line.kind = :text }
   }
 
+  unmark_spoken_headings(script, edit lines)
   mark_gutenberg_notices(script, edit lines)
   mark_cast_lists(script, edit lines, bracketed)
   mark_prologue_speakers(script, edit lines)
@@ -126,6 +127,34 @@ pub fn run_end(lines: [Line], from: Size, stops: fn(Kind) -> Bool) -> Size {
   from + (lines[from..].find_where(line => stops(line.kind)) else lines[from..].size)
 }
 
+// A speech or a direction may name an act, and happen to do so at the start of a line.
+fn unmark_spoken_headings(script: Str, edit lines: [Line]) {
+  var label_counts = Map<Text, Int>()
+  for line in lines {
+    if line.kind is :label(label) and label.stands_out() { label_counts.increment(label.name) }
+  }
+
+  // The first heading may follow a title, which looks like one label and needs no period.
+  var has_heading = false, labels_seen = 0
+  for at in 0..lines.size {
+    if lines[at].kind is :label(_) { labels_seen += 1 }
+    if lines[at].kind is not :heading(_) { continue }
+    is_spoken = (has_heading or labels_seen > 1)
+      and headings.could_be_spoken(lines[at].span.text_in(script))
+      and calls_for_more(script, lines[at - 1], label_counts)
+    if is_spoken { lines[at].kind = :text } else { has_heading = true }
+  }
+}
+
+// Whether a line breaks off in mid-sentence, or is just the label of someone who speaks elsewhere.
+fn calls_for_more(script: Str, line: Line, label_counts: Map<Text, Int>) -> Bool {
+  if line.kind is :label(label) and script[line.body_start()..line.span.end].is_blank() {
+    return (label_counts.get(label.name) else 0) > 1
+  }
+
+  line.kind is :label(_) | :text and directions.is_wrapped(line.span.text_in(script))
+}
+
 fn mark_gutenberg_notices(script: Str, edit lines: [Line]) {
   if lines.find_where(line => is_notice(line.span.text_in(script), "start")) is some(header_end) {
     mark(edit lines[..header_end + 1], :apparatus)
@@ -180,18 +209,31 @@ fn mark_cast_lists(script: Str, edit lines: [Line], bracketed: [Span]) {
 
 // In a play within the play, the Prologue is a speaker, and the scene goes on.
 fn mark_prologue_speakers(script: Str, edit lines: [Line]) {
-  var is_in_dialogue = false
+  var last_label: Size? = none
   for at in 0..lines.size {
-    if lines[at].kind is :label(_) { is_in_dialogue = true }
+    if lines[at].kind is :label(_) { last_label = at }
     :heading(heading) = lines[at].kind else continue
-    is_speaker = is_in_dialogue
-      and heading == Place { section: :prologue }
-      and lines.get(at + 1)?.kind is some(:text)
+    is_speaker = heading == Place { section: :prologue }
+      and last_label is some(previous)
+      and has_speech(lines, at, previous)
     if is_speaker and labels.parse(lines[at].span.text_in(script)) is some(candidate) {
       lines[at].kind = :label(candidate)
     } else {
-      is_in_dialogue = false
+      last_label = none
     }
+  }
+}
+
+// Whether speech follows line `at` as it follows a label. A heading has a blank line after it too,
+// so that counts only if the previous label had one, and the dialogue goes on.
+fn has_speech(lines: [Line], at: Size, previous_label: Size) -> Bool {
+  match lines[at + 1..].first_items(2).map(line => line.kind) {
+    [:text, ..] => true
+    [:blank, :text] => {
+      next = run_end(lines, at + 1, kind => kind is :label(_) | :heading(_))
+      lines[previous_label + 1].kind is :blank and lines.get(next)?.kind is some(:label(_))
+    }
+    else => false
   }
 }
 
