@@ -5,6 +5,7 @@ import ./labels { Candidate, Habits, Position, indent }
 import ./narration
 import ./span { Span }
 import ./words
+import ./apparatus
 
 pub type Kind =
   | blank
@@ -22,7 +23,7 @@ pub fn Line.body_start(self) -> Size {
 }
 
 // Whether one of these pairs of brackets is still open from an earlier line.
-fn Line.begins_inside(self, pairs: [Span]) -> Bool {
+pub fn Line.begins_inside(self, pairs: [Span]) -> Bool {
   @span.start > 0 and span.covers(pairs, @span.start - 1)
 }
 
@@ -69,8 +70,8 @@ fn guess(script: Str) -> List<Line> {
   }
 
   unmark_spoken_headings(script, edit lines)
-  mark_gutenberg_notices(script, edit lines)
-  mark_cast_lists(script, edit lines, bracketed)
+  apparatus.mark_gutenberg_notices(script, edit lines)
+  apparatus.mark_cast_lists(script, edit lines, bracketed)
   mark_prologue_speakers(script, edit lines)
   settle_labels(script, edit lines, bracketed)
   unmark_titles(script, edit lines)
@@ -153,58 +154,6 @@ fn calls_for_more(script: Str, line: Line, label_counts: Map<Text, Int>) -> Bool
   }
 
   line.kind is :label(_) | :text and directions.is_wrapped(line.span.text_in(script))
-}
-
-fn mark_gutenberg_notices(script: Str, edit lines: [Line]) {
-  if lines.find_where(line => is_notice(line.span.text_in(script), "start")) is some(header_end) {
-    mark(edit lines[..header_end + 1], :apparatus)
-  }
-
-  if lines.find_where(line => is_notice(line.span.text_in(script), "end")) is some(footer) {
-    mark(edit lines[footer..], :apparatus)
-  }
-}
-
-fn is_notice(line: Str, first_word: Str) -> Bool {
-  line.lower_ascii().contains("project gutenberg") and words.keys(line).first() == first_word
-}
-
-fn is_cast_title(line: Str) -> Bool {
-  is_spoken =
-    line.trim().bytes.last() is some('.' | ',' | '?' | '!') and not words.is_in_capitals(line)
-  match words.keys(line) {
-    ["dramatis", _] => true
-    ["cast" | "characters" | "persons"]
-      | ["cast", "of", "characters"]
-      | ["persons", "represented"]
-      | ["the", "characters"]
-      | ["characters" | "persons", "in" | "of", "the", "play"]
-      | ["the", "persons", "of", "the", "play"] =>
-        words.is_capitalized(line.trim()) and not is_spoken
-    else => false
-  }
-}
-
-// A cast list runs to the next heading. If there's none, it's one paragraph.
-fn mark_cast_lists(script: Str, edit lines: [Line], bracketed: [Span]) {
-  for at in 0..lines.size {
-    if lines[at].kind is :apparatus
-        or lines[at].begins_inside(bracketed)
-        or not is_cast_title(lines[at].span.text_in(script)) {
-      continue
-    }
-
-    var end = run_end(lines, at, kind => kind is :heading(_))
-    if end == lines.size {
-      end = run_end(
-        lines,
-        run_end(lines, at + 1, kind => kind is not :blank),
-        kind => kind is :blank,
-      )
-    }
-
-    mark(edit lines[at..end], :apparatus)
-  }
 }
 
 // In a play within the play, the Prologue is a speaker, and the scene goes on.
@@ -297,23 +246,6 @@ fn habits_from(found: [(Size, Candidate, Position)], first_heading: Size?) -> Ha
   Habits.of(sample.map(((_, candidate, place)) => (candidate, place)))
 }
 
-// What comes before the first heading is a title or a cast list, unless the script is an excerpt or
-// a chorus opens it.
-fn is_before_play(
-  lines: [Line],
-  first_heading: Size?,
-  at: Size,
-  candidate: Candidate,
-  habits: Habits,
-) -> Bool {
-  first = first_heading else return false
-  if at >= first { return false }
-  is_excerpt =
-    lines[first].kind is :heading(place) and max(place.act else 1, place.scene else 1) > 1
-  is_chorus = words.key(candidate.name) is "chorus" | "narrator"
-  not (habits.is_unmistakable(candidate) and (is_excerpt or is_chorus))
-}
-
 // Turns the candidates that aren't labels into text, finds the labels that have a manner, and sets
 // the front matter aside.
 fn settle_labels(script: Str, edit lines: [Line], bracketed: [Span]) {
@@ -330,14 +262,14 @@ fn settle_labels(script: Str, edit lines: [Line], bracketed: [Span]) {
   }
 
   for (at, candidate, place) in found {
-    if is_before_play(lines, first_heading, at, candidate, habits)
+    if apparatus.is_before_play(lines, first_heading, at, candidate, habits)
         or not habits.accepts(candidate, place) {
       lines[at].kind = :text
     }
   }
 
   if habits.has_colons() { mark_manners(script, edit lines, enclosed, habits) }
-  if first_heading is some(first) { mark_contents(edit lines, first, habits) }
+  if first_heading is some(first) { apparatus.mark_contents(edit lines, first, habits) }
 }
 
 // "MRS. PEARCE returns." looks as if it had the label "MRS.", but that's the start of a name.
@@ -383,7 +315,7 @@ fn mark_manners(script: Str, edit lines: [Line], enclosed: [Span], habits: Habit
     previous = lines.get(at - 1)?.span.text_in(script) else ""
     place = position(script, lines, at, enclosed)
     if habits.accepts_manner(candidate, place, previous, plain_names)
-        and not is_before_play(lines, first_heading, at, candidate, habits) {
+        and not apparatus.is_before_play(lines, first_heading, at, candidate, habits) {
       mark(edit lines[at..covered_end], :text)
       lines[at].kind = :label(candidate)
       covered_end = at + 1
@@ -406,16 +338,6 @@ fn runs_on(line: Str, next: Kind, habits: Habits) -> Bool {
     :label(label) => habits.may_run_on(line, label)
     else => habits.may_run_on(line, none)
   }
-}
-
-// A table of contents is a run of headings with next to no speech, after which its first heading
-// comes again.
-fn mark_contents(edit lines: [Line], first: Size, habits: Habits) {
-  again = run_end(lines, first + 1, kind => kind == lines[first].kind)
-  listed = lines[first..again].count(line => line.kind is :heading(_))
-  speeches =
-    lines[first..again].count(line => line.kind is :label(label) and habits.is_usual(label))
-  if again < lines.size and speeches * 2 < listed { mark(edit lines[..again], :apparatus) }
 }
 
 // Whether the script evidently encloses all of its directions, so that there's no need to guess.
