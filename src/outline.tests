@@ -350,3 +350,21 @@ test "the Prologue of a play within the play may have a blank line after his lab
   script = "ACT 3\n\nSCENE 2\n\nHAMLET\n\nHush.\n\nPROLOGUE\n\nFor us.\n\nHAMLET\n\nIs this all?"
   expect summary(script) == ["3.2 HAMLET: hush", "3.2 PROLOGUE: for us", "3.2 HAMLET: is this all"]
 }
+
+test "a prologue between the contents and the first act is spoken" {
+  contents = "Contents\n\nACT I\nPrologue.\nScene I. London.\n\nACT II\nScene I. France.\n\n"
+  expect summary("{contents}PROLOGUE\n\nCHORUS.\nO for a Muse!\n\nACT I\n\nELY.\nBut how?")
+    == ["Pro CHORUS: o for a muse", "1 ELY: but how"]
+}
+
+test "a play's first heading may be its epilogue's" {
+  expect summary("ANN: Who?\n\nBOB: I.\n\nEPILOGUE\n\nANN: He left.")
+    == [" ANN: who", " BOB: i", "Epi ANN: he left"]
+}
+
+test "a cast list doesn't take the dialogue that follows it" {
+  dialogue = "ANN: Who?\n\nBOB: I.\n\nANN: Go.\n\nSCENE 2\n\nANN: So."
+  expect summary("CHARACTERS\nANN, a baker\n\n{dialogue}")
+    == [" ANN: who", " BOB: i", " ANN: go", "2 ANN: so"]
+  expect summary("SCENE 1\n\nBOB: Now.\n\nCAST:\nYes!\n\n{dialogue}").size == 6
+}
