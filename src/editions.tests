@@ -505,3 +505,44 @@ test "a Prologue who speaks within a scene doesn't end it" {
   expect found.map(reading => reading.citation.upper_ascii())
     == ["ANN", "ANN", "PROLOGUE", "ANN"].map(name => "ACT 2, SCENE 1, {name}")
 }
+
+const contents = "Contents\n\nACT I\nPrologue.\nScene I. A field.\n\nACT II\nScene I. A hall.\n\n"
+const short_cast = "Dramatis Personæ\n\nANN, a baker.\nCHORUS.\n\n"
+
+table Front | written: Text {
+  nothing   | ""
+  title     | "A play in verse\n\n"
+  cast      | short_cast
+  listed    | contents
+  both      | contents + short_cast
+}
+
+// The headings before and after a play's first speeches, and where those speeches are.
+table Start | before: Str                | after: Str | place: Str {
+  act       | "ACT I\n\n"                | "ACT II"   | "Act 1"
+  prologue  | "PROLOGUE\n\n"             | "ACT I"    | "Prologue"
+  induction | "INDUCTION\n\nSCENE I\n\n" | "ACT I"    | "Induction, Scene 1"
+  chorus    | "Enter Chorus.\n\n"        | "ACT I"    | "No act or scene"
+  one_act   | ""                         | "EPILOGUE" | "No act or scene"
+  excerpt   | ""                         | "SCENE 2"  | "No act or scene"
+  unheaded  | ""                         | ""         | "No act or scene"
+}
+
+test "every speech is found, whatever comes before the play and however it starts" {
+  (edition, front, start) = (each(Edition.all), each(Front.all), each(Start.all))
+
+  // Contents list an act that's there, and a chorus with no heading has to look unlike a title.
+  if front is :listed | :both and start is :one_act | :excerpt | :unheaded { return }
+  if start is :chorus and not edition.after.has('.') and not edition.after.has(':') { return }
+
+  var book = Book { printing: Printing { edition } }
+  book.write(front.written + start.before)
+  role: Role = if start is :chorus { :chorus } else { :ann }
+  for _ in 0..3 { book.write_speech(Turn { role, first: :known(:knocking) }) }
+  book.write("{start.after}\n\n")
+  book.write_speech(plain_turn)
+
+  found = readings_of(book.script)
+  expect found.map(reading => reading.text) == book.readings.map(reading => reading.text)
+  expect found[..3].all(reading => reading.citation.starts_with(start.place))
+}
