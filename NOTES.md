@@ -38,6 +38,8 @@
 - Where most labels look like "_Nora_.", a name in that form without italics is a label only if it has them elsewhere.
 - Whether a paragraph's wording is a direction's goes by its words outside brackets, parentheses and a closing exit.
 - A title page, contents, a cast list, Project Gutenberg's notices and text before a scene's first label aren't spoken.
+- Speeches before the first heading count if that's an epilogue's, or a later act's or scene's. Before any other, only a chorus or a narrator speaks.
+- A cast list runs to the next heading or entrance. If neither comes, or dialogue comes first, it's one paragraph.
 - A prologue or an epilogue with no label is spoken by "Prologue" or "Epilogue".
 - Citations use Arabic numbers, and leave out an act or a scene that the script doesn't give.
 - A blank line ends a sentence. A direction that interrupts a sentence stays in its quotation.

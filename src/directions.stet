@@ -24,7 +24,7 @@ const captions: List<Text> = ["SCENE", "SETTING", "TIME", "PLACE", "AT RISE"]
 const wrapped_line_bytes = 55
 
 // A direction doesn't ask, exclaim or address anyone.
-fn sounds_spoken(text: Str) -> Bool {
+pub fn sounds_spoken(text: Str) -> Bool {
   text.has('?') or text.has('!') or words.keys(text).any(key => personal_words.has(key))
 }
 

@@ -295,7 +295,7 @@ pub fn Habits.accepts(self, candidate: Candidate, position: Position) -> Bool {
     // Any short sentence looks like this form, so it needs the script's italics, and within a
     // paragraph its indent.
     :period => form == @form
-      and (@emphasized_names?.has(words.key(candidate.name)) else true)
+      and (candidate.is_emphasized or (@emphasized_names?.has(words.key(candidate.name)) else true))
       and (opens_paragraph or (may_begin and candidate.indent == @indent))
   }
 }

@@ -5,7 +5,7 @@ import ./labels { Candidate, Habits, Position, indent }
 import ./narration
 import ./span { Span }
 import ./words
-import ./apparatus
+import ./apparatus { Front }
 
 pub type Kind =
   | blank
@@ -261,15 +261,18 @@ fn settle_labels(script: Str, edit lines: [Line], bracketed: [Span]) {
     else => habits_from(found, first_heading) else return
   }
 
+  contents =
+    apparatus.contents_size(if habits.has_colons() { trial[..] } else { lines[..] }, habits)
+  mark(edit lines[..contents], :apparatus)
+  front = Front.of(script, lines)
   for (at, candidate, place) in found {
-    if apparatus.is_before_play(lines, first_heading, at, candidate, habits)
-        or not habits.accepts(candidate, place) {
+    if at >= contents
+        and (front.holds(at, candidate, habits) or not habits.accepts(candidate, place)) {
       lines[at].kind = :text
     }
   }
 
   if habits.has_colons() { mark_manners(script, edit lines, enclosed, habits) }
-  if first_heading is some(first) { apparatus.mark_contents(edit lines, first, habits) }
 }
 
 // "MRS. PEARCE returns." looks as if it had the label "MRS.", but that's the start of a name.
@@ -290,7 +293,7 @@ fn unmark_titles(script: Str, edit lines: [Line]) {
 
 // Finds labels such as "PROCTOR, with a cry:". If one runs on, its later lines become text.
 fn mark_manners(script: Str, edit lines: [Line], enclosed: [Span], habits: Habits) {
-  first_heading = lines.find_where(line => line.kind is :heading(_))
+  front = Front.of(script, lines)
   var plain_names = Set<Text>()
   for line in lines {
     if line.kind is :label(label) and label.is_plain_with_colon() { plain_names.add(label.name) }
@@ -315,7 +318,7 @@ fn mark_manners(script: Str, edit lines: [Line], enclosed: [Span], habits: Habit
     previous = lines.get(at - 1)?.span.text_in(script) else ""
     place = position(script, lines, at, enclosed)
     if habits.accepts_manner(candidate, place, previous, plain_names)
-        and not apparatus.is_before_play(lines, first_heading, at, candidate, habits) {
+        and not front.holds(at, candidate, habits) {
       mark(edit lines[at..covered_end], :text)
       lines[at].kind = :label(candidate)
       covered_end = at + 1
