@@ -368,3 +368,15 @@ test "a cast list doesn't take the dialogue that follows it" {
     == [" ANN: who", " BOB: i", " ANN: go", "2 ANN: so"]
   expect summary("SCENE 1\n\nBOB: Now.\n\nCAST:\nYes!\n\n{dialogue}").size == 6
 }
+
+test "a character may have the name of a direction" {
+  script = "Enter Shallow and Silence.\n\nSHALLOW.\nHow now?\n\nSILENCE.\nGood morrow."
+  expect summary(script) == [" SHALLOW: how now", " SILENCE: good morrow"]
+  expect summary("ANN: Go.\n\n[Enter Time, the Chorus.]\n\nTIME: I try all.")
+    == [" ANN: go", " TIME: i try all"]
+}
+
+test "a name may have an initial, or a prefix that isn't in capitals" {
+  name = each("M. JOURDAIN", "K. HENRY", "MacDUFF")
+  expect summary("ANN.\nWho?\n\n{name}.\nIt is I.") == [" ANN: who", " {name}: it is i"]
+}
