@@ -546,3 +546,53 @@ test "every speech is found, whatever comes before the play and however it start
   expect found.map(reading => reading.text) == book.readings.map(reading => reading.text)
   expect found[..3].all(reading => reading.citation.starts_with(start.place))
 }
+
+table Character | title: Str        | in_capitals: Str {
+  silence       | "Silence"         | "SILENCE"
+  time          | "Time"            | "TIME"
+  thunder       | "Thunder"         | "THUNDER"
+  song          | "Song"            | "SONG"
+  author        | "Author"          | "AUTHOR"
+  help          | "Help"            | "HELP"
+  initial       | "M. Jourdain"     | "M. JOURDAIN"
+  initials      | "J. B. Priestley" | "J. B. PRIESTLEY"
+  middle        | "John F. Kennedy" | "JOHN F. KENNEDY"
+  rank          | "Gen. Burgoyne"   | "GEN. BURGOYNE"
+  friar         | "Fr. Lawrence"    | "FR. LAWRENCE"
+  scottish      | "MacDuff"         | "MacDUFF"
+  french        | "LeBeau"          | "LeBEAU"
+}
+
+test "a character who enters has their own speeches, whatever they're called" {
+  (edition, character) = (each(Edition.all), each(Character.all))
+
+  // "M. Jourdain. Go." could as well be M's speech.
+  if not edition.has_capitals and not edition.after.has(':') and character.title.has('.') { return }
+
+  name = if edition.has_capitals { character.in_capitals } else { character.title }
+  turn = Turn { ..plain_turn, role: :common_word }
+  book = Book.new(Printing { edition }, [
+    Turn { ..plain_turn, closing: :sounds },
+    turn,
+    plain_turn,
+    turn,
+  ])
+  will = if edition.has_capitals { "WILL" } else { "Will" }
+  for entrance in ["Enter Ann and #.", "[Enter #, with a drum.]", "[_Enter Old\n#._]"] {
+    script = book.script
+      .replace("Flourish. Enter Lady Grey and Lords.", entrance.replace("#", character.title))
+      .replace(will, name)
+    expect readings_of(script) == book.readings.map(reading => Reading {
+      ..reading,
+      citation: reading.citation.replace(will, name),
+    })
+  }
+}
+
+test "a word of the stage is a direction unless someone of that name enters" {
+  edition = each(Edition.all)
+  book = Book.new(Printing { edition }, [Turn { ..plain_turn, closing: :sounds }, plain_turn])
+  cue = each("SILENCE.", "THUNDER", "TIME: The next day.")
+  script = book.script.replace("Lords.", "Lords in silence. Thunder.\n{cue}")
+  expect readings_of(script) == book.readings
+}
