@@ -34,6 +34,8 @@
 - A line of narration or of speech may begin with a speaker's title, as in "MRS. PEARCE returns.", and that isn't the label "MRS."
 - A line in square brackets is never a heading, a label or the end of a paragraph. But if a pair begins as "[Exit." does, or would hold two labels, or a heading that opens a paragraph, its first bracket may have been left open, so those lines are judged as usual. A bracket that isn't closed in its speech ends with its line.
 - A line such as "Act II. Did you?" is speech if it isn't in capitals, has a period, a question mark or an exclamation mark, and follows a line that breaks off or a label with no speech yet.
+- A word of the stage or an interjection, as in "SILENCE." or "AUTHOR:", is a label only if a direction says that someone of that name enters.
+- An initial or a rank is part of the name in "K. HENRY." and "Gen. Burgoyne:", but the label ends at it in "K. Tomorrow."
 - A period after a number ends the label in "GUARD 2. Yes.", but is part of the name in "1. WITCH".
 - Where most labels look like "_Nora_.", a name in that form without italics is a label only if it has them elsewhere.
 - Whether a paragraph's wording is a direction's goes by its words outside brackets, parentheses and a closing exit.

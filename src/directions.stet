@@ -86,6 +86,27 @@ pub fn is_cue(line: Str) -> Bool {
       | ["end", "of", "act" | "scene" | "play", ..]
 }
 
+// The last word of each name that a direction brings on, as "Enter Time, the Chorus" and "The
+// Author enters" do, but not "Enter Ariel with Music".
+pub fn entrants(direction: Str) -> List<Text> {
+  var names = List<Text>()
+  for sentence in direction.split('.') {
+    var is_listing = false
+    for clause in sentence.split(',') {
+      spelled = words.split(clause)
+      for at, word in spelled {
+        (key, next) = (words.key(word), spelled.get(at + 1) else "")
+        if key is "enter" | "with" { is_listing = key == "enter" }
+        is_last_word = not words.is_capitalized(next) or next == "AND"
+        is_entrant = words.key(next) == "enters" or (is_listing and is_last_word)
+        if is_entrant and words.is_capitalized(word) and word.size > 1 { names.push(key) }
+      }
+    }
+  }
+
+  names
+}
+
 // Where a direction begins in a line such as "I go, my lord.    Exit Servant."
 pub fn trailing_exit(line: Str) -> Size? {
   for word in ["Exeunt", "Exit"] {

@@ -121,3 +121,10 @@ test "all that's in brackets is found, and nothing else" (marks: List<Mark>) {
       == any open in 0..=offset { marks[open] is :open and encloses(marks, open, offset) }
   }
 }
+
+test "a direction says who enters" {
+  expect entrants("[_Enter Justice Silence, Time and the Author._]")
+    == ["silence", "time", "author"]
+  expect entrants("(Thunder. The AUTHOR enters.)") == ["author"]
+  expect entrants("Enter Ariel, with Music and Song. Silence.") == ["ariel"]
+}

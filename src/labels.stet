@@ -27,6 +27,8 @@ const emphasis = ascii_set("_*")
 const max_name_words = 8
 const particles = words.keys("and of the de la du van von")
 const roles = words.keys("man woman boy girl lord lady witch citizen servant soldier guard")
+const ranks = words.keys("adm cpl det fr gen gov insp maj pvt sen sr")
+const prefixes = words.split("De Di Du Fitz La Le Mac Mc Van").map(prefix => "{prefix}")
 const linking_words = words.keys("and at behind beside for from of on over the to toward with")
 const interjections = words.keys("""
   i o oh ah yes no ay nay well now so look listen come hark wait stop why what good never nothing
@@ -35,14 +37,29 @@ const interjections = words.keys("""
 
 // Whether what's between two words keeps them in one name. `name` is that name so far, and ends
 // with the word `previous`.
-fn joins_name(name: Str, previous: Str, between: Str) -> Bool {
+fn joins_name(name: Str, previous: Str, between: Str, next: Str) -> Bool {
   match between {
     " " | "-" | " & " | "/" | " #" => true
     ", " => words.is_in_capitals(previous)
-    ". " => words.is_abbreviation(previous) or ends_in_ordinal(name)
+    ". " => words.is_abbreviation(previous)
+      or ends_in_ordinal(name)
+      or (is_initial_or_rank(previous) and not interjections.has(words.key(next)))
     else => false
   }
 }
+
+// Each may be a whole label too, as in "K. Who knocks?" or "Sen. Hail!"
+fn is_initial_or_rank(word: Str) -> Bool {
+  (word.char_count() == 1 and words.is_capitalized(word) and word != "I")
+    or ranks.has(words.key(word))
+}
+
+fn has_initial_or_rank(name: Str) -> Bool {
+  name.words().any(part => part.strip_suffix(".") is some(word) and is_initial_or_rank(word))
+}
+
+// Whether a label with this name could be the start of a longer name, as "MRS." or "M." could.
+pub fn is_title(name: Str) -> Bool { words.is_abbreviation(name) or is_initial_or_rank(name) }
 
 // The period in "1. WITCH" is part of the name, but the one in "GUARD 2. Yes." ends it.
 fn ends_in_ordinal(name: Str) -> Bool {
@@ -57,7 +74,10 @@ fn is_name_word(word: Str) -> Bool { words.is_capitalized(word) or word[0].is_di
 
 fn is_name_in_capitals(name: Str) -> Bool {
   words.split(name).all(word => {
-    words.is_in_capitals(word.trim_prefix("Mc")) or word[0].is_digit() or particles.has(word)
+    words.is_in_capitals(word)
+      or prefixes.any(prefix => words.is_in_capitals(word.trim_prefix(prefix)))
+      or word[0].is_digit()
+      or particles.has(word)
   })
 }
 
@@ -111,8 +131,9 @@ fn is_emphasized(line: Str) -> Bool {
   line.trim_start().bytes.first() is some(mark) and emphasis.has(mark)
 }
 
-// The names that a line could begin with, from the shortest, each with its last word.
-fn leading_names(line: Str) -> List<(Span, Str)> {
+// The names that a line could begin with, from the shortest, each with its last word. An
+// interjection is a name only if it's one of `characters`.
+fn leading_names(line: Str, characters: Set<Text>) -> List<(Span, Str)> {
   var names = List<(Span, Str)>()
   spans = words.find(line, Span { start: 0, end: line.size })
   start = (spans.first() else return names).start
@@ -126,6 +147,7 @@ fn leading_names(line: Str) -> List<(Span, Str)> {
         line[start..previous.end],
         previous.text_in(line),
         line[previous.end..word.start],
+        text,
       ) {
         break
       }
@@ -135,17 +157,21 @@ fn leading_names(line: Str) -> List<(Span, Str)> {
 
     if not is_name_word(text) and not (index > 0 and roles.has(text)) { break }
     name = line[start..word.end]
-    if name.to_int() is not none or interjections.has(words.key(name)) { continue }
+    key = words.key(name)
+    if name.to_int() is not none or (interjections.has(key) and not characters.has(key)) {
+      continue
+    }
+
     names.push((Span { start, end: word.end }, text))
   }
 
   names
 }
 
-pub fn parse(line: Str) -> Candidate? {
+pub fn parse(line: Str, characters: Set<Text> = Set()) -> Candidate? {
   // The longest name wins, so that "MRS. LINDE." isn't taken for "MRS."
   var longest: Candidate? = none
-  for (found, last_word) in leading_names(line) {
+  for (found, last_word) in leading_names(line, characters) {
     name = found.text_in(line)
     (ending, size) = parse_ending(line[found.end..]) else continue
     form = Form { is_in_capitals: is_name_in_capitals(name), ending }
@@ -157,6 +183,10 @@ pub fn parse(line: Str) -> Candidate? {
           or words.key(last_word).starts_with("i'")) {
       continue
     }
+
+    // "K. HENRY." and "M. Jourdain:" are labels, but "K. Tomorrow." is K's speech.
+    is_sure = ending is :colon or (form.is_in_capitals and ending is not :space)
+    if not is_sure and has_initial_or_rank(name) { continue }
 
     has_manner = line[found.end..found.end + size].has(',')
     longest = Candidate {
@@ -303,7 +333,7 @@ pub fn Habits.accepts(self, candidate: Candidate, position: Position) -> Bool {
 // Reads a name and a comma as the start of a label, which a colon ends after `size` bytes.
 pub fn Habits.parse_with_manner(self, line: Str, size: Size) -> Candidate? {
   if not line.first_bytes(size).has(',') { return none }
-  (found, _) = try leading_names(line).last_where(((each, _)) => {
+  (found, _) = try leading_names(line, @names).last_where(((each, _)) => {
     line[each.end..].trim_start_chars(emphasis).starts_with(",")
       and joins_only_names(each.text_in(line))
   })

@@ -64,6 +64,7 @@ fn resized(kind: Kind, plain: Str, original: Str) -> Kind {
 fn guess(script: Str) -> List<Line> {
   var lines =
     split_lines(script).map(line => Line { span: line, kind: first_guess(line.text_in(script)) })
+  mark_entrants_labels(script, edit lines)
   bracketed = sure_brackets(script, lines)
   for edit line in lines {
     if line.begins_inside(bracketed) { line.kind = :text }
@@ -105,6 +106,21 @@ fn first_guess(line: Str) -> Kind {
   }
 
   if labels.parse(line) is some(candidate) { :label(candidate) } else { :text }
+}
+
+// "SILENCE." and "AUTHOR:" may be labels after all, if someone of that name enters.
+fn mark_entrants_labels(script: Str, edit lines: [Line]) {
+  cues = lines.filter(line => line.kind is :direction).map(line => line.span)
+  characters = Set.of(
+    (cues + enclosures(script, lines)).flat_map(cue => directions.entrants(cue.text_in(script)))
+  )
+  for edit line in lines {
+    if line.kind is :direction | :text
+        and labels.parse(line.span.text_in(script), characters) is some(candidate)
+        and characters.has(words.key(candidate.name)) {
+      line.kind = :label(candidate)
+    }
+  }
 }
 
 // The square brackets that settle what's in them, however many lines they take. If a pair holds two
@@ -285,7 +301,7 @@ fn unmark_titles(script: Str, edit lines: [Line]) {
   }
 
   for edit line in lines {
-    if not (line.kind is :label(label) and words.is_abbreviation(label.name)) { continue }
+    if not (line.kind is :label(label) and labels.is_title(label.name)) { continue }
     opening = words.keys(line.span.text_in(script))
     if opening.size >= 2 and name_openings.has(opening[..2]) { line.kind = :text }
   }
