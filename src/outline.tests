@@ -380,3 +380,10 @@ test "a name may have an initial, or a prefix that isn't in capitals" {
   name = each("M. JOURDAIN", "K. HENRY", "MacDUFF")
   expect summary("ANN.\nWho?\n\n{name}.\nIt is I.") == [" ANN: who", " {name}: it is i"]
 }
+
+test "a direction in a label isn't spoken" {
+  expect summary("ANN (O.S.): Go.") == [" ANN: go"]
+  script = "_Nora (busy opening some parcels)_. Yes.\n\n_Helmer_ _(calls out)_. Is that my lark?"
+  expect summary("_Nora_. Go.\n\n{script}")
+    == [" Nora: go", " Nora: yes", " Helmer: is that my lark"]
+}
