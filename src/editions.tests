@@ -596,3 +596,22 @@ test "a word of the stage is a direction unless someone of that name enters" {
   script = book.script.replace("Lords.", "Lords in silence. Thunder.\n{cue}")
   expect readings_of(script) == book.readings
 }
+
+test "whatever is in parentheses beside a name is a direction" {
+  edition = each(Edition.all)
+  wording = each("O.S.", "busy with the parcels", "as if to say, who, me?", "who is\nat my door")
+  turns = [plain_turn, Turn { ..plain_turn, role: :common_word }, plain_turn]
+  book = Book.new(Printing { edition }, turns)
+  name = if edition.has_capitals { "WILL" } else { "Will" }
+  for form in [" (#)", "(#)", " (_#_)", " _(#)_", ", (#)"] {
+    script = book.script.replace(name, name + form.replace("#", wording))
+    expect readings_of(script) == book.readings
+  }
+}
+
+test "parentheses after a label may still be spoken" {
+  edition = each(Edition.all)
+  book = Book.new(Printing { edition }, [plain_turn])
+  found = readings_of(book.script.replace("Blood will", "(If I may say so) blood will"))
+  expect found.map(reading => reading.words) == ["if i may say so blood will have blood"]
+}
