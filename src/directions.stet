@@ -220,6 +220,14 @@ pub fn among_parentheses(script: Str, parentheses: [Span]) -> List<Span> {
   if evident.size * 2 > parentheses.size { copy parentheses } else { evident }
 }
 
+// Whether these parentheses come straight after the name in a label, as in "ANN (O.S.):".
+pub fn is_beside_name(script: Str, label: Span, pair: Span) -> Bool {
+  between = script[label.end..pair.start].trim_chars(ascii_set("_*,"))
+  label.text_in(script).bytes.last() is not some('.' | ':')
+    and between.first_chars(2).char_count() <= 1
+    and between.chars.all(char => char.is_space() and char is not '\t' | '\r' | '\n')
+}
+
 fn is_evident_direction(script: Str, pair: Span) -> Bool {
   text = pair.text_in(script)
   keys = words.keys(text)

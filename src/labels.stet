@@ -89,8 +89,8 @@ fn is_evident_manner(text: Str) -> Bool {
     and (keys[0] is "to" | "aside" or keys[0].ends_with("ing") or keys[0].ends_with("ly"))
 }
 
-// Reads what follows a name, and says how much of it belongs to the label.
-fn parse_ending(after_name: Str) -> (Ending, Size)? {
+// Reads what follows a name on its line, and says how much of it belongs to the label.
+fn parse_ending(after_name: Str, below: Str) -> (Ending, Size)? {
   rest = after_name.trim_start_chars(emphasis)
   taken = after_name.size - rest.size
   if rest.starts_with(".") and not rest.starts_with("..") { return (:period, taken + 1) }
@@ -108,10 +108,11 @@ fn parse_ending(after_name: Str) -> (Ending, Size)? {
   }
 
   // A direction may come before the mark, as in "NORA (softly): Yes."
-  direction = rest.trim_prefix(",").trim_start()
+  direction = rest.trim_prefix(",").trim_start().trim_start_chars(emphasis)
   if direction.starts_with("[") or direction.starts_with("(") {
     closer = if direction.starts_with("[") { "]" } else { ")" }
-    return match direction.cut_text(closer).1?.get(0) {
+    after = direction.cut_text(closer).1 else below.cut_text(closer).1 else ""
+    return match after.trim_start_chars(emphasis).get(0) {
       some('.') => (:period, taken)
       some(':') => (:colon, taken)
       else => (:gap, taken)
@@ -168,12 +169,13 @@ fn leading_names(line: Str, characters: Set<Text>) -> List<(Span, Str)> {
   names
 }
 
-pub fn parse(line: Str, characters: Set<Text> = Set()) -> Candidate? {
+// `below` is the next few lines, in which a direction beside the name may close.
+pub fn parse(line: Str, below: Str = "", characters: Set<Text> = Set()) -> Candidate? {
   // The longest name wins, so that "MRS. LINDE." isn't taken for "MRS."
   var longest: Candidate? = none
   for (found, last_word) in leading_names(line, characters) {
     name = found.text_in(line)
-    (ending, size) = parse_ending(line[found.end..]) else continue
+    (ending, size) = parse_ending(line[found.end..], below) else continue
     form = Form { is_in_capitals: is_name_in_capitals(name), ending }
 
     // Only its capitals set a name off from one space, and the I of "HAMLET I die" is spoken.

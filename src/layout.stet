@@ -62,8 +62,11 @@ fn resized(kind: Kind, plain: Str, original: Str) -> Kind {
 }
 
 fn guess(script: Str) -> List<Line> {
-  var lines =
-    split_lines(script).map(line => Line { span: line, kind: first_guess(line.text_in(script)) })
+  var lines = split_lines(script).map(line => Line {
+    span: line,
+    kind: first_guess(line.text_in(script), text_below(script, line)),
+  })
+
   mark_entrants_labels(script, edit lines)
   bracketed = sure_brackets(script, lines)
   for edit line in lines {
@@ -98,14 +101,19 @@ fn split_lines(script: Str) -> List<Span> {
   lines
 }
 
-fn first_guess(line: Str) -> Kind {
+// About five lines' worth, which is enough for a direction in a label.
+const bytes_below = 400
+
+fn text_below(script: Str, line: Span) -> Str { script[line.end..].first_bytes(bytes_below) }
+
+fn first_guess(line: Str, below: Str) -> Kind {
   if words.split(line).is_empty() { return :blank }
   if headings.parse(line) is some(heading) { return :heading(heading) }
   if directions.is_cue(line) {
     return if words.keys(line) is ["the", "end"] | ["finis"] { :apparatus } else { :direction }
   }
 
-  if labels.parse(line) is some(candidate) { :label(candidate) } else { :text }
+  if labels.parse(line, below) is some(candidate) { :label(candidate) } else { :text }
 }
 
 // "SILENCE." and "AUTHOR:" may be labels after all, if someone of that name enters.
@@ -116,7 +124,8 @@ fn mark_entrants_labels(script: Str, edit lines: [Line]) {
   )
   for edit line in lines {
     if line.kind is :direction | :text
-        and labels.parse(line.span.text_in(script), characters) is some(candidate)
+        and labels.parse(line.span.text_in(script), text_below(script, line.span), characters)
+          is some(candidate)
         and characters.has(words.key(candidate.name)) {
       line.kind = :label(candidate)
     }

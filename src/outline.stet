@@ -199,7 +199,9 @@ fn finish(script: Str, lines: [Line], draft: Draft, parenthesized: Set<Span>) ->
 
   body = draft.body(lines)
   unspoken = directions.in_brackets(script, body)
-    + directions.in_parentheses(script, body).filter(pair => parenthesized.has(pair))
+    + directions.in_parentheses(script, body).filter(
+      pair => parenthesized.has(pair) or directions.is_beside_name(script, draft.label, pair)
+    )
     + lines[draft.first..draft.end].filter_map(line => bare_direction(script, line, body))
 
   spoken = span.without(body, unspoken)
