@@ -387,3 +387,8 @@ test "a direction in a label isn't spoken" {
   expect summary("_Nora_. Go.\n\n{script}")
     == [" Nora: go", " Nora: yes", " Helmer: is that my lark"]
 }
+
+test "a name of one letter doesn't decide that labels are in capitals" {
+  expect summary("K: Who?\nAnn: I.\nK: Go.\nBob: No.")
+    == [" K: who", " Ann: i", " K: go", " Bob: no"]
+}
