@@ -230,12 +230,10 @@ data Turn {
 
 const plain_turn = Turn { role: :ann, first: :known(:plain) }
 
-// A script's habits go by most of its lines, so a book has plain speeches to outnumber these: the
-// lines of speech that look like labels, and a label that looks as if it were in capitals.
+// A script's habits go by most of its lines, so a book has plain speeches to outnumber the lines of
+// speech that look like labels.
 fn Turn.misleading_lines(self) -> Int {
-  Int(@role is :initial)
-    + Int(is_like_label(@first))
-    + @more.count(((_, sentence)) => is_like_label(sentence))
+  Int(is_like_label(@first)) + @more.count(((_, sentence)) => is_like_label(sentence))
 }
 
 fn is_like_label(sentence: Sentence) -> Bool {
@@ -614,4 +612,11 @@ test "parentheses after a label may still be spoken" {
   book = Book.new(Printing { edition }, [plain_turn])
   found = readings_of(book.script.replace("Blood will", "(If I may say so) blood will"))
   expect found.map(reading => reading.words) == ["if i may say so blood will have blood"]
+}
+
+test "whoever has most of the speeches, the others keep theirs" {
+  (edition, lead, other) = (each(Edition.all), each(Role.all), Role.ann)
+  for roles in [[lead, other, lead, lead], [other, lead, lead, lead]] {
+    expect_reads_back(Printing { edition }, roles.map(role => Turn { ..plain_turn, role }))
+  }
 }
