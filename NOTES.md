@@ -4,7 +4,7 @@
 - **What does a "plain script" look like?** SPEC.md names no format. The program reads the layouts that students are likely to download or type, and has to guess where a direction isn't marked.
 - **Should `Dorine, aside:` be a label in a script with no blank lines?** A name that isn't in capitals may have a manner only where it opens a paragraph, which is taken to mean after a blank line, a heading or a direction. Elsewhere that line is read as speech.
 - **Is a prologue or an epilogue with no label narration?** It's taken to be a speech, so the rule for narration leaves all of its paragraphs alone.
-- **Who says a line that could be speech, a label or a direction?** Where labels look like `Jack.`, a paragraph that begins `Tomorrow.` is taken for a new speaker's. `Silence. Exit Ann.` is taken to be all direction. A script's habits go by most of its lines, so a very short one can be misread if such lines outnumber its labels, or if a name of one letter, which counts as capitals, has half of them.
+- **Who says a line that could be speech, a label or a direction?** Where labels look like `Jack.`, a paragraph that begins `Tomorrow.` is taken for a new speaker's. `Silence. Exit Ann.` is taken to be all direction. A script's habits go by most of its lines, so a very short one can be misread if such lines outnumber its labels.
 - **How long is a quotation?** It's taken to be the sentence around the word.
 - **What does "print" mean?** It's taken to be plain text, in a file or on standard output. No printer is driven.
 

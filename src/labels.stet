@@ -249,7 +249,17 @@ fn commonest<T: Key + Copy + Owned>(items: [T]) -> T? {
 }
 
 fn commonest_form(found: [(Candidate, Position)]) -> Form? {
-  commonest(found.map(((candidate, _)) => candidate.form))
+  form = try commonest(found.map(((candidate, _)) => candidate.form))
+
+  // A name such as "K" is in capitals in any script, so it can't show the habit by itself.
+  names = names_of(found.filter(((candidate, _)) => candidate.form == form)).keys()
+  is_one_initial = names is [only] and only.char_count() == 1
+  plain = Form { ..form, is_in_capitals: false }
+  if is_one_initial and found.any(((candidate, _)) => candidate.form == plain) {
+    plain
+  } else {
+    form
+  }
 }
 
 pub fn Habits.of(found: [(Candidate, Position)]) -> Habits? {
