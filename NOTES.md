@@ -1,11 +1,15 @@
 # Notes
 
 ## Open questions
+- **Should two scripts with the same file name share bookmarks?** They do, so bookmarks survive a move to another folder. But hamlet/script.txt shows those of macbeth/script.txt as ones that it "no longer has", and deleting them there deletes them for both. Keeping them by whole path would lose sight of them at each move.
 - **What does a "plain script" look like?** SPEC.md names no format. The program reads the layouts that students are likely to download or type, and has to guess where a direction isn't marked.
 - **Should `Dorine, aside:` be a label in a script with no blank lines?** A name that isn't in capitals may have a manner only where it opens a paragraph, which is taken to mean after a blank line, a heading or a direction. Elsewhere that line is read as speech.
 - **Is a prologue or an epilogue with no label narration?** It's taken to be a speech, so the rule for narration leaves all of its paragraphs alone.
-- **Who says a line that could be speech, a label or a direction?** Where labels look like `Jack.`, a paragraph that begins `Tomorrow.` is taken for a new speaker's. `Silence. Exit Ann.` is taken to be all direction. A script's habits go by most of its lines, so a very short one can be misread if such lines outnumber its labels.
-- **How long is a quotation?** It's taken to be the sentence around the word.
+- **Who says a line that could be speech, a label or a direction?** Where labels look like `Jack.`, a paragraph that begins `Tomorrow.` is taken for a new speaker's, and so is `Mrs. Smith is here.` unless she's a speaker. So is a song's line in capitals that opens a paragraph. `Act two. Places!` is taken for a heading if it begins a line after a whole sentence. `Silence. Exit Ann.` is taken to be all direction. A script's habits go by most of its lines, so a very short one can be misread if such lines outnumber its labels.
+- **Should more forms of label and heading be read?** Each of these could also be speech, so it's missed with no warning, and its lines go to the speaker or the scene before: `Police officer:`, `de GUICHE.`, a label after a direction on the same line, `TIME:` if no direction has Time enter, `Act 2, The Garden`, `Act I, Sc. 2` and `[Scene 2]`. `K. Hen.` is taken for K's label.
+- **Where does a play begin and end?** Dialogue before `ACT I` is taken for front matter, and so may be a few speeches before a later first heading. A cast list of several paragraphs with no heading or entrance after it may count as speeches. So may notes after `THE END`, since a file may go on to another play. Two plays in a file are counted as one.
+- **Should page furniture be left out?** Line and page numbers count as spoken words, and a running head such as `ACT I` is a heading, which ends the speech and the scene.
+- **How long is a quotation?** It's taken to be the sentence around the word, with the marks that follow it. So before `_[Exit.]_`, it ends in that direction's first underscore.
 - **What does "print" mean?** It's taken to be plain text, in a file or on standard output. No printer is driven.
 
 ## Rules that must always hold
