@@ -163,3 +163,56 @@ test "an old bookmark that's now read differently is kept and flagged" with scen
     expect scenarios.read_file(bookmarks_file) is some(kept) and kept.contains(text)
   })
 }
+
+const macbeth = "ACT I\n\nMACBETH: It will have blood.\n\nROSS: Good night."
+const hamlet = "ACT I\n\nHAMLET: The rest is silence.\n\nHORATIO: Good night."
+const blood = "It will have blood.\n    -- Act 1, MACBETH\n\n"
+const silence = "The rest is silence.\n    -- Act 1, HAMLET\n\n"
+const flag = "The script no longer has this"
+
+// Opens a script, types the keys, waits for the text, and returns the last screen.
+fn visit(script: Str, keys: Str, expected: Str) -> Text {
+  process = start_command(script, has_terminal: true)
+  press(process, "", "Find a word")
+  press(process, keys, expected)
+  shown = screen(process)
+  process.type_text("q")
+  expect process.wait_for_exit(5s) == 0
+  shown
+}
+
+fn with_two_plays(scene: fn()) {
+  with_machine(() => {
+    write_file("a/script.txt", macbeth)
+    write_file("b/script.txt", hamlet)
+    _ = visit("a/script.txt", "blood\rbv", "It will have blood.")
+    _ = visit("b/script.txt", "silence\rbv", "The rest is silence.")
+    scene()
+  })
+}
+
+fn move_folder(from: Path, to: Path) {
+  scenarios.main_host().run_function(() => io.rename(from, to) catch e { panic("{e}") })
+}
+
+test "two plays with one file name keep their own bookmarks" with scenarios {
+  with_two_plays(() => {
+    for (folder, quotation) in [("a", blood), ("b", silence)] {
+      _ = visit("{folder}/script.txt", "night\rv", "1 bookmark")
+      expect run_command("--print {folder}/script.txt") == CommandResult { stdout: quotation }
+    }
+
+    _ = visit("b/script.txt", "night\rvdd", "0 bookmarks")
+    expect run_command("--print a/script.txt") == CommandResult { stdout: blood }
+  })
+}
+
+test "a bookmark survives a move, and is flagged if its sentence then changes" with scenarios {
+  with_two_plays(() => {
+    move_folder("a", "c")
+    expect run_command("--print c/script.txt") == CommandResult { stdout: blood }
+    write_file("c/script.txt", macbeth.replace("blood", "gold"))
+    shown = visit("c/script.txt", "gold\rv", "1 bookmark")
+    expect shown.contains(flag) and shown.contains("It will have blood.")
+  })
+}
