@@ -216,3 +216,98 @@ test "a bookmark survives a move, and is flagged if its sentence then changes" w
     expect shown.contains(flag) and shown.contains("It will have blood.")
   })
 }
+
+type Folder = a | b | c
+
+// Every script has ROSS's "Good night.", and may have these too.
+table Saying | spoken: Str {
+  blood      | "Blood."
+  gold       | "Gold."
+}
+
+type Step =
+  | write(Folder, Set<Saying>)
+  | discard(Folder)
+  | move(Folder, Folder)
+  | mark(Folder, Saying)
+  | delete_all(Folder)
+
+type Steps = List<Step> where it.size <= 12
+
+// What each folder's script.txt says, and in which folder each bookmark was made.
+type Shelf { scripts: Map<Folder, Set<Saying>> = Map(), marks: Map<Saying, Folder> = Map() }
+
+fn Shelf.says(self, folder: Folder, saying: Saying) -> Bool {
+  @scripts.get(folder) is some(sayings) and sayings.has(saying)
+}
+
+fn Shelf.shown_in(self, folder: Folder) -> List<Saying> {
+  Saying.all.filter(saying => {
+    made_in = @marks.get(saying) else return false
+    @says(folder, saying) or made_in == folder or not @scripts.has(made_in)
+  })
+}
+
+fn Shelf.perform(edit self, step: Step) {
+  match step {
+    :write(folder, sayings) => {
+      speeches = Saying.all.filter(each => sayings.has(each)).map(each => "ANN: {each.spoken}\n")
+      write_file("{folder.name}/script.txt", "ACT I\n{speeches.join("")}ROSS: Good night.")
+      @scripts[folder] = sayings
+    }
+    :discard(folder) if @scripts.has(folder) => {
+      scenarios.main_host().run_function(() => {
+        io.remove_tree("./{folder.name}") catch e { panic("{e}") }
+      })
+
+      _ = @scripts.swap_remove(folder)
+    }
+    :move(from, to) if not @scripts.has(to) => {
+      @scripts[to] = @scripts.swap_remove(from) else return
+      move_folder("./{from.name}", "./{to.name}")
+    }
+    :mark(folder, saying) if @says(folder, saying) => {
+      if @marks.swap_remove(saying) is none { @marks[saying] = folder }
+      _ = visit("{folder.name}/script.txt", "{saying.name}\rbv", "delete")
+    }
+    :delete_all(folder) if @scripts.has(folder) => {
+      for saying in @shown_in(folder) { _ = @marks.swap_remove(saying) }
+      _ = visit("{folder.name}/script.txt", "night\rvddd", "0 bookmarks")
+    }
+    else => {}
+  }
+}
+
+fn Shelf.expect_same(self, folder: Folder, path: Str) {
+  shown = @shown_in(folder)
+  found = shown.filter(saying => @says(folder, saying))
+  listed = visit(path, "night\rv", " {shown.size.with_noun("bookmark", "bookmarks")} ")
+  expect Saying.all.filter(saying => listed.contains(saying.spoken)) == shown
+  expect listed.count(flag) == shown.size - found.size
+
+  printed = run_command("--print {path}")
+  expect printed.stdout == found.map(saying => "{saying.spoken}\n    -- Act 1, ANN\n\n").join("")
+  expect printed.stderr.contains("Left out") == (found != shown)
+}
+
+test "a script has the bookmarks that a plain model gives it, however files come and go" (
+  steps: Steps,
+  is_absolute: Bool,
+) with scenarios {
+  set_time_limit(120s)
+  start: List<Step> = [
+    :write(:a, Set.of(Saying.all)),
+    :write(:b, Set.of([Saying.gold])),
+    :mark(:a, :blood),
+  ]
+  with_machine(() => {
+    var shelf = Shelf {}
+    for step in start + steps { shelf.perform(step) }
+    for folder, _ in shelf.scripts {
+      shelf.expect_same(
+        folder,
+        "{if is_absolute { "/here" } else { "." }}/{folder.name}/script.txt",
+      )
+    }
+  })
+}
