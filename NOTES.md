@@ -1,7 +1,6 @@
 # Notes
 
 ## Open questions
-- **Should two scripts with the same file name share bookmarks?** They do, so bookmarks survive a move to another folder. But hamlet/script.txt shows those of macbeth/script.txt as ones that it "no longer has", and deleting them there deletes them for both. Keeping them by whole path would lose sight of them at each move.
 - **What does a "plain script" look like?** SPEC.md names no format. The program reads the layouts that students are likely to download or type, and has to guess where a direction isn't marked.
 - **Should `Dorine, aside:` be a label in a script with no blank lines?** A name that isn't in capitals may have a manner only where it opens a paragraph, which is taken to mean after a blank line, a heading or a direction. Elsewhere that line is read as speech.
 - **Is a prologue or an epilogue with no label narration?** It's taken to be a speech, so the rule for narration leaves all of its paragraphs alone.
@@ -18,7 +17,7 @@
 3. Choosing a neighbor or a speaker leaves just the lines that have it, as many as the list said.
 4. Speakers are ranked by their uses relative to how much they say, and the raw counts beside them are true.
 5. Every printed quotation matches the script letter for letter, under the right act, scene and speaker.
-6. I don't lose a bookmark unless I remove it, and printing never overwrites a file of mine.
+6. I don't lose a bookmark unless I remove it, and printing never overwrites a file of mine. Nothing that I do in one script loses a bookmark that it doesn't show me.
 
 ## Other rules
 - Case and the shape of an apostrophe don't distinguish words, but accents and endings do: "blood" doesn't find "blood's".
@@ -52,6 +51,7 @@
 - Quotations print in the play's order, and bookmarked sentences that follow each other in a speech print as one.
 - If the sheet's name is taken, the next is numbered, as in macbeth-quotations-2.txt.
 - Bookmarks are saved at each change, under the script's file name, in $XDG_DATA_HOME/concordance or ~/.local/share/concordance. Another window sees them when it next starts.
-- A bookmark whose sentence is no longer in the script, or is now read differently or as another speaker's, is kept and flagged, and isn't printed.
+- A bookmark whose sentence is no longer in the script, or is now read differently or as another speaker's, is kept and flagged, and isn't printed, unless README.md's rule leaves it to another script.
+- A script is the same file by any path or link. One that can't be looked at, as in a locked folder, counts as still there.
 - A bookmark that can't be saved is reported, and lasts for that run. A damaged file of bookmarks stops the program from starting, and is never overwritten.
 - A script that isn't UTF-8, has an escape or NUL character, or has no speeches is refused with exit code 1.

@@ -1,13 +1,19 @@
 // Bookmarks, and the file that keeps them between runs.
+import format { Flat }
 import io
 import json { Json }
+import system
 import ./play { Play }
 
 // A bookmark has a sentence's text and not its position, so that editing the script can't move it
 // to other words. `repeat` is how many times the speaker has already said the same in that scene.
 pub data Bookmark { citation: Text, text: Text, repeat: Size }
 
-data Saved { bookmarks: List<Bookmark> }
+// Scripts with one file name share a file of bookmarks, so each has the absolute path of the script
+// that it was made on. Older ones have none.
+data Entry { bookmark: Flat<Bookmark>, made_on: Text? = none }
+
+data Saved { bookmarks: List<Entry> }
 
 Saved is Json { is_saved = true }
 
@@ -75,13 +81,63 @@ pub fn apply(edit bookmarks: List<Bookmark>, change: Change) {
   }
 }
 
-pub fn load(path: Path) -> List<Bookmark> {
+// `others` has the paths of the other scripts that are still there.
+fn Saved.shown_in(self, play: Play, others: Set<Text>) -> List<Entry> {
+  // A script shows every bookmark whose sentence it has, and flags all but other scripts' own.
+  claim every entry in @bookmarks {
+    has_sentence = entry.bookmark.value.sentence_in(play) is not none
+    is_anothers = others.any(path => entry.made_on == path)
+    result.has(entry) == (has_sentence or not is_anothers)
+  }
+
+  @bookmarks.filter(entry => {
+    entry.bookmark.value.sentence_in(play) is not none
+      or not (entry.made_on is some(path) and others.has(path))
+  })
+}
+
+fn Saved.apply(edit self, change: Change, made_on: Text?, shown: [Entry]) {
+  claim if change is :add(added) { @bookmarks.has(Entry { bookmark: Flat(added), made_on }) }
+
+  // Nothing is lost but a bookmark that the script shows, and that was removed there.
+  claim every entry in old @bookmarks {
+    @bookmarks.has(entry) != (shown.has(entry) and change == :remove(entry.bookmark.value))
+  }
+
+  match change {
+    :add(added) => _ = @bookmarks.push_unique(Entry { bookmark: Flat(added), made_on })
+    :remove(removed) =>
+      @bookmarks.retain(entry => entry.bookmark.value != removed or not shown.has(entry))
+  }
+}
+
+fn is_other_file(path: Path, script: Path) -> Bool {
+  // One that can't be looked at may well be there, so its bookmarks are left alone.
+  (io.stat(path) is some(found)
+      and found.kind is :file
+      and not io.is_same_file(path, script)) catch _ {
+    true
+  }
+}
+
+fn load_shown(path: Path, script: Path, play: Play) -> List<Entry> {
   contents = io.read(path) catch io.Error { reason: :missing, .. } { return [] }
-  json.decode_saved<Saved>(contents).bookmarks
+  saved = json.decode_saved<Saved>(contents)
+  var others = Set.of(saved.bookmarks.filter_map(entry => entry.made_on))
+  others.retain(other => is_other_file(system.any_path(other), script))
+  saved.shown_in(play, others)
+}
+
+// The bookmarks in the file at `path` that a script shows. Two scripts may have made the same one.
+pub fn load(path: Path, script: Path, play: Play) -> List<Bookmark> {
+  Set.of(load_shown(path, script, play).map(entry => entry.bookmark.value)).keys()
 }
 
 // Changes what the file holds now, so that two windows on one play keep each other's bookmarks.
-pub fn save(path: Path, change: Change) {
+pub fn save(path: Path, script: Path, play: Play, change: Change) {
+  // A pipe has no path, and nor has a script that was moved while it was open.
+  made_on: Text? = io.real_path(script) catch _ { none }
+  shown = load_shown(path, script, play)
   io.update(path, contents => {
     var saved = if contents is some(text) {
       json.decode_saved<Saved>(text)
@@ -89,7 +145,7 @@ pub fn save(path: Path, change: Change) {
       Saved { bookmarks: [] }
     }
 
-    apply(edit saved.bookmarks, change)
+    saved.apply(change, made_on, shown)
     json.encode(saved).into_bytes()
   })
 }

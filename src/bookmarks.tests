@@ -1,3 +1,4 @@
+import file_details
 import system { FakeDisk }
 import tasks
 
@@ -22,31 +23,91 @@ test "a bookmark doesn't move to other words, another speaker or another act" {
   expect bookmark(1).sentence_in(Play.new(edited)) is none
 }
 
+fn loaded() -> List<Bookmark> { load("marks.json", "play.txt", Play.new(script)) }
+
+fn save_change(change: Change) { save("marks.json", "play.txt", Play.new(script), change) }
+
 test "changes are saved" {
-  expect load("marks.json").is_empty()
-  for sentence in [0, 1, 1] { save("marks.json", :add(bookmark(sentence))) }
-  save("marks.json", :remove(bookmark(0)))
-  expect load("marks.json") == [bookmark(1)]
+  expect loaded().is_empty()
+  for sentence in [0, 1, 1] { save_change(:add(bookmark(sentence))) }
+  save_change(:remove(bookmark(0)))
+  expect loaded() == [bookmark(1)]
 }
 
 test "a damaged file is left alone" {
   io.save("marks.json", "my essay")
-  expect save("marks.json", :add(bookmark(0))) fails json.Error { .. }
+  expect save_change(:add(bookmark(0))) fails json.Error { .. }
   expect io.read_text("marks.json") == "my essay"
 }
 
 fn try_to_add(sentence: Size) -> Bool {
-  save("marks.json", :add(bookmark(sentence))) catch _ { return false }
+  save_change(:add(bookmark(sentence))) catch _ { return false }
   true
 }
 
 test "windows that save at once lose no bookmark, even if the disk fails" {
-  save("marks.json", :add(bookmark(3)))
+  save_change(:add(bookmark(3)))
   sentences: List<Size> = [0, 1, 2]
   were_saved = simulate(() => tasks.map(sentences, try_to_add))
-  kept = load("marks.json")
+  kept = loaded()
   expect kept.has(bookmark(3))
   for sentence in sentences {
     expect kept.has(bookmark(sentence)) or not were_saved[sentence]
   }
+}
+
+const other_script = "ACT 1\nEVE: Come."
+
+// Bookmarks "Stay." in a/play.txt, whose sentences b/play.txt doesn't have.
+fn mark_first_of_two() {
+  Fs.files["a/play.txt"] = copy script.bytes
+  Fs.files["b/play.txt"] = copy other_script.bytes
+  save("marks.json", "a/play.txt", Play.new(script), :add(bookmark(1)))
+}
+
+fn shown_without_sentence(path: Path) -> List<Bookmark> {
+  load("marks.json", path, Play.new(other_script))
+}
+
+test "a script flags its own bookmark, by whatever path it's reached" {
+  mark_first_of_two()
+  file_details.make_symlink("a", "link")
+  io.make_folders("hard")
+  file_details.make_hard_link("a/play.txt", "hard/play.txt")
+  path: Path = each("/here/a/play.txt", "b/../a/play.txt", "link/play.txt", "hard/play.txt")
+  expect shown_without_sentence(path) == [bookmark(1)]
+  expect shown_without_sentence("b/play.txt").is_empty()
+}
+
+test "a script that can't be looked at keeps its bookmarks" {
+  mark_first_of_two()
+  file_details.chmod("a", 0)
+  expect io.stat("a/play.txt") fails io.Error { reason: :denied, .. }
+  expect shown_without_sentence("b/play.txt").is_empty()
+}
+
+test "a bookmark from before paths were saved opens, or else is flagged, and can be deleted" {
+  io.save("marks.json", `{"bookmarks":[{"citation":"Act 1, ANN","text":"Stay.","repeat":0}]}`)
+  mark_first_of_two()
+  expect loaded() == [bookmark(1)]
+  expect shown_without_sentence("b/play.txt") == [bookmark(1)]
+
+  // That leaves the one that has since been made on a/play.txt.
+  save("marks.json", "b/play.txt", Play.new(other_script), :remove(bookmark(1)))
+  expect shown_without_sentence("b/play.txt").is_empty() and loaded() == [bookmark(1)]
+}
+
+test "a script that deletes a bookmark as another adds it doesn't lose the other's" {
+  mark_first_of_two()
+  jobs: List<(Path, Text, Change)> = [
+    ("b/play.txt", other_script, :remove(bookmark(0))),
+    ("a/play.txt", script, :add(bookmark(0))),
+    ("b/play.txt", other_script, :remove(bookmark(1))),
+  ]
+  were_saved = simulate(() => tasks.map(jobs, ((path, text, change)) => {
+    save("marks.json", path, Play.new(text), change) catch _ { return false }
+    true
+  }))
+
+  expect loaded().has(bookmark(1)) and (loaded().has(bookmark(0)) or not were_saved[1])
 }

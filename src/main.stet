@@ -7,7 +7,6 @@ import screen_io { ScreenIo }
 import terminal
 import extra/term_ui as ui
 import ./app { App, Request }
-import ./bookmarks
 import ./files { Files }
 import ./play { Play }
 import ./view
@@ -35,7 +34,7 @@ fn stale_warning(app: App) -> Text? {
 fn perform(request: Request, app: App, files: Files) -> Text {
   match request {
     :save(change) => {
-      files.save_change(change) catch e { return "That change wasn't saved: {e}" }
+      files.save_change(app.play.value, change) catch e { return "That change wasn't saved: {e}" }
       ""
     }
     :print => {
@@ -98,11 +97,11 @@ fn print_quotations(app: App) {
 
 fn run(options: Options) -> u8 {
   loaded = load_play(options.script.path())
-  files = Files.new(options.script.text()) catch e {
+  files = Files.new(options.script.path(), options.script.text()) catch e {
     fail Failure { message: "there's nowhere to keep bookmarks: {e}" }
   }
 
-  saved = bookmarks.load(files.bookmarks_path()) catch e {
+  saved = files.load_bookmarks(loaded) catch e {
     fail Failure { message: "can't read the bookmarks in {files.bookmarks_path().display()}: {e}" }
   }
 

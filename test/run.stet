@@ -1,6 +1,4 @@
 // Types into the built program, PROGRAM, on a terminal of its own, and checks what it draws.
-//
-// The script is as long as all of Shakespeare.
 import exec
 import io
 import net
@@ -16,29 +14,24 @@ fn wait_for(terminal: net.Conn, edit screen: tui.Pane, text: Str) {
   }
 }
 
-fn main() {
+// Opens a script in a folder, and types each step's keys and waits for its text, and then quits.
+fn visit(folder: Path, script: Str, steps: [(Str, Str)]) {
   program = settings.program("PROGRAM") else panic("PROGRAM isn't set")
   options = exec.Start {
     input: :terminal,
     output: :terminal,
+    folder,
     rows: 24,
     columns: 80,
-    settings: [exec.EnvVar { name: "XDG_DATA_HOME", value: "data" }],
+    settings: [exec.EnvVar { name: "XDG_DATA_HOME", value: "../data" }],
     input_permit: exec.any_input(),
   }
 
-  filler = "ANN: When shall we three meet again, in thunder or in the rain?\n".repeat(80_000)
-  io.save("play.txt", "ACT I\nSCENE I\n{filler}SCENE II\nBOB: [In the rain.] Fair  is\r\nfoul.\n")
-  :started(child) = exec.start("{program} play.txt", options) else panic("it didn't start")
+  :started(child) =
+    exec.start("{program} {exec.any_argument(script)}", options) else panic("it didn't start")
   terminal = Exec.stream(child, :input) else panic("it has no terminal")
   var screen = tui.Pane.new(80, 24, 0)
-  steps = [
-    ("", "Find a word"),
-    ("rain\r", "80,000 uses"),
-    ("\t\r", "near"),
-    ("/foul\r", "Act 1, Scene 2, BOB"),
-    ("\rbp", "Printed to play-quotations.txt"),
-  ]
+  wait_for(terminal, edit screen, "Find a word")
   for (keys, expected) in steps {
     terminal.add(keys.bytes)
     wait_for(terminal, edit screen, expected)
@@ -49,7 +42,41 @@ fn main() {
   // Read to the end, since it can't end while the terminal's buffer is full.
   while tasks.limit_waits(60s, () => terminal.next()) is not none {}
   if not exec.wait_for_end(child) is :exited(0) { panic("it didn't end cleanly") }
+}
 
-  sheet = io.read_text("play-quotations.txt")
+// The script is as long as all of Shakespeare.
+fn quote_from_long_play() {
+  filler = "ANN: When shall we three meet again, in thunder or in the rain?\n".repeat(80_000)
+  io.make_folders("long")
+  io.save(
+    "long/play.txt",
+    "ACT I\nSCENE I\n{filler}SCENE II\nBOB: [In the rain.] Fair  is\r\nfoul.\n",
+  )
+  visit("long", "play.txt", [
+    ("rain\r", "80,000 uses"),
+    ("\t\r", "near"),
+    ("/foul\r", "Act 1, Scene 2, BOB"),
+    ("\rbp", "Printed to play-quotations.txt"),
+  ])
+  sheet = io.read_text("long/play-quotations.txt")
   if sheet != "Fair  is\r\nfoul.\n    -- Act 1, Scene 2, BOB\n\n" { panic("it printed {sheet}") }
+}
+
+// Only the built program has a working folder that can change, and limits on what it may look at.
+fn keep_two_plays_apart() {
+  io.make_folders("a")
+  io.make_folders("b")
+  io.save("a/script.txt", "MACBETH: It will have blood.")
+  io.save("b/script.txt", "HAMLET: The rest is silence.")
+  visit("a", "script.txt", [("blood\rbv", "1 bookmark")])
+  visit("b", "script.txt", [("silence\rbv", "1 bookmark"), ("dd", "0 bookmarks")])
+  io.save("a/script.txt", "MACBETH: It will have gold.")
+  visit("b", "../a/script.txt", [("gold\rv", "no longer has")])
+  io.rename("a", "c")
+  visit("c", "script.txt", [("gold\rv", "no longer has")])
+}
+
+fn main() {
+  quote_from_long_play()
+  keep_two_plays_apart()
 }
