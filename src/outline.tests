@@ -392,3 +392,32 @@ test "a name of one letter doesn't decide that labels are in capitals" {
   expect summary("K: Who?\nAnn: I.\nK: Go.\nBob: No.")
     == [" K: who", " Ann: i", " K: go", " Bob: no"]
 }
+
+test "a heading may have a title after a comma, say Sc., or be in square brackets" {
+  script = """
+    Act 1, The Kitchen
+
+    ANN: The kettle is on.
+
+    BOB: Good.
+
+    Act 2, The Garden
+
+    ANN: The roses are out.
+
+    [Scene 2]
+
+    BOB: The frost has come.
+
+    Act III, Sc. 4
+
+    ANN: The thaw is here.
+    """
+  expect summary(script) == [
+    "1 ANN: the kettle is on",
+    "1 BOB: good",
+    "2 ANN: the roses are out",
+    "2.2 BOB: the frost has come",
+    "3.4 ANN: the thaw is here",
+  ]
+}
