@@ -178,6 +178,8 @@ table Heading | act: Str    | scene: Str {
   modern      | "Act #"     | "Scene #"
   titled      | "ACT #."    | "Scene #: Ann's room"
   markdown    | "**Act #**" | "_Scene #_"
+  shortened   | "Act #"     | "Sc. #"
+  bracketed   | "[ACT #]"   | "[Scene #.]"
 }
 
 const cast_list = "BLOOD\nby Ann Grey\n\nCHARACTERS\n\nANN, a baker.\nLADY GREY: her aunt.\n\n"
@@ -618,5 +620,67 @@ test "whoever has most of the speeches, the others keep theirs" {
   (edition, lead, other) = (each(Edition.all), each(Role.all), Role.ann)
   for roles in [[lead, other, lead, lead], [other, lead, lead, lead]] {
     expect_reads_back(Printing { edition }, roles.map(role => Turn { ..plain_turn, role }))
+  }
+}
+
+// A line, and where the next speech is if that line is a heading in Act 2, Scene 1.
+table Signpost  | written: Str                     | place: Str {
+  titled        | "Act 3, The Garden"              | "Act 3"
+  titled_scene  | "Scene Two, a room: night"       | "Act 2, Scene 2"
+  titled_both   | "**Act III, Sc. 4, Ann’s Room**" | "Act 3, Scene 4"
+  shortened     | "Act III, Sc. 4"                 | "Act 3, Scene 4"
+  in_capitals   | "ACT III. SC. IV. A heath."      | "Act 3, Scene 4"
+  described     | "ACT III, Sc. 4 A heath"         | "Act 3, Scene 4"
+  in_lower_case | "Act III sc.iv"                  | "Act 3, Scene 4"
+  bracketed     | "[ACT III]"                      | "Act 3"
+  spelled_out   | "  [Scene Twenty-One.]"          | "Act 2, Scene 21"
+  in_italics    | "[_Sc. 2_]"                      | "Act 2, Scene 2"
+}
+
+// Three plain speeches, with this in place of the break after the second.
+fn readings_around(edition: Edition, between: Str) -> List<Reading> {
+  var book = Book.new(Printing { edition }, [plain_turn, plain_turn])
+  book.script = book.script.trim_end() + between
+  book.write_speech(plain_turn)
+  readings_of(book.script)
+}
+
+test "a heading in any form leads to its place, and nobody says it" {
+  (edition, signpost) = (each(Edition.all), each(Signpost.all))
+  is_titled = signpost is :titled | :titled_scene | :titled_both
+
+  // A speech may break off just before it.
+  for before in if is_titled { ["\n\n", ",\n\n"] } else { [edition.between, ",\n"] } {
+    after = if is_titled { "\n\n" } else { edition.between }
+    found = readings_around(edition, before + signpost.written + after)
+    expect found.map(reading => reading.words) == List.filled(3, "blood will have blood")
+    expect found.map(reading => reading.citation.cut_last(',').0)
+      == ["Act 2, Scene 1", "Act 2, Scene 1", signpost.place]
+  }
+}
+
+test "speech or a direction that's nearly a heading leaves the place as it is" {
+  edition = each(Edition.all)
+  nearly = [
+    "\n\nAct 3, I think.\n\n",
+    "\n\nAct 3, was it?\n\n",
+    "\n\nAct 3, at last! The Garden\n\n",
+    "\nAct 3, The Garden\n\n",
+    "\n\nAct 3, The Garden\nwas dull\n\n",
+    "\n\nSC. I will go\n\n",
+    " [Scene 3]\n\n",
+    "\n\n[Scene 3] I go\n\n",
+    "\n\n[Scene 3 begins.]\n\n",
+    "\n\n[Scene 3. A heath.]\n\n",
+    "\n\n[Act 3, Scene 3]\n\n",
+    "\n\n[Epilogue]\n\n",
+    "\n\n[[Scene 3]]\n\n",
+    "\n\n[A card says\n[Scene 3]\nin red.]\n\n",
+    "\n\n[A card says:\n\n[Scene 3]\n\nIt falls.]\n\n",
+    "\n\n(A card says\n[Scene 3]\nin red.)\n\n",
+  ]
+  for between in nearly {
+    found = readings_around(edition, between)
+    expect found.all(reading => reading.citation.starts_with("Act 2, Scene 1, "))
   }
 }
