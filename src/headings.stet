@@ -84,12 +84,14 @@ fn numbered(kind: Str, number: Int) -> Place? {
 // As many as "Act the Twenty-First, Scene the Twenty-First" has.
 const max_heading_words = 8
 
-// The first words of a line, taking a number such as "twenty-one" as one.
+// The first words of a line, taking a number such as "twenty-one" as one. "Sc." keeps its period.
 fn find_terms(text: Str) -> List<Span> {
   var terms = List<Span>()
   for word in words.find(text, Span { start: 0, end: text.size }).first_items(max_heading_words) {
     if terms.last() is some(last) and is_compound(text, last, word) {
       terms[terms.size - 1].end = word.end
+    } else if is_short_for_scene(text[word.start..].first_bytes(3)) {
+      terms.push(Span { ..word, end: word.end + 1 })
     } else {
       terms.push(word)
     }
@@ -104,7 +106,11 @@ fn is_compound(text: Str, first: Span, second: Span) -> Bool {
   text[first.end..second.start] is " " | "-" and (cardinals.has(key) or ordinals.has(key))
 }
 
-fn term_key(term: Str) -> Text { words.keys(term).join(" ") }
+fn is_short_for_scene(term: Str) -> Bool { term.equals_no_case_ascii("sc.") }
+
+fn term_key(term: Str) -> Text {
+  if is_short_for_scene(term) { "scene" } else { words.keys(term).join(" ") }
+}
 
 // Reads "act two", "second act", "Act the Second" or "prologue" from the first terms, and says how
 // many it took.
@@ -121,9 +127,12 @@ fn parse_part(terms: [Str]) -> (Place, Size)? {
   (try numbered(first, (try ordinals.find(keys[last])) + 1), last + 1)
 }
 
-// Reads a line such as "ACT I", "Act 2, Scene 3" or "SCENE IV. A heath."
-pub fn parse(line: Str) -> Place? {
-  text = line.trim_chars(ascii_set(" \t#*=_"))
+const decoration = ascii_set(" \t#*=_")
+
+// Reads a line such as "ACT I", "Act 2, Scene 3" or "SCENE IV. A heath." `is_paragraph` says
+// whether it's a paragraph by itself.
+pub fn parse(line: Str, is_paragraph: Bool = false) -> Place? {
+  text = line.trim_chars(decoration)
   if not words.is_capitalized(text) { return none }
 
   spans = find_terms(text)
@@ -145,25 +154,53 @@ pub fn parse(line: Str) -> Place? {
 
   if not words.is_capitalized(terms[skipped]) { return none }
   end = spans[used - 1].end
-  if can_follow_heading(text[end..], words.is_in_capitals(text[..end]), heading) {
-    heading
+
+  // "SC. I will go" is a speech, but "ACT I, Sc. 2 A heath" needs no more capitals than it has.
+  first_end = spans[skipped + size - 1].end
+  is_sure = if is_short_for_scene(terms[skipped]) {
+    words.is_in_capitals(text[..end]) and terms[used..].first_items(1).all(words.is_capitalized)
+  } else if terms[..used].any(is_short_for_scene) {
+    can_follow_heading(text[first_end..], words.is_in_capitals(text[..first_end]), part)
   } else {
-    none
+    words.is_in_capitals(text[..end])
   }
+
+  is_titled = is_paragraph and is_title_after_comma(text[end..])
+  if can_follow_heading(text[end..], is_sure or is_titled, heading) { heading } else { none }
+}
+
+// Reads a line such as "[Scene 2]", which has only the word, its number and perhaps a period.
+pub fn parse_bracketed(line: Str) -> Place? {
+  inside = try line.trim_chars(decoration).strip_prefix("[")?.strip_suffix("]")
+  text = inside.trim_chars(decoration).trim_suffix(".").trim_chars(decoration)
+  if not words.is_capitalized(text) { return none }
+
+  terms = find_terms(text).map(term => term.text_in(text))
+  (heading, size) = try parse_part(terms)
+  has_no_more = terms[..size].join("").replace(" ", "") == text.replace(" ", "")
+  if heading.section is none and has_no_more { heading } else { none }
+}
+
+const stops = ascii_set(".!?")
+
+// As in "Act 2, The Garden".
+fn is_title_after_comma(rest: Str) -> Bool {
+  rest.starts_with(",") and not words.split(rest).is_empty() and rest.bytes.find_in(stops) is none
 }
 
 // Whether a line that reads as a heading could as well be the end of a sentence, as "Act II."
 // could.
 pub fn could_be_spoken(line: Str) -> Bool {
+  abbreviations = find_terms(line).count(term => is_short_for_scene(term.text_in(line)))
   not words.is_in_capitals(words.split(line)[0])
-    and line.bytes.find_in(ascii_set(".!?")) is not none
+    and line.bytes.count(mark => stops.has(mark)) > abbreviations
 }
 
 // Speech can begin with a heading's words too, as in "Act one part, and I another".
-fn can_follow_heading(rest: Str, is_in_capitals: Bool, heading: Place) -> Bool {
+fn can_follow_heading(rest: Str, is_sure: Bool, heading: Place) -> Bool {
   if rest is "" | "." | ":" { return true }
 
   // "PROLOGUE. For us, and for our tragedy" is a speech.
   if heading.act is none and heading.scene is none { return false }
-  is_in_capitals or [".", ":", "-", "–", "—", "(", "["].any(mark => rest.trim().starts_with(mark))
+  is_sure or [".", ":", "-", "–", "—", "(", "["].any(mark => rest.trim().starts_with(mark))
 }

@@ -67,6 +67,7 @@ fn guess(script: Str) -> List<Line> {
     kind: first_guess(line.text_in(script), text_below(script, line)),
   })
 
+  mark_titled_headings(script, edit lines)
   mark_entrants_labels(script, edit lines)
   bracketed = sure_brackets(script, lines)
   for edit line in lines {
@@ -74,6 +75,7 @@ fn guess(script: Str) -> List<Line> {
   }
 
   unmark_spoken_headings(script, edit lines)
+  mark_bracketed_headings(script, edit lines, bracketed)
   apparatus.mark_gutenberg_notices(script, edit lines)
   apparatus.mark_cast_lists(script, edit lines, bracketed)
   mark_prologue_speakers(script, edit lines)
@@ -114,6 +116,26 @@ fn first_guess(line: Str, below: Str) -> Kind {
   }
 
   if labels.parse(line, below) is some(candidate) { :label(candidate) } else { :text }
+}
+
+// "Act 2, The Garden" could be a line of a speech, unless it's a paragraph by itself.
+fn mark_titled_headings(script: Str, edit lines: [Line]) {
+  for at in 0..lines.size {
+    text = lines[at].span.text_in(script)
+    is_paragraph = [at - 1, at + 1].all(beside => lines.get(beside)?.kind is none | some(:blank))
+    if is_paragraph and text.has(',') and headings.parse(text, is_paragraph) is some(heading) {
+      lines[at].kind = :heading(heading)
+    }
+  }
+}
+
+// "[Scene 2]" is a heading, unless it's part of a longer direction.
+fn mark_bracketed_headings(script: Str, edit lines: [Line], bracketed: [Span]) {
+  enclosed = span.merged(parentheses(script, lines) + bracketed)
+  for edit line in lines {
+    heading = headings.parse_bracketed(line.span.text_in(script)) else continue
+    if not line.begins_inside(enclosed) { line.kind = :heading(heading) }
+  }
 }
 
 // "SILENCE." and "AUTHOR:" may be labels after all, if someone of that name enters.
@@ -211,16 +233,21 @@ fn has_speech(lines: [Line], at: Size, previous_label: Size) -> Bool {
   }
 }
 
-// The brackets and parentheses that open and close within a paragraph, in order.
-fn enclosures(script: Str, lines: [Line]) -> List<Span> {
-  var found = List<Span>()
-  for paragraph in lines.split_where(line => line.kind is :blank | :heading(_)) {
-    first = paragraph.first() else continue
-    within = Span { start: first.span.start, end: paragraph[paragraph.size - 1].span.end }
-    found += directions.in_brackets(script, within) + directions.in_parentheses(script, within)
-  }
+fn paragraphs(lines: [Line]) -> List<Span> {
+  lines.split_where(line => line.kind is :blank | :heading(_)).filter_map(paragraph => {
+    Span { start: (try paragraph.first()).span.start, end: (try paragraph.last()).span.end }
+  })
+}
 
-  span.merged(found)
+// The parentheses that open and close within a paragraph, in order.
+fn parentheses(script: Str, lines: [Line]) -> List<Span> {
+  paragraphs(lines).flat_map(within => directions.in_parentheses(script, within))
+}
+
+// The same, with the square brackets too.
+fn enclosures(script: Str, lines: [Line]) -> List<Span> {
+  brackets = paragraphs(lines).flat_map(within => directions.in_brackets(script, within))
+  span.merged(brackets + parentheses(script, lines))
 }
 
 fn position(script: Str, lines: [Line], at: Size, enclosed: [Span]) -> Position {
