@@ -421,3 +421,24 @@ test "a heading may have a title after a comma, say Sc., or be in square bracket
     "3.4 ANN: the thaw is here",
   ]
 }
+
+test "a short and evident manner needs no blank line where a script has none" {
+  script = """
+    ACT II
+    Orgon: Mariane, come here.
+    Mariane: Yes, father.
+    Dorine: A likely story.
+    Orgon: Hold your tongue.
+    Dorine, aside: What a fool he is.
+    Orgon: Be silent.
+    Dorine, hear this: I am master.
+    """
+  expect summary(script) == [
+    "2 Orgon: mariane come here",
+    "2 Mariane: yes father",
+    "2 Dorine: a likely story",
+    "2 Orgon: hold your tongue",
+    "2 Dorine: what a fool he is",
+    "2 Orgon: be silent dorine hear this i am master",
+  ]
+}
