@@ -442,3 +442,34 @@ test "a short and evident manner needs no blank line where a script has none" {
     "2 Orgon: be silent dorine hear this i am master",
   ]
 }
+
+test "with no blank lines, an evident manner changes neither who speaks nor what's said" {
+  (role, saying, mark) = (each(Role.all), each(Saying.all), each(":", "."))
+  if saying.written.contains("\n\n") { return }
+  for manner in ["aside", "to Bob", "softly", "calling after him", "aside, to the Duke"] {
+    for ending in [".", "?", "—", "", ". [Sits.]"] {
+      with_manner = "Bob{mark} Now{ending}\n{role.title}, {manner}: {saying.written}"
+      script = "ACT I\nBob{mark} One.\n{with_manner}\n{role.title}{mark} Two.\nBob{mark} Go."
+      expect summary(script) == [
+        "1 Bob: one",
+        "1 Bob: now",
+        "1 {role.title}: {saying.spoken}",
+        "1 {role.title}: two",
+        "1 Bob: go",
+      ]
+    }
+  }
+}
+
+test "in mid-speech, a manner needs to be evident, a plain label, and no blank lines" {
+  (between, plain, line) = each(
+    ("\n", "Ann", "Ann, hear this: go."),
+    ("\n", "Ann", "Ann, truly and with all my heart: go."),
+    ("\n", "Eve", "Ann, truly: go."),
+    ("\n", "ANN", "Ann, truly: go."),
+    ("\n", "Ann, aside", "Ann, truly: go."),
+    ("\n\n", "Ann", "Ann, truly: go."),
+  )
+  speeches = ["ACT I", "Bob: One.", "{plain}: Two.", "Bob: Three.", "Bob: Now.\n{line}"]
+  expect summary(speeches.join(between)).last() == "1 Bob: now {words.keys(line).join(" ")}"
+}
