@@ -2,7 +2,6 @@
 
 ## Open questions
 - **What does a "plain script" look like?** SPEC.md names no format. The program reads the layouts that students are likely to download or type, and has to guess where a direction isn't marked.
-- **Should `Dorine, aside:` be a label in a script with no blank lines?** A name that isn't in capitals may have a manner only where it opens a paragraph, which is taken to mean after a blank line, a heading or a direction. Elsewhere that line is read as speech.
 - **Is a prologue or an epilogue with no label narration?** It's taken to be a speech, so the rule for narration leaves all of its paragraphs alone.
 - **Who says a line that could be speech, a label or a direction?** Where labels look like `Jack.`, a paragraph that begins `Tomorrow.` is taken for a new speaker's, and so is `Mrs. Smith is here.` unless she's a speaker. So is a song's line in capitals that opens a paragraph. `Act two. Places!` is taken for a heading if it begins a line after a whole sentence. `Silence. Exit Ann.` is taken to be all direction. A script's habits go by most of its lines, so a very short one can be misread if such lines outnumber its labels.
 - **Should more forms of label and heading be read?** Each of these could also be speech, so it's missed with no warning, and its lines go to the speaker or the scene before: `Police officer:`, `de GUICHE.`, a label after a direction on the same line, and `TIME:` if no direction has Time enter. `K. Hen.` is taken for K's label.
@@ -29,6 +28,7 @@
 - Choosing neighbors narrows the speakers' uses too, but their totals of words are always for the whole play.
 - Speakers who never use the word aren't listed. There's no minimum size of part, and ties go by first use.
 - Labels that differ only in case are one speaker. "ALL" and "ROSS and ANGUS" are speakers of their own.
+- For a label, a line opens a paragraph if it comes after a blank line, a heading or a direction.
 - In a script whose labels end in a colon, a name in capitals may have a manner on any line that isn't in brackets. If blank lines separate the speeches, the line before mustn't break off in mid-sentence. In other scripts, only a short and evident manner counts, as in "NURSE, calling:".
 - A manner doesn't run past a blank line, or end at a colon in brackets or parentheses. It runs on to a line that looks like a label only from one that breaks off in mid-sentence. With no blank lines between speeches, a label of the usual form wins unless it follows a word such as "to" or "Mrs.".
 - A comma joins names only after a word in capitals, so "Ross, Angus:" is Ross with a manner.

@@ -16,7 +16,7 @@ pub type Candidate {
   form: Form,
   indent: Size,
   // Whether it says how the line is spoken, as "PROCTOR, with a cry:" does.
-  has_manner: Bool,
+  pub readonly has_manner: Bool,
   is_emphasized: Bool,
 }
 
@@ -323,7 +323,7 @@ pub fn Habits.accepts(self, candidate: Candidate, position: Position) -> Bool {
   if form.is_in_capitals and form.ending is :colon and (form == @form or is_known) { return true }
   if position is :in_brackets { return false }
 
-  if candidate.needs_plain_label() { return false }  // `accepts_manner` decides these.
+  if candidate.needs_plain_label() { return false }  // The other labels decide these.
   if form.is_in_capitals and form.ending == @form.ending {
     return may_begin or is_known or position is :after_sentence
   }
@@ -340,6 +340,20 @@ pub fn Habits.accepts(self, candidate: Candidate, position: Position) -> Bool {
       and (candidate.is_emphasized or (@emphasized_names?.has(words.key(candidate.name)) else true))
       and (opens_paragraph or (may_begin and candidate.indent == @indent))
   }
+}
+
+// "Dorine, aside:" needn't open a paragraph in a script that has none. The candidate is from
+// `parse`, which reads only an evident manner.
+pub fn Habits.accepts_evident_manner(
+  self,
+  candidate: Candidate,
+  position: Position,
+  plain_names: Set<Text>,
+) -> Bool {
+  @is_unspaced
+    and candidate.needs_plain_label()
+    and position is not :in_brackets
+    and plain_names.has(candidate.name)
 }
 
 // Reads a name and a comma as the start of a label, which a colon ends after `size` bytes.

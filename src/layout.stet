@@ -324,7 +324,24 @@ fn settle_labels(script: Str, edit lines: [Line], bracketed: [Span]) {
     }
   }
 
+  plain_names = Set.of(plain_labels(lines).map(label => label.name))
+  for (at, candidate, place) in found {
+    if at >= contents
+        and habits.accepts_evident_manner(candidate, place, plain_names)
+        and not front.holds(at, candidate, habits) {
+      lines[at].kind = :label(candidate)
+    }
+  }
+
   if habits.has_colons() { mark_manners(script, edit lines, enclosed, habits) }
+}
+
+fn plain_labels(lines: [Line]) -> List<Candidate> {
+  lines.filter_map(line => if line.kind is :label(label) and not label.has_manner {
+    label
+  } else {
+    none
+  })
 }
 
 // "MRS. PEARCE returns." looks as if it had the label "MRS.", but that's the start of a name.
@@ -346,10 +363,9 @@ fn unmark_titles(script: Str, edit lines: [Line]) {
 // Finds labels such as "PROCTOR, with a cry:". If one runs on, its later lines become text.
 fn mark_manners(script: Str, edit lines: [Line], enclosed: [Span], habits: Habits) {
   front = Front.of(script, lines)
-  var plain_names = Set<Text>()
-  for line in lines {
-    if line.kind is :label(label) and label.is_plain_with_colon() { plain_names.add(label.name) }
-  }
+  plain_names = Set.of(
+    plain_labels(lines).filter(label => label.is_plain_with_colon()).map(label => label.name)
+  )
 
   // Going backward, `colon` is where a label that began on this line would end. Any line that it
   // would cover is text already, or is before `covered_end`.
