@@ -473,3 +473,24 @@ test "in mid-speech, a manner needs to be evident, a plain label, and no blank l
   speeches = ["ACT I", "Bob: One.", "{plain}: Two.", "Bob: Three.", "Bob: Now.\n{line}"]
   expect summary(speeches.join(between)).last() == "1 Bob: now {words.keys(line).join(" ")}"
 }
+
+test "where labels are short for names, an initial and a word are one name" {
+  script = """
+    ACT III. Scene I.
+
+    K. Hen. Once more unto the breach.
+    Exe. We come.
+    K. Hen. Follow your spirit.
+    West. We follow.
+    K. Cha. We yield the town.
+    Exe. It is ours.
+    """
+  expect summary(script) == [
+    "3.1 K. Hen: once more unto the breach",
+    "3.1 Exe: we come",
+    "3.1 K. Hen: follow your spirit",
+    "3.1 West: we follow",
+    "3.1 K. Cha: we yield the town",
+    "3.1 Exe: it is ours",
+  ]
+}
