@@ -494,3 +494,54 @@ test "where labels are short for names, an initial and a word are one name" {
     "3.1 Exe: it is ours",
   ]
 }
+
+table Courtier | title: Str {
+  henry        | "K. Hen"
+  charles      | "K. Cha"
+  isabel       | "Q. Isa"
+  clifford     | "O. Clif"
+  emile        | "É. Zoë"
+  exeter       | "Exe"
+}
+
+// `before` and `after` go around a name.
+table Printer | before: Str | after: Str | between: Str {
+  unspaced    | ""          | ". "       | "\n"
+  spaced      | ""          | ". "       | "\n\n"
+  hanging     | "  "        | ". "       | "\n"
+  own_line    | ""          | ".\n"      | "\n\n"
+  italic      | "_"         | "._ "      | "\n\n"
+  italic_name | "_"         | "_. "      | "\n\n"
+}
+
+test "whoever has an initial keeps their own speeches, however many they have" (
+  printer: Printer,
+  turns: List<(Courtier, Saying)>,
+) {
+  // One label like "Exe." shows the script's habit, and so does a name that comes twice.
+  first = turns.first()?.0 else :exeter
+  all_turns = [(first, Saying.plain)] + turns
+  speeches = all_turns.map(((who, saying)) => {
+    "{printer.before}{who.title}{printer.after}{saying.written.replace("\n\n", printer.between)}"
+  })
+
+  expect summary("K. Henry the Fifth\n\nACT I\n\n{speeches.join(printer.between)}")
+    == all_turns.map(((who, saying)) => "1 {who.title}: {saying.spoken}")
+}
+
+test "an initial that's a label by itself anywhere is never part of a longer name" {
+  (alone, spoken) = each(("K. I never did.", "i never did"), ("K.\nNever.", "never"))
+  speeches: List<Text> = ["Exe. When?", "K. Tomorrow. We go.", "Q. Isa. So.", "Exe. Go."]
+  found: List<Text> = [" Exe: when", " K: tomorrow we go", " Q. Isa: so", " Exe: go"]
+  at = each(0..=4)
+  expect summary((speeches[..at] + [alone] + speeches[at..]).join("\n\n"))
+    == found[..at] + [" K: {spoken}"] + found[at..]
+}
+
+test "an initial takes no word where labels don't look like Exe., or in mid-sentence" {
+  expect summary("ANN. When?\n\nK. Tomorrow.\n\nK. Never.")
+    == [" ANN: when", " K: tomorrow", " K: never"]
+  expect summary("A. Yes.\n\nB. No.") == [" A: yes", " B: no"]
+  expect summary("Exe. Go.\n\nK. Hen. Go.\n\nExe. I saw\nJ. Smith. And\nK. too.")
+    == [" Exe: go", " K. Hen: go", " Exe: i saw j smith and k too"]
+}
