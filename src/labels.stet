@@ -18,6 +18,9 @@ pub type Candidate {
   // Whether it says how the line is spoken, as "PROCTOR, with a cry:" does.
   pub readonly has_manner: Bool,
   is_emphasized: Bool,
+  // Whether the rest of the script has to confirm its name, which is then as sure as one in
+  // capitals.
+  is_confirmed: Bool = false,
 }
 
 // What comes before a candidate's line. A break is a heading or a direction.
@@ -48,11 +51,12 @@ fn joins_name(name: Str, previous: Str, between: Str, next: Str) -> Bool {
   }
 }
 
-// Each may be a whole label too, as in "K. Who knocks?" or "Sen. Hail!"
-fn is_initial_or_rank(word: Str) -> Bool {
-  (word.char_count() == 1 and words.is_capitalized(word) and word != "I")
-    or ranks.has(words.key(word))
+fn is_initial(word: Str) -> Bool {
+  word.char_count() == 1 and words.is_capitalized(word) and word != "I"
 }
+
+// Each may be a whole label too, as in "K. Who knocks?" or "Sen. Hail!"
+fn is_initial_or_rank(word: Str) -> Bool { is_initial(word) or ranks.has(words.key(word)) }
 
 fn has_initial_or_rank(name: Str) -> Bool {
   name.words().any(part => part.strip_suffix(".") is some(word) and is_initial_or_rank(word))
@@ -204,6 +208,29 @@ pub fn parse(line: Str, below: Str = "", characters: Set<Text> = Set()) -> Candi
   longest
 }
 
+// Reads a label such as "K. Hen.", which `parse` takes for K's.
+pub fn parse_initial_and_word(line: Str, below: Str) -> Candidate? {
+  text = line.trim_start().trim_start_chars(emphasis)
+  initial = text.first_chars(1)
+  rest = try text[initial.size..].strip_prefix(". ")
+  word = try words.split(rest).first()
+  after = try rest.strip_prefix(word)
+  (:period, size) = try parse_ending(after, below) else return none
+  if not is_initial(initial) or not words.is_capitalized(word) or is_name_in_capitals(word) {
+    return none
+  }
+
+  Candidate {
+    name: "{initial}. {word}",
+    size: line.size - after.size + size,
+    form: Form { is_in_capitals: false, ending: :period },
+    indent: indent(line),
+    has_manner: false,
+    is_emphasized: is_emphasized(line),
+    is_confirmed: true,
+  }
+}
+
 pub fn Candidate.with_size(self, size: Size) -> Candidate { Candidate { ..self, size } }
 
 // Whether it looks more like a label than a short sentence such as "Tomorrow." does.
@@ -302,6 +329,11 @@ pub fn Habits.with_colons() -> Habits {
 
 pub fn Habits.has_colons(self) -> Bool { @form.ending is :colon }
 
+// Whether its labels look like "Exe." or "Jack."
+pub fn Habits.looks_like_sentences(self) -> Bool {
+  @form.ending is :period and not @form.is_in_capitals
+}
+
 table may_begin_speech(position: Position, is_spaced: Bool) -> Bool {
   :after_blank or :after_break      | _     => true
   :after_sentence or :mid_paragraph | false => true
@@ -324,7 +356,7 @@ pub fn Habits.accepts(self, candidate: Candidate, position: Position) -> Bool {
   if position is :in_brackets { return false }
 
   if candidate.needs_plain_label() { return false }  // The other labels decide these.
-  if form.is_in_capitals and form.ending == @form.ending {
+  if (form.is_in_capitals or candidate.is_confirmed) and form.ending == @form.ending {
     return may_begin or is_known or position is :after_sentence
   }
 

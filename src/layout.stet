@@ -2,6 +2,7 @@
 import ./directions
 import ./headings { Place }
 import ./labels { Candidate, Habits, Position, indent }
+import ./names
 import ./narration
 import ./span { Span }
 import ./words
@@ -106,7 +107,7 @@ fn split_lines(script: Str) -> List<Span> {
 // About five lines' worth, which is enough for a direction in a label.
 const bytes_below = 400
 
-fn text_below(script: Str, line: Span) -> Str { script[line.end..].first_bytes(bytes_below) }
+pub fn text_below(script: Str, line: Span) -> Str { script[line.end..].first_bytes(bytes_below) }
 
 fn first_guess(line: Str, below: Str) -> Kind {
   if words.split(line).is_empty() { return :blank }
@@ -250,7 +251,7 @@ fn enclosures(script: Str, lines: [Line]) -> List<Span> {
   span.merged(brackets + parentheses(script, lines))
 }
 
-fn position(script: Str, lines: [Line], at: Size, enclosed: [Span]) -> Position {
+pub fn position(script: Str, lines: [Line], at: Size, enclosed: [Span]) -> Position {
   previous = lines.get(at - 1) else return :after_break
   if span.covers(enclosed, lines[at].span.start) { return :in_brackets }
   if is_break(script, previous) { return :after_break }
@@ -292,7 +293,8 @@ pub fn candidates(
 }
 
 // A title page says nothing about how the play itself is laid out, unless it's all that there is.
-fn habits_from(found: [(Size, Candidate, Position)], first_heading: Size?) -> Habits? {
+pub fn habits_from(found: [(Size, Candidate, Position)], lines: [Line]) -> Habits? {
+  first_heading = lines.find_where(line => line.kind is :heading(_))
   later = found[found.partition_point(((at, _, _)) => at < (first_heading else 0))..]
   sample = if later.is_empty() { found } else { later }
   Habits.of(sample.map(((_, candidate, place)) => (candidate, place)))
@@ -302,15 +304,15 @@ fn habits_from(found: [(Size, Candidate, Position)], first_heading: Size?) -> Ha
 // the front matter aside.
 fn settle_labels(script: Str, edit lines: [Line], bracketed: [Span]) {
   enclosed = span.merged(enclosures(script, lines) + bracketed)
+  names.join_initials(script, edit lines, enclosed)
   found = candidates(script, lines, enclosed)
-  first_heading = lines.find_where(line => line.kind is :heading(_))
 
   // Labels with a manner may be all that shows that a script's labels end in a colon.
   var trial: List<Line> = copy lines
   mark_manners(script, edit trial, enclosed, Habits.with_colons())
-  habits = match habits_from(candidates(script, trial, enclosed), first_heading) {
+  habits = match habits_from(candidates(script, trial, enclosed), lines) {
     some(tried) if tried.has_colons() => tried
-    else => habits_from(found, first_heading) else return
+    else => habits_from(found, lines) else return
   }
 
   contents =
@@ -421,9 +423,9 @@ fn encloses_directions(script: Str, lines: [Line]) -> Bool {
 
 fn mark_bare_directions(script: Str, edit lines: [Line]) {
   if encloses_directions(script, lines) { return }
-  var names = Set<Text>(), speech_indent = 0
+  var name_words = Set<Text>(), speech_indent = 0
   for line in lines {
-    if line.kind is :label(label) { names.extend(words.keys(label.name)) }
+    if line.kind is :label(label) { name_words.extend(words.keys(label.name)) }
   }
 
   var at = 0, awaits_speech = false
@@ -438,7 +440,7 @@ fn mark_bare_directions(script: Str, edit lines: [Line]) {
     is_indented = extra_indent == 1 or extra_indent >= 8
     if lines[start].kind is :text | :direction
         and not awaits_speech
-        and directions.is_unmarked(paragraph, names, is_indented) {
+        and directions.is_unmarked(paragraph, name_words, is_indented) {
       mark(edit lines[start..at], :direction)
     } else if lines[start].kind is :label(_) {
       speech_indent = indent(last)

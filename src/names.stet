@@ -1,0 +1,67 @@
+// Finds the labels that no one line can show, since the same words could begin a speech. It takes
+// the rest of the script to confirm that they're a name.
+import ./apparatus { Front }
+import ./labels { Candidate, Position }
+import ./layout { Line }
+import ./span { Span }
+import ./words
+
+// The lines of speech, or of other labels, in which `read` finds a candidate.
+fn find(
+  script: Str,
+  lines: [Line],
+  enclosed: [Span],
+  read: fn(Str, Str) -> Candidate?,
+) -> List<(Size, Candidate, Position)> {
+  var found = List<(Size, Candidate, Position)>()
+  for at, line in lines {
+    if line.kind is not :text | :label(_) { continue }
+    candidate = read(line.span.text_in(script), layout.text_below(script, line.span)) else continue
+    found.push((at, candidate, layout.position(script, lines, at, enclosed)))
+  }
+
+  found
+}
+
+// The candidates that the script already has, on its other lines.
+fn others(
+  script: Str,
+  lines: [Line],
+  enclosed: [Span],
+  found: [(Size, Candidate, Position)],
+) -> List<(Size, Candidate, Position)> {
+  taken = Set.of(found.map(((at, _, _)) => at))
+  layout.candidates(script, lines, enclosed).filter(((at, _, _)) => not taken.has(at))
+}
+
+fn repeated_names(found: [(Size, Candidate, Position)]) -> Set<Text> {
+  var seen = Set<Text>(), repeated = Set<Text>()
+  for (_, candidate, _) in found {
+    key = words.key(candidate.name)
+    if not seen.add(key) { _ = repeated.add(key) }
+  }
+
+  repeated
+}
+
+// Where labels look like "Exe.", "K. Hen." is one name, unless K is a label by itself somewhere.
+pub fn join_initials(script: Str, edit lines: [Line], enclosed: [Span]) {
+  joined = find(script, lines, enclosed, labels.parse_initial_and_word)
+  if joined.is_empty() { return }
+
+  // One that comes just once may be "K. Tomorrow.", so it doesn't show what labels look like.
+  (rest, repeated) = (others(script, lines, enclosed, joined), repeated_names(joined))
+  evidence = rest + joined.filter(((_, candidate, _)) => repeated.has(words.key(candidate.name)))
+  habits = layout.habits_from(evidence.sorted_by(((at, _, _)) => at), lines) else return
+  if not habits.looks_like_sentences() { return }
+
+  front = Front.of(script, lines)
+  accepted = rest.filter(((at, candidate, place)) => {
+    habits.accepts(candidate, place) and not front.holds(at, candidate, habits)
+  })
+
+  names = Set.of(accepted.map(((_, candidate, _)) => candidate.name))
+  for (at, candidate, _) in joined {
+    if not names.has(candidate.name.cut('.').0) { lines[at].kind = :label(candidate) }
+  }
+}
