@@ -545,3 +545,23 @@ test "an initial takes no word where labels don't look like Exe., or in mid-sent
   expect summary("Exe. Go.\n\nK. Hen. Go.\n\nExe. I saw\nJ. Smith. And\nK. too.")
     == [" Exe: go", " K. Hen: go", " Exe: i saw j smith and k too"]
 }
+
+test "a label may have a word in lower case, if it opens two paragraphs" {
+  script = """
+    ACT I
+
+    ANN: Who is there?
+
+    Police officer: Open the door.
+
+    ANN: It is open.
+
+    Police officer: Thank you, madam.
+    """
+  expect summary(script) == [
+    "1 ANN: who is there",
+    "1 Police officer: open the door",
+    "1 ANN: it is open",
+    "1 Police officer: thank you madam",
+  ]
+}
