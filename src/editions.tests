@@ -684,3 +684,59 @@ test "speech or a direction that's nearly a heading leaves the place as it is" {
     expect found.all(reading => reading.citation.starts_with("Act 2, Scene 1, "))
   }
 }
+
+const phrases: List<Text> = [
+  "Police officer", "The old nurse", "Second little Pig", "Mrs. Linde’s maid", "Sister-in-law",
+  "Good wife", "Élève timide",
+]
+
+// The officer speaks in place of Will, between Ann's speeches.
+fn with_officer(edition: Edition, speeches: Size) -> Book {
+  turn = Turn { ..plain_turn, role: :common_word }
+  Book.new(
+    Printing { edition },
+    [plain_turn] + List.filled(speeches, [turn, plain_turn]).flat_map(each => each),
+  )
+}
+
+test "two or three words and a colon are a label, if they open two paragraphs" {
+  (edition, name) = (each(Edition.miller, :markdown, :handout), each(phrases))
+  will = if edition.has_capitals { "WILL" } else { "Will" }
+  book = with_officer(edition, 3)
+  (before, after) = book.script.cut_text("\n\n{edition.before}{will}")
+
+  // Once it's known, it's a label wherever any other name would be.
+  for (gap, beside) in [
+    ("\n\n", ""),
+    ("\n", ""),
+    ("\n\n", " (knocking)"),
+    ("\n\n", ", in a rage"),
+  ] {
+    script = "{before}{gap}{edition.before}{will}{beside}{after else ""}".replace(will, name)
+    expect readings_of(script) == book.readings.map(reading => Reading {
+      ..reading,
+      citation: reading.citation.replace(will, name),
+    })
+  }
+}
+
+test "words and a colon are no label if they come once, are too many, or labels have no colon" {
+  (edition, speeches, opening) = each(
+    (Edition.miller, 1, "Hear this: I"),
+    (Edition.miller, 2, "Hear this my lord: I"),
+    (Edition.miller, 2, "hear this: I"),
+    (Edition.miller, 2, "Hear, then: I"),
+    (Edition.miller, 2, "[Hear this: I]"),
+    (Edition.miller, 2, "Go!\nHear this: I"),
+    (Edition.shaw, 2, "Hear this: I"),
+    (Edition.wilde, 2, "Hear this: I"),
+  )
+  will = if edition.has_capitals { "WILL" } else { "Will" }
+  script = with_officer(edition, speeches).script.replace(will + edition.after, "{opening} ")
+  expect readings_of(script).all(reading => reading.citation.upper_ascii().ends_with(", ANN"))
+}
+
+test "a script's only labels may have words in lower case" {
+  script = "First voice: One.\n\nSecond voice: Two.\n\n".repeat(2)
+  expect Play.new(script).speakers == ["First voice", "Second voice"]
+}
