@@ -28,6 +28,7 @@ pub type Position = after_blank | after_break | after_sentence | mid_paragraph |
 
 const emphasis = ascii_set("_*")
 const max_name_words = 8
+const max_phrase_words = 3
 const particles = words.keys("and of the de la du van von")
 const roles = words.keys("man woman boy girl lord lady witch citizen servant soldier guard")
 const ranks = words.keys("adm cpl det fr gen gov insp maj pvt sen sr")
@@ -137,13 +138,14 @@ fn is_emphasized(line: Str) -> Bool {
 }
 
 // The names that a line could begin with, from the shortest, each with its last word. An
-// interjection is a name only if it's one of `characters`.
+// interjection, or a phrase such as "Police officer", is a name only if it's one of `characters`.
 fn leading_names(line: Str, characters: Set<Text>) -> List<(Span, Str)> {
   var names = List<(Span, Str)>()
   spans = words.find(line, Span { start: 0, end: line.size })
   start = (spans.first() else return names).start
   if not line[..start].trim().trim_chars(emphasis).is_empty() { return names }
 
+  var is_phrase = false
   for index, word in spans.first_items(max_name_words) {
     text = word.text_in(line)
     if index > 0 {
@@ -160,10 +162,12 @@ fn leading_names(line: Str, characters: Set<Text>) -> List<(Span, Str)> {
       if particles.has(text) { continue }
     }
 
-    if not is_name_word(text) and not (index > 0 and roles.has(text)) { break }
+    is_phrase = is_phrase or not (is_name_word(text) or (index > 0 and roles.has(text)))
+    if is_phrase and (index == 0 or index >= max_phrase_words) { break }
     name = line[start..word.end]
     key = words.key(name)
-    if name.to_int() is not none or (interjections.has(key) and not characters.has(key)) {
+    if name.to_int() is not none
+        or ((is_phrase or interjections.has(key)) and not characters.has(key)) {
       continue
     }
 
@@ -231,6 +235,21 @@ pub fn parse_initial_and_word(line: Str, below: Str) -> Candidate? {
   }
 }
 
+// Reads a label of two or three words and a colon, of which only the first needs a capital.
+pub fn parse_phrase(line: Str, below: Str) -> Candidate? {
+  (opening, some(_)) = line.cut_in(ascii_set(":,([")) else return none
+  name = opening.trim().trim_chars(emphasis).trim().trim_chars(emphasis)
+  if not words.is_capitalized(name) or words.is_in_capitals(name) { return none }
+  if not 2 <= words.split(name).size <= max_phrase_words { return none }
+
+  found = try parse(line, below, Set.of([words.key(name)]))
+  if found.name == name and found.form.ending is :colon {
+    Candidate { ..found, is_confirmed: true }
+  } else {
+    none
+  }
+}
+
 pub fn Candidate.with_size(self, size: Size) -> Candidate { Candidate { ..self, size } }
 
 // Whether it looks more like a label than a short sentence such as "Tomorrow." does.
@@ -263,7 +282,7 @@ pub type Habits {
   // each of its labels follows a heading or a direction.
   is_spaced: Bool,
   is_unspaced: Bool,
-  // The names that appear in the usual form, where a speech would begin.
+  // The names that are confirmed, or appear in the usual form, where a speech would begin.
   names: Set<Text>,
   // Those of them that appear in italics or bold, if most labels do.
   emphasized_names: Set<Text>? = none,
@@ -301,13 +320,17 @@ pub fn Habits.of(found: [(Candidate, Position)]) -> Habits? {
     may_begin_speech(position, is_spaced) and not candidate.needs_plain_label()
   })
 
+  confirmed = found.filter(((candidate, position)) => {
+    candidate.is_confirmed and may_begin_speech(position, is_spaced)
+  })
+
   emphasized = sure.filter(((candidate, _)) => candidate.is_emphasized)
   Habits {
     form,
     indent: try commonest(usual.map(((candidate, _)) => candidate.indent)),
     is_spaced,
     is_unspaced: unspaced > spaced,
-    names: names_of(sure),
+    names: names_of(sure + confirmed),
     emphasized_names: if emphasized.size * 2 > sure.size { names_of(emphasized) } else { none },
   }
 }

@@ -300,23 +300,27 @@ pub fn habits_from(found: [(Size, Candidate, Position)], lines: [Line]) -> Habit
   Habits.of(sample.map(((_, candidate, place)) => (candidate, place)))
 }
 
-// Turns the candidates that aren't labels into text, finds the labels that have a manner, and sets
-// the front matter aside.
-fn settle_labels(script: Str, edit lines: [Line], bracketed: [Span]) {
-  enclosed = span.merged(enclosures(script, lines) + bracketed)
-  names.join_initials(script, edit lines, enclosed)
-  found = candidates(script, lines, enclosed)
-
+// How the script writes its labels, and how many lines its table of contents takes.
+pub fn habits_and_contents(script: Str, lines: [Line], enclosed: [Span]) -> (Habits, Size)? {
   // Labels with a manner may be all that shows that a script's labels end in a colon.
   var trial: List<Line> = copy lines
   mark_manners(script, edit trial, enclosed, Habits.with_colons())
   habits = match habits_from(candidates(script, trial, enclosed), lines) {
     some(tried) if tried.has_colons() => tried
-    else => habits_from(found, lines) else return
+    else => try habits_from(candidates(script, lines, enclosed), lines)
   }
 
-  contents =
-    apparatus.contents_size(if habits.has_colons() { trial[..] } else { lines[..] }, habits)
+  (habits, apparatus.contents_size(if habits.has_colons() { trial[..] } else { lines }, habits))
+}
+
+// Turns the candidates that aren't labels into text, finds the labels that have a manner, and sets
+// the front matter aside.
+fn settle_labels(script: Str, edit lines: [Line], bracketed: [Span]) {
+  enclosed = span.merged(enclosures(script, lines) + bracketed)
+  names.join_initials(script, edit lines, enclosed)
+  names.mark_phrases(script, edit lines, enclosed)
+  found = candidates(script, lines, enclosed)
+  (habits, contents) = habits_and_contents(script, lines, enclosed) else return
   mark(edit lines[..contents], :apparatus)
   front = Front.of(script, lines)
   for (at, candidate, place) in found {

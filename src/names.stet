@@ -65,3 +65,23 @@ pub fn join_initials(script: Str, edit lines: [Line], enclosed: [Span]) {
     if not names.has(candidate.name.cut('.').0) { lines[at].kind = :label(candidate) }
   }
 }
+
+// Where labels end in a colon, "Police officer:" is one if it opens two paragraphs.
+pub fn mark_phrases(script: Str, edit lines: [Line], enclosed: [Span]) {
+  found = find(script, lines, enclosed, labels.parse_phrase)
+  repeated = repeated_names(found.filter(((_, candidate, place)) => {
+    place is :after_blank | :after_break and not candidate.has_manner
+  }))
+
+  phrases = found.filter(((_, candidate, _)) => repeated.has(words.key(candidate.name)))
+  if phrases.is_empty() { return }
+
+  // They may be most of the script's labels, and so be what shows its habit.
+  rest = others(script, lines, enclosed, phrases)
+  has_colons = phrases.size > rest.size
+    or (layout.habits_and_contents(script, lines, enclosed) is some((habits, _))
+      and habits.has_colons())
+  if has_colons {
+    for (at, candidate, _) in phrases { lines[at].kind = :label(candidate) }
+  }
+}
