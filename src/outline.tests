@@ -565,3 +565,10 @@ test "a label may have a word in lower case, if it opens two paragraphs" {
     "1 Police officer: thank you madam",
   ]
 }
+
+test "a label may follow a direction on its line" {
+  script =
+    "ANN: It is open.\n\n[Enter Carl.] CARL: The bridge is down.\n\nANN: Is it?\n\nCARL: Yes."
+  expect summary(script)
+    == [" ANN: it is open", " CARL: the bridge is down", " ANN: is it", " CARL: yes"]
+}
