@@ -244,3 +244,11 @@ test "d deletes just the selected bookmark" {
   screen = screen_after("war\rb{down}bv{down}d", war)
   expect screen.contains("The long war.") and not screen.contains("The long cold war.")
 }
+
+test "a direction before a label stays on its line in the scene, and is dimmed" {
+  frame = frame_after("bridge\r\r", "CARL: Yes.\n[Enter Carl.] CARL: The bridge is down.")
+  expect frame.text().contains("[Enter Carl.] CARL: The bridge is down.")
+  runs = frame.runs()[2].map(run => (run.text.trim(), run.style))
+  expect runs.has(("[Enter Carl.]", excerpts.unspoken_style))
+    and runs.has(("CARL:", excerpts.label_style))
+}
