@@ -242,12 +242,18 @@ fn is_like_label(sentence: Sentence) -> Bool {
   sentence is :known(:name | :one_word | :titled | :name_alone | :silence | :russian)
 }
 
+// As "Hear this:" is a label if it opens two paragraphs.
+fn is_like_phrase(sentence: Sentence) -> Bool {
+  sentence.forms().0.cut(':') is (opening, some(_)) and spelling.split(opening).size <= 3
+}
+
 fn is_like_direction(sentence: Sentence) -> Bool { sentence is :known(:silence | :music) }
 
 // Whether a line that began with this sentence could as well be a label or a direction, so that no
 // reader could be sure. A book puts a question before it, which settles that.
 fn Turn.is_ambiguous(self, edition: Edition, pause: Pause, sentence: Sentence) -> Bool {
-  is_label = match edition {
+  is_phrase = edition.after.has(':') and is_like_phrase(sentence)
+  is_label = is_phrase or match edition {
     :wilde => is_like_label(sentence)
     :ibsen => sentence is :known(:name)
     :casual | :handout => sentence is :known(:addressed)  // A later colon would end a manner.
