@@ -4,7 +4,7 @@
 - **What does a "plain script" look like?** SPEC.md names no format. The program reads the layouts that students are likely to download or type, and has to guess where a direction isn't marked.
 - **Is a prologue or an epilogue with no label narration?** It's taken to be a speech, so the rule for narration leaves all of its paragraphs alone.
 - **Who says a line that could be speech, a label or a direction?** Where labels look like `Jack.`, a paragraph that begins `Tomorrow.` is taken for a new speaker's, and so is `Mrs. Smith is here.` unless she's a speaker. So is a song's line in capitals that opens a paragraph. `Act two. Places!` is taken for a heading if it begins a line after a whole sentence. `Silence. Exit Ann.` is taken to be all direction. A script's habits go by most of its lines, so a very short one can be misread if such lines outnumber its labels.
-- **Should more forms of label and heading be read?** Each of these could also be speech, so it's missed with no warning, and its lines go to the speaker or the scene before: `de GUICHE.`, a label after a direction on the same line, and `TIME:` if no direction has Time enter.
+- **Should more forms of label and heading be read?** Each of these could also be speech, so it's missed with no warning, and its lines go to the speaker or the scene before: `de GUICHE.`, and `TIME:` if no direction has Time enter.
 - **Where does a play begin and end?** Dialogue before `ACT I` is taken for front matter, and so may be a few speeches before a later first heading. A cast list of several paragraphs with no heading or entrance after it may count as speeches. So may notes after `THE END`, since a file may go on to another play. Two plays in a file are counted as one.
 - **Should page furniture be left out?** Line and page numbers count as spoken words, and a running head such as `ACT I` is a heading, which ends the speech and the scene.
 - **How long is a quotation?** It's taken to be the sentence around the word, with the marks that follow it. So before `_[Exit.]_`, it ends in that direction's first underscore.
@@ -40,6 +40,7 @@
 - A word of the stage or an interjection, as in "SILENCE." or "AUTHOR:", is a label only if a direction says that someone of that name enters.
 - An initial or a rank is part of the name in "K. HENRY." and "Gen. Burgoyne:", but the label ends at it in "Gen. Tomorrow.", and in "K. Tomorrow." unless README.md's rule for "K. Hen." applies. For that rule, "I" isn't an initial, and a name such as "K. Hen." that comes twice shows what labels look like, as "Exe." does.
 - Once "Police officer:" has opened two paragraphs, it's a label on any line that isn't in brackets, and may have a direction or a manner. Its words can't have a comma between them.
+- Before a label, there may be several directions, or one that began an earlier line. Such a label may have a manner, and its plain label may differ in case.
 - A period after a number ends the label in "GUARD 2. Yes.", but is part of the name in "1. WITCH".
 - Where most labels look like "_Nora_.", a name in that form without italics is a label only if it has them elsewhere.
 - Whether a paragraph's wording is a direction's goes by its words outside brackets, parentheses and a closing exit.

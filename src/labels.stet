@@ -252,6 +252,8 @@ pub fn parse_phrase(line: Str, below: Str) -> Candidate? {
 
 pub fn Candidate.with_size(self, size: Size) -> Candidate { Candidate { ..self, size } }
 
+pub fn Candidate.is_in_capitals(self) -> Bool { @form.is_in_capitals }
+
 // Whether it looks more like a label than a short sentence such as "Tomorrow." does.
 pub fn Candidate.stands_out(self) -> Bool { @form.is_in_capitals or @form.ending is :colon }
 

@@ -16,6 +16,7 @@ pub type Kind =
   | apparatus  // It's about the play, as a cast list or a license is.
   | text
 
+// A line of the script. If a label follows a direction on its line, each is a Line of its own.
 pub data Line { span: Span, kind: Kind }
 
 // Where the line's label ends, which may be on a later line, or else where the line starts.
@@ -39,12 +40,19 @@ pub fn classify(script: Str) -> List<Line> {
 
   // The guessing is done on a copy with plain spaces, which has the same lines and characters.
   plain = with_plain_spaces(script)
-  guessed = guess(plain)
-  spans = split_lines(script)
-  List.filled_by(spans.size, at => Line {
-    span: spans[at],
-    kind: resized(guessed[at].kind, plain[guessed[at].span.start..], script[spans[at].start..]),
-  })
+  var lines = List<Line>(), plain_end = 0, end = 0
+  for line in guess(plain) {
+    invariant are_in_order(lines) and every earlier in lines { earlier.span.end <= end }
+
+    start = end + size_in(script[end..], plain[plain_end..line.span.start])
+    (plain_end, end) = (line.span.end, start + size_in(script[start..], line.span.text_in(plain)))
+    lines.push(Line {
+      span: Span { start, end },
+      kind: resized(line.kind, plain[line.span.start..], script[start..]),
+    })
+  }
+
+  lines
 }
 
 fn with_plain_spaces(script: Str) -> Text {
@@ -56,10 +64,18 @@ fn with_plain_spaces(script: Str) -> Text {
   plain
 }
 
-// A label at the start of `plain` takes more bytes in `original` if it has other kinds of space.
+// `original` begins as `plain` does, but takes more bytes if it has other kinds of space.
+fn size_in(original: Str, plain: Str) -> Size {
+  if original.starts_with(plain) {
+    plain.size
+  } else {
+    original.first_chars(plain.char_count()).size
+  }
+}
+
 fn resized(kind: Kind, plain: Str, original: Str) -> Kind {
   :label(label) = kind else return kind
-  :label(label.with_size(original.first_chars(plain[..label.size].char_count()).size))
+  :label(label.with_size(size_in(original, plain[..label.size])))
 }
 
 fn guess(script: Str) -> List<Line> {
@@ -254,7 +270,8 @@ fn enclosures(script: Str, lines: [Line]) -> List<Span> {
 pub fn position(script: Str, lines: [Line], at: Size, enclosed: [Span]) -> Position {
   previous = lines.get(at - 1) else return :after_break
   if span.covers(enclosed, lines[at].span.start) { return :in_brackets }
-  if is_break(script, previous) { return :after_break }
+  follows_direction = previous.span.end == lines[at].span.start
+  if follows_direction or is_break(script, previous) { return :after_break }
   if previous.kind is not :blank {
     return if ends_sentence(script, previous) { :after_sentence } else { :mid_paragraph }
   }
@@ -315,7 +332,7 @@ pub fn habits_and_contents(script: Str, lines: [Line], enclosed: [Span]) -> (Hab
 
 // Turns the candidates that aren't labels into text, finds the labels that have a manner, and sets
 // the front matter aside.
-fn settle_labels(script: Str, edit lines: [Line], bracketed: [Span]) {
+fn settle_labels(script: Str, edit lines: List<Line>, bracketed: [Span]) {
   enclosed = span.merged(enclosures(script, lines) + bracketed)
   names.join_initials(script, edit lines, enclosed)
   names.mark_phrases(script, edit lines, enclosed)
@@ -339,10 +356,11 @@ fn settle_labels(script: Str, edit lines: [Line], bracketed: [Span]) {
     }
   }
 
+  names.split_after_directions(script, edit lines, enclosed, habits)
   if habits.has_colons() { mark_manners(script, edit lines, enclosed, habits) }
 }
 
-fn plain_labels(lines: [Line]) -> List<Candidate> {
+pub fn plain_labels(lines: [Line]) -> List<Candidate> {
   lines.filter_map(line => if line.kind is :label(label) and not label.has_manner {
     label
   } else {

@@ -1,7 +1,7 @@
 // Finds the labels that no one line can show, since the same words could begin a speech. It takes
 // the rest of the script to confirm that they're a name.
 import ./apparatus { Front }
-import ./labels { Candidate, Position }
+import ./labels { Candidate, Habits, Position }
 import ./layout { Line }
 import ./span { Span }
 import ./words
@@ -84,4 +84,56 @@ pub fn mark_phrases(script: Str, edit lines: [Line], enclosed: [Span]) {
   if has_colons {
     for (at, candidate, _) in phrases { lines[at].kind = :label(candidate) }
   }
+}
+
+// Where the rest of a line starts, if it follows square brackets that begin a line.
+fn after_directions(script: Str, line: Span, enclosed: [Span]) -> Size? {
+  var start = script.skip(line.start, padding), is_first = true
+  while start < line.end and span.covering(enclosed, start) is some(pair) {
+    if script[pair.start] != '[' or (is_first and not begins_line(script, pair)) { return none }
+    (start, is_first) = (script.skip(pair.end, ascii_set(" \t_*.")), false)
+  }
+
+  if is_first or start >= line.end { none } else { start }
+}
+
+const padding = ascii_set(" \t_*")
+
+fn begins_line(script: Str, pair: Span) -> Bool {
+  script[..pair.start].trim_end_chars(padding).trim_suffix("\u{feff}").bytes.last() is none
+    | some('\n' | '\r' | '\x0c')
+}
+
+// Makes two lines of "[Enter Carl.] CARL: Yes.", if CARL has a plain label elsewhere.
+pub fn split_after_directions(
+  script: Str,
+  edit lines: List<Line>,
+  enclosed: [Span],
+  habits: Habits,
+) {
+  speakers = Set.of(layout.plain_labels(lines).map(label => words.key(label.name)))
+  front = Front.of(script, lines)
+  var split = List<Line>()
+  for at, line in lines {
+    split.push(line)
+    if line.kind is not :text { continue }
+    rest = Span { ..line.span, start: after_directions(script, line.span, enclosed) else continue }
+    text = rest.text_in(script)
+    plain = labels.parse(text, layout.text_below(script, rest), speakers)
+    with_manner = if habits.has_colons() { habits.parse_with_manner(text, text.size) } else { none }
+    candidate = with_manner else plain else continue
+    if candidate.is_in_capitals()
+        and speakers.has(words.key(candidate.name))
+        and not front.holds(at, candidate, habits) {
+      split[split.size - 1].span.end = rest.start
+
+      // A manner's end is found later, with the others'.
+      split.push(Line {
+        span: rest,
+        kind: if with_manner is none { :label(candidate) } else { :text },
+      })
+    }
+  }
+
+  lines = split
 }

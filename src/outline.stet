@@ -153,12 +153,21 @@ fn divide(lines: [Line]) -> (List<Scene>, List<Draft>) {
     if lines[start].kind is :heading(heading) { place = place.after(heading) }
     prove every at in start..end { place_after(lines, at + 1) == place }
     drafts += drafts_in(lines, start, end, scenes.size)
-    shown = lines[start..end].filter(line => line.kind is not :apparatus)
-    scenes.push(Scene { place, lines: shown.map(line => line.span) })
+    scenes.push(Scene { place, lines: shown_lines(lines[start..end]) })
     start = end
   }
 
   (scenes, drafts)
+}
+
+// A label that follows a direction on its line is shown there.
+fn shown_lines(lines: [Line]) -> List<Span> {
+  var shown = List<Span>()
+  for line in lines {
+    if line.kind is not :apparatus { span.add_joined(edit shown, line.span) }
+  }
+
+  shown
 }
 
 // The scene has the lines from `start` up to `end`. Text that comes before its first label sets the

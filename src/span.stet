@@ -40,10 +40,13 @@ pub fn merged(spans: [Span]) -> List<Span> {
   joined
 }
 
-// Whether an offset is in one of these spans, which are in order and don't overlap.
-pub fn covers(spans: [Span], offset: Size) -> Bool {
-  spans.get(spans.partition_point(part => part.end <= offset)) is some(next) and next.has(offset)
+// The one of these spans that has an offset. They're in order, and don't overlap.
+pub fn covering(spans: [Span], offset: Size) -> Span? {
+  next = try spans.get(spans.partition_point(part => part.end <= offset))
+  if next.has(offset) { next } else { none }
 }
+
+pub fn covers(spans: [Span], offset: Size) -> Bool { covering(spans, offset) is not none }
 
 // What's left of `whole` when the cuts are taken out. They may overlap, and be in any order.
 pub fn without(whole: Span, cuts: [Span]) -> List<Span> {
