@@ -252,3 +252,39 @@ test "a direction before a label stays on its line in the scene, and is dimmed" 
   expect runs.has(("[Enter Carl.]", excerpts.unspoken_style))
     and runs.has(("CARL:", excerpts.label_style))
 }
+
+const numbered = """
+  ACT I
+
+  LADY MACBETH.
+  The raven himself is hoarse
+  That croaks the fatal entrance of Duncan     40
+  Under my battlements.
+  Make thick my blood.                         45
+
+  MACBETH.
+  The year is 1606
+  """
+
+test "a line number in the margin isn't spoken" {
+  expect is_unspoken(each("40", "45"), numbered)
+  expect screen_after("duncan under\r", numbered).contains(`1 use of "duncan under"`)
+  expect speakers_of("1606", numbered) == ["MACBETH 250.0 1/4"]
+  expect speakers_of("Raven", numbered) == ["LADY MACBETH 52.6 1/19"]
+}
+
+test "a line number is dimmed in its scene" {
+  runs = frame_after("year\r\r", numbered).runs().flat_map(row => row)
+  number = each("40", "45")
+  expect runs.any(run => run.text == number and run.style == excerpts.unspoken_style)
+}
+
+test "a quotation keeps a line number that it runs past, and stops before one at its end" {
+  (word, quotation) =
+    each(("raven", numbered.lines()[3..6].join("\n")), ("blood", "Make thick my blood."))
+  var app = App.new(Play.new(numbered), []), session = ui.Session.new((80, 24))
+  _ = render(edit session, edit app)
+  session.send_keys("{word}\rb")
+  _ = render(edit session, edit app)
+  expect app.quotation_sheet() == "{quotation}\n    -- Act 1, LADY MACBETH\n\n"
+}
