@@ -839,6 +839,7 @@ test "a line number doesn't change how the lines around it are judged" {
     "It was our valiant\nHamlet\n(For so this side of the world esteem'd him) who slew him.",
     "It is (he\nstops) done.",
     "I go. Exit.",
+    "I slept through\nAct II. Did you?",
     "I go to\nAnn.\nScene 2.\nBOB. Here.",
     "I go.\nScene 2.\nBOB. Here.",
     "I go.\nBOB. Here.",

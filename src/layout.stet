@@ -104,7 +104,7 @@ fn guess(script: Str) -> List<Line> {
 }
 
 // Lines may end in LF, CR LF or CR. A form feed that begins a page isn't part of its first line.
-fn split_lines(script: Str) -> List<Span> {
+pub fn split_lines(script: Str) -> List<Span> {
   claim span.are_in_order(result)
 
   var lines = List<Span>(), start = script.size - script.trim_prefix("\u{feff}").size

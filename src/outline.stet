@@ -2,6 +2,7 @@
 import ./directions
 import ./headings { Place }
 import ./layout { Kind, Line }
+import ./margins
 import ./span { Span }
 
 pub data Scene { place: Place, lines: List<Span> }
@@ -16,6 +17,7 @@ pub type Speech {
   pub readonly label: Span,
   // All that follows the label.
   pub readonly body: Span,
+  // The numbers in its margin are among these.
   pub readonly directions: List<Span>,
   pub readonly spoken: List<Span>,
 }
@@ -82,11 +84,24 @@ spec fn place_after(lines: [Line], count: Int) -> Place {
 pub fn parse(script: Str) -> Outline {
   claim are_in_order(result.speeches)
 
-  from_lines(script, layout.classify(script))
+  // Only a reading shows which numbers come after speech. If some don't, they're put back.
+  candidates = margins.candidates(script)
+  first = without_numbers(script, candidates)
+  numbers = candidates.filter(number => margins.is_unspoken(script, number, first.speeches))
+  if numbers.size == candidates.size { first } else { without_numbers(script, numbers) }
 }
 
-fn from_lines(script: Str, lines: [Line]) -> Outline {
-  proved require layout.are_in_order(lines)
+// Reads the script as if these numbers weren't there.
+fn without_numbers(script: Str, numbers: [Span]) -> Outline {
+  proved require span.are_in_order(numbers)
+  claim are_in_order(result.speeches)
+
+  unnumbered = margins.blanked(script, numbers)
+  from_lines(unnumbered, layout.classify(unnumbered), numbers)
+}
+
+fn from_lines(script: Str, lines: [Line], numbers: [Span]) -> Outline {
+  proved require layout.are_in_order(lines) and span.are_in_order(numbers)
   claim are_in_order(result.speeches)
 
   // Every label begins a speech.
@@ -111,10 +126,22 @@ fn from_lines(script: Str, lines: [Line]) -> Outline {
   // Nobody speaks a heading, the apparatus or a line that's a direction.
   claim every speech in result.speeches { leaves_unspoken_lines(speech, lines) }
 
+  // Nor does anyone speak a number in the margin.
+  claim every speech in result.speeches { leaves_unspoken(speech, numbers) }
+
   (scenes, drafts) = divide(lines)
   parentheses = drafts.flat_map(draft => directions.in_parentheses(script, draft.body(lines)))
   parenthesized = Set.of(directions.among_parentheses(script, parentheses))
-  Outline { scenes, speeches: drafts.map(draft => finish(script, lines, draft, parenthesized)) }
+  Outline {
+    scenes,
+    speeches: drafts.map(draft => finish(script, lines, draft, parenthesized, numbers)),
+  }
+}
+
+spec fn leaves_unspoken(speech: Speech, numbers: [Span]) -> Bool {
+  every number in numbers {
+    every part in speech.spoken { part.is_apart_from(number) }
+  }
 }
 
 spec fn leaves_unspoken_lines(speech: Speech, lines: [Line]) -> Bool {
@@ -197,7 +224,15 @@ fn drafts_in(lines: [Line], start: Size, end: Size, scene: Size) -> List<Draft> 
   drafts
 }
 
-fn finish(script: Str, lines: [Line], draft: Draft, parenthesized: Set<Span>) -> Speech {
+fn finish(
+  script: Str,
+  lines: [Line],
+  draft: Draft,
+  parenthesized: Set<Span>,
+  numbers: [Span],
+) -> Speech {
+  proved require span.are_in_order(numbers)
+  claim leaves_unspoken(result, numbers)
   claim result.scene == draft.scene and result.name == draft.name and result.label == draft.label
   claim result.body.end == lines[draft.end - 1].span.end
   claim if layout.are_in_order(lines)
@@ -212,6 +247,7 @@ fn finish(script: Str, lines: [Line], draft: Draft, parenthesized: Set<Span>) ->
       pair => parenthesized.has(pair) or directions.is_beside_name(script, draft.label, pair)
     )
     + lines[draft.first..draft.end].filter_map(line => bare_direction(script, line, body))
+    + span.overlapping(numbers, body)
 
   spoken = span.without(body, unspoken)
   Speech {

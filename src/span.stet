@@ -48,6 +48,15 @@ pub fn covering(spans: [Span], offset: Size) -> Span? {
 
 pub fn covers(spans: [Span], offset: Size) -> Bool { covering(spans, offset) is not none }
 
+// The spans that have some of `whole`.
+pub fn overlapping(spans: [Span], whole: Span) -> List<Span> {
+  proved require are_in_order(spans)
+  claim every part in spans { result.has(part) or part.is_apart_from(whole) }
+
+  later = spans[spans.partition_point(part => part.end <= whole.start)..]
+  copy later[..later.partition_point(part => part.start < whole.end)]
+}
+
 // What's left of `whole` when the cuts are taken out. They may overlap, and be in any order.
 pub fn without(whole: Span, cuts: [Span]) -> List<Span> {
   claim every part in result {
