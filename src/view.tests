@@ -288,3 +288,31 @@ test "a quotation keeps a line number that it runs past, and stops before one at
   _ = render(edit session, edit app)
   expect app.quotation_sheet() == "{quotation}\n    -- Act 1, LADY MACBETH\n\n"
 }
+
+test "a note after THE END isn't spoken" {
+  script = """
+    ACT I
+
+    ANN: Who is there?
+
+    Police officer: Open the door.
+
+    ANN: It is open.
+
+    Police officer: Thank you, madam.
+
+    [Enter Carl.] CARL: The bridge is down.
+
+    ANN: Is it?
+
+    CARL: Yes.
+
+    THE END
+
+    Source: a library copy.
+    """
+  expect screen_after("", script).contains("19 words, spoken by 3 speakers")
+  for word in ["officer", "carl", "library"] { expect is_unspoken(word, script) }
+  expect speakers_of("Door", script) == ["Police officer 166.7 1/6"]
+  expect speakers_of("Bridge", script) == ["CARL 200.0 1/5"]
+}
