@@ -869,3 +869,47 @@ test "a heading keeps its number after a gap" {
   expect readings_of("{heading}\nANN: Go.").map(reading => reading.citation)
     == ["Act 3, Scene 4, ANN"]
 }
+
+test "nothing after THE END is spoken, until another heading" (
+  printing: Printing,
+  turns: List<Turn>,
+  notes: List<Lookalike>,
+  edition: Edition,
+  role: Role,
+) {
+  set_time_limit(120s)
+
+  // The notes may look like another edition's speeches, and outnumber the play's.
+  var book = Book.new(Printing { ..printing, matter: :bare }, [plain_turn] + turns)
+  var afterword = Book { printing: Printing { edition } }
+  for note in notes {
+    if note is not :act | :scene | :epilogue { afterword.write("{note.written}\n\n") }
+    afterword.write_speech(Turn { ..plain_turn, role })
+  }
+
+  book.write("{each("THE END", "  THE END.", "_The End_")}\n{afterword.script}\n")
+  expect readings_of(book.script) == book.readings
+  book.divide(:new_act)
+  book.write_speech(plain_turn)
+  expect readings_of(book.script) == book.readings
+}
+
+test "another play's prologue may follow THE END" {
+  script = "ACT 5\n\nANN. Go.\n\nTHE END\n\nPROLOGUE\nTwo houses.\n\nACT 1\n\nBOB. Now."
+  expect readings_of(script).map(reading => reading.citation)
+    == ["Act 5, ANN", "Prologue, Prologue", "Act 1, BOB"]
+}
+
+test "speech or a direction about the end doesn't end the play" {
+  between = each(
+    "\nThe end\nis near.\n\n",
+    "\n\nTHE END IS NEAR\n\n",
+    "\n\nTHE END!\n\n",
+    "\n\nEND OF ACT II\n\n",
+    "\n\n[THE END]\n\n",
+    "\n\n(A card says\nTHE END\nin red.)\n\n",
+  )
+  expect readings_around(each(Edition.all), between)
+      .count(reading => reading.words == "blood will have blood")
+    == 3
+}
