@@ -5,7 +5,7 @@
 - **Is a prologue or an epilogue with no label narration?** It's taken to be a speech, so the rule for narration leaves all of its paragraphs alone.
 - **Who says a line that could be speech, a label or a direction?** Where labels look like `Jack.`, a paragraph that begins `Tomorrow.` is taken for a new speaker's, and so is `Mrs. Smith is here.` unless she's a speaker. So is a song's line in capitals that opens a paragraph. `Act two. Places!` is taken for a heading if it begins a line after a whole sentence. `Silence. Exit Ann.` is taken to be all direction. A script's habits go by most of its lines, so a very short one can be misread if such lines outnumber its labels.
 - **Should more forms of label and heading be read?** Each of these could also be speech, so it's missed with no warning, and its lines go to the speaker or the scene before: `de GUICHE.`, and `TIME:` if no direction has Time enter.
-- **Where does a play begin and end?** Dialogue before `ACT I` is taken for front matter, and so may be a few speeches before a later first heading. A cast list of several paragraphs with no heading or entrance after it may count as speeches. So may notes after `THE END`, since a file may go on to another play. Two plays in a file are counted as one.
+- **Where does a play begin and end?** Dialogue before `ACT I` is taken for front matter, and so may be a few speeches before a later first heading. A cast list of several paragraphs with no heading or entrance after it may count as speeches. Two plays in a file are counted as one.
 - **Should page furniture be left out?** Page numbers count as spoken words, and a running head such as `ACT I` is a heading, which ends the speech and the scene.
 - **How long is a quotation?** It's taken to be the sentence around the word, with the marks that follow it. So before `_[Exit.]_`, it ends in that direction's first underscore.
 - **What does "print" mean?** It's taken to be plain text, in a file or on standard output. No printer is driven.

@@ -1,4 +1,5 @@
-// Finds what's about the play and no part of it: notices, cast lists, contents and the title page.
+// Finds what's about the play and no part of it: notices, cast lists, contents, the title page and
+// notes after the end.
 import ./directions
 import ./headings { Place }
 import ./labels { Candidate, Habits }
@@ -18,6 +19,22 @@ pub fn mark_gutenberg_notices(script: Str, edit lines: [Line]) {
 
 fn is_notice(line: Str, first_word: Str) -> Bool {
   line.lower_ascii().contains("project gutenberg") and words.keys(line).first() == first_word
+}
+
+// A line of verse may be "The end", so it takes a capital on each word.
+pub fn is_the_end(script: Str, line: Line) -> Bool {
+  line.kind is :apparatus
+    and words.split(line.span.text_in(script)) is ["THE" | "The", "END" | "End"]
+}
+
+// Nothing after THE END is spoken, until another heading.
+pub fn mark_end_notes(script: Str, edit lines: [Line], enclosed: [Span]) {
+  var has_ended = false
+  for edit line in lines {
+    if line.kind is :heading(_) { has_ended = false }
+    if is_the_end(script, line) and not line.begins_inside(enclosed) { has_ended = true }
+    if has_ended { line.kind = :apparatus }
+  }
 }
 
 fn is_cast_title(line: Str) -> Bool {

@@ -895,9 +895,9 @@ test "nothing after THE END is spoken, until another heading" (
 }
 
 test "another play's prologue may follow THE END" {
-  script = "ACT 5\n\nANN. Go.\n\nTHE END\n\nPROLOGUE\nTwo houses.\n\nACT 1\n\nBOB. Now."
+  script = "ACT 5, SCENE 1\n\nANN. Go.\n\nTHE END\n\nPROLOGUE\nTwo houses.\n\nACT 1\n\nBOB. Now."
   expect readings_of(script).map(reading => reading.citation)
-    == ["Act 5, ANN", "Prologue, Prologue", "Act 1, BOB"]
+    == ["Act 5, Scene 1, ANN", "Prologue, Prologue", "Act 1, BOB"]
 }
 
 test "speech or a direction about the end doesn't end the play" {

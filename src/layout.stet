@@ -92,7 +92,9 @@ fn guess(script: Str) -> List<Line> {
   }
 
   unmark_spoken_headings(script, edit lines)
-  mark_bracketed_headings(script, edit lines, bracketed)
+  enclosed = span.merged(parentheses(script, lines) + bracketed)
+  mark_bracketed_headings(script, edit lines, enclosed)
+  apparatus.mark_end_notes(script, edit lines, enclosed)
   apparatus.mark_gutenberg_notices(script, edit lines)
   apparatus.mark_cast_lists(script, edit lines, bracketed)
   mark_prologue_speakers(script, edit lines)
@@ -147,8 +149,7 @@ fn mark_titled_headings(script: Str, edit lines: [Line]) {
 }
 
 // "[Scene 2]" is a heading, unless it's part of a longer direction.
-fn mark_bracketed_headings(script: Str, edit lines: [Line], bracketed: [Span]) {
-  enclosed = span.merged(parentheses(script, lines) + bracketed)
+fn mark_bracketed_headings(script: Str, edit lines: [Line], enclosed: [Span]) {
   for edit line in lines {
     heading = headings.parse_bracketed(line.span.text_in(script)) else continue
     if not line.begins_inside(enclosed) { line.kind = :heading(heading) }
@@ -225,6 +226,7 @@ fn mark_prologue_speakers(script: Str, edit lines: [Line]) {
   var last_label: Size? = none
   for at in 0..lines.size {
     if lines[at].kind is :label(_) { last_label = at }
+    if apparatus.is_the_end(script, lines[at]) { last_label = none }
     :heading(heading) = lines[at].kind else continue
     is_speaker = heading == Place { section: :prologue }
       and last_label is some(previous)

@@ -313,6 +313,7 @@ test "a note after THE END isn't spoken" {
     """
   expect screen_after("", script).contains("19 words, spoken by 3 speakers")
   for word in ["officer", "carl", "library"] { expect is_unspoken(word, script) }
-  expect speakers_of("Door", script) == ["Police officer 166.7 1/6"]
+  expect speakers_of("Door", script) == ["Police offic… 166.7 1/6"]
+  expect screen_after("door\r", script).contains("Act 1, Police officer ")
   expect speakers_of("Bridge", script) == ["CARL 200.0 1/5"]
 }
