@@ -177,6 +177,7 @@ fn narrates(line: Str, names: Set<Text>) -> Bool {
 // The outermost pairs of a kind of bracket, and the offsets of those that are never closed.
 fn pairs(script: Str, within: Span, opener: u8, closer: u8) -> (List<Span>, List<Size>) {
   var closed = List<Span>(), open = List<Size>()
+  if not script.bytes[within.start..within.end].has(opener) { return (closed, open) }
   for at in within.start..within.end {
     if script[at] == opener { open.push(at) }
     if script[at] == closer and open.pop() is some(start) {

@@ -237,8 +237,8 @@ pub fn parse_initial_and_word(line: Str, below: Str) -> Candidate? {
 
 // Reads a label of two or three words and a colon, of which only the first needs a capital.
 pub fn parse_phrase(line: Str, below: Str) -> Candidate? {
-  (opening, some(_)) = line.cut_in(ascii_set(":,([")) else return none
-  name = opening.trim().trim_chars(emphasis).trim().trim_chars(emphasis)
+  (opening, some(_)) = line.cut_in(ascii_set(":([")) else return none
+  name = opening.cut(',').0.trim().trim_chars(emphasis).trim().trim_chars(emphasis)
   if not words.is_capitalized(name) or words.is_in_capitals(name) { return none }
   if not 2 <= words.split(name).size <= max_phrase_words { return none }
 

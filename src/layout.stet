@@ -79,12 +79,7 @@ fn resized(kind: Kind, plain: Str, original: Str) -> Kind {
 }
 
 fn guess(script: Str) -> List<Line> {
-  var lines = split_lines(script).map(line => Line {
-    span: line,
-    kind: first_guess(line.text_in(script), text_below(script, line)),
-  })
-
-  mark_titled_headings(script, edit lines)
+  var lines = first_guesses(script)
   mark_entrants_labels(script, edit lines)
   bracketed = sure_brackets(script, lines)
   for edit line in lines {
@@ -127,25 +122,27 @@ const bytes_below = 400
 
 pub fn text_below(script: Str, line: Span) -> Str { script[line.end..].first_bytes(bytes_below) }
 
-fn first_guess(line: Str, below: Str) -> Kind {
-  if words.split(line).is_empty() { return :blank }
-  if headings.parse(line) is some(heading) { return :heading(heading) }
+fn first_guesses(script: Str) -> List<Line> {
+  spans = split_lines(script)
+  is_blank = spans.map(line => words.find(script, line).is_empty())
+  List.filled_by(spans.size, at => {
+    line = spans[at]
+    if is_blank[at] { return Line { span: line, kind: :blank } }
+    is_paragraph = (is_blank.get(at - 1) else true) and (is_blank.get(at + 1) else true)
+    Line {
+      span: line,
+      kind: first_guess(line.text_in(script), text_below(script, line), is_paragraph),
+    }
+  })
+}
+
+fn first_guess(line: Str, below: Str, is_paragraph: Bool) -> Kind {
+  if headings.parse(line, is_paragraph) is some(heading) { return :heading(heading) }
   if directions.is_cue(line) {
     return if words.keys(line) is ["the", "end"] | ["finis"] { :apparatus } else { :direction }
   }
 
   if labels.parse(line, below) is some(candidate) { :label(candidate) } else { :text }
-}
-
-// "Act 2, The Garden" could be a line of a speech, unless it's a paragraph by itself.
-fn mark_titled_headings(script: Str, edit lines: [Line]) {
-  for at in 0..lines.size {
-    text = lines[at].span.text_in(script)
-    is_paragraph = [at - 1, at + 1].all(beside => lines.get(beside)?.kind is none | some(:blank))
-    if is_paragraph and text.has(',') and headings.parse(text, is_paragraph) is some(heading) {
-      lines[at].kind = :heading(heading)
-    }
-  }
 }
 
 // "[Scene 2]" is a heading, unless it's part of a longer direction.
