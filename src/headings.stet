@@ -165,7 +165,7 @@ pub fn parse(line: Str, is_paragraph: Bool = false) -> Place? {
     words.is_in_capitals(text[..end])
   }
 
-  is_titled = is_paragraph and is_title_after_comma(text[end..])
+  is_titled = is_paragraph and [first_end, end].any(at => is_title_after_comma(text[at..]))
   if can_follow_heading(text[end..], is_sure or is_titled, heading) { heading } else { none }
 }
 
@@ -181,19 +181,21 @@ pub fn parse_bracketed(line: Str) -> Place? {
   if heading.section is none and has_no_more { heading } else { none }
 }
 
-const stops = ascii_set(".!?")
+// The period of "Sc." ends no sentence.
+fn has_stop(text: Str) -> Bool {
+  text.bytes.count(mark => mark is '.' | '!' | '?')
+    > find_terms(text).count(term => is_short_for_scene(term.text_in(text)))
+}
 
 // As in "Act 2, The Garden".
 fn is_title_after_comma(rest: Str) -> Bool {
-  rest.starts_with(",") and not words.split(rest).is_empty() and rest.bytes.find_in(stops) is none
+  rest.trim_start().starts_with(",") and not words.split(rest).is_empty() and not has_stop(rest)
 }
 
 // Whether a line that reads as a heading could as well be the end of a sentence, as "Act II."
 // could.
 pub fn could_be_spoken(line: Str) -> Bool {
-  abbreviations = find_terms(line).count(term => is_short_for_scene(term.text_in(line)))
-  not words.is_in_capitals(words.split(line)[0])
-    and line.bytes.count(mark => stops.has(mark)) > abbreviations
+  not words.is_in_capitals(words.split(line)[0]) and has_stop(line)
 }
 
 // Speech can begin with a heading's words too, as in "Act one part, and I another".

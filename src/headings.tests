@@ -121,3 +121,9 @@ test "every number below 100 reads as itself, however it's written" {
     }
   }
 }
+
+test "a title after a comma may begin with a scene" {
+  line = each("Act 2, Scene 1 The Garden", "Act 2, Sc. 1 The Garden", "Act 2 , First Scene of Love")
+  expect parse(line, is_paragraph: true) == Place { act: 2, scene: 1 }
+  expect parse(line) is none
+}
