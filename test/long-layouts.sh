@@ -1,5 +1,5 @@
 #!/bin/sh
-# Loads scripts as long as all of Shakespeare, full of manners and narration, and prints a bookmark
+# Loads scripts as long as all of Shakespeare, each full of one hard form, and prints a bookmark
 # from the end of each. Reading them in quadratic time would take minutes.
 set -eu
 export XDG_DATA_HOME=data
@@ -23,3 +23,10 @@ check 'BOB, turning to\n' 'ANN, who stands in the thunder and the rain, and then
   'EVE: Fair is foul.'
 check 'ANN. Hail.\n\nBOB. Fair is foul.\n\n' \
   'The girl [softly] enters in state, with a hat of feathers.\n\n' 'ANN. Go.'
+check 'ANN.\n' 'When shall we [softly] three meet again, in the rain?    40\n' \
+  '\nANN.  1606\n\nBOB.\nFair is foul.    45'
+check 'BOB: Hail.\n\n' 'Police officer: When shall we meet?\n\n[Enter Bob.] BOB: Soon.\n\n' \
+  '[Thunder.] BOB: Fair is foul.'
+check '' 'K. Hen. When shall we three meet again, in the rain?\nExe. Soon.\n' 'BOB. Fair is foul.'
+check '' '[Scene 2]\n\nANN: Go.\n\nTHE END\n\nSource: a copy.\n\n' \
+  'Act 1, The Heath\n\nBOB: Fair is foul.'
