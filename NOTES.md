@@ -1,15 +1,5 @@
 # Notes
 
-## Open questions
-- **What does a "plain script" look like?** SPEC.md names no format. The program reads the layouts that students are likely to download or type, and has to guess where a direction isn't marked.
-- **Is a prologue or an epilogue with no label narration?** It's taken to be a speech, so the rule for narration leaves all of its paragraphs alone.
-- **Who says a line that could be speech, a label or a direction?** Where labels look like `Jack.`, a paragraph that begins `Tomorrow.` is taken for a new speaker's, and so is `Mrs. Smith is here.` unless she's a speaker. So is a song's line in capitals that opens a paragraph. `Act two. Places!` is taken for a heading if it begins a line after a whole sentence. `Silence. Exit Ann.` is taken to be all direction. A script's habits go by most of its lines, so a very short one can be misread if such lines outnumber its labels.
-- **Should more forms of label and heading be read?** Each of these could also be speech, so it's missed with no warning, and its lines go to the speaker or the scene before: `de GUICHE.`, and `TIME:` if no direction has Time enter.
-- **Where does a play begin and end?** Dialogue before `ACT I` is taken for front matter, and so may be a few speeches before a later first heading. A cast list of several paragraphs with no heading or entrance after it may count as speeches. Two plays in a file are counted as one.
-- **Should page furniture be left out?** Page numbers count as spoken words, and a running head such as `ACT I` is a heading, which ends the speech and the scene.
-- **How long is a quotation?** It's taken to be the sentence around the word, with the marks that follow it. So before `_[Exit.]_`, it ends in that direction's first underscore.
-- **What does "print" mean?** It's taken to be plain text, in a file or on standard output. No printer is driven.
-
 ## Rules that must always hold
 1. Labels, headings, directions and margin numbers never count as spoken words. That covers a label's manner, and the speech after a label belongs to the name in it. Narration that README.md's rule makes a direction adds nothing to anyone's counts, and still shows in its scene.
 2. I see every use of my word, once each, in the play's order, with the word in the center.
@@ -47,9 +37,11 @@
 - A title page, contents, a cast list, Project Gutenberg's notices and text before a scene's first label aren't spoken.
 - Speeches before the first heading count if that's an epilogue's, or a later act's or scene's. Before any other, only a chorus or a narrator speaks.
 - A cast list runs to the next heading or entrance. If neither comes, or dialogue comes first, it's one paragraph.
-- A prologue or an epilogue with no label is spoken by "Prologue" or "Epilogue".
+- A prologue or an epilogue with no label is spoken by "Prologue" or "Epilogue". It's a speech, so the rule for narration leaves all of its paragraphs alone.
 - Citations use Arabic numbers, and leave out an act or a scene that the script doesn't give.
+- A quotation is the sentence around the word, with the marks that follow it. So before "_[Exit.]_", it ends in that direction's first underscore.
 - A blank line ends a sentence. A direction that interrupts a sentence stays in its quotation.
+- Printing writes plain text, to a file or to standard output. No printer is driven.
 - Quotations print in the play's order, and bookmarked sentences that follow each other in a speech print as one.
 - If the sheet's name is taken, the next is numbered, as in macbeth-quotations-2.txt.
 - Bookmarks are saved at each change, under the script's file name, in $XDG_DATA_HOME/concordance or ~/.local/share/concordance. Another window sees them when it next starts.
