@@ -29,7 +29,7 @@
 - A line such as "Act II. Did you?" is speech if it isn't in capitals, has a period, a question mark or an exclamation mark, and follows a line that breaks off or a label with no speech yet. The period of "Sc." doesn't count.
 - A word of the stage or an interjection, as in "SILENCE." or "AUTHOR:", is a label only if a direction says that someone of that name enters.
 - An initial or a rank is part of the name in "K. HENRY." and "Gen. Burgoyne:", but the label ends at it in "Gen. Tomorrow.", and in "K. Tomorrow." unless README.md's rule for "K. Hen." applies. For that rule, "I" isn't an initial, and a name such as "K. Hen." that comes twice shows what labels look like, as "Exe." does.
-- Once "Police officer:" has opened two paragraphs, it's a label on any line that isn't in brackets, and may have a direction or a manner. Its words can't have a comma between them.
+- Once "Police officer:" has opened two paragraphs, it's a label on any line that isn't in brackets, and may have a direction or a manner. Its words can't have a comma between them. Such labels show by themselves that a script's labels end in a colon, if they're most of them and one comes first.
 - Before a label, there may be several directions, or one that began an earlier line. Such a label may have a manner, and its plain label may differ in case.
 - A period after a number ends the label in "GUARD 2. Yes.", but is part of the name in "1. WITCH".
 - Where most labels look like "_Nora_.", a name in that form without italics is a label only if it has them elsewhere.

@@ -913,3 +913,8 @@ test "speech or a direction about the end doesn't end the play" {
       .count(reading => reading.words == "blood will have blood")
     == 3
 }
+
+test "a speech that says \"Hear this:\" often doesn't decide that labels end in a colon" {
+  script = "ACT 1\n\n{each("ANN\t", "Ann. ")}Go.{"\nEnter Bob.\nHear this: he is dead.".repeat(2)}"
+  expect Play.new(script).speakers.size == 1
+}

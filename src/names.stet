@@ -76,9 +76,11 @@ pub fn mark_phrases(script: Str, edit lines: [Line], enclosed: [Span]) {
   phrases = found.filter(((_, candidate, _)) => repeated.has(words.key(candidate.name)))
   if phrases.is_empty() { return }
 
-  // They may be most of the script's labels, and so be what shows its habit.
-  rest = others(script, lines, enclosed, phrases)
-  has_colons = phrases.size > rest.size
+  // They show the script's habit themselves if they're most of its labels, and no other label comes
+  // first, whose speech they could be.
+  heading = lines.find_where(line => line.kind is :heading(_)) else 0
+  rest = others(script, lines, enclosed, phrases).filter(((at, _, _)) => at >= heading)
+  has_colons = (phrases.size > rest.size and rest.all(((at, _, _)) => at > phrases[0].0))
     or (layout.habits_and_contents(script, lines, enclosed) is some((habits, _))
       and habits.has_colons())
   if has_colons {
