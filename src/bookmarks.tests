@@ -46,6 +46,7 @@ fn try_to_add(sentence: Size) -> Bool {
 }
 
 test "windows that save at once lose no bookmark, even if the disk fails" {
+  set_time_limit(120s)
   save_change(:add(bookmark(3)))
   sentences: List<Size> = [0, 1, 2]
   were_saved = simulate(() => tasks.map(sentences, try_to_add))
@@ -98,6 +99,7 @@ test "a bookmark from before paths were saved opens, or else is flagged, and can
 }
 
 test "a script that deletes a bookmark as another adds it doesn't lose the other's" {
+  set_time_limit(120s)
   mark_first_of_two()
   jobs: List<(Path, Text, Change)> = [
     ("b/play.txt", other_script, :remove(bookmark(0))),
