@@ -2,9 +2,9 @@
 
 ## Rules that must always hold
 1. Labels, headings, directions and margin numbers never count as spoken words. That covers a label's manner, and the speech after a label belongs to the name in it. Narration that README.md's rule makes a direction adds nothing to anyone's counts, and still shows in its scene.
-2. I see every use of my word, once each, in the play's order, with the word in the center.
+2. I see every use of my word or family, once each, in the play's order, with the use in the center. The numbers beside the forms that I've kept add up to the number of lines.
 3. Choosing a neighbor or a speaker leaves just the lines that have it, as many as the list said.
-4. Speakers are ranked by their uses relative to how much they say, and the raw counts beside them are true.
+4. Speakers are ranked by their uses relative to how much they say, and their ranks and raw counts are true for the forms that I've kept.
 5. Every printed quotation matches the script letter for letter, under the right act, scene and speaker.
 6. I don't lose a bookmark unless I remove it, and printing never overwrites a file of mine. Nothing that I do in one script loses a bookmark that it doesn't show me.
 
@@ -12,8 +12,16 @@
 - Case and the shape of an apostrophe don't distinguish words, but accents and endings do: "blood" doesn't find "blood's".
 - A hyphen separates words, so "to-morrow" is two words, and is found as a phrase. An apostrophe at a word's edge is ignored.
 - Any kind of space, such as a no-break space, reads as a plain one. A form feed at the start of a line is ignored.
-- Enter in the search box looks up the highlighted suggestion, which is the typed word itself if anyone says it.
-- A neighbor is within five spoken words, in the same speech. Neighbors rank by how many lines they're near, and the rarer word wins a tie.
+- Enter in the search box looks up the highlighted suggestion, which is the typed word itself if anyone says it. With a `+` or a `*` in the box, it looks up the whole family, whichever form is highlighted.
+- A part of a family that has no word, such as an empty one, is ignored. A family with no word is refused, and what was typed stays in the box.
+- A star must follow a word's last letter or digit, so `bl*d`, `blood*'s`, `th'*`, `blood *` and `blood**` are refused, with a message that says where it goes. The list under the box is empty while the family would be refused.
+- A message names the parts that nobody says, as they were typed, and the rest are shown. A part is said even if all its matches are inside longer ones. If nobody says any part, I stay in the box.
+- Matches that partly overlap are each a use. A use's form is its words, compared as in a search.
+- Forms are in order of their uses in the whole play, and ties go by first use. Beside each is how many lines it has with the chosen neighbors and speaker, even if that's 0 or it's left out.
+- A form that's left out counts in neither the lines nor the side lists, and isn't highlighted in a scene. Shorter matches inside it don't return, and its word can still be a neighbor.
+- Leaving a form out keeps the chosen neighbors and speaker, and is refused, with a message, if no line would remain. A new search puts every form back.
+- The title of the lines says how many forms are left out. If that doesn't fit on the border, it goes on the row below.
+- A neighbor is a single word within five spoken words of a use's own first or last word, in the same speech, and may be of the family. Neighbors rank by how many lines they're near, and the rarer word wins a tie.
 - Several neighbors can be chosen, and a line must have them all. They move to the top of their list. One speaker can be chosen at a time.
 - Choosing neighbors narrows the speakers' uses too, but their totals of words are always for the whole play.
 - Speakers who never use the word aren't listed. There's no minimum size of part, and ties go by first use.
