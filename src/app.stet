@@ -1,5 +1,7 @@
 // The state of the interface, and what a student can do to it. It knows nothing of keys or files.
 import ./bookmarks { Bookmark, Change }
+import ./family { Family }
+import ./parts { Part }
 import ./play { Play }
 import ./quotations { Passage }
 import ./reader { Reader }
@@ -62,16 +64,20 @@ pub fn App.ask_for_word(edit self) {
 pub fn App.stop_asking(edit self) { @is_asking = false }
 
 // The selected suggestion, or else the several words that were typed.
-fn App.chosen_phrase(self) -> List<Size>? {
-  if @suggestions.get(@suggestion_row) is some(term) { return [term] }
-  var phrase = List<Size>()
-  for word in words.split(@typed) { phrase.push(try @play.find_term(word)) }
-  if phrase.is_empty() { none } else { phrase }
+fn App.chosen_parts(self) -> List<Part>? {
+  if @suggestions.get(@suggestion_row) is some(term) {
+    return [Part.of_word(@play.terms[term].key)]
+  }
+
+  parts.parse(words.split(@typed).join(" ")) catch _ { none }
 }
 
 pub fn App.look_up(edit self) {
-  found =
-    @chosen_phrase().map(phrase => Results.new(@play.value, Query { phrase }, @shows_little_words))
+  found = @chosen_parts().map(chosen => {
+    query = Query { family: Frozen.of(Family.new(@play.value, chosen)) }
+    Results.new(@play.value, query, @shows_little_words)
+  })
+
   if found is some(fresh) and not fresh.hits.is_empty() {
     @results = Frozen.of(fresh)
     (@line_row, @neighbor_row, @speaker_row) = (0, 0, 0)
@@ -109,8 +115,7 @@ pub fn App.toggle_neighbor(edit self) {
   query = Query { ..found.query, neighbors }
   proof if not chosen.has(term) {
     search.narrows_by_neighbor(@play.words, found.query, term, query)
-    prove selected.hits
-      == found.hits.count(hit => search.is_near(@play.words, hit, found.query.phrase.size, term))
+    prove selected.hits == found.hits.count(hit => search.is_near(@play.words, hit, term))
   }
 
   @narrow_to(query)
@@ -134,7 +139,7 @@ pub fn App.toggle_speaker(edit self) {
 }
 
 pub fn App.show_all_lines(edit self) {
-  if @results is some(found) { @narrow_to(Query { phrase: found.query.phrase }) }
+  if @results is some(found) { @narrow_to(Query { family: found.query.family }) }
 }
 
 pub fn App.toggle_little_words(edit self) {
@@ -145,7 +150,9 @@ pub fn App.toggle_little_words(edit self) {
 }
 
 pub fn App.open_line(edit self) {
-  if @results is some(found) { @reader = Reader.at_word(@play.value, found.hits[@line_row]) }
+  if @results is some(found) {
+    @reader = Reader.at_word(@play.value, found.hits[@line_row].start)
+  }
 }
 
 fn marks_of(play: Play, saved: [Bookmark]) -> List<Mark> {

@@ -109,7 +109,7 @@ fn App.speaker_rows(self) -> List<(Name, Int, Int)> {
 
 fn expect_same(app: App, model: Model) {
   lines = model.lines_by(model.speaker)
-  expect app.found().hits.map(hit => Int(hit)) == lines and not lines.is_empty()
+  expect app.found().hits.map(hit => Int(hit.start)) == lines and not lines.is_empty()
 
   neighbors = Term.all
     .filter(term => term is not :the or model.shows_little_words or model.neighbors.has(term))

@@ -1,9 +1,14 @@
 // Finds the uses of a family of words in the whole play. One word or phrase is a family too.
 import ./parts { Part }
 import ./play { Play }
+import ./span { Span }
 
 // A use is the words from `start` up to `end`, which are positions in the play's list of words.
 pub data Hit { start: Size, end: Size } where start < end
+
+pub fn Hit.span(self, play: Play) -> Span {
+  Span { start: play.words[@start].span.start, end: play.words[@end - 1].span.end }
+}
 
 pub type Family {
   pub readonly parts: List<Part>,
@@ -18,8 +23,8 @@ pub fn Family.new(play: Play, take parts: List<Part>) -> Family {
 fn matches(play: Play, part: Part, start: Size) -> Bool {
   if start + part.patterns.size > play.words.size { return false }
   for offset, pattern in part.patterns {
-    word = play.words[start + offset]
-    if word.speech != play.words[start].speech or not pattern.fits(play.terms[word.term].key) {
+    at = start + offset
+    if not pattern.fits(play.key_of(at)) or play.words[at].speech != play.words[start].speech {
       return false
     }
   }

@@ -1,8 +1,4 @@
-import ./samples
-
-fn family_in(play: Play, typed: Str) -> Family {
-  Family.new(play, parts.parse(typed) catch _ { panic("{typed} is refused") })
-}
+import ./samples { family_in }
 
 // Where each use starts and ends.
 fn uses(script: Str, typed: Str) -> List<(Size, Size)> {

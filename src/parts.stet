@@ -13,6 +13,8 @@ pub fn Pattern.fits(self, key: Str) -> Bool {
 // A word, or several in a row, as in "to-morrow".
 pub data Part { typed: Text, patterns: List<Pattern> } where not patterns.is_empty()
 
+pub fn Part.of_word(key: Str) -> Part { Part { typed: key, patterns: [Pattern { key }] } }
+
 pub table Refusal | message: Str {
   misplaced_star  | "A star goes straight after a word, at its end, as in blood*."
   no_word         | "A family needs at least one word, as in dagger + blade."

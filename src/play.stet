@@ -187,13 +187,13 @@ fn count_use(edit numbers: Map<Text, Size>, edit terms: List<Term>, key: Str) ->
   term
 }
 
-pub fn Play.find_term(self, typed: Str) -> Size? {
-  // It's the term of just those words that are spelled as this one is.
-  claim every word in @words {
-    (result == word.term) == (words.key(word.span.text_in(@script)) == words.key(typed))
-  }
+pub fn Play.key_of(self, word: Size) -> Str {
+  require word < @words.size
 
-  @term_by_key.get(words.key(typed))
+  // Two words have the same key just if they're spelled the same way in the script.
+  claim result == words.key(@words[word].span.text_in(@script))
+
+  @terms[@words[word].term].key
 }
 
 // The terms that begin with what was typed. An exact match is first, and then the commonest.

@@ -1,6 +1,8 @@
 import ./samples
 
-fn count_of(play: Play, word: Str) -> Size { play.terms[play.find_term(word) else return 0].count }
+fn count_of(play: Play, word: Str) -> Size {
+  play.terms[samples.term_in(play, word) else return 0].count
+}
 
 test "the sample's speakers" {
   expect samples.macbeth().speakers == [
@@ -24,8 +26,8 @@ test "a speaker is the same in any case" {
 
 test "a word leads to its sentence and its citation" {
   play = samples.macbeth()
-  word =
-    play.words.find_where(each => each.term == play.find_term("perfumes")) else panic("it's there")
+  word = play.words.find_where(each => each.term == samples.term_in(play, "perfumes"))
+    else panic("it's there")
   sentence = play.sentences[play.sentence_of(word)]
   expect sentence.span.text_in(play.script).starts_with("Here’s the smell of the blood still")
   expect play.citation(sentence.speech) == "Act 5, Scene 1, LADY MACBETH"

@@ -1,4 +1,5 @@
 // Ranks the speakers and the neighbors of a search's hits.
+import ./family { Hit }
 import ./play { Term, Word }
 import ./search
 import ./words as spelling
@@ -30,16 +31,16 @@ fn tally(numbers: [Size]) -> Map<Size, Size> {
   counts
 }
 
-pub fn speakers(words: [Word], hits: [Size]) -> List<SpeakerUse> {
-  require hits.all(hit => hit < words.size)
+pub fn speakers(words: [Word], hits: [Hit]) -> List<SpeakerUse> {
+  require hits.all(hit => hit.end <= words.size)
 
   // The raw counts are true, and nobody who uses the word is left out.
   claim every row in result {
-    row.hits == hits.count(hit => words[hit].speaker == row.speaker)
+    row.hits == hits.count(hit => words[hit.start].speaker == row.speaker)
       and row.words == words.count(word => word.speaker == row.speaker)
   }
 
-  claim every hit in hits { result.any(row => row.speaker == words[hit].speaker) }
+  claim every hit in hits { result.any(row => row.speaker == words[hit.start].speaker) }
 
   // The order is by use relative to how much each says.
   claim every at in 1..result.size {
@@ -53,7 +54,7 @@ pub fn speakers(words: [Word], hits: [Size]) -> List<SpeakerUse> {
 
   totals = tally(words.map(word => word.speaker))
   var rows = List<SpeakerUse>()
-  for speaker, count in tally(hits.map(hit => words[hit].speaker)) {
+  for speaker, count in tally(hits.map(hit => words[hit.start].speaker)) {
     total = totals.get(speaker) else panic("whoever uses a word says something")
     rows.push(SpeakerUse { speaker, hits: count, words: total })
   }
@@ -65,32 +66,30 @@ pub fn speakers(words: [Word], hits: [Size]) -> List<SpeakerUse> {
 // A term is near this many of the hits.
 pub data Neighbor { term: Size, hits: Size }
 
-// `size` is the number of words in each hit. Of two terms that tie, the rarer in the play is first,
-// since it's less likely to be there by chance.
-pub fn neighbors(words: [Word], terms: [Term], hits: [Size], size: Size) -> List<Neighbor> {
-  require hits.all(hit => hit < words.size)
+// Of two terms that tie, the rarer in the play is first, since it's less likely to be there by
+// chance.
+pub fn neighbors(words: [Word], terms: [Term], hits: [Hit]) -> List<Neighbor> {
+  require hits.all(hit => hit.end <= words.size)
   claim every row in result {
-    row.hits > 0 and row.hits == hits.count(hit => search.is_near(words, hit, size, row.term))
+    row.hits > 0 and row.hits == hits.count(hit => search.is_near(words, hit, row.term))
   }
 
   claim every term: Size {
-    if hits.any(hit => search.is_near(words, hit, size, term)) {
-      result.any(row => row.term == term)
-    }
+    if hits.any(hit => search.is_near(words, hit, term)) { result.any(row => row.term == term) }
   }
 
   claim every at, row in result {
     every above in 0..at { result[above].hits >= row.hits }
   }
 
-  rows = count_neighbors(words, hits, size).map((term, count) => Neighbor { term, hits: count })
+  rows = count_neighbors(words, hits).map((term, count) => Neighbor { term, hits: count })
   rows.sorted_by(row => (-row.hits, terms[row.term].count))
 }
 
-fn count_neighbors(words: [Word], hits: [Size], size: Size) -> Map<Size, Size> {
-  require hits.all(hit => hit < words.size)
+fn count_neighbors(words: [Word], hits: [Hit]) -> Map<Size, Size> {
+  require hits.all(hit => hit.end <= words.size)
   claim every term: Size {
-    (result.get(term) else 0) == hits.count(hit => search.is_near(words, hit, size, term))
+    (result.get(term) else 0) == hits.count(hit => search.is_near(words, hit, term))
   }
 
   claim every _, count in result { count > 0 }
@@ -98,11 +97,10 @@ fn count_neighbors(words: [Word], hits: [Size], size: Size) -> Map<Size, Size> {
   var counts = Map<Size, Size>()
   for done, hit in hits {
     invariant every term: Size {
-      (counts.get(term) else 0)
-        == hits[..done].count(each => search.is_near(words, each, size, term))
+      (counts.get(term) else 0) == hits[..done].count(each => search.is_near(words, each, term))
     }
 
-    for term in search.neighbors_of(words, hit, size) { counts.get_or_insert(term, 0) += 1 }
+    for term in search.neighbors_of(words, hit) { counts.get_or_insert(term, 0) += 1 }
   }
 
   counts

@@ -2,10 +2,8 @@ import ./play { Play }
 import ./samples
 import ./search { Query }
 
-fn hits_of(play: Play, word: Str) -> List<Size> {
-  search.find(play.words, Query {
-    phrase: [play.find_term(word) else panic("{word} isn't spoken")],
-  })
+fn hits_of(play: Play, word: Str) -> List<Hit> {
+  search.find(play.words, Query { family: samples.family_in(play, word) })
 }
 
 fn ranked_speakers(play: Play, word: Str) -> List<Text> {
@@ -27,15 +25,16 @@ test "no hits have no speakers" { expect speakers(samples.macbeth().words, []).i
 
 test "a neighbor counts once for each hit, and the rarer wins a tie" {
   play = Play.new("ANN: red red cold hand\nBOB: pale red hand\nANN: cold")
-  ranked = neighbors(play.words, play.terms, hits_of(play, "hand"), 1)
+  ranked = neighbors(play.words, play.terms, hits_of(play, "hand"))
   expect ranked.map(row => "{play.terms[row.term].key} {row.hits}") == ["red 2", "pale 1", "cold 1"]
 }
 
 test "choosing a row of either list leaves as many hits as it says" (choice: u16) {
   play = samples.macbeth()
-  query = Query { phrase: [play.words[choice % play.words.size].term] }
+  word = play.words[choice % play.words.size].span.text_in(play.script)
+  query = Query { family: samples.family_in(play, word) }
   hits = search.find(play.words, query)
-  for row in neighbors(play.words, play.terms, hits, 1) {
+  for row in neighbors(play.words, play.terms, hits) {
     expect search.find(play.words, Query { ..query, neighbors: [row.term] }).size == row.hits
   }
 

@@ -1,4 +1,6 @@
 // What a query finds: its lines, and the two lists that narrow them.
+import ./family { Hit }
+import ./parts
 import ./play { Play, Word }
 import ./ranking { Neighbor, SpeakerUse }
 import ./search { Query }
@@ -6,7 +8,7 @@ import ./span { Span }
 
 pub type Results {
   pub readonly query: Query,
-  pub readonly hits: List<Size>,
+  pub readonly hits: List<Hit>,
   // Those that have been chosen are first.
   pub readonly neighbors: List<Neighbor>,
   pub readonly speakers: List<SpeakerUse>,
@@ -17,8 +19,7 @@ pub type Results {
 pub spec fn Results.is_true_of(self, words: [Word]) -> Bool {
   @hits == search.wanted(words, @query)
     and every row in @neighbors {
-      row.hits > 0
-        and row.hits == @hits.count(hit => search.is_near(words, hit, @query.phrase.size, row.term))
+      row.hits > 0 and row.hits == @hits.count(hit => search.is_near(words, hit, row.term))
     }
     and every row in @speakers {
       row.hits == search.wanted(words, Query { ..@query, speaker: row.speaker }).size
@@ -30,7 +31,7 @@ pub fn Results.new(play: Play, query: Query, shows_little_words: Bool) -> Result
 
   // Every neighbor is listed, unless it's a little word that's hidden and hasn't been chosen.
   claim every term in 0..play.terms.size {
-    if result.hits.any(hit => search.is_near(play.words, hit, query.phrase.size, term)) {
+    if result.hits.any(hit => search.is_near(play.words, hit, term)) {
       result.neighbors.any(row => row.term == term)
         == (shows_little_words
           or query.neighbors.has(term)
@@ -40,7 +41,7 @@ pub fn Results.new(play: Play, query: Query, shows_little_words: Bool) -> Result
 
   // Every speaker who has a hit is listed, whoever is chosen.
   claim every hit in search.wanted(play.words, Query { ..query, speaker: none }) {
-    result.speakers.any(row => row.speaker == play.words[hit].speaker)
+    result.speakers.any(row => row.speaker == play.words[hit.start].speaker)
   }
 
   // They're ranked by their uses over all that they say in the play.
@@ -59,14 +60,14 @@ pub fn Results.new(play: Play, query: Query, shows_little_words: Bool) -> Result
   }
 
   hits = search.find(play.words, query)
-  ranked = ranking.neighbors(play.words, play.terms, hits, query.phrase.size)
+  ranked = ranking.neighbors(play.words, play.terms, hits)
 
   // A chosen neighbor is near every hit, so no other ranks above it.
   prove every row in ranked {
     row.hits <= hits.size and if query.neighbors.has(row.term) { row.hits == hits.size }
   } by {
     prove if query.neighbors.has(row.term) {
-      every hit in hits { search.is_near(play.words, hit, query.phrase.size, row.term) }
+      every hit in hits { search.is_near(play.words, hit, row.term) }
     }
   }
 
@@ -89,35 +90,31 @@ pub fn Results.new(play: Play, query: Query, shows_little_words: Bool) -> Result
     row.hits == search.wanted(play.words, Query { ..query, speaker: row.speaker }).size
   } by {
     search.narrows_by_speaker(play.words, query, row.speaker)
-    prove row.hits == everyones.count(hit => play.words.get(hit)?.speaker == row.speaker)
+    prove row.hits == everyones.count(hit => play.words.get(hit.start)?.speaker == row.speaker)
   }
 
   Results { query, hits, neighbors: chosen + others, speakers }
 }
 
-pub fn Results.span_of(self, play: Play, hit: Size) -> Span {
-  Span { start: play.words[hit].span.start, end: play.words[hit + @query.phrase.size - 1].span.end }
-}
-
 // The hits that touch a part of the script.
 pub fn Results.spans_in(self, play: Play, part: Span) -> List<Span> {
-  first = @hits.partition_point(hit => @span_of(play, hit).end <= part.start)
-  end = @hits.partition_point(hit => @span_of(play, hit).start < part.end)
-  @hits[first..end].map(hit => @span_of(play, hit))
+  first = @hits.partition_point(hit => hit.span(play).end <= part.start)
+  end = @hits.partition_point(hit => hit.span(play).start < part.end)
+  @hits[first..end].map(hit => hit.span(play))
 }
 
 // Where the chosen neighbors are around a hit.
-pub fn Results.neighbor_spans(self, play: Play, hit: Size) -> List<Span> {
-  end = min(hit + @query.phrase.size + search.reach, play.words.size)
-  play.words[max(hit - search.reach, 0)..end]
-    .filter(word => word.speech == play.words[hit].speech and @query.neighbors.has(word.term))
+pub fn Results.neighbor_spans(self, play: Play, hit: Hit) -> List<Span> {
+  end = min(hit.end + search.reach, play.words.size)
+  play.words[max(hit.start - search.reach, 0)..end]
+    .filter(word => word.speech == play.words[hit.start].speech and @query.neighbors.has(word.term))
     .map(word => word.span)
 }
 
 // As in `2 uses of "blood" near "hand" by MACBETH`.
 pub fn Results.title(self, play: Play) -> Text {
-  phrase = @query.phrase.map(term => play.terms[term].key).join(" ")
-  var title = "{@hits.size.with_noun("use", "uses")} of \"{phrase}\""
+  sought = parts.spelling(@query.family.parts)
+  var title = "{@hits.size.with_noun("use", "uses")} of \"{sought}\""
   if not @query.neighbors.is_empty() {
     title.add(" near {@query.neighbors.map(term => "\"{play.terms[term].key}\"").join(", ")}")
   }

@@ -1,10 +1,21 @@
+import ./family { Family }
+import ./parts
 import ./play { Play }
+import ./words
 
 const macbeth_bytes: [u8] = embed "../samples/macbeth.txt"
 
 pub fn macbeth_script() -> Text { macbeth_bytes.utf8() else panic("the sample is UTF-8") }
 
 pub fn macbeth() -> Play { Play.new(macbeth_script()) }
+
+pub fn term_in(play: Play, word: Str) -> Size? {
+  play.terms.find_where(term => term.key == words.key(word))
+}
+
+pub fn family_in(play: Play, typed: Str) -> Frozen<Family> {
+  Frozen.of(Family.new(play, parts.parse(typed) catch _ { panic("{typed} is refused") }))
+}
 
 // Its labels say how each line is spoken.
 pub const crucible = """

@@ -3,6 +3,7 @@ import extra/term_ui as ui
 import extra/tui { Frame, Style, StyledRange }
 import ./app { App, Mark }
 import ./excerpts
+import ./family { Hit }
 import ./play { Play }
 import ./reader { Reader, Viewport }
 import ./results { Results }
@@ -88,7 +89,7 @@ fn concordance_screen(edit app: App, found: Results) {
   // The side lists need the line of help for their own keys.
   is_on_lines = ui.has_focus("lines")
   if ui.is_pressed(:char('b'), help: help_if(is_on_lines, "mark")) {
-    app.toggle_mark(app.play.sentence_of(found.hits[app.line_row]))
+    app.toggle_mark(app.play.sentence_of(found.hits[app.line_row].start))
   }
 
   if ui.is_pressed(:char('v'), help: help_if(is_on_lines, "marks")) { app.shows_marks = true }
@@ -111,12 +112,15 @@ fn lines_panel(edit app: App, found: Results) {
   }))
 }
 
-fn line(app: App, found: Results, hit: Size, shows_speaker: Bool) {
+fn line(app: App, found: Results, hit: Hit, shows_speaker: Bool) {
   play = app.play.value
-  speech = play.words[hit].speech
+  speech = play.words[hit.start].speech
   scene = play.scene_of(speech)
   ui.row(gap: 1, () => {
-    ui.label(if app.is_marked(play.sentence_of(hit)) { mark_sign } else { " " }, style: mark_style)
+    ui.label(
+      if app.is_marked(play.sentence_of(hit.start)) { mark_sign } else { " " },
+      style: mark_style,
+    )
     ui.label(scene.place.short_title(), style: muted, width: :fixed(5))
     if shows_speaker {
       ui.label(play.speeches[speech].name, style: Style { color: :cyan }, width: :fixed(12))
@@ -126,7 +130,7 @@ fn line(app: App, found: Results, hit: Size, shows_speaker: Bool) {
       excerpts.draw_centered(
         edit frame,
         play,
-        found.span_of(play, hit),
+        hit.span(play),
         scene.span(),
         highlights(play, found, hit),
       )
@@ -134,15 +138,15 @@ fn line(app: App, found: Results, hit: Size, shows_speaker: Bool) {
   })
 }
 
-fn highlights(play: Play, found: Results, hit: Size) -> List<StyledRange> {
+fn highlights(play: Play, found: Results, hit: Hit) -> List<StyledRange> {
   found.neighbor_spans(play, hit)
       .map(neighbor => excerpts.styled(neighbor, excerpts.neighbor_style))
-    + [excerpts.styled(found.span_of(play, hit), excerpts.hit_style)]
+    + [excerpts.styled(hit.span(play), excerpts.hit_style)]
 }
 
 // The selected line's citation, and the sentence that a bookmark would quote.
-fn sentence_panel(play: Play, found: Results, hit: Size) {
-  sentence = play.sentences[play.sentence_of(hit)]
+fn sentence_panel(play: Play, found: Results, hit: Hit) {
+  sentence = play.sentences[play.sentence_of(hit.start)]
   ui.panel(play.citation(sentence.speech), height: :fixed(5), padding: (1, 0), () => {
     ui.styled_text(
       excerpts.flattened(excerpts.runs(play, sentence.span, highlights(play, found, hit)))
