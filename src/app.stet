@@ -7,7 +7,6 @@ import ./quotations { Passage }
 import ./reader { Reader }
 import ./results { Results }
 import ./search { Query }
-import ./words
 
 // A bookmark and its sentence, unless the script no longer has that.
 pub data Mark { bookmark: Bookmark, sentence: Size? }
@@ -63,28 +62,35 @@ pub fn App.ask_for_word(edit self) {
 
 pub fn App.stop_asking(edit self) { @is_asking = false }
 
-// The selected suggestion, or else the several words that were typed.
-fn App.chosen_parts(self) -> List<Part>? {
-  if @suggestions.get(@suggestion_row) is some(term) {
+// The selected suggestion, or else the family or the several words that were typed.
+fn App.chosen_parts(self) -> List<Part> {
+  if not parts.is_family(@typed) and @suggestions.get(@suggestion_row) is some(term) {
     return [Part.of_word(@play.terms[term].key)]
   }
 
-  parts.parse(words.split(@typed).join(" ")) catch _ { none }
+  parts.parse(@typed)
+}
+
+fn nobody_says(typed: [Text]) -> Text {
+  "Nobody says {typed.map(text => "\"{text.trim()}\"").join(" or ")} in this play."
 }
 
 pub fn App.look_up(edit self) {
-  found = @chosen_parts().map(chosen => {
-    query = Query { family: Frozen.of(Family.new(@play.value, chosen)) }
-    Results.new(@play.value, query, @shows_little_words)
-  })
-
-  if found is some(fresh) and not fresh.hits.is_empty() {
-    @results = Frozen.of(fresh)
-    (@line_row, @neighbor_row, @speaker_row) = (0, 0, 0)
-    @is_asking = false
-  } else {
-    @notice = "Nobody says \"{@typed.trim()}\" in this play."
+  chosen = @chosen_parts() catch refusal {
+    @notice = refusal.message
+    return
   }
+
+  sought = Family.new(@play.value, chosen)
+  if sought.uses.is_empty() {
+    @notice = nobody_says([@typed])
+    return
+  }
+
+  missing = Set.of(sought.missing_parts(@play.value).map(part => part.typed))
+  if not missing.is_empty() { @notice = nobody_says(missing.keys()) }
+  @narrow_to(Query { family: Frozen.of(sought) })
+  @is_asking = false
 }
 
 fn App.narrow_to(edit self, query: Query) {

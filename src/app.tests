@@ -2,7 +2,7 @@
 // script.
 
 // With so few, words are often near each other, and sentences are often repeated.
-type Term = blood | hand | night | the
+type Term = blood | bloody | hand | night | the
 type Name = ann | bob | eve
 
 type Saying = List<Term> where 1 <= it.size <= 8
@@ -12,13 +12,20 @@ data Speech { name: Name, sayings: List<Saying>, begins_scene: Bool } where 1 <=
 type Speeches = List<Speech> where 1 <= it.size <= 8
 
 data Use { term: Term, name: Name, speech: Int, sentence: Int }
+data Sought { term: Term, has_star: Bool = false }
+
+type Phrase = List<Sought> where 1 <= it.size <= 3
+type Phrases = List<Phrase> where 1 <= it.size <= 3
+
+// The positions of a match's first and last words.
+data Line { first: Int, last: Int }
 data Quotation { text: Text, citation: Text, speech: Int }
 
 type Model {
   script: Text = "ACT 1\nSCENE 1\n",
   spoken: List<Use> = [],
   sentences: List<Quotation> = [],
-  phrase: List<Term> = [],
+  phrases: List<Phrase> = [],
   neighbors: List<Term> = [],
   speaker: Name? = none,
   shows_little_words: Bool = false,
@@ -59,23 +66,40 @@ fn Model.is_said(self, term: Term, at: Int, speech: Int) -> Bool {
   @spoken.get(at) is some(use) and use.term == term and use.speech == speech
 }
 
-fn Model.uses_of(self, phrase: [Term]) -> List<Int> {
-  List.filled_by(@spoken.size, at => Int(at)).filter(hit => {
-    every offset, term in phrase { @is_said(term, hit + offset, @spoken[hit].speech) }
-  })
+fn Sought.terms(self) -> List<Term> {
+  if @has_star and @term is :blood { [:blood, :bloody] } else { [@term] }
 }
 
-fn Model.is_near(self, hit: Int, term: Term) -> Bool {
+fn Model.matches_of(self, phrase: [Sought]) -> List<Line> {
+  List
+    .filled_by(@spoken.size, at => Line { first: at, last: at + phrase.size - 1 })
+    .filter(line => {
+      every offset, sought in phrase {
+        sought.terms().any(term => @is_said(term, line.first + offset, @spoken[line.first].speech))
+      }
+    })
+}
+
+fn Model.uses_of(self, phrases: [Phrase]) -> List<Line> {
+  found = Set.of(phrases.flat_map(phrase => @matches_of(phrase))).keys()
+  found
+    .filter(line => not found.any(other => {
+      other != line and other.first <= line.first and line.last <= other.last
+    }))
+    .sorted_by(line => line.first)
+}
+
+fn Model.is_near(self, line: Line, term: Term) -> Bool {
   any distance in 1..=5 {
-    @is_said(term, hit - distance, @spoken[hit].speech)
-      or @is_said(term, hit + @phrase.size - 1 + distance, @spoken[hit].speech)
+    @is_said(term, line.first - distance, @spoken[line.first].speech)
+      or @is_said(term, line.last + distance, @spoken[line.first].speech)
   }
 }
 
-fn Model.lines_by(self, speaker: Name?) -> List<Int> {
-  @uses_of(@phrase).filter(hit => {
-    @neighbors.all(term => @is_near(hit, term))
-      and (speaker is none or speaker == @spoken[hit].name)
+fn Model.lines_by(self, speaker: Name?) -> List<Line> {
+  @uses_of(@phrases).filter(line => {
+    @neighbors.all(term => @is_near(line, term))
+      and (speaker is none or speaker == @spoken[line.first].name)
   })
 }
 
@@ -109,14 +133,21 @@ fn App.speaker_rows(self) -> List<(Name, Int, Int)> {
 
 fn expect_same(app: App, model: Model) {
   lines = model.lines_by(model.speaker)
-  expect app.found().hits.map(hit => Int(hit.start)) == lines and not lines.is_empty()
+  expect app.found().hits.map(hit => Line { first: hit.start, last: hit.end - 1 }) == lines
+  expect not lines.is_empty()
 
   neighbors = Term.all
     .filter(term => term is not :the or model.shows_little_words or model.neighbors.has(term))
     .map(term => (term, Int(lines.count(hit => model.is_near(hit, term)))))
   expect app.neighbor_rows().sorted_by(row => Int(row.0)) == neighbors.filter(row => row.1 > 0)
   expect app.neighbor_rows()
-    .map(((term, count)) => (not model.neighbors.has(term), -count, model.uses_of([term]).size))
+    .map(
+      ((term, count)) => (
+        not model.neighbors.has(term),
+        -count,
+        model.spoken.count(use => use.term == term),
+      )
+    )
     .is_sorted()
 
   speakers = Name.all
@@ -128,7 +159,7 @@ fn expect_same(app: App, model: Model) {
       )
     )
     .filter(row => row.1 > 0)
-    .sorted_by(((name, hits, total)) => (-F64(hits) / F64(total), model.lines_by(name)[0]))
+    .sorted_by(((name, hits, total)) => (-F64(hits) / F64(total), model.lines_by(name)[0].first))
   expect app.speaker_rows() == speakers
   expect app.quotation_sheet() == model.sheet()
 }
@@ -136,6 +167,7 @@ fn expect_same(app: App, model: Model) {
 // The numbers pick rows.
 type Action =
   | look_up(Term, Term?)
+  | look_up_family(Phrases)
   | neighbor(u8)
   | speaker(u8)
   | show_all
@@ -143,21 +175,38 @@ type Action =
   | mark(u8)
   | restart
 
-fn search_for(edit app: App, edit model: Model, phrase: [Term]) {
+fn spelled(phrase: [Sought]) -> Text {
+  phrase.map(sought => "{sought.term.name}{if sought.has_star { "*" } else { "" }}").join(" ")
+}
+
+fn search_for_family(edit app: App, edit model: Model, phrases: [Phrase]) {
   app.ask_for_word()
-  app.typed = phrase.map(term => term.name).join(" ")
+  app.notice.clear()
+  app.typed = phrases.map(phrase => spelled(phrase)).join(" + ")
   app.suggest()
+
+  // If nobody says a word that's typed by itself, Enter takes the suggestion that begins with it.
+  takes_suggestion = app.typed == "blood" and not model.spoken.any(use => use.term is :blood)
+  meant: List<Phrase> = if takes_suggestion { [[Sought { term: :bloody }]] } else { copy phrases }
   app.look_up()
-  expect app.is_asking == model.uses_of(phrase).is_empty()
+  expect app.is_asking == model.uses_of(meant).is_empty()
   if not app.is_asking {
-    (model.phrase, model.neighbors, model.speaker) = (copy phrase, [], none)
+    (model.phrases, model.neighbors, model.speaker) = (meant, [], none)
+    for phrase in meant {
+      expect app.notice.contains("\"{spelled(phrase)}\"") == model.matches_of(phrase).is_empty()
+    }
   }
+}
+
+fn search_for(edit app: App, edit model: Model, phrase: [Term]) {
+  search_for_family(edit app, edit model, [phrase.map(term => Sought { term })])
 }
 
 fn perform(action: Action, edit app: App, edit model: Model, saved: [Bookmark]) {
   match action {
     :look_up(first, some(second)) => search_for(edit app, edit model, [first, second])
     :look_up(term, none) => search_for(edit app, edit model, [term])
+    :look_up_family(phrases) => search_for_family(edit app, edit model, phrases)
     :neighbor(pick) => {
       rows = app.neighbor_rows()
       app.neighbor_row = pick % max(rows.size, 1)
@@ -185,7 +234,7 @@ fn perform(action: Action, edit app: App, edit model: Model, saved: [Bookmark]) 
     :mark(pick) => {
       lines = model.lines_by(model.speaker)
       app.line_row = pick % lines.size
-      sentence = model.spoken[lines[app.line_row]].sentence
+      sentence = model.spoken[lines[app.line_row].first].sentence
       if not model.marked.add(sentence) { _ = model.marked.swap_remove(sentence) }
       app.open_line()
       app.toggle_mark(app.reader?.sentence else panic("the scene is open"))

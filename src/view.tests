@@ -317,3 +317,93 @@ test "a note after THE END isn't spoken" {
   expect screen_after("door\r", script).contains("Act 1, Police officer ")
   expect speakers_of("Bridge", script) == ["CARL 200.0 1/5"]
 }
+
+// What the app holds once the keys are typed.
+fn app_after(keys: Str) -> App {
+  var app = App.new(samples.macbeth(), []), session = ui.Session.new((80, 24))
+  _ = render(edit session, edit app)
+  session.send_keys(keys, uses_alt: false)
+  _ = render(edit session, edit app)
+  app
+}
+
+// The speakers' names and raw counts on a screen, in order, and then the whole play's counts.
+fn counts_after(keys: Str) -> List<Text> {
+  screen_after(keys).lines().filter_map(row => {
+    cells = (try row.split_text("││").get(1)).trim_suffix("│").words().list()
+    _ = try (try cells.last()).cut('/').1?.to_int()
+    "{cells[..cells.size - 2].join(" ")} {cells[cells.size - 1]}"
+  })
+}
+
+// The text that's highlighted as a use, on each row that has any.
+fn highlighted_uses(rows: [List<tui.Run>]) -> List<Text> {
+  rows
+    .map(
+      row => row
+        .filter(run => run.style.color == excerpts.hit_style.color)
+        .map(run => run.text)
+        .join("")
+    )
+    .filter(text => not text.is_empty())
+}
+
+test "a star looks up a whole family, in the play's order" {
+  frame = frame_after("blood*\r")
+  expect frame.text().contains(`14 uses of "blood*"`)
+  expect highlighted_uses(frame.runs()[1..4]) == ["blood", "blood", "bloody"]
+  expect frame.text().lines()[3].contains(" 2.1 ")
+  expect counts_after("blood*\r") == ["MACBETH 10/323", "LADY MACBETH 4/283", "Whole play: 14/712"]
+}
+
+test "parts that find the same words add nothing" {
+  expect screen_after("BLOOD + blood*+blood\r").lines()[1..]
+    == screen_after("blood*\r").lines()[1..]
+}
+
+test "each use of a family is centered, and highlighted whole, also in its scene" {
+  script = "ANN: Take my hand.\nBOB: What hand?"
+  frame = frame_after("hand + my hand\r", script)
+  expect frame.text().contains(`2 uses of "hand + my hand"`)
+  expect highlighted_uses(frame.runs()[1..17]) == ["my hand", "hand"]
+  expect hit_columns(frame)
+    == ["my hand", "hand"].map(alone => hit_columns(frame_after("{alone}\r", script))[0])
+  expect highlighted_uses(frame_after("hand + my hand\r\r", script).runs()[..23])
+    == ["my hand", "hand"]
+}
+
+test "uses that overlap are all highlighted in their scene" {
+  frame = frame_after("a b + b c + b\r\r", "ANN: x a b c y")
+  expect highlighted_uses(frame.runs()[..23]) == ["a b c"]
+}
+
+test "the parts that nobody says are named, and the rest are shown" {
+  screen = screen_after("dagger* + knife + blade +\r")
+  expect screen.contains(`5 uses of "dagger* + knife + blade"`)
+    and screen.contains(`Nobody says "knife" in this play.`)
+  expect app_after("Knife + blade + gor* + Knife\r").notice
+    == `Nobody says "Knife" or "gor*" in this play.`
+  expect app_after("to bed + bed\r").notice.is_empty()
+}
+
+test "a family's line is bookmarked as any other is" {
+  expect app_after("dagger* + knife + blade +\rb").quotation_sheet()
+    == "Is this a dagger which I see before me,\nThe handle toward my hand?\n    -- Act 2, Scene 1, MACBETH\n\n"
+}
+
+test "a family that's refused, or that nobody says, stays in the box" {
+  (typed, message) = each(
+    ("murk + gore", `Nobody says "murk + gore" in this play.`),
+    ("murk +", `Nobody says "murk +" in this play.`),
+    ("*ness", "A star goes straight after a word"),
+    ("bl*d", "A star goes straight after a word"),
+    ("blood *", "A star goes straight after a word"),
+    ("+", "A family needs at least one word"),
+  )
+  rows = screen_after("{each("", "blood\r/")}{typed}\r").lines()
+  expect rows[0].contains("Find a word") and rows[1].contains(typed) and rows[23].contains(message)
+}
+
+test "a comma doesn't separate a family's parts" {
+  expect screen_after("Out, damned spot\r").contains(`1 use of "out damned spot"`)
+}
