@@ -1,6 +1,6 @@
 // The state of the interface, and what a student can do to it. It knows nothing of keys or files.
 import ./bookmarks { Bookmark, Change }
-import ./family { Family }
+import ./family { Family, Form }
 import ./parts { Part }
 import ./play { Play }
 import ./quotations { Passage }
@@ -17,8 +17,8 @@ pub type Request = save(Change) | print
 pub type App {
   pub readonly play: Frozen<Play>,
   pub typed: Text = "",
-  // The terms that begin with what's typed.
-  pub readonly suggestions: List<Size>,
+  // The words that begin with what's typed, or the forms of the family that's typed.
+  pub readonly suggestions: List<Form>,
   pub suggestion_row: Size = 0,
   pub readonly is_asking: Bool = true,
   // These always have a hit.
@@ -44,13 +44,21 @@ pub type App {
 pub fn App.new(take play: Play, saved: [Bookmark]) -> App {
   claim every bookmark: Bookmark { result.has_bookmark(bookmark) == saved.has(bookmark) }
 
-  suggestions = play.terms_starting_with("")
+  suggestions = suggestions_for(play, "")
   marks = marks_of(play, saved)
   App { play: Frozen.of(play), suggestions, marks }
 }
 
+fn suggestions_for(play: Play, typed: Str) -> List<Form> {
+  if parts.is_family(typed) {
+    return Family.new(play, parts.parse(typed) catch _ { return [] }).forms
+  }
+
+  play.terms_starting_with(typed).map(term => Form { terms: [term], hits: play.terms[term].count })
+}
+
 pub fn App.suggest(edit self) {
-  @suggestions = @play.terms_starting_with(@typed)
+  @suggestions = suggestions_for(@play.value, @typed)
   @suggestion_row = 0
 }
 
@@ -64,8 +72,8 @@ pub fn App.stop_asking(edit self) { @is_asking = false }
 
 // The selected suggestion, or else the family or the several words that were typed.
 fn App.chosen_parts(self) -> List<Part> {
-  if not parts.is_family(@typed) and @suggestions.get(@suggestion_row) is some(term) {
-    return [Part.of_word(@play.terms[term].key)]
+  if not parts.is_family(@typed) and @suggestions.get(@suggestion_row) is some(word) {
+    return [Part.of_word(word.spelling(@play.value))]
   }
 
   parts.parse(@typed)

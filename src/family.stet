@@ -1,6 +1,6 @@
 // Finds the uses of a family of words in the whole play. One word or phrase is a family too.
 import ./parts { Part }
-import ./play { Play }
+import ./play { Play, Word }
 import ./span { Span }
 
 // A use is the words from `start` up to `end`, which are positions in the play's list of words.
@@ -10,14 +10,34 @@ pub fn Hit.span(self, play: Play) -> Span {
   Span { start: play.words[@start].span.start, end: play.words[@end - 1].span.end }
 }
 
+// A use's form is the terms of its words.
+pub fn Hit.form(self, words: [Word]) -> List<Size> { words[@start..@end].map(word => word.term) }
+
+// A form, and how many hits have it.
+pub data Form { terms: List<Size>, hits: Size }
+
+pub fn Form.spelling(self, play: Play) -> Text {
+  @terms.map(term => play.terms[term].key).join(" ")
+}
+
 pub type Family {
   pub readonly parts: List<Part>,
   // In the play's order.
   pub readonly uses: List<Hit>,
+  // The commonest is first, and ties go by first use.
+  pub readonly forms: List<Form>,
 }
 
 pub fn Family.new(play: Play, take parts: List<Part>) -> Family {
-  Family { uses: uses_of(play, parts), parts }
+  uses = uses_of(play, parts)
+  forms = count_forms(play.words, uses).map((terms, hits) => Form { terms, hits })
+  Family { parts, uses, forms: forms.sorted_by(form => -form.hits) }
+}
+
+pub fn count_forms(words: [Word], hits: [Hit]) -> Map<List<Size>, Size> {
+  var counts = Map<List<Size>, Size>()
+  for hit in hits { counts.get_or_insert(hit.form(words), 0) += 1 }
+  counts
 }
 
 fn matches(play: Play, part: Part, start: Size) -> Bool {

@@ -39,3 +39,24 @@ test "a part is missing only if nobody says it" {
     == ["Knife", "murk", "exeunt*", "bed blood"]
   expect missing("to bed + bed").is_empty()
 }
+
+test "forms are in order of their uses, and ties go by first use" {
+  (typed, expected) = each(
+    ("blood*", "blood 13, bloody 1"),
+    ("BLOOD + blood*+blood", "blood 13, bloody 1"),
+    ("hand*", "hand 8, hands 4, handle 1"),
+    ("hand + hands + my hand*", "hand 5, my hand 3, hands 3, my hands 1"),
+    ("come come + come", "come come 3, come 2"),
+    ("to bed + bed", "to bed 5"),
+    ("dagger* + knife + blade +", "dagger 2, daggers 2, blade 1"),
+  )
+  play = samples.macbeth()
+  expect family_in(play, typed).forms.map(form => "{form.spelling(play)} {form.hits}").join(", ")
+    == expected
+}
+
+test "case and punctuation don't distinguish forms" {
+  play = Play.new("ANN: To-morrow, to morrow. TO, [low] morrow! O’er o'er")
+  expect family_in(play, "to m* + o*").forms.map(form => (form.spelling(play), form.hits))
+    == [("to morrow", 3), ("o'er", 2)]
+}

@@ -52,8 +52,8 @@ fn search_screen(edit app: App) {
       app.suggestion_row,
       takes_focus: false,
       row => {
-        term = app.play.terms[app.suggestions[row]]
-        ui.label("{term.count.with_commas().pad_start(7)}  {term.key}")
+        form = app.suggestions[row]
+        ui.label("{form.hits.with_commas().pad_start(7)}  {form.spelling(app.play.value)}")
       },
     )
     words = app.play.words.size.with_noun("word", "words")

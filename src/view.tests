@@ -407,3 +407,23 @@ test "a family that's refused, or that nobody says, stays in the box" {
 test "a comma doesn't separate a family's parts" {
   expect screen_after("Out, damned spot\r").contains(`1 use of "out damned spot"`)
 }
+
+// The rows of the list under the search box.
+fn suggested(keys: Str) -> List<Text> {
+  screen_after(keys)
+    .lines()[3..21]
+    .map(row => row.replace("│", "").words().list().join(" "))
+    .filter(row => not row.is_empty())
+}
+
+test "while a family is typed, its forms are listed with their counts" {
+  expect suggested("hand*") == ["8 hand", "4 hands", "1 handle"]
+  expect suggested("hand+") == ["8 hand"]
+  expect suggested("hand + my hand") == ["5 hand", "3 my hand"]
+  expect suggested(each("hand**", "+", "murk + gore")).is_empty()
+  expect suggested("murk+\x7f") == ["1 murky"]
+}
+
+test "Enter looks up the whole family, whichever form is highlighted" {
+  expect screen_after("hand*{down}\r").contains(`13 uses of "hand*"`)
+}
