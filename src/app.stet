@@ -26,6 +26,7 @@ pub type App {
   pub line_row: Size = 0,
   pub neighbor_row: Size = 0,
   pub speaker_row: Size = 0,
+  pub form_row: Size = 0,
   shows_little_words: Bool = false,
   // While a scene is open, it covers the screen that it was opened from.
   pub reader: Reader? = none,
@@ -152,8 +153,25 @@ pub fn App.toggle_speaker(edit self) {
   @narrow_to(Query { ..found.query, speaker })
 }
 
+// Leaves the selected form out, or puts it back.
+pub fn App.toggle_form(edit self) {
+  found = @results else return
+  selected = found.forms[@form_row]
+  before = found.query.left_out
+  if before.has(selected.terms) {
+    @narrow_to(Query { ..found.query, left_out: before.filter(form => form != selected.terms) })
+  } else if selected.hits < found.hits.size {
+    @narrow_to(Query { ..found.query, left_out: before + [selected.terms] })
+  } else {
+    @notice = "Can't leave out \"{selected.spelling(@play.value)}\": no line would remain."
+  }
+}
+
+// Forms that are left out stay out.
 pub fn App.show_all_lines(edit self) {
-  if @results is some(found) { @narrow_to(Query { family: found.query.family }) }
+  if @results is some(found) {
+    @narrow_to(Query { ..found.query, neighbors: [], speaker: none })
+  }
 }
 
 pub fn App.toggle_little_words(edit self) {

@@ -26,6 +26,7 @@ type Model {
   spoken: List<Use> = [],
   sentences: List<Quotation> = [],
   phrases: List<Phrase> = [],
+  left_out: List<List<Term>> = [],
   neighbors: List<Term> = [],
   speaker: Name? = none,
   shows_little_words: Bool = false,
@@ -96,7 +97,24 @@ fn Model.is_near(self, line: Line, term: Term) -> Bool {
   }
 }
 
+fn Model.form_of(self, line: Line) -> List<Term> {
+  @spoken[line.first..line.last + 1].map(use => use.term)
+}
+
 fn Model.lines_by(self, speaker: Name?) -> List<Line> {
+  @lines_of_any_form(speaker).filter(line => not @left_out.has(@form_of(line)))
+}
+
+fn Model.form_rows(self) -> List<(List<Term>, Int)> {
+  all = @uses_of(@phrases).map(line => @form_of(line))
+  narrowed = @lines_of_any_form(@speaker).map(line => @form_of(line))
+  Set.of(all)
+    .keys()
+    .sorted_by(form => (-all.count(other => other == form), all.find(form) else panic("it's used")))
+    .map(form => (form, Int(narrowed.count(other => other == form))))
+}
+
+fn Model.lines_of_any_form(self, speaker: Name?) -> List<Line> {
   @uses_of(@phrases).filter(line => {
     @neighbors.all(term => @is_near(line, term))
       and (speaker is none or speaker == @spoken[line.first].name)
@@ -118,10 +136,16 @@ fn Model.sheet(self) -> Text {
 
 fn App.found(self) -> Frozen<Results> { @results else panic("a word has been looked up") }
 
+fn App.term(self, number: Size) -> Term {
+  Term.from_name(@play.terms[number].key) else panic("it's a term")
+}
+
 fn App.neighbor_rows(self) -> List<(Term, Int)> {
-  @found().neighbors.map(
-    row => (Term.from_name(@play.terms[row.term].key) else panic("it's a term"), Int(row.hits))
-  )
+  @found().neighbors.map(row => (@term(row.term), Int(row.hits)))
+}
+
+fn App.form_rows(self) -> List<(List<Term>, Int)> {
+  @found().forms.map(row => (row.terms.map(term => @term(term)), Int(row.hits)))
 }
 
 fn App.speaker_rows(self) -> List<(Name, Int, Int)> {
@@ -161,6 +185,9 @@ fn expect_same(app: App, model: Model) {
     .filter(row => row.1 > 0)
     .sorted_by(((name, hits, total)) => (-F64(hits) / F64(total), model.lines_by(name)[0].first))
   expect app.speaker_rows() == speakers
+  expect app.form_rows() == model.form_rows()
+  expect app.form_rows().filter(row => not model.left_out.has(row.0)).sum(row => row.1)
+    == lines.size
   expect app.quotation_sheet() == model.sheet()
 }
 
@@ -170,6 +197,7 @@ type Action =
   | look_up_family(Phrases)
   | neighbor(u8)
   | speaker(u8)
+  | form(u8)
   | show_all
   | little_words
   | mark(u8)
@@ -191,7 +219,7 @@ fn search_for_family(edit app: App, edit model: Model, phrases: [Phrase]) {
   app.look_up()
   expect app.is_asking == model.uses_of(meant).is_empty()
   if not app.is_asking {
-    (model.phrases, model.neighbors, model.speaker) = (meant, [], none)
+    (model.phrases, model.left_out, model.neighbors, model.speaker) = (meant, [], [], none)
     for phrase in meant {
       expect app.notice.contains("\"{spelled(phrase)}\"") == model.matches_of(phrase).is_empty()
     }
@@ -223,6 +251,19 @@ fn perform(action: Action, edit app: App, edit model: Model, saved: [Bookmark]) 
       model.speaker = if model.speaker == name { none } else { name }
       app.toggle_speaker()
     }
+    :form(pick) => {
+      app.form_row = pick % app.form_rows().size
+      form = app.form_rows()[app.form_row].0
+      others = model.left_out.filter(other => other != form)
+      is_refused = model.lines_by(model.speaker).all(line => model.form_of(line) == form)
+      if not is_refused {
+        model.left_out = if model.left_out.has(form) { others } else { others + [form] }
+      }
+
+      app.notice.clear()
+      app.toggle_form()
+      expect app.notice.contains("no line would remain") == is_refused
+    }
     :show_all => {
       (model.neighbors, model.speaker) = ([], none)
       app.show_all_lines()
@@ -247,11 +288,7 @@ fn perform(action: Action, edit app: App, edit model: Model, saved: [Bookmark]) 
   }
 }
 
-test "the lines, the lists and the sheet agree with a plain model" (
-  speeches: Speeches,
-  actions: List<Action>,
-) {
-  set_time_limit(120s)
+fn expect_same_throughout(speeches: [Speech], actions: [Action]) {
   var model = Model.new(speeches), saved = List<Bookmark>()
   var app = App.new(Play.new(model.script), saved)
   for action in [Action.restart] + actions {
@@ -259,4 +296,30 @@ test "the lines, the lists and the sheet agree with a plain model" (
     if app.request.take() is some(:save(change)) { bookmarks.apply(edit saved, change) }
     expect_same(app, model)
   }
+}
+
+test "the lines, the lists and the sheet agree with a plain model" (
+  speeches: Speeches,
+  actions: List<Action>,
+) {
+  set_time_limit(120s)
+  expect_same_throughout(speeches, actions)
+}
+
+// Few of the searches above have several forms, and last long enough to lose some.
+test "pruning and narrowing a large family agree with the model" (
+  speeches: Speeches,
+  phrase: Phrase,
+  picks: List<u8>,
+) {
+  set_time_limit(120s)
+  large: Phrases = [phrase, [Sought { term: :blood, has_star: true }], [Sought { term: :hand }]]
+  actions = picks.map(pick => match pick % 7 {
+    0..=2 => Action.form(pick / 7)
+    3..=4 => Action.neighbor(pick / 7)
+    5 => Action.speaker(pick / 7)
+    else => Action.show_all
+  })
+
+  expect_same_throughout(speeches, [Action.look_up_family(large)] + actions)
 }

@@ -1,5 +1,5 @@
-// What a query finds: its lines, and the two lists that narrow them.
-import ./family { Hit }
+// What a query finds: its lines, and the lists that narrow them.
+import ./family { Form, Hit }
 import ./parts
 import ./play { Play, Word }
 import ./ranking { Neighbor, SpeakerUse }
@@ -12,6 +12,8 @@ pub type Results {
   // Those that have been chosen are first.
   pub readonly neighbors: List<Neighbor>,
   pub readonly speakers: List<SpeakerUse>,
+  // Each of the family's forms, with its lines for the chosen neighbors and speaker.
+  pub readonly forms: List<Form>,
 }
 
 // Whether the lines are the query's, and each row of a list has the number of lines that choosing
@@ -93,7 +95,13 @@ pub fn Results.new(play: Play, query: Query, shows_little_words: Bool) -> Result
     prove row.hits == everyones.count(hit => play.words.get(hit.start)?.speaker == row.speaker)
   }
 
-  Results { query, hits, neighbors: chosen + others, speakers }
+  Results { query, hits, neighbors: chosen + others, speakers, forms: form_rows(play.words, query) }
+}
+
+// A form that's left out is still counted, to show what putting it back would add.
+fn form_rows(words: [Word], query: Query) -> List<Form> {
+  counts = family.count_forms(words, search.find(words, Query { ..query, left_out: [] }))
+  query.family.forms.map(form => Form { terms: form.terms, hits: counts.get(form.terms) else 0 })
 }
 
 // The hits that touch a part of the script.

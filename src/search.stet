@@ -7,6 +7,8 @@ pub const reach = 5
 
 pub data Query {
   family: Frozen<Family>,
+  // A hit must have none of these forms.
+  left_out: List<List<Size>> = [],
   // A hit must have all of these near it.
   neighbors: List<Size> = [],
   speaker: Size? = none,
@@ -25,6 +27,7 @@ pub spec fn is_near(words: [Word], hit: Hit, term: Int) -> Bool {
 
 pub spec fn is_wanted(words: [Word], query: Query, hit: Hit) -> Bool {
   hit.end <= words.size
+    and not query.left_out.has(hit.form(words))
     and (query.speaker is none or query.speaker == words[hit.start].speaker)
     and every term in query.neighbors { is_near(words, hit, term) }
 }
@@ -41,6 +44,7 @@ pub spec fn wanted_near(words: [Word], query: Query, term: Int) -> [Hit] {
 // Choosing a neighbor leaves just the hits that it's near.
 pub proof fn narrows_by_neighbor(words: [Word], query: Query, term: Size, narrowed: Query) {
   require narrowed.family == query.family and narrowed.speaker == query.speaker
+  require narrowed.left_out == query.left_out
   require narrowed.neighbors == query.neighbors + [term]
   claim wanted(words, narrowed) == wanted_near(words, query, term)
 
@@ -106,6 +110,7 @@ fn Query.wants(self, words: [Word], hit: Hit) -> Bool {
   claim result == is_wanted(words, self, hit)
 
   if @speaker is some(speaker) and speaker != words[hit.start].speaker { return false }
+  if @left_out.any(form => form == hit.form(words)) { return false }
   @neighbors.all(term => neighbors_of(words, hit).has(term))
 }
 
