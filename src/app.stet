@@ -27,6 +27,7 @@ pub type App {
   pub neighbor_row: Size = 0,
   pub speaker_row: Size = 0,
   pub form_row: Size = 0,
+  pub shows_forms: Bool = false,
   shows_little_words: Bool = false,
   // While a scene is open, it covers the screen that it was opened from.
   pub reader: Reader? = none,
@@ -152,6 +153,8 @@ pub fn App.toggle_speaker(edit self) {
   speaker: Size? = if found.query.speaker == selected { none } else { selected }
   @narrow_to(Query { ..found.query, speaker })
 }
+
+pub fn App.open_forms(edit self) { (@shows_forms, @form_row) = (true, 0) }
 
 // Leaves the selected form out, or puts it back.
 pub fn App.toggle_form(edit self) {

@@ -130,3 +130,9 @@ pub fn Results.title(self, play: Play) -> Text {
   if @query.speaker is some(speaker) { title.add(" by {play.speakers[speaker]}") }
   title
 }
+
+// As in "2 forms left out", if any are.
+pub fn Results.left_out_note(self) -> Text? {
+  count = @query.left_out.size
+  if count == 0 { none } else { "{count.with_noun("form", "forms")} left out" }
+}

@@ -76,7 +76,7 @@ fn help_if(is_shown: Bool, help: Str) -> Str {
 fn concordance_screen(edit app: App, found: Results) {
   ui.autofocus("lines")
   ui.row(() => {
-    lines_panel(edit app, found)
+    ui.with_size((columns, _) => lines_panel(edit app, found, columns))
     ui.column(width: :fixed(side_columns), () => {
       neighbors_panel(edit app, found)
       speakers_panel(edit app, found)
@@ -85,6 +85,8 @@ fn concordance_screen(edit app: App, found: Results) {
 
   sentence_panel(app.play.value, found, found.hits[app.line_row])
   if found.query.is_narrowed() and ui.is_pressed(:escape, help: "all") { app.show_all_lines() }
+
+  if ui.is_pressed(:char('f'), help: "forms") { app.open_forms() }
 
   // The side lists need the line of help for their own keys.
   is_on_lines = ui.has_focus("lines")
@@ -96,20 +98,39 @@ fn concordance_screen(edit app: App, found: Results) {
   if ui.is_pressed(:char('p'), help: help_if(is_on_lines, "print")) { app.request = :print }
   if ui.is_pressed(:char('/'), help: "word") { app.ask_for_word() }
   if ui.is_pressed(:char('q'), help: "quit") { ui.quit() }
+  if app.shows_forms { forms_dialog(edit app, found) }
 }
 
 // A narrower panel gives all of its room to the text.
-const min_columns_for_speakers = 70
+const min_columns_for_speakers = 72
 
-fn lines_panel(edit app: App, found: Results) {
-  ui.panel(found.title(app.play.value), width: :fill, () => ui.with_size((columns, _) => {
+// The corners of a panel's border, and the gaps between them and its title.
+const title_margin_columns = 4
+
+// A title that's too long is cut short, so the note on forms then gets a row of its own.
+fn title_rows(play: Play, found: Results, columns: Size) -> (Text, Text?) {
+  title = found.title(play)
+  note = found.left_out_note() else return (title, none)
+  whole = "{title}, {note}"
+  fits = tui.row_width([tui.Run { text: whole }]) + title_margin_columns <= columns
+  if fits { (whole, none) } else { (title, note) }
+}
+
+fn lines_panel(edit app: App, found: Results, columns: Size) {
+  (title, second_row) = title_rows(app.play.value, found, columns)
+  ui.panel(title, () => {
+    if second_row is some(note) { ui.label("  {note}", style: Style { bold: true }) }
     app.line_row = ui.list("lines", found.hits.size, app.line_row, row => {
       line(app, found, found.hits[row], columns >= min_columns_for_speakers)
     })
 
     if ui.is_pressed(:enter, help: "scene") { app.open_line() }
-    if ui.is_pressed(:tab, help: "lists") { ui.focus("neighbors") }
-  }))
+
+    // Whoever has narrowed the lines has found the lists, and Esc needs the room.
+    if ui.is_pressed(:tab, help: help_if(not found.query.is_narrowed(), "lists")) {
+      ui.focus("neighbors")
+    }
+  })
 }
 
 fn line(app: App, found: Results, hit: Hit, shows_speaker: Bool) {
@@ -220,6 +241,37 @@ fn speakers_panel(edit app: App, found: Results) {
 }
 
 fn rate(hits: Int, words: Int) -> Text { (F64(hits) * 1000.0 / F64(words)).to_fixed(1) }
+
+const form_columns = [
+  ui.TableColumn { title: "Form" },
+  ui.TableColumn { title: "", width: :fixed(8) },
+  ui.TableColumn { title: "Lines", width: :fit, align: :right },
+]
+
+fn forms_dialog(edit app: App, found: Results) {
+  ui.dialog("forms", "Forms", width: :percent(70), height: :percent(60), () => {
+    app.form_row = ui.table_list(
+      "forms",
+      form_columns,
+      found.forms.size,
+      app.form_row,
+      (row, column) => {
+        form = found.forms[row]
+        is_left_out = found.query.left_out.has(form.terms)
+        style = if is_left_out { muted } else { Style {} }
+        match column {
+          0 => ui.label(form.spelling(app.play.value), style: style)
+          1 => ui.label(if is_left_out { "left out" } else { "" }, style: Style { color: :red })
+          else => ui.label("{form.hits}", style: style, align: :right)
+        }
+      },
+    )
+
+    if ui.is_pressed(:enter, help: "leave out or put back") { app.toggle_form() }
+    if ui.is_pressed(:escape, help: "back") { app.shows_forms = false }
+    if ui.is_pressed(:char('q'), help: "quit") { ui.quit() }
+  })
+}
 
 fn scene_screen(edit app: App, reader: Reader) {
   citation = app.play.citation(app.play.sentences[reader.sentence].speech)

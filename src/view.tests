@@ -146,7 +146,7 @@ test "no keys, clicks or screen size leave a selection off its list" (
   set_time_limit(120s)
   var app = App.new(Play.new(war), []), session = ui.Session.new((Int(columns / 2), Int(rows / 8)))
   _ = render(edit session, edit app)
-  session.send_keys("\r")
+  session.send_keys(each("\r", "w* + cold war + long\r"))
   _ = render(edit session, edit app)
   for choice in choices {
     events = session.active_events()
@@ -158,7 +158,7 @@ test "no keys, clicks or screen size leave a selection off its list" (
 }
 
 test "each screen's keys fit on one line" {
-  keys = each("", "\t", "\t\r", "\t\r\t", "\t\r\t\t", "\r", "v")
+  keys = each("", "\t", "\t\r", "\t\r\t", "\t\r\t\t", "\r", "v", "f")
   rows = screen_after("blood\r{keys}").lines()
   expect rows[22].starts_with("╰") and rows[23].contains("q quit")
 }
@@ -426,4 +426,90 @@ test "while a family is typed, its forms are listed with their counts" {
 
 test "Enter looks up the whole family, whichever form is highlighted" {
   expect screen_after("hand*{down}\r").contains(`13 uses of "hand*"`)
+}
+
+// The rows of the list of forms, as in "hand 8, handle left out 1".
+fn forms_after(keys: Str) -> Text {
+  rows = screen_after("{keys}f").lines()
+  top = rows.find_where(row => row.contains("╭ Forms ")) else panic("the forms are shown")
+  rows[top + 2..top + 12]
+    .map(row => row.char_list()[13..67].map(char => "{char}").join("").words().list().join(" "))
+    .filter(row => not row.is_empty())
+    .join(", ")
+}
+
+fn title_after(keys: Str) -> Text { screen_after(keys).cut_text(" ─").0.trim_prefix("╭ ") }
+
+test "f shows the forms from the lines or either list, and Esc goes back there" {
+  keys = "hand\r{each("", "\t", "\t\t", "\t\r", "\t\r\t", "\t\r\t\t")}{down}"
+  expect screen_after(keys).lines()[23].contains("f forms")
+  expect forms_after(keys).starts_with("hand ")
+  expect frame_after("{keys}f{escape}").runs() == frame_after(keys).runs()
+}
+
+const without_handle = "hand*\rf{down}{down}\r{escape}"
+
+test "a form that's left out counts in neither the lines nor the speakers" {
+  expect forms_after("hand*\r") == "hand 8, hands 4, handle 1"
+  expect counts_after("hand*\r") == [
+    "GENTLEWOMAN 1/25", "DOCTOR 1/26", "MACBETH 6/323", "LADY MACBETH 5/283", "Whole play: 13/712",
+  ]
+  expect title_after(without_handle) == `12 uses of "hand*", 1 form left out`
+  expect counts_after(without_handle) == [
+    "GENTLEWOMAN 1/25", "DOCTOR 1/26", "LADY MACBETH 5/283", "MACBETH 5/323", "Whole play: 12/712",
+  ]
+}
+
+test "a form that's left out can still be a neighbor, and isn't highlighted in its scene" {
+  app = app_after(without_handle)
+  found = app.results else panic("it was looked up")
+  expect found.neighbors
+      .filter(row => app.play.terms[row.term].key == "handle")
+      .map(row => row.hits)
+    == [1]
+  expect highlighted_uses(frame_after("{without_handle}{down}\r").runs()[..23]) == ["hand"]
+}
+
+test "forms are counted for the chosen speaker, and Esc keeps them left out" {
+  keys = "{without_handle}\t\t{down}{down}{down}\r"
+  expect screen_after(keys).contains(`5 uses of "hand*" by MACBETH`)
+  expect forms_after(keys) == "hand 4, hands 1, handle left out 1"
+  expect title_after("{keys}\t{escape}") == `12 uses of "hand*", 1 form left out`
+  expect title_after("{keys}\t{escape}f{down}{down}\r") == `13 uses of "hand*"`
+}
+
+test "the chosen neighbor stays, and the last form with a line can't be left out" {
+  keys = "hand*\r\t\r"
+  expect title_after(keys) == `3 uses of "hand*" near "come"`
+  expect forms_after(keys) == "hand 2, hands 0, handle 1"
+  refused = "{keys}f\r{down}{down}\r"
+  expect screen_after(refused).contains(`Can't leave out "handle": no line would remain.`)
+  expect screen_after("{refused}{escape}") == screen_after("{keys}f\r{escape}")
+  expect screen_after(refused).contains(`1 use of "hand*" near "come"`)
+  expect forms_after("{refused}{escape}") == "hand left out 2, hands 0, handle 1"
+  expect forms_after("{keys}f{down}\r{escape}") == "hand 2, hands left out 0, handle 1"
+}
+
+test "shorter matches inside a form that's left out don't return" {
+  keys = "hand + hands + my hand*\r"
+  expect screen_after(keys).contains("12 uses")
+  pruned = "{keys}f{down}\r{down}{down}\r{escape}"
+  expect forms_after(pruned) == "hand 5, my hand left out 3, hands 3, my hands left out 1"
+  expect screen_after(pruned).contains("8 uses")
+  expect counts_after(pruned)[2..4] == ["LADY MACBETH 4/283", "MACBETH 2/323"]
+}
+
+test "a family's only form can't be left out" {
+  screen = screen_after("to bed + bed\rf\r")
+  expect screen.contains("5 uses") and screen.contains(`Can't leave out "to bed"`)
+}
+
+test "a new search starts afresh" {
+  expect screen_after("{without_handle}/hand*\r") == screen_after("hand*\r")
+  expect forms_after("{without_handle}/bell\r") == "bell 1"
+}
+
+test "the title shows that forms are left out, however long the search is" {
+  keys = "hand* + {"x".repeat(each(1..40))}\rf\r{escape}"
+  expect screen_after(keys).lines()[..2].any(row => row.contains(" 1 form left out"))
 }
