@@ -55,7 +55,11 @@ fn quote_from_long_play() {
   visit("long", "play.txt", [
     ("rain\r", "80,000 uses"),
     ("\t\r", "near"),
-    ("/foul\r", "Act 1, Scene 2, BOB"),
+    ("/t* + r* + the rain + snow", "80,000  the rain"),
+    ("\r", "Nobody says \"snow\""),
+    ("f", "Forms"),
+    ("\r", "160,000 uses"),
+    ("\x1b/foul\r", "Act 1, Scene 2, BOB"),
     ("\rbp", "Printed to play-quotations.txt"),
   ])
   sheet = io.read_text("long/play-quotations.txt")
