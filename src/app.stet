@@ -40,7 +40,9 @@ pub type App {
   pub notice: Text = "",
 }
   // The lines and the lists that are shown are always right for their query.
-  claim if @results is some(found) { found.value.is_true_of(@play.words) }
+  claim if @results is some(found) {
+    found.query.family.is_true_of(@play.value) and found.value.is_true_of(@play.words)
+  }
   claim every mark in @marks { mark.sentence == mark.bookmark.sentence_in(@play.value) }
 
 pub fn App.new(take play: Play, saved: [Bookmark]) -> App {
@@ -104,6 +106,7 @@ pub fn App.look_up(edit self) {
 }
 
 fn App.narrow_to(edit self, query: Query) {
+  proved require query.family.is_true_of(@play.value)
   claim @results is some(found) and found.query == query
 
   found = Results.new(@play.value, query, @shows_little_words)
@@ -158,11 +161,44 @@ pub fn App.open_forms(edit self) { (@shows_forms, @form_row) = (true, 0) }
 
 // Leaves the selected form out, or puts it back.
 pub fn App.toggle_form(edit self) {
+  // That changes only whether this form is kept, and is refused just if it has every line.
+  claim if old @results is some(before) and before.forms.get(old @form_row) is some(row) {
+    @results is some(after)
+      and after.query == Query { ..before.query, left_out: after.query.left_out }
+      and every form: List<Size> {
+        after.query.left_out.has(form)
+          == if form == row.terms {
+            not before.query.left_out.has(form)
+              and before.hits.any(hit => family.form_of(@play.words, hit) != form)
+          } else {
+            before.query.left_out.has(form)
+          }
+      }
+  }
+
+  // It never takes the last line away.
+  claim if old @results is some(before) and not before.hits.is_empty() {
+    @results is some(after) and not after.hits.is_empty()
+  }
+
   found = @results else return
   selected = found.forms[@form_row]
   before = found.query.left_out
+
+  // A form that's kept has fewer lines than there are just if some line has another form.
+  prove if not before.has(selected.terms) {
+    (selected.hits < found.hits.size)
+      == found.hits.any(hit => family.form_of(@play.words, hit) != selected.terms)
+  } by {
+    search.keeps_hits_of_form(@play.words, found.query, selected.terms)
+    prove selected.hits
+      == found.hits.count(hit => family.form_of(@play.words, hit) == selected.terms)
+  }
+
   if before.has(selected.terms) {
-    @narrow_to(Query { ..found.query, left_out: before.filter(form => form != selected.terms) })
+    query = Query { ..found.query, left_out: before.filter(form => form != selected.terms) }
+    prove if found.hits.first() is some(hit) { search.wanted(@play.words, query).has(hit) }
+    @narrow_to(query)
   } else if selected.hits < found.hits.size {
     @narrow_to(Query { ..found.query, left_out: before + [selected.terms] })
   } else {

@@ -100,7 +100,16 @@ fn count_neighbors(words: [Word], hits: [Hit]) -> Map<Size, Size> {
       (counts.get(term) else 0) == hits[..done].count(each => search.is_near(words, each, term))
     }
 
-    for term in search.neighbors_of(words, hit) { counts.get_or_insert(term, 0) += 1 }
+    near = search.neighbors_of(words, hit)
+    spec before = counts
+    for term in near {
+      invariant every other: Size {
+        (counts.get(other) else 0)
+          == (before.get(other) else 0) + Int(near.has(other) and not _rest.has(other))
+      }
+
+      counts.get_or_insert(term, 0) += 1
+    }
   }
 
   counts

@@ -26,9 +26,22 @@ pub spec fn Results.is_true_of(self, words: [Word]) -> Bool {
     and every row in @speakers {
       row.hits == search.wanted(words, Query { ..@query, speaker: row.speaker }).size
     }
+    and are_form_rows(words, @query, @forms)
+    and @forms.sum(row => if @query.left_out.has(row.terms) { 0 } else { row.hits }) == @hits.size
+}
+
+// Whether these are the family's forms in their order, each with the lines that it has if it's
+// kept.
+spec fn are_form_rows(words: [Word], query: Query, rows: [Form]) -> Bool {
+  rows.size == query.family.forms.size and every at, row in rows {
+    row.terms == query.family.forms[at].terms
+      and row.hits == search.wanted(words, Query { ..query, left_out: [] })
+        .count(hit => family.form_of(words, hit) == row.terms)
+  }
 }
 
 pub fn Results.new(play: Play, query: Query, shows_little_words: Bool) -> Results {
+  proved require query.family.is_true_of(play)
   claim result.query == query and result.is_true_of(play.words)
 
   // Every neighbor is listed, unless it's a little word that's hidden and hasn't been chosen.
@@ -100,8 +113,78 @@ pub fn Results.new(play: Play, query: Query, shows_little_words: Bool) -> Result
 
 // A form that's left out is still counted, to show what putting it back would add.
 fn form_rows(words: [Word], query: Query) -> List<Form> {
+  proved require family.are_forms(words, query.family.uses, query.family.forms)
+  claim are_form_rows(words, query, result)
+
+  // The numbers beside the forms that are kept add up to the number of lines.
+  claim result.sum(row => if query.left_out.has(row.terms) { 0 } else { row.hits })
+    == search.wanted(words, query).size
+
   counts = family.count_forms(words, search.find(words, Query { ..query, left_out: [] }))
-  query.family.forms.map(form => Form { terms: form.terms, hits: counts.get(form.terms) else 0 })
+  rows =
+    query.family.forms.map(form => Form { terms: form.terms, hits: counts.get(form.terms) else 0 })
+  spec lines = search.wanted(words, Query { ..query, left_out: [] })
+  proof adds_up(words, query, lines, rows)
+  prove every hit in lines { has_row(words, rows, hit) }
+  proof count_same(
+    lines,
+    hit => search.is_kept(words, query, hit) and has_row(words, rows, hit),
+    hit => search.is_kept(words, query, hit),
+  )
+  proof search.narrows_by_forms(words, query)
+  rows
+}
+
+spec fn has_row(words: [Word], rows: [Form], hit: Hit) -> Bool {
+  rows.any(row => row.terms == family.form_of(words, hit))
+}
+
+// No form has two rows, so the rows that are kept count each of their lines once.
+proof fn adds_up(words: [Word], query: Query, lines: [Hit], rows: [Form]) {
+  require family.are_distinct(rows)
+  require every row in rows {
+    row.hits == lines.count(hit => family.form_of(words, hit) == row.terms)
+  }
+
+  claim rows.sum(row => if query.left_out.has(row.terms) { 0 } else { row.hits })
+    == lines.count(hit => search.is_kept(words, query, hit) and has_row(words, rows, hit))
+
+  if rows.last() is some(last) {
+    earlier = rows[..rows.size - 1]
+    adds_up(words, query, lines, earlier)
+    prove every hit in lines {
+      has_row(words, rows, hit)
+          == (has_row(words, earlier, hit) or family.form_of(words, hit) == last.terms)
+        and not (has_row(words, earlier, hit) and family.form_of(words, hit) == last.terms)
+    }
+
+    if query.left_out.has(last.terms) {
+      count_same(
+        lines,
+        hit => search.is_kept(words, query, hit) and has_row(words, rows, hit),
+        hit => search.is_kept(words, query, hit) and has_row(words, earlier, hit),
+      )
+    } else {
+      count_apart(
+        lines,
+        hit => search.is_kept(words, query, hit) and has_row(words, earlier, hit),
+        hit => family.form_of(words, hit) == last.terms,
+        hit => search.is_kept(words, query, hit) and has_row(words, rows, hit),
+      )
+    }
+  }
+}
+
+proof fn count_apart(
+  hits: [Hit],
+  first: fn(Hit) -> Bool,
+  second: fn(Hit) -> Bool,
+  either: fn(Hit) -> Bool,
+) {
+  require every hit in hits { Int(either(hit)) == Int(first(hit)) + Int(second(hit)) }
+  claim hits.count(either) == hits.count(first) + hits.count(second)
+
+  if hits.size > 0 { count_apart(hits[..hits.size - 1], first, second, either) }
 }
 
 // The hits that touch a part of the script.

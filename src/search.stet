@@ -25,9 +25,13 @@ pub spec fn is_near(words: [Word], hit: Hit, term: Int) -> Bool {
   }
 }
 
+pub spec fn is_kept(words: [Word], query: Query, hit: Hit) -> Bool {
+  not query.left_out.any(form => form == family.form_of(words, hit))
+}
+
 pub spec fn is_wanted(words: [Word], query: Query, hit: Hit) -> Bool {
   hit.end <= words.size
-    and not query.left_out.has(hit.form(words))
+    and is_kept(words, query, hit)
     and (query.speaker is none or query.speaker == words[hit.start].speaker)
     and every term in query.neighbors { is_near(words, hit, term) }
 }
@@ -67,6 +71,35 @@ pub proof fn narrows_by_speaker(words: [Word], query: Query, speaker: Size) {
     hit => is_wanted(words, Query { ..query, speaker: none }, hit),
     hit => words.get(hit.start)?.speaker == speaker,
     hit => is_wanted(words, Query { ..query, speaker }, hit),
+  )
+}
+
+// Leaving forms out takes away just their hits.
+pub proof fn narrows_by_forms(words: [Word], query: Query) {
+  claim wanted(words, query)
+    == wanted(words, Query { ..query, left_out: [] }).filter(hit => is_kept(words, query, hit))
+
+  filter_twice(
+    query.family.uses,
+    hit => is_wanted(words, Query { ..query, left_out: [] }, hit),
+    hit => is_kept(words, query, hit),
+    hit => is_wanted(words, query, hit),
+  )
+}
+
+// So a form that's kept has the same hits, whichever others are left out.
+pub proof fn keeps_hits_of_form(words: [Word], query: Query, terms: List<Size>) {
+  require not query.left_out.has(terms)
+  claim wanted(words, query).count(hit => family.form_of(words, hit) == terms)
+    == wanted(words, Query { ..query, left_out: [] })
+      .count(hit => family.form_of(words, hit) == terms)
+
+  narrows_by_forms(words, query)
+  filter_twice(
+    wanted(words, Query { ..query, left_out: [] }),
+    hit => is_kept(words, query, hit),
+    hit => family.form_of(words, hit) == terms,
+    hit => family.form_of(words, hit) == terms,
   )
 }
 
