@@ -152,39 +152,7 @@ proof fn adds_up(words: [Word], query: Query, lines: [Hit], rows: [Form]) {
   if rows.last() is some(last) {
     earlier = rows[..rows.size - 1]
     adds_up(words, query, lines, earlier)
-    prove every hit in lines {
-      has_row(words, rows, hit)
-          == (has_row(words, earlier, hit) or family.form_of(words, hit) == last.terms)
-        and not (has_row(words, earlier, hit) and family.form_of(words, hit) == last.terms)
-    }
-
-    if query.left_out.has(last.terms) {
-      count_same(
-        lines,
-        hit => search.is_kept(words, query, hit) and has_row(words, rows, hit),
-        hit => search.is_kept(words, query, hit) and has_row(words, earlier, hit),
-      )
-    } else {
-      count_apart(
-        lines,
-        hit => search.is_kept(words, query, hit) and has_row(words, earlier, hit),
-        hit => family.form_of(words, hit) == last.terms,
-        hit => search.is_kept(words, query, hit) and has_row(words, rows, hit),
-      )
-    }
   }
-}
-
-proof fn count_apart(
-  hits: [Hit],
-  first: fn(Hit) -> Bool,
-  second: fn(Hit) -> Bool,
-  either: fn(Hit) -> Bool,
-) {
-  require every hit in hits { Int(either(hit)) == Int(first(hit)) + Int(second(hit)) }
-  claim hits.count(either) == hits.count(first) + hits.count(second)
-
-  if hits.size > 0 { count_apart(hits[..hits.size - 1], first, second, either) }
 }
 
 // The hits that touch a part of the script.

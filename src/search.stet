@@ -93,14 +93,6 @@ pub proof fn keeps_hits_of_form(words: [Word], query: Query, terms: List<Size>) 
   claim wanted(words, query).count(hit => family.form_of(words, hit) == terms)
     == wanted(words, Query { ..query, left_out: [] })
       .count(hit => family.form_of(words, hit) == terms)
-
-  narrows_by_forms(words, query)
-  filter_twice(
-    wanted(words, Query { ..query, left_out: [] }),
-    hit => is_kept(words, query, hit),
-    hit => family.form_of(words, hit) == terms,
-    hit => family.form_of(words, hit) == terms,
-  )
 }
 
 proof fn filter_twice(
