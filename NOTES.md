@@ -21,6 +21,7 @@
 - A form that's left out counts in neither the lines nor the side lists, and isn't highlighted in a scene. Shorter matches inside it don't return, and its word can still be a neighbor.
 - Leaving a form out keeps the chosen neighbors and speaker, and is refused, with a message, if no line would remain. A new search puts every form back.
 - The title of the lines says how many forms are left out. If that doesn't fit on the border, it goes on the row below.
+- While a neighbor or a speaker is chosen, the line of help on the lines gives Esc in place of Tab, which still works.
 - A neighbor is a single word within five spoken words of a use's own first or last word, in the same speech, and may be of the family. Neighbors rank by how many lines they're near, and the rarer word wins a tie.
 - Several neighbors can be chosen, and a line must have them all. They move to the top of their list. One speaker can be chosen at a time.
 - Choosing neighbors narrows the speakers' uses too, but their totals of words are always for the whole play.
