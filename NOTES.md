@@ -1,12 +1,18 @@
 # Notes
 
+## Open questions
+- Should `p` update a sheet that I've written in? The ticket says that a later `p` updates my sheet, but rule 6 says that printing never overwrites a file of mine. For now rule 6 wins: that file is left alone, and a new sheet is printed.
+- Should a change to my bookmarks that couldn't be saved count on the sheet? `--print` can't know of it, but it lasts for that run, and printing is the only way to keep such a quotation. For now it counts, as the exception in rule 7.
+
 ## Rules that must always hold
 1. Labels, headings, directions and margin numbers never count as spoken words. That covers a label's manner, and the speech after a label belongs to the name in it. Narration that README.md's rule makes a direction adds nothing to anyone's counts, and still shows in its scene.
 2. I see every use of my word or family, once each, in the play's order, with the use in the center. The numbers beside the forms that I've kept add up to the number of lines.
 3. Choosing a neighbor or a speaker leaves just the lines that have it, as many as the list said.
 4. Speakers are ranked by their uses relative to how much they say, and their ranks and raw counts are true for the forms that I've kept.
 5. Every printed quotation matches the script letter for letter, under the right act, scene and speaker.
-6. I don't lose a bookmark unless I remove it, and printing never overwrites a file of mine. Nothing that I do in one script loses a bookmark that it doesn't show me.
+6. I don't lose a bookmark unless I remove it, and printing never overwrites a file of mine. A sheet is mine once I've changed it. Nothing that I do in one script loses a bookmark that it doesn't show me.
+7. After I print, the file that the message names has exactly the quotations that `--print` gives, apart from changes that I was told weren't saved.
+8. A print that fails leaves my earlier sheet whole.
 
 ## Other rules
 - Case and the shape of an apostrophe don't distinguish words, but accents and endings do: "blood" doesn't find "blood's".
@@ -52,7 +58,11 @@
 - A blank line ends a sentence. A direction that interrupts a sentence stays in its quotation.
 - Printing writes plain text, to a file or to standard output. No printer is driven.
 - Quotations print in the play's order, and bookmarked sentences that follow each other in a speech print as one.
-- If the sheet's name is taken, the next is numbered, as in macbeth-quotations-2.txt.
+- A later `p` updates the sheet that I last printed for this script in this working folder, if that name is still a plain file with just what was printed. Otherwise it prints a new one, which later prints update. If a new sheet's name is taken, it's numbered, as in macbeth-quotations-2.txt.
+- A sheet that can't be read or replaced fails the print. With nothing to print, the sheet stays as it is. The warning about bookmarks that the script no longer has follows "Printed to" or "Updated".
+- A script keeps its sheet when it's edited or moved, but not if both happen between two prints. A copy, or a script with another file name, gets its own. A working folder goes by its real path, so one that's moved gets a new sheet.
+- `p` prints from the script and the bookmarks as they're saved now, so it includes another window's changes. If either can't be loaded, it prints what this window has.
+- Which sheets were printed is saved beside the bookmarks. If it can't be, the print still works, I'm told, and the sheet is updated only for that run. If that record is damaged, it's begun again.
 - Bookmarks are saved at each change, under the script's file name, in $XDG_DATA_HOME/concordance or ~/.local/share/concordance. Another window sees them when it next starts.
 - A bookmark whose sentence is no longer in the script, or is now read differently or as another speaker's, is kept and flagged, and isn't printed, unless README.md's rule leaves it to another script.
 - A script is the same file by any path or link. One that can't be looked at, as in a locked folder, counts as still there.
