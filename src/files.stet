@@ -3,9 +3,10 @@ import io
 import settings
 import ./bookmarks { Bookmark, Change }
 import ./play { Play }
+import ./sheets { Printed, Sheet }
 
 // Bookmarks aren't kept beside the script, since a class may share a read-only copy of it.
-pub type Files { data_folder: Path, script: Path, script_name: Text }
+pub type Files { data_folder: Path, script: Path, script_name: Text, last_sheet: Sheet? = none }
 
 pub fn Files.new(script: Path, script_path: Str) -> Files {
   data_folder = settings.path("XDG_DATA_HOME/concordance")
@@ -25,18 +26,9 @@ pub fn Files.save_change(self, play: Play, change: Change) {
   bookmarks.save(@bookmarks_path(), @script, play, change)
 }
 
-// Writes the sheet to the working folder, and returns its name. It never replaces a file, since a
-// student may have added notes to an earlier sheet.
-pub fn Files.save_sheet(self, sheet: Str) -> Text {
-  claim never uses files except [io.save_new]
-  claim before io.save_new(_, contents) { contents == sheet.bytes }
-
-  stem = @script_name.cut_last('.').0
-  var number = 0
-  loop {
-    number += 1
-    name = if number == 1 { "{stem}-quotations.txt" } else { "{stem}-quotations-{number}.txt" }
-    io.save_new("./{name}", sheet) catch io.Error { reason: :exists, .. } { continue }
-    return name
-  }
+// Writes the sheet to the working folder.
+pub fn Files.save_sheet(edit self, text: Str) -> Printed {
+  printed = sheets.print(@script_name.cut_last('.').0, @last_sheet, text)
+  @last_sheet = printed.sheet
+  printed
 }

@@ -21,6 +21,9 @@ Options is cli.Cli { script as "SCRIPT" }
 
 type Failure { message: LogLine }
 
+// All that lasts from one key to the next.
+type Window { app: App, files: Files }
+
 // How long the program has to finish after a signal such as SIGTERM.
 const time_to_stop = 5s
 
@@ -31,7 +34,7 @@ fn stale_warning(app: App) -> Text? {
 }
 
 // Does what the student asked for, and returns what to tell them, if anything.
-fn perform(request: Request, app: App, files: Files) -> Text {
+fn perform(request: Request, app: App, edit files: Files) -> Text {
   match request {
     :save(change) => {
       files.save_change(app.play.value, change) catch e { return "That change wasn't saved: {e}" }
@@ -43,26 +46,29 @@ fn perform(request: Request, app: App, files: Files) -> Text {
         return "There's nothing to print. Press b to bookmark a line."
       }
 
-      name = files.save_sheet(sheet) catch e { return "Nothing was printed: {e}" }
-      "Printed to {name}. {stale_warning(app) else ""}"
+      printed = files.save_sheet(sheet) catch e { return "Nothing was printed: {e}" }
+      verb = if printed.is_update { "Updated" } else { "Printed to" }
+      "{verb} {printed.sheet.name}. {stale_warning(app) else ""}"
     }
   }
 }
 
-fn run_view(edit app: App, files: Files) -> ui.Ending {
+fn run_view(edit window: Window) -> ui.Ending {
   // No key uses Alt, so Esc and a quick second key are two keys. Leaving type-ahead also lets an
   // Enter that was typed while the script loaded count as one.
   options = ui.Options { uses_alt: false, leaves_type_ahead: true }
-  ui.run(edit app, options, (edit draft, edit provider) => with ui.View = edit provider {
-    view.show(edit draft)
-    if draft.request.take() is some(request) { draft.notice = perform(request, draft, files) }
+  ui.run(edit window, options, (edit draft, edit provider) => with ui.View = edit provider {
+    view.show(edit draft.app)
+    if draft.app.request.take() is some(request) {
+      draft.app.notice = perform(request, draft.app, edit draft.files)
+    }
   })
 }
 
 // Takes over the terminal, runs the view until it ends, and then puts the terminal back.
-fn run_on_screen(edit app: App, files: Files) -> ui.Ending {
+fn run_on_screen(edit window: Window) -> ui.Ending {
   (ending, received) = terminal.full_screen(time_to_stop, screen => with ScreenIo = screen.io() {
-    run_view(edit app, files)
+    run_view(edit window)
   }) catch e {
     fail Failure { message: "can't use the terminal: {e}" }
   }
@@ -105,13 +111,14 @@ fn run(options: Options) -> u8 {
     fail Failure { message: "can't read the bookmarks in {files.bookmarks_path().display()}: {e}" }
   }
 
-  var app = App.new(loaded, saved)
+  app = App.new(loaded, saved)
   if options.print {
     print_quotations(app)
     return 0
   }
 
-  match run_on_screen(edit app, files) {
+  var window = Window { app, files }
+  match run_on_screen(edit window) {
     :quit => 0
     :interrupted => 130  // as a shell reports Ctrl-C
   }

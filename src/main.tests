@@ -1,7 +1,7 @@
 // These tests run the real main on a simulated machine.
 import extra/tui
 import server/scenarios {
-  CommandResult, HostProcess, becomes_true, run_command, start_command, write_file,
+  CommandResult, HostProcess, becomes_true, read_file, run_command, start_command, write_file,
 }
 import ./samples
 
@@ -97,7 +97,7 @@ test "a damaged file of bookmarks is reported, and left alone" with scenarios {
     press(process, "bell\rb", "That change wasn't saved")
     result = run_command("plays/macbeth.txt")
     expect result.exit_code == 1 and result.stderr.contains(bookmarks_file)
-    expect scenarios.read_file(bookmarks_file) == "my essay"
+    expect read_file(bookmarks_file) == "my essay"
   })
 }
 
@@ -109,9 +109,11 @@ test "quotations print in the play's order, and never over another file" with sc
     process = open_macbeth()
     press(process, "murky\rp", "There's nothing to print")
     press(process, "bp", "Printed to macbeth-quotations.txt")
+    expect read_file("macbeth-quotations.txt") == murky
+    write_file("macbeth-quotations.txt", murky + "My notes.")
     press(process, "/bell\rbp", "Printed to macbeth-quotations-2.txt")
-    expect scenarios.read_file("macbeth-quotations.txt") == murky
-    expect scenarios.read_file("macbeth-quotations-2.txt") == bell + murky
+    expect read_file("macbeth-quotations.txt") == murky + "My notes."
+    expect read_file("macbeth-quotations-2.txt") == bell + murky
     expect run_command("--print plays/macbeth.txt") == CommandResult { stdout: bell + murky }
   })
 }
@@ -160,7 +162,7 @@ test "an old bookmark that's now read differently is kept and flagged" with scen
     write_file(bookmarks_file, saved)
     press(open_macbeth(), "you\rbv", "The script no longer has this")
     expect not run_command("--print plays/macbeth.txt").stdout.contains(text)
-    expect scenarios.read_file(bookmarks_file) is some(kept) and kept.contains(text)
+    expect read_file(bookmarks_file) is some(kept) and kept.contains(text)
   })
 }
 
@@ -191,7 +193,7 @@ fn with_two_plays(scene: fn()) {
   })
 }
 
-fn move_folder(from: Path, to: Path) {
+fn rename(from: Path, to: Path) {
   scenarios.main_host().run_function(() => io.rename(from, to) catch e { panic("{e}") })
 }
 
@@ -209,7 +211,7 @@ test "two plays with one file name keep their own bookmarks" with scenarios {
 
 test "a bookmark survives a move, and is flagged if its sentence then changes" with scenarios {
   with_two_plays(() => {
-    move_folder("a", "c")
+    rename("a", "c")
     expect run_command("--print c/script.txt") == CommandResult { stdout: blood }
     write_file("c/script.txt", macbeth.replace("blood", "gold"))
     shown = visit("c/script.txt", "gold\rv", "1 bookmark")
@@ -264,7 +266,7 @@ fn Shelf.perform(edit self, step: Step) {
     }
     :move(from, to) if not @scripts.has(to) => {
       @scripts[to] = @scripts.swap_remove(from) else return
-      move_folder("./{from.name}", "./{to.name}")
+      rename("./{from.name}", "./{to.name}")
     }
     :mark(folder, saying) if @says(folder, saying) => {
       if @marks.swap_remove(saying) is none { @marks[saying] = folder }
@@ -309,5 +311,63 @@ test "a script has the bookmarks that a plain model gives it, however files come
         "{if is_absolute { "/here" } else { "." }}/{folder.name}/script.txt",
       )
     }
+  })
+}
+
+const sheet = "macbeth-quotations.txt"
+const second_sheet = "macbeth-quotations-2.txt"
+const down = "\x1b[B"
+
+const thick = "Make thick my blood,\nStop up th’ access and passage to remorse,\n"
+  + "That no compunctious visitings of nature\nShake my fell purpose, nor keep peace between\n"
+  + "Th’ effect and it!\n    -- Act 1, Scene 5, LADY MACBETH\n\n"
+
+const gouts =
+  "I see thee still;\nAnd on thy blade and dudgeon, gouts of blood,\nWhich was not so before.\n"
+    + "    -- Act 2, Scene 1, MACBETH\n\n"
+
+// Opens Macbeth, bookmarks the first line of "blood", and prints it.
+fn print_first_line(name: Str = sheet) -> HostProcess {
+  process = open_macbeth()
+  press(process, "blood\rbp", "Printed to {name}.")
+  expect read_file(name) == thick
+  process
+}
+
+// Presses p once the last message has gone, so that the same one can be expected again.
+fn print_again(process: HostProcess, expected: Str) {
+  process.type_text("x")
+  expect becomes_true(5s, () => not screen(process).contains("-quotations"))
+  press(process, "p", expected)
+}
+
+test "printing again updates the sheet, from any screen" with scenarios {
+  to_screen = each("", "\r", "v")
+  with_machine(() => {
+    process = print_first_line()
+    press(process, "{down}b{to_screen}p", "Updated {sheet}.")
+    expect read_file(sheet) == thick + gouts
+    print_again(process, "Updated {sheet}.")
+    expect read_file(sheet) == thick + gouts and read_file(second_sheet) is none
+  })
+}
+
+test "a sheet that's renamed is left alone, and a new one is printed" with scenarios {
+  with_machine(() => {
+    process = print_first_line()
+    rename("./{sheet}", "draft.txt")
+    process.type_text("{down}b")
+    print_again(process, "Printed to {sheet}.")
+    expect read_file(sheet) == thick + gouts and read_file("draft.txt") == thick
+    print_again(process, "Updated {sheet}.")
+  })
+}
+
+test "a sheet that had to be numbered is the one that's updated" with scenarios {
+  with_machine(() => {
+    write_file("{sheet}/essay.txt", "My essay.")
+    press(print_first_line(second_sheet), "{down}bp", "Updated {second_sheet}.")
+    expect read_file(second_sheet) == thick + gouts
+    expect read_file("macbeth-quotations-3.txt") is none
   })
 }
