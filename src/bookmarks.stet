@@ -120,12 +120,17 @@ fn is_other_file(path: Path, script: Path) -> Bool {
   }
 }
 
+// Those of the saved paths that still lead to a file other than `script`.
+pub fn other_scripts(paths: [Text], script: Path) -> Set<Text> {
+  var others = Set.of(paths)
+  others.retain(other => is_other_file(system.any_path(other), script))
+  others
+}
+
 fn load_shown(path: Path, script: Path, play: Play) -> List<Entry> {
   contents = io.read(path) catch io.Error { reason: :missing, .. } { return [] }
   saved = json.decode_saved<Saved>(contents)
-  var others = Set.of(saved.bookmarks.filter_map(entry => entry.made_on))
-  others.retain(other => is_other_file(system.any_path(other), script))
-  saved.shown_in(play, others)
+  saved.shown_in(play, other_scripts(saved.bookmarks.filter_map(entry => entry.made_on), script))
 }
 
 // The bookmarks in the file at `path` that a script shows. Two scripts may have made the same one.

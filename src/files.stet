@@ -2,11 +2,19 @@
 import io
 import settings
 import ./bookmarks { Bookmark, Change }
+import ./history { Script }
 import ./play { Play }
 import ./sheets { Printed, Sheet }
 
 // Bookmarks aren't kept beside the script, since a class may share a read-only copy of it.
-pub type Files { data_folder: Path, script: Path, script_name: Text, last_sheet: Sheet? = none }
+pub type Files {
+  data_folder: Path,
+  script: Path,
+  script_name: Text,
+  // The sheet that this run last printed, and whether the history has it.
+  last_sheet: Sheet? = none,
+  is_history_current: Bool = true,
+}
 
 pub fn Files.new(script: Path, script_path: Str) -> Files {
   data_folder = settings.path("XDG_DATA_HOME/concordance")
@@ -26,9 +34,31 @@ pub fn Files.save_change(self, play: Play, change: Change) {
   bookmarks.save(@bookmarks_path(), @script, play, change)
 }
 
-// Writes the sheet to the working folder.
-pub fn Files.save_sheet(edit self, text: Str) -> Printed {
-  printed = sheets.print(@script_name.cut_last('.').0, @last_sheet, text)
-  @last_sheet = printed.sheet
+// It has a folder of its own, where no script's bookmarks can take its name.
+fn Files.history_path(self) -> Path { "{@data_folder}/sheets/history.json" }
+
+fn Files.identify(self, play: Play) -> Script {
+  path: Text? = io.real_path(@script) catch _ { none }
+  Script { name: @script_name, path, fingerprint: sheets.fingerprint_of(play.script) }
+}
+
+// Another window may have printed since this one did. But printing mustn't depend on the history,
+// since it's the only way to keep quotations where nothing else can be saved.
+fn Files.sheet_to_update(self, play: Play) -> Sheet? {
+  if not @is_history_current { return @last_sheet }
+  history.load(@history_path(), @identify(play), @script) catch _ { @last_sheet }
+}
+
+// Writes the sheet to the working folder. It's known only to this run until `save_history`.
+pub fn Files.save_sheet(edit self, play: Play, text: Str) -> Printed {
+  printed = sheets.print(@script_name.cut_last('.').0, @sheet_to_update(play), text)
+  (@last_sheet, @is_history_current) = (printed.sheet, false)
   printed
+}
+
+pub fn Files.save_history(edit self, play: Play) {
+  sheet = @last_sheet else return
+  io.make_private_folders("{@data_folder}/sheets")
+  history.save(@history_path(), @identify(play), sheet)
+  @is_history_current = true
 }

@@ -33,6 +33,23 @@ fn stale_warning(app: App) -> Text? {
   "Left out {count.with_noun("bookmark", "bookmarks")} that the script no longer has."
 }
 
+// Returns what to tell the student.
+fn print_to_file(app: App, edit files: Files) -> Text {
+  text = app.quotation_sheet()
+  if text.is_empty() {
+    return "There's nothing to print. Press b to bookmark a line."
+  }
+
+  printed = files.save_sheet(app.play.value, text) catch e { return "Nothing was printed: {e}" }
+  var message = "{if printed.is_update { "Updated" } else { "Printed to" }} {printed.sheet.name}."
+  if stale_warning(app) is some(warning) { message.add(" {warning}") }
+  files.save_history(app.play.value) catch e {
+    message.add(" After you quit, this sheet may not be updated: {e}")
+  }
+
+  message
+}
+
 // Does what the student asked for, and returns what to tell them, if anything.
 fn perform(request: Request, app: App, edit files: Files) -> Text {
   match request {
@@ -40,16 +57,7 @@ fn perform(request: Request, app: App, edit files: Files) -> Text {
       files.save_change(app.play.value, change) catch e { return "That change wasn't saved: {e}" }
       ""
     }
-    :print => {
-      sheet = app.quotation_sheet()
-      if sheet.is_empty() {
-        return "There's nothing to print. Press b to bookmark a line."
-      }
-
-      printed = files.save_sheet(sheet) catch e { return "Nothing was printed: {e}" }
-      verb = if printed.is_update { "Updated" } else { "Printed to" }
-      "{verb} {printed.sheet.name}. {stale_warning(app) else ""}"
-    }
+    :print => print_to_file(app, edit files)
   }
 }
 

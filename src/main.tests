@@ -371,3 +371,82 @@ test "a sheet that had to be numbered is the one that's updated" with scenarios 
     expect read_file("macbeth-quotations-3.txt") is none
   })
 }
+
+test "a later run updates the sheet, unless there's nothing to print" with scenarios {
+  with_machine(() => {
+    _ = visit("plays/macbeth.txt", "blood\rbp{down}bp", "Updated {sheet}.")
+    process = open_macbeth()
+    press(process, "blood\rvdp", "Updated {sheet}.")
+    expect read_file(sheet) == gouts
+    press(process, "dp", "There's nothing to print")
+    expect read_file(sheet) == gouts and read_file(second_sheet) is none
+  })
+}
+
+test "a later run leaves alone a sheet that the student has written in" with scenarios {
+  with_machine(() => {
+    _ = visit("plays/macbeth.txt", "blood\rbp", "Printed to {sheet}.")
+    write_file(sheet, thick + "My notes.")
+    _ = visit("plays/macbeth.txt", "blood\rp", "Printed to {second_sheet}.")
+    _ = visit("plays/macbeth.txt", "blood\r{down}bp", "Updated {second_sheet}.")
+    expect read_file(sheet) == thick + "My notes." and read_file(second_sheet) == thick + gouts
+  })
+}
+
+test "the warning about a bookmark that's left out follows either message" with scenarios {
+  warning = "Left out 1 bookmark"
+  with_machine(() => {
+    _ = visit("plays/macbeth.txt", "murky\rb/bell\rbv", "2 bookmarks")
+    write_file("plays/macbeth.txt", samples.macbeth_script().replace("murky!", "murky."))
+    _ = visit("plays/macbeth.txt", "bell\rp", "Printed to {sheet}. {warning}")
+    _ = visit("plays/macbeth.txt", "bell\rp", "Updated {sheet}. {warning}")
+    expect read_file(sheet) == bell
+  })
+}
+
+test "a script keeps its own sheet through an edit or a move, and a copy doesn't" with scenarios {
+  with_two_plays(() => {
+    _ = visit("a/script.txt", "night\rp", "Printed to script-quotations.txt.")
+    write_file("a/script.txt", "{macbeth} Sleep well.")
+    _ = visit("/here/a/script.txt", "night\rp", "Updated script-quotations.txt.")
+    rename("a", "c")
+    _ = visit("b/script.txt", "night\rp", "Printed to script-quotations-2.txt.")
+    _ = visit("c/script.txt", "night\rp", "Updated script-quotations.txt.")
+    write_file("copy/script.txt", hamlet)
+    _ = visit("copy/script.txt", "night\rp", "Printed to script-quotations-3.txt.")
+    _ = visit("b/script.txt", "night\rp", "Updated script-quotations-2.txt.")
+    expect read_file("script-quotations.txt") == blood
+    expect read_file("script-quotations-2.txt") == silence
+  })
+}
+
+test "a script doesn't take back a name that another has printed to since" with scenarios {
+  with_machine(() => {
+    write_file("plays/macbeth.md", samples.macbeth_script())
+    process = print_first_line()
+    scenarios.remove_file(sheet)
+    _ = visit("plays/macbeth.md", "blood\rbp", "Printed to {sheet}.")
+    press(process, "{down}bp", "Printed to {second_sheet}.")
+    expect read_file(sheet) == thick
+  })
+}
+
+const history_folder = "/home/ann/.local/share/concordance/sheets"
+
+test "a damaged history is begun again" with scenarios {
+  with_machine(() => {
+    _ = visit("plays/macbeth.txt", "blood\rbp", "Printed to {sheet}.")
+    write_file("{history_folder}/history.json", `{"sheets":[{"fol`)
+    _ = visit("plays/macbeth.txt", "blood\rp", "Printed to {second_sheet}.")
+    _ = visit("plays/macbeth.txt", "blood\rp", "Updated {second_sheet}.")
+  })
+}
+
+test "if the history can't be saved, it says so, and updates the sheet in that run" with scenarios {
+  with_machine(() => {
+    write_file(history_folder, "not a folder")
+    process = print_first_line()
+    press(process, "{down}bp", "Updated {sheet}. After you quit")
+    expect read_file(sheet) == thick + gouts
+  })
+}

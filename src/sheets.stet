@@ -7,7 +7,7 @@ import sha256
 // A sheet's file name, and the fingerprint of what was printed there.
 pub data Sheet { name: Text, fingerprint: Text }
 
-fn fingerprint_of(contents: [u8]) -> Text { codec.hex(sha256.sha256(contents)) }
+pub fn fingerprint_of(contents: [u8]) -> Text { codec.hex(sha256.sha256(contents)) }
 
 pub fn Sheet.new(name: Str, text: Str) -> Sheet {
   Sheet { name, fingerprint: fingerprint_of(text) }

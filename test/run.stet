@@ -6,6 +6,8 @@ import settings
 import tasks
 import extra/tui
 
+const data_home = exec.EnvVar { name: "XDG_DATA_HOME", value: "../data" }
+
 // Plays the program's output on `screen`, which is a terminal emulator, until that shows `text`.
 fn wait_for(terminal: net.Conn, edit screen: tui.Pane, text: Str) {
   while not screen.frame(0).text().contains(text) {
@@ -23,7 +25,7 @@ fn visit(folder: Path, script: Str, steps: [(Str, Str)]) {
     folder,
     rows: 24,
     columns: 80,
-    settings: [exec.EnvVar { name: "XDG_DATA_HOME", value: "../data" }],
+    settings: [data_home],
     input_permit: exec.any_input(),
   }
 
@@ -80,7 +82,41 @@ fn keep_two_plays_apart() {
   visit("c", "script.txt", [("gold\rv", "no longer has")])
 }
 
+const macbeth: [u8] = embed "../samples/macbeth.txt"
+
+// What --print gives when it's run in a folder.
+fn print_in(folder: Path, script: Str) -> Text {
+  program = Env.get("PROGRAM") else panic("PROGRAM isn't set")
+  options = exec.Start { folder, settings: [data_home] }
+  exec.output(exec.any_program(program, ["--print", script]), options, timeout: 60s)
+}
+
+fn expect_sheet(folder: Str, expected: Str) {
+  sheet = io.read_text("./{folder}/macbeth-quotations.txt")
+  if sheet != expected { panic("the sheet in {folder} has {sheet}") }
+  if io.list_names("./{folder}").size != 1 { panic("{folder} has more than the sheet") }
+}
+
+fn keep_a_sheet_in_each_folder() {
+  io.make_folders("first")
+  io.make_folders("second")
+  io.save("macbeth.txt", macbeth)
+  visit("first", "../macbeth.txt", [("blood\rbp", "Printed to macbeth-quotations.txt.")])
+  one = io.read_text("first/macbeth-quotations.txt")
+  visit("second", "../macbeth.txt", [("blood\r\x1b[Bbp", "Printed to macbeth-quotations.txt.")])
+  both = print_in("first", "../macbeth.txt")
+  if not (both.starts_with(one) and one.count(" -- Act") == 1 and both.count(" -- Act") == 2) {
+    panic("it printed {one}, and then {both}")
+  }
+
+  expect_sheet("second", both)
+  expect_sheet("first", one)
+  visit("first", "../macbeth.txt", [("blood\rp", "Updated macbeth-quotations.txt.")])
+  expect_sheet("first", both)
+}
+
 fn main() {
   quote_from_long_play()
   keep_two_plays_apart()
+  keep_a_sheet_in_each_folder()
 }

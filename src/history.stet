@@ -1,0 +1,62 @@
+// The file that says which script each sheet was printed for, so that a later run can update it.
+import io
+import json { Json }
+import ./bookmarks
+import ./sheets { Sheet }
+
+// A pipe has no path, and nor has a script that was moved while it was open.
+pub data Script { name: Text, path: Text?, fingerprint: Text }
+
+// `folder` is the absolute path of the working folder.
+data Entry { folder: Text, sheet: Sheet, script: Script }
+
+// The oldest comes first.
+data History { sheets: List<Entry> = [] }
+
+History is Json { is_saved = true }
+
+// A script that's edited keeps its path, and one that's moved keeps its text. So does a copy, but
+// then the original is among `others`, the paths of the other scripts that are still there.
+fn Script.is_same(self, earlier: Script, others: Set<Text>) -> Bool {
+  is_in_place = @path is not none and @path == earlier.path
+  is_copy = earlier.path is some(path) and others.has(path)
+  @name == earlier.name and (is_in_place or (@fingerprint == earlier.fingerprint and not is_copy))
+}
+
+fn History.last_sheet(self, folder: Str, script: Script, others: Set<Text>) -> Sheet? {
+  last = try @sheets.last_where(entry => {
+    entry.folder == folder and script.is_same(entry.script, others)
+  })
+
+  last.sheet
+}
+
+// A name in a folder belongs to the last script that printed there.
+fn History.add(edit self, added: Entry) {
+  @sheets.retain(entry => entry.folder != added.folder or entry.sheet.name != added.sheet.name)
+  @sheets.push(added)
+}
+
+// A damaged history is begun again. It has none of a student's work, and without it they just get
+// a new sheet.
+fn decode(contents: [u8]) -> History {
+  json.decode_saved<History>(contents) catch _ { History {} }
+}
+
+// The sheet that was last printed for a script in the working folder.
+pub fn load(path: Path, script: Script, script_path: Path) -> Sheet? {
+  history = decode(io.read(path) catch io.Error { reason: :missing, .. } { return none })
+  folder = io.real_path(".")
+  here = history.sheets.filter(entry => entry.folder == folder)
+  others = bookmarks.other_scripts(here.filter_map(entry => entry.script.path), script_path)
+  history.last_sheet(folder, script, others)
+}
+
+pub fn save(path: Path, script: Script, sheet: Sheet) {
+  added = Entry { folder: io.real_path("."), sheet, script }
+  io.update(path, contents => {
+    var history = if contents is some(text) { decode(text) } else { History {} }
+    history.add(added)
+    json.encode(history).into_bytes()
+  })
+}
