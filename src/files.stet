@@ -9,8 +9,10 @@ import ./sheets { Printed, Sheet }
 // Bookmarks aren't kept beside the script, since a class may share a read-only copy of it.
 pub type Files {
   data_folder: Path,
-  script: Path,
+  pub readonly script: Path,
   script_name: Text,
+  // Changes that couldn't be saved last for this run.
+  unsaved: Map<Bookmark, Change> = Map(),
   // The sheet that this run last printed, and whether the history has it.
   last_sheet: Sheet? = none,
   is_history_current: Bool = true,
@@ -23,15 +25,28 @@ pub fn Files.new(script: Path, script_path: Str) -> Files {
   Files { data_folder, script, script_name: script_path.cut_last('/').1 else script_path }
 }
 
+// A script that came from a pipe can't be read again, and nor can one that has been moved.
+pub fn Files.has_script_changed(self, play: Play) -> Bool {
+  io.stat(@script)?.kind == :file and io.read(@script) != play.script.bytes
+}
+
 pub fn Files.bookmarks_path(self) -> Path { "{@data_folder}/{@script_name}.json" }
 
 pub fn Files.load_bookmarks(self, play: Play) -> List<Bookmark> {
-  bookmarks.load(@bookmarks_path(), @script, play)
+  var loaded = bookmarks.load(@bookmarks_path(), @script, play)
+  for _, change in @unsaved { bookmarks.apply(edit loaded, change) }
+  loaded
 }
 
-pub fn Files.save_change(self, play: Play, change: Change) {
+pub fn Files.save_change(edit self, play: Play, change: Change) {
+  bookmark = match change {
+    :add(changed) | :remove(changed) => changed
+  }
+
+  @unsaved[bookmark] = change
   io.make_private_folders(@data_folder)
   bookmarks.save(@bookmarks_path(), @script, play, change)
+  _ = @unsaved.swap_remove(bookmark)
 }
 
 // It has a folder of its own, where no script's bookmarks can take its name.

@@ -33,8 +33,18 @@ fn stale_warning(app: App) -> Text? {
   "Left out {count.with_noun("bookmark", "bookmarks")} that the script no longer has."
 }
 
+// What --print would load now. Another window may have changed the bookmarks since this one opened,
+// or an editor the script.
+fn reload(shown: App, files: Files) -> App {
+  has_changed = files.has_script_changed(shown.play.value)
+  current = if has_changed { load_play(files.script) } else { shown.play.value }
+  App.new(current, files.load_bookmarks(current))
+}
+
 // Returns what to tell the student.
-fn print_to_file(app: App, edit files: Files) -> Text {
+fn print_to_file(shown: App, edit files: Files) -> Text {
+  // If that fails, so would --print, and this window has the only quotations to be had.
+  app = reload(shown, files) catch _ { shown }
   text = app.quotation_sheet()
   if text.is_empty() {
     return "There's nothing to print. Press b to bookmark a line."

@@ -450,3 +450,68 @@ test "if the history can't be saved, it says so, and updates the sheet in that r
     expect read_file(sheet) == thick + gouts
   })
 }
+
+fn expect_sheet_and_print_give(quotations: Str) {
+  expect read_file(sheet) == quotations and read_file(second_sheet) is none
+  expect run_command("--print plays/macbeth.txt").stdout == quotations
+}
+
+test "two windows keep one sheet, with each other's changes, as --print gives" with scenarios {
+  with_machine(() => {
+    (first, second) = (print_first_line(), open_macbeth())
+    press(second, "bell\rbp", "Updated {sheet}.")
+    print_again(first, "Updated {sheet}.")
+    expect_sheet_and_print_give(thick + bell)
+    press(second, "vd", "1 bookmark")
+    print_again(first, "Updated {sheet}.")
+    expect_sheet_and_print_give(bell)
+  })
+}
+
+test "a script that's edited while it's open prints as --print gives it" with scenarios {
+  with_machine(() => {
+    process = open_macbeth()
+    press(process, "murky\rb/bell\rbp", "Printed to {sheet}.")
+    write_file("plays/macbeth.txt", samples.macbeth_script().replace("murky!", "murky."))
+    press(process, "p", "Updated {sheet}. Left out 1 bookmark")
+    expect_sheet_and_print_give(bell)
+  })
+}
+
+test "a window still prints once its script or its bookmarks can't be loaded" with scenarios {
+  with_machine(() => {
+    process = print_first_line()
+    match each("moved", "emptied", "damaged") {
+      "moved" => rename("plays", "old")
+      "emptied" => write_file("plays/macbeth.txt", "")
+      else => write_file(bookmarks_file, "my essay")
+    }
+
+    press(process, "{down}bp", "Updated {sheet}.")
+    expect read_file(sheet) == thick + gouts
+  })
+}
+
+test "changes that weren't saved count on the sheet, until they're changed again" with scenarios {
+  with_machine(() => {
+    process = print_first_line()
+    saved = read_file(bookmarks_file) else panic("it wasn't saved")
+    write_file(bookmarks_file, "my essay")
+    press(process, "b{down}b/bell\rbv", "2 bookmarks")
+    write_file(bookmarks_file, saved)
+    press(process, "dp", "Updated {sheet}.")
+    expect read_file(sheet) == bell
+  })
+}
+
+test "a print that fails says so, and the sheet is updated once there's room" with scenarios {
+  with_machine(() => {
+    process = print_first_line()
+    scenarios.set_disk_fault(:full)
+    press(process, "{down}bp", "Nothing was printed")
+    expect read_file(sheet) == thick
+    scenarios.set_disk_fault(:ok)
+    press(process, "p", "Updated {sheet}.")
+    expect read_file(sheet) == thick + gouts
+  })
+}
