@@ -20,7 +20,13 @@ fn Sheet.update(self, text: Str) -> Bool {
   if io.stat_no_follow(path)?.kind != :file { return false }
   found = file_changes.snapshot(path)
   if found.bytes.map(contents => fingerprint_of(contents)) != @fingerprint { return false }
-  found.replace_if_unchanged(path, text) catch io.Error { reason: :changed, .. } { return false }
+  found.replace_if_unchanged(path, text) catch e {
+    // The disk can fail once the new sheet is in place, or another window may have just printed it.
+    if (io.read(path) == text.bytes) catch _ { false } { return true }
+    if e.reason is :changed { return false }
+    fail e
+  }
+
   true
 }
 

@@ -1,5 +1,7 @@
 import file_details
+import sim
 import system { FakeDisk }
+import tasks
 
 with Fs, Disk, FileInfo, FileControl = FakeDisk.new()
 
@@ -42,4 +44,44 @@ test "a sheet that can't be replaced fails the print, and stays whole" {
   if each(true, false) { Fs.free_bytes = 0 } else { file_details.chmod("./{plain}", 0o444) }
   expect print("play", first, "Go.") fails io.Error { .. }
   expect io.list_names(".") == [plain] and io.read_text("./{plain}") == "Stay. Go."
+}
+
+fn try_to_print(last: Sheet, text: Str) -> Printed? {
+  print("play", last, text) catch _ { none }
+}
+
+// The first sheet is still there. But if a save fails and so does reading it back, there's no
+// telling whether it took effect, so one of the new texts may be there instead.
+fn expect_whole(texts: [Text]) {
+  could_read = Fs.read.calls.all(call => call.result is some(:ok(_)))
+  found = io.read_text("./{plain}")
+  expect found == "Stay. Go." or (not could_read and texts.has(found))
+}
+
+test "whatever the disk does, a print leaves the new sheet, or fails and leaves the old" {
+  set_time_limit(120s)
+  first = print_first()
+  printed = simulate(() => try_to_print(first, "Go."))
+  expect printed is none or printed?.sheet.name == plain
+  if printed is none { expect_whole(["Go."]) } else { expect io.read_text("./{plain}") == "Go." }
+}
+
+test "a power cut during an update leaves one sheet or the other, whole" {
+  first = print_first()
+  Disk.power_loss_after = each(0..12)
+  _ = try_to_print(first, "Go.")
+  Disk.restart(each(0..10))
+  expect io.read_text("./{plain}") is "Stay. Go." | "Go."
+}
+
+test "windows that print at once each get a sheet with just their own text" {
+  set_time_limit(120s)
+  first = print_first()
+  texts: List<Text> = ["Go.", "Stay.", "Come."]
+  outcomes = simulate(() => tasks.map(texts, text => try_to_print(first, text)))
+  for at, outcome in outcomes {
+    if outcome is some(printed) { expect io.read_text("./{printed.sheet.name}") == texts[at] }
+  }
+
+  if outcomes.all(outcome => outcome is none) { expect_whole(texts) }
 }
