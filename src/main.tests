@@ -515,3 +515,84 @@ test "a print that fails says so, and the sheet is updated once there's room" wi
     expect read_file(sheet) == thick + gouts
   })
 }
+
+// Each number is a sheet's, as in its name.
+type SheetNumber = Int where 1 <= it <= 3
+
+type SheetStep =
+  | print(Folder)
+  | mark_and_print(Folder)
+  | write_in(SheetNumber)
+  | delete(SheetNumber)
+
+type SheetSteps = List<SheetStep> where it.size <= 8
+
+// What's in the working folder, which script may still update each sheet, and which have a
+// bookmark.
+type Desk {
+  texts: Map<Int, Text> = Map(),
+  sheets: Map<Folder, Int> = Map(),
+  marked: Set<Folder> = Set(),
+}
+
+fn sheet_name(number: Int) -> Text {
+  if number == 1 { "script-quotations.txt" } else { "script-quotations-{number}.txt" }
+}
+
+fn Desk.print(edit self, folder: Folder, keys: Str) {
+  script = "{folder.name}/script.txt"
+  if not @marked.has(folder) {
+    _ = visit(script, keys, "There's nothing to print")
+    return
+  }
+
+  var free = 1
+  while @texts.has(free) { free += 1 }
+  verb = if @sheets.has(folder) { "Updated" } else { "Printed to" }
+  number = @sheets.get_or_insert(folder, free)
+  _ = visit(script, keys, "{verb} {sheet_name(number)}.")
+  @texts[number] = run_command("--print {script}").stdout
+}
+
+fn Desk.perform(edit self, step: SheetStep) {
+  match step {
+    :print(folder) => @print(folder, "night\rp")
+    :mark_and_print(folder) => {
+      // That bookmarks another sentence each time, so that the sheet changes.
+      @marked.add(folder)
+      printed = run_command("--print {folder.name}/script.txt").stdout.count(" -- ")
+      @print(folder, "night\r{down.repeat(printed)}bp")
+    }
+    :write_in(number) => {
+      edit text = @texts.get_or_insert(number, "")
+      text.add("My notes.")
+      write_file(sheet_name(number), text)
+      @sheets.retain((_, other) => other != number)
+    }
+    :delete(number) => {
+      if @texts.swap_remove(number) is not none { scenarios.remove_file(sheet_name(number)) }
+      @sheets.retain((_, other) => other != number)
+    }
+  }
+}
+
+test "the working folder has the sheets and the notes that a plain model gives it" (
+  steps: SheetSteps,
+) with scenarios {
+  set_time_limit(120s)
+  start: List<SheetStep> = [:mark_and_print(:a)]
+  with_machine(() => {
+    for folder in Folder.all {
+      speeches = "ANN: Good night, {folder.name}.\n".repeat(9)
+      write_file("{folder.name}/script.txt", "ACT I\n{speeches}")
+    }
+
+    var desk = Desk {}
+    for step in start + steps {
+      desk.perform(step)
+      for number in 1..=12 {
+        expect read_file(sheet_name(number)) == desk.texts.get(number)
+      }
+    }
+  })
+}

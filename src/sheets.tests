@@ -26,6 +26,14 @@ test "a sheet that the student has written in is left alone" {
   expect io.read_text("./{plain}") == edited and io.read_text("./{second}") == "Go."
 }
 
+test "notes that are saved just after the sheet was read are left alone" {
+  first = print_first()
+  io.save("./{plain}", "My notes.")
+  Fs.read.answer_next(:ok(copy "Stay. Go.".bytes))
+  expect print("play", first, "Go.").sheet.name == second
+  expect io.read_text("./{plain}") == "My notes."
+}
+
 test "a link or a folder in the sheet's place is left alone" {
   first = print_first()
   io.rename("./{plain}", "draft.txt")
