@@ -23,7 +23,23 @@ fn Script.is_same(self, earlier: Script, others: Set<Text>) -> Bool {
   @name == earlier.name and (is_in_place or (@fingerprint == earlier.fingerprint and not is_copy))
 }
 
+spec fn Entry.is_for(self, folder: Str, script: Script, others: Set<Text>) -> Bool {
+  @folder == folder and script.is_same(@script, others)
+}
+
 fn History.last_sheet(self, folder: Str, script: Script, others: Set<Text>) -> Sheet? {
+  // It's the latest that was printed in this folder for this script, and never another's.
+  claim (result is none) == @sheets.all(entry => not entry.is_for(folder, script, others))
+  claim if result is some(sheet) {
+    any at, entry in @sheets {
+      entry.sheet == sheet
+        and entry.is_for(folder, script, others)
+        and every later in at + 1..@sheets.size {
+          not @sheets[later].is_for(folder, script, others)
+        }
+    }
+  }
+
   last = try @sheets.last_where(entry => {
     entry.folder == folder and script.is_same(entry.script, others)
   })
@@ -33,6 +49,14 @@ fn History.last_sheet(self, folder: Str, script: Script, others: Set<Text>) -> S
 
 // A name in a folder belongs to the last script that printed there.
 fn History.add(edit self, added: Entry) {
+  claim @sheets.last() == added
+
+  // No other sheet is forgotten, and no other script keeps this one.
+  claim every entry: Entry {
+    is_same_file = entry.folder == added.folder and entry.sheet.name == added.sheet.name
+    @sheets.has(entry) == (entry == added or ((old @sheets).has(entry) and not is_same_file))
+  }
+
   @sheets.retain(entry => entry.folder != added.folder or entry.sheet.name != added.sheet.name)
   @sheets.push(added)
 }

@@ -1,6 +1,6 @@
 // The sheets of quotations in the working folder.
 import codec
-import file_changes
+import file_changes { Snapshot }
 import io
 import sha256
 
@@ -48,6 +48,24 @@ pub data Printed { sheet: Sheet, is_update: Bool }
 
 // Updates the last sheet if that's still there, and otherwise writes a new one.
 pub fn print(stem: Str, last: Sheet?, text: Str) -> Printed {
+  claim never uses files except [files.read, create, Snapshot.replace_if_unchanged]
+
+  // The only file that's replaced is one that was found to hold just what was last printed.
+  claim before Snapshot.replace_if_unchanged(found, _, _, _) {
+    last is some(sheet)
+      and found.bytes is some(contents)
+      and fingerprint_of(contents) == sheet.fingerprint
+  }
+
+  // Nothing is written but the text.
+  claim before Snapshot.replace_if_unchanged(_, _, contents, _) { contents == text.bytes }
+  claim before create(_, contents) { contents == text }
+
+  // An update keeps its name, and makes no second sheet.
+  claim if succeeds and result.is_update { last?.name == result.sheet.name and create never called }
+
+  claim if succeeds { result.sheet.fingerprint == fingerprint_of(text) }
+
   if last is some(sheet) and sheet.update(text) {
     return Printed { sheet: Sheet.new(sheet.name, text), is_update: true }
   }
