@@ -63,6 +63,7 @@ fn quote_from_long_play() {
     ("\r", "160,000 uses"),
     ("\x1b/foul\r", "Act 1, Scene 2, BOB"),
     ("\rbp", "Printed to play-quotations.txt"),
+    ("p", "Updated play-quotations.txt"),
   ])
   sheet = io.read_text("long/play-quotations.txt")
   if sheet != "Fair  is\r\nfoul.\n    -- Act 1, Scene 2, BOB\n\n" { panic("it printed {sheet}") }
