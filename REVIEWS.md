@@ -48,3 +48,66 @@ I saw each of these. They're stated limits, or could fairly be meant, but they c
   - Where a label is a name by itself, as in MIT's Shakespeare, the unmarked direction `To BANQUO` becomes a speaker, and takes the rest of Macbeth's speech.
   - `Scene 4a` isn't a heading, so its speeches are cited as Scene 4.
   - `don‘t` and `don´t` aren't found by "don't", though NOTES.md says that an apostrophe's shape doesn't matter.
+
+## 2027-01-08, a second look, at aea6867
+I read the code, and looked where the review above didn't. Its notation holds here, and the bugs are numbered on from its four. I saw each in the built program, on a terminal. I tried:
+- **Scripts:** labels with one space after them, captions and titles under a heading, punctuation in names, and marks or invisible characters in and around words.
+- **Loading:** 138,000 random jumbles of labels, headings, brackets and odd spaces, with no panic.
+- **Paths:** odd file names, a script from a pipe, linked data folders, and a working folder that's linked, moved, deleted or not named in UTF-8.
+- **The screen:** odd searches and families, pasting, typing ahead, Ctrl-Z, control and wide characters, and a bookmark taller than the screen.
+- **Size:** a family of 26 stars on 890,000 words, which takes 7 s to type and look up, and a speech of 180,000 words on one line.
+
+I too ran as root, so a folder that the user may not write to is still untried.
+
+### Bugs, worst first
+Only bug 12 gives a warning.
+
+**5. Where one space follows a label, ordinary speeches go to the wrong speaker, or vanish.** The program reads the other speeches of such a script properly, and README.md names no such limit.
+- Input: `ACT I // HAMLET Is he mad? // GRAVEDIGGER Yes. You sent him to England. // HAMLET Why was he sent? // GRAVEDIGGER Because he was mad.` Quote "England".
+- Right: `You sent him to England.` under `Act 1, GRAVEDIGGER`, in a play of 17 words. It gives that with two spaces after each label.
+- It did: the same under `Act 1, HAMLET`, with 18 words, one of them the label.
+- With `BARNARDO 'Tis now struck twelve.` among such labels, it says `Nobody says "twelve" in this play.` `BARNARDO He.` is lost too, and `BARNARDO “Stand,” I say.` is printed, label and all, as FRANCISCO's, who spoke before.
+
+**6. Captions such as `Setting:`, `Time:` and `At Rise:` become speakers, and their directions count as spoken.**
+- Input: `ACT I // Setting: A dark kitchen. // Time: Late at night. // At Rise: Ann is washing a knife. // ANN: It is so dark in here tonight. // BOB: Put the knife down. // ANN: No.` Quote "knife".
+- Right: one use, by BOB, in a play of 12 words and 2 speakers, as it gives if the captions are in capitals. SPEC.md says that directions never count as spoken words, and README.md that a character such as TIME needs an entrance.
+- It did: two uses, 23 words and 5 speakers, and printed `Ann is washing a knife.` under `Act 1, At Rise`. For "night", the only speaker is "Time".
+
+**7. Some more labels are missed, and their speeches are cited as the speaker's before.** Neither is among README.md's limits.
+- Input: `ACT I // ANN: Who did it? // JAMES' MOTHER: I killed him. // ANN: Why?` Quote "killed".
+- Right: `I killed him.` under `Act 1, JAMES' MOTHER`, with 7 words and 2 speakers. `JAMES'S MOTHER:` works.
+- It did: `JAMES' MOTHER: I killed him.` under `Act 1, ANN`, with 9 words and 1 speaker. `"DOC":` goes the same way.
+- Input: `ACT I // Macb. If we should fail? // Lady M. Peace: we shall not fail. // Macb. Go on. // Lady M. Come to bed.` Quote "peace".
+- Right: `Peace: we shall not fail.` under `Act 1, Lady M`, with 14 words, as it gives with a comma for the colon.
+- It did: the same under `Act 1, Macb`, with 16 words.
+
+**8. A setting that begins with a number makes up a scene for the citations.**
+- Input: `ACT II // SCENE: 1692. A bedroom in Salem. // ANN: Who is there? // BOB: I am home.` Quote "home".
+- Right: `Act 2, BOB`. NOTES.md says that citations leave out a scene that the script doesn't give.
+- It did: `Act 2, Scene 1692, BOB`. `SCENE: 10 Downing Street.` gives Scene 10, and `SCENE: SIX MONTHS LATER` gives Scene 6, which a student wouldn't notice.
+
+**9. A soft hyphen or italics inside a word hides that use.** NOTES.md's rule 2 says that I see every use.
+- Input: `ACT I // ANN: It was mur-der. // BOB: It was no murder.`, with an invisible soft hyphen (U+00AD) for the `-`, as text from a web page may have. Look up "murder".
+- Right: two uses, in a play of 7 words. It did: just BOB's, with 8 words.
+- Likewise, in `ACT I // ANN: _You_'re mad. // BOB: No, you're mad.`, which has Project Gutenberg's italics, "you're" finds just BOB's.
+
+**10. A quotation loses the sign that begins it, or takes the next one's.** NOTES.md says that a quotation is the sentence around the word.
+- Input: `ACT I // ANN: $500 is all I have. // BOB: No.` Quote "all".
+- Right: `$500 is all I have.` It did: `500 is all I have.`
+- In `ANN: I know. *Never* again.`, "know" prints as `I know. *`.
+
+**11. An initial ends a quotation,** as a rank does in bug 4.
+- Input: `ACT I // ANN: I never met J. B. Priestley at all. // BOB: No.` Quote "met".
+- Right: the whole sentence. It did: `I never met J.`
+
+**12. Bookmarks can't be saved from the home folder, if their folder is a link that leads out of it.**
+- Input: with XDG_DATA_HOME unset, bookmark a line and quit. Move ~/.local/share/concordance, or ~/.local/share, out of the home folder, and leave a link to it. Start with the home folder as the working folder, and bookmark another line.
+- Right: it's saved, as it is from a working folder outside the home folder. The user may write there.
+- It did: `That change wasn't saved: … access is denied`. `p` then prints, but can't record its sheet.
+
+### For the owner to decide
+- **Speakers whose names begin alike can't be told apart in the ranking.** ANTIPHOLUS OF SYRACUSE and ANTIPHOLUS OF EPHESUS are both `ANTIPHOLUS O…`, even at 200 columns, until one is chosen.
+- **A scene's title in capitals becomes a speaker.** In `SCENE THREE // THE POKER NIGHT // Four men sit at cards. // ANN: …`, the direction is counted, ranked and printed as THE POKER NIGHT's.
+- **`First Clown.` isn't a label among ones like `HAMLET.`,** however often it comes, though each word has the capital that README.md asks for. His speeches are cited as Hamlet's.
+- **`--- ACT II ---` and `FINAL SCENE` aren't headings,** so their speeches are cited under the act or scene before.
+- **Renaming the working folder leaves the sheet with the plain name out of date,** and starts a numbered one. NOTES.md states this, but it's what the ticket complained of.
