@@ -42,3 +42,41 @@ test "every sentence of the sample prints as it's written, under its own citatio
     expect citation == "{citation_by_eye(script[..position])}\n\n"
   }
 }
+
+// In `script`, " // " stands for a blank line, and " / " for a line break.
+fn play_of(script: Str) -> Play {
+  Play.new(script.replace(" // ", "\n\n").replace(" / ", "\n"))
+}
+
+// What each use of a word prints as, on one line.
+fn quoted(play: Play, word: Str) -> List<Text> {
+  uses = List.filled_by(play.words.size, at => Size(at)).filter(at => play.key_of(at) == word)
+  uses.map(at => {
+    text = sheet(play, passages(play, Set.of([play.sentence_of(at)])))
+    text.trim_end().replace("\n    -- ", " -- ").replace("\n", " / ")
+  })
+}
+
+test "a speech of one word and a period may follow a label and one space" {
+  play = play_of(
+    "ACT I // HAMLET Is he mad? // GRAVEDIGGER Yes. You sent him to England."
+      + " // HAMLET Why was he sent? // GRAVEDIGGER Because he was mad."
+  )
+  expect quoted(play, "england") == ["You sent him to England. -- Act 1, GRAVEDIGGER"]
+  expect quoted(play, "gravedigger").is_empty()
+  expect (play.words.size, play.speakers.size) == (17, 2)
+}
+
+test "a speech that begins with a mark may follow a label and one space" {
+  play = play_of(
+    "ACT I // FRANCISCO You come most carefully. // BARNARDO 'Tis now struck twelve."
+      + " // FRANCISCO Who goes there? // BARNARDO He. // FRANCISCO Give you good night."
+      + " // BARNARDO “Stand,” I say. // FRANCISCO I am sick at heart."
+      + " // BARNARDO Well, good night. // BARNARDO exits with a torch."
+  )
+  expect quoted(play, "twelve") == ["'Tis now struck twelve. -- Act 1, BARNARDO"]
+  expect quoted(play, "he") == ["He. -- Act 1, BARNARDO"]
+  expect quoted(play, "stand") == ["“Stand,” I say. -- Act 1, BARNARDO"]
+  expect quoted(play, each("barnardo", "torch")).is_empty()
+  expect (play.words.size, play.speakers.size) == (27, 2)
+}
