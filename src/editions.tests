@@ -10,6 +10,8 @@ table Edition | before: Str    | after: Str | indent: Str | between: Str | has_c
   wilde       | ""             | ".  "      | ""          | "\n\n"       | false
   ibsen       | "_"            | "_. "      | ""          | "\n\n"       | false
   folger      | ""             | "  "       | ""          | "\n\n"       | true
+  pasted      | ""             | " "        | ""          | "\n\n"       | true
+  packed      | ""             | " "        | ""          | "\n"         | true
   moby        | ""             | "\t"       | ""          | "\n\n"       | true
   tabbed      | ""             | "\t"       | "\t"        | "\n\n"       | true
   hanging     | "  "           | ". "       | "    "      | "\n"         | true
@@ -257,6 +259,7 @@ fn Turn.is_ambiguous(self, edition: Edition, pause: Pause, sentence: Sentence) -
     :wilde => is_like_label(sentence)
     :ibsen => sentence is :known(:name)
     :casual | :handout => sentence is :known(:addressed)  // A later colon would end a manner.
+    :pasted | :packed => sentence is :known(:russian)     // "В" could be a name, or the end of one.
     else => false
   }
 
@@ -267,6 +270,7 @@ fn Turn.is_ambiguous(self, edition: Edition, pause: Pause, sentence: Sentence) -
     :paragraph =>
       is_label or edition is :tabbed or @more.any(((_, each)) => is_like_direction(each))
     :own_line | :cue => is_label or is_cue
+    :line if edition.after == " " => is_label or is_cue
     else => is_cue
   }
 }
@@ -333,7 +337,10 @@ fn Book.divide(edit self, division: Division) {
 
 fn Book.write_speech(edit self, turn: Turn) {
   edition = @printing.edition
-  name: Text = if edition.has_capitals { unicode.upper(turn.role.title) } else { turn.role.title }
+
+  // With one space after her name, the I of "ELIZABETH I" is taken for speech.
+  role: Role = if edition.after == " " and turn.role is :queen { :king } else { turn.role }
+  name: Text = if edition.has_capitals { unicode.upper(role.title) } else { role.title }
   @turn_page()
   @write("{edition.before}{name}{edition.after}")
   @write_in_speech(turn.opening.written)
@@ -617,6 +624,7 @@ test "whatever is in parentheses beside a name is a direction" {
 
 test "parentheses after a label may still be spoken" {
   edition = each(Edition.all)
+  if edition.after == " " { return }  // There, they're beside the name.
   book = Book.new(Printing { edition }, [plain_turn])
   found = readings_of(book.script.replace("Blood will", "(If I may say so) blood will"))
   expect found.map(reading => reading.words) == ["if i may say so blood will have blood"]

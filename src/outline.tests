@@ -572,3 +572,46 @@ test "a label may follow a direction on its line" {
   expect summary(script)
     == [" ANN: it is open", " CARL: the bridge is down", " ANN: is it", " CARL: yes"]
 }
+
+const openings = """
+  Yes. Go.|He.|I.|O.|NO.|NO I will not.|I AM Ann.|GET OUT!|MURDER. Most foul.|Horatio
+  Well: go.|Horatio, truly: go.|O, Horatio.|'Tis late.|'tis late.|“Stand,” I say.|“stand,” I say.
+  _Never_ again.|...and then?|— and then?|12 men came.|1601.|He enters.|Yes (softly) go.|(low) Go.
+  """.replace("\n", "|")
+  .split('|')
+  .map(opening => "{opening}")
+
+test "one space after a label reads as two do, however the speech begins" {
+  (name, between) = (each("BOB", "LADY GREY", "GUARD 2", "K. HENRY"), each("\n", "\n\n"))
+  for opening in openings {
+    speeches: List<Text> = [
+      "ACT I",
+      "ANN~Who is it?",
+      "{name}~It is I.",
+      "LADY~Come in.",
+      "{name}~{opening}",
+      "ANN~Go on.",
+    ]
+    script = speeches.join(between)
+    expect summary(script.replace("~", " ")) == summary(script.replace("~", "  "))
+  }
+}
+
+test "with one space after labels, a name before a verb begins a direction" {
+  name = each("ANN", "LADY GREY", "GUARD 2", "ANN & LADY GREY", "THE OLD MAN")
+  verb = each("exits.", "exits with a torch.", "_takes a torch._")
+  script = "ANN Who is it?\n\nLADY GREY It is I.\n\nGUARD 2 Halt there!\n\n{name} {verb}"
+  expect summary(script) == [" ANN: who is it", " LADY GREY: it is i", " GUARD 2: halt there"]
+}
+
+test "one space may follow a label that's usually on a line of its own" {
+  expect summary(
+    "ANN\nWho?\n\nBOB\nIt is I.\n\nANN 'Tis late.\n\nBOB Yes. Go.\n\nANN\nNo!\nNOT Eve."
+  )[2..] == [" ANN: tis late", " BOB: yes go", " ANN: no not eve"]
+}
+
+test "a name that's partly in capitals stays whole where labels don't have one space" {
+  (name, mark) = (each("TV Announcer", "PC Jones", "3rd Lord"), each(". ", ": ", "\n"))
+  script = "{name}{mark}Go on.\n\nAnn{mark}Who is it?\n\n{name}{mark}It is I."
+  expect summary(script) == [" {name}: go on", " Ann: who is it", " {name}: it is i"]
+}
