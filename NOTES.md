@@ -34,6 +34,7 @@
 - Speakers who never use the word aren't listed. There's no minimum size of part, and ties go by first use.
 - Labels that differ only in case are one speaker. "ALL" and "ROSS and ANGUS" are speakers of their own.
 - For a label, a line opens a paragraph if it comes after a blank line, a heading or a direction.
+- Where one space follows most labels, a speech may begin with a capital, a quotation mark, an apostrophe, an ellipsis, a dash or a direction. A number, or a mark that stands apart, needs a name that has another label. The longest name in capitals wins, unless a shorter one has another label and the longer goes on with a word such as "NO".
 - In a script whose labels end in a colon, a name in capitals may have a manner on any line that isn't in brackets. If blank lines separate the speeches, the line before mustn't break off in mid-sentence. In other scripts, only a short and evident manner counts, as in "NURSE, calling:".
 - A manner doesn't run past a blank line, or end at a colon in brackets or parentheses. It runs on to a line that looks like a label only from one that breaks off in mid-sentence. With no blank lines between speeches, a label of the usual form wins unless it follows a word such as "to" or "Mrs.".
 - A comma joins names only after a word in capitals, so "Ross, Angus:" is Ross with a manner.

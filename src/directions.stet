@@ -164,7 +164,7 @@ fn is_in_italics(text: Str) -> Bool {
 }
 
 // True of "Nora hides the macaroons", but not of "Nora is hiding them" or "Nora, yes".
-fn narrates(line: Str, names: Set<Text>) -> Bool {
+pub fn narrates(line: Str, names: Set<Text>) -> Bool {
   found = words.find(line, Span { start: 0, end: line.size })
   keys = found.map(word => words.key(word.text_in(line)))
   verb = keys.find_where(key => key != "the" and not names.has(key)) else return false

@@ -1,10 +1,11 @@
 // Finding speaker labels. One line can't show whether "Horatio." names a speaker or is spoken, so
 // this finds candidates, and then judges each by the habits of the whole script.
+import ./directions
 import ./span { Span }
 import ./words
 
 // What sets a name off from its speech. `gap` is a line break, a tab, two spaces or a direction.
-type Ending = period | colon | gap | space
+pub type Ending = period | colon | gap | space
 
 data Form { is_in_capitals: Bool, ending: Ending }
 
@@ -177,6 +178,11 @@ fn leading_names(line: Str, characters: Set<Text>) -> List<(Span, Str)> {
   names
 }
 
+// The I of "HAMLET I die" is spoken, though it's in capitals.
+fn is_always_capital(word: Str) -> Bool {
+  word is "I" | "O" | "A" or words.key(word).starts_with("i'")
+}
+
 // `below` is the next few lines, in which a direction beside the name may close.
 pub fn parse(line: Str, below: Str = "", characters: Set<Text> = Set()) -> Candidate? {
   // The longest name wins, so that "MRS. LINDE." isn't taken for "MRS."
@@ -186,13 +192,8 @@ pub fn parse(line: Str, below: Str = "", characters: Set<Text> = Set()) -> Candi
     (ending, size) = parse_ending(line[found.end..], below) else continue
     form = Form { is_in_capitals: is_name_in_capitals(name), ending }
 
-    // Only its capitals set a name off from one space, and the I of "HAMLET I die" is spoken.
-    if ending is :space
-        and (not form.is_in_capitals
-          or last_word is "I" | "O" | "A"
-          or words.key(last_word).starts_with("i'")) {
-      continue
-    }
+    // Only its capitals set a name off from one space.
+    if ending is :space and (not form.is_in_capitals or is_always_capital(last_word)) { continue }
 
     // "K. HENRY." and "M. Jourdain:" are labels, but "K. Tomorrow." is K's speech.
     is_sure = ending is :colon or (form.is_in_capitals and ending is not :space)
@@ -210,6 +211,86 @@ pub fn parse(line: Str, below: Str = "", characters: Set<Text> = Set()) -> Candi
   }
 
   longest
+}
+
+// Whether this could be what a speaker says after one space, as "exits with a torch" couldn't. What
+// begins with a digit or a loose mark needs a name that's known.
+fn may_be_speech(text: Str, is_known: Bool) -> Bool {
+  first = words.find(text, Span { start: 0, end: text.size }).first() else return is_known
+  (marks, word) = (text[..first.start].trim_chars(emphasis), first.text_in(text))
+  match marks {
+    "" => words.is_capitalized(word) or (is_known and word[0].is_digit())
+    "'" | "’" | "‘" | "..." | "…" | "—" | "--" => true
+    "& " => false
+    else => is_known or (words.is_capitalized(word) and not marks.has(' '))
+  }
+}
+
+// Whether what follows this label begins as "NO, I won't" does, with a word that's seldom a name's.
+pub fn Candidate.precedes_interjection(self, line: Str) -> Bool {
+  words.split(line[@size..]).first() is some(word)
+    and (is_always_capital(word) or interjections.has(words.key(word)))
+}
+
+// Whether its name could go on, as the one in "LADY MACBETH, alone" does.
+pub fn Candidate.precedes_capitals(self, line: Str) -> Bool {
+  words.is_capitalized(line[@size..].trim_start())
+    and words.split(line[@size..]).first() is some(word)
+    and words.is_in_capitals(word)
+    and not is_always_capital(word)
+}
+
+// Reads a line as if one space set off its label, so "GRAVEDIGGER Yes." isn't all a name.
+// `speakers` has the names that are known so far.
+pub fn parse_before_space(
+  line: Str,
+  below: Str,
+  characters: Set<Text>,
+  speakers: Set<Text>,
+) -> Candidate? {
+  var longest: Candidate? = none
+  for (found, last_word) in leading_names(line, characters) {
+    name = found.text_in(line)
+    if not is_name_in_capitals(name) { break }
+    if words.key(name) == name { continue }  // The "3rd" of "3rd Lord" has no capitals.
+    is_known = speakers.has(words.key(name))
+    is_exclaimed = longest is some(shorter) and shorter.precedes_interjection(line)
+    if longest is some(shorter) and speakers.has(words.key(shorter.name)) {
+      if is_exclaimed { break }
+      if not is_known { continue }
+    }
+
+    rest = line[found.end..].trim_start_chars(emphasis)
+    ending = parse_ending(rest, below).map(((mark, _)) => mark)
+    is_spoken = match ending {
+      // A direction may begin the speech.
+      some(:gap) => not (rest.is_blank() or rest.starts_with("\t") or rest.starts_with("  "))
+      some(:period | :colon) => false
+      else => rest.strip_prefix(" ") is some(speech) and may_be_speech(speech, is_known)
+    }
+
+    if is_spoken {
+      if is_always_capital(last_word) and ending != :gap { continue }
+      longest = Candidate {
+        name,
+        size: line.size - rest.size,
+        form: Form { is_in_capitals: true, ending: :space },
+        indent: indent(line),
+        has_manner: false,
+        is_emphasized: is_emphasized(line),
+      }
+    } else if is_known
+        or ending == :gap
+        or (not is_exclaimed and (ending is not none or narrates(line, name))) {
+      longest = none  // All of this is a name, as in "LADY MACBETH exits slowly."
+    }
+  }
+
+  longest
+}
+
+fn narrates(line: Str, name: Str) -> Bool {
+  directions.narrates(line, Set.of(words.keys(name))) and not directions.sounds_spoken(line)
 }
 
 // Reads a label such as "K. Hen.", which `parse` takes for K's.
@@ -253,6 +334,8 @@ pub fn parse_phrase(line: Str, below: Str) -> Candidate? {
 pub fn Candidate.with_size(self, size: Size) -> Candidate { Candidate { ..self, size } }
 
 pub fn Candidate.is_in_capitals(self) -> Bool { @form.is_in_capitals }
+
+pub fn Candidate.ending(self) -> Ending { @form.ending }
 
 // Whether it looks more like a label than a short sentence such as "Tomorrow." does.
 pub fn Candidate.stands_out(self) -> Bool { @form.is_in_capitals or @form.ending is :colon }
@@ -353,6 +436,10 @@ pub fn Habits.with_colons() -> Habits {
 }
 
 pub fn Habits.has_colons(self) -> Bool { @form.ending is :colon }
+
+pub fn Habits.has_single_spaces(self) -> Bool { @form.ending is :space }
+
+pub fn Habits.has_gaps(self) -> Bool { @form.ending is :gap }
 
 // Whether its labels look like "Exe." or "Jack."
 pub fn Habits.looks_like_sentences(self) -> Bool {

@@ -80,7 +80,8 @@ fn resized(kind: Kind, plain: Str, original: Str) -> Kind {
 
 fn guess(script: Str) -> List<Line> {
   var lines = first_guesses(script)
-  mark_entrants_labels(script, edit lines)
+  characters = entrants(script, lines)
+  mark_entrants_labels(script, edit lines, characters)
   bracketed = sure_brackets(script, lines)
   for edit line in lines {
     if line.begins_inside(bracketed) { line.kind = :text }
@@ -93,7 +94,7 @@ fn guess(script: Str) -> List<Line> {
   apparatus.mark_gutenberg_notices(script, edit lines)
   apparatus.mark_cast_lists(script, edit lines, bracketed)
   mark_prologue_speakers(script, edit lines)
-  settle_labels(script, edit lines, bracketed)
+  settle_labels(script, edit lines, bracketed, characters)
   unmark_titles(script, edit lines)
   mark_bare_directions(script, edit lines)
   narration.mark(script, edit lines)
@@ -153,12 +154,15 @@ fn mark_bracketed_headings(script: Str, edit lines: [Line], enclosed: [Span]) {
   }
 }
 
-// "SILENCE." and "AUTHOR:" may be labels after all, if someone of that name enters.
-fn mark_entrants_labels(script: Str, edit lines: [Line]) {
+fn entrants(script: Str, lines: [Line]) -> Set<Text> {
   cues = lines.filter(line => line.kind is :direction).map(line => line.span)
-  characters = Set.of(
+  Set.of(
     (cues + enclosures(script, lines)).flat_map(cue => directions.entrants(cue.text_in(script)))
   )
+}
+
+// "SILENCE." and "AUTHOR:" may be labels after all, if someone of that name enters.
+fn mark_entrants_labels(script: Str, edit lines: [Line], characters: Set<Text>) {
   for edit line in lines {
     if line.kind is :direction | :text
         and labels.parse(line.span.text_in(script), text_below(script, line.span), characters)
@@ -331,8 +335,9 @@ pub fn habits_and_contents(script: Str, lines: [Line], enclosed: [Span]) -> (Hab
 
 // Turns the candidates that aren't labels into text, finds the labels that have a manner, and sets
 // the front matter aside.
-fn settle_labels(script: Str, edit lines: List<Line>, bracketed: [Span]) {
+fn settle_labels(script: Str, edit lines: List<Line>, bracketed: [Span], characters: Set<Text>) {
   enclosed = span.merged(enclosures(script, lines) + bracketed)
+  names.mark_single_spaces(script, edit lines, enclosed, characters)
   names.join_initials(script, edit lines, enclosed)
   names.mark_phrases(script, edit lines, enclosed)
   found = candidates(script, lines, enclosed)

@@ -44,6 +44,80 @@ fn repeated_names(found: [(Size, Candidate, Position)]) -> Set<Text> {
   repeated
 }
 
+// What shows how a script writes its labels, when these lines could have one space after theirs.
+// "GRAVEDIGGER Yes." and "ANN [rising]" show nothing, but "TV Announcer." does if it comes twice.
+fn spacing_evidence(
+  script: Str,
+  lines: [Line],
+  enclosed: [Span],
+  spaced: [(Size, Candidate, Position)],
+) -> List<(Size, Candidate, Position)> {
+  repeated = repeated_names(layout.candidates(script, lines, enclosed))
+  shown = spaced.filter_map(((at, candidate, place)) => {
+    :label(plain) = lines[at].kind else return (at, candidate, place)
+    if plain.ending() is :space or plain.size < candidate.size { return (at, candidate, place) }
+    is_name = plain.stands_out()
+      or (repeated.has(words.key(plain.name))
+        and not candidate.precedes_interjection(lines[at].span.text_in(script)))
+    if is_name and plain.size > candidate.size { (at, plain, place) } else { none }
+  })
+
+  (others(script, lines, enclosed, spaced) + shown).sorted_by(((at, _, _)) => at)
+}
+
+// Where one space follows the labels, a name in capitals is one whatever its speech begins with.
+// `characters` has the names that enter.
+pub fn mark_single_spaces(
+  script: Str,
+  edit lines: [Line],
+  enclosed: [Span],
+  characters: Set<Text>,
+) {
+  spaced = find(script, lines, enclosed, (line, below) => {
+    labels.parse_before_space(line, below, characters, Set())
+  })
+
+  if spaced.is_empty() { return }
+
+  evidence = spacing_evidence(script, lines, enclosed, spaced)
+  heading = lines.find_where(line => line.kind is :heading(_)) else 0
+  is_unopposed =
+    evidence.all(((at, _, _)) => at < heading) and spaced.any(((at, _, _)) => at >= heading)
+  habits = layout.habits_from(evidence, lines)
+  if is_unopposed or (habits is some(usual) and usual.has_single_spaces()) {
+    whole = spaced.filter(((at, candidate, _)) => {
+      not candidate.precedes_capitals(lines[at].span.text_in(script))
+    })
+
+    sure = whole + evidence.filter(((_, candidate, _)) => candidate.ending() is :gap)
+    speakers = Set.of(sure.map(((_, candidate, _)) => words.key(candidate.name)))
+    reread_with_spaces(script, edit lines, characters, speakers)
+  } else if habits is some(usual) and usual.has_gaps() {
+    // A label that's usually on a line of its own may have one space where it isn't.
+    for (at, candidate, place) in spaced {
+      is_label = lines[at].kind is :label(plain) and usual.accepts(plain, place)
+      if not is_label and usual.accepts(candidate, place) { lines[at].kind = :label(candidate) }
+    }
+  }
+}
+
+fn reread_with_spaces(script: Str, edit lines: [Line], characters: Set<Text>, speakers: Set<Text>) {
+  for edit line in lines {
+    (text, below) = (line.span.text_in(script), layout.text_below(script, line.span))
+    match (line.kind, labels.parse_before_space(text, below, characters, speakers)) {
+      (:text | :label(_), some(candidate)) => line.kind = :label(candidate)
+      (:label(plain), none) if plain.ending() is :space => line.kind = :text
+      // "ANN He enters." has the wording of a direction.
+      (:direction, some(candidate))
+        if speakers.has(words.key(candidate.name))
+          and not candidate.precedes_capitals(text)
+          and words.keys(text[candidate.size..]) is [_, "enters" | "exits"] =>
+            line.kind = :label(candidate)
+      else => {}
+    }
+  }
+}
+
 // Where labels look like "Exe.", "K. Hen." is one name, unless K is a label by itself somewhere.
 pub fn join_initials(script: Str, edit lines: [Line], enclosed: [Span]) {
   joined = find(script, lines, enclosed, labels.parse_initial_and_word)
@@ -121,7 +195,14 @@ pub fn split_after_directions(
     if line.kind is not :text { continue }
     rest = Span { ..line.span, start: after_directions(script, line.span, enclosed) else continue }
     text = rest.text_in(script)
-    plain = labels.parse(text, layout.text_below(script, rest), speakers)
+    below = layout.text_below(script, rest)
+    spaced = if habits.has_single_spaces() {
+      labels.parse_before_space(text, below, speakers, speakers)
+    } else {
+      none
+    }
+
+    plain = spaced else labels.parse(text, below, speakers)
     with_manner = if habits.has_colons() { habits.parse_with_manner(text, text.size) } else { none }
     candidate = with_manner else plain else continue
     if candidate.is_in_capitals()
