@@ -615,3 +615,117 @@ test "a name that's partly in capitals stays whole where labels don't have one s
   script = "{name}{mark}Go on.\n\nAnn{mark}Who is it?\n\n{name}{mark}It is I."
   expect summary(script) == [" {name}: go on", " Ann: who is it", " {name}: it is i"]
 }
+
+table Title | written: Str {
+  nothing   | ""
+  plain     | "OLD "
+  rank      | "CMDR. "
+  rare_rank | "LIEUT. "
+  ranks     | "ASST. COMM. "
+  initials  | "P.C. "
+  with_i    | "D.I. "
+  unspaced  | "MR."
+  owner     | "JAMES' "
+}
+
+table Surname | written: Str {
+  plain       | "JONES"
+  hyphenated  | "SMITH-JONES"
+  numbered    | "WITCH 2"
+  juror       | "JUROR NO. 8"
+  number      | "NO. 3"
+}
+
+table Beside | written: Str {
+  nothing    | ""
+  direction  | " (rising)"
+  evident    | ", rising"
+  comma      | ", with a cry of\nthe soul"
+  dash       | " - he is a little embarrassed"
+  long_dash  | "—softly"
+  typed_dash | "--to Ann, who\nis there"
+}
+
+type Names = List<(Title, Surname)> where 1 <= it.size <= 2
+
+test "a speech belongs to all of the name before its colon" (
+  is_spaced: Bool,
+  turns: List<(Names, Beside, Saying)>,
+) {
+  var speeches: List<Text> = ["ACT I", "ANN: Go."], expected: List<Text> = ["1 ANN: go"]
+  for (names, beside, saying) in turns {
+    name = names.map(((title, surname)) => "{title.written}{surname.written}").join(", ")
+    speeches.push("{name}{beside.written}: {saying.written}")
+    expected.push("1 {name}: {saying.spoken}")
+  }
+
+  script = speeches.join("\n\n")
+  expect summary(if is_spaced { script } else { script.replace("\n\n", "\n") }) == expected
+}
+
+test "a dash begins a manner just where a comma would" (
+  style: Style,
+  turns: List<(Role, Manner, Saying)>,
+) {
+  speeches = turns.map(((role, manner, saying)) => {
+    // A manner may name Lady Grey, and if she spoke, a comma would make that a joint label.
+    title = role.title.replace("Lady", "Mrs.")
+    name: Text = if style.has_capitals { title.upper_ascii() } else { title }
+
+    // Only a name in capitals does without a plain label.
+    plain = if style.has_capitals { "" } else { "{name}: Amen.{style.between}" }
+    plain
+      + "{name}{written(manner).strip_prefix(",").map(rest => "~{rest}") else ""}: {saying.written}"
+  })
+
+  script = "ACT I\n\n{speeches.join(style.between)}"
+  expect summary(script.replace("~", each(" -", " –", "—", "--")))
+    == summary(script.replace("~", ","))
+}
+
+test "a manner may begin on the line after its dash, unless that's the next speech" {
+  expect summary("FIRST WITCH -\nLady Grey: Go.") == [" FIRST WITCH: go"]
+  expect summary("ANN: One.\nANN: Two.\nJOHN—\nBOB: Go.")[1..] == [" ANN: two john", " BOB: go"]
+}
+
+test "a name with a period or a number is whole in other layouts too" {
+  (name, mark) = each(
+    ("J.B.", ": "),
+    ("JUROR No. 8", ": "),
+    ("Juror No. 8", ": "),
+    ("P.C. Jones", ": "),
+    ("Cmdr. Galloway", ": "),
+    ("JUROR NO. 3, JUROR NO. 8, JUROR NO. 9", ": "),
+    ("WITCH 1, WITCH 2, and WITCH 3", ": "),
+    ("JUROR NO. 8", ". "),
+    ("P.C. JONES", ".\n"),
+    ("WITCH 1, WITCH 2", ". "),
+    ("JUROR NO. 8", "\t"),
+    ("JUROR NO. 8", " "),
+    ("P.C. JONES", " "),
+  )
+  expect summary("ANN{mark}Who is it?\n\n{name}{mark}It is I.\n\nANN{mark}Go on.")
+    == [" ANN: who is it", " {name}: it is i", " ANN: go on"]
+}
+
+test "narration may begin with a whole name, and a label with one may follow a direction" {
+  name = each("JUROR NO. 8", "P.C. JONES", "LIEUT. KAFFEE")
+  script = "ANN: Who?\n\n{name}: I.\n\n{name} goes to the door.\n\n[Later.] {name}: Go.\n\nANN: No."
+  expect summary(script) == [" ANN: who", " {name}: i", " {name}: go", " ANN: no"]
+}
+
+test "speech or a manner before a colon isn't part of a name" {
+  (mark, line, speech) = each(
+    (".", "ANN. WARNING: go.", " ANN: warning go"),
+    (".", "EVE. NO: go.", " EVE: no go"),
+    (":", "ANN. WARNING: go.", " ANN: warning go"),
+    (":", "ANN, V.O.: Go.", " ANN: go"),
+    (":", "GUARD 2, OFFSTAGE: Go.", " GUARD 2: go"),
+    (":", "Rule No. 1: never tell me.", " BOB: now rule no 1 never tell me"),
+    (":", "BOB: I live at\nNO. 8: Go.", " BOB: i live at no 8 go"),
+    (":", "LONDON - 10:30 at night.", " BOB: now"),
+    (":", "SETTING - A room: dark.", " BOB: now"),
+  )
+  script = "ANN{mark} One.\n\nANN{mark} Two.\n\nBOB{mark} Now.\n\n{line}"
+  expect summary(script).last() == speech
+}
