@@ -5,7 +5,7 @@
 - Should a change to my bookmarks that couldn't be saved count on the sheet? `--print` can't know of it, but it lasts for that run, and printing is the only way to keep such a quotation. For now it counts, as the exception in rule 7.
 
 ## Rules that must always hold
-1. Labels, headings, directions and margin numbers never count as spoken words. That covers a label's manner, and the speech after a label belongs to the name in it. Narration that README.md's rule makes a direction adds nothing to anyone's counts, and still shows in its scene.
+1. Labels, headings, directions and margin numbers never count as spoken words. That covers a label's manner, and the speech after a label belongs to the whole name in it. Narration that README.md's rule makes a direction adds nothing to anyone's counts, and still shows in its scene.
 2. I see every use of my word or family, once each, in the play's order, with the use in the center. The numbers beside the forms that I've kept add up to the number of lines.
 3. Choosing a neighbor or a speaker leaves just the lines that have it, as many as the list said.
 4. Speakers are ranked by their uses relative to how much they say, and their ranks and raw counts are true for the forms that I've kept.
@@ -36,11 +36,12 @@
 - For a label, a line opens a paragraph if it comes after a blank line, a heading or a direction.
 - Where one space follows most labels, a speech may begin with a capital, a quotation mark, an apostrophe, an ellipsis, a dash or a direction. A number, or a mark that stands apart, needs a name that has another label. The longest name in capitals wins, unless a shorter one has another label and the longer goes on with a word such as "NO".
 - In a script whose labels end in a colon, a name in capitals may have a manner on any line that isn't in brackets. If blank lines separate the speeches, the line before mustn't break off in mid-sentence. In other scripts, only a short and evident manner counts, as in "NURSE, calling:".
-- A manner doesn't run past a blank line, or end at a colon in brackets or parentheses. It runs on to a line that looks like a label only from one that breaks off in mid-sentence. With no blank lines between speeches, a label of the usual form wins unless it follows a word such as "to" or "Mrs.".
-- A comma joins names only after a word in capitals, so "Ross, Angus:" is Ross with a manner.
+- A manner doesn't run past a blank line, or end at a colon in brackets, in parentheses or between digits. It runs on to a line that looks like a label only from one that breaks off in mid-sentence. With no blank lines between speeches, a label of the usual form wins unless it follows a word such as "to" or "Mrs.".
+- A comma joins names only after a name in capitals, so "Ross, Angus:" is Ross with a manner. After a name such as "GUARD 2" or "P.C. JONES", what looks like a manner is one, as in "GUARD 2, OFFSTAGE:". So is the "V.O." of "ANN, V.O.:".
+- A name such as "JUROR NO. 8" must end as the script's other labels do, and one of its labels must be where a speech could begin. "J.B.:" is cited with both periods. "Rule No. 1: never lie" is speech, since it isn't in capitals and goes on in lower case.
 - For narration, the words for the speaker or the hearer are the first- and second-person pronouns, with forms such as "yourself", "we've" and "let's". "O" and "oh" aren't among them.
 - A paragraph is indented if its first line begins with any space. It's in brackets only if all its words are, so "[Rising] It is late." can be narration. A label that has only directions after it has no speech yet.
-- A line of narration or of speech may begin with a speaker's title, as in "MRS. PEARCE returns.", and that isn't the label "MRS."
+- A line of narration or of speech may begin with a speaker's title, as in "MRS. PEARCE returns." or "JUROR NO. 8 rises.", and that isn't the label "MRS." or "JUROR NO."
 - A line inside a longer pair of square brackets is never a heading, a label or the end of a paragraph. But if a pair begins as "[Exit." does, or would hold two labels, or a heading that opens a paragraph, its first bracket may have been left open, so those lines are judged as usual. A bracket that isn't closed in its speech ends with its line.
 - A line such as "Act II. Did you?" is speech if it isn't in capitals, has a period, a question mark or an exclamation mark, and follows a line that breaks off or a label with no speech yet. The period of "Sc." doesn't count.
 - A word of the stage or an interjection, as in "SILENCE." or "AUTHOR:", is a label only if a direction says that someone of that name enters.

@@ -18,7 +18,7 @@ const personal_words = Set.of(words.keys("""
 const filler_words = words.keys("a an the and he she they all up down out fade long bell")
 const counting_words = words.keys("a an two three four all both several")
 const leading_words = words.keys("and at during for from in of since the through to until with")
-const captions: List<Text> = ["SCENE", "SETTING", "TIME", "PLACE", "AT RISE"]
+pub const captions: List<Text> = ["SCENE", "SETTING", "TIME", "PLACE", "AT RISE"]
 
 // A line this long may have been wrapped, so the next can be more of the same direction.
 const wrapped_line_bytes = 55
@@ -28,7 +28,7 @@ pub fn sounds_spoken(text: Str) -> Bool {
   text.has('?') or text.has('!') or words.keys(text).any(key => personal_words.has(key))
 }
 
-fn has_stage_word(text: Str) -> Bool { words.keys(text).any(key => stage_words.has(key)) }
+pub fn has_stage_word(text: Str) -> Bool { words.keys(text).any(key => stage_words.has(key)) }
 
 fn has_only_stage_words(text: Str) -> Bool {
   has_stage_word(text)

@@ -9,6 +9,14 @@ pub type Ending = period | colon | gap | space
 
 data Form { is_in_capitals: Bool, ending: Ending }
 
+// How well a name's words hold together. An evident name, such as "JUROR NO. 8", needs the script's
+// form of label. A doubtful one, such as "LIEUT. KAFFEE", looks just like a label and its speech.
+type Bond = sure | evident | doubtful
+
+fn weaker(first: Bond, second: Bond) -> Bond {
+  if Int(first) > Int(second) { first } else { second }
+}
+
 // The start of a line that looks like a label.
 pub type Candidate {
   pub readonly name: Text,
@@ -22,6 +30,7 @@ pub type Candidate {
   // Whether the rest of the script has to confirm its name, which is then as sure as one in
   // capitals.
   is_confirmed: Bool = false,
+  bond: Bond = :sure,
 }
 
 // What comes before a candidate's line. A break is a heading or a direction.
@@ -32,7 +41,7 @@ const max_name_words = 8
 const max_phrase_words = 3
 const particles = words.keys("and of the de la du van von")
 const roles = words.keys("man woman boy girl lord lady witch citizen servant soldier guard")
-const ranks = words.keys("adm cpl det fr gen gov insp maj pvt sen sr")
+const ranks = words.keys("adm cdr cmdr cpl det fr gen gov insp maj pvt sen sr supt")
 const prefixes = words.split("De Di Du Fitz La Le Mac Mc Van").map(prefix => "{prefix}")
 const linking_words = words.keys("and at behind beside for from of on over the to toward with")
 const interjections = words.keys("""
@@ -53,9 +62,24 @@ fn joins_name(name: Str, previous: Str, between: Str, next: Str) -> Bool {
   }
 }
 
-fn is_initial(word: Str) -> Bool {
-  word.char_count() == 1 and words.is_capitalized(word) and word != "I"
+// The same, for the marks that may be in a name but may also end it.
+fn loose_bond(name: Str, previous: Str, between: Str, next: Str) -> Bond? {
+  match between {
+    "." | ". " if words.key(previous) == "no" and next[0].is_digit() => :evident
+    "." if is_letter(previous) and is_letter(next) => :evident
+    ". " if previous == "I" and name.has('.') => :evident
+    "." | ". " => :doubtful
+    ", " if previous[0].is_digit() and words.is_in_capitals(name) => {
+      if name.starts_with("{next} ") { :evident } else { :doubtful }
+    }
+    "' " | "’ " if words.key(previous).ends_with("s") => :evident
+    else => none
+  }
 }
+
+fn is_letter(word: Str) -> Bool { word.char_count() == 1 and words.is_capitalized(word) }
+
+fn is_initial(word: Str) -> Bool { is_letter(word) and word != "I" }
 
 // Each may be a whole label too, as in "K. Who knocks?" or "Sen. Hail!"
 fn is_initial_or_rank(word: Str) -> Bool { is_initial(word) or ranks.has(words.key(word)) }
@@ -95,6 +119,21 @@ fn is_evident_manner(text: Str) -> Bool {
     and (keys[0] is "to" | "aside" or keys[0].ends_with("ing") or keys[0].ends_with("ly"))
 }
 
+// What follows the dash in "HALE - softly:", as a hyphen in "JEAN-PAUL:" isn't one.
+fn after_dash(after_name: Str) -> Str? {
+  rest = after_name.trim_start()
+  for dash in ["--", "—", "–", "- "] {
+    if rest.strip_prefix(dash) is some(manner) { return manner }
+  }
+
+  after_name.strip_prefix(" -")
+}
+
+fn begins_manner(after_name: Str) -> Bool {
+  rest = after_name.trim_start_chars(emphasis)
+  rest.starts_with(",") or after_dash(rest) is not none
+}
+
 // Reads what follows a name on its line, and says how much of it belongs to the label.
 fn parse_ending(after_name: Str, below: Str) -> (Ending, Size)? {
   rest = after_name.trim_start_chars(emphasis)
@@ -104,7 +143,7 @@ fn parse_ending(after_name: Str, below: Str) -> (Ending, Size)? {
     return (:colon, after_name.size - speech.size)
   }
 
-  if rest.strip_prefix(", ")?.cut(':') is some((manner, some(speech)))
+  if (rest.strip_prefix(", ") else after_dash(rest))?.cut(':') is some((manner, some(speech)))
       and is_evident_manner(manner) {
     return (:colon, after_name.size - speech.size)
   }
@@ -114,13 +153,14 @@ fn parse_ending(after_name: Str, below: Str) -> (Ending, Size)? {
   }
 
   // A direction may come before the mark, as in "NORA (softly): Yes."
-  direction = rest.trim_prefix(",").trim_start().trim_start_chars(emphasis)
+  direction = (after_dash(rest) else rest.trim_prefix(",")).trim_start().trim_start_chars(emphasis)
   if direction.starts_with("[") or direction.starts_with("(") {
     closer = if direction.starts_with("[") { "]" } else { ")" }
     after = direction.cut_text(closer).1 else below.cut_text(closer).1 else ""
     return match after.trim_start_chars(emphasis).get(0) {
-      some('.') => (:period, taken)
       some(':') => (:colon, taken)
+      _ if after_dash(rest) is not none => none
+      some('.') => (:period, taken)
       else => (:gap, taken)
     }
   }
@@ -138,42 +178,69 @@ fn is_emphasized(line: Str) -> Bool {
   line.trim_start().bytes.first() is some(mark) and emphasis.has(mark)
 }
 
-// The names that a line could begin with, from the shortest, each with its last word. An
-// interjection, or a phrase such as "Police officer", is a name only if it's one of `characters`.
-fn leading_names(line: Str, characters: Set<Text>) -> List<(Span, Str)> {
-  var names = List<(Span, Str)>()
+// A name that a line could begin with, and where it ends.
+data Name { text: Str, last_word: Str, end: Size, bond: Bond }
+
+// The period after "J.B." is part of the name, and the one in "SMITH JR.:" doesn't end its label.
+fn Name.with_period(self, line: Str) -> Name? {
+  bond = weaker(@bond, :evident)
+  if not line[@end..].starts_with(".") { return none }
+  if is_letter(@last_word) and @text.ends_with(".{@last_word}") {
+    return Name { ..self, text: line[@end - @text.size..@end + 1], end: @end + 1, bond }
+  }
+
+  if line[@end..].starts_with(".:") { Name { ..self, end: @end + 1, bond } } else { none }
+}
+
+// Whether a loose name ends as "ANN. NO" does, in speech, or as "GUARD 2, ASIDE" does, in a manner.
+fn Name.runs_too_far(self, characters: Set<Text>) -> Bool {
+  if @bond is :doubtful and not @text.ends_with(".") and is_interjection(@last_word) { return true }
+  (_, some(last)) = @text.cut_last(',') else return false
+  (is_letter(@last_word) or is_evident_manner(last) or directions.has_stage_word(last))
+    and not characters.has(words.key(last.trim()))
+}
+
+// The names that a line could begin with, from the shortest. An interjection, a phrase such as
+// "Police officer", or a name with a bond that's weaker than `weakest` has to be in `characters`.
+fn leading_names(line: Str, characters: Set<Text>, weakest: Bond) -> List<Name> {
+  var names = List<Name>()
   spans = words.find(line, Span { start: 0, end: line.size })
   start = (spans.first() else return names).start
   if not line[..start].trim().trim_chars(emphasis).is_empty() { return names }
 
-  var is_phrase = false
-  for index, word in spans.first_items(max_name_words) {
+  // "JUROR NO. 3, JUROR NO. 8, JUROR NO. 9" needs more words than other names do.
+  var is_phrase = false, bond = Bond.sure
+  for index, word in spans.first_items(2 * max_name_words) {
     text = word.text_in(line)
     if index > 0 {
       previous = spans[index - 1]
-      if not joins_name(
-        line[start..previous.end],
-        previous.text_in(line),
-        line[previous.end..word.start],
-        text,
-      ) {
-        break
+      (name, between) = (line[start..previous.end], line[previous.end..word.start])
+      if not joins_name(name, previous.text_in(line), between, text) {
+        bond = weaker(bond, loose_bond(name, previous.text_in(line), between, text) else break)
       }
 
+      if index >= max_name_words and bond is :sure { break }
       if particles.has(text) { continue }
     }
 
     is_phrase = is_phrase or not (is_name_word(text) or (index > 0 and roles.has(text)))
-    if is_phrase and (index == 0 or index >= max_phrase_words) { break }
-    name = line[start..word.end]
-    key = words.key(name)
-    if name.to_int() is not none
+    if is_phrase and (index == 0 or index >= max_phrase_words or bond is not :sure) { break }
+    name = Name { text: line[start..word.end], last_word: text, end: word.end, bond }
+    key = words.key(name.text)
+    if name.text.to_int() is not none
         or ((is_phrase or interjections.has(key)) and not characters.has(key)) {
       continue
     }
 
-    names.push((Span { start, end: word.end }, text))
+    names.push(name)
+    if name.with_period(line) is some(longer) { names.push(longer) }
   }
+
+  names.retain(name => {
+    name.bond is :sure
+      or characters.has(words.key(name.text))
+      or (weaker(name.bond, weakest) == weakest and not name.runs_too_far(characters))
+  })
 
   names
 }
@@ -183,34 +250,54 @@ fn is_always_capital(word: Str) -> Bool {
   word is "I" | "O" | "A" or words.key(word).starts_with("i'")
 }
 
+fn is_interjection(word: Str) -> Bool {
+  is_always_capital(word) or interjections.has(words.key(word))
+}
+
 // `below` is the next few lines, in which a direction beside the name may close.
 pub fn parse(line: Str, below: Str = "", characters: Set<Text> = Set()) -> Candidate? {
+  parse_longest(line, below, characters, :sure)
+}
+
+fn parse_longest(line: Str, below: Str, characters: Set<Text>, weakest: Bond) -> Candidate? {
   // The longest name wins, so that "MRS. LINDE." isn't taken for "MRS."
   var longest: Candidate? = none
-  for (found, last_word) in leading_names(line, characters) {
-    name = found.text_in(line)
+  for found in leading_names(line, characters, weakest) {
+    name = found.text
     (ending, size) = parse_ending(line[found.end..], below) else continue
     form = Form { is_in_capitals: is_name_in_capitals(name), ending }
 
     // Only its capitals set a name off from one space.
-    if ending is :space and (not form.is_in_capitals or is_always_capital(last_word)) { continue }
+    if ending is :space and (not form.is_in_capitals or is_always_capital(found.last_word)) {
+      continue
+    }
 
     // "K. HENRY." and "M. Jourdain:" are labels, but "K. Tomorrow." is K's speech.
     is_sure = ending is :colon or (form.is_in_capitals and ending is not :space)
-    if not is_sure and has_initial_or_rank(name) { continue }
+    if not is_sure and (found.bond is not :sure or has_initial_or_rank(name)) { continue }
+    if ending is not :colon and (found.bond is :doubtful or name.ends_with(".")) { continue }
 
-    has_manner = line[found.end..found.end + size].has(',')
     longest = Candidate {
       name,
       size: found.end + size,
       form,
       indent: indent(line),
-      has_manner,
+      has_manner: begins_manner(line[found.end..found.end + size]),
       is_emphasized: is_emphasized(line),
+      bond: found.bond,
     }
   }
 
   longest
+}
+
+// Reads a label such as "JUROR NO. 8:", which `parse` cuts short or misses.
+pub fn parse_whole_name(line: Str, below: Str, speakers: Set<Text>) -> Candidate? {
+  found = try parse_longest(line, below, speakers, :doubtful)
+
+  // "Rule No. 1: never lie" is speech.
+  is_spoken = not found.form.is_in_capitals and words.begins_in_lower_case(line[found.size..])
+  if found.bond is :sure or is_spoken { none } else { found }
 }
 
 // Whether this could be what a speaker says after one space, as "exits with a torch" couldn't. What
@@ -228,8 +315,7 @@ fn may_be_speech(text: Str, is_known: Bool) -> Bool {
 
 // Whether what follows this label begins as "NO, I won't" does, with a word that's seldom a name's.
 pub fn Candidate.precedes_interjection(self, line: Str) -> Bool {
-  words.split(line[@size..]).first() is some(word)
-    and (is_always_capital(word) or interjections.has(words.key(word)))
+  words.split(line[@size..]).first() is some(word) and is_interjection(word)
 }
 
 // Whether its name could go on, as the one in "LADY MACBETH, alone" does.
@@ -249,8 +335,8 @@ pub fn parse_before_space(
   speakers: Set<Text>,
 ) -> Candidate? {
   var longest: Candidate? = none
-  for (found, last_word) in leading_names(line, characters) {
-    name = found.text_in(line)
+  for found in leading_names(line, characters, :evident) {
+    name = found.text
     if not is_name_in_capitals(name) { break }
     if words.key(name) == name { continue }  // The "3rd" of "3rd Lord" has no capitals.
     is_known = speakers.has(words.key(name))
@@ -270,7 +356,7 @@ pub fn parse_before_space(
     }
 
     if is_spoken {
-      if is_always_capital(last_word) and ending != :gap { continue }
+      if is_always_capital(found.last_word) and ending != :gap { continue }
       longest = Candidate {
         name,
         size: line.size - rest.size,
@@ -334,6 +420,8 @@ pub fn parse_phrase(line: Str, below: Str) -> Candidate? {
 pub fn Candidate.with_size(self, size: Size) -> Candidate { Candidate { ..self, size } }
 
 pub fn Candidate.is_in_capitals(self) -> Bool { @form.is_in_capitals }
+
+pub fn Candidate.is_doubtful(self) -> Bool { @bond is :doubtful }
 
 pub fn Candidate.ending(self) -> Ending { @form.ending }
 
@@ -500,22 +588,40 @@ pub fn Habits.accepts_evident_manner(
     and plain_names.has(candidate.name)
 }
 
-// Reads a name and a comma as the start of a label, which a colon ends after `size` bytes.
+// "LIEUT. KAFFEE" is one name, but "ANN. WARNING" isn't if ANN is a speaker.
+fn Habits.rules_out(self, name: Str, bond: Bond) -> Bool {
+  bond is :doubtful and not @names.has(words.key(name)) and @names.has(words.key(name.cut('.').0))
+}
+
+// The candidate is from `parse_whole_name`.
+pub fn Habits.accepts_whole_name(self, candidate: Candidate, position: Position) -> Bool {
+  if candidate.form.ending != @form.ending or position is :in_brackets { return false }
+  @names.has(words.key(candidate.name))
+    or (may_begin_speech(position, @is_spaced)
+      and (candidate.bond is :evident or candidate.form.is_in_capitals)
+      and not @rules_out(candidate.name, candidate.bond))
+}
+
+// Reads a name and a comma or a dash as the start of a label, which a colon ends after `size`
+// bytes.
 pub fn Habits.parse_with_manner(self, line: Str, size: Size) -> Candidate? {
-  if not line.first_bytes(size).has(',') { return none }
-  (found, _) = try leading_names(line, @names).last_where(((each, _)) => {
-    line[each.end..].trim_start_chars(emphasis).starts_with(",")
-      and joins_only_names(each.text_in(line))
+  label = line.first_bytes(size)
+  if not [",", "-", "–", "—"].any(mark => label.contains(mark)) { return none }
+  found = try leading_names(line, @names, :doubtful).last_where(each => {
+    begins_manner(line[each.end..])
+      and joins_only_names(each.text)
+      and not @rules_out(each.text, each.bond)
   })
 
-  name = found.text_in(line)
+  name = found.text
+  is_caption = directions.captions.has(name) and after_dash(line[found.end..]) is not none
 
   // What follows the comma in "MACBETH, LENNOX:" is another speaker.
-  is_joint = parse(line) is some(plain)
+  is_joint = parse_longest(line, "", @names, :doubtful) is some(plain)
     and plain.name.size > name.size
     and plain.is_plain_with_colon()
     and (plain.form.is_in_capitals or @names.has(words.key(plain.name[name.size + 1..].trim())))
-  if is_joint { return none }
+  if is_joint or (is_caption and not @names.has(words.key(name))) { return none }
 
   form = Form { is_in_capitals: is_name_in_capitals(name), ending: :colon }
   Candidate {
@@ -548,7 +654,11 @@ pub fn Habits.accepts_manner(
 // Whether a manner could run on from this line to the next, though that looks like a label or a
 // direction. "SUSANNA, turning to" does run on to "BETTY:", but "BETTY, come here." doesn't.
 pub fn Habits.may_run_on(self, line: Str, next_label: Candidate?) -> Bool {
-  last_word = open_end(line) else return false
+  before_dash = leading_names(line, @names, :doubtful).last_where(name => {
+    after_dash(line[name.end..].trim_start_chars(emphasis)) is some(rest) and rest.is_blank()
+  })
+
+  last_word = before_dash?.last_word else open_end(line) else return false
 
   // With no blank lines to end speeches, it takes more to overrule a label of the usual form.
   is_sure = @is_unspaced and next_label is some(label) and @is_usual(label)

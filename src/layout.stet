@@ -338,6 +338,7 @@ pub fn habits_and_contents(script: Str, lines: [Line], enclosed: [Span]) -> (Hab
 fn settle_labels(script: Str, edit lines: List<Line>, bracketed: [Span], characters: Set<Text>) {
   enclosed = span.merged(enclosures(script, lines) + bracketed)
   names.mark_single_spaces(script, edit lines, enclosed, characters)
+  names.join_whole_names(script, edit lines, enclosed)
   names.join_initials(script, edit lines, enclosed)
   names.mark_phrases(script, edit lines, enclosed)
   found = candidates(script, lines, enclosed)
@@ -374,17 +375,25 @@ pub fn plain_labels(lines: [Line]) -> List<Candidate> {
 
 // "MRS. PEARCE returns." looks as if it had the label "MRS.", but that's the start of a name.
 fn unmark_titles(script: Str, edit lines: [Line]) {
-  var name_openings = Set<List<Text>>()
-  for line in lines {
-    if line.kind is :label(label) {
-      name_openings.add(copy words.keys(label.name).first_items(2))
+  var name_openings = Set<List<Text>>(), titles = Set<Text>()
+  for name in Set.of(lines.filter_map(line => if line.kind is :label(label) {
+    label.name
+  } else {
+    none
+  })) {
+    name_openings.add(copy words.keys(name).first_items(2))
+    for at in 0..name.size {
+      if name[at] != '.' { continue }
+      titles.add(name[..at])
+      name_openings.add(copy words.keys(name).first_items(words.split(name[..at]).size + 1))
     }
   }
 
   for edit line in lines {
-    if not (line.kind is :label(label) and labels.is_title(label.name)) { continue }
-    opening = words.keys(line.span.text_in(script))
-    if opening.size >= 2 and name_openings.has(opening[..2]) { line.kind = :text }
+    :label(label) = line.kind else continue
+    if not (labels.is_title(label.name) or titles.has(label.name)) { continue }
+    (opening, size) = (words.keys(line.span.text_in(script)), words.split(label.name).size + 1)
+    if opening.size >= size and name_openings.has(opening[..size]) { line.kind = :text }
   }
 }
 
@@ -422,10 +431,11 @@ fn mark_manners(script: Str, edit lines: [Line], enclosed: [Span], habits: Habit
   }
 }
 
-// A colon inside a direction ends no label.
+// A colon inside a direction ends no label, and nor does the one in "LONDON - 10:30".
 fn first_colon(script: Str, line: Span, enclosed: [Span]) -> Size? {
   for at in line.start..line.end {
-    if script[at] == ':' and not span.covers(enclosed, at) { return at }
+    if script[at] != ':' or span.covers(enclosed, at) { continue }
+    if not [at - 1, at + 1].all(side => script.get(side) is some('0'..='9')) { return at }
   }
 
   none

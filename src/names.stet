@@ -55,6 +55,7 @@ fn spacing_evidence(
   repeated = repeated_names(layout.candidates(script, lines, enclosed))
   shown = spaced.filter_map(((at, candidate, place)) => {
     :label(plain) = lines[at].kind else return (at, candidate, place)
+    if candidate.name.ends_with(".") { return none }
     if plain.ending() is :space or plain.size < candidate.size { return (at, candidate, place) }
     is_name = plain.stands_out()
       or (repeated.has(words.key(plain.name))
@@ -115,6 +116,27 @@ fn reread_with_spaces(script: Str, edit lines: [Line], characters: Set<Text>, sp
             line.kind = :label(candidate)
       else => {}
     }
+  }
+}
+
+// "JUROR NO. 8:" and "WITCH 1, WITCH 2:" are each one name, if the script's labels end as they do.
+pub fn join_whole_names(script: Str, edit lines: [Line], enclosed: [Span]) {
+  speakers = Set.of(layout.plain_labels(lines).map(label => words.key(label.name)))
+  found =
+    find(script, lines, enclosed, (line, below) => labels.parse_whole_name(line, below, speakers))
+  if found.is_empty() { return }
+
+  // One that comes just once may be "ANN. WARNING:", so it doesn't show what labels look like.
+  repeated = repeated_names(found)
+  var trial: List<Line> = copy lines
+  for (at, candidate, _) in found {
+    is_evidence = not candidate.is_doubtful() or repeated.has(words.key(candidate.name))
+    trial[at].kind = if is_evidence { :label(candidate) } else { :text }
+  }
+
+  habits = layout.habits_and_contents(script, trial, enclosed)?.0 else Habits.with_colons()
+  for (at, candidate, place) in found {
+    if habits.accepts_whole_name(candidate, place) { lines[at].kind = :label(candidate) }
   }
 }
 

@@ -183,6 +183,10 @@ pub fn is_capitalized(text: Str) -> Bool {
   text.bytes.decode_char(0) is some((first, _)) and unicode.is_upper(first)
 }
 
+pub fn begins_in_lower_case(text: Str) -> Bool {
+  text.trim_start().bytes.decode_char(0) is some((first, _)) and unicode.is_lower(first)
+}
+
 pub fn is_in_capitals(text: Str) -> Bool {
   text.chars.any(unicode.is_upper) and not text.chars.any(unicode.is_lower)
 }
