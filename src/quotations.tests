@@ -109,3 +109,21 @@ test "a label may have initials, a rank, two numbered names, or a manner after a
   expect quoted(play, each("jones", "embarrassed")).is_empty()
   expect (play.words.size, play.speakers.size) == (30, 7)
 }
+
+test "a direction on a line of its own doesn't cut a quotation in two" {
+  play = play_of(
+    "ACT I // ANN. / I did not / [She kneels.] / kill the king. / [She rises.] / Spare me."
+      + " // BOB. / Go."
+  )
+  expect quoted(play, each("king", "did"))
+    == ["I did not / [She kneels.] / kill the king. -- Act 1, ANN"]
+  expect quoted(play, "spare") == ["Spare me. -- Act 1, ANN"]
+  expect quoted(play, "kneels").is_empty()
+}
+
+test "nor does a direction that wraps over three lines" {
+  sentence = "I did not [she rises, and crosses / slowly to the window, where she stands"
+    + " / looking out] kill the king."
+  expect quoted(play_of("ACT I // ANN. {sentence} // BOB. Go."), "king")
+    == ["{sentence} -- Act 1, ANN"]
+}
