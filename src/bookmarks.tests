@@ -113,3 +113,10 @@ test "a script that deletes a bookmark as another adds it doesn't lose the other
 
   expect loaded().has(bookmark(1)) and (loaded().has(bookmark(0)) or not were_saved[1])
 }
+
+test "a bookmark of what's now half a sentence is kept and flagged" {
+  play = Play.new("ACT 1\nANN: I did not\n[She kneels.]\nkill the king.")
+  half = Bookmark { citation: "Act 1, ANN", text: "kill the king.", repeat: 0 }
+  save("marks.json", "play.txt", play, :add(half))
+  expect load("marks.json", "play.txt", play) == [half] and half.sentence_in(play) is none
+}

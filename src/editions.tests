@@ -112,15 +112,18 @@ table Term   | written: Str    | spoken: Str {
 }
 
 // What comes between two words of a sentence.
-table Joint     | written: Str            | spoken: Str {
-  space         | " "                     | " "
-  comma         | ", "                    | " "
-  colon         | ": "                    | " "
-  dash          | "—"                     | " "
-  prose         | "\nand "                | " and "
-  verse         | ",\nAnd yet "           | " and yet "
-  bracketed     | " [She stops. Blood!] " | " "
-  parenthesized | " (softly) "            | " "
+table Joint     | written: Str                                | spoken: Str {
+  space         | " "                                         | " "
+  comma         | ", "                                        | " "
+  colon         | ": "                                        | " "
+  dash          | "—"                                         | " "
+  prose         | "\nand "                                    | " and "
+  verse         | ",\nAnd yet "                               | " and yet "
+  bracketed     | " [She stops. Blood!] "                     | " "
+  parenthesized | " (softly) "                                | " "
+  own_line      | "\n[She kneels.]\nand "                     | " and "
+  own_lines     | ",\n(Pause.)\nEnter Ann.\nAnd yet "         | " and yet "
+  wrapped       | " [she rises,\nand goes. Then\nshe stops] " | " "
 }
 
 table Stop    | written: Str {

@@ -35,3 +35,52 @@ test "every spoken word is in exactly one sentence" (choices: List<u8>) {
     expect found.count(sentence => sentence.contains(word)) == 1
   }
 }
+
+table Direction | written: Str {
+  inline        | " [She stops.] "
+  own_line      | "\n[She stops. Why?]\n"
+  own_stop      | "\n  [She stops].\n"
+  two           | "\n[She stops.]\n[She kneels.]\n"
+  wrapped       | " [She rises,\nand goes.\nShe stops.] "
+  spread        | "\n[\nShe stops.\n]\n"
+}
+
+table Break | before: Str | after: Str {
+  plain     | "not"       | "kill"
+  verse     | "not,"      | "Kill"
+  dash      | "not—"      | "kill"
+  ellipsis  | "not..."    | "...kill"
+  cry       | "not!"      | "kill"
+  title     | "Mrs."      | "Grey"
+  hour      | "5 p.m."    | "kill"
+}
+
+test "a direction of any length is in the sentence that it interrupts, and never between two" (
+  has_crlf: Bool,
+  turns: List<(List<(Break, Direction)>, Direction)>,
+) {
+  newline = if has_crlf { "\r\n" } else { "\n" }
+  expected = turns.map(((breaks, _)) => {
+    middle = breaks.map(((at, direction)) => " {at.before}{direction.written}{at.after}")
+    "I did{middle.join("")} today.".replace("\n", newline)
+  })
+
+  var speech = ""
+  for at, (_, direction) in turns {
+    speech.add(expected[at] + direction.written.replace("\n", newline))
+  }
+
+  expect sentences_of(speech) == expected.map(sentence => sentence[..])
+}
+
+test "a sentence ends before a line of direction, however the next begins" {
+  (first, next) = each(("I go.", "’tis late."), ("I go!", "12 men came."), ("I go…", "Stay."))
+  expect sentences_of("{first}\n[She rises.]\n{next}") == [first, next]
+  expect sentences_of("I go [she rises{each(",\nand\ngoes]. ", "].\n[Exit Bob.]\n")}Stay.")
+    == ["I go", "Stay."]
+}
+
+test "a blank line ends a sentence beside a direction or inside one" {
+  between = each("\n[Sits.]\n \n", "\r\r[Sits.]\r", " [Sits.\n\nRises.] ", "\n* * *\n", "\n\u{c}\n")
+  expect sentences_of("I did not{between}kill") == ["I did not", "kill"]
+}
