@@ -9,7 +9,7 @@
 2. I see every use of my word or family, once each, in the play's order, with the use in the center. The numbers beside the forms that I've kept add up to the number of lines.
 3. Choosing a neighbor or a speaker leaves just the lines that have it, as many as the list said.
 4. Speakers are ranked by their uses relative to how much they say, and their ranks and raw counts are true for the forms that I've kept.
-5. Every printed quotation matches the script letter for letter, under the right act, scene and speaker.
+5. Every printed quotation matches the script letter for letter, under the right act, scene and speaker. It's a whole sentence, even if a direction interrupts it.
 6. I don't lose a bookmark unless I remove it, and printing never overwrites a file of mine. A sheet is mine once I've changed it. Nothing that I do in one script loses a bookmark that it doesn't show me.
 7. After I print, the file that the message names has exactly the quotations that `--print` gives, apart from changes that I was told weren't saved.
 8. A print that fails leaves my earlier sheet whole.
@@ -57,7 +57,8 @@
 - A prologue or an epilogue with no label is spoken by "Prologue" or "Epilogue". It's a speech, so the rule for narration leaves all of its paragraphs alone.
 - Citations use Arabic numbers, and leave out an act or a scene that the script doesn't give.
 - A quotation is the sentence around the word, with the marks that follow it. So before "_[Exit.]_", it ends in that direction's first underscore.
-- A blank line ends a sentence. A direction that interrupts a sentence stays in its quotation.
+- A blank line ends a sentence, even inside a direction, and so does a line such as "* * *". A direction that interrupts a sentence stays in its quotation, however many lines it takes, and one between two sentences is in neither.
+- Before a direction that takes a whole line, a period ends the sentence unless it follows a title or one letter. Any other stop does unless the speech goes on in lower case.
 - Printing writes plain text, to a file or to standard output. No printer is driven.
 - Quotations print in the play's order, and bookmarked sentences that follow each other in a speech print as one.
 - A later `p` updates the sheet that I last printed for this script in this working folder, if that name is still a plain file with just what was printed. Otherwise it prints a new one, which later prints update. If a new sheet's name is taken, it's numbered, as in macbeth-quotations-2.txt.

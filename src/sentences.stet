@@ -1,5 +1,7 @@
 // Divides a speech into sentences, which are what a student quotes.
 import unicode
+import ./directions
+import ./layout
 import ./span { Span }
 import ./words { Located }
 
@@ -73,13 +75,50 @@ fn is_opening_mark(char: Char) -> Bool {
 }
 
 fn is_boundary(script: Str, last: Located, next: Span) -> Bool {
-  between = script[last.word.end..next.start]
-  if between.count("\n") > 1 or between.count("\r") > 1 { return true }
+  (word, between) = (last.word.text_in(script), script[last.word.end..next.start])
+  if between.count("\n") > 1 or between.count("\r") > 1 {
+    return has_blank_line(between) or ends_before_direction(word, between, next.text_in(script))
+  }
 
   marks = script[last.word.end..min(last.part.end, next.start)]
-  is_abbreviated = between == "."
-    or (unicode.trim(marks) == "." and words.is_abbreviation(last.word.text_in(script)))
+  is_abbreviated = between == "." or is_title(word, marks)
   marks.bytes.find_in(ascii_set(".!?")) is not none
     and words.is_capitalized(next.text_in(script))
     and not is_abbreviated
+}
+
+fn is_title(word: Str, marks: Str) -> Bool {
+  unicode.trim(marks) == "." and words.is_abbreviation(word)
+}
+
+// A line such as "* * *" counts as blank, but the "]" that closes a direction doesn't.
+fn has_blank_line(between: Str) -> Bool {
+  layout.split_lines(between).any(line => {
+    text = line.text_in(between)
+    line.start > 0
+      and line.end < between.size
+      and words.split(text).is_empty()
+      and text.bytes.find_in(ascii_set("[]()")) is none
+  })
+}
+
+// Whether a sentence ends between two words that have a whole line of direction between them. Its
+// stop may come after a direction, as in "I go [she rises]."
+fn ends_before_direction(word: Str, between: Str, next: Str) -> Bool {
+  whole = Span { start: 0, end: between.size }
+  enclosed = directions.in_brackets(between, whole) + directions.in_parentheses(between, whole)
+  outside = span.without(whole, enclosed).map(part => part.text_in(between)).join("")
+  rest_of_line = outside.cut_in(ascii_set("\r\n")).0
+
+  // A margin number or an exit may follow the marks.
+  marks = unicode.split_prefix_where(
+    rest_of_line,
+    char => not unicode.is_letter(char) and not char.is_digit(),
+  ).0
+  if is_title(word, marks) { return false }
+
+  // The sentence may go on in lower case after "!", "..." or the "m." of "p.m."
+  is_full_stop = marks.count(".") == 1 and word.char_count() > 1
+  has_stop = marks.chars.any(mark => mark is '.' | '!' | '?' | '…')
+  is_full_stop or (has_stop and not words.begins_in_lower_case(next))
 }
