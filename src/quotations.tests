@@ -127,3 +127,22 @@ test "nor does a direction that wraps over three lines" {
   expect quoted(play_of("ACT I // ANN. {sentence} // BOB. Go."), "king")
     == ["{sentence} -- Act 1, ANN"]
 }
+
+test "a caption isn't a speaker" {
+  play = play_of(
+    "ACT I // Setting: A dark kitchen. // Time: Late at night. // At Rise: Ann is washing a knife."
+      + " // ANN: It is so dark in here tonight. // BOB: Put the knife down. // ANN: No."
+  )
+  expect quoted(play, "knife") == ["Put the knife down. -- Act 1, BOB"]
+  expect quoted(play, each("night", "kitchen")).is_empty()
+  expect (play.words.size, play.speakers.size) == (12, 2)
+}
+
+test "Time speaks if he enters" {
+  play = play_of(
+    "ACT IV // [Enter Time.] // Time: I try all. // Ann: Go on."
+      + " // Time: I slide over sixteen years."
+  )
+  expect quoted(play, "slide") == ["I slide over sixteen years. -- Act 4, Time"]
+  expect (play.words.size, play.speakers.size) == (10, 2)
+}
