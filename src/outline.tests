@@ -729,3 +729,18 @@ test "speech or a manner before a colon isn't part of a name" {
   script = "ANN{mark} One.\n\nANN{mark} Two.\n\nBOB{mark} Now.\n\n{line}"
   expect summary(script).last() == speech
 }
+
+test "Time speaks however a direction has him enter" {
+  entrance = each(
+    "[Time enters.]",
+    "(Time and Ann enter.)",
+    "Time enters with his glass.",
+    "At Rise: Time enters.",
+  )
+  expect summary("ACT 4\n\n{entrance}\n\nTime: I try all.\n\nAnn: Go on.")
+    == ["4 Time: i try all", "4 Ann: go on"]
+}
+
+test "a caption is no label even where the speech before it has no stop" {
+  expect summary("Ann: Go on\nTime: the next day\nBob: No") == [" Ann: go on", " Bob: no"]
+}
