@@ -5,7 +5,7 @@
 - Should a change to my bookmarks that couldn't be saved count on the sheet? `--print` can't know of it, but it lasts for that run, and printing is the only way to keep such a quotation. For now it counts, as the exception in rule 7.
 
 ## Rules that must always hold
-1. Labels, headings, directions and margin numbers never count as spoken words. That covers a label's manner, and the speech after a label belongs to the whole name in it. Narration that README.md's rule makes a direction adds nothing to anyone's counts, and still shows in its scene.
+1. Labels, captions, headings, directions and margin numbers never count as spoken words. That covers a label's manner, and the speech after a label belongs to the whole name in it. Narration that README.md's rule makes a direction adds nothing to anyone's counts, and still shows in its scene.
 2. I see every use of my word or family, once each, in the play's order, with the use in the center. The numbers beside the forms that I've kept add up to the number of lines.
 3. Choosing a neighbor or a speaker leaves just the lines that have it, as many as the list said.
 4. Speakers are ranked by their uses relative to how much they say, and their ranks and raw counts are true for the forms that I've kept.
@@ -45,6 +45,7 @@
 - A line inside a longer pair of square brackets is never a heading, a label or the end of a paragraph. But if a pair begins as "[Exit." does, or would hold two labels, or a heading that opens a paragraph, its first bracket may have been left open, so those lines are judged as usual. A bracket that isn't closed in its speech ends with its line.
 - A line such as "Act II. Did you?" is speech if it isn't in capitals, has a period, a question mark or an exclamation mark, and follows a line that breaks off or a label with no speech yet. The period of "Sc." doesn't count.
 - A word of the stage or an interjection, as in "SILENCE." or "AUTHOR:", is a label only if a direction says that someone of that name enters.
+- A caption that isn't in capitals stays in its speech where it reads as speech and couldn't be a label: in mid-sentence, after a sentence if it goes on in lower case or sounds spoken, and at a paragraph's start if both. A caption takes the rest of its paragraph if nothing follows its colon, or its line is evidently wrapped.
 - An initial or a rank is part of the name in "K. HENRY." and "Gen. Burgoyne:", but the label ends at it in "Gen. Tomorrow.", and in "K. Tomorrow." unless README.md's rule for "K. Hen." applies. For that rule, "I" isn't an initial, and a name such as "K. Hen." that comes twice shows what labels look like, as "Exe." does.
 - Once "Police officer:" has opened two paragraphs, it's a label on any line that isn't in brackets, and may have a direction or a manner. Its words can't have a comma between them. Such labels show by themselves that a script's labels end in a colon, if they're most of them and one comes first.
 - Before a label, there may be several directions, or one that began an earlier line. Such a label may have a manner, and its plain label may differ in case.

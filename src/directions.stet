@@ -19,6 +19,7 @@ const filler_words = words.keys("a an the and he she they all up down out fade l
 const counting_words = words.keys("a an two three four all both several")
 const leading_words = words.keys("and at during for from in of since the through to until with")
 pub const captions: List<Text> = ["SCENE", "SETTING", "TIME", "PLACE", "AT RISE"]
+const decoration = ascii_set(" \t#*=_")
 
 // A line this long may have been wrapped, so the next can be more of the same direction.
 const wrapped_line_bytes = 55
@@ -55,8 +56,19 @@ fn is_entrance_or_exit(text: Str) -> Bool {
   }
 }
 
-// Whether a line is a direction wherever it stands, even in the middle of a speech.
+// The two parts of a line such as "At Rise: Ann is asleep."
+pub fn cut_caption(line: Str) -> (Str, Str)? {
+  (before, some(after)) = line.cut(':') else return none
+  caption = before.trim_chars(decoration)
+  if not words.is_capitalized(caption) { return none }
+  if not captions.has(caption.upper_ascii().trim_prefix("THE ")) { return none }
+  (caption, after.trim_chars(decoration))
+}
+
+// Whether a line is a direction wherever it stands, even in the middle of a speech. Only a caption
+// that isn't in capitals may turn out to be spoken.
 pub fn is_cue(line: Str) -> Bool {
+  if cut_caption(line) is not none { return true }
   text = line.trim_chars(ascii_set(" \t_*"))
   if text.has('[') or text.starts_with("(") {
     return is_entrance_or_exit(text.cut('[').0.cut('(').0)
@@ -70,7 +82,7 @@ pub fn is_cue(line: Str) -> Bool {
     return words.is_capitalized(opening) or trailing_exit(text) is none
   }
 
-  if captions.has(text.cut(':').0) or text.starts_with("SCENE.") { return true }
+  if captions.has(text) or text.starts_with("SCENE.") { return true }
 
   // Someone may well say "Silence." or "The end.", so those count only in capitals or unpunctuated.
   is_set_apart =
@@ -86,14 +98,18 @@ pub fn is_cue(line: Str) -> Bool {
       | ["end", "of", "act" | "scene" | "play", ..]
 }
 
-// The last word of each name that a direction brings on, as "Enter Time, the Chorus" and "The
-// Author enters" do, but not "Enter Ariel with Music".
+// The last word of each name that a direction brings on, as "Enter Time, the Chorus", "The Author
+// enters" and "Time and Ann enter" do, but not "Enter Ariel with Music".
 pub fn entrants(direction: Str) -> List<Text> {
   var names = List<Text>()
   for sentence in direction.split('.') {
     var is_listing = false
     for clause in sentence.split(',') {
       spelled = words.split(clause)
+      subject = spelled.first_items(spelled.find("enter") else 0)
+      is_listing = is_listing
+        or (subject.has("and")
+          and subject.all(word => words.is_capitalized(word) or word is "and" | "the"))
       for at, word in spelled {
         (key, next) = (words.key(word), spelled.get(at + 1) else "")
         if key is "enter" | "with" { is_listing = key == "enter" }

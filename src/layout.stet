@@ -1,4 +1,5 @@
 // Decides what each line of a script is.
+import ./captions
 import ./directions
 import ./headings { Place }
 import ./labels { Candidate, Habits, Position, indent }
@@ -94,7 +95,9 @@ fn guess(script: Str) -> List<Line> {
   apparatus.mark_gutenberg_notices(script, edit lines)
   apparatus.mark_cast_lists(script, edit lines, bracketed)
   mark_prologue_speakers(script, edit lines)
+  captions.unmark_spoken(script, edit lines)
   settle_labels(script, edit lines, bracketed, characters)
+  captions.mark(script, edit lines, characters)
   unmark_titles(script, edit lines)
   mark_bare_directions(script, edit lines)
   narration.mark(script, edit lines)
@@ -155,7 +158,17 @@ fn mark_bracketed_headings(script: Str, edit lines: [Line], enclosed: [Span]) {
 }
 
 fn entrants(script: Str, lines: [Line]) -> Set<Text> {
-  cues = lines.filter(line => line.kind is :direction).map(line => line.span)
+  var cues = List<Span>()
+  for at, line in lines {
+    // An entrance may be narration, as in "Time enters with his glass."
+    text = line.span.text_in(script)
+    is_narrated = line.kind is :text
+      and lines.get(at - 1)?.kind is some(:blank)
+      and text.contains(" enters")
+      and not directions.sounds_spoken(text)
+    if line.kind is :direction or is_narrated { cues.push(line.span) }
+  }
+
   Set.of(
     (cues + enclosures(script, lines)).flat_map(cue => directions.entrants(cue.text_in(script)))
   )
