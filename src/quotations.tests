@@ -146,3 +146,20 @@ test "Time speaks if he enters" {
   expect quoted(play, "slide") == ["I slide over sixteen years. -- Act 4, Time"]
   expect (play.words.size, play.speakers.size) == (10, 2)
 }
+
+test "a setting that begins with a number gives no scene" {
+  play = play_of(
+    "ACT I // SCENE: 1692. A bedroom in Salem. // ANN: Who is there?"
+      + " // ACT II // SCENE: SIX MONTHS LATER // BOB: I am home."
+      + " // ACT III // SCENE: 10 Downing Street. // ANN: Good morning."
+      + " // ACT IV // SCENE: 1 // BOB: Good evening."
+      + " // SCENE 2: 10 Downing Street. // ANN: Good night."
+  )
+  expect quoted(play, "there") == ["Who is there? -- Act 1, ANN"]
+  expect quoted(play, "home") == ["I am home. -- Act 2, BOB"]
+  expect quoted(play, "morning") == ["Good morning. -- Act 3, ANN"]
+  expect quoted(play, "evening") == ["Good evening. -- Act 4, Scene 1, BOB"]
+  expect quoted(play, "night") == ["Good night. -- Act 4, Scene 2, ANN"]
+  expect quoted(play, each("salem", "months", "downing")).is_empty()
+  expect (play.words.size, play.speakers.size) == (12, 2)
+}
