@@ -951,6 +951,9 @@ table Lettering | before: Str | after: Str {
 table Setting | written: Str {
   room        | "A dark kitchen."
   action      | "Ann is washing a knife."
+  hour        | "10:30 at night."
+  year        | "1692. A bedroom in Salem."
+  later       | "SIX MONTHS LATER"
   qualified   | "A kitchen [dark]."
   wrapped     | "A dark kitchen,\nwith a knife in the sink."
   below       | "\nA kitchen with a knife in the sink."

@@ -127,3 +127,33 @@ test "a title after a comma may begin with a scene" {
   expect parse(line, is_paragraph: true) == Place { act: 2, scene: 1 }
   expect parse(line) is none
 }
+
+fn spellings(number: Int) -> List<Text> {
+  ordinal = in_words(number, true, "-")
+  ["{number}", in_roman(number), in_words(number, false, "-"), ordinal, "The {ordinal}"]
+}
+
+test "after a mark, a number is the scene's only if it's set off from what follows" {
+  (act, mark) = (each("", "ACT II. "), each(": ", ":", ". ", ".—", " - "))
+  settings = [
+    " Downing Street.", " MONTHS LATER", "-ROOM FLAT", ":30 at night", ".30 p.m.", ", High St.",
+  ]
+  titles = ["", ".", ". A bedroom.", ": 10 Downing Street", " - A bedroom", "—A bedroom", " (1692)"]
+  for number in 1..100 {
+    for spelled in spellings(number) {
+      for setting in settings {
+        expect parse("{act}SCENE{mark}{spelled}{setting}") == parse("{act}SCENE{mark}A bedroom.")
+      }
+
+      for title in titles {
+        expect parse("{act}SCENE{mark}{spelled}{title}")?.scene == number
+      }
+    }
+  }
+}
+
+test "after a mark, a year is no scene's number" {
+  expect parse("SCENE: {each("1692", "1692.", "1692. Salem.", "476 - Rome")}") is none
+  expect parse("SCENE: 120") == Place { scene: 120 }
+  expect parse("SCENE: 3.2") == Place { act: 3, scene: 2 }
+}

@@ -744,3 +744,9 @@ test "Time speaks however a direction has him enter" {
 test "a caption is no label even where the speech before it has no stop" {
   expect summary("Ann: Go on\nTime: the next day\nBob: No") == [" Ann: go on", " Bob: no"]
 }
+
+test "nobody says a setting, whatever mark comes before it" {
+  setting = "SCENE{each(": ", ". ", ", ", ".—", " - ", "—")}{each("10 Downing Street.", "A room.")}"
+  expect summary("ACT I\n\nANN.\nGo. [Exit.]\n\n{setting}\n\nBOB.\nNo.")
+    == ["1 ANN: go", "1 BOB: no"]
+}
