@@ -9,7 +9,7 @@
 2. I see every use of my word or family, once each, in the play's order, with the use in the center. The numbers beside the forms that I've kept add up to the number of lines.
 3. Choosing a neighbor or a speaker leaves just the lines that have it, as many as the list said.
 4. Speakers are ranked by their uses relative to how much they say, and their ranks and raw counts are true for the forms that I've kept.
-5. Every printed quotation matches the script letter for letter, under the right act, scene and speaker. It's a whole sentence, even if a direction interrupts it.
+5. Every printed quotation matches the script letter for letter, under the right act, scene and speaker. It's a whole sentence, even if a direction interrupts it, and its citation has no scene that the script doesn't give.
 6. I don't lose a bookmark unless I remove it, and printing never overwrites a file of mine. A sheet is mine once I've changed it. Nothing that I do in one script loses a bookmark that it doesn't show me.
 7. After I print, the file that the message names has exactly the quotations that `--print` gives, apart from changes that I was told weren't saved.
 8. A print that fails leaves my earlier sheet whole.
