@@ -1,8 +1,7 @@
 # Notes
 
 ## Open questions
-- Should `p` update a sheet that I've written in? The ticket says that a later `p` updates my sheet, but rule 6 says that printing never overwrites a file of mine. For now rule 6 wins: that file is left alone, and a new sheet is printed.
-- Should a change to my bookmarks that couldn't be saved count on the sheet? `--print` can't know of it, but it lasts for that run, and printing is the only way to keep such a quotation. For now it counts, as the exception in rule 7.
+None.
 
 ## Rules that must always hold
 1. Labels, captions, headings, directions and margin numbers never count as spoken words. That covers a label's manner, and the speech after a label belongs to the whole name in it. Narration that README.md's rule makes a direction adds nothing to anyone's counts, and still shows in its scene.
@@ -70,5 +69,5 @@
 - Bookmarks are saved at each change, under the script's file name, in $XDG_DATA_HOME/concordance or ~/.local/share/concordance. Another window sees them when it next starts.
 - A bookmark whose sentence is no longer in the script, or is now read differently or as another speaker's, is kept and flagged, and isn't printed, unless README.md's rule leaves it to another script.
 - A script is the same file by any path or link. One that can't be looked at, as in a locked folder, counts as still there.
-- A bookmark that can't be saved is reported, and lasts for that run. A damaged file of bookmarks stops the program from starting, and is never overwritten.
+- A change to my bookmarks that can't be saved is reported, lasts for that run, and counts on the sheet. A damaged file of bookmarks stops the program from starting, and is never overwritten.
 - A script that isn't UTF-8, has an escape or NUL character, or has no speeches is refused with exit code 1.
