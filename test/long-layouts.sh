@@ -30,3 +30,8 @@ check 'BOB: Hail.\n\n' 'Police officer: When shall we meet?\n\n[Enter Bob.] BOB:
 check '' 'K. Hen. When shall we three meet again, in the rain?\nExe. Soon.\n' 'BOB. Fair is foul.'
 check '' '[Scene 2]\n\nANN: Go.\n\nTHE END\n\nSource: a copy.\n\n' \
   'Act 1, The Heath\n\nBOB: Fair is foul.'
+check '' 'ANN Yes. When shall we meet?\n\nEVE “Soon,” I say.\n\nEVE exits with a torch.\n\n' \
+  'BOB Yes. Fair is foul.'
+check '' 'JUROR NO. 8: When?\n\nLIEUT. KAFFEE - in the rain: Soon.\n\nAt Rise: A heath,\nat night.\n\n' \
+  'SCENE: 1692. A heath.\n\nBOB - low: Fair is foul.'
+check 'ANN.\nI did not\n' '[She kneels in the thunder and the rain.]\n' 'go.\n\nBOB.\nFair is foul.'
