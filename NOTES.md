@@ -33,11 +33,11 @@ None.
 - Speakers who never use the word aren't listed. There's no minimum size of part, and ties go by first use.
 - Labels that differ only in case are one speaker. "ALL" and "ROSS and ANGUS" are speakers of their own.
 - For a label, a line opens a paragraph if it comes after a blank line, a heading or a direction.
-- Where one space follows most labels, a speech may begin with a capital, a quotation mark, an apostrophe, an ellipsis, a dash or a direction. A number, or a mark that stands apart, needs a name that has another label. The longest name in capitals wins, unless a shorter one has another label and the longer goes on with a word such as "NO".
+- Where one space follows most labels, a speech may begin with a capital, a quotation mark, an apostrophe, an ellipsis, a dash or a direction. A number, or a mark that stands apart, needs a name that has another label. So does a word in lower case after such a mark or a quotation mark, and that line must also sound spoken. The longest name in capitals wins, unless a shorter one has another label and the longer goes on with a word such as "NO".
 - In a script whose labels end in a colon, a name in capitals may have a manner on any line that isn't in brackets. If blank lines separate the speeches, the line before mustn't break off in mid-sentence. In other scripts, only a short and evident manner counts, as in "NURSE, calling:".
 - A manner doesn't run past a blank line, or end at a colon in brackets, in parentheses or between digits. It runs on to a line that looks like a label only from one that breaks off in mid-sentence. With no blank lines between speeches, a label of the usual form wins unless it follows a word such as "to" or "Mrs.".
 - A comma joins names only after a name in capitals, so "Ross, Angus:" is Ross with a manner. After a name such as "GUARD 2" or "P.C. JONES", what looks like a manner is one, as in "GUARD 2, OFFSTAGE:". So is the "V.O." of "ANN, V.O.:".
-- A name such as "JUROR NO. 8" must end as the script's other labels do, and one of its labels must be where a speech could begin. "J.B.:" is cited with both periods. "Rule No. 1: never lie" is speech, since it isn't in capitals and goes on in lower case.
+- A name such as "JUROR NO. 8" must end as the script's other labels do, and one of its labels must be where a speech could begin. "J.B.:" is cited with both periods. "Rule No. 1: never lie" is speech, since it isn't in capitals and goes on in lower case, and "P.S.:" is no name.
 - For narration, the words for the speaker or the hearer are the first- and second-person pronouns, with forms such as "yourself", "we've" and "let's". "O" and "oh" aren't among them.
 - A paragraph is indented if its first line begins with any space. It's in brackets only if all its words are, so "[Rising] It is late." can be narration. A label that has only directions after it has no speech yet.
 - A line of narration or of speech may begin with a speaker's title, as in "MRS. PEARCE returns." or "JUROR NO. 8 rises.", and that isn't the label "MRS." or "JUROR NO."

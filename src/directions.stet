@@ -83,8 +83,9 @@ pub fn is_cue(line: Str) -> Bool {
   }
 
   is_setting = text.strip_prefix("SCENE") is some(setting)
-    and [".", ",", "-", "–", "—"].any(mark => setting.trim_start().starts_with(mark))
-  if captions.has(text) or is_setting { return true }
+    and [",", "-", "–", "—"].any(mark => setting.trim_start().starts_with(mark))
+    and not sounds_spoken(setting)
+  if captions.has(text) or text.starts_with("SCENE.") or is_setting { return true }
 
   // Someone may well say "Silence." or "The end.", so those count only in capitals or unpunctuated.
   is_set_apart =

@@ -72,6 +72,7 @@ fn loose_bond(name: Str, previous: Str, between: Str, next: Str) -> Bond? {
     ", " if previous[0].is_digit() and words.is_in_capitals(name) => {
       if name.starts_with("{next} ") { :evident } else { :doubtful }
     }
+    ". & " if words.is_abbreviation(previous) => :evident
     "' " | "’ " if words.key(previous).ends_with("s") => :evident
     else => none
   }
@@ -195,6 +196,7 @@ fn Name.with_period(self, line: Str) -> Name? {
 // Whether a loose name ends as "ANN. NO" does, in speech, or as "GUARD 2, ASIDE" does, in a manner.
 fn Name.runs_too_far(self, characters: Set<Text>) -> Bool {
   if @bond is :doubtful and not @text.ends_with(".") and is_interjection(@last_word) { return true }
+  if @text is "P.S" | "P.S." { return true }
   (_, some(last)) = @text.cut_last(',') else return false
   (is_letter(@last_word) or is_evident_manner(last) or directions.has_stage_word(last))
     and not characters.has(words.key(last.trim()))
@@ -219,6 +221,7 @@ fn leading_names(line: Str, characters: Set<Text>, weakest: Bond) -> List<Name> 
         bond = weaker(bond, loose_bond(name, previous.text_in(line), between, text) else break)
       }
 
+      if characters.is_empty() and weaker(bond, weakest) != weakest { break }
       if index >= max_name_words and bond is :sure { break }
       if particles.has(text) { continue }
     }
@@ -305,10 +308,12 @@ pub fn parse_whole_name(line: Str, below: Str, speakers: Set<Text>) -> Candidate
 fn may_be_speech(text: Str, is_known: Bool) -> Bool {
   first = words.find(text, Span { start: 0, end: text.size }).first() else return is_known
   (marks, word) = (text[..first.start].trim_chars(emphasis), first.text_in(text))
-  match marks {
+  match marks.trim() {
     "" => words.is_capitalized(word) or (is_known and word[0].is_digit())
-    "'" | "’" | "‘" | "..." | "…" | "—" | "--" => true
-    "& " => false
+    "'" | "’" | "‘" | "..." | "…" => true
+    "—" | "--" if not marks.has(' ') => true
+    "&" => false
+    _ if words.begins_in_lower_case(word) => is_known and directions.sounds_spoken(text)
     else => is_known or (words.is_capitalized(word) and not marks.has(' '))
   }
 }
@@ -540,6 +545,10 @@ table may_begin_speech(position: Position, is_spaced: Bool) -> Bool {
   _                                 | _     => false
 }
 
+pub fn Habits.may_begin_speech(self, position: Position) -> Bool {
+  may_begin_speech(position, @is_spaced)
+}
+
 pub fn Habits.is_usual(self, candidate: Candidate) -> Bool { candidate.form == @form }
 
 // Whether a candidate is in the script's usual form, and that form couldn't be a title's.
@@ -631,6 +640,7 @@ pub fn Habits.parse_with_manner(self, line: Str, size: Size) -> Candidate? {
     indent: indent(line),
     has_manner: true,
     is_emphasized: is_emphasized(line),
+    bond: found.bond,
   }
 }
 

@@ -338,7 +338,16 @@ pub fn habits_and_contents(script: Str, lines: [Line], enclosed: [Span]) -> (Hab
   // Labels with a manner may be all that shows that a script's labels end in a colon.
   var trial: List<Line> = copy lines
   mark_manners(script, edit trial, enclosed, Habits.with_colons())
-  habits = match habits_from(candidates(script, trial, enclosed), lines) {
+
+  // One that comes just once may be "ANN. BOB, hear this:", which is ANN's.
+  found = candidates(script, trial, enclosed)
+  repeated = names.repeated_names(found.filter(((_, candidate, _)) => candidate.is_doubtful()))
+  evidence = found.filter(((_, candidate, _)) => {
+    not (candidate.is_doubtful() and candidate.has_manner)
+      or repeated.has(words.key(candidate.name))
+  })
+
+  habits = match habits_from(evidence, lines) {
     some(tried) if tried.has_colons() => tried
     else => try habits_from(candidates(script, lines, enclosed), lines)
   }

@@ -2,7 +2,7 @@
 // the rest of the script to confirm that they're a name.
 import ./apparatus { Front }
 import ./labels { Candidate, Habits, Position }
-import ./layout { Line }
+import ./layout { Kind, Line }
 import ./span { Span }
 import ./words
 
@@ -34,7 +34,7 @@ fn others(
   layout.candidates(script, lines, enclosed).filter(((at, _, _)) => not taken.has(at))
 }
 
-fn repeated_names(found: [(Size, Candidate, Position)]) -> Set<Text> {
+pub fn repeated_names(found: [(Size, Candidate, Position)]) -> Set<Text> {
   var seen = Set<Text>(), repeated = Set<Text>()
   for (_, candidate, _) in found {
     key = words.key(candidate.name)
@@ -86,13 +86,18 @@ pub fn mark_single_spaces(
     evidence.all(((at, _, _)) => at < heading) and spaced.any(((at, _, _)) => at >= heading)
   habits = layout.habits_from(evidence, lines)
   if is_unopposed or (habits is some(usual) and usual.has_single_spaces()) {
-    whole = spaced.filter(((at, candidate, _)) => {
+    may_begin =
+      spaced.filter(((_, _, place)) => is_unopposed or habits?.may_begin_speech(place) == true)
+    whole = may_begin.filter(((at, candidate, _)) => {
       not candidate.precedes_capitals(lines[at].span.text_in(script))
     })
 
     sure = whole + evidence.filter(((_, candidate, _)) => candidate.ending() is :gap)
     speakers = Set.of(sure.map(((_, candidate, _)) => words.key(candidate.name)))
-    reread_with_spaces(script, edit lines, characters, speakers)
+    openings = Set.of(may_begin.map(((at, _, _)) => at))
+    for at in 0..lines.size {
+      lines[at].kind = with_one_space(script, lines[at], characters, speakers, openings.has(at))
+    }
   } else if habits is some(usual) and usual.has_gaps() {
     // A label that's usually on a line of its own may have one space where it isn't.
     for (at, candidate, place) in spaced {
@@ -102,21 +107,31 @@ pub fn mark_single_spaces(
   }
 }
 
-fn reread_with_spaces(script: Str, edit lines: [Line], characters: Set<Text>, speakers: Set<Text>) {
-  for edit line in lines {
-    (text, below) = (line.span.text_in(script), layout.text_below(script, line.span))
-    match (line.kind, labels.parse_before_space(text, below, characters, speakers)) {
-      (:text | :label(_), some(candidate)) => line.kind = :label(candidate)
-      (:label(plain), none) if plain.ending() is :space => line.kind = :text
-      // "ANN He enters." has the wording of a direction.
-      (:direction, some(candidate))
-        if speakers.has(words.key(candidate.name))
-          and not candidate.precedes_capitals(text)
-          and words.keys(text[candidate.size..]) is [_, "enters" | "exits"] =>
-            line.kind = :label(candidate)
-      else => {}
-    }
+// What a line is where one space follows the labels. `may_begin` says whether a speech could begin
+// there with a name that isn't one of `speakers`.
+fn with_one_space(
+  script: Str,
+  line: Line,
+  characters: Set<Text>,
+  speakers: Set<Text>,
+  may_begin: Bool,
+) -> Kind {
+  (text, below) = (line.span.text_in(script), layout.text_below(script, line.span))
+  candidate = labels.parse_before_space(text, below, characters, speakers) else {
+    return if line.kind is :label(plain) and plain.ending() is :space { :text } else { line.kind }
   }
+
+  is_known = speakers.has(words.key(candidate.name))
+  is_label = match line.kind {
+    :text | :label(_) => is_known or may_begin
+    // "ANN He enters." has the wording of a direction.
+    :direction => is_known
+      and not candidate.precedes_capitals(text)
+      and words.keys(text[candidate.size..]) is [_, "enters" | "exits"]
+    else => false
+  }
+
+  if is_label { :label(candidate) } else { line.kind }
 }
 
 // "JUROR NO. 8:" and "WITCH 1, WITCH 2:" are each one name, if the script's labels end as they do.

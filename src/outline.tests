@@ -692,6 +692,7 @@ test "a name with a period or a number is whole in other layouts too" {
   (name, mark) = each(
     ("J.B.", ": "),
     ("JUROR No. 8", ": "),
+    ("MR. & MRS. GREY", ": "),
     ("Juror No. 8", ": "),
     ("P.C. Jones", ": "),
     ("Cmdr. Galloway", ": "),
@@ -749,4 +750,22 @@ test "nobody says a setting, whatever mark comes before it" {
   setting = "SCENE{each(": ", ". ", ", ", ".—", " - ", "—")}{each("10 Downing Street.", "A room.")}"
   expect summary("ACT I\n\nANN.\nGo. [Exit.]\n\n{setting}\n\nBOB.\nNo.")
     == ["1 ANN: go", "1 BOB: no"]
+}
+
+test "speech or narration that's like a newly read label or setting is left as it is" {
+  (mark, between, line, speech) = each(
+    (" ", "\n\n", "BOB Go on.\nBBC News.", "go on bbc news"),
+    (" ", "\n\n", "BOB Go on.\n\nANN “accidentally” drops the tray.", "go on"),
+    (" ", "\n\n", "BOB Go on.\n\nANN - alone now - sits down.", "go on"),
+    (": ", "\n", "BOB: Go on.\nP.S.: I love you.", "go on p s i love you"),
+    (": ", "\n", "BOB: Go on.\nSCENE - what a word!", "go on scene what a word"),
+  )
+  script = ["ANN{mark}Who is it?", "ANN{mark}It is I.", line].join(between)
+  expect summary(script)[2..] == [" BOB: {speech}"]
+}
+
+test "one speech that's like a label with a manner doesn't decide that labels end in a colon" {
+  expect summary("ANN. BOB, hear this: go!\n\nBOB. No.") == [" ANN: bob hear this go", " BOB: no"]
+  expect summary("LIEUT. KAFFEE, with a sigh: Go.\n\nBOB: No.")
+    == [" LIEUT. KAFFEE: go", " BOB: no"]
 }
