@@ -63,7 +63,13 @@ fn spacing_evidence(
     if is_name and plain.size > candidate.size { (at, plain, place) } else { none }
   })
 
-  (others(script, lines, enclosed, spaced) + shown).sorted_by(((at, _, _)) => at)
+  // Nor does "LADY GREY slowly sits."
+  (others(script, lines, enclosed, spaced) + shown)
+    .filter(((at, candidate, _)) => {
+      candidate.ending() is not :space
+        or not candidate.precedes_capitals(lines[at].span.text_in(script))
+    })
+    .sorted_by(((at, _, _)) => at)
 }
 
 // Where one space follows the labels, a name in capitals is one whatever its speech begins with.
@@ -82,8 +88,14 @@ pub fn mark_single_spaces(
 
   evidence = spacing_evidence(script, lines, enclosed, spaced)
   heading = lines.find_where(line => line.kind is :heading(_)) else 0
-  is_unopposed =
-    evidence.all(((at, _, _)) => at < heading) and spaced.any(((at, _, _)) => at >= heading)
+
+  // If nothing in the play shows otherwise, "ANN Yes." isn't all a name.
+  is_unopposed = evidence.all(((at, _, _)) => at < heading)
+    and spaced.any(
+      ((at, _, _)) => at >= heading
+        and lines[at].kind is :label(plain)
+        and not plain.is_in_capitals()
+    )
   habits = layout.habits_from(evidence, lines)
   if is_unopposed or (habits is some(usual) and usual.has_single_spaces()) {
     may_begin =

@@ -769,3 +769,8 @@ test "one speech that's like a label with a manner doesn't decide that labels en
   expect summary("LIEUT. KAFFEE, with a sigh: Go.\n\nBOB: No.")
     == [" LIEUT. KAFFEE: go", " BOB: no"]
 }
+
+test "narration doesn't decide that one space follows the labels" {
+  script = "ANN [rising] Go on.\n\nTHE OLD MAN slowly sits.\n\nBOB [rising] It is I."
+  expect summary(script) == [" ANN: go on", " BOB: it is i"]
+}
