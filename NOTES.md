@@ -46,7 +46,7 @@ None.
 - A word of the stage or an interjection, as in "SILENCE." or "AUTHOR:", is a label only if a direction says that someone of that name enters.
 - A caption that isn't in capitals stays in its speech where it reads as speech and couldn't be a label: in mid-sentence, after a sentence if it goes on in lower case or sounds spoken, and at a paragraph's start if both. A caption takes the rest of its paragraph if nothing follows its colon, or its line is evidently wrapped.
 - An initial or a rank is part of the name in "K. HENRY." and "Gen. Burgoyne:", but the label ends at it in "Gen. Tomorrow.", and in "K. Tomorrow." unless README.md's rule for "K. Hen." applies. For that rule, "I" isn't an initial, and a name such as "K. Hen." that comes twice shows what labels look like, as "Exe." does.
-- Once "Police officer:" has opened two paragraphs, it's a label on any line that isn't in brackets, and may have a direction or a manner. Its words can't have a comma between them. Such labels show by themselves that a script's labels end in a colon, if they're most of them and one comes first.
+- "Police officer:" opens no paragraph after a direction that follows a comma, since the sentence goes on. Once it has opened two, it's a label on any line that isn't in brackets, and may have a direction or a manner. Its words can't have a comma between them. Such labels show by themselves that a script's labels end in a colon, if they're most of them and one comes first.
 - Before a label, there may be several directions, or one that began an earlier line. Such a label may have a manner, and its plain label may differ in case.
 - A period after a number ends the label in "GUARD 2. Yes.", but is part of the name in "1. WITCH".
 - Where most labels look like "_Nora_.", a name in that form without italics is a label only if it has them elsewhere.

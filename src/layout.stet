@@ -310,6 +310,14 @@ fn is_break(script: Str, line: Line) -> Bool {
     or (text.first() is some('[' | '(') and text.last() is some(']' | ')'))
 }
 
+// Whether a line comes after directions that evidently interrupt a sentence.
+pub fn resumes_sentence(script: Str, lines: [Line], at: Size) -> Bool {
+  before = lines[..at].last_where(line => line.kind is :heading(_) or not is_break(script, line))
+  before is some(line)
+    and line.kind is :label(_) | :text
+    and line.span.text_in(script).trim().ends_with(",")
+}
+
 pub fn candidates(
   script: Str,
   lines: [Line],

@@ -192,8 +192,10 @@ pub fn join_initials(script: Str, edit lines: [Line], enclosed: [Span]) {
 // Where labels end in a colon, "Police officer:" is one if it opens two paragraphs.
 pub fn mark_phrases(script: Str, edit lines: [Line], enclosed: [Span]) {
   found = find(script, lines, enclosed, labels.parse_phrase)
-  repeated = repeated_names(found.filter(((_, candidate, place)) => {
-    place is :after_blank | :after_break and not candidate.has_manner
+  repeated = repeated_names(found.filter(((at, candidate, place)) => {
+    place is :after_blank | :after_break
+      and not candidate.has_manner
+      and not layout.resumes_sentence(script, lines, at)
   }))
 
   phrases = found.filter(((_, candidate, _)) => repeated.has(words.key(candidate.name)))

@@ -774,3 +774,8 @@ test "narration doesn't decide that one space follows the labels" {
   script = "ANN [rising] Go on.\n\nTHE OLD MAN slowly sits.\n\nBOB [rising] It is I."
   expect summary(script) == [" ANN: go on", " BOB: it is i"]
 }
+
+test "a phrase that goes on with a sentence after a direction opens no paragraph" {
+  speech = "We saw,\n(Pause.)\nAnd yet BLOOD: I,\nEnter Ann.\nAnd yet BLOOD: two?"
+  expect summary("Ann: {speech}") == [" Ann: we saw and yet blood i and yet blood two"]
+}
