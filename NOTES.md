@@ -14,7 +14,7 @@ None.
 8. A print that fails leaves my earlier sheet whole.
 
 ## Other rules
-- Case and the shape of an apostrophe don't distinguish words, but accents and endings do: "blood" doesn't find "blood's".
+- Case doesn't distinguish words, but accents and endings do: "blood" doesn't find "blood's". The apostrophes `'`, `’` and `ʼ` are the same, but any other mark, such as `‘` or `´`, separates words.
 - A hyphen separates words, so "to-morrow" is two words, and is found as a phrase. An apostrophe at a word's edge is ignored.
 - Any kind of space, such as a no-break space, reads as a plain one. A form feed at the start of a line is ignored.
 - Enter in the search box looks up the highlighted suggestion, which is the typed word itself if anyone says it. With a `+` or a `*` in the box, it looks up the whole family, whichever form is highlighted.
@@ -63,11 +63,11 @@ None.
 - Quotations print in the play's order, and bookmarked sentences that follow each other in a speech print as one.
 - A later `p` updates the sheet that I last printed for this script in this working folder, if that name is still a plain file with just what was printed. Otherwise it prints a new one, which later prints update. If a new sheet's name is taken, it's numbered, as in macbeth-quotations-2.txt.
 - A sheet that can't be read or replaced fails the print. With nothing to print, the sheet stays as it is. The warning about bookmarks that the script no longer has follows "Printed to" or "Updated".
-- A script keeps its sheet when it's edited or moved, but not if both happen between two prints. A copy, or a script with another file name, gets its own. A working folder goes by its real path, so one that's moved gets a new sheet.
+- A script keeps its sheet when it's edited or moved, but not if both happen between two prints. A script with another file name gets its own, and so does a copy while both files are there. Once either is gone, the other counts as that one moved, and updates whichever of their sheets was printed last. A working folder goes by its real path, so one that's moved gets a new sheet.
 - `p` prints from the script and the bookmarks as they're saved now, so it includes another window's changes. If either can't be loaded, it prints what this window has.
 - Which sheets were printed is saved beside the bookmarks. If it can't be, the print still works, I'm told, and the sheet is updated only for that run. If that record is damaged, it's begun again.
 - Bookmarks are saved at each change, under the script's file name, in $XDG_DATA_HOME/concordance or ~/.local/share/concordance. Another window sees them when it next starts.
 - A bookmark whose sentence is no longer in the script, or is now read differently or as another speaker's, is kept and flagged, and isn't printed, unless README.md's rule leaves it to another script.
-- A script is the same file by any path or link. One that can't be looked at, as in a locked folder, counts as still there.
+- A script is the same by any path or link that keeps its file name. One that can't be looked at, as in a locked folder, counts as still there.
 - A change to my bookmarks that can't be saved is reported, lasts for that run, and counts on the sheet. A damaged file of bookmarks stops the program from starting, and is never overwritten.
 - A script that isn't UTF-8, has an escape or NUL character, or has no speeches is refused with exit code 1.
