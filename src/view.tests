@@ -1,23 +1,7 @@
 import ./bookmarks { Bookmark }
 import ./samples
-
-const down = "\x1b[B"
-const escape = "\x1b"
-
-// Types the keys at a screen of 80 by 24.
-fn frame_after(keys: Str, script: Str = samples.macbeth_script()) -> Frame {
-  var app = App.new(Play.new(script), []), session = ui.Session.new((80, 24))
-  _ = render(edit session, edit app)
-  session.send_keys(keys, uses_alt: false)
-  render(edit session, edit app)
-}
-
-fn render(edit session: ui.Session, edit app: App) -> Frame {
-  session.render((edit provider) => with ui.View = edit provider { show(edit app) })
-}
-
-fn screen_after(keys: Str, script: Str = samples.macbeth_script()) -> Text {
-  frame_after(keys, script).text()
+import ./screens {
+  Screen, app_after, down, escape, frame_after, is_unspoken, rows_for, screen_after, speakers_of,
 }
 
 test "typing lists the words that begin that way, with their counts" {
@@ -68,13 +52,6 @@ const war = """
   KING: The long war. The long cold war. Peace will come to us all, but war first.
   PAGE: Cold war!
   """
-
-// The screen's rows once a word is looked up, without their borders and padding.
-fn rows_for(word: Str, script: Str) -> List<Text> {
-  screen_after("{word}\r", script)
-    .lines()
-    .map(row => row.split_text("│").join(" ").words().list().join(" "))
-}
 
 test "the side lists show their ranks and raw counts" {
   rows = rows_for("war", war)
@@ -132,10 +109,8 @@ test "any sentence of a scene can be bookmarked, and a bookmark opens into its s
 
 test "a bookmark that the script no longer has is flagged" {
   stale = Bookmark { citation: "Act 1, KING", text: "Gone.", repeat: 0 }
-  var app = App.new(Play.new(war), [stale]), session = ui.Session.new((80, 24))
-  _ = render(edit session, edit app)
-  session.send_keys("war\rv\r")
-  expect render(edit session, edit app).text().contains("The script no longer has this")
+  var screen = Screen.new(war, [stale])
+  expect screen.press("war\rv\r").text().contains("The script no longer has this")
 }
 
 test "no keys, clicks or screen size leave a selection off its list" (
@@ -144,16 +119,14 @@ test "no keys, clicks or screen size leave a selection off its list" (
   rows: u8,
 ) {
   set_time_limit(120s)
-  var app = App.new(Play.new(war), []), session = ui.Session.new((Int(columns / 2), Int(rows / 8)))
-  _ = render(edit session, edit app)
-  session.send_keys(each("\r", "w* + cold war + long\r"))
-  _ = render(edit session, edit app)
+  var screen = Screen.new(war, size: (Int(columns / 2), Int(rows / 8)))
+  _ = screen.press(each("\r", "w* + cold war + long\r"))
   for choice in choices {
-    events = session.active_events()
+    events = screen.session.active_events()
     if events.is_empty() { break }
-    session.send_event(events[choice % events.size])
-    _ = render(edit session, edit app)
-    expect app.results is some(found) and app.line_row < found.hits.size
+    screen.session.send_event(events[choice % events.size])
+    _ = screen.render()
+    expect screen.app.results is some(found) and screen.app.line_row < found.hits.size
   }
 }
 
@@ -165,17 +138,6 @@ test "each screen's keys fit on one line" {
 
 test "the selected line is highlighted" {
   expect ui.highlighted_text(frame_after("blood\r{down}")).contains("gouts of blood")
-}
-
-// The list of a word's speakers, each with a rate and its raw counts.
-fn speakers_of(word: Str, script: Str) -> List<Text> {
-  rows_for(word, script).filter(row => {
-    row.cut_last('/').1?.to_int() is not none and not row.starts_with("Whole play")
-  })
-}
-
-fn is_unspoken(word: Str, script: Str) -> Bool {
-  screen_after("{word}\r", script).contains("Nobody says \"{word}\"")
 }
 
 test "a label's manner isn't spoken, and its name gets the speech" {
@@ -282,11 +244,8 @@ test "a line number is dimmed in its scene" {
 test "a quotation keeps a line number that it runs past, and stops before one at its end" {
   (word, quotation) =
     each(("raven", numbered.lines()[3..6].join("\n")), ("blood", "Make thick my blood."))
-  var app = App.new(Play.new(numbered), []), session = ui.Session.new((80, 24))
-  _ = render(edit session, edit app)
-  session.send_keys("{word}\rb")
-  _ = render(edit session, edit app)
-  expect app.quotation_sheet() == "{quotation}\n    -- Act 1, LADY MACBETH\n\n"
+  expect app_after("{word}\rb", numbered).quotation_sheet()
+    == "{quotation}\n    -- Act 1, LADY MACBETH\n\n"
 }
 
 test "a note after THE END isn't spoken" {
@@ -316,15 +275,6 @@ test "a note after THE END isn't spoken" {
   expect speakers_of("Door", script) == ["Police offic… 166.7 1/6"]
   expect screen_after("door\r", script).contains("Act 1, Police officer ")
   expect speakers_of("Bridge", script) == ["CARL 200.0 1/5"]
-}
-
-// What the app holds once the keys are typed.
-fn app_after(keys: Str) -> App {
-  var app = App.new(samples.macbeth(), []), session = ui.Session.new((80, 24))
-  _ = render(edit session, edit app)
-  session.send_keys(keys, uses_alt: false)
-  _ = render(edit session, edit app)
-  app
 }
 
 // The speakers' names and raw counts on a screen, in order, and then the whole play's counts.
