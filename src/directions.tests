@@ -1,3 +1,5 @@
+import ./readings { play_of, quoted }
+
 fn whole(text: Str) -> Span { Span { start: 0, end: text.size } }
 
 fn bracketed(text: Str) -> List<Str> {
@@ -22,6 +24,16 @@ test "Shakespeare's parentheses are spoken" {
   text = "our valiant Hamlet\n(For so this side of our known world esteem'd him)\n"
     + "Did slay (as it doth well appear) this Fortinbras. (Aside) Hush."
   expect parenthesized(text) == ["(Aside)"]
+}
+
+test "parentheses with \"oh\" are spoken, but those with \"yourself\" may be a direction" {
+  play = play_of(
+    "ACT I // ANN: It is (oh dear) late. // BOB: It is (bracing yourself) cold."
+      + " // ANN: It is (if I may say so) dark."
+  )
+  expect play.words.size == 16
+  expect quoted(play, "dear") == ["It is (oh dear) late. -- Act 1, ANN"]
+  expect quoted(play, "yourself").is_empty()
 }
 
 test "entrances, exits and effects need no brackets" {

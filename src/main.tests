@@ -67,6 +67,14 @@ test "it says so if there's no terminal" with scenarios {
   })
 }
 
+test "it says so if there's nowhere to keep bookmarks" with scenarios {
+  script = samples.macbeth_script()
+  scenarios.run(main, autostart: false, files: [("macbeth.txt", script)], () => {
+    expect run_command("--print macbeth.txt")
+      == refusal("there's nowhere to keep bookmarks: HOME: it isn't set")
+  })
+}
+
 test "the terminal is put back after SIGTERM" with scenarios {
   with_machine(() => {
     process = open_macbeth()

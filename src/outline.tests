@@ -1,14 +1,6 @@
+import ./readings { play_of, quoted, summary }
 import ./samples
 import ./words
-
-// A line for each speech, with its place, its speaker and its spoken words.
-fn summary(script: Str) -> List<Text> {
-  parsed = parse(script)
-  parsed.speeches.map(speech => {
-    spoken = speech.spoken.flat_map(part => words.keys(part.text_in(script)))
-    "{parsed.scenes[speech.scene].place.short_title()} {speech.name}: {spoken.join(" ")}"
-  })
-}
 
 test "a speech goes on after a direction, and ends with its scene" {
   script = """
@@ -40,6 +32,28 @@ test "a prologue with no label is spoken by the Prologue" {
 test "an excerpt may begin before any heading" {
   expect summary("ANN: One.\nSCENE 2\nBOB: Two.") == [" ANN: one", "2 BOB: two"]
   expect summary("").is_empty()
+}
+
+test "one script may have single spaces, line numbers, a caption and a label after a direction" {
+  play = play_of(
+    "ACT I // ANN Who is there?   5 // JUROR NO. 8 'Tis I.   10 // [Enter Ann.] ANN Come in."
+      + " // Time: Later. // JUROR NO. 8 I did not / [He kneels.] / kill him.   15"
+  )
+  expect (play.words.size, play.speakers.size) == (12, 2)
+  expect quoted(play, "come") == ["Come in. -- Act 1, ANN"]
+  expect quoted(play, "kill") == ["I did not / [He kneels.] / kill him. -- Act 1, JUROR NO. 8"]
+  expect quoted(play, each("later", "8", "10")).is_empty()
+}
+
+test "one script may have a caption, long names, manners and a note, with no blank lines" {
+  play = play_of(
+    "ACT I / Setting: A court. / P.C. JONES: Stand up. / LIEUT. KAFFEE - rising: I object."
+      + " / P.C. JONES, to Kaffee: Be quiet. / THE END / Note: a copy."
+  )
+  expect (play.words.size, play.speakers.size) == (6, 2)
+  expect quoted(play, "object") == ["I object. -- Act 1, LIEUT. KAFFEE"]
+  expect quoted(play, "quiet") == ["Be quiet. -- Act 1, P.C. JONES"]
+  expect quoted(play, each("court", "kaffee", "copy")).is_empty()
 }
 
 table Role | title: Str {

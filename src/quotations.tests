@@ -1,3 +1,4 @@
+import ./readings { play_of, quoted }
 import ./samples
 
 fn printed(script: Str, marked: [Size]) -> Text {
@@ -41,20 +42,6 @@ test "every sentence of the sample prints as it's written, under its own citatio
     position += script[position..].bytes.find_bytes(quotation) else panic("{quotation} isn't there")
     expect citation == "{citation_by_eye(script[..position])}\n\n"
   }
-}
-
-// In `script`, " // " stands for a blank line, and " / " for a line break.
-fn play_of(script: Str) -> Play {
-  Play.new(script.replace(" // ", "\n\n").replace(" / ", "\n"))
-}
-
-// What each use of a word prints as, on one line.
-fn quoted(play: Play, word: Str) -> List<Text> {
-  uses = List.filled_by(play.words.size, at => Size(at)).filter(at => play.key_of(at) == word)
-  uses.map(at => {
-    text = sheet(play, passages(play, Set.of([play.sentence_of(at)])))
-    text.trim_end().replace("\n    -- ", " -- ").replace("\n", " / ")
-  })
 }
 
 test "a speech of one word and a period may follow a label and one space" {

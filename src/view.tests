@@ -26,6 +26,22 @@ test "every use is lined up in one column" {
   expect columns.size == 13 and columns.all(column => column == columns[0])
 }
 
+// The first two lines of "blood", on a screen this wide, with their spaces squeezed.
+fn first_lines(columns: Int) -> List<Text> {
+  var screen = Screen.new(samples.macbeth_script(), size: (columns, 24))
+  screen.press("blood\r")
+    .text()
+    .lines()[1..3]
+    .map(row => { row.trim_prefix("│").words().list().join(" ") })
+}
+
+test "the lines have a column for the speaker from 105 columns up" {
+  (wide, narrow) = (first_lines(105), first_lines(104))
+  expect wide[0].starts_with("1.5 LADY MACBETH ") and wide[1].starts_with("2.1 MACBETH ")
+  expect narrow[0].starts_with("1.5 ") and narrow[1].starts_with("2.1 ")
+  expect not narrow.any(row => row.contains("MACBETH"))
+}
+
 test "the selected line's sentence and citation are shown" {
   screen = screen_after("blood\r{down}{down}")
   expect screen.contains("Act 2, Scene 2, LADY MACBETH")
@@ -195,11 +211,33 @@ test "b in a scene bookmarks the highlighted sentence, however it was reached" {
   expect screen.contains("1 bookmark") and screen.contains(sentence)
 }
 
+const wheel_up = "\x1b[<64;10;5M"
+const wheel_down = "\x1b[<65;10;5M"
+
+test "the mouse wheel steps through a scene's sentences, and stops at its end" {
+  var screen = Screen.new(
+    "ACT I\n\nANN: One fish. Two birds.\n\nBOB: Three cats.\n\nACT II\n\nANN: Four dogs."
+  )
+  expect screen.press("fish\r\r{wheel_down.repeat(3)}").text().starts_with("╭ Act 1, BOB ─")
+  _ = screen.press("b{wheel_up}bp")
+  expect screen.app.request == :print
+  expect screen.app.quotation_sheet()
+    == "Two birds.\n    -- Act 1, ANN\n\nThree cats.\n    -- Act 1, BOB\n\n"
+}
+
 test "b bookmarks the selected line once the lines are narrowed" {
   screen = screen_after("war\r\t\r\t\t{down}{down}bv", war)
   expect screen.contains("1 bookmark")
     and screen.contains("Act 1, PAGE")
     and screen.contains("Cold war!")
+}
+
+test "with no bookmarks, v says how to make one, and d and Enter do nothing" {
+  screen = screen_after("blood\rv")
+  expect screen.starts_with("╭ 0 bookmarks ─")
+    and screen.contains("Press b on a line, or in a scene, to bookmark its sentence.")
+  expect screen_after("blood\rvd\r") == screen and app_after("blood\rvd\r").request is none
+  expect title_after("blood\rvd\r{escape}") == `13 uses of "blood"`
 }
 
 test "d deletes just the selected bookmark" {
