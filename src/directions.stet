@@ -1,6 +1,7 @@
 // Telling stage directions from speech. Square brackets settle it. Without them, the wording has
 // to.
 import unicode
+import ./punctuation { decoration, padding }
 import ./span { Span }
 import ./words
 
@@ -19,7 +20,6 @@ const filler_words = words.keys("a an the and he she they all up down out fade l
 const counting_words = words.keys("a an two three four all both several")
 const leading_words = words.keys("and at during for from in of since the through to until with")
 pub const captions: List<Text> = ["SCENE", "SETTING", "TIME", "PLACE", "AT RISE"]
-const decoration = ascii_set(" \t#*=_")
 
 // A line this long may have been wrapped, so the next can be more of the same direction.
 const wrapped_line_bytes = 55
@@ -69,7 +69,7 @@ pub fn cut_caption(line: Str) -> (Str, Str)? {
 // that isn't in capitals may turn out to be spoken.
 pub fn is_cue(line: Str) -> Bool {
   if cut_caption(line) is not none { return true }
-  text = line.trim_chars(ascii_set(" \t_*"))
+  text = line.trim_chars(padding)
   if text.has('[') or text.starts_with("(") {
     return is_entrance_or_exit(text.cut('[').0.cut('(').0)
   }
@@ -83,7 +83,7 @@ pub fn is_cue(line: Str) -> Bool {
   }
 
   is_setting = text.strip_prefix("SCENE") is some(setting)
-    and [",", "-", "–", "—"].any(mark => setting.trim_start().starts_with(mark))
+    and punctuation.begins_with_dash_or(setting, ",")
     and not sounds_spoken(setting)
   if captions.has(text) or text.starts_with("SCENE.") or is_setting { return true }
 
@@ -184,7 +184,7 @@ fn is_in_italics(text: Str) -> Bool {
 
 // True of "Nora hides the macaroons", but not of "Nora is hiding them" or "Nora, yes".
 pub fn narrates(line: Str, names: Set<Text>) -> Bool {
-  found = words.find(line, Span { start: 0, end: line.size })
+  found = words.spans(line)
   keys = found.map(word => words.key(word.text_in(line)))
   verb = keys.find_where(key => key != "the" and not names.has(key)) else return false
   keys[..verb].any(key => key != "the")
@@ -224,7 +224,7 @@ pub fn in_brackets(script: Str, within: Span) -> List<Span> {
 // The square brackets that close, apart from an old edition's "[Exit.", which may be followed by
 // its "Aside.]".
 pub fn in_closed_brackets(script: Str) -> List<Span> {
-  pairs(script, Span { start: 0, end: script.size }, '[', ']').0.filter(pair => {
+  pairs(script, Span.of(script), '[', ']').0.filter(pair => {
     opening = script[pair.start + 1..pair.end].cut_in(ascii_set("\r\n")).0
     not (ends_sentence(opening) and words.keys(opening) is ["exit" | "exeunt", ..])
   })

@@ -1,13 +1,11 @@
 import ./readings { play_of, quoted }
 
-fn whole(text: Str) -> Span { Span { start: 0, end: text.size } }
-
 fn bracketed(text: Str) -> List<Str> {
-  in_brackets(text, whole(text)).map(part => part.text_in(text))
+  in_brackets(text, Span.of(text)).map(part => part.text_in(text))
 }
 
 fn parenthesized(text: Str) -> List<Str> {
-  among_parentheses(text, in_parentheses(text, whole(text))).map(part => part.text_in(text))
+  among_parentheses(text, in_parentheses(text, Span.of(text))).map(part => part.text_in(text))
 }
 
 test "brackets may nest, cross lines or be left open" {
@@ -127,7 +125,7 @@ fn encloses(marks: [Mark], open: Size, offset: Size) -> Bool {
 
 test "all that's in brackets is found, and nothing else" (marks: List<Mark>) {
   text = marks.map(mark => mark.written).join("")
-  found = in_brackets(text, whole(text))
+  found = in_brackets(text, Span.of(text))
   for offset in 0..marks.size {
     expect found.any(part => part.has(offset))
       == any open in 0..=offset { marks[open] is :open and encloses(marks, open, offset) }

@@ -1,4 +1,5 @@
 // The lines that begin an act or a scene, and the place in the play that they lead to.
+import ./punctuation { decoration, emphasis }
 import ./span { Span }
 import ./words
 
@@ -87,7 +88,7 @@ const max_heading_words = 8
 // The first words of a line, taking a number such as "twenty-one" as one. "Sc." keeps its period.
 fn find_terms(text: Str) -> List<Span> {
   var terms = List<Span>()
-  for word in words.find(text, Span { start: 0, end: text.size }).first_items(max_heading_words) {
+  for word in words.spans(text).first_items(max_heading_words) {
     if terms.last() is some(last) and is_compound(text, last, word) {
       terms[terms.size - 1].end = word.end
     } else if is_short_for_scene(text[word.start..].first_bytes(3)) {
@@ -132,11 +133,11 @@ fn parse_part(terms: [Str]) -> (Place, Size)? {
 fn is_setting(text: Str, terms: [Span], part: Place) -> Bool {
   number = part.scene else return false
   between = text[terms[0].end..terms[1].start]
-  has_mark = between.chars.any(mark => mark is ':' | '.' | ',' | '-' | '–' | '—')
+  has_mark = punctuation.has_dash_or(between, ":.,")
   if term_key(terms[0].text_in(text)) != "scene" or not has_mark { return false }
 
   // It may be a year, and "SCENE: 3.2" has its act too.
-  rest = text[terms[terms.size - 1].end..].trim_start_chars(ascii_set("*_")).trim_suffix(".")
+  rest = text[terms[terms.size - 1].end..].trim_start_chars(emphasis).trim_suffix(".")
   if rest is "" | ":" or rest.strip_prefix(".")?.to_int() is not none { return number >= 1000 }
 
   // These are within a word in "10:30" and "TWO-ROOM FLAT".
@@ -144,10 +145,8 @@ fn is_setting(text: Str, terms: [Span], part: Place) -> Bool {
     rest.strip_prefix(mark) is some(next) and not words.split(next.first_chars(1)).is_empty()
   })
 
-  number >= 100 or is_joined or not begins_with_mark(rest)
+  number >= 100 or is_joined or not punctuation.is_set_off(rest)
 }
-
-const decoration = ascii_set(" \t#*=_")
 
 // Reads a line such as "ACT I", "Act 2, Scene 3" or "SCENE IV. A heath." `is_paragraph` says
 // whether it's a paragraph by itself.
@@ -226,9 +225,5 @@ fn can_follow_heading(rest: Str, is_sure: Bool, heading: Place) -> Bool {
 
   // "PROLOGUE. For us, and for our tragedy" is a speech.
   if heading.act is none and heading.scene is none { return false }
-  is_sure or begins_with_mark(rest)
-}
-
-fn begins_with_mark(rest: Str) -> Bool {
-  [".", ":", "-", "–", "—", "(", "["].any(mark => rest.trim().starts_with(mark))
+  is_sure or punctuation.is_set_off(rest)
 }

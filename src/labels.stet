@@ -1,7 +1,7 @@
 // Finding speaker labels. One line can't show whether "Horatio." names a speaker or is spoken, so
 // this finds candidates, and then judges each by the habits of the whole script.
 import ./directions
-import ./span { Span }
+import ./punctuation { emphasis }
 import ./words
 
 // What sets a name off from its speech. `gap` is a line break, a tab, two spaces or a direction.
@@ -36,7 +36,6 @@ pub type Candidate {
 // What comes before a candidate's line. A break is a heading or a direction.
 pub type Position = after_blank | after_break | after_sentence | mid_paragraph | in_brackets
 
-const emphasis = ascii_set("_*")
 const max_name_words = 8
 const max_phrase_words = 3
 const particles = words.keys("and of the de la du van von")
@@ -206,7 +205,7 @@ fn Name.runs_too_far(self, characters: Set<Text>) -> Bool {
 // "Police officer", or a name with a bond that's weaker than `weakest` has to be in `characters`.
 fn leading_names(line: Str, characters: Set<Text>, weakest: Bond) -> List<Name> {
   var names = List<Name>()
-  spans = words.find(line, Span { start: 0, end: line.size })
+  spans = words.spans(line)
   start = (spans.first() else return names).start
   if not line[..start].trim().trim_chars(emphasis).is_empty() { return names }
 
@@ -306,7 +305,7 @@ pub fn parse_whole_name(line: Str, below: Str, speakers: Set<Text>) -> Candidate
 // Whether this could be what a speaker says after one space, as "exits with a torch" couldn't. What
 // begins with a digit or a loose mark needs a name that's known.
 fn may_be_speech(text: Str, is_known: Bool) -> Bool {
-  first = words.find(text, Span { start: 0, end: text.size }).first() else return is_known
+  first = words.spans(text).first() else return is_known
   (marks, word) = (text[..first.start].trim_chars(emphasis), first.text_in(text))
   match marks.trim() {
     "" => words.is_capitalized(word) or (is_known and word[0].is_digit())
@@ -446,9 +445,9 @@ fn joins_only_names(name: Str) -> Bool {
 
 // The last word of a line that breaks off in the middle of a sentence.
 fn open_end(line: Str) -> Str? {
-  last = try words.find(line, Span { start: 0, end: line.size }).last()
+  last = try words.spans(line).last()
   (word, marks) = (last.text_in(line), line[last.end..].trim())
-  is_finished = marks.chars.any(mark => mark is '.' | '!' | '?' | '…' | '-' | '–' | '—' | ']')
+  is_finished = punctuation.has_dash_or(marks, ".!?…]")
   if not is_finished or (marks == "." and words.is_abbreviation(word)) { word } else { none }
 }
 
@@ -615,7 +614,7 @@ pub fn Habits.accepts_whole_name(self, candidate: Candidate, position: Position)
 // bytes.
 pub fn Habits.parse_with_manner(self, line: Str, size: Size) -> Candidate? {
   label = line.first_bytes(size)
-  if not [",", "-", "–", "—"].any(mark => label.contains(mark)) { return none }
+  if not punctuation.has_dash_or(label, ",") { return none }
   found = try leading_names(line, @names, :doubtful).last_where(each => {
     begins_manner(line[each.end..])
       and joins_only_names(each.text)

@@ -3,6 +3,7 @@
 import ./apparatus { Front }
 import ./labels { Candidate, Habits, Position }
 import ./layout { Kind, Line }
+import ./punctuation { padding }
 import ./span { Span }
 import ./words
 
@@ -223,8 +224,6 @@ fn after_directions(script: Str, line: Span, enclosed: [Span]) -> Size? {
 
   if is_first or start >= line.end { none } else { start }
 }
-
-const padding = ascii_set(" \t_*")
 
 fn begins_line(script: Str, pair: Span) -> Bool {
   script[..pair.start].trim_end_chars(padding).trim_suffix("\u{feff}").bytes.last() is none

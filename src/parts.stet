@@ -1,6 +1,5 @@
 // Reads what's typed in the search box, such as `dagger* + blade + my hand`, as a family's parts.
 import unicode
-import ./span { Span }
 import ./words
 
 // One word of a part. With a star, it stands for every word that begins that way.
@@ -34,7 +33,7 @@ pub fn parse(typed: Str) -> List<Part> {
 }
 
 fn patterns_in(text: Str) -> List<Pattern> {
-  patterns = words.find(text, Span { start: 0, end: text.size }).map(word => Pattern {
+  patterns = words.spans(text).map(word => Pattern {
     key: words.key(word.text_in(text)),
     has_star: text.get(word.end) == '*',
   })

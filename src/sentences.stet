@@ -105,7 +105,7 @@ fn has_blank_line(between: Str) -> Bool {
 // Whether a sentence ends between two words that have a whole line of direction between them. Its
 // stop may come after a direction, as in "I go [she rises]."
 fn ends_before_direction(word: Str, between: Str, next: Str) -> Bool {
-  whole = Span { start: 0, end: between.size }
+  whole = Span.of(between)
   enclosed = directions.in_brackets(between, whole) + directions.in_parentheses(between, whole)
   outside = span.without(whole, enclosed).map(part => part.text_in(between)).join("")
   rest_of_line = outside.cut_in(ascii_set("\r\n")).0

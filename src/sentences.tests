@@ -1,7 +1,7 @@
 import ./directions
 
 fn sentences_of(speech: Str) -> List<Str> {
-  whole = Span { start: 0, end: speech.size }
+  whole = Span.of(speech)
   spoken = span.without(whole, directions.in_brackets(speech, whole))
   split(speech, words.locate(speech, spoken)).map(sentence => sentence.text_in(speech))
 }
@@ -28,7 +28,7 @@ test "a blank line ends a sentence" {
 test "every spoken word is in exactly one sentence" (choices: List<u8>) {
   scraps = "Aé|b| |.|!|’|_|“|\n|[|]".split('|').list()
   speech = choices.map(choice => scraps[choice % scraps.size]).join("")
-  whole = Span { start: 0, end: speech.size }
+  whole = Span.of(speech)
   spoken = span.without(whole, directions.in_brackets(speech, whole))
   found = split(speech, words.locate(speech, spoken))
   for word in spoken.flat_map(part => words.find(speech, part)) {

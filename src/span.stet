@@ -2,6 +2,8 @@
 // or quotes is cut from the script itself.
 pub data Span { start: Size, end: Size } where start <= end
 
+pub fn Span.of(text: Str) -> Span { Span { start: 0, end: text.size } }
+
 pub fn Span.text_in(self, script: Str) -> Str { script[@start..@end] }
 
 pub fn Span.contains(self, inner: Span) -> Bool { @start <= inner.start and inner.end <= @end }

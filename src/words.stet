@@ -165,10 +165,11 @@ pub fn key(word: Str) -> Text {
   unicode.name_key(word.replace("’", "'").replace("ʼ", "'"))
 }
 
+// Where the words of a text are.
+pub fn spans(text: Str) -> List<Span> { find(text, Span.of(text)) }
+
 // The words of a text, as they're spelled there.
-pub fn split(text: Str) -> List<Str> {
-  find(text, Span { start: 0, end: text.size }).map(word => word.text_in(text))
-}
+pub fn split(text: Str) -> List<Str> { spans(text).map(word => word.text_in(text)) }
 
 pub fn keys(text: Str) -> List<Text> { split(text).map(word => key(word)) }
 
