@@ -1,10 +1,10 @@
 // Finds what's about the play and no part of it: notices, cast lists, contents, the title page and
 // notes after the end.
-import ./directions
 import ./headings { Place }
 import ./labels { Candidate, Habits }
 import ./layout { Line }
 import ./span { Span }
+import ./wording
 import ./words
 
 pub fn mark_gutenberg_notices(script: Str, edit lines: [Line]) {
@@ -64,8 +64,7 @@ fn has_dialogue(script: Str, lines: [Line]) -> Bool {
   for line in lines {
     if line.kind is :label(label) and not names.add(label.name) { has_repeat = true }
     sounds_spoken = sounds_spoken
-      or (not names.is_empty()
-        and directions.sounds_spoken(script[line.body_start()..line.span.end]))
+      or (not names.is_empty() and wording.sounds_spoken(script[line.body_start()..line.span.end]))
     if has_repeat and sounds_spoken { return true }
   }
 

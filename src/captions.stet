@@ -3,6 +3,7 @@
 import ./directions
 import ./labels
 import ./layout { Line }
+import ./wording
 import ./words
 
 // A line of speech may begin as a caption does, as in "Time: that old thief". Each that may have is
@@ -12,7 +13,7 @@ pub fn unmark_spoken(script: Str, edit lines: [Line]) {
     if lines[at].kind is not :direction { continue }
     text = lines[at].span.text_in(script)
     (caption, rest) = directions.cut_caption(text) else continue
-    (goes_on, sounds_spoken) = (words.begins_in_lower_case(rest), directions.sounds_spoken(rest))
+    (goes_on, sounds_spoken) = (words.begins_in_lower_case(rest), wording.sounds_spoken(rest))
     may_be_spoken = match layout.position(script, lines, at, []) {
       :after_blank | :after_break => goes_on and sounds_spoken
       :after_sentence => goes_on or sounds_spoken
@@ -32,7 +33,7 @@ pub fn mark(script: Str, edit lines: [Line], characters: Set<Text>) {
     if lines[at].kind is not :label(_) | :direction { continue }
     (caption, rest) = directions.cut_caption(lines[at].span.text_in(script)) else continue
     if lines[at].kind is :label(_) and characters.has(words.key(caption)) { continue }
-    runs_on = rest.is_empty() or directions.is_wrapped(lines[at].span.text_in(script))
+    runs_on = rest.is_empty() or wording.evidently_breaks_off(lines[at].span.text_in(script))
     end = if runs_on { layout.run_end(lines, at + 1, kind => kind is not :text) } else { at + 1 }
     layout.mark(edit lines[at..end], :direction)
   }

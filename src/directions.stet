@@ -1,8 +1,8 @@
 // Telling stage directions from speech. Square brackets settle it. Without them, the wording has
 // to.
-import unicode
 import ./punctuation { decoration, padding }
 import ./span { Span }
+import ./wording { ends_sentence, sounds_spoken }
 import ./words
 
 const stage_words = Set.of(words.keys("""
@@ -12,22 +12,9 @@ const stage_words = Set.of(words.keys("""
   flourish sennet hautboys trumpet trumpets drum drums thunder lightning music rings pause
   beat silence lights blackout curtain tableau song finis intermission
   """))
-const personal_words = Set.of(words.keys("""
-  i i'm i'll i've i'd me my mine we we'll we're us let's our you you're you'll your thou thee thy
-  thine ye o oh
-  """))
 const filler_words = words.keys("a an the and he she they all up down out fade long bell")
 const counting_words = words.keys("a an two three four all both several")
-const leading_words = words.keys("and at during for from in of since the through to until with")
 pub const captions: List<Text> = ["SCENE", "SETTING", "TIME", "PLACE", "AT RISE"]
-
-// A line this long may have been wrapped, so the next can be more of the same direction.
-const wrapped_line_bytes = 55
-
-// A direction doesn't ask, exclaim or address anyone.
-pub fn sounds_spoken(text: Str) -> Bool {
-  text.has('?') or text.has('!') or words.keys(text).any(key => personal_words.has(key))
-}
 
 pub fn has_stage_word(text: Str) -> Bool { words.keys(text).any(key => stage_words.has(key)) }
 
@@ -139,19 +126,6 @@ pub fn trailing_exit(line: Str) -> Size? {
   none
 }
 
-// Whether a line evidently goes on in the next, and hasn't just been typed without its period.
-pub fn is_wrapped(line: Str) -> Bool {
-  text = line.trim()
-  last = words.split(text).last() else return false
-  text.ends_with(",")
-    or (text.ends_with(last) and (text.size >= wrapped_line_bytes or leading_words.has(last)))
-}
-
-pub fn ends_sentence(text: Str) -> Bool {
-  unicode.trim_where(text, char => char.is_space() or char == '_').bytes.last()
-    is some('.' | '!' | '?')
-}
-
 // Whether a paragraph with no label is a direction, and not more of the speech before it. `names`
 // has the words of the speakers' names, and `is_indented` compares it with that speech.
 pub fn is_unmarked(lines: [Str], names: Set<Text>, is_indented: Bool) -> Bool {
@@ -159,22 +133,22 @@ pub fn is_unmarked(lines: [Str], names: Set<Text>, is_indented: Bool) -> Bool {
   if first.trim().starts_with("[") or first.trim().starts_with("(") { return false }
   if lines.any(sounds_spoken) { return false }
   if is_cue(first) {
-    return first.size >= wrapped_line_bytes or first.trim().ends_with(",")
+    return first.size >= wording.wrapped_line_bytes or first.trim().ends_with(",")
   }
 
   // A longer paragraph is likelier to be a song or a letter.
-  wording = without_directions(first)
+  outside = without_directions(first)
   lines.size <= 2
     and (is_indented
       or is_in_italics(lines.join(" ").trim())
-      or has_stage_word(wording)
-      or narrates(wording, names))
+      or has_stage_word(outside)
+      or has_name_and_verb(outside, names))
 }
 
 // What a line has that isn't in brackets, in parentheses or in an exit at its end.
 fn without_directions(line: Str) -> Text {
   whole = Span { start: 0, end: trailing_exit(line) else line.size }
-  parts = span.without(whole, in_brackets(line, whole) + in_parentheses(line, whole))
+  parts = span.without(whole, enclosures(line, whole))
   parts.map(part => part.text_in(line)).join(" ")
 }
 
@@ -183,7 +157,7 @@ fn is_in_italics(text: Str) -> Bool {
 }
 
 // True of "Nora hides the macaroons", but not of "Nora is hiding them" or "Nora, yes".
-pub fn narrates(line: Str, names: Set<Text>) -> Bool {
+pub fn has_name_and_verb(line: Str, names: Set<Text>) -> Bool {
   found = words.spans(line)
   keys = found.map(word => words.key(word.text_in(line)))
   verb = keys.find_where(key => key != "the" and not names.has(key)) else return false
@@ -231,6 +205,11 @@ pub fn in_closed_brackets(script: Str) -> List<Span> {
 }
 
 pub fn in_parentheses(script: Str, within: Span) -> List<Span> { pairs(script, within, '(', ')').0 }
+
+// What's in square brackets, and then what's in parentheses.
+pub fn enclosures(script: Str, within: Span) -> List<Span> {
+  in_brackets(script, within) + in_parentheses(script, within)
+}
 
 // Picks the directions from all of a script's parentheses. Modern plays put their directions in
 // parentheses, but Shakespeare's characters speak in them, so the script's habit decides the

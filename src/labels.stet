@@ -2,6 +2,7 @@
 // this finds candidates, and then judges each by the habits of the whole script.
 import ./directions
 import ./punctuation { emphasis }
+import ./wording
 import ./words
 
 // What sets a name off from its speech. `gap` is a line break, a tab, two spaces or a direction.
@@ -40,9 +41,7 @@ const max_name_words = 8
 const max_phrase_words = 3
 const particles = words.keys("and of the de la du van von")
 const roles = words.keys("man woman boy girl lord lady witch citizen servant soldier guard")
-const ranks = words.keys("adm cdr cmdr cpl det fr gen gov insp maj pvt sen sr supt")
 const prefixes = words.split("De Di Du Fitz La Le Mac Mc Van").map(prefix => "{prefix}")
-const linking_words = words.keys("and at behind beside for from of on over the to toward with")
 const interjections = words.keys("""
   i o oh ah yes no ay nay well now so look listen come hark wait stop why what good never nothing
   ok okay help remember farewell title author
@@ -54,7 +53,7 @@ fn joins_name(name: Str, previous: Str, between: Str, next: Str) -> Bool {
   match between {
     " " | "-" | " & " | "/" | " #" => true
     ", " => words.is_in_capitals(previous)
-    ". " => words.is_abbreviation(previous)
+    ". " => words.is_title(previous)
       or ends_in_ordinal(name)
       or (is_initial_or_rank(previous) and not interjections.has(words.key(next)))
     else => false
@@ -71,7 +70,7 @@ fn loose_bond(name: Str, previous: Str, between: Str, next: Str) -> Bond? {
     ", " if previous[0].is_digit() and words.is_in_capitals(name) => {
       if name.starts_with("{next} ") { :evident } else { :doubtful }
     }
-    ". & " if words.is_abbreviation(previous) => :evident
+    ". & " if words.is_title(previous) => :evident
     "' " | "’ " if words.key(previous).ends_with("s") => :evident
     else => none
   }
@@ -82,14 +81,14 @@ fn is_letter(word: Str) -> Bool { word.char_count() == 1 and words.is_capitalize
 fn is_initial(word: Str) -> Bool { is_letter(word) and word != "I" }
 
 // Each may be a whole label too, as in "K. Who knocks?" or "Sen. Hail!"
-fn is_initial_or_rank(word: Str) -> Bool { is_initial(word) or ranks.has(words.key(word)) }
+fn is_initial_or_rank(word: Str) -> Bool { is_initial(word) or words.is_possible_title(word) }
 
 fn has_initial_or_rank(name: Str) -> Bool {
   name.words().any(part => part.strip_suffix(".") is some(word) and is_initial_or_rank(word))
 }
 
 // Whether a label with this name could be the start of a longer name, as "MRS." or "M." could.
-pub fn is_title(name: Str) -> Bool { words.is_abbreviation(name) or is_initial_or_rank(name) }
+pub fn may_begin_longer_name(name: Str) -> Bool { words.is_title(name) or is_initial_or_rank(name) }
 
 // The period in "1. WITCH" is part of the name, but the one in "GUARD 2. Yes." ends it.
 fn ends_in_ordinal(name: Str) -> Bool {
@@ -312,7 +311,7 @@ fn may_be_speech(text: Str, is_known: Bool) -> Bool {
     "'" | "’" | "‘" | "..." | "…" => true
     "—" | "--" if not marks.has(' ') => true
     "&" => false
-    _ if words.begins_in_lower_case(word) => is_known and directions.sounds_spoken(text)
+    _ if words.begins_in_lower_case(word) => is_known and wording.sounds_spoken(text)
     else => is_known or (words.is_capitalized(word) and not marks.has(' '))
   }
 }
@@ -371,7 +370,7 @@ pub fn parse_before_space(
       }
     } else if is_known
         or ending == :gap
-        or (not is_exclaimed and (ending is not none or narrates(line, name))) {
+        or (not is_exclaimed and (ending is not none or is_narration_about(line, name))) {
       longest = none  // All of this is a name, as in "LADY MACBETH exits slowly."
     }
   }
@@ -379,8 +378,8 @@ pub fn parse_before_space(
   longest
 }
 
-fn narrates(line: Str, name: Str) -> Bool {
-  directions.narrates(line, Set.of(words.keys(name))) and not directions.sounds_spoken(line)
+fn is_narration_about(line: Str, name: Str) -> Bool {
+  directions.has_name_and_verb(line, Set.of(words.keys(name))) and not wording.sounds_spoken(line)
 }
 
 // Reads a label such as "K. Hen.", which `parse` takes for K's.
@@ -441,14 +440,6 @@ fn Candidate.needs_plain_label(self) -> Bool { @has_manner and not @form.is_in_c
 fn joins_only_names(name: Str) -> Bool {
   not name.has(',')
     or (is_name_in_capitals(name) and name.split(',').all(part => part.trim().to_int() is none))
-}
-
-// The last word of a line that breaks off in the middle of a sentence.
-fn open_end(line: Str) -> Str? {
-  last = try words.spans(line).last()
-  (word, marks) = (last.text_in(line), line[last.end..].trim())
-  is_finished = punctuation.has_dash_or(marks, ".!?…]")
-  if not is_finished or (marks == "." and words.is_abbreviation(word)) { word } else { none }
 }
 
 // How a script writes its labels.
@@ -657,7 +648,7 @@ pub fn Habits.accepts_manner(
   }
 
   may_begin_speech(position, @is_spaced)
-    or (position is not :in_brackets and open_end(previous) is none)
+    or (position is not :in_brackets and wording.last_word_if_unstopped(previous) is none)
 }
 
 // Whether a manner could run on from this line to the next, though that looks like a label or a
@@ -667,9 +658,9 @@ pub fn Habits.may_run_on(self, line: Str, next_label: Candidate?) -> Bool {
     after_dash(line[name.end..].trim_start_chars(emphasis)) is some(rest) and rest.is_blank()
   })
 
-  last_word = before_dash?.last_word else open_end(line) else return false
+  last_word = before_dash?.last_word else wording.last_word_if_unstopped(line) else return false
 
   // With no blank lines to end speeches, it takes more to overrule a label of the usual form.
   is_sure = @is_unspaced and next_label is some(label) and @is_usual(label)
-  not is_sure or linking_words.has(last_word) or words.is_abbreviation(last_word)
+  not is_sure or wording.leads_to_name(last_word)
 }

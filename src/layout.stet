@@ -1,4 +1,5 @@
 // Decides what each line of a script is.
+import ./apparatus { Front }
 import ./captions
 import ./directions
 import ./headings { Place }
@@ -6,8 +7,8 @@ import ./labels { Candidate, Habits, Position, indent }
 import ./names
 import ./narration
 import ./span { Span }
+import ./wording
 import ./words
-import ./apparatus { Front }
 
 pub type Kind =
   | blank
@@ -165,12 +166,14 @@ fn entrants(script: Str, lines: [Line]) -> Set<Text> {
     is_narrated = line.kind is :text
       and lines.get(at - 1)?.kind is some(:blank)
       and text.contains(" enters")
-      and not directions.sounds_spoken(text)
+      and not wording.sounds_spoken(text)
     if line.kind is :direction or is_narrated { cues.push(line.span) }
   }
 
   Set.of(
-    (cues + enclosures(script, lines)).flat_map(cue => directions.entrants(cue.text_in(script)))
+    (cues + enclosed_in_paragraphs(script, lines)).flat_map(
+      cue => directions.entrants(cue.text_in(script))
+    )
   )
 }
 
@@ -232,7 +235,7 @@ fn calls_for_more(script: Str, line: Line, label_counts: Map<Text, Int>) -> Bool
     return (label_counts.get(label.name) else 0) > 1
   }
 
-  line.kind is :label(_) | :text and directions.is_wrapped(line.span.text_in(script))
+  line.kind is :label(_) | :text and wording.evidently_breaks_off(line.span.text_in(script))
 }
 
 // In a play within the play, the Prologue is a speaker, and the scene goes on.
@@ -277,10 +280,9 @@ fn parentheses(script: Str, lines: [Line]) -> List<Span> {
   paragraphs(lines).flat_map(within => directions.in_parentheses(script, within))
 }
 
-// The same, with the square brackets too.
-fn enclosures(script: Str, lines: [Line]) -> List<Span> {
-  brackets = paragraphs(lines).flat_map(within => directions.in_brackets(script, within))
-  span.merged(brackets + parentheses(script, lines))
+// The same, with the square brackets too. None of these reaches past a blank line.
+fn enclosed_in_paragraphs(script: Str, lines: [Line]) -> List<Span> {
+  span.merged(paragraphs(lines).flat_map(within => directions.enclosures(script, within)))
 }
 
 pub fn position(script: Str, lines: [Line], at: Size, enclosed: [Span]) -> Position {
@@ -301,7 +303,7 @@ pub fn position(script: Str, lines: [Line], at: Size, enclosed: [Span]) -> Posit
 }
 
 fn ends_sentence(script: Str, line: Line) -> Bool {
-  directions.ends_sentence(script[line.body_start()..line.span.end])
+  wording.ends_sentence(script[line.body_start()..line.span.end])
 }
 
 fn is_break(script: Str, line: Line) -> Bool {
@@ -366,7 +368,7 @@ pub fn habits_and_contents(script: Str, lines: [Line], enclosed: [Span]) -> (Hab
 // Turns the candidates that aren't labels into text, finds the labels that have a manner, and sets
 // the front matter aside.
 fn settle_labels(script: Str, edit lines: List<Line>, bracketed: [Span], characters: Set<Text>) {
-  enclosed = span.merged(enclosures(script, lines) + bracketed)
+  enclosed = span.merged(enclosed_in_paragraphs(script, lines) + bracketed)
   names.mark_single_spaces(script, edit lines, enclosed, characters)
   names.join_whole_names(script, edit lines, enclosed)
   names.join_initials(script, edit lines, enclosed)
@@ -421,7 +423,7 @@ fn unmark_titles(script: Str, edit lines: [Line]) {
 
   for edit line in lines {
     :label(label) = line.kind else continue
-    if not (labels.is_title(label.name) or titles.has(label.name)) { continue }
+    if not (labels.may_begin_longer_name(label.name) or titles.has(label.name)) { continue }
     (opening, size) = (words.keys(line.span.text_in(script)), words.split(label.name).size + 1)
     if opening.size >= size and name_openings.has(opening[..size]) { line.kind = :text }
   }
@@ -481,7 +483,7 @@ fn runs_on(line: Str, next: Kind, habits: Habits) -> Bool {
 
 // Whether the script evidently encloses all of its directions, so that there's no need to guess.
 fn encloses_directions(script: Str, lines: [Line]) -> Bool {
-  not enclosures(script, lines).is_empty()
+  not enclosed_in_paragraphs(script, lines).is_empty()
     and lines.all(
       line => line.kind is not :direction or not words.keys(line.span.text_in(script)).has("enter")
     )

@@ -3,32 +3,22 @@
 import ./directions
 import ./layout { Line }
 import ./span { Span }
+import ./wording
 import ./words
-
-const pronouns = Set.of(words.keys("""
-  i me my mine myself we us our ours ourself ourselves you your yours yourself yourselves thou thee
-  thy thine thyself ye
-  """))
-
-fn is_for_speaker_or_hearer(key: Str) -> Bool {
-  key is "let's" | "y'all" | "y'are" or key.split('\'').any(part => pronouns.has(part))
-}
 
 fn reads_as_narration(paragraph: Str) -> Bool {
   is_indented = paragraph.bytes.decode_char(0) is some((first, _)) and first.is_space()
-  not is_indented
-    and not paragraph.has('?')
-    and not paragraph.has('!')
-    and not words.keys(paragraph).any(key => is_for_speaker_or_hearer(key))
+  not is_indented and not wording.involves_speaker_or_hearer(paragraph)
 }
 
-// What's in brackets or parentheses, which may stay open for several paragraphs of a speech.
-fn enclosures(script: Str, lines: [Line]) -> List<Span> {
+// What's in brackets or parentheses. Unlike `layout.enclosed_in_paragraphs`, these may stay open
+// for several paragraphs of a speech, so the labels have to be settled first.
+fn enclosed_in_speeches(script: Str, lines: [Line]) -> List<Span> {
   var found = List<Span>(), start = 0
   while start < lines.size {
     end = layout.run_end(lines, start + 1, kind => kind is :label(_) | :heading(_) | :apparatus)
     within = Span { start: lines[start].span.start, end: lines[end - 1].span.end }
-    found += directions.in_brackets(script, within) + directions.in_parentheses(script, within)
+    found += directions.enclosures(script, within)
     start = end
   }
 
@@ -86,7 +76,7 @@ fn most_speeches_begin_on_label_line(script: Str, lines: [Line], enclosed: [Span
 
 pub fn mark(script: Str, edit lines: [Line]) {
   if not has_blank_lines_between_speeches(script, lines) { return }
-  enclosed = enclosures(script, lines)
+  enclosed = enclosed_in_speeches(script, lines)
   if not most_speeches_begin_on_label_line(script, lines, enclosed) { return }
 
   // A prologue or an epilogue is a speech even with no label, so its paragraphs are left alone.

@@ -81,14 +81,14 @@ fn is_boundary(script: Str, last: Located, next: Span) -> Bool {
   }
 
   marks = script[last.word.end..min(last.part.end, next.start)]
-  is_abbreviated = between == "." or is_title(word, marks)
+  is_abbreviated = between == "." or is_period_of_title(word, marks)
   marks.bytes.find_in(ascii_set(".!?")) is not none
     and words.is_capitalized(next.text_in(script))
     and not is_abbreviated
 }
 
-fn is_title(word: Str, marks: Str) -> Bool {
-  unicode.trim(marks) == "." and words.is_abbreviation(word)
+fn is_period_of_title(word: Str, marks: Str) -> Bool {
+  unicode.trim(marks) == "." and words.is_title(word)
 }
 
 // A line such as "* * *" counts as blank, but the "]" that closes a direction doesn't.
@@ -106,7 +106,7 @@ fn has_blank_line(between: Str) -> Bool {
 // stop may come after a direction, as in "I go [she rises]."
 fn ends_before_direction(word: Str, between: Str, next: Str) -> Bool {
   whole = Span.of(between)
-  enclosed = directions.in_brackets(between, whole) + directions.in_parentheses(between, whole)
+  enclosed = directions.enclosures(between, whole)
   outside = span.without(whole, enclosed).map(part => part.text_in(between)).join("")
   rest_of_line = outside.cut_in(ascii_set("\r\n")).0
 
@@ -115,7 +115,7 @@ fn ends_before_direction(word: Str, between: Str, next: Str) -> Bool {
     rest_of_line,
     char => not unicode.is_letter(char) and not char.is_digit(),
   ).0
-  if is_title(word, marks) { return false }
+  if is_period_of_title(word, marks) { return false }
 
   // The sentence may go on in lower case after "!", "..." or the "m." of "p.m."
   is_full_stop = marks.count(".") == 1 and word.char_count() > 1

@@ -192,7 +192,14 @@ pub fn is_in_capitals(text: Str) -> Bool {
   text.chars.any(unicode.is_upper) and not text.chars.any(unicode.is_lower)
 }
 
-const abbreviations = keys("mr mrs ms dr st mme mlle prof rev capt col sgt lt")
+const titles = keys("mr mrs ms dr st mme mlle prof rev capt col sgt lt")
 
-// Whether a period after this word is part of a title, as in "Mrs. Linde".
-pub fn is_abbreviation(word: Str) -> Bool { abbreviations.has(key(word)) }
+// Whether this is always short for a title, as "Mrs." is, so that its period ends no sentence and
+// any name may follow it.
+pub fn is_title(word: Str) -> Bool { titles.has(key(word)) }
+
+const possible_titles = keys("adm cdr cmdr cpl det fr gen gov insp maj pvt sen sr supt")
+
+// Whether this is short for a title in "Gen. Burgoyne", but may be a whole label, as in "Sen.
+// Hail!" Unlike a title's, its period does end a sentence.
+pub fn is_possible_title(word: Str) -> Bool { possible_titles.has(key(word)) }
