@@ -1,11 +1,11 @@
 // Decides what each line of a script is.
-import ./apparatus { Front }
+import ./apparatus
 import ./captions
 import ./directions
 import ./headings { Place }
-import ./labels { Candidate, Habits, Position, indent }
-import ./names
+import ./labels { Candidate, Position, indent }
 import ./narration
+import ./settling
 import ./span { Span }
 import ./wording
 import ./words
@@ -97,9 +97,9 @@ fn guess(script: Str) -> List<Line> {
   apparatus.mark_cast_lists(script, edit lines, bracketed)
   mark_prologue_speakers(script, edit lines)
   captions.unmark_spoken(script, edit lines)
-  settle_labels(script, edit lines, bracketed, characters)
+  settling.settle_labels(script, edit lines, bracketed, characters)
   captions.mark(script, edit lines, characters)
-  unmark_titles(script, edit lines)
+  settling.unmark_titles(script, edit lines)
   mark_bare_directions(script, edit lines)
   narration.mark(script, edit lines)
   lines
@@ -281,7 +281,7 @@ fn parentheses(script: Str, lines: [Line]) -> List<Span> {
 }
 
 // The same, with the square brackets too. None of these reaches past a blank line.
-fn enclosed_in_paragraphs(script: Str, lines: [Line]) -> List<Span> {
+pub fn enclosed_in_paragraphs(script: Str, lines: [Line]) -> List<Span> {
   span.merged(paragraphs(lines).flat_map(within => directions.enclosures(script, within)))
 }
 
@@ -318,167 +318,6 @@ pub fn resumes_sentence(script: Str, lines: [Line], at: Size) -> Bool {
   before is some(line)
     and line.kind is :label(_) | :text
     and line.span.text_in(script).trim().ends_with(",")
-}
-
-pub fn candidates(
-  script: Str,
-  lines: [Line],
-  enclosed: [Span],
-) -> List<(Size, Candidate, Position)> {
-  var found = List<(Size, Candidate, Position)>()
-  for at, line in lines {
-    if line.kind is :label(candidate) {
-      found.push((at, candidate, position(script, lines, at, enclosed)))
-    }
-  }
-
-  found
-}
-
-// A title page says nothing about how the play itself is laid out, unless it's all that there is.
-pub fn habits_from(found: [(Size, Candidate, Position)], lines: [Line]) -> Habits? {
-  first_heading = lines.find_where(line => line.kind is :heading(_))
-  later = found[found.partition_point(((at, _, _)) => at < (first_heading else 0))..]
-  sample = if later.is_empty() { found } else { later }
-  Habits.of(sample.map(((_, candidate, place)) => (candidate, place)))
-}
-
-// How the script writes its labels, and how many lines its table of contents takes.
-pub fn habits_and_contents(script: Str, lines: [Line], enclosed: [Span]) -> (Habits, Size)? {
-  // Labels with a manner may be all that shows that a script's labels end in a colon.
-  var trial: List<Line> = copy lines
-  mark_manners(script, edit trial, enclosed, Habits.with_colons())
-
-  // One that comes just once may be "ANN. BOB, hear this:", which is ANN's.
-  found = candidates(script, trial, enclosed)
-  repeated = names.repeated_names(found.filter(((_, candidate, _)) => candidate.is_doubtful()))
-  evidence = found.filter(((_, candidate, _)) => {
-    not (candidate.is_doubtful() and candidate.has_manner)
-      or repeated.has(words.key(candidate.name))
-  })
-
-  habits = match habits_from(evidence, lines) {
-    some(tried) if tried.has_colons() => tried
-    else => try habits_from(candidates(script, lines, enclosed), lines)
-  }
-
-  (habits, apparatus.contents_size(if habits.has_colons() { trial[..] } else { lines }, habits))
-}
-
-// Turns the candidates that aren't labels into text, finds the labels that have a manner, and sets
-// the front matter aside.
-fn settle_labels(script: Str, edit lines: List<Line>, bracketed: [Span], characters: Set<Text>) {
-  enclosed = span.merged(enclosed_in_paragraphs(script, lines) + bracketed)
-  names.mark_single_spaces(script, edit lines, enclosed, characters)
-  names.join_whole_names(script, edit lines, enclosed)
-  names.join_initials(script, edit lines, enclosed)
-  names.mark_phrases(script, edit lines, enclosed)
-  found = candidates(script, lines, enclosed)
-  (habits, contents) = habits_and_contents(script, lines, enclosed) else return
-  mark(edit lines[..contents], :apparatus)
-  front = Front.of(script, lines)
-  for (at, candidate, place) in found {
-    if at >= contents
-        and (front.holds(at, candidate, habits) or not habits.accepts(candidate, place)) {
-      lines[at].kind = :text
-    }
-  }
-
-  plain_names = Set.of(plain_labels(lines).map(label => label.name))
-  for (at, candidate, place) in found {
-    if at >= contents
-        and habits.accepts_evident_manner(candidate, place, plain_names)
-        and not front.holds(at, candidate, habits) {
-      lines[at].kind = :label(candidate)
-    }
-  }
-
-  names.split_after_directions(script, edit lines, enclosed, habits)
-  if habits.has_colons() { mark_manners(script, edit lines, enclosed, habits) }
-}
-
-pub fn plain_labels(lines: [Line]) -> List<Candidate> {
-  lines.filter_map(line => if line.kind is :label(label) and not label.has_manner {
-    label
-  } else {
-    none
-  })
-}
-
-// "MRS. PEARCE returns." looks as if it had the label "MRS.", but that's the start of a name.
-fn unmark_titles(script: Str, edit lines: [Line]) {
-  var name_openings = Set<List<Text>>(), titles = Set<Text>()
-  for name in Set.of(lines.filter_map(line => if line.kind is :label(label) {
-    label.name
-  } else {
-    none
-  })) {
-    name_openings.add(copy words.keys(name).first_items(2))
-    for at in 0..name.size {
-      if name[at] != '.' { continue }
-      titles.add(name[..at])
-      name_openings.add(copy words.keys(name).first_items(words.split(name[..at]).size + 1))
-    }
-  }
-
-  for edit line in lines {
-    :label(label) = line.kind else continue
-    if not (labels.may_begin_longer_name(label.name) or titles.has(label.name)) { continue }
-    (opening, size) = (words.keys(line.span.text_in(script)), words.split(label.name).size + 1)
-    if opening.size >= size and name_openings.has(opening[..size]) { line.kind = :text }
-  }
-}
-
-// Finds labels such as "PROCTOR, with a cry:". If one runs on, its later lines become text.
-fn mark_manners(script: Str, edit lines: [Line], enclosed: [Span], habits: Habits) {
-  front = Front.of(script, lines)
-  plain_names = Set.of(
-    plain_labels(lines).filter(label => label.is_plain_with_colon()).map(label => label.name)
-  )
-
-  // Going backward, `colon` is where a label that began on this line would end. Any line that it
-  // would cover is text already, or is before `covered_end`.
-  var colon: Size? = none, covered_end = lines.size
-  for at in reverse 0..lines.size {
-    line = lines[at].span
-    if lines[at].kind is :blank | :heading(_) | :apparatus {
-      colon = none
-    } else if first_colon(script, line, enclosed) is some(own) {
-      (colon, covered_end) = (own, at + 1)
-    } else if colon is not none and not runs_on(line.text_in(script), lines[at + 1].kind, habits) {
-      colon = none
-    }
-
-    if lines[at].kind is :direction { continue }
-    size = (colon else continue) + 1 - line.start
-    candidate = habits.parse_with_manner(line.text_in(script), size) else continue
-    previous = lines.get(at - 1)?.span.text_in(script) else ""
-    place = position(script, lines, at, enclosed)
-    if habits.accepts_manner(candidate, place, previous, plain_names)
-        and not front.holds(at, candidate, habits) {
-      mark(edit lines[at..covered_end], :text)
-      lines[at].kind = :label(candidate)
-      covered_end = at + 1
-    }
-  }
-}
-
-// A colon inside a direction ends no label, and nor does the one in "LONDON - 10:30".
-fn first_colon(script: Str, line: Span, enclosed: [Span]) -> Size? {
-  for at in line.start..line.end {
-    if script[at] != ':' or span.covers(enclosed, at) { continue }
-    if not [at - 1, at + 1].all(side => script.get(side) is some('0'..='9')) { return at }
-  }
-
-  none
-}
-
-fn runs_on(line: Str, next: Kind, habits: Habits) -> Bool {
-  match next {
-    :text => true
-    :label(label) => habits.may_run_on(line, label)
-    else => habits.may_run_on(line, none)
-  }
 }
 
 // Whether the script evidently encloses all of its directions, so that there's no need to guess.
@@ -518,4 +357,19 @@ fn mark_bare_directions(script: Str, edit lines: [Line]) {
     awaits_speech = lines[start].kind is :label(_)
       and script[lines[start].body_start()..lines[at - 1].span.end].is_blank()
   }
+}
+
+pub fn candidates(
+  script: Str,
+  lines: [Line],
+  enclosed: [Span],
+) -> List<(Size, Candidate, Position)> {
+  var found = List<(Size, Candidate, Position)>()
+  for at, line in lines {
+    if line.kind is :label(candidate) {
+      found.push((at, candidate, position(script, lines, at, enclosed)))
+    }
+  }
+
+  found
 }

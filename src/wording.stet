@@ -39,7 +39,7 @@ pub fn ends_sentence(text: Str) -> Bool {
 // A line this long may have been wrapped.
 pub const wrapped_line_bytes = 55
 
-// No sentence ends in one of these, as in "We met in" or "At night, during".
+// A sentence seldom ends in one of these, as in "We met in" or "At night, during".
 const unfinishing_words = words.keys("and at during for from in of since the through to until with")
 
 // Whether a line evidently goes on in the next, and hasn't just been typed without its period. It's

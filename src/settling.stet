@@ -1,5 +1,5 @@
-// Finds the labels that no one line can show, since the same words could begin a speech. It takes
-// the rest of the script to confirm that they're a name.
+// Decides which lines have labels. No one line can show that, since the same words could begin a
+// speech, so it takes the rest of the script.
 import ./apparatus { Front }
 import ./labels { Candidate, Habits, Position }
 import ./layout { Kind, Line }
@@ -35,7 +35,7 @@ fn others(
   layout.candidates(script, lines, enclosed).filter(((at, _, _)) => not taken.has(at))
 }
 
-pub fn repeated_names(found: [(Size, Candidate, Position)]) -> Set<Text> {
+fn repeated_names(found: [(Size, Candidate, Position)]) -> Set<Text> {
   var seen = Set<Text>(), repeated = Set<Text>()
   for (_, candidate, _) in found {
     key = words.key(candidate.name)
@@ -75,12 +75,7 @@ fn spacing_evidence(
 
 // Where one space follows the labels, a name in capitals is one whatever its speech begins with.
 // `characters` has the names that enter.
-pub fn mark_single_spaces(
-  script: Str,
-  edit lines: [Line],
-  enclosed: [Span],
-  characters: Set<Text>,
-) {
+fn mark_single_spaces(script: Str, edit lines: [Line], enclosed: [Span], characters: Set<Text>) {
   spaced = find(script, lines, enclosed, (line, below) => {
     labels.parse_before_space(line, below, characters, Set())
   })
@@ -97,7 +92,7 @@ pub fn mark_single_spaces(
         and lines[at].kind is :label(plain)
         and not plain.is_in_capitals()
     )
-  habits = layout.habits_from(evidence, lines)
+  habits = habits_from(evidence, lines)
   if is_unopposed or (habits is some(usual) and usual.has_single_spaces()) {
     may_begin =
       spaced.filter(((_, _, place)) => is_unopposed or habits?.may_begin_speech(place) == true)
@@ -148,8 +143,8 @@ fn with_one_space(
 }
 
 // "JUROR NO. 8:" and "WITCH 1, WITCH 2:" are each one name, if the script's labels end as they do.
-pub fn join_whole_names(script: Str, edit lines: [Line], enclosed: [Span]) {
-  speakers = Set.of(layout.plain_labels(lines).map(label => words.key(label.name)))
+fn join_whole_names(script: Str, edit lines: [Line], enclosed: [Span]) {
+  speakers = Set.of(plain_labels(lines).map(label => words.key(label.name)))
   found =
     find(script, lines, enclosed, (line, below) => labels.parse_whole_name(line, below, speakers))
   if found.is_empty() { return }
@@ -162,21 +157,21 @@ pub fn join_whole_names(script: Str, edit lines: [Line], enclosed: [Span]) {
     trial[at].kind = if is_evidence { :label(candidate) } else { :text }
   }
 
-  habits = layout.habits_and_contents(script, trial, enclosed)?.0 else Habits.with_colons()
+  habits = habits_and_contents(script, trial, enclosed)?.0 else Habits.with_colons()
   for (at, candidate, place) in found {
     if habits.accepts_whole_name(candidate, place) { lines[at].kind = :label(candidate) }
   }
 }
 
 // Where labels look like "Exe.", "K. Hen." is one name, unless K is a label by itself somewhere.
-pub fn join_initials(script: Str, edit lines: [Line], enclosed: [Span]) {
+fn join_initials(script: Str, edit lines: [Line], enclosed: [Span]) {
   joined = find(script, lines, enclosed, labels.parse_initial_and_word)
   if joined.is_empty() { return }
 
   // One that comes just once may be "K. Tomorrow.", so it doesn't show what labels look like.
   (rest, repeated) = (others(script, lines, enclosed, joined), repeated_names(joined))
   evidence = rest + joined.filter(((_, candidate, _)) => repeated.has(words.key(candidate.name)))
-  habits = layout.habits_from(evidence.sorted_by(((at, _, _)) => at), lines) else return
+  habits = habits_from(evidence.sorted_by(((at, _, _)) => at), lines) else return
   if not habits.looks_like_sentences() { return }
 
   front = Front.of(script, lines)
@@ -191,7 +186,7 @@ pub fn join_initials(script: Str, edit lines: [Line], enclosed: [Span]) {
 }
 
 // Where labels end in a colon, "Police officer:" is one if it opens two paragraphs.
-pub fn mark_phrases(script: Str, edit lines: [Line], enclosed: [Span]) {
+fn mark_phrases(script: Str, edit lines: [Line], enclosed: [Span]) {
   found = find(script, lines, enclosed, labels.parse_phrase)
   repeated = repeated_names(found.filter(((at, candidate, place)) => {
     place is :after_blank | :after_break
@@ -207,8 +202,7 @@ pub fn mark_phrases(script: Str, edit lines: [Line], enclosed: [Span]) {
   heading = lines.find_where(line => line.kind is :heading(_)) else 0
   rest = others(script, lines, enclosed, phrases).filter(((at, _, _)) => at >= heading)
   has_colons = (phrases.size > rest.size and rest.all(((at, _, _)) => at > phrases[0].0))
-    or (layout.habits_and_contents(script, lines, enclosed) is some((habits, _))
-      and habits.has_colons())
+    or (habits_and_contents(script, lines, enclosed) is some((habits, _)) and habits.has_colons())
   if has_colons {
     for (at, candidate, _) in phrases { lines[at].kind = :label(candidate) }
   }
@@ -231,13 +225,8 @@ fn begins_line(script: Str, pair: Span) -> Bool {
 }
 
 // Makes two lines of "[Enter Carl.] CARL: Yes.", if CARL has a plain label elsewhere.
-pub fn split_after_directions(
-  script: Str,
-  edit lines: List<Line>,
-  enclosed: [Span],
-  habits: Habits,
-) {
-  speakers = Set.of(layout.plain_labels(lines).map(label => words.key(label.name)))
+fn split_after_directions(script: Str, edit lines: List<Line>, enclosed: [Span], habits: Habits) {
+  speakers = Set.of(plain_labels(lines).map(label => words.key(label.name)))
   front = Front.of(script, lines)
   var split = List<Line>()
   for at, line in lines {
@@ -269,4 +258,155 @@ pub fn split_after_directions(
   }
 
   lines = split
+}
+
+// Turns the candidates that aren't labels into text, finds the labels that have a manner, and sets
+// the front matter aside.
+pub fn settle_labels(
+  script: Str,
+  edit lines: List<Line>,
+  bracketed: [Span],
+  characters: Set<Text>,
+) {
+  enclosed = span.merged(layout.enclosed_in_paragraphs(script, lines) + bracketed)
+  mark_single_spaces(script, edit lines, enclosed, characters)
+  join_whole_names(script, edit lines, enclosed)
+  join_initials(script, edit lines, enclosed)
+  mark_phrases(script, edit lines, enclosed)
+  found = layout.candidates(script, lines, enclosed)
+  (habits, contents) = habits_and_contents(script, lines, enclosed) else return
+  layout.mark(edit lines[..contents], :apparatus)
+  front = Front.of(script, lines)
+  for (at, candidate, place) in found {
+    if at >= contents
+        and (front.holds(at, candidate, habits) or not habits.accepts(candidate, place)) {
+      lines[at].kind = :text
+    }
+  }
+
+  plain_names = Set.of(plain_labels(lines).map(label => label.name))
+  for (at, candidate, place) in found {
+    if at >= contents
+        and habits.accepts_evident_manner(candidate, place, plain_names)
+        and not front.holds(at, candidate, habits) {
+      lines[at].kind = :label(candidate)
+    }
+  }
+
+  split_after_directions(script, edit lines, enclosed, habits)
+  if habits.has_colons() { mark_manners(script, edit lines, enclosed, habits) }
+}
+
+// A title page says nothing about how the play itself is laid out, unless it's all that there is.
+fn habits_from(found: [(Size, Candidate, Position)], lines: [Line]) -> Habits? {
+  first_heading = lines.find_where(line => line.kind is :heading(_))
+  later = found[found.partition_point(((at, _, _)) => at < (first_heading else 0))..]
+  sample = if later.is_empty() { found } else { later }
+  Habits.of(sample.map(((_, candidate, place)) => (candidate, place)))
+}
+
+// How the script writes its labels, and how many lines its table of contents takes.
+fn habits_and_contents(script: Str, lines: [Line], enclosed: [Span]) -> (Habits, Size)? {
+  // Labels with a manner may be all that shows that a script's labels end in a colon.
+  var trial: List<Line> = copy lines
+  mark_manners(script, edit trial, enclosed, Habits.with_colons())
+
+  // One that comes just once may be "ANN. BOB, hear this:", which is ANN's.
+  found = layout.candidates(script, trial, enclosed)
+  repeated = repeated_names(found.filter(((_, candidate, _)) => candidate.is_doubtful()))
+  evidence = found.filter(((_, candidate, _)) => {
+    not (candidate.is_doubtful() and candidate.has_manner)
+      or repeated.has(words.key(candidate.name))
+  })
+
+  habits = match habits_from(evidence, lines) {
+    some(tried) if tried.has_colons() => tried
+    else => try habits_from(layout.candidates(script, lines, enclosed), lines)
+  }
+
+  (habits, apparatus.contents_size(if habits.has_colons() { trial[..] } else { lines }, habits))
+}
+
+fn plain_labels(lines: [Line]) -> List<Candidate> {
+  lines.filter_map(line => if line.kind is :label(label) and not label.has_manner {
+    label
+  } else {
+    none
+  })
+}
+
+// "MRS. PEARCE returns." looks as if it had the label "MRS.", but that's the start of a name.
+pub fn unmark_titles(script: Str, edit lines: [Line]) {
+  var name_openings = Set<List<Text>>(), titles = Set<Text>()
+  for name in Set.of(lines.filter_map(line => if line.kind is :label(label) {
+    label.name
+  } else {
+    none
+  })) {
+    name_openings.add(copy words.keys(name).first_items(2))
+    for at in 0..name.size {
+      if name[at] != '.' { continue }
+      titles.add(name[..at])
+      name_openings.add(copy words.keys(name).first_items(words.split(name[..at]).size + 1))
+    }
+  }
+
+  for edit line in lines {
+    :label(label) = line.kind else continue
+    if not (labels.may_begin_longer_name(label.name) or titles.has(label.name)) { continue }
+    (opening, size) = (words.keys(line.span.text_in(script)), words.split(label.name).size + 1)
+    if opening.size >= size and name_openings.has(opening[..size]) { line.kind = :text }
+  }
+}
+
+// Finds labels such as "PROCTOR, with a cry:". If one runs on, its later lines become text.
+fn mark_manners(script: Str, edit lines: [Line], enclosed: [Span], habits: Habits) {
+  front = Front.of(script, lines)
+  plain_names = Set.of(
+    plain_labels(lines).filter(label => label.is_plain_with_colon()).map(label => label.name)
+  )
+
+  // Going backward, `colon` is where a label that began on this line would end. Any line that it
+  // would cover is text already, or is before `covered_end`.
+  var colon: Size? = none, covered_end = lines.size
+  for at in reverse 0..lines.size {
+    line = lines[at].span
+    if lines[at].kind is :blank | :heading(_) | :apparatus {
+      colon = none
+    } else if first_colon(script, line, enclosed) is some(own) {
+      (colon, covered_end) = (own, at + 1)
+    } else if colon is not none and not runs_on(line.text_in(script), lines[at + 1].kind, habits) {
+      colon = none
+    }
+
+    if lines[at].kind is :direction { continue }
+    size = (colon else continue) + 1 - line.start
+    candidate = habits.parse_with_manner(line.text_in(script), size) else continue
+    previous = lines.get(at - 1)?.span.text_in(script) else ""
+    place = layout.position(script, lines, at, enclosed)
+    if habits.accepts_manner(candidate, place, previous, plain_names)
+        and not front.holds(at, candidate, habits) {
+      layout.mark(edit lines[at..covered_end], :text)
+      lines[at].kind = :label(candidate)
+      covered_end = at + 1
+    }
+  }
+}
+
+// A colon inside a direction ends no label, and nor does the one in "LONDON - 10:30".
+fn first_colon(script: Str, line: Span, enclosed: [Span]) -> Size? {
+  for at in line.start..line.end {
+    if script[at] != ':' or span.covers(enclosed, at) { continue }
+    if not [at - 1, at + 1].all(side => script.get(side) is some('0'..='9')) { return at }
+  }
+
+  none
+}
+
+fn runs_on(line: Str, next: Kind, habits: Habits) -> Bool {
+  match next {
+    :text => true
+    :label(label) => habits.may_run_on(line, label)
+    else => habits.may_run_on(line, none)
+  }
 }
