@@ -1,8 +1,8 @@
 // Finds what's about the play and no part of it: notices, cast lists, contents, the title page and
 // notes after the end.
-import ./headings { Place }
 import ./labels { Candidate, Habits }
 import ./layout { Line }
+import ./places { Place }
 import ./span { Span }
 import ./wording
 import ./words

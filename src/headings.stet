@@ -1,47 +1,12 @@
-// The lines that begin an act or a scene, and the place in the play that they lead to.
+// Finds the lines that begin an act or a scene.
+import ./apparatus
+import ./labels
+import ./layout { Line }
+import ./places { Place, Section }
 import ./punctuation { decoration, emphasis }
 import ./span { Span }
+import ./wording
 import ./words
-
-pub table Section | title: Str  | short_title: Str {
-  prologue        | "Prologue"  | "Pro"
-  induction       | "Induction" | "Ind"
-  epilogue        | "Epilogue"  | "Epi"
-}
-
-// A place in the play. A heading is one too, with just the parts that it names.
-pub data Place { act: Int? = none, section: Section? = none, scene: Int? = none }
-
-// The place that a heading leads to from this one.
-pub fn Place.after(self, heading: Place) -> Place {
-  if heading.act is not none { return heading }
-  match heading.section {
-    // An act may open with a prologue of its own.
-    some(:prologue) if @scene is none => Place { ..heading, act: @act }
-    some(_) => heading
-    // Of the sections, only an induction is divided into scenes.
-    none if @section == :induction => Place { ..heading, section: :induction }
-    none => Place { ..heading, act: @act }
-  }
-}
-
-// As in "Act 1, Scene 5".
-pub fn Place.title(self) -> Text {
-  var parts = List<Text>()
-  if @act is some(act) { parts.push("Act {act}") }
-  if @section is some(section) { parts.push(section.title) }
-  if @scene is some(scene) { parts.push("Scene {scene}") }
-  if parts.is_empty() { "No act or scene" } else { parts.join(", ") }
-}
-
-// As in "1.5".
-pub fn Place.short_title(self) -> Text {
-  var parts = List<Text>()
-  if @act is some(act) { parts.push("{act}") }
-  if @section is some(section) { parts.push(section.short_title) }
-  if @scene is some(scene) { parts.push("{scene}") }
-  parts.join(".")
-}
 
 const small_cardinals = words.keys("""
   one two three four five six seven eight nine ten eleven twelve thirteen fourteen fifteen sixteen
@@ -191,7 +156,7 @@ pub fn parse(line: Str, is_paragraph: Bool = false) -> Place? {
 }
 
 // Reads a line such as "[Scene 2]", which has only the word, its number and perhaps a period.
-pub fn parse_bracketed(line: Str) -> Place? {
+fn parse_bracketed(line: Str) -> Place? {
   inside = try line.trim_chars(decoration).strip_prefix("[")?.strip_suffix("]")
   text = inside.trim_chars(decoration).trim_suffix(".").trim_chars(decoration)
   if not words.is_capitalized(text) { return none }
@@ -215,7 +180,7 @@ fn is_title_after_comma(rest: Str) -> Bool {
 
 // Whether a line that reads as a heading could as well be the end of a sentence, as "Act II."
 // could.
-pub fn could_be_spoken(line: Str) -> Bool {
+fn could_be_spoken(line: Str) -> Bool {
   not words.is_in_capitals(words.split(line)[0]) and has_stop(line)
 }
 
@@ -226,4 +191,71 @@ fn can_follow_heading(rest: Str, is_sure: Bool, heading: Place) -> Bool {
   // "PROLOGUE. For us, and for our tragedy" is a speech.
   if heading.act is none and heading.scene is none { return false }
   is_sure or punctuation.is_set_off(rest)
+}
+
+// "[Scene 2]" is a heading, unless it's part of a longer direction.
+pub fn mark_bracketed(script: Str, edit lines: [Line], enclosed: [Span]) {
+  for edit line in lines {
+    heading = parse_bracketed(line.span.text_in(script)) else continue
+    if not line.begins_inside(enclosed) { line.kind = :heading(heading) }
+  }
+}
+
+// A speech or a direction may name an act, and happen to do so at the start of a line.
+pub fn unmark_spoken(script: Str, edit lines: [Line]) {
+  var label_counts = Map<Text, Int>()
+  for line in lines {
+    if line.kind is :label(label) and label.stands_out() { label_counts.increment(label.name) }
+  }
+
+  // The first heading may follow a title, which looks like one label and needs no period.
+  var has_heading = false, labels_seen = 0
+  for at in 0..lines.size {
+    if lines[at].kind is :label(_) { labels_seen += 1 }
+    if lines[at].kind is not :heading(_) { continue }
+    is_spoken = (has_heading or labels_seen > 1)
+      and could_be_spoken(lines[at].span.text_in(script))
+      and calls_for_more(script, lines[at - 1], label_counts)
+    if is_spoken { lines[at].kind = :text } else { has_heading = true }
+  }
+}
+
+// Whether a line breaks off in mid-sentence, or is just the label of someone who speaks elsewhere.
+fn calls_for_more(script: Str, line: Line, label_counts: Map<Text, Int>) -> Bool {
+  if line.kind is :label(label) and script[line.body_start()..line.span.end].is_blank() {
+    return (label_counts.get(label.name) else 0) > 1
+  }
+
+  line.kind is :label(_) | :text and wording.evidently_breaks_off(line.span.text_in(script))
+}
+
+// In a play within the play, the Prologue is a speaker, and the scene goes on.
+pub fn mark_prologue_speakers(script: Str, edit lines: [Line]) {
+  var last_label: Size? = none
+  for at in 0..lines.size {
+    if lines[at].kind is :label(_) { last_label = at }
+    if apparatus.is_the_end(script, lines[at]) { last_label = none }
+    :heading(heading) = lines[at].kind else continue
+    is_speaker = heading == Place { section: :prologue }
+      and last_label is some(previous)
+      and has_speech(lines, at, previous)
+    if is_speaker and labels.parse(lines[at].span.text_in(script)) is some(candidate) {
+      lines[at].kind = :label(candidate)
+    } else {
+      last_label = none
+    }
+  }
+}
+
+// Whether speech follows line `at` as it follows a label. A heading has a blank line after it too,
+// so that counts only if the previous label had one, and the dialogue goes on.
+fn has_speech(lines: [Line], at: Size, previous_label: Size) -> Bool {
+  match lines[at + 1..].first_items(2).map(line => line.kind) {
+    [:text, ..] => true
+    [:blank, :text] => {
+      next = layout.run_end(lines, at + 1, kind => kind is :label(_) | :heading(_))
+      lines[previous_label + 1].kind is :blank and lines.get(next)?.kind is some(:label(_))
+    }
+    else => false
+  }
 }

@@ -2,9 +2,10 @@
 import ./apparatus
 import ./captions
 import ./directions
-import ./headings { Place }
+import ./headings
 import ./labels { Candidate, Position, indent }
 import ./narration
+import ./places { Place }
 import ./settling
 import ./span { Span }
 import ./wording
@@ -89,13 +90,13 @@ fn guess(script: Str) -> List<Line> {
     if line.begins_inside(bracketed) { line.kind = :text }
   }
 
-  unmark_spoken_headings(script, edit lines)
+  headings.unmark_spoken(script, edit lines)
   enclosed = span.merged(parentheses(script, lines) + bracketed)
-  mark_bracketed_headings(script, edit lines, enclosed)
+  headings.mark_bracketed(script, edit lines, enclosed)
   apparatus.mark_end_notes(script, edit lines, enclosed)
   apparatus.mark_gutenberg_notices(script, edit lines)
   apparatus.mark_cast_lists(script, edit lines, bracketed)
-  mark_prologue_speakers(script, edit lines)
+  headings.mark_prologue_speakers(script, edit lines)
   captions.unmark_spoken(script, edit lines)
   settling.settle_labels(script, edit lines, bracketed, characters)
   captions.mark(script, edit lines, characters)
@@ -150,14 +151,6 @@ fn first_guess(line: Str, below: Str, is_paragraph: Bool) -> Kind {
   if labels.parse(line, below) is some(candidate) { :label(candidate) } else { :text }
 }
 
-// "[Scene 2]" is a heading, unless it's part of a longer direction.
-fn mark_bracketed_headings(script: Str, edit lines: [Line], enclosed: [Span]) {
-  for edit line in lines {
-    heading = headings.parse_bracketed(line.span.text_in(script)) else continue
-    if not line.begins_inside(enclosed) { line.kind = :heading(heading) }
-  }
-}
-
 fn entrants(script: Str, lines: [Line]) -> Set<Text> {
   var cues = List<Span>()
   for at, line in lines {
@@ -208,65 +201,6 @@ pub fn mark(edit lines: [Line], kind: Kind) {
 // The first line at or after `from` that satisfies `stops`, or the end.
 pub fn run_end(lines: [Line], from: Size, stops: fn(Kind) -> Bool) -> Size {
   from + (lines[from..].find_where(line => stops(line.kind)) else lines[from..].size)
-}
-
-// A speech or a direction may name an act, and happen to do so at the start of a line.
-fn unmark_spoken_headings(script: Str, edit lines: [Line]) {
-  var label_counts = Map<Text, Int>()
-  for line in lines {
-    if line.kind is :label(label) and label.stands_out() { label_counts.increment(label.name) }
-  }
-
-  // The first heading may follow a title, which looks like one label and needs no period.
-  var has_heading = false, labels_seen = 0
-  for at in 0..lines.size {
-    if lines[at].kind is :label(_) { labels_seen += 1 }
-    if lines[at].kind is not :heading(_) { continue }
-    is_spoken = (has_heading or labels_seen > 1)
-      and headings.could_be_spoken(lines[at].span.text_in(script))
-      and calls_for_more(script, lines[at - 1], label_counts)
-    if is_spoken { lines[at].kind = :text } else { has_heading = true }
-  }
-}
-
-// Whether a line breaks off in mid-sentence, or is just the label of someone who speaks elsewhere.
-fn calls_for_more(script: Str, line: Line, label_counts: Map<Text, Int>) -> Bool {
-  if line.kind is :label(label) and script[line.body_start()..line.span.end].is_blank() {
-    return (label_counts.get(label.name) else 0) > 1
-  }
-
-  line.kind is :label(_) | :text and wording.evidently_breaks_off(line.span.text_in(script))
-}
-
-// In a play within the play, the Prologue is a speaker, and the scene goes on.
-fn mark_prologue_speakers(script: Str, edit lines: [Line]) {
-  var last_label: Size? = none
-  for at in 0..lines.size {
-    if lines[at].kind is :label(_) { last_label = at }
-    if apparatus.is_the_end(script, lines[at]) { last_label = none }
-    :heading(heading) = lines[at].kind else continue
-    is_speaker = heading == Place { section: :prologue }
-      and last_label is some(previous)
-      and has_speech(lines, at, previous)
-    if is_speaker and labels.parse(lines[at].span.text_in(script)) is some(candidate) {
-      lines[at].kind = :label(candidate)
-    } else {
-      last_label = none
-    }
-  }
-}
-
-// Whether speech follows line `at` as it follows a label. A heading has a blank line after it too,
-// so that counts only if the previous label had one, and the dialogue goes on.
-fn has_speech(lines: [Line], at: Size, previous_label: Size) -> Bool {
-  match lines[at + 1..].first_items(2).map(line => line.kind) {
-    [:text, ..] => true
-    [:blank, :text] => {
-      next = run_end(lines, at + 1, kind => kind is :label(_) | :heading(_))
-      lines[previous_label + 1].kind is :blank and lines.get(next)?.kind is some(:label(_))
-    }
-    else => false
-  }
 }
 
 fn paragraphs(lines: [Line]) -> List<Span> {

@@ -1,8 +1,8 @@
 // Divides a script into scenes and speeches, and finds what's spoken in each speech.
 import ./directions
-import ./headings { Place }
 import ./layout { Kind, Line }
 import ./margins
+import ./places { Place }
 import ./span { Span }
 
 pub data Scene { place: Place, lines: List<Span> }
