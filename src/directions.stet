@@ -126,36 +126,6 @@ pub fn trailing_exit(line: Str) -> Size? {
   none
 }
 
-// Whether a paragraph with no label is a direction, and not more of the speech before it. `names`
-// has the words of the speakers' names, and `is_indented` compares it with that speech.
-pub fn is_unmarked(lines: [Str], names: Set<Text>, is_indented: Bool) -> Bool {
-  [first, ..] = lines else return false
-  if first.trim().starts_with("[") or first.trim().starts_with("(") { return false }
-  if lines.any(sounds_spoken) { return false }
-  if is_cue(first) {
-    return first.size >= wording.wrapped_line_bytes or first.trim().ends_with(",")
-  }
-
-  // A longer paragraph is likelier to be a song or a letter.
-  outside = without_directions(first)
-  lines.size <= 2
-    and (is_indented
-      or is_in_italics(lines.join(" ").trim())
-      or has_stage_word(outside)
-      or has_name_and_verb(outside, names))
-}
-
-// What a line has that isn't in brackets, in parentheses or in an exit at its end.
-fn without_directions(line: Str) -> Text {
-  whole = Span { start: 0, end: trailing_exit(line) else line.size }
-  parts = span.without(whole, enclosures(line, whole))
-  parts.map(part => part.text_in(line)).join(" ")
-}
-
-fn is_in_italics(text: Str) -> Bool {
-  ["_", "*"].any(mark => text.starts_with(mark) and text.trim_suffix(".").ends_with(mark))
-}
-
 // True of "Nora hides the macaroons", but not of "Nora is hiding them" or "Nora, yes".
 pub fn has_name_and_verb(line: Str, names: Set<Text>) -> Bool {
   found = words.spans(line)

@@ -84,27 +84,6 @@ test "an exit may end a line of speech" {
   expect not is_cue("and dies.   Exit Servant.") and is_cue("and trumpets. Enter Ross.")
 }
 
-test "a paragraph with no label goes by its wording and its indent" {
-  names = Set.of(words.keys("Nora"))
-  expect is_unmarked(["A bell rings."], names, false)
-  expect is_unmarked(["Nora hides the macaroons."], names, false)
-  expect is_unmarked(["_He climbs the wall._"], names, false)
-  expect is_unmarked(["A table is set."], names, true)
-  expect not is_unmarked(["Nora is gone."], names, false)
-  expect not is_unmarked([each("Nora, yes.", "Nora. Yes.")], names, false)
-  expect not is_unmarked(["Exit Ghost", "The time is out of joint."], names, false)
-  expect not is_unmarked(["The time is out of joint."], names, false)
-  expect not is_unmarked(["I go, and it is done. The bell invites me."], names, true)
-  expect not is_unmarked(["[Sings.] The poor soul sat sighing"], names, true)
-}
-
-test "a direction in a paragraph doesn't make all of it one" {
-  direction = each("[Dies.]", "(Pause.)", "[Exit.", "   Exit Nora.")
-  expect not is_unmarked(["The rest is dust. {direction}"], Set(), false)
-  expect not is_unmarked(["Nora. {direction}"], Set.of(words.keys("Nora")), false)
-  expect is_unmarked(["The table falls. {direction}"], Set(), false)
-}
-
 table Mark | written: Str {
   open     | "["
   close    | "]"

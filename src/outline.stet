@@ -1,5 +1,6 @@
 // Divides a script into scenes and speeches, and finds what's spoken in each speech.
 import ./directions
+import ./guesses
 import ./layout { Kind, Line }
 import ./margins
 import ./places { Place }
@@ -97,7 +98,7 @@ fn without_numbers(script: Str, numbers: [Span]) -> Outline {
   claim are_in_order(result.speeches)
 
   unnumbered = margins.blanked(script, numbers)
-  from_lines(unnumbered, layout.classify(unnumbered), numbers)
+  from_lines(unnumbered, guesses.classify(unnumbered), numbers)
 }
 
 fn from_lines(script: Str, lines: [Line], numbers: [Span]) -> Outline {
