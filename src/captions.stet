@@ -3,6 +3,7 @@
 import ./directions
 import ./labels
 import ./layout { Line }
+import ./names { Roster }
 import ./wording
 import ./words
 
@@ -27,12 +28,12 @@ pub fn unmark_spoken(script: Str, edit lines: [Line]) {
 }
 
 // Marks the captions that were taken for labels, and the lines that a caption runs on to.
-// `characters` has the names that enter.
-pub fn mark(script: Str, edit lines: [Line], characters: Set<Text>) {
+// `entrants` has the names that enter.
+pub fn mark(script: Str, edit lines: [Line], entrants: Roster) {
   for at in 0..lines.size {
     if lines[at].kind is not :label(_) | :direction { continue }
     (caption, rest) = directions.cut_caption(lines[at].span.text_in(script)) else continue
-    if lines[at].kind is :label(_) and characters.has(words.key(caption)) { continue }
+    if lines[at].kind is :label(_) and entrants.has(caption) { continue }
     runs_on = rest.is_empty() or wording.evidently_breaks_off(lines[at].span.text_in(script))
     end = if runs_on { layout.run_end(lines, at + 1, kind => kind is not :text) } else { at + 1 }
     layout.mark(edit lines[at..end], :direction)

@@ -6,6 +6,7 @@ import ./directions
 import ./headings
 import ./labels
 import ./layout { Kind, Line }
+import ./names { Roster }
 import ./narration
 import ./settling
 import ./span { Span }
@@ -15,7 +16,7 @@ import ./words
 pub fn classify(script: Str) -> List<Line> {
   claim layout.are_in_order(result)
 
-  // The guessing is done on a copy with plain spaces, which has the same lines and characters.
+  // The guessing is done on a copy with plain spaces, which has the same lines and entrants.
   plain = with_plain_spaces(script)
   var lines = List<Line>(), plain_end = 0, end = 0
   for line in guess(plain) {
@@ -57,8 +58,8 @@ fn resized(kind: Kind, plain: Str, original: Str) -> Kind {
 
 fn guess(script: Str) -> List<Line> {
   var lines = first_guesses(script)
-  characters = entrants(script, lines)
-  mark_entrants_labels(script, edit lines, characters)
+  entrants = who_enters(script, lines)
+  mark_entrants_labels(script, edit lines, entrants)
   bracketed = sure_brackets(script, lines)
   for edit line in lines {
     if line.begins_inside(bracketed) { line.kind = :text }
@@ -72,8 +73,8 @@ fn guess(script: Str) -> List<Line> {
   apparatus.mark_cast_lists(script, edit lines, bracketed)
   headings.mark_prologue_speakers(script, edit lines)
   captions.unmark_spoken(script, edit lines)
-  settling.settle_labels(script, edit lines, bracketed, characters)
-  captions.mark(script, edit lines, characters)
+  settling.settle_labels(script, edit lines, bracketed, entrants)
+  captions.mark(script, edit lines, entrants)
   settling.unmark_titles(script, edit lines)
   bare_directions.mark(script, edit lines)
   narration.mark(script, edit lines)
@@ -103,7 +104,7 @@ fn first_guess(line: Str, below: Str, is_paragraph: Bool) -> Kind {
   if labels.parse(line, below) is some(candidate) { :label(candidate) } else { :text }
 }
 
-fn entrants(script: Str, lines: [Line]) -> Set<Text> {
+fn who_enters(script: Str, lines: [Line]) -> Roster {
   var cues = List<Span>()
   for at, line in lines {
     // An entrance may be narration, as in "Time enters with his glass."
@@ -115,23 +116,17 @@ fn entrants(script: Str, lines: [Line]) -> Set<Text> {
     if line.kind is :direction or is_narrated { cues.push(line.span) }
   }
 
-  Set.of(
-    (cues + layout.enclosed_in_paragraphs(script, lines)).flat_map(
-      cue => directions.entrants(cue.text_in(script))
-    )
-  )
+  cues += layout.enclosed_in_paragraphs(script, lines)
+  Roster { keys: Set.of(cues.flat_map(cue => directions.entrants(cue.text_in(script)))) }
 }
 
 // "SILENCE." and "AUTHOR:" may be labels after all, if someone of that name enters.
-fn mark_entrants_labels(script: Str, edit lines: [Line], characters: Set<Text>) {
+fn mark_entrants_labels(script: Str, edit lines: [Line], entrants: Roster) {
   for edit line in lines {
     if line.kind is :direction | :text
-        and labels.parse(
-          line.span.text_in(script),
-          layout.text_below(script, line.span),
-          characters,
-        ) is some(candidate)
-        and characters.has(words.key(candidate.name)) {
+        and labels.parse(line.span.text_in(script), layout.text_below(script, line.span), entrants)
+          is some(candidate)
+        and entrants.has(candidate.name) {
       line.kind = :label(candidate)
     }
   }

@@ -3,6 +3,7 @@
 import ./apparatus { Front }
 import ./labels { Candidate, Habits, Position }
 import ./layout { Kind, Line }
+import ./names { Roster }
 import ./punctuation { padding }
 import ./span { Span }
 import ./words
@@ -35,14 +36,14 @@ fn others(
   layout.candidates(script, lines, enclosed).filter(((at, _, _)) => not taken.has(at))
 }
 
-fn repeated_names(found: [(Size, Candidate, Position)]) -> Set<Text> {
+fn repeated_names(found: [(Size, Candidate, Position)]) -> Roster {
   var seen = Set<Text>(), repeated = Set<Text>()
   for (_, candidate, _) in found {
     key = words.key(candidate.name)
     if not seen.add(key) { _ = repeated.add(key) }
   }
 
-  repeated
+  Roster { keys: repeated }
 }
 
 // What shows how a script writes its labels, when these lines could have one space after theirs.
@@ -59,7 +60,7 @@ fn spacing_evidence(
     if candidate.name.ends_with(".") { return none }
     if plain.ending() is :space or plain.size < candidate.size { return (at, candidate, place) }
     is_name = plain.stands_out()
-      or (repeated.has(words.key(plain.name))
+      or (repeated.has(plain.name)
         and not candidate.precedes_interjection(lines[at].span.text_in(script)))
     if is_name and plain.size > candidate.size { (at, plain, place) } else { none }
   })
@@ -74,10 +75,10 @@ fn spacing_evidence(
 }
 
 // Where one space follows the labels, a name in capitals is one whatever its speech begins with.
-// `characters` has the names that enter.
-fn mark_single_spaces(script: Str, edit lines: [Line], enclosed: [Span], characters: Set<Text>) {
+// `entrants` has the names that enter.
+fn mark_single_spaces(script: Str, edit lines: [Line], enclosed: [Span], entrants: Roster) {
   spaced = find(script, lines, enclosed, (line, below) => {
-    labels.parse_before_space(line, below, characters, Set())
+    labels.parse_before_space(line, below, entrants, Roster {})
   })
 
   if spaced.is_empty() { return }
@@ -101,10 +102,10 @@ fn mark_single_spaces(script: Str, edit lines: [Line], enclosed: [Span], charact
     })
 
     sure = whole + evidence.filter(((_, candidate, _)) => candidate.ending() is :gap)
-    speakers = Set.of(sure.map(((_, candidate, _)) => words.key(candidate.name)))
+    speakers = Roster.of(sure.map(((_, candidate, _)) => candidate.name))
     openings = Set.of(may_begin.map(((at, _, _)) => at))
     for at in 0..lines.size {
-      lines[at].kind = with_one_space(script, lines[at], characters, speakers, openings.has(at))
+      lines[at].kind = with_one_space(script, lines[at], entrants, speakers, openings.has(at))
     }
   } else if habits is some(usual) and usual.has_gaps() {
     // A label that's usually on a line of its own may have one space where it isn't.
@@ -120,16 +121,16 @@ fn mark_single_spaces(script: Str, edit lines: [Line], enclosed: [Span], charact
 fn with_one_space(
   script: Str,
   line: Line,
-  characters: Set<Text>,
-  speakers: Set<Text>,
+  entrants: Roster,
+  speakers: Roster,
   may_begin: Bool,
 ) -> Kind {
   (text, below) = (line.span.text_in(script), layout.text_below(script, line.span))
-  candidate = labels.parse_before_space(text, below, characters, speakers) else {
+  candidate = labels.parse_before_space(text, below, entrants, speakers) else {
     return if line.kind is :label(plain) and plain.ending() is :space { :text } else { line.kind }
   }
 
-  is_known = speakers.has(words.key(candidate.name))
+  is_known = speakers.has(candidate.name)
   is_label = match line.kind {
     :text | :label(_) => is_known or may_begin
     // "ANN He enters." has the wording of a direction.
@@ -144,7 +145,7 @@ fn with_one_space(
 
 // "JUROR NO. 8:" and "WITCH 1, WITCH 2:" are each one name, if the script's labels end as they do.
 fn join_whole_names(script: Str, edit lines: [Line], enclosed: [Span]) {
-  speakers = Set.of(plain_labels(lines).map(label => words.key(label.name)))
+  speakers = Roster.of(plain_labels(lines).map(label => label.name))
   found =
     find(script, lines, enclosed, (line, below) => labels.parse_whole_name(line, below, speakers))
   if found.is_empty() { return }
@@ -153,7 +154,7 @@ fn join_whole_names(script: Str, edit lines: [Line], enclosed: [Span]) {
   repeated = repeated_names(found)
   var trial: List<Line> = copy lines
   for (at, candidate, _) in found {
-    is_evidence = not candidate.is_doubtful() or repeated.has(words.key(candidate.name))
+    is_evidence = not candidate.trust.is_doubtful() or repeated.has(candidate.name)
     trial[at].kind = if is_evidence { :label(candidate) } else { :text }
   }
 
@@ -170,7 +171,7 @@ fn join_initials(script: Str, edit lines: [Line], enclosed: [Span]) {
 
   // One that comes just once may be "K. Tomorrow.", so it doesn't show what labels look like.
   (rest, repeated) = (others(script, lines, enclosed, joined), repeated_names(joined))
-  evidence = rest + joined.filter(((_, candidate, _)) => repeated.has(words.key(candidate.name)))
+  evidence = rest + joined.filter(((_, candidate, _)) => repeated.has(candidate.name))
   habits = habits_from(evidence.sorted_by(((at, _, _)) => at), lines) else return
   if not habits.looks_like_sentences() { return }
 
@@ -179,9 +180,9 @@ fn join_initials(script: Str, edit lines: [Line], enclosed: [Span]) {
     habits.accepts(candidate, place) and not front.holds(at, candidate, habits)
   })
 
-  names = Set.of(accepted.map(((_, candidate, _)) => candidate.name))
+  alone = Set.of(accepted.map(((_, candidate, _)) => candidate.name))
   for (at, candidate, _) in joined {
-    if not names.has(candidate.name.cut('.').0) { lines[at].kind = :label(candidate) }
+    if not alone.has(candidate.name.cut('.').0) { lines[at].kind = :label(candidate) }
   }
 }
 
@@ -194,7 +195,7 @@ fn mark_phrases(script: Str, edit lines: [Line], enclosed: [Span]) {
       and not layout.resumes_sentence(script, lines, at)
   }))
 
-  phrases = found.filter(((_, candidate, _)) => repeated.has(words.key(candidate.name)))
+  phrases = found.filter(((_, candidate, _)) => repeated.has(candidate.name))
   if phrases.is_empty() { return }
 
   // They show the script's habit themselves if they're most of its labels, and no other label comes
@@ -226,7 +227,7 @@ fn begins_line(script: Str, pair: Span) -> Bool {
 
 // Makes two lines of "[Enter Carl.] CARL: Yes.", if CARL has a plain label elsewhere.
 fn split_after_directions(script: Str, edit lines: List<Line>, enclosed: [Span], habits: Habits) {
-  speakers = Set.of(plain_labels(lines).map(label => words.key(label.name)))
+  speakers = Roster.of(plain_labels(lines).map(label => label.name))
   front = Front.of(script, lines)
   var split = List<Line>()
   for at, line in lines {
@@ -245,7 +246,7 @@ fn split_after_directions(script: Str, edit lines: List<Line>, enclosed: [Span],
     with_manner = if habits.has_colons() { habits.parse_with_manner(text, text.size) } else { none }
     candidate = with_manner else plain else continue
     if candidate.is_in_capitals()
-        and speakers.has(words.key(candidate.name))
+        and speakers.has(candidate.name)
         and not front.holds(at, candidate, habits) {
       split[split.size - 1].span.end = rest.start
 
@@ -262,14 +263,9 @@ fn split_after_directions(script: Str, edit lines: List<Line>, enclosed: [Span],
 
 // Turns the candidates that aren't labels into text, finds the labels that have a manner, and sets
 // the front matter aside.
-pub fn settle_labels(
-  script: Str,
-  edit lines: List<Line>,
-  bracketed: [Span],
-  characters: Set<Text>,
-) {
+pub fn settle_labels(script: Str, edit lines: List<Line>, bracketed: [Span], entrants: Roster) {
   enclosed = span.merged(layout.enclosed_in_paragraphs(script, lines) + bracketed)
-  mark_single_spaces(script, edit lines, enclosed, characters)
+  mark_single_spaces(script, edit lines, enclosed, entrants)
   join_whole_names(script, edit lines, enclosed)
   join_initials(script, edit lines, enclosed)
   mark_phrases(script, edit lines, enclosed)
@@ -313,10 +309,9 @@ fn habits_and_contents(script: Str, lines: [Line], enclosed: [Span]) -> (Habits,
 
   // One that comes just once may be "ANN. BOB, hear this:", which is ANN's.
   found = layout.candidates(script, trial, enclosed)
-  repeated = repeated_names(found.filter(((_, candidate, _)) => candidate.is_doubtful()))
+  repeated = repeated_names(found.filter(((_, candidate, _)) => candidate.trust.is_doubtful()))
   evidence = found.filter(((_, candidate, _)) => {
-    not (candidate.is_doubtful() and candidate.has_manner)
-      or repeated.has(words.key(candidate.name))
+    not (candidate.trust.is_doubtful() and candidate.has_manner) or repeated.has(candidate.name)
   })
 
   habits = match habits_from(evidence, lines) {
@@ -353,7 +348,7 @@ pub fn unmark_titles(script: Str, edit lines: [Line]) {
 
   for edit line in lines {
     :label(label) = line.kind else continue
-    if not (labels.may_begin_longer_name(label.name) or titles.has(label.name)) { continue }
+    if not (names.may_begin_longer_name(label.name) or titles.has(label.name)) { continue }
     (opening, size) = (words.keys(line.span.text_in(script)), words.split(label.name).size + 1)
     if opening.size >= size and name_openings.has(opening[..size]) { line.kind = :text }
   }

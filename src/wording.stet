@@ -1,5 +1,5 @@
-// What the wording of a line shows: whether someone says it, and whether it goes on in the next.
-// Each question has two tests, which give different answers, so neither can stand in for the other.
+// What some words show by themselves, such as whether they're spoken, or go on in the next line.
+// Those two questions each have two tests, which answer differently, and so can't be merged.
 import unicode
 import ./punctuation
 import ./words
@@ -30,6 +30,14 @@ pub fn involves_speaker_or_hearer(text: Str) -> Bool {
 }
 
 fn asks_or_exclaims(text: Str) -> Bool { text.has('?') or text.has('!') }
+
+// True of the words between the name and the colon in "NURSE, calling:" or "ORGON, to Dorine:".
+// These show a manner even in a script whose other labels don't end in a colon.
+pub fn is_evident_manner(text: Str) -> Bool {
+  keys = words.keys(text)
+  1 <= keys.size <= 4
+    and (keys[0] is "to" | "aside" or keys[0].ends_with("ing") or keys[0].ends_with("ly"))
+}
 
 pub fn ends_sentence(text: Str) -> Bool {
   unicode.trim_where(text, char => char.is_space() or char == '_').bytes.last()
