@@ -1,6 +1,7 @@
 // Finds what's about the play and no part of it: notices, cast lists, contents, the title page and
 // notes after the end.
-import ./labels { Candidate, Habits }
+import ./habits { Habits }
+import ./labels { Candidate }
 import ./layout { Line }
 import ./places { Place }
 import ./span { Span }

@@ -128,3 +128,11 @@ pub fn candidates(
 
   found
 }
+
+pub fn plain_labels(lines: [Line]) -> List<Candidate> {
+  lines.filter_map(line => if line.kind is :label(label) and not label.has_manner {
+    label
+  } else {
+    none
+  })
+}

@@ -1,8 +1,10 @@
 // Decides which lines have labels. No one line can show that, since the same words could begin a
 // speech, so it takes the rest of the script.
 import ./apparatus { Front }
-import ./labels { Candidate, Habits, Position }
+import ./habits { Habits }
+import ./labels { Candidate, Position }
 import ./layout { Kind, Line }
+import ./manners
 import ./names { Roster }
 import ./punctuation { padding }
 import ./span { Span }
@@ -145,7 +147,7 @@ fn with_one_space(
 
 // "JUROR NO. 8:" and "WITCH 1, WITCH 2:" are each one name, if the script's labels end as they do.
 fn join_whole_names(script: Str, edit lines: [Line], enclosed: [Span]) {
-  speakers = Roster.of(plain_labels(lines).map(label => label.name))
+  speakers = Roster.of(layout.plain_labels(lines).map(label => label.name))
   found =
     find(script, lines, enclosed, (line, below) => labels.parse_whole_name(line, below, speakers))
   if found.is_empty() { return }
@@ -227,7 +229,7 @@ fn begins_line(script: Str, pair: Span) -> Bool {
 
 // Makes two lines of "[Enter Carl.] CARL: Yes.", if CARL has a plain label elsewhere.
 fn split_after_directions(script: Str, edit lines: List<Line>, enclosed: [Span], habits: Habits) {
-  speakers = Roster.of(plain_labels(lines).map(label => label.name))
+  speakers = Roster.of(layout.plain_labels(lines).map(label => label.name))
   front = Front.of(script, lines)
   var split = List<Line>()
   for at, line in lines {
@@ -243,7 +245,7 @@ fn split_after_directions(script: Str, edit lines: List<Line>, enclosed: [Span],
     }
 
     plain = spaced else labels.parse(text, below, speakers)
-    with_manner = if habits.has_colons() { habits.parse_with_manner(text, text.size) } else { none }
+    with_manner = if habits.has_colons() { manners.parse(text, text.size, habits) } else { none }
     candidate = with_manner else plain else continue
     if candidate.is_in_capitals()
         and speakers.has(candidate.name)
@@ -280,17 +282,17 @@ pub fn settle_labels(script: Str, edit lines: List<Line>, bracketed: [Span], ent
     }
   }
 
-  plain_names = Set.of(plain_labels(lines).map(label => label.name))
+  plain_names = Set.of(layout.plain_labels(lines).map(label => label.name))
   for (at, candidate, place) in found {
     if at >= contents
-        and habits.accepts_evident_manner(candidate, place, plain_names)
+        and manners.accepts_evident(habits, candidate, place, plain_names)
         and not front.holds(at, candidate, habits) {
       lines[at].kind = :label(candidate)
     }
   }
 
   split_after_directions(script, edit lines, enclosed, habits)
-  if habits.has_colons() { mark_manners(script, edit lines, enclosed, habits) }
+  if habits.has_colons() { manners.mark(script, edit lines, enclosed, habits) }
 }
 
 // A title page says nothing about how the play itself is laid out, unless it's all that there is.
@@ -305,7 +307,7 @@ fn habits_from(found: [(Size, Candidate, Position)], lines: [Line]) -> Habits? {
 fn habits_and_contents(script: Str, lines: [Line], enclosed: [Span]) -> (Habits, Size)? {
   // Labels with a manner may be all that shows that a script's labels end in a colon.
   var trial: List<Line> = copy lines
-  mark_manners(script, edit trial, enclosed, Habits.with_colons())
+  manners.mark(script, edit trial, enclosed, Habits.with_colons())
 
   // One that comes just once may be "ANN. BOB, hear this:", which is ANN's.
   found = layout.candidates(script, trial, enclosed)
@@ -320,14 +322,6 @@ fn habits_and_contents(script: Str, lines: [Line], enclosed: [Span]) -> (Habits,
   }
 
   (habits, apparatus.contents_size(if habits.has_colons() { trial[..] } else { lines }, habits))
-}
-
-fn plain_labels(lines: [Line]) -> List<Candidate> {
-  lines.filter_map(line => if line.kind is :label(label) and not label.has_manner {
-    label
-  } else {
-    none
-  })
 }
 
 // "MRS. PEARCE returns." looks as if it had the label "MRS.", but that's the start of a name.
@@ -351,57 +345,5 @@ pub fn unmark_titles(script: Str, edit lines: [Line]) {
     if not (names.may_begin_longer_name(label.name) or titles.has(label.name)) { continue }
     (opening, size) = (words.keys(line.span.text_in(script)), words.split(label.name).size + 1)
     if opening.size >= size and name_openings.has(opening[..size]) { line.kind = :text }
-  }
-}
-
-// Finds labels such as "PROCTOR, with a cry:". If one runs on, its later lines become text.
-fn mark_manners(script: Str, edit lines: [Line], enclosed: [Span], habits: Habits) {
-  front = Front.of(script, lines)
-  plain_names = Set.of(
-    plain_labels(lines).filter(label => label.is_plain_with_colon()).map(label => label.name)
-  )
-
-  // Going backward, `colon` is where a label that began on this line would end. Any line that it
-  // would cover is text already, or is before `covered_end`.
-  var colon: Size? = none, covered_end = lines.size
-  for at in reverse 0..lines.size {
-    line = lines[at].span
-    if lines[at].kind is :blank | :heading(_) | :apparatus {
-      colon = none
-    } else if first_colon(script, line, enclosed) is some(own) {
-      (colon, covered_end) = (own, at + 1)
-    } else if colon is not none and not runs_on(line.text_in(script), lines[at + 1].kind, habits) {
-      colon = none
-    }
-
-    if lines[at].kind is :direction { continue }
-    size = (colon else continue) + 1 - line.start
-    candidate = habits.parse_with_manner(line.text_in(script), size) else continue
-    previous = lines.get(at - 1)?.span.text_in(script) else ""
-    place = layout.position(script, lines, at, enclosed)
-    if habits.accepts_manner(candidate, place, previous, plain_names)
-        and not front.holds(at, candidate, habits) {
-      layout.mark(edit lines[at..covered_end], :text)
-      lines[at].kind = :label(candidate)
-      covered_end = at + 1
-    }
-  }
-}
-
-// A colon inside a direction ends no label, and nor does the one in "LONDON - 10:30".
-fn first_colon(script: Str, line: Span, enclosed: [Span]) -> Size? {
-  for at in line.start..line.end {
-    if script[at] != ':' or span.covers(enclosed, at) { continue }
-    if not [at - 1, at + 1].all(side => script.get(side) is some('0'..='9')) { return at }
-  }
-
-  none
-}
-
-fn runs_on(line: Str, next: Kind, habits: Habits) -> Bool {
-  match next {
-    :text => true
-    :label(label) => habits.may_run_on(line, label)
-    else => habits.may_run_on(line, none)
   }
 }

@@ -1,0 +1,138 @@
+// Labels that say how their line is spoken, as "PROCTOR, with a cry:" does. `labels.parse` reads
+// only a short and evident manner. Any other needs a script whose labels end in a colon.
+import ./apparatus { Front }
+import ./directions
+import ./habits { Habits }
+import ./labels { Candidate, Position }
+import ./layout { Kind, Line }
+import ./names
+import ./punctuation { emphasis }
+import ./span { Span }
+import ./wording
+
+// Finds labels such as "PROCTOR, with a cry:". If one runs on, its later lines become text.
+pub fn mark(script: Str, edit lines: [Line], enclosed: [Span], habits: Habits) {
+  front = Front.of(script, lines)
+  plain_names = Set.of(
+    layout.plain_labels(lines).filter(label => label.is_plain_with_colon()).map(label => label.name)
+  )
+
+  // Going backward, `colon` is where a label that began on this line would end. Any line that it
+  // would cover is text already, or is before `covered_end`.
+  var colon: Size? = none, covered_end = lines.size
+  for at in reverse 0..lines.size {
+    line = lines[at].span
+    if lines[at].kind is :blank | :heading(_) | :apparatus {
+      colon = none
+    } else if first_colon(script, line, enclosed) is some(own) {
+      (colon, covered_end) = (own, at + 1)
+    } else if colon is not none and not runs_on(line.text_in(script), lines[at + 1].kind, habits) {
+      colon = none
+    }
+
+    if lines[at].kind is :direction { continue }
+    size = (colon else continue) + 1 - line.start
+    candidate = parse(line.text_in(script), size, habits) else continue
+    previous = lines.get(at - 1)?.span.text_in(script) else ""
+    place = layout.position(script, lines, at, enclosed)
+    if accepts(habits, candidate, place, previous, plain_names)
+        and not front.holds(at, candidate, habits) {
+      layout.mark(edit lines[at..covered_end], :text)
+      lines[at].kind = :label(candidate)
+      covered_end = at + 1
+    }
+  }
+}
+
+// A colon inside a direction ends no label, and nor does the one in "LONDON - 10:30".
+fn first_colon(script: Str, line: Span, enclosed: [Span]) -> Size? {
+  for at in line.start..line.end {
+    if script[at] != ':' or span.covers(enclosed, at) { continue }
+    if not [at - 1, at + 1].all(side => script.get(side) is some('0'..='9')) { return at }
+  }
+
+  none
+}
+
+fn runs_on(line: Str, next: Kind, habits: Habits) -> Bool {
+  match next {
+    :text => true
+    :label(label) => may_run_on(habits, line, label)
+    else => may_run_on(habits, line, none)
+  }
+}
+
+// Reads a name and a comma or a dash as the start of a label, which a colon ends after `size`
+// bytes.
+pub fn parse(line: Str, size: Size, habits: Habits) -> Candidate? {
+  label = line.first_bytes(size)
+  if not punctuation.has_dash_or(label, ",") { return none }
+  found = try names.leading(line, habits.speakers, :doubtful).last_where(each => {
+    labels.begins_manner(line[each.end..])
+      and joins_only_names(each.text)
+      and not habits.rules_out(each.text, each.trust)
+  })
+
+  name = found.text
+  is_caption = directions.captions.has(name) and labels.after_dash(line[found.end..]) is not none
+
+  // What follows the comma in "MACBETH, LENNOX:" is another speaker.
+  is_joint = labels.parse(line, "", habits.speakers, :doubtful) is some(plain)
+    and plain.name.size > name.size
+    and plain.is_plain_with_colon()
+    and (plain.form.is_in_capitals or habits.speakers.has(plain.name[name.size + 1..].trim()))
+  if is_joint or (is_caption and not habits.speakers.has(name)) { return none }
+
+  Candidate.new(line, found, :colon, size)
+}
+
+// Whether a comma in this name is between names, as it isn't in "PARRIS, Betty" or "PARRIS, 45".
+fn joins_only_names(name: Str) -> Bool {
+  not name.has(',')
+    or (names.is_in_capitals(name) and name.split(',').all(part => part.trim().to_int() is none))
+}
+
+// `previous` is the line before, and `plain_names` has the names in the script's plain labels, as
+// they're spelled.
+fn accepts(
+  habits: Habits,
+  candidate: Candidate,
+  position: Position,
+  previous: Str,
+  plain_names: Set<Text>,
+) -> Bool {
+  if candidate.needs_plain_label() {
+    return position is :after_blank | :after_break and plain_names.has(candidate.name)
+  }
+
+  habits.may_begin_speech(position)
+    or (position is not :in_brackets and wording.last_word_if_unstopped(previous) is none)
+}
+
+// "Dorine, aside:" needn't open a paragraph in a script that has none. The candidate is from
+// `labels.parse`, which reads only an evident manner.
+pub fn accepts_evident(
+  habits: Habits,
+  candidate: Candidate,
+  position: Position,
+  plain_names: Set<Text>,
+) -> Bool {
+  habits.is_unspaced
+    and candidate.needs_plain_label()
+    and position is not :in_brackets
+    and plain_names.has(candidate.name)
+}
+
+// Whether a manner could run on from this line to the next, though that looks like a label or a
+// direction. "SUSANNA, turning to" does run on to "BETTY:", but "BETTY, come here." doesn't.
+fn may_run_on(habits: Habits, line: Str, next_label: Candidate?) -> Bool {
+  before_dash = names.leading(line, habits.speakers, :doubtful).last_where(name => {
+    labels.after_dash(line[name.end..].trim_start_chars(emphasis)) is some(rest) and rest.is_blank()
+  })
+
+  last_word = before_dash?.last_word else wording.last_word_if_unstopped(line) else return false
+
+  // With no blank lines to end speeches, it takes more to overrule a label of the usual form.
+  is_sure = habits.is_unspaced and next_label is some(label) and habits.is_usual(label)
+  not is_sure or wording.leads_to_name(last_word)
+}
