@@ -4,6 +4,7 @@ import ./habits { Habits }
 import ./labels { Candidate }
 import ./layout { Line }
 import ./places { Place }
+import ./sightings { Sighting }
 import ./span { Span }
 import ./wording
 import ./words
@@ -108,15 +109,15 @@ fn is_entrance(line: Str) -> Bool { words.split(line) is ["Enter", ..] }
 pub type Front { end: Size, is_in_play: Bool, has_dialogue: Bool }
 
 pub fn Front.of(script: Str, lines: [Line]) -> Front {
-  end = lines.find_where(line => line.kind is :heading(_)) else 0
+  end = layout.front_end(lines)
   is_in_play = lines.get(end)?.kind is some(:heading(place)) and not opens_play(place)
   Front { end, is_in_play, has_dialogue: is_in_play and has_dialogue(script, lines[..end]) }
 }
 
-// Whether the candidate on line `at` is front matter, and no label.
-pub fn Front.holds(self, at: Size, candidate: Candidate, habits: Habits) -> Bool {
-  if at >= @end or (@has_dialogue and habits.is_usual(candidate)) { return false }
-  not (habits.is_unmistakable(candidate) and (@is_in_play or is_chorus(candidate)))
+// Whether a candidate is front matter, and no label.
+pub fn Front.holds(self, seen: Sighting, habits: Habits) -> Bool {
+  if seen.at >= @end or (@has_dialogue and habits.is_usual(seen.candidate)) { return false }
+  not (habits.is_unmistakable(seen.candidate) and (@is_in_play or is_chorus(seen.candidate)))
 }
 
 fn is_chorus(label: Candidate) -> Bool { words.key(label.name) is "chorus" | "narrator" }
@@ -124,7 +125,7 @@ fn is_chorus(label: Candidate) -> Bool { words.key(label.name) is "chorus" | "na
 // A table of contents is a run of headings with next to no speech, after which its first heading
 // comes again. Returns how many lines it and all that's before it take.
 pub fn contents_size(lines: [Line], habits: Habits) -> Size {
-  first = lines.find_where(line => line.kind is :heading(_)) else return 0
+  first = layout.first_heading(lines) else return 0
   again = layout.run_end(lines, first + 1, kind => kind == lines[first].kind)
   if again == lines.size { return 0 }
 

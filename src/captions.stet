@@ -4,6 +4,7 @@ import ./directions
 import ./labels
 import ./layout { Line }
 import ./names { Roster }
+import ./sightings
 import ./wording
 import ./words
 
@@ -15,7 +16,7 @@ pub fn unmark_spoken(script: Str, edit lines: [Line]) {
     text = lines[at].span.text_in(script)
     (caption, rest) = directions.cut_caption(text) else continue
     (goes_on, sounds_spoken) = (words.begins_in_lower_case(rest), wording.sounds_spoken(rest))
-    may_be_spoken = match layout.position(script, lines, at, []) {
+    may_be_spoken = match sightings.position(script, lines, at, []) {
       :after_blank | :after_break => goes_on and sounds_spoken
       :after_sentence => goes_on or sounds_spoken
       :mid_paragraph | :in_brackets => true

@@ -1,7 +1,9 @@
 // How a script writes its labels. One line can't show whether "Horatio." names a speaker or is
 // spoken, so each candidate is judged by the habits of the whole script.
-import ./labels { Candidate, Form, Position }
+import ./labels { Candidate, Form }
+import ./layout { Line }
 import ./names { Roster, Trust }
+import ./sightings { Position, Sighting }
 
 // How a script writes its labels.
 pub type Habits {
@@ -23,49 +25,49 @@ fn commonest<T: Key + Copy + Owned>(items: [T]) -> T? {
   counts.entry_list().max_by(entry => entry.value)?.key
 }
 
-fn commonest_form(found: [(Candidate, Position)]) -> Form? {
-  form = try commonest(found.map(((candidate, _)) => candidate.form))
+fn commonest_form(found: [Sighting]) -> Form? {
+  form = try commonest(found.map(seen => seen.candidate.form))
 
   // A name such as "K" is in capitals in any script, so it can't show the habit by itself.
-  keys = names_of(found.filter(((candidate, _)) => candidate.form == form)).keys.keys()
-  is_one_initial = keys is [only] and only.char_count() == 1
+  speakers = sightings.names_of(found.filter(seen => seen.candidate.form == form))
+  is_one_initial = speakers.keys.size == 1 and speakers.keys.all(key => key.char_count() == 1)
   plain = Form { ..form, is_in_capitals: false }
-  if is_one_initial and found.any(((candidate, _)) => candidate.form == plain) {
-    plain
-  } else {
-    form
-  }
+  if is_one_initial and found.any(seen => seen.candidate.form == plain) { plain } else { form }
 }
 
-pub fn Habits.of(found: [(Candidate, Position)]) -> Habits? {
+// A title page says nothing about how the play itself is laid out, unless it's all that there is.
+// `found` is in the order of its lines.
+pub fn Habits.of_play(found: [Sighting], lines: [Line]) -> Habits? {
+  front_end = layout.front_end(lines)
+  later = found[found.partition_point(seen => seen.at < front_end)..]
+  Habits.of(if later.is_empty() { found } else { later })
+}
+
+fn Habits.of(found: [Sighting]) -> Habits? {
   // A direction that wraps may have a name at the start of a line.
-  unenclosed = found.filter(((_, position)) => position is not :in_brackets)
+  unenclosed = found.filter(seen => seen.position is not :in_brackets)
   form = try (commonest_form(unenclosed) else commonest_form(found))
-  usual = found.filter(((candidate, _)) => candidate.form == form)
-  spaced = usual.count(((_, position)) => position is :after_blank)
-  unspaced = usual.count(((_, position)) => position is :after_sentence | :mid_paragraph)
+  usual = found.filter(seen => seen.candidate.form == form)
+  (spaced, unspaced) = sightings.count_spaced_and_unspaced(usual)
   is_spaced = spaced > 0 and spaced >= unspaced
-  sure = usual.filter(((candidate, position)) => {
-    may_begin_speech(position, is_spaced) and not candidate.needs_plain_label()
+  sure = usual.filter(seen => {
+    may_begin_speech(seen.position, is_spaced) and not seen.candidate.needs_plain_label()
   })
 
-  confirmed = found.filter(((candidate, position)) => {
-    candidate.trust.is_confirmed() and may_begin_speech(position, is_spaced)
+  confirmed = found.filter(seen => {
+    may_begin_speech(seen.position, is_spaced) and seen.candidate.trust.is_confirmed()
   })
 
-  emphasized = sure.filter(((candidate, _)) => candidate.is_emphasized)
+  emphasized = sure.filter(seen => seen.candidate.is_emphasized)
+  is_emphasized = emphasized.size * 2 > sure.size
   Habits {
     form,
-    indent: try commonest(usual.map(((candidate, _)) => candidate.indent)),
+    indent: try commonest(usual.map(seen => seen.candidate.indent)),
     is_spaced,
     is_unspaced: unspaced > spaced,
-    speakers: names_of(sure + confirmed),
-    emphasized_speakers: if emphasized.size * 2 > sure.size { names_of(emphasized) } else { none },
+    speakers: sightings.names_of(sure + confirmed),
+    emphasized_speakers: if is_emphasized { sightings.names_of(emphasized) } else { none },
   }
-}
-
-fn names_of(found: [(Candidate, Position)]) -> Roster {
-  Roster.of(found.map(((candidate, _)) => candidate.name))
 }
 
 // The habits of a script like The Crucible, for trying whether a script has manners.
@@ -107,11 +109,12 @@ pub fn Habits.is_unmistakable(self, candidate: Candidate) -> Bool {
   @is_usual(candidate) and @form.ending is :period | :colon
 }
 
-pub fn Habits.accepts(self, candidate: Candidate, position: Position) -> Bool {
+pub fn Habits.accepts(self, seen: Sighting) -> Bool {
+  (candidate, position) = (seen.candidate, seen.position)
   form = candidate.form
   is_known = @speakers.has(candidate.name)
   may_begin = may_begin_speech(position, @is_spaced)
-  opens_paragraph = position is :after_blank | :after_break
+  opens_paragraph = position.opens_paragraph()
   if form.is_in_capitals and form.ending is :colon and (form == @form or is_known) { return true }
   if position is :in_brackets { return false }
 
@@ -140,7 +143,8 @@ pub fn Habits.rules_out(self, name: Str, trust: Trust) -> Bool {
 }
 
 // The candidate is from `labels.parse_whole_name`.
-pub fn Habits.accepts_whole_name(self, candidate: Candidate, position: Position) -> Bool {
+pub fn Habits.accepts_whole_name(self, seen: Sighting) -> Bool {
+  (candidate, position) = (seen.candidate, seen.position)
   if candidate.form.ending != @form.ending or position is :in_brackets { return false }
   @speakers.has(candidate.name)
     or (may_begin_speech(position, @is_spaced)

@@ -1,9 +1,11 @@
-fn candidate_in(line: Str) -> Candidate { labels.parse(line) else panic("{line} has no candidate") }
+fn sighting_in(line: Str, position: Position) -> Sighting {
+  Sighting { at: 0, candidate: labels.parse(line) else panic("{line} has no candidate"), position }
+}
 
 // Whether a line is a label, in a spaced script whose labels look like `usual`.
 fn is_accepted(usual: Str, line: Str, position: Position) -> Bool {
-  habits = Habits.of([(candidate_in(usual), :after_blank)]) else panic("there's a candidate")
-  habits.accepts(candidate_in(line), position)
+  habits = Habits.of([sighting_in(usual, :after_blank)]) else panic("there's a candidate")
+  habits.accepts(sighting_in(line, position))
 }
 
 test "a spoken name isn't a label" {

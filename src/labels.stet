@@ -36,9 +36,6 @@ pub fn Candidate.new(line: Str, name: Name, ending: Ending, size: Size) -> Candi
   }
 }
 
-// What comes before a candidate's line. A break is a heading or a direction.
-pub type Position = after_blank | after_break | after_sentence | mid_paragraph | in_brackets
-
 // What follows the dash in "HALE - softly:", as a hyphen in "JEAN-PAUL:" isn't one.
 pub fn after_dash(after_name: Str) -> Str? {
   rest = after_name.trim_start()

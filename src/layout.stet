@@ -1,9 +1,9 @@
 // A script as lines, each with what it's taken for so far. guesses.stet has the passes that decide.
 import ./directions
-import ./labels { Candidate, Position }
+import ./labels { Candidate }
+import ./names { Roster }
 import ./places { Place }
 import ./span { Span }
-import ./wording
 
 pub type Kind =
   | blank
@@ -63,6 +63,11 @@ pub fn run_end(lines: [Line], from: Size, stops: fn(Kind) -> Bool) -> Size {
   from + (lines[from..].find_where(line => stops(line.kind)) else lines[from..].size)
 }
 
+pub fn first_heading(lines: [Line]) -> Size? { lines.find_where(line => line.kind is :heading(_)) }
+
+// What's before the first heading may be a title page. With no heading, nothing is taken for one.
+pub fn front_end(lines: [Line]) -> Size { first_heading(lines) else 0 }
+
 fn paragraphs(lines: [Line]) -> List<Span> {
   lines.split_where(line => line.kind is :blank | :heading(_)).filter_map(paragraph => {
     Span { start: (try paragraph.first()).span.start, end: (try paragraph.last()).span.end }
@@ -79,60 +84,15 @@ pub fn enclosed_in_paragraphs(script: Str, lines: [Line]) -> List<Span> {
   span.merged(paragraphs(lines).flat_map(within => directions.enclosures(script, within)))
 }
 
-pub fn position(script: Str, lines: [Line], at: Size, enclosed: [Span]) -> Position {
-  previous = lines.get(at - 1) else return :after_break
-  if span.covers(enclosed, lines[at].span.start) { return :in_brackets }
-  follows_direction = previous.span.end == lines[at].span.start
-  if follows_direction or is_break(script, previous) { return :after_break }
-  if previous.kind is not :blank {
-    return if ends_sentence(script, previous) { :after_sentence } else { :mid_paragraph }
-  }
-
-  // Even a script that doesn't space its speeches may put a blank line after a heading.
-  if lines.get(at - 2) is some(earlier) and is_break(script, earlier) {
-    :after_break
-  } else {
-    :after_blank
-  }
-}
-
-fn ends_sentence(script: Str, line: Line) -> Bool {
-  wording.ends_sentence(script[line.body_start()..line.span.end])
-}
-
-fn is_break(script: Str, line: Line) -> Bool {
-  text = line.span.text_in(script).trim().bytes
-  line.kind is :heading(_) | :direction | :apparatus
-    or (text.first() is some('[' | '(') and text.last() is some(']' | ')'))
-}
-
-// Whether a line comes after directions that evidently interrupt a sentence.
-pub fn resumes_sentence(script: Str, lines: [Line], at: Size) -> Bool {
-  before = lines[..at].last_where(line => line.kind is :heading(_) or not is_break(script, line))
-  before is some(line)
-    and line.kind is :label(_) | :text
-    and line.span.text_in(script).trim().ends_with(",")
-}
-
-pub fn candidates(
-  script: Str,
-  lines: [Line],
-  enclosed: [Span],
-) -> List<(Size, Candidate, Position)> {
-  var found = List<(Size, Candidate, Position)>()
-  for at, line in lines {
-    if line.kind is :label(candidate) {
-      found.push((at, candidate, position(script, lines, at, enclosed)))
-    }
-  }
-
-  found
-}
-
+// The labels that have no manner.
 pub fn plain_labels(lines: [Line]) -> List<Candidate> {
   lines.filter_map(line => if line.kind is :label(label) and not label.has_manner {
     label
   } else {
     none
   })
+}
+
+pub fn plain_speakers(lines: [Line]) -> Roster {
+  Roster.of(plain_labels(lines).map(label => label.name))
 }

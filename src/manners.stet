@@ -3,10 +3,11 @@
 import ./apparatus { Front }
 import ./directions
 import ./habits { Habits }
-import ./labels { Candidate, Position }
+import ./labels { Candidate }
 import ./layout { Kind, Line }
 import ./names
 import ./punctuation { emphasis }
+import ./sightings { Sighting }
 import ./span { Span }
 import ./wording
 
@@ -34,9 +35,8 @@ pub fn mark(script: Str, edit lines: [Line], enclosed: [Span], habits: Habits) {
     size = (colon else continue) + 1 - line.start
     candidate = parse(line.text_in(script), size, habits) else continue
     previous = lines.get(at - 1)?.span.text_in(script) else ""
-    place = layout.position(script, lines, at, enclosed)
-    if accepts(habits, candidate, place, previous, plain_names)
-        and not front.holds(at, candidate, habits) {
+    seen = Sighting { at, candidate, position: sightings.position(script, lines, at, enclosed) }
+    if accepts(seen, previous, plain_names, habits) and not front.holds(seen, habits) {
       layout.mark(edit lines[at..covered_end], :text)
       lines[at].kind = :label(candidate)
       covered_end = at + 1
@@ -92,35 +92,27 @@ fn joins_only_names(name: Str) -> Bool {
     or (names.is_in_capitals(name) and name.split(',').all(part => part.trim().to_int() is none))
 }
 
-// `previous` is the line before, and `plain_names` has the names in the script's plain labels, as
-// they're spelled.
-fn accepts(
-  habits: Habits,
-  candidate: Candidate,
-  position: Position,
-  previous: Str,
-  plain_names: Set<Text>,
-) -> Bool {
-  if candidate.needs_plain_label() {
-    return position is :after_blank | :after_break and plain_names.has(candidate.name)
+// `previous` is the line before, and `plain_names` has the names in the script's plain labels. It
+// isn't a roster, since they have to be spelled the same way.
+fn accepts(seen: Sighting, previous: Str, plain_names: Set<Text>, habits: Habits) -> Bool {
+  if seen.candidate.needs_plain_label() {
+    return seen.position.opens_paragraph() and plain_names.has(seen.candidate.name)
   }
 
-  habits.may_begin_speech(position)
-    or (position is not :in_brackets and wording.last_word_if_unstopped(previous) is none)
+  habits.may_begin_speech(seen.position)
+    or (seen.position is not :in_brackets and wording.last_word_if_unstopped(previous) is none)
 }
 
-// "Dorine, aside:" needn't open a paragraph in a script that has none. The candidate is from
-// `labels.parse`, which reads only an evident manner.
-pub fn accepts_evident(
-  habits: Habits,
-  candidate: Candidate,
-  position: Position,
-  plain_names: Set<Text>,
-) -> Bool {
-  habits.is_unspaced
-    and candidate.needs_plain_label()
-    and position is not :in_brackets
-    and plain_names.has(candidate.name)
+// "Dorine, aside:" needn't open a paragraph in a script that has none, so it's a label after all.
+// `found` is from `labels.parse`, which reads only an evident manner.
+pub fn restore_evident(edit lines: [Line], found: [Sighting], habits: Habits) {
+  if not habits.is_unspaced { return }
+  plain_names = Set.of(layout.plain_labels(lines).map(label => label.name))
+  sightings.mark_as_labels(edit lines, found.filter(seen => {
+    seen.candidate.needs_plain_label()
+      and seen.position is not :in_brackets
+      and plain_names.has(seen.candidate.name)
+  }))
 }
 
 // Whether a manner could run on from this line to the next, though that looks like a label or a

@@ -2,6 +2,7 @@
 // an unindented paragraph with no label is a direction, unless something shows that it's speech.
 import ./directions
 import ./layout { Line }
+import ./sightings
 import ./span { Span }
 import ./wording
 import ./words
@@ -43,12 +44,12 @@ fn is_enclosed(script: Str, paragraph: Span, enclosed: [Span]) -> Bool {
 }
 
 fn has_blank_lines_between_speeches(script: Str, lines: [Line]) -> Bool {
-  found = layout.candidates(script, lines, [])
-  spaced = found.count(((_, _, position)) => position is :after_blank)
-  unspaced = found.count(((_, _, position)) => position is :after_sentence | :mid_paragraph)
+  found = sightings.all(script, lines, [])
+  (spaced, unspaced) = sightings.count_spaced_and_unspaced(found)
 
   // Labels that follow directions count as neither, so there may be none of either kind.
-  spaced >= unspaced and found.any(((at, _, _)) => at > found[0].0 and lines[at - 1].kind is :blank)
+  spaced >= unspaced
+    and found.any(seen => seen.at > found[0].at and lines[seen.at - 1].kind is :blank)
 }
 
 // `speech` is a labeled paragraph. A line break in a direction, as in "ANN [rising and", is
