@@ -1,6 +1,5 @@
 // Reads the start of a line as a label: a name, and what sets it off from its speech. That's only a
 // candidate, which settling.stet judges against the rest of the script.
-import ./directions
 import ./names { Name, Roster, Trust }
 import ./punctuation { emphasis }
 import ./wording
@@ -52,7 +51,7 @@ pub fn begins_manner(after_name: Str) -> Bool {
 }
 
 // Reads what follows a name on its line, and says how much of it belongs to the label.
-fn parse_ending(after_name: Str, below: Str) -> (Ending, Size)? {
+pub fn parse_ending(after_name: Str, below: Str) -> (Ending, Size)? {
   rest = after_name.trim_start_chars(emphasis)
   taken = after_name.size - rest.size
   if rest.starts_with(".") and not rest.starts_with("..") { return (:period, taken + 1) }
@@ -82,11 +81,11 @@ fn parse_ending(after_name: Str, below: Str) -> (Ending, Size)? {
     }
   }
 
-  if rest.is_blank() or rest.starts_with("\t") or rest.starts_with("  ") {
-    (:gap, taken)
-  } else {
-    none
-  }
+  if begins_with_gap(rest) { (:gap, taken) } else { none }
+}
+
+pub fn begins_with_gap(rest: Str) -> Bool {
+  rest.is_blank() or rest.starts_with("\t") or rest.starts_with("  ")
 }
 
 pub fn indent(line: Str) -> Size { line.size - line.trim_start().size }
@@ -128,75 +127,6 @@ pub fn parse_whole_name(line: Str, below: Str, speakers: Roster) -> Candidate? {
   // "Rule No. 1: never lie" is speech.
   is_spoken = not found.form.is_in_capitals and words.begins_in_lower_case(line[found.size..])
   if found.trust is :sure or is_spoken { none } else { found }
-}
-
-// Whether this could be what a speaker says after one space, as "exits with a torch" couldn't. What
-// begins with a digit or a loose mark needs a name that's known.
-fn may_be_speech(text: Str, is_known: Bool) -> Bool {
-  first = words.spans(text).first() else return is_known
-  (marks, word) = (text[..first.start].trim_chars(emphasis), first.text_in(text))
-  match marks.trim() {
-    "" => words.is_capitalized(word) or (is_known and word[0].is_digit())
-    "'" | "’" | "‘" | "..." | "…" => true
-    "—" | "--" if not marks.has(' ') => true
-    "&" => false
-    _ if words.begins_in_lower_case(word) => is_known and wording.sounds_spoken(text)
-    else => is_known or (words.is_capitalized(word) and not marks.has(' '))
-  }
-}
-
-// Whether what follows this label begins as "NO, I won't" does, with a word that's seldom a name's.
-pub fn Candidate.precedes_interjection(self, line: Str) -> Bool {
-  words.split(line[@size..]).first() is some(word) and names.is_seldom_in_name(word)
-}
-
-// Whether its name could go on, as the one in "LADY MACBETH, alone" does.
-pub fn Candidate.precedes_capitals(self, line: Str) -> Bool {
-  words.is_capitalized(line[@size..].trim_start())
-    and words.split(line[@size..]).first() is some(word)
-    and words.is_in_capitals(word)
-    and not names.is_always_capital(word)
-}
-
-// Reads a line as if one space set off its label, so "GRAVEDIGGER Yes." isn't all a name.
-// `speakers` has the names that are known so far.
-pub fn parse_before_space(line: Str, below: Str, known: Roster, speakers: Roster) -> Candidate? {
-  var longest: Candidate? = none
-  for found in names.leading(line, known, :evident) {
-    name = found.text
-    if not names.is_in_capitals(name) { break }
-    if words.key(name) == name { continue }  // The "3rd" of "3rd Lord" has no capitals.
-    is_known = speakers.has(name)
-    is_exclaimed = longest is some(shorter) and shorter.precedes_interjection(line)
-    if longest is some(shorter) and speakers.has(shorter.name) {
-      if is_exclaimed { break }
-      if not is_known { continue }
-    }
-
-    rest = line[found.end..].trim_start_chars(emphasis)
-    ending = parse_ending(rest, below).map(((mark, _)) => mark)
-    is_spoken = match ending {
-      // A direction may begin the speech.
-      some(:gap) => not (rest.is_blank() or rest.starts_with("\t") or rest.starts_with("  "))
-      some(:period | :colon) => false
-      else => rest.strip_prefix(" ") is some(speech) and may_be_speech(speech, is_known)
-    }
-
-    if is_spoken {
-      if names.is_always_capital(found.last_word) and ending != :gap { continue }
-      longest = Candidate.new(line, found, :space, line.size - rest.size)
-    } else if is_known
-        or ending == :gap
-        or (not is_exclaimed and (ending is not none or is_narration_about(line, name))) {
-      longest = none  // All of this is a name, as in "LADY MACBETH exits slowly."
-    }
-  }
-
-  longest
-}
-
-fn is_narration_about(line: Str, name: Str) -> Bool {
-  directions.has_name_and_verb(line, Set.of(words.keys(name))) and not wording.sounds_spoken(line)
 }
 
 // Reads a label such as "K. Hen.", which `parse` takes for K's.

@@ -3,123 +3,14 @@
 import ./apparatus { Front }
 import ./habits { Habits }
 import ./labels
-import ./layout { Kind, Line }
+import ./layout { Line }
 import ./manners
 import ./names { Roster }
+import ./one_space
 import ./punctuation { padding }
 import ./sightings { Sighting }
 import ./span { Span }
 import ./words
-
-// What shows how a script writes its labels, when the lines of `spaced` could have one space after
-// theirs. A line's first guess may be another candidate, and at most one of the two is evidence.
-fn spacing_evidence(
-  script: Str,
-  lines: [Line],
-  enclosed: [Span],
-  spaced: [Sighting],
-) -> List<Sighting> {
-  var uncontested = List<Sighting>(), longer = List<Sighting>()
-  for seen in spaced {
-    :label(plain) = lines[seen.at].kind else {
-      uncontested.push(seen)
-      continue
-    }
-
-    if seen.candidate.name.ends_with(".") { continue }
-    if plain.ending() is :space or plain.size < seen.candidate.size {
-      uncontested.push(seen)
-    } else if plain.size > seen.candidate.size
-        and (plain.stands_out()
-          or not seen.candidate.precedes_interjection(lines[seen.at].span.text_in(script))) {
-      longer.push(Sighting { ..seen, candidate: plain })
-    }
-  }
-
-  // "GRAVEDIGGER Yes." and "ANN [rising]" show nothing, but "TV Announcer." does if it comes twice.
-  guessed = sightings.all(script, lines, enclosed)
-  evidence = sightings.on_other_lines(guessed, spaced)
-    + uncontested
-    + sightings.corroborated(longer, guessed, plain => not plain.stands_out())
-
-  // Nor does "LADY GREY slowly sits."
-  evidence
-    .filter(seen => {
-      seen.candidate.ending() is not :space
-        or not seen.candidate.precedes_capitals(lines[seen.at].span.text_in(script))
-    })
-    .sorted_by(seen => seen.at)
-}
-
-// Where one space follows the labels, a name in capitals is one whatever its speech begins with.
-// `entrants` has the names that enter.
-fn mark_single_spaces(script: Str, edit lines: [Line], enclosed: [Span], entrants: Roster) {
-  spaced = sightings.read_by(script, lines, enclosed, (line, below) => {
-    labels.parse_before_space(line, below, entrants, Roster {})
-  })
-
-  if spaced.is_empty() { return }
-
-  evidence = spacing_evidence(script, lines, enclosed, spaced)
-  heading = layout.front_end(lines)
-
-  // If nothing in the play shows otherwise, "ANN Yes." isn't all a name.
-  is_unopposed = evidence.all(seen => seen.at < heading)
-    and spaced.any(
-      seen => seen.at >= heading
-        and lines[seen.at].kind is :label(plain)
-        and not plain.is_in_capitals()
-    )
-  habits = Habits.of_play(evidence, lines)
-  if is_unopposed or (habits is some(usual) and usual.has_single_spaces()) {
-    may_begin =
-      spaced.filter(seen => is_unopposed or habits?.may_begin_speech(seen.position) == true)
-    whole = may_begin.filter(seen => {
-      not seen.candidate.precedes_capitals(lines[seen.at].span.text_in(script))
-    })
-
-    sure = whole + evidence.filter(seen => seen.candidate.ending() is :gap)
-    speakers = sightings.names_of(sure)
-    openings = Set.of(may_begin.map(seen => seen.at))
-    for at in 0..lines.size {
-      lines[at].kind = with_one_space(script, lines[at], entrants, speakers, openings.has(at))
-    }
-  } else if habits is some(usual) and usual.has_gaps() {
-    // A label that's usually on a line of its own may have one space where it isn't.
-    for seen in spaced {
-      is_label = lines[seen.at].kind is :label(plain)
-        and usual.accepts(Sighting { ..seen, candidate: plain })
-      if not is_label and usual.accepts(seen) { lines[seen.at].kind = :label(seen.candidate) }
-    }
-  }
-}
-
-// What a line is where one space follows the labels. `may_begin` says whether a speech could begin
-// there with a name that isn't one of `speakers`.
-fn with_one_space(
-  script: Str,
-  line: Line,
-  entrants: Roster,
-  speakers: Roster,
-  may_begin: Bool,
-) -> Kind {
-  (text, below) = (line.span.text_in(script), layout.text_below(script, line.span))
-  candidate = labels.parse_before_space(text, below, entrants, speakers) else {
-    return if line.kind is :label(plain) and plain.ending() is :space { :text } else { line.kind }
-  }
-
-  is_known = speakers.has(candidate.name)
-  is_label = match line.kind {
-    :text | :label(_) => is_known or may_begin
-    // "ANN He enters." has the wording of a direction.
-    :direction => is_known
-      and not candidate.precedes_capitals(text)
-      and words.keys(text[candidate.size..]) is [_, "enters" | "exits"]
-    else => false
-  }
-
-  if is_label { :label(candidate) } else { line.kind }
-}
 
 // "JUROR NO. 8:" and "WITCH 1, WITCH 2:" are each one name, if the script's labels end as they do.
 fn join_whole_names(script: Str, edit lines: [Line], enclosed: [Span]) {
@@ -207,7 +98,7 @@ fn split_after_directions(script: Str, edit lines: List<Line>, enclosed: [Span],
     text = rest.text_in(script)
     below = layout.text_below(script, rest)
     spaced = if habits.has_single_spaces() {
-      labels.parse_before_space(text, below, speakers, speakers)
+      one_space.parse(text, below, speakers, speakers)
     } else {
       none
     }
@@ -235,7 +126,7 @@ fn split_after_directions(script: Str, edit lines: List<Line>, enclosed: [Span],
 // the front matter aside.
 pub fn settle_labels(script: Str, edit lines: List<Line>, bracketed: [Span], entrants: Roster) {
   enclosed = span.merged(layout.enclosed_in_paragraphs(script, lines) + bracketed)
-  mark_single_spaces(script, edit lines, enclosed, entrants)
+  one_space.mark(script, edit lines, enclosed, entrants)
   join_whole_names(script, edit lines, enclosed)
   join_initials(script, edit lines, enclosed)
   mark_phrases(script, edit lines, enclosed)
