@@ -1,6 +1,6 @@
 // How a script writes its labels. One line can't show whether "Horatio." names a speaker or is
 // spoken, so each candidate is judged by the habits of the whole script.
-import ./labels { Candidate, Form }
+import ./labels { Candidate, Ending, Form }
 import ./layout { Line }
 import ./names { Roster, Trust }
 import ./sightings { Position, Sighting }
@@ -81,6 +81,8 @@ pub fn Habits.with_colons() -> Habits {
   }
 }
 
+pub fn Habits.ending(self) -> Ending { @form.ending }
+
 pub fn Habits.has_colons(self) -> Bool { @form.ending is :colon }
 
 pub fn Habits.has_single_spaces(self) -> Bool { @form.ending is :space }
@@ -140,14 +142,4 @@ pub fn Habits.accepts(self, seen: Sighting) -> Bool {
 // "LIEUT. KAFFEE" is one name, but "ANN. WARNING" isn't if ANN is a speaker.
 pub fn Habits.rules_out(self, name: Str, trust: Trust) -> Bool {
   trust is :doubtful and not @speakers.has(name) and @speakers.has(name.cut('.').0)
-}
-
-// The candidate is from `labels.parse_whole_name`.
-pub fn Habits.accepts_whole_name(self, seen: Sighting) -> Bool {
-  (candidate, position) = (seen.candidate, seen.position)
-  if candidate.form.ending != @form.ending or position is :in_brackets { return false }
-  @speakers.has(candidate.name)
-    or (may_begin_speech(position, @is_spaced)
-      and (candidate.trust is :evident or candidate.form.is_in_capitals)
-      and not @rules_out(candidate.name, candidate.trust))
 }

@@ -120,48 +120,11 @@ fn can_end(name: Name, ending: Ending) -> Bool {
   is_simple and names.is_in_capitals(name.text) and not names.is_always_capital(name.last_word)
 }
 
-// Reads a label such as "JUROR NO. 8:", which `parse` cuts short or misses.
-pub fn parse_whole_name(line: Str, below: Str, speakers: Roster) -> Candidate? {
-  found = try parse(line, below, speakers, :doubtful)
-
-  // "Rule No. 1: never lie" is speech.
-  is_spoken = not found.form.is_in_capitals and words.begins_in_lower_case(line[found.size..])
-  if found.trust is :sure or is_spoken { none } else { found }
-}
-
-// Reads a label such as "K. Hen.", which `parse` takes for K's.
-pub fn parse_initial_and_word(line: Str, below: Str) -> Candidate? {
-  text = line.trim_start().trim_start_chars(emphasis)
-  initial = text.first_chars(1)
-  rest = try text[initial.size..].strip_prefix(". ")
-  word = try words.split(rest).first()
-  after = try rest.strip_prefix(word)
-  (:period, size) = try parse_ending(after, below) else return none
-  if not names.is_initial(initial) or not words.is_capitalized(word) or names.is_in_capitals(word) {
-    return none
-  }
-
-  end = line.size - after.size
-  name = Name { text: line[line.size - text.size..end], last_word: word, end, trust: :confirmed }
-  Candidate.new(line, name, :period, end + size)
-}
-
-// Reads a label of two or three words and a colon, of which only the first needs a capital.
-pub fn parse_phrase(line: Str, below: Str) -> Candidate? {
-  (opening, some(_)) = line.cut_in(ascii_set(":([")) else return none
-  name = opening.cut(',').0.trim().trim_chars(emphasis).trim().trim_chars(emphasis)
-  if not words.is_capitalized(name) or words.is_in_capitals(name) { return none }
-  if not 2 <= words.split(name).size <= names.max_phrase_words { return none }
-
-  found = try parse(line, below, Roster.of([name]))
-  if found.name == name and found.form.ending is :colon {
-    Candidate { ..found, trust: found.trust.once_confirmed() }
-  } else {
-    none
-  }
-}
-
 pub fn Candidate.with_size(self, size: Size) -> Candidate { Candidate { ..self, size } }
+
+pub fn Candidate.confirmed(self) -> Candidate {
+  Candidate { ..self, trust: @trust.once_confirmed() }
+}
 
 pub fn Candidate.is_in_capitals(self) -> Bool { @form.is_in_capitals }
 

@@ -4,71 +4,15 @@ import ./apparatus { Front }
 import ./habits { Habits }
 import ./labels
 import ./layout { Line }
+import ./long_names
 import ./manners
 import ./names { Roster }
 import ./one_space
 import ./punctuation { padding }
 import ./sightings { Sighting }
 import ./span { Span }
+import ./survey { Survey }
 import ./words
-
-// "JUROR NO. 8:" and "WITCH 1, WITCH 2:" are each one name, if the script's labels end as they do.
-fn join_whole_names(script: Str, edit lines: [Line], enclosed: [Span]) {
-  speakers = layout.plain_speakers(lines)
-  found = sightings.read_by(script, lines, enclosed, (line, below) => {
-    labels.parse_whole_name(line, below, speakers)
-  })
-
-  if found.is_empty() { return }
-
-  // A doubtful one may be "ANN. WARNING:", which doesn't show what labels look like.
-  evidence = sightings.corroborated(found, found, candidate => candidate.trust.is_doubtful())
-  var trial: List<Line> = copy lines
-  sightings.mark_as_text(edit trial, found)
-  sightings.mark_as_labels(edit trial, evidence)
-  habits = habits_and_contents(script, trial, enclosed)?.0 else Habits.with_colons()
-  sightings.mark_as_labels(edit lines, found.filter(seen => habits.accepts_whole_name(seen)))
-}
-
-// Where labels look like "Exe.", "K. Hen." is one name, unless K is a label by itself somewhere.
-fn join_initials(script: Str, edit lines: [Line], enclosed: [Span]) {
-  found = sightings.read_by(script, lines, enclosed, labels.parse_initial_and_word)
-  if found.is_empty() { return }
-
-  // Any of them may be "K. Tomorrow.", which doesn't show what labels look like.
-  others = sightings.on_other_lines(sightings.all(script, lines, enclosed), found)
-  evidence = others + sightings.corroborated(found, found, _ => true)
-  habits = Habits.of_play(evidence.sorted_by(seen => seen.at), lines) else return
-  if not habits.looks_like_sentences() { return }
-
-  front = Front.of(script, lines)
-  accepted = others.filter(seen => habits.accepts(seen) and not front.holds(seen, habits))
-  spellings = Set.of(accepted.map(seen => seen.candidate.name))
-  joined = found.filter(seen => not spellings.has(seen.candidate.name.cut('.').0))
-  sightings.mark_as_labels(edit lines, joined)
-}
-
-// Where labels end in a colon, "Police officer:" is one if it opens two paragraphs.
-fn mark_phrases(script: Str, edit lines: [Line], enclosed: [Span]) {
-  found = sightings.read_by(script, lines, enclosed, labels.parse_phrase)
-  openers = found.filter(seen => {
-    seen.position.opens_paragraph()
-      and not seen.candidate.has_manner
-      and not sightings.resumes_sentence(script, lines, seen.at)
-  })
-
-  phrases = sightings.corroborated(found, openers, _ => true)
-  if phrases.is_empty() { return }
-
-  // They show the script's habit themselves if they're most of its labels, and no other label comes
-  // first, whose speech they could be.
-  front_end = layout.front_end(lines)
-  others = sightings.on_other_lines(sightings.all(script, lines, enclosed), phrases)
-    .filter(seen => seen.at >= front_end)
-  has_colons = (phrases.size > others.size and others.all(seen => seen.at > phrases[0].at))
-    or (habits_and_contents(script, lines, enclosed) is some((habits, _)) and habits.has_colons())
-  if has_colons { sightings.mark_as_labels(edit lines, phrases) }
-}
 
 // Where the rest of a line starts, if it follows square brackets that begin a line.
 fn after_directions(script: Str, line: Span, enclosed: [Span]) -> Size? {
@@ -127,15 +71,15 @@ fn split_after_directions(script: Str, edit lines: List<Line>, enclosed: [Span],
 pub fn settle_labels(script: Str, edit lines: List<Line>, bracketed: [Span], entrants: Roster) {
   enclosed = span.merged(layout.enclosed_in_paragraphs(script, lines) + bracketed)
   one_space.mark(script, edit lines, enclosed, entrants)
-  join_whole_names(script, edit lines, enclosed)
-  join_initials(script, edit lines, enclosed)
-  mark_phrases(script, edit lines, enclosed)
+  long_names.mark_whole_names(script, edit lines, enclosed)
+  long_names.mark_initials(script, edit lines, enclosed)
+  long_names.mark_phrases(script, edit lines, enclosed)
   found = sightings.all(script, lines, enclosed)
-  (habits, contents) = habits_and_contents(script, lines, enclosed) else return
-  layout.mark(edit lines[..contents], :apparatus)
+  Survey { habits, contents_size } = Survey.of(script, lines, enclosed) else return
+  layout.mark(edit lines[..contents_size], :apparatus)
   front = Front.of(script, lines)
   rejected = found.filter(seen => {
-    seen.at >= contents and (front.holds(seen, habits) or not habits.accepts(seen))
+    seen.at >= contents_size and (front.holds(seen, habits) or not habits.accepts(seen))
   })
 
   sightings.mark_as_text(edit lines, rejected)
@@ -146,27 +90,6 @@ pub fn settle_labels(script: Str, edit lines: List<Line>, bracketed: [Span], ent
   )
   split_after_directions(script, edit lines, enclosed, habits)
   if habits.has_colons() { manners.mark(script, edit lines, enclosed, habits) }
-}
-
-// How the script writes its labels, and how many lines its table of contents takes.
-fn habits_and_contents(script: Str, lines: [Line], enclosed: [Span]) -> (Habits, Size)? {
-  // Labels with a manner may be all that shows that a script's labels end in a colon.
-  var trial: List<Line> = copy lines
-  manners.mark(script, edit trial, enclosed, Habits.with_colons())
-
-  // A doubtful name with a manner may be "ANN. BOB, hear this:", which is ANN's.
-  found = sightings.all(script, trial, enclosed)
-  doubtful = found.filter(seen => seen.candidate.trust.is_doubtful())
-  evidence = sightings.corroborated(found, doubtful, candidate => {
-    candidate.trust.is_doubtful() and candidate.has_manner
-  })
-
-  habits = match Habits.of_play(evidence, lines) {
-    some(tried) if tried.has_colons() => tried
-    else => try Habits.of_play(sightings.all(script, lines, enclosed), lines)
-  }
-
-  (habits, apparatus.contents_size(if habits.has_colons() { trial[..] } else { lines }, habits))
 }
 
 // "MRS. PEARCE returns." looks as if it had the label "MRS.", but that's the start of a name.
