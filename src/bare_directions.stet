@@ -1,5 +1,6 @@
 // Finds the paragraphs that are directions though they have no brackets, by their wording and their
 // indent. narration.stet has a wider rule, for one kind of script.
+import ./captions
 import ./directions
 import ./labels { indent }
 import ./layout { Line }
@@ -13,7 +14,7 @@ fn is_direction(lines: [Str], names: Set<Text>, is_indented: Bool) -> Bool {
   [first, ..] = lines else return false
   if first.trim().starts_with("[") or first.trim().starts_with("(") { return false }
   if lines.any(wording.sounds_spoken) { return false }
-  if directions.is_cue(first) {
+  if captions.is_caption(first) or directions.is_cue(first) {
     return first.size >= wording.wrapped_line_bytes or first.trim().ends_with(",")
   }
 

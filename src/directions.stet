@@ -1,6 +1,6 @@
 // Telling stage directions from speech. Square brackets settle it. Without them, the wording has
 // to.
-import ./punctuation { decoration, padding }
+import ./punctuation { padding }
 import ./span { Span }
 import ./wording { ends_sentence, sounds_spoken }
 import ./words
@@ -14,7 +14,6 @@ const stage_words = Set.of(words.keys("""
   """))
 const filler_words = words.keys("a an the and he she they all up down out fade long bell")
 const counting_words = words.keys("a an two three four all both several")
-pub const captions: List<Text> = ["SCENE", "SETTING", "TIME", "PLACE", "AT RISE"]
 
 pub fn has_stage_word(text: Str) -> Bool { words.keys(text).any(key => stage_words.has(key)) }
 
@@ -43,19 +42,9 @@ fn is_entrance_or_exit(text: Str) -> Bool {
   }
 }
 
-// The two parts of a line such as "At Rise: Ann is asleep."
-pub fn cut_caption(line: Str) -> (Str, Str)? {
-  (before, some(after)) = line.cut(':') else return none
-  caption = before.trim_chars(decoration)
-  if not words.is_capitalized(caption) { return none }
-  if not captions.has(caption.upper_ascii().trim_prefix("THE ")) { return none }
-  (caption, after.trim_chars(decoration))
-}
-
-// Whether a line is a direction wherever it stands, even in the middle of a speech. Only a caption
-// that isn't in capitals may turn out to be spoken.
+// Whether a line is an entrance, an exit or an effect, and so a direction wherever it stands, even
+// in the middle of a speech.
 pub fn is_cue(line: Str) -> Bool {
-  if cut_caption(line) is not none { return true }
   text = line.trim_chars(padding)
   if text.has('[') or text.starts_with("(") {
     return is_entrance_or_exit(text.cut('[').0.cut('(').0)
@@ -68,11 +57,6 @@ pub fn is_cue(line: Str) -> Bool {
     // But "and dies. Exit." is the end of a speech.
     return words.is_capitalized(opening) or trailing_exit(text) is none
   }
-
-  is_setting = text.strip_prefix("SCENE") is some(setting)
-    and punctuation.begins_with_dash_or(setting, ",")
-    and not sounds_spoken(setting)
-  if captions.has(text) or text.starts_with("SCENE.") or is_setting { return true }
 
   // Someone may well say "Silence." or "The end.", so those count only in capitals or unpunctuated.
   is_set_apart =

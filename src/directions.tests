@@ -1,3 +1,4 @@
+import ./captions
 import ./readings { play_of, quoted }
 
 fn bracketed(text: Str) -> List<Str> {
@@ -50,7 +51,6 @@ test "entrances, exits and effects need no brackets" {
     "CURTAIN.",
     "THE END",
     "END OF ACT I",
-    "SETTING: A kitchen.",
   )
   expect is_cue(line)
 }
@@ -73,7 +73,7 @@ test "speech may use the words of the stage" {
     "[Aside] Glamis, and Thane of Cawdor",
     "Knock, knock, knock!",
   )
-  expect not is_cue(line)
+  expect not is_cue(line) and not captions.is_caption(line)
 }
 
 test "an exit may end a line of speech" {

@@ -97,6 +97,7 @@ fn first_guesses(script: Str) -> List<Line> {
 
 fn first_guess(line: Str, below: Str, is_paragraph: Bool) -> Kind {
   if headings.parse(line, is_paragraph) is some(heading) { return :heading(heading) }
+  if captions.is_caption(line) { return :direction }
   if directions.is_cue(line) {
     return if words.keys(line) is ["the", "end"] | ["finis"] { :apparatus } else { :direction }
   }

@@ -1,9 +1,10 @@
 // Finds the lines that begin an act or a scene.
 import ./apparatus
+import ./captions
 import ./labels
 import ./layout { Line }
 import ./places { Place, Section }
-import ./punctuation { decoration, emphasis }
+import ./punctuation { decoration }
 import ./span { Span }
 import ./wording
 import ./words
@@ -93,24 +94,12 @@ fn parse_part(terms: [Str]) -> (Place, Size)? {
   (try numbered(first, (try ordinals.find(keys[last])) + 1), last + 1)
 }
 
-// Whether these terms begin a setting, as in "SCENE: 10 Downing Street", and give no scene. After
-// such a mark, a scene's number ends its line, or has a mark of its own before its title.
-fn is_setting(text: Str, terms: [Span], part: Place) -> Bool {
+// Whether the terms that read as this part of a heading begin a caption instead.
+fn begins_caption(text: Str, terms: [Span], part: Place) -> Bool {
   number = part.scene else return false
-  between = text[terms[0].end..terms[1].start]
-  has_mark = punctuation.has_dash_or(between, ":.,")
-  if term_key(terms[0].text_in(text)) != "scene" or not has_mark { return false }
-
-  // It may be a year, and "SCENE: 3.2" has its act too.
-  rest = text[terms[terms.size - 1].end..].trim_start_chars(emphasis).trim_suffix(".")
-  if rest is "" | ":" or rest.strip_prefix(".")?.to_int() is not none { return number >= 1000 }
-
-  // These are within a word in "10:30" and "TWO-ROOM FLAT".
-  is_joined = [".", ":", "-", "–"].any(mark => {
-    rest.strip_prefix(mark) is some(next) and not words.split(next.first_chars(1)).is_empty()
-  })
-
-  number >= 100 or is_joined or not punctuation.is_set_off(rest)
+  (before, after) = (text[terms[0].end..terms[1].start], text[terms[terms.size - 1].end..])
+  term_key(terms[0].text_in(text)) == "scene"
+    and captions.number_begins_setting(before, number, after)
 }
 
 // Reads a line such as "ACT I", "Act 2, Scene 3" or "SCENE IV. A heath." `is_paragraph` says
@@ -123,12 +112,12 @@ pub fn parse(line: Str, is_paragraph: Bool = false) -> Place? {
   terms = spans.map(term => term.text_in(text))
   skipped = if words.key(try terms.first()) == "the" { 1 } else { 0 }
   (part, size) = try parse_part(terms[skipped..])
-  if is_setting(text, spans[skipped..skipped + size], part) { return none }
+  if begins_caption(text, spans[skipped..skipped + size], part) { return none }
   var heading = part, used = skipped + size
   if part.scene is none
       and parse_part(terms[used..]) is some((next, next_size))
       and next.scene is not none
-      and not is_setting(text, spans[used..used + next_size], next) {
+      and not begins_caption(text, spans[used..used + next_size], next) {
     heading.scene = next.scene
     used += next_size
   } else if spans.get(used) is some(number)

@@ -1,11 +1,11 @@
 // Labels that say how their line is spoken, as "PROCTOR, with a cry:" does. `labels.parse` reads
 // only a short and evident manner. Any other needs a script whose labels end in a colon.
 import ./apparatus { Front }
-import ./directions
+import ./captions
 import ./habits { Habits }
 import ./labels { Candidate }
 import ./layout { Kind, Line }
-import ./names
+import ./names { Roster }
 import ./punctuation { emphasis }
 import ./sightings { Sighting }
 import ./span { Span }
@@ -57,33 +57,35 @@ fn first_colon(script: Str, line: Span, enclosed: [Span]) -> Size? {
 fn runs_on(line: Str, next: Kind, habits: Habits) -> Bool {
   match next {
     :text => true
-    :label(label) => may_run_on(habits, line, label)
-    else => may_run_on(habits, line, none)
+    :label(label) => may_run_on(line, label, habits)
+    else => may_run_on(line, none, habits)
   }
 }
 
 // Reads a name and a comma or a dash as the start of a label, which a colon ends after `size`
 // bytes.
 pub fn parse(line: Str, size: Size, habits: Habits) -> Candidate? {
-  label = line.first_bytes(size)
-  if not punctuation.has_dash_or(label, ",") { return none }
-  found = try names.leading(line, habits.speakers, :doubtful).last_where(each => {
+  if not punctuation.has_dash_or(line.first_bytes(size), ",") { return none }
+  name = try names.leading(line, habits.speakers, :doubtful).last_where(each => {
     labels.begins_manner(line[each.end..])
       and joins_only_names(each.text)
       and not habits.rules_out(each.text, each.trust)
   })
 
-  name = found.text
-  is_caption = directions.captions.has(name) and labels.after_dash(line[found.end..]) is not none
+  if begins_joint_label(name.text, line, habits.speakers)
+      or captions.is_title_before_dash(name, line, habits.speakers) {
+    return none
+  }
 
-  // What follows the comma in "MACBETH, LENNOX:" is another speaker.
-  is_joint = labels.parse(line, "", habits.speakers, :doubtful) is some(plain)
-    and plain.name.size > name.size
-    and plain.is_plain_with_colon()
-    and (plain.form.is_in_capitals or habits.speakers.has(plain.name[name.size + 1..].trim()))
-  if is_joint or (is_caption and not habits.speakers.has(name)) { return none }
+  Candidate.new(line, name, :colon, size)
+}
 
-  Candidate.new(line, found, :colon, size)
+// What follows the comma in "MACBETH, LENNOX:" is another speaker, and no manner.
+fn begins_joint_label(name: Str, line: Str, speakers: Roster) -> Bool {
+  labels.parse(line, "", speakers, :doubtful) is some(joint)
+    and joint.name.size > name.size
+    and joint.is_plain_with_colon()
+    and (joint.is_in_capitals() or speakers.has(joint.name[name.size + 1..].trim()))
 }
 
 // Whether a comma in this name is between names, as it isn't in "PARRIS, Betty" or "PARRIS, 45".
@@ -117,7 +119,7 @@ pub fn restore_evident(edit lines: [Line], found: [Sighting], habits: Habits) {
 
 // Whether a manner could run on from this line to the next, though that looks like a label or a
 // direction. "SUSANNA, turning to" does run on to "BETTY:", but "BETTY, come here." doesn't.
-fn may_run_on(habits: Habits, line: Str, next_label: Candidate?) -> Bool {
+fn may_run_on(line: Str, next_label: Candidate?, habits: Habits) -> Bool {
   before_dash = names.leading(line, habits.speakers, :doubtful).last_where(name => {
     labels.after_dash(line[name.end..].trim_start_chars(emphasis)) is some(rest) and rest.is_blank()
   })
