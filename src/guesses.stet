@@ -56,29 +56,53 @@ fn resized(kind: Kind, plain: Str, original: Str) -> Kind {
   :label(label.with_size(size_in(original, plain[..label.size])))
 }
 
+// Each pass goes by what the earlier ones have made of the lines, so their order matters.
 fn guess(script: Str) -> List<Line> {
   var lines = first_guesses(script)
   entrants = who_enters(script, lines)
   mark_entrants_labels(script, edit lines, entrants)
+
+  // Whether a bracket was left open goes by the labels in it, entrants' too. Then no guess about a
+  // line inside one stands.
   bracketed = sure_brackets(script, lines)
   for edit line in lines {
     if line.begins_inside(bracketed) { line.kind = :text }
   }
 
-  headings.unmark_spoken(script, edit lines)
-  enclosed = span.merged(layout.parentheses(script, lines) + bracketed)
-  headings.mark_bracketed(script, edit lines, enclosed)
-  apparatus.mark_end_notes(script, edit lines, enclosed)
-  apparatus.mark_gutenberg_notices(script, edit lines)
-  apparatus.mark_cast_lists(script, edit lines, bracketed)
-  headings.mark_prologue_speakers(script, edit lines)
+  // This comes before the labels, so that a cast list or a license doesn't show the script's
+  // habits.
+  settle_headings_and_apparatus(script, edit lines, bracketed)
+
+  // A caption that may be spoken is judged with the other candidates, and is a caption after all
+  // if it passes for a label.
   captions.unmark_spoken(script, edit lines)
   settling.settle_labels(script, edit lines, bracketed, entrants)
   captions.mark(script, edit lines, entrants)
+
+  // This needs the speakers' names, which no longer have captions among them.
   settling.unmark_titles(script, edit lines)
+
+  // Only now is it known which paragraphs have no label. The rule for narration asks whether a
+  // label has any speech yet, so the other directions are marked first.
   bare_directions.mark(script, edit lines)
   narration.mark(script, edit lines)
   lines
+}
+
+fn settle_headings_and_apparatus(script: Str, edit lines: [Line], bracketed: [Span]) {
+  // A heading ends a paragraph, and so would cut short the parentheses around a spoken one.
+  headings.unmark_spoken(script, edit lines)
+  enclosed = span.merged(layout.parentheses(script, lines) + bracketed)
+  headings.mark_bracketed(script, edit lines, enclosed)
+
+  // End notes and cast lists run to the next heading, so they need all of the headings. The notes
+  // go first, since a notice may cover the heading that ends them.
+  apparatus.mark_end_notes(script, edit lines, enclosed)
+  apparatus.mark_gutenberg_notices(script, edit lines)
+  apparatus.mark_cast_lists(script, edit lines, bracketed)
+
+  // The Prologue is a speaker only after another label, which mustn't be one in a cast list.
+  headings.mark_prologue_speakers(script, edit lines)
 }
 
 fn first_guesses(script: Str) -> List<Line> {

@@ -84,13 +84,15 @@ pub fn enclosed_in_paragraphs(script: Str, lines: [Line]) -> List<Span> {
   span.merged(paragraphs(lines).flat_map(within => directions.enclosures(script, within)))
 }
 
+pub fn all_labels(lines: [Line]) -> List<Candidate> {
+  lines.filter_map(line => if line.kind is :label(label) { label } else { none })
+}
+
 // The labels that have no manner.
 pub fn plain_labels(lines: [Line]) -> List<Candidate> {
-  lines.filter_map(line => if line.kind is :label(label) and not label.has_manner {
-    label
-  } else {
-    none
-  })
+  var found = all_labels(lines)
+  found.retain(label => not label.has_manner)
+  found
 }
 
 pub fn plain_speakers(lines: [Line]) -> Roster {
