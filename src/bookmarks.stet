@@ -111,38 +111,41 @@ fn Saved.apply(edit self, change: Change, made_on: Text?, shown: [Entry]) {
   }
 }
 
-fn is_other_file(path: Path, script: Path) -> Bool {
+fn is_other_file(path: Path, script_path: Path) -> Bool {
   // One that can't be looked at may well be there, so its bookmarks are left alone.
   (io.stat(path) is some(found)
       and found.kind is :file
-      and not io.is_same_file(path, script)) catch _ {
+      and not io.is_same_file(path, script_path)) catch _ {
     true
   }
 }
 
-// Those of the saved paths that still lead to a file other than `script`.
-pub fn other_scripts(paths: [Text], script: Path) -> Set<Text> {
+// Those of the saved paths that still lead to a file other than `script_path`.
+pub fn other_script_paths(paths: [Text], script_path: Path) -> Set<Text> {
   var others = Set.of(paths)
-  others.retain(other => is_other_file(system.any_path(other), script))
+  others.retain(other => is_other_file(system.any_path(other), script_path))
   others
 }
 
-fn load_shown(path: Path, script: Path, play: Play) -> List<Entry> {
+fn load_shown(path: Path, script_path: Path, play: Play) -> List<Entry> {
   contents = io.read(path) catch io.Error { reason: :missing, .. } { return [] }
   saved = json.decode_saved<Saved>(contents)
-  saved.shown_in(play, other_scripts(saved.bookmarks.filter_map(entry => entry.made_on), script))
+  saved.shown_in(
+    play,
+    other_script_paths(saved.bookmarks.filter_map(entry => entry.made_on), script_path),
+  )
 }
 
 // The bookmarks in the file at `path` that a script shows. Two scripts may have made the same one.
-pub fn load(path: Path, script: Path, play: Play) -> List<Bookmark> {
-  Set.of(load_shown(path, script, play).map(entry => entry.bookmark.value)).keys()
+pub fn load(path: Path, script_path: Path, play: Play) -> List<Bookmark> {
+  Set.of(load_shown(path, script_path, play).map(entry => entry.bookmark.value)).keys()
 }
 
 // Changes what the file holds now, so that two windows on one play keep each other's bookmarks.
-pub fn save(path: Path, script: Path, play: Play, change: Change) {
+pub fn save(path: Path, script_path: Path, play: Play, change: Change) {
   // A pipe has no path, and nor has a script that was moved while it was open.
-  made_on: Text? = io.real_path(script) catch _ { none }
-  shown = load_shown(path, script, play)
+  made_on: Text? = io.real_path(script_path) catch _ { none }
+  shown = load_shown(path, script_path, play)
   io.update(path, contents => {
     var saved = if contents is some(text) {
       json.decode_saved<Saved>(text)

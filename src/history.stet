@@ -4,11 +4,14 @@ import json { Json }
 import ./bookmarks
 import ./sheets { Sheet }
 
-// A pipe has no path, and nor has a script that was moved while it was open.
-pub data Script { name: Text, path: Text?, fingerprint: Text }
+// What tells one script from another, though it may be edited or moved. A pipe has no path, and nor
+// has a script that was moved while it was open.
+pub data ScriptIdentity { name: Text, path: Text?, fingerprint: Text }
 
 // `folder` is the absolute path of the working folder.
-data Entry { folder: Text, sheet: Sheet, script: Script }
+data Entry { folder: Text, sheet: Sheet, printed_for: ScriptIdentity }
+
+Entry is Json { printed_for as "script" }
 
 // The oldest comes first.
 data History { sheets: List<Entry> = [] }
@@ -17,31 +20,31 @@ History is Json { is_saved = true }
 
 // A script that's edited keeps its path, and one that's moved keeps its text. So does a copy, but
 // then the original is among `others`, the paths of the other scripts that are still there.
-fn Script.is_same(self, earlier: Script, others: Set<Text>) -> Bool {
+fn ScriptIdentity.is_same(self, earlier: ScriptIdentity, others: Set<Text>) -> Bool {
   is_in_place = @path is not none and @path == earlier.path
   is_copy = earlier.path is some(path) and others.has(path)
   @name == earlier.name and (is_in_place or (@fingerprint == earlier.fingerprint and not is_copy))
 }
 
-spec fn Entry.is_for(self, folder: Str, script: Script, others: Set<Text>) -> Bool {
-  @folder == folder and script.is_same(@script, others)
+spec fn Entry.is_for(self, folder: Str, identity: ScriptIdentity, others: Set<Text>) -> Bool {
+  @folder == folder and identity.is_same(@printed_for, others)
 }
 
-fn History.last_sheet(self, folder: Str, script: Script, others: Set<Text>) -> Sheet? {
+fn History.last_sheet(self, folder: Str, identity: ScriptIdentity, others: Set<Text>) -> Sheet? {
   // It's the latest that was printed in this folder for this script, and never another's.
-  claim (result is none) == @sheets.all(entry => not entry.is_for(folder, script, others))
+  claim (result is none) == @sheets.all(entry => not entry.is_for(folder, identity, others))
   claim if result is some(sheet) {
     any at, entry in @sheets {
       entry.sheet == sheet
-        and entry.is_for(folder, script, others)
+        and entry.is_for(folder, identity, others)
         and every later in at + 1..@sheets.size {
-          not @sheets[later].is_for(folder, script, others)
+          not @sheets[later].is_for(folder, identity, others)
         }
     }
   }
 
   last = try @sheets.last_where(entry => {
-    entry.folder == folder and script.is_same(entry.script, others)
+    entry.folder == folder and identity.is_same(entry.printed_for, others)
   })
 
   last.sheet
@@ -68,16 +71,17 @@ fn decode(contents: [u8]) -> History {
 }
 
 // The sheet that was last printed for a script in the working folder.
-pub fn load(path: Path, script: Script, script_path: Path) -> Sheet? {
+pub fn load(path: Path, identity: ScriptIdentity, script_path: Path) -> Sheet? {
   history = decode(io.read(path) catch io.Error { reason: :missing, .. } { return none })
   folder = io.real_path(".")
   here = history.sheets.filter(entry => entry.folder == folder)
-  others = bookmarks.other_scripts(here.filter_map(entry => entry.script.path), script_path)
-  history.last_sheet(folder, script, others)
+  others =
+    bookmarks.other_script_paths(here.filter_map(entry => entry.printed_for.path), script_path)
+  history.last_sheet(folder, identity, others)
 }
 
-pub fn save(path: Path, script: Script, sheet: Sheet) {
-  added = Entry { folder: io.real_path("."), sheet, script }
+pub fn save(path: Path, identity: ScriptIdentity, sheet: Sheet) {
+  added = Entry { folder: io.real_path("."), sheet, printed_for: identity }
   io.update(path, contents => {
     var history = if contents is some(text) { decode(text) } else { History {} }
     history.add(added)

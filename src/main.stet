@@ -13,11 +13,11 @@ import ./view
 
 // Lines up every use of a word in a play. SCRIPT is the play, as plain text.
 data Options {
-  script: cli.File,
+  script_file: cli.File,
   print: Bool,  // write the bookmarked quotations to standard output, and exit
 }
 
-Options is cli.Cli { script as "SCRIPT" }
+Options is cli.Cli { script_file as "SCRIPT" }
 
 type Failure { message: LogLine }
 
@@ -37,7 +37,7 @@ fn stale_warning(app: App) -> Text? {
 // or an editor the script.
 fn reload(shown: App, files: Files) -> App {
   has_changed = files.has_script_changed(shown.play.value)
-  current = if has_changed { load_play(files.script) } else { shown.play.value }
+  current = if has_changed { load_play(files.script_path) } else { shown.play.value }
   App.new(current, files.load_bookmarks(current))
 }
 
@@ -120,8 +120,8 @@ fn print_quotations(app: App) {
 }
 
 fn run(options: Options) -> u8 {
-  loaded = load_play(options.script.path())
-  files = Files.new(options.script.path(), options.script.text()) catch e {
+  loaded = load_play(options.script_file.path())
+  files = Files.new(options.script_file) catch e {
     fail Failure { message: "there's nowhere to keep bookmarks: {e}" }
   }
 
