@@ -58,7 +58,8 @@ fn suggestions_for(play: Play, typed: Str) -> List<Form> {
     return Family.new(play, parts.parse(typed) catch _ { return [] }).forms
   }
 
-  play.terms_starting_with(typed).map(term => Form { terms: [term], hits: play.terms[term].count })
+  play.terms_starting_with(typed)
+    .map(term => Form { terms: [term], hit_count: play.terms[term].count })
 }
 
 pub fn App.suggest(edit self) {
@@ -123,7 +124,7 @@ pub fn App.toggle_neighbor(edit self) {
       and not before.query.neighbors.has(row.term) {
     @results is some(after)
       and after.hits == search.wanted_near(@play.words, before.query, row.term)
-      and after.hits.size == row.hits
+      and after.hits.size == row.hit_count
   }
 
   found = @results else return
@@ -134,7 +135,7 @@ pub fn App.toggle_neighbor(edit self) {
   query = Query { ..found.query, neighbors }
   proof if not chosen.has(term) {
     search.narrows_by_neighbor(@play.words, found.query, term, query)
-    prove selected.hits == found.hits.count(hit => search.is_near(@play.words, hit, term))
+    prove selected.hit_count == found.hits.count(hit => search.is_near(@play.words, hit, term))
   }
 
   @narrow_to(query)
@@ -148,7 +149,7 @@ pub fn App.toggle_speaker(edit self) {
       and before.query.speaker != row.speaker {
     @results is some(after)
       and after.hits == search.wanted(@play.words, Query { ..before.query, speaker: row.speaker })
-      and after.hits.size == row.hits
+      and after.hits.size == row.hit_count
   }
 
   found = @results else return
@@ -187,11 +188,11 @@ pub fn App.toggle_form(edit self) {
 
   // A form that's kept has fewer lines than there are just if some line has another form.
   prove if not before.has(selected.terms) {
-    (selected.hits < found.hits.size)
+    (selected.hit_count < found.hits.size)
       == found.hits.any(hit => family.form_of(@play.words, hit) != selected.terms)
   } by {
     search.keeps_hits_of_form(@play.words, found.query, selected.terms)
-    prove selected.hits
+    prove selected.hit_count
       == found.hits.count(hit => family.form_of(@play.words, hit) == selected.terms)
   }
 
@@ -199,7 +200,7 @@ pub fn App.toggle_form(edit self) {
     query = Query { ..found.query, left_out: before.filter(form => form != selected.terms) }
     prove if found.hits.first() is some(hit) { search.wanted(@play.words, query).has(hit) }
     @narrow_to(query)
-  } else if selected.hits < found.hits.size {
+  } else if selected.hit_count < found.hits.size {
     @narrow_to(Query { ..found.query, left_out: before + [selected.terms] })
   } else {
     @notice = "Can't leave out \"{selected.spelling(@play.value)}\": no line would remain."

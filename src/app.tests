@@ -141,17 +141,17 @@ fn App.term(self, number: Size) -> Term {
 }
 
 fn App.neighbor_rows(self) -> List<(Term, Int)> {
-  @found().neighbors.map(row => (@term(row.term), Int(row.hits)))
+  @found().neighbors.map(row => (@term(row.term), Int(row.hit_count)))
 }
 
 fn App.form_rows(self) -> List<(List<Term>, Int)> {
-  @found().forms.map(row => (row.terms.map(term => @term(term)), Int(row.hits)))
+  @found().forms.map(row => (row.terms.map(term => @term(term)), Int(row.hit_count)))
 }
 
 fn App.speaker_rows(self) -> List<(Name, Int, Int)> {
   @found().speakers.map(row => {
     name = Name.from_name(@play.speakers[row.speaker].lower_ascii()) else panic("it's a name")
-    (name, Int(row.hits), Int(row.words))
+    (name, Int(row.hit_count), Int(row.word_count))
   })
 }
 
@@ -183,7 +183,9 @@ fn expect_same(app: App, model: Model) {
       )
     )
     .filter(row => row.1 > 0)
-    .sorted_by(((name, hits, total)) => (-F64(hits) / F64(total), model.lines_by(name)[0].first))
+    .sorted_by(
+      ((name, hit_count, total)) => (-F64(hit_count) / F64(total), model.lines_by(name)[0].first)
+    )
   expect app.speaker_rows() == speakers
   expect app.form_rows() == model.form_rows()
   expect app.form_rows().filter(row => not model.left_out.has(row.0)).sum(row => row.1)

@@ -23,7 +23,7 @@ pub spec fn form_of(words: [Word], hit: Hit) -> [Size] {
 }
 
 // A form, and how many hits have it.
-pub data Form { terms: List<Size>, hits: Size }
+pub data Form { terms: List<Size>, hit_count: Size }
 
 pub fn Form.spelling(self, play: Play) -> Text {
   @terms.map(term => play.terms[term].key).join(" ")
@@ -39,7 +39,7 @@ pub type Family {
   // No use is listed twice, or is inside another, and no form is listed twice.
   claim are_in_order(@uses)
   claim are_distinct(@forms)
-  claim every at in 1..@forms.size { @forms[at - 1].hits >= @forms[at].hits }
+  claim every at in 1..@forms.size { @forms[at - 1].hit_count >= @forms[at].hit_count }
 
 pub spec fn are_in_order(hits: [Hit]) -> Bool {
   every later in 0..hits.size {
@@ -98,7 +98,7 @@ pub spec fn are_forms(words: [Word], hits: [Hit], forms: [Form]) -> Bool {
     hit.end <= words.size and forms.any(form => form.terms == form_of(words, hit))
   }
     and every form in forms {
-      form.hits > 0 and form.hits == hits.count(hit => form_of(words, hit) == form.terms)
+      form.hit_count > 0 and form.hit_count == hits.count(hit => form_of(words, hit) == form.terms)
     }
 }
 
@@ -119,8 +119,8 @@ pub fn Family.new(play: Play, take parts: List<Part>) -> Family {
   }
 
   uses = uses_of(play, parts)
-  forms = count_forms(play.words, uses).map((terms, hits) => Form { terms, hits })
-  Family { parts, uses, forms: forms.sorted_by(form => -form.hits) }
+  forms = count_forms(play.words, uses).map((terms, hit_count) => Form { terms, hit_count })
+  Family { parts, uses, forms: forms.sorted_by(form => -form.hit_count) }
 }
 
 pub fn count_forms(words: [Word], hits: [Hit]) -> Map<List<Size>, Size> {

@@ -51,12 +51,14 @@ test "forms are in order of their uses, and ties go by first use" {
     ("dagger* + knife + blade +", "dagger 2, daggers 2, blade 1"),
   )
   play = samples.macbeth()
-  expect family_in(play, typed).forms.map(form => "{form.spelling(play)} {form.hits}").join(", ")
+  expect family_in(play, typed).forms
+      .map(form => "{form.spelling(play)} {form.hit_count}")
+      .join(", ")
     == expected
 }
 
 test "case and punctuation don't distinguish forms" {
   play = Play.new("ANN: To-morrow, to morrow. TO, [low] morrow! O’er o'er")
-  expect family_in(play, "to m* + o*").forms.map(form => (form.spelling(play), form.hits))
+  expect family_in(play, "to m* + o*").forms.map(form => (form.spelling(play), form.hit_count))
     == [("to morrow", 3), ("o'er", 2)]
 }

@@ -4,12 +4,13 @@ import ./play { Term, Word }
 import ./search
 import ./words as spelling
 
-// A speaker has this many of the hits, and says `words` words in the whole play.
-pub data SpeakerUse { speaker: Size, hits: Size, words: Size } where hits > 0 and words > 0
+// A speaker has this many of the hits, and says this many words in the whole play.
+pub data SpeakerUse { speaker: Size, hit_count: Size, word_count: Size }
+  where hit_count > 0 and word_count > 0
 
 // Compares hits / words exactly, with no rounding.
 fn SpeakerUse.is_above(self, other: SpeakerUse) -> Bool {
-  i128(@hits) * i128(other.words) > i128(other.hits) * i128(@words)
+  i128(@hit_count) * i128(other.word_count) > i128(other.hit_count) * i128(@word_count)
 }
 
 fn tally(numbers: [Size]) -> Map<Size, Size> {
@@ -36,27 +37,30 @@ pub fn speakers(words: [Word], hits: [Hit]) -> List<SpeakerUse> {
 
   // The raw counts are true, and nobody who uses the word is left out.
   claim every row in result {
-    row.hits == hits.count(hit => words[hit.start].speaker == row.speaker)
-      and row.words == words.count(word => word.speaker == row.speaker)
+    row.hit_count == hits.count(hit => words[hit.start].speaker == row.speaker)
+      and row.word_count == words.count(word => word.speaker == row.speaker)
   }
 
   claim every hit in hits { result.any(row => row.speaker == words[hit.start].speaker) }
 
   // The order is by use relative to how much each says.
   claim every at in 1..result.size {
-    result[at - 1].hits * result[at].words >= result[at].hits * result[at - 1].words
+    result[at - 1].hit_count * result[at].word_count
+      >= result[at].hit_count * result[at - 1].word_count
   }
 
   // Talking more never lifts a speaker above one who uses the word as many times.
   claim every at in 1..result.size {
-    if result[at - 1].words > result[at].words { result[at - 1].hits > result[at].hits }
+    if result[at - 1].word_count > result[at].word_count {
+      result[at - 1].hit_count > result[at].hit_count
+    }
   }
 
   totals = tally(words.map(word => word.speaker))
   var rows = List<SpeakerUse>()
   for speaker, count in tally(hits.map(hit => words[hit.start].speaker)) {
     total = totals.get(speaker) else panic("whoever uses a word says something")
-    rows.push(SpeakerUse { speaker, hits: count, words: total })
+    rows.push(SpeakerUse { speaker, hit_count: count, word_count: total })
   }
 
   rows.sort_with((a, b) => a.is_above(b))
@@ -64,14 +68,14 @@ pub fn speakers(words: [Word], hits: [Hit]) -> List<SpeakerUse> {
 }
 
 // A term is near this many of the hits.
-pub data Neighbor { term: Size, hits: Size }
+pub data Neighbor { term: Size, hit_count: Size }
 
 // Of two terms that tie, the rarer in the play is first, since it's less likely to be there by
 // chance.
 pub fn neighbors(words: [Word], terms: [Term], hits: [Hit]) -> List<Neighbor> {
   require hits.all(hit => hit.end <= words.size)
   claim every row in result {
-    row.hits > 0 and row.hits == hits.count(hit => search.is_near(words, hit, row.term))
+    row.hit_count > 0 and row.hit_count == hits.count(hit => search.is_near(words, hit, row.term))
   }
 
   claim every term: Size {
@@ -79,11 +83,11 @@ pub fn neighbors(words: [Word], terms: [Term], hits: [Hit]) -> List<Neighbor> {
   }
 
   claim every at, row in result {
-    every above in 0..at { result[above].hits >= row.hits }
+    every above in 0..at { result[above].hit_count >= row.hit_count }
   }
 
-  rows = count_neighbors(words, hits).map((term, count) => Neighbor { term, hits: count })
-  rows.sorted_by(row => (-row.hits, terms[row.term].count))
+  rows = count_neighbors(words, hits).map((term, count) => Neighbor { term, hit_count: count })
+  rows.sorted_by(row => (-row.hit_count, terms[row.term].count))
 }
 
 fn count_neighbors(words: [Word], hits: [Hit]) -> Map<Size, Size> {

@@ -8,7 +8,7 @@ fn hits_of(play: Play, word: Str) -> List<Hit> {
 
 fn ranked_speakers(play: Play, word: Str) -> List<Text> {
   speakers(play.words, hits_of(play, word))
-    .map(row => "{play.speakers[row.speaker]} {row.hits}/{row.words}")
+    .map(row => "{play.speakers[row.speaker]} {row.hit_count}/{row.word_count}")
 }
 
 test "a small part can outrank the one with the most uses" {
@@ -26,7 +26,8 @@ test "no hits have no speakers" { expect speakers(samples.macbeth().words, []).i
 test "a neighbor counts once for each hit, and the rarer wins a tie" {
   play = Play.new("ANN: red red cold hand\nBOB: pale red hand\nANN: cold")
   ranked = neighbors(play.words, play.terms, hits_of(play, "hand"))
-  expect ranked.map(row => "{play.terms[row.term].key} {row.hits}") == ["red 2", "pale 1", "cold 1"]
+  expect ranked.map(row => "{play.terms[row.term].key} {row.hit_count}")
+    == ["red 2", "pale 1", "cold 1"]
 }
 
 test "choosing a row of either list leaves as many hits as it says" (choice: u16) {
@@ -35,10 +36,10 @@ test "choosing a row of either list leaves as many hits as it says" (choice: u16
   query = Query { family: samples.family_in(play, word) }
   hits = search.find(play.words, query)
   for row in neighbors(play.words, play.terms, hits) {
-    expect search.find(play.words, Query { ..query, neighbors: [row.term] }).size == row.hits
+    expect search.find(play.words, Query { ..query, neighbors: [row.term] }).size == row.hit_count
   }
 
   for row in speakers(play.words, hits) {
-    expect search.find(play.words, Query { ..query, speaker: row.speaker }).size == row.hits
+    expect search.find(play.words, Query { ..query, speaker: row.speaker }).size == row.hit_count
   }
 }

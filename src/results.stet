@@ -21,13 +21,15 @@ pub type Results {
 pub spec fn Results.is_true_of(self, words: [Word]) -> Bool {
   @hits == search.wanted(words, @query)
     and every row in @neighbors {
-      row.hits > 0 and row.hits == @hits.count(hit => search.is_near(words, hit, row.term))
+      row.hit_count > 0
+        and row.hit_count == @hits.count(hit => search.is_near(words, hit, row.term))
     }
     and every row in @speakers {
-      row.hits == search.wanted(words, Query { ..@query, speaker: row.speaker }).size
+      row.hit_count == search.wanted(words, Query { ..@query, speaker: row.speaker }).size
     }
     and are_form_rows(words, @query, @forms)
-    and @forms.sum(row => if @query.left_out.has(row.terms) { 0 } else { row.hits }) == @hits.size
+    and @forms.sum(row => if @query.left_out.has(row.terms) { 0 } else { row.hit_count })
+      == @hits.size
 }
 
 // Whether these are the family's forms in their order, each with the lines that it has if it's
@@ -35,7 +37,7 @@ pub spec fn Results.is_true_of(self, words: [Word]) -> Bool {
 spec fn are_form_rows(words: [Word], query: Query, rows: [Form]) -> Bool {
   rows.size == query.family.forms.size and every at, row in rows {
     row.terms == query.family.forms[at].terms
-      and row.hits == search.wanted(words, Query { ..query, left_out: [] })
+      and row.hit_count == search.wanted(words, Query { ..query, left_out: [] })
         .count(hit => family.form_of(words, hit) == row.terms)
   }
 }
@@ -61,17 +63,17 @@ pub fn Results.new(play: Play, query: Query, shows_little_words: Bool) -> Result
 
   // They're ranked by their uses over all that they say in the play.
   claim every row in result.speakers {
-    row.words == play.words.count(word => word.speaker == row.speaker)
+    row.word_count == play.words.count(word => word.speaker == row.speaker)
   }
 
   claim every at in 1..result.speakers.size {
     (above, below) = (result.speakers[at - 1], result.speakers[at])
-    above.hits * below.words >= below.hits * above.words
+    above.hit_count * below.word_count >= below.hit_count * above.word_count
   }
 
   // Putting the chosen neighbors first keeps the list in order, since they're near every line.
   claim every at in 1..result.neighbors.size {
-    result.neighbors[at - 1].hits >= result.neighbors[at].hits
+    result.neighbors[at - 1].hit_count >= result.neighbors[at].hit_count
   }
 
   hits = search.find(play.words, query)
@@ -79,7 +81,7 @@ pub fn Results.new(play: Play, query: Query, shows_little_words: Bool) -> Result
 
   // A chosen neighbor is near every hit, so no other ranks above it.
   prove every row in ranked {
-    row.hits <= hits.size and if query.neighbors.has(row.term) { row.hits == hits.size }
+    row.hit_count <= hits.size and if query.neighbors.has(row.term) { row.hit_count == hits.size }
   } by {
     prove if query.neighbors.has(row.term) {
       every hit in hits { search.is_near(play.words, hit, row.term) }
@@ -93,7 +95,7 @@ pub fn Results.new(play: Play, query: Query, shows_little_words: Bool) -> Result
   })
 
   prove every j in 0..others.size {
-    every i in 0..j { others[i].hits >= others[j].hits }
+    every i in 0..j { others[i].hit_count >= others[j].hit_count }
   }
 
   prove every row in chosen + others { ranked.has(row) }
@@ -102,10 +104,10 @@ pub fn Results.new(play: Play, query: Query, shows_little_words: Bool) -> Result
   everyones = search.find(play.words, Query { ..query, speaker: none })
   speakers = ranking.speakers(play.words, everyones)
   prove every row in speakers {
-    row.hits == search.wanted(play.words, Query { ..query, speaker: row.speaker }).size
+    row.hit_count == search.wanted(play.words, Query { ..query, speaker: row.speaker }).size
   } by {
     search.narrows_by_speaker(play.words, query, row.speaker)
-    prove row.hits == everyones.count(hit => play.words.get(hit.start)?.speaker == row.speaker)
+    prove row.hit_count == everyones.count(hit => play.words.get(hit.start)?.speaker == row.speaker)
   }
 
   Results { query, hits, neighbors: chosen + others, speakers, forms: form_rows(play.words, query) }
@@ -117,12 +119,15 @@ fn form_rows(words: [Word], query: Query) -> List<Form> {
   claim are_form_rows(words, query, result)
 
   // The numbers beside the forms that are kept add up to the number of lines.
-  claim result.sum(row => if query.left_out.has(row.terms) { 0 } else { row.hits })
+  claim result.sum(row => if query.left_out.has(row.terms) { 0 } else { row.hit_count })
     == search.wanted(words, query).size
 
   counts = family.count_forms(words, search.find(words, Query { ..query, left_out: [] }))
-  rows =
-    query.family.forms.map(form => Form { terms: form.terms, hits: counts.get(form.terms) else 0 })
+  rows = query.family.forms.map(form => Form {
+    terms: form.terms,
+    hit_count: counts.get(form.terms) else 0,
+  })
+
   spec lines = search.wanted(words, Query { ..query, left_out: [] })
   proof adds_up(words, query, lines, rows)
   prove every hit in lines { has_row(words, rows, hit) }
@@ -143,10 +148,10 @@ spec fn has_row(words: [Word], rows: [Form], hit: Hit) -> Bool {
 proof fn adds_up(words: [Word], query: Query, lines: [Hit], rows: [Form]) {
   require family.are_distinct(rows)
   require every row in rows {
-    row.hits == lines.count(hit => family.form_of(words, hit) == row.terms)
+    row.hit_count == lines.count(hit => family.form_of(words, hit) == row.terms)
   }
 
-  claim rows.sum(row => if query.left_out.has(row.terms) { 0 } else { row.hits })
+  claim rows.sum(row => if query.left_out.has(row.terms) { 0 } else { row.hit_count })
     == lines.count(hit => search.is_kept(words, query, hit) and has_row(words, rows, hit))
 
   if rows.last() is some(last) {

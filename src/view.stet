@@ -53,7 +53,7 @@ fn search_screen(edit app: App) {
       takes_focus: false,
       row => {
         form = app.suggestions[row]
-        ui.label("{form.hits.with_commas().pad_start(7)}  {form.spelling(app.play.value)}")
+        ui.label("{form.hit_count.with_commas().pad_start(7)}  {form.spelling(app.play.value)}")
       },
     )
     words = app.play.words.size.with_noun("word", "words")
@@ -199,7 +199,7 @@ fn neighbors_panel(edit app: App, found: Results) {
         neighbor = found.neighbors[row]
         match column {
           0 => choice(app.play.terms[neighbor.term].key, found.query.neighbors.has(neighbor.term))
-          else => ui.label("{neighbor.hits}", align: :right)
+          else => ui.label("{neighbor.hit_count}", align: :right)
         }
       },
     )
@@ -226,21 +226,23 @@ fn speakers_panel(edit app: App, found: Results) {
         use = found.speakers[row]
         match column {
           0 => choice(app.play.speakers[use.speaker], found.query.speaker == use.speaker)
-          1 => ui.label(rate(use.hits, use.words), align: :right)
-          else => ui.label("{use.hits}/{use.words}", align: :right)
+          1 => ui.label(rate(use.hit_count, use.word_count), align: :right)
+          else => ui.label("{use.hit_count}/{use.word_count}", align: :right)
         }
       },
     )
 
     // This is what a speaker's rate is high or low against.
-    (hits, words) = (found.speakers.sum(use => use.hits), app.play.words.size)
-    ui.label("Whole play: {rate(hits, words)}, {hits}/{words}", style: muted)
+    (hit_count, word_count) = (found.speakers.sum(use => use.hit_count), app.play.words.size)
+    ui.label("Whole play: {rate(hit_count, word_count)}, {hit_count}/{word_count}", style: muted)
     if ui.is_pressed(:enter, help: "choose") { app.toggle_speaker() }
     if ui.is_pressed(:tab, help: "next") { ui.focus("lines") }
   })
 }
 
-fn rate(hits: Int, words: Int) -> Text { (F64(hits) * 1000.0 / F64(words)).to_fixed(1) }
+fn rate(hit_count: Int, word_count: Int) -> Text {
+  (F64(hit_count) * 1000.0 / F64(word_count)).to_fixed(1)
+}
 
 const form_columns = [
   ui.TableColumn { title: "Form" },
@@ -262,7 +264,7 @@ fn forms_dialog(edit app: App, found: Results) {
         match column {
           0 => ui.label(form.spelling(app.play.value), style: style)
           1 => ui.label(if is_left_out { "left out" } else { "" }, style: Style { color: :red })
-          else => ui.label("{form.hits}", style: style, align: :right)
+          else => ui.label("{form.hit_count}", style: style, align: :right)
         }
       },
     )

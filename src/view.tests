@@ -453,7 +453,7 @@ test "a form that's left out can still be a neighbor, and isn't highlighted in i
   found = app.results else panic("it was looked up")
   expect found.neighbors
       .filter(row => app.play.terms[row.term].key == "handle")
-      .map(row => row.hits)
+      .map(row => row.hit_count)
     == [1]
   expect highlighted_uses(frame_after("{without_handle}{down}\r").runs()[..23]) == ["hand"]
 }
