@@ -84,17 +84,17 @@ pub fn enclosed_in_paragraphs(script: Str, lines: [Line]) -> List<Span> {
   span.merged(paragraphs(lines).flat_map(within => directions.enclosures(script, within)))
 }
 
-pub fn all_labels(lines: [Line]) -> List<Candidate> {
-  lines.filter_map(line => if line.kind is :label(label) { label } else { none })
-}
+// The names in the labels that satisfy `counts`, as they're spelled.
+pub fn spellings(lines: [Line], counts: fn(Candidate) -> Bool) -> Set<Text> {
+  var found = Set<Text>()
+  for line in lines {
+    if line.kind is :label(label) and counts(label) { _ = found.add(label.name) }
+  }
 
-// The labels that have no manner.
-pub fn plain_labels(lines: [Line]) -> List<Candidate> {
-  var found = all_labels(lines)
-  found.retain(label => not label.has_manner)
   found
 }
 
+// Those who have a label with no manner.
 pub fn plain_speakers(lines: [Line]) -> Roster {
-  Roster.of(plain_labels(lines).map(label => label.name))
+  Roster.of(spellings(lines, label => not label.has_manner).keys())
 }

@@ -14,9 +14,7 @@ import ./wording
 // Finds labels such as "PROCTOR, with a cry:". If one runs on, its later lines become text.
 pub fn mark(script: Str, edit lines: [Line], enclosed: [Span], habits: Habits) {
   front = Front.of(script, lines)
-  plain_names = Set.of(
-    layout.plain_labels(lines).filter(label => label.is_plain_with_colon()).map(label => label.name)
-  )
+  plain_names = layout.spellings(lines, label => label.is_plain_with_colon())
 
   // Going backward, `colon` is where a label that began on this line would end. Any line that it
   // would cover is text already, or is before `covered_end`.
@@ -109,7 +107,7 @@ fn accepts(seen: Sighting, previous: Str, plain_names: Set<Text>, habits: Habits
 // `found` is from `labels.parse`, which reads only an evident manner.
 pub fn restore_evident(edit lines: [Line], found: [Sighting], habits: Habits) {
   if not habits.is_unspaced { return }
-  plain_names = Set.of(layout.plain_labels(lines).map(label => label.name))
+  plain_names = layout.spellings(lines, label => not label.has_manner)
   sightings.mark_as_labels(edit lines, found.filter(seen => {
     seen.candidate.needs_plain_label()
       and seen.position is not :in_brackets

@@ -29,6 +29,9 @@ pub data Roster { keys: Set<Text> = Set() }
 
 pub fn Roster.of(names: [Text]) -> Roster { Roster { keys: Set.of(names.map(words.key)) } }
 
+// Returns whether the name is new.
+pub fn Roster.add(edit self, name: Str) -> Bool { @keys.add(words.key(name)) }
+
 pub fn Roster.has(self, name: Str) -> Bool { not @keys.is_empty() and @keys.has(words.key(name)) }
 
 // A name that a line could begin with, and where it ends in that line.
@@ -45,7 +48,7 @@ pub data Name {
 // looks like. Any other has to look like a name, and be trusted at least as far as `least`.
 pub fn leading(line: Str, known: Roster, least: Trust) -> List<Name> {
   var found = List<Name>()
-  for name in linked_openings(line) {
+  for name in linked_openings(line, if known.keys.is_empty() { least } else { :doubtful }) {
     if not name.looks_like_name() and not known.has(name.text) { continue }
     if name.text.to_int() is not none { continue }
     found.push(name)
@@ -64,8 +67,8 @@ pub fn leading(line: Str, known: Roster, least: Trust) -> List<Name> {
 }
 
 // The first word of a line, its first two words and so on, for as long as they're linked as a
-// name's words are.
-fn linked_openings(line: Str) -> List<Name> {
+// name's words are, and can be trusted as far as `least`.
+fn linked_openings(line: Str, least: Trust) -> List<Name> {
   spans = words.spans(line)
   first = spans.first() else return []
   word = first.text_in(line)
@@ -77,7 +80,7 @@ fn linked_openings(line: Str) -> List<Name> {
   var openings: List<Name> = [name]
   for index in 1..spans.size {
     name = name.linked_to(line, spans[index]) else break
-    if index >= max_words(name.is_phrase, name.trust) { break }
+    if index >= max_words(name.is_phrase, name.trust) or not name.trust.is_at_least(least) { break }
     if not particles.has(name.last_word) { openings.push(name) }
   }
 
@@ -179,10 +182,10 @@ fn Name.ends_in_manner(self, known: Roster) -> Bool {
 
 fn is_name_word(word: Str) -> Bool { words.is_capitalized(word) or word[0].is_digit() }
 
-const interjections = words.keys("""
+const interjections = Set.of(words.keys("""
   i o oh ah yes no ay nay well now so look listen come hark wait stop why what good never nothing
   ok okay help remember farewell title author
-  """)
+  """))
 
 fn is_interjection(word: Str) -> Bool { interjections.has(words.key(word)) }
 

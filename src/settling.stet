@@ -118,7 +118,7 @@ fn begins_line(script: Str, pair: Span) -> Bool {
 pub fn unmark_titles(script: Str, edit lines: [Line]) {
   // A title is what's before a period in a name, and an opening is a title and the next word.
   var titles = Set<Text>(), openings = Set<List<Text>>()
-  for name in Set.of(layout.all_labels(lines).map(label => label.name)) {
+  for name in layout.spellings(lines, _ => true) {
     openings.add(copy words.keys(name).first_items(2))
     for at in 0..name.size {
       if name[at] != '.' { continue }

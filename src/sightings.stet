@@ -4,7 +4,6 @@ import ./layout { Line }
 import ./names { Roster }
 import ./span { Span }
 import ./wording
-import ./words
 
 // What comes before a line. A break is a heading or a direction.
 pub type Position = after_blank | after_break | after_sentence | mid_paragraph | in_brackets
@@ -49,7 +48,11 @@ pub fn on_other_lines(found: [Sighting], than: [Sighting]) -> List<Sighting> {
   found.filter(seen => not taken.has(seen.at))
 }
 
-pub fn names_of(found: [Sighting]) -> Roster { Roster.of(found.map(seen => seen.candidate.name)) }
+pub fn names_of(found: [Sighting]) -> Roster {
+  var roster = Roster {}
+  for seen in found { _ = roster.add(seen.candidate.name) }
+  roster
+}
 
 // Speech may look like a label once, but seldom twice with the same name. So this drops each of
 // `found` that's suspect, unless two of `witnesses` have its name.
@@ -58,10 +61,9 @@ pub fn corroborated(
   witnesses: [Sighting],
   is_suspect: fn(Candidate) -> Bool,
 ) -> List<Sighting> {
-  var once = Set<Text>(), twice = Roster {}
+  var once = Roster {}, twice = Roster {}
   for witness in witnesses {
-    key = words.key(witness.candidate.name)
-    if not once.add(key) { _ = twice.keys.add(key) }
+    if not once.add(witness.candidate.name) { _ = twice.add(witness.candidate.name) }
   }
 
   found.filter(seen => not is_suspect(seen.candidate) or twice.has(seen.candidate.name))
