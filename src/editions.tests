@@ -4,91 +4,105 @@ import ./play { Play }
 import ./words as spelling
 
 // `before` and `after` go around a name, and `indent` begins each of a speech's later lines.
-table Edition | before: Str    | after: Str | indent: Str | between: Str | has_capitals: Bool {
-  gutenberg   | ""             | ".\n"      | ""          | "\n\n"       | true
-  shaw        | ""             | ". "       | ""          | "\n\n"       | true
-  wilde       | ""             | ".  "      | ""          | "\n\n"       | false
-  ibsen       | "_"            | "_. "      | ""          | "\n\n"       | false
-  folger      | ""             | "  "       | ""          | "\n\n"       | true
-  pasted      | ""             | " "        | ""          | "\n\n"       | true
-  packed      | ""             | " "        | ""          | "\n"         | true
-  moby        | ""             | "\t"       | ""          | "\n\n"       | true
-  tabbed      | ""             | "\t"       | "\t"        | "\n\n"       | true
-  hanging     | "  "           | ". "       | "    "      | "\n"         | true
-  web         | ""             | "\n"       | ""          | "\n"         | true
-  stage       | "            " | "\n"       | ""          | "\n\n"       | true
-  typed       | ""             | ": "       | ""          | "\n"         | true
-  miller      | ""             | ": "       | ""          | "\n\n"       | true
-  markdown    | "**"           | "**: "     | ""          | "\n\n"       | true
-  casual      | ""             | ": "       | ""          | "\n"         | false
-  handout     | ""             | ":\n"      | ""          | "\n\n"       | false
+pub table Edition | before: Str    | after: Str | indent: Str | between: Str | has_capitals: Bool {
+  gutenberg       | ""             | ".\n"      | ""          | "\n\n"       | true
+  shaw            | ""             | ". "       | ""          | "\n\n"       | true
+  wilde           | ""             | ".  "      | ""          | "\n\n"       | false
+  ibsen           | "_"            | "_. "      | ""          | "\n\n"       | false
+  folger          | ""             | "  "       | ""          | "\n\n"       | true
+  pasted          | ""             | " "        | ""          | "\n\n"       | true
+  packed          | ""             | " "        | ""          | "\n"         | true
+  moby            | ""             | "\t"       | ""          | "\n\n"       | true
+  tabbed          | ""             | "\t"       | "\t"        | "\n\n"       | true
+  hanging         | "  "           | ". "       | "    "      | "\n"         | true
+  web             | ""             | "\n"       | ""          | "\n"         | true
+  stage           | "            " | "\n"       | ""          | "\n\n"       | true
+  typed           | ""             | ": "       | ""          | "\n"         | true
+  miller          | ""             | ": "       | ""          | "\n\n"       | true
+  markdown        | "**"           | "**: "     | ""          | "\n\n"       | true
+  casual          | ""             | ": "       | ""          | "\n"         | false
+  handout         | ""             | ":\n"      | ""          | "\n\n"       | false
+  letter          | ""             | ": "       | ""          | "\n\n"       | false
+  crowded         | ""             | ". "       | ""          | "\n"         | true
+  italic          | "_"            | "._ "      | ""          | "\n\n"       | true
 }
 
-table Role    | title: Str {
-  ann         | "Ann"
-  lady        | "Lady Grey"
-  witch       | "First Witch"
-  married     | "Mrs. Linde"
-  doctor      | "Dr. Rank"
-  duke        | "Duke of York"
-  knight      | "Sir Toby Belch"
-  girl        | "The Flower Girl"
-  servant     | "A Servant"
-  accented    | "Zoë"
-  french      | "Émile"
-  russian     | "Ирина"
-  irish       | "O'Brien"
-  curled      | "D’Arcy"
-  scottish    | "McCann"
-  hyphenated  | "Jean-Paul"
-  numbered    | "Guard 2"
-  counted     | "2 Citizen"
-  ordinal     | "3rd Lord"
-  king        | "King Henry IV"
-  queen       | "Elizabeth I"
-  pair        | "Ross and Angus"
-  everyone    | "All"
-  common_word | "Will"
-  chorus      | "Chorus"
-  initial     | "K"
+pub fn Edition.spell(self, name: Str) -> Text {
+  if @has_capitals { unicode.upper(name) } else { name }
 }
+
+// Their labels are just a name, a colon and a space.
+pub type ColonEdition = Edition where it is :miller | :typed | :letter
+
+pub table Role | title: Str {
+  ann          | "Ann"
+  lady         | "Lady Grey"
+  witch        | "First Witch"
+  married      | "Mrs. Linde"
+  doctor       | "Dr. Rank"
+  duke         | "Duke of York"
+  knight       | "Sir Toby Belch"
+  girl         | "The Flower Girl"
+  servant      | "A Servant"
+  accented     | "Zoë"
+  french       | "Émile"
+  russian      | "Ирина"
+  irish        | "O'Brien"
+  curled       | "D’Arcy"
+  scottish     | "McCann"
+  hyphenated   | "Jean-Paul"
+  numbered     | "Guard 2"
+  counted      | "2 Citizen"
+  ordinal      | "3rd Lord"
+  king         | "King Henry IV"
+  queen        | "Elizabeth I"
+  pair         | "Ross and Angus"
+  everyone     | "All"
+  common_word  | "Will"
+  chorus       | "Chorus"
+  initial      | "K"
+}
+
+// Names that have no mark or number, and aren't like any word of a manner or of narration.
+pub type PlainRole = Role where it is :ann | :lady | :witch
 
 // Each is one sentence. Most have something that could pass for a label, a heading or a direction.
-table Saying | written: Str                                | spoken: Str {
-  plain      | "Blood will have blood."                    | "blood will have blood"
-  verse      | "Go to Ann,\nAnd say we enter."             | "go to ann and say we enter"
-  order      | "Act now!"                                  | "act now"
-  paused     | "It is (wiping the blood) done."            | "it is done"
-  knocking   | "Who knocks?"                               | "who knocks"
-  yes        | "Yes."                                      | "yes"
-  going      | "I go."                                     | "i go"
-  name       | "Ann."                                      | "ann"
-  call       | "Lady Grey!"                                | "lady grey"
-  one_word   | "Tomorrow."                                 | "tomorrow"
-  titled     | "Mrs. Linde is here."                       | "mrs linde is here"
-  addressed  | "Ann, come here."                           | "ann come here"
-  name_alone | "It was my sister\nAnn."                    | "it was my sister ann"
-  colon      | "Hear this: the king is dead."              | "hear this the king is dead"
-  late_colon | "I say but this,\nRemember: keep the oath." | "i say but this remember keep the oath"
-  shout      | "MURDER!"                                   | "murder"
-  stressed   | "NO, I will NOT."                           | "no i will not"
-  oath       | "O God!"                                    | "o god"
-  article    | "A Roman would not."                        | "a roman would not"
-  enter      | "Enter our gates, my lord."                 | "enter our gates my lord"
-  exit       | "Exit is a word I hate."                    | "exit is a word i hate"
-  act        | "Act one part, and I another."              | "act one part and i another"
-  scene      | "Scene two was dull."                       | "scene two was dull"
-  prologue   | "Prologue to what?"                         | "prologue to what"
-  cast       | "Characters!"                               | "characters"
-  silence    | "Silence."                                  | "silence"
-  ending     | "The end."                                  | "the end"
-  music      | "The music dies within."                    | "the music dies within"
-  elided     | "’Tis o’er, i’ faith."                      | "tis o'er i faith"
-  quoted     | "“Give me,” quoth I."                       | "give me quoth i"
-  italic     | "_Never_ again."                            | "never again"
-  figures    | "It was in 1601, at 3.30."                  | "it was in 1601 at 3 30"
-  spanish    | "¿Qué será?"                                | "qué será"
-  russian    | "В Москву!"                                 | "в москву"
+pub table Saying | written: Str                                | spoken: Str {
+  plain          | "Blood will have blood."                    | "blood will have blood"
+  verse          | "Go to Ann,\nAnd say we enter."             | "go to ann and say we enter"
+  order          | "Act now!"                                  | "act now"
+  paused         | "It is (wiping the blood) done."            | "it is done"
+  knocking       | "Who knocks?"                               | "who knocks"
+  asking         | "Is it you?"                                | "is it you"
+  yes            | "Yes."                                      | "yes"
+  going          | "I go."                                     | "i go"
+  name           | "Ann."                                      | "ann"
+  call           | "Lady Grey!"                                | "lady grey"
+  one_word       | "Tomorrow."                                 | "tomorrow"
+  titled         | "Mrs. Linde is here."                       | "mrs linde is here"
+  addressed      | "Ann, come here."                           | "ann come here"
+  name_alone     | "It was my sister\nAnn."                    | "it was my sister ann"
+  colon          | "Hear this: the king is dead."              | "hear this the king is dead"
+  late_colon     | "I say but this,\nRemember: keep the oath." | "i say but this remember keep the oath"
+  shout          | "MURDER!"                                   | "murder"
+  stressed       | "NO, I will NOT."                           | "no i will not"
+  oath           | "O God!"                                    | "o god"
+  article        | "A Roman would not."                        | "a roman would not"
+  enter          | "Enter our gates, my lord."                 | "enter our gates my lord"
+  exit           | "Exit is a word I hate."                    | "exit is a word i hate"
+  act            | "Act one part, and I another."              | "act one part and i another"
+  scene          | "Scene two was dull."                       | "scene two was dull"
+  prologue       | "Prologue to what?"                         | "prologue to what"
+  cast           | "Characters!"                               | "characters"
+  silence        | "Silence."                                  | "silence"
+  ending         | "The end."                                  | "the end"
+  music          | "The music dies within."                    | "the music dies within"
+  elided         | "’Tis o’er, i’ faith."                      | "tis o'er i faith"
+  quoted         | "“Give me,” quoth I."                       | "give me quoth i"
+  italic         | "_Never_ again."                            | "never again"
+  figures        | "It was in 1601, at 3.30."                  | "it was in 1601 at 3 30"
+  spanish        | "¿Qué será?"                                | "qué será"
+  russian        | "В Москву!"                                 | "в москву"
 }
 
 table Term   | written: Str    | spoken: Str {
@@ -147,15 +161,15 @@ fn Sentence.forms(self) -> (Text, Text) {
 }
 
 // What comes before a speech's first sentence, between two of them, and after its last.
-table Opening   | written: Str {
-  nothing       | ""
-  aside         | "[Aside, in blood.] "
-  italic        | "[_To Ann._] "
-  parenthesized | "(laughing) "
-  own_line      | "[Reads.]\n"
+pub table Opening | written: Str {
+  nothing         | ""
+  aside           | "[Aside, in blood.] "
+  italic          | "[_To Ann._] "
+  parenthesized   | "(laughing) "
+  own_line        | "[Reads.]\n"
 }
 
-table Pause     | written: Str {
+pub table Pause | written: Str {
   space         | " "
   line          | "\n"
   bracketed     | " [He waits. Will she come?] "
@@ -168,14 +182,34 @@ table Pause     | written: Str {
   entrance      | "\n\nEnter Ann with blood.\n\n"
 }
 
-table Closing | written: Str {
-  nothing     | ""
-  bracketed   | " [Dies.]"
-  unclosed    | " [Exit."
-  bare        | "    Exit Ann."
-  own_line    | "\nExeunt"
-  paragraph   | "\n\n[Exit Ann.]"
-  sounds      | "\n\nFlourish. Enter Lady Grey and Lords."
+pub table Closing | written: Str {
+  nothing         | ""
+  bracketed       | " [Dies.]"
+  unclosed        | " [Exit."
+  bare            | "    Exit Ann."
+  own_line        | "\nExeunt"
+  paragraph       | "\n\n[Exit Ann.]"
+  sounds          | "\n\nFlourish. Enter Lady Grey and Lords."
+}
+
+// Ordinary speeches, for tests that vary only what's around them.
+pub table Reply | opening: Opening | first: Saying | more: List<(Pause, Saying)>
+    | closing: Closing {
+  plain       | :nothing | :plain    | []                     | :nothing
+  verse       | :nothing | :verse    | []                     | :nothing
+  aside       | :aside   | :order    | []                     | :nothing
+  paused      | :nothing | :paused   | []                     | :nothing
+  interrupted | :nothing | :knocking | [(:entrance, :asking)] | :nothing
+  leaving     | :nothing | :yes      | [(:space, :going)]     | :paragraph
+}
+
+pub fn Reply.written(self) -> Text {
+  later = @more.map(((pause, saying)) => pause.written + saying.written)
+  "{@opening.written}{@first.written}{later.join("")}{@closing.written}"
+}
+
+pub fn Reply.spoken(self) -> Text {
+  "{@first.spoken}{@more.map(((_, saying)) => " {saying.spoken}").join("")}"
 }
 
 table Heading | act: Str    | scene: Str {
@@ -261,8 +295,9 @@ fn Turn.is_ambiguous(self, edition: Edition, pause: Pause, sentence: Sentence) -
   is_label = is_phrase or match edition {
     :wilde => is_like_label(sentence)
     :ibsen => sentence is :known(:name)
-    :casual | :handout => sentence is :known(:addressed)  // A later colon would end a manner.
-    :pasted | :packed => sentence is :known(:russian)     // "В" could be a name, or the end of one.
+    // A later colon would end a manner.
+    :casual | :handout | :letter => sentence is :known(:addressed)
+    :pasted | :packed => sentence is :known(:russian)  // "В" could be a name, or the end of one.
     else => false
   }
 
@@ -343,7 +378,7 @@ fn Book.write_speech(edit self, turn: Turn) {
 
   // With one space after her name, the I of "ELIZABETH I" is taken for speech.
   role: Role = if edition.after == " " and turn.role is :queen { :king } else { turn.role }
-  name: Text = if edition.has_capitals { unicode.upper(role.title) } else { role.title }
+  name = edition.spell(role.title)
   @turn_page()
   @write("{edition.before}{name}{edition.after}")
   @write_in_speech(turn.opening.written)
@@ -593,7 +628,7 @@ test "a character who enters has their own speeches, whatever they're called" {
     plain_turn,
     turn,
   ])
-  will = if edition.has_capitals { "WILL" } else { "Will" }
+  will = edition.spell("Will")
   for entrance in ["Enter Ann and #.", "[Enter #, with a drum.]", "[_Enter Old\n#._]"] {
     script = book.script
       .replace("Flourish. Enter Lady Grey and Lords.", entrance.replace("#", character.title))
@@ -618,7 +653,7 @@ test "whatever is in parentheses beside a name is a direction" {
   wording = each("O.S.", "busy with the parcels", "as if to say, who, me?", "who is\nat my door")
   turns = [plain_turn, Turn { ..plain_turn, role: :common_word }, plain_turn]
   book = Book.new(Printing { edition }, turns)
-  name = if edition.has_capitals { "WILL" } else { "Will" }
+  name = edition.spell("Will")
   for form in [" (#)", "(#)", " (_#_)", " _(#)_", ", (#)"] {
     script = book.script.replace(name, name + form.replace("#", wording))
     expect readings_of(script) == book.readings
@@ -718,7 +753,7 @@ fn with_officer(edition: Edition, speeches: Size) -> Book {
 
 test "two or three words and a colon are a label, if they open two paragraphs" {
   (edition, name) = (each(Edition.miller, :markdown, :handout), each(phrases))
-  will = if edition.has_capitals { "WILL" } else { "Will" }
+  will = edition.spell("Will")
   book = with_officer(edition, 3)
   (before, after) = book.script.cut_text("\n\n{edition.before}{will}")
 
@@ -748,7 +783,7 @@ test "words and a colon are no label if they come once, are too many, or labels 
     (Edition.shaw, 2, "Hear this: I"),
     (Edition.wilde, 2, "Hear this: I"),
   )
-  will = if edition.has_capitals { "WILL" } else { "Will" }
+  will = edition.spell("Will")
   script = with_officer(edition, speeches).script.replace(will + edition.after, "{opening} ")
   expect readings_of(script).all(reading => reading.citation.upper_ascii().ends_with(", ANN"))
 }

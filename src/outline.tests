@@ -1,3 +1,4 @@
+import ./editions { ColonEdition, Edition, PlainRole, Reply, Role }
 import ./readings { play_of, quoted, summary }
 import ./samples
 import ./words
@@ -56,21 +57,6 @@ test "one script may have a caption, long names, manners and a note, with no bla
   expect quoted(play, each("court", "kaffee", "copy")).is_empty()
 }
 
-table Role | title: Str {
-  ann      | "Ann"
-  lady     | "Lady Grey"
-  witch    | "First Witch"
-}
-
-table Saying  | written: Str                                         | spoken: Str {
-  plain       | "Blood will have blood."                             | "blood will have blood"
-  verse       | "Go to Ann,\nAnd say we enter."                      | "go to ann and say we enter"
-  aside       | "[Aside, in blood.] Act now!"                        | "act now"
-  paused      | "It is (wiping the blood) done."                     | "it is done"
-  interrupted | "Who knocks?\n\nEnter Ann with blood.\n\nIs it you?" | "who knocks is it you"
-  leaving     | "Yes. I go.\n\n[Exit Ann.]"                          | "yes i go"
-}
-
 test "any jumble of a script's parts can be read" (choices: List<u8>) {
   _ = summary(samples.jumble(choices))
 }
@@ -116,33 +102,27 @@ fn written(manner: Manner) -> Text {
   text
 }
 
-table Style | between: Str | has_capitals: Bool {
-  spaced    | "\n\n"       | true
-  unspaced  | "\n"         | true
-  casual    | "\n\n"       | false
-}
-
 test "a manner changes neither who speaks nor what's said" (
-  style: Style,
+  edition: ColonEdition,
   has_crlf: Bool,
-  turns: List<(u8, Manner, Saying)>,
+  turns: List<(u8, Manner, Reply)>,
 ) {
   titles: List<Text> = ["Ann", "Mrs. Grey", "First Witch", "Duke of York"]
-  names = titles.map(title => if style.has_capitals { title.upper_ascii() } else { title })
+  names = titles.map(title => edition.spell(title))
   var speeches = List<Text>(), expected = List<Text>()
-  for (choice, manner, saying) in turns {
+  for (choice, manner, reply) in turns {
     name = names[choice % names.size]
-    speeches.push("{name}{written(manner)}: {saying.written}")
-    expected.push("1 {name}: {saying.spoken}")
+    speeches.push("{name}{written(manner)}: {reply.written()}")
+    expected.push("1 {name}: {reply.spoken()}")
 
     // Only a name in capitals does without a plain label.
-    if not style.has_capitals {
+    if not edition.has_capitals {
       speeches.push("{name}: Amen.")
       expected.push("1 {name}: amen")
     }
   }
 
-  script = "ACT I\n\n{speeches.join(style.between)}"
+  script = "ACT I\n\n{speeches.join(edition.between)}"
   expect summary(script.replace("\n", if has_crlf { "\r\n" } else { "\n" })) == expected
 }
 
@@ -223,7 +203,7 @@ test "narration adds nothing to a speech, and every other paragraph still does" 
   has_capitals: Bool,
   has_colons: Bool,
   has_crlf: Bool,
-  turns: List<(Role, Bool, List<Paragraph>)>,
+  turns: List<(PlainRole, Bool, List<Paragraph>)>,
 ) {
   (ann, mark) = (if has_capitals { "ANN" } else { "Ann" }, if has_colons { ":" } else { "." })
   var script = "ACT I\n\n{ann}{mark} Go on.\n\n{ann}{mark} Go on.", expected = List<Text>()
@@ -458,16 +438,16 @@ test "a short and evident manner needs no blank line where a script has none" {
 }
 
 test "with no blank lines, an evident manner changes neither who speaks nor what's said" {
-  (role, saying, mark) = (each(Role.all), each(Saying.all), each(":", "."))
-  if saying.written.contains("\n\n") { return }
+  (role, reply, mark) = (each(Role.ann, :lady, :witch), each(Reply.all), each(":", "."))
+  if reply.written().contains("\n\n") { return }
   for manner in ["aside", "to Bob", "softly", "calling after him", "aside, to the Duke"] {
     for ending in [".", "?", "—", "", ". [Sits.]"] {
-      with_manner = "Bob{mark} Now{ending}\n{role.title}, {manner}: {saying.written}"
+      with_manner = "Bob{mark} Now{ending}\n{role.title}, {manner}: {reply.written()}"
       script = "ACT I\nBob{mark} One.\n{with_manner}\n{role.title}{mark} Two.\nBob{mark} Go."
       expect summary(script) == [
         "1 Bob: one",
         "1 Bob: now",
-        "1 {role.title}: {saying.spoken}",
+        "1 {role.title}: {reply.spoken()}",
         "1 {role.title}: two",
         "1 Bob: go",
       ]
@@ -518,29 +498,22 @@ table Courtier | title: Str {
   exeter       | "Exe"
 }
 
-// `before` and `after` go around a name.
-table Printer | before: Str | after: Str | between: Str {
-  unspaced    | ""          | ". "       | "\n"
-  spaced      | ""          | ". "       | "\n\n"
-  hanging     | "  "        | ". "       | "\n"
-  own_line    | ""          | ".\n"      | "\n\n"
-  italic      | "_"         | "._ "      | "\n\n"
-  italic_name | "_"         | "_. "      | "\n\n"
-}
+// Only their marks and spacing are used here, and not their capitals.
+type PeriodEdition = Edition where it is :crowded | :shaw | :hanging | :gutenberg | :italic | :ibsen
 
 test "whoever has an initial keeps their own speeches, however many they have" (
-  printer: Printer,
-  turns: List<(Courtier, Saying)>,
+  edition: PeriodEdition,
+  turns: List<(Courtier, Reply)>,
 ) {
   // One label like "Exe." shows the script's habit, and so does a name that comes twice.
   first = turns.first()?.0 else :exeter
-  all_turns = [(first, Saying.plain)] + turns
-  speeches = all_turns.map(((who, saying)) => {
-    "{printer.before}{who.title}{printer.after}{saying.written.replace("\n\n", printer.between)}"
+  all_turns = [(first, Reply.plain)] + turns
+  speeches = all_turns.map(((who, reply)) => {
+    "{edition.before}{who.title}{edition.after}{reply.written().replace("\n\n", edition.between)}"
   })
 
-  expect summary("K. Henry the Fifth\n\nACT I\n\n{speeches.join(printer.between)}")
-    == all_turns.map(((who, saying)) => "1 {who.title}: {saying.spoken}")
+  expect summary("K. Henry the Fifth\n\nACT I\n\n{speeches.join(edition.between)}")
+    == all_turns.map(((who, reply)) => "1 {who.title}: {reply.spoken()}")
 }
 
 test "an initial that's a label by itself anywhere is never part of a longer name" {
@@ -664,13 +637,13 @@ type Names = List<(Title, Surname)> where 1 <= it.size <= 2
 
 test "a speech belongs to all of the name before its colon" (
   is_spaced: Bool,
-  turns: List<(Names, Beside, Saying)>,
+  turns: List<(Names, Beside, Reply)>,
 ) {
   var speeches: List<Text> = ["ACT I", "ANN: Go."], expected: List<Text> = ["1 ANN: go"]
-  for (names, beside, saying) in turns {
+  for (names, beside, reply) in turns {
     name = names.map(((title, surname)) => "{title.written}{surname.written}").join(", ")
-    speeches.push("{name}{beside.written}: {saying.written}")
-    expected.push("1 {name}: {saying.spoken}")
+    speeches.push("{name}{beside.written}: {reply.written()}")
+    expected.push("1 {name}: {reply.spoken()}")
   }
 
   script = speeches.join("\n\n")
@@ -678,21 +651,21 @@ test "a speech belongs to all of the name before its colon" (
 }
 
 test "a dash begins a manner just where a comma would" (
-  style: Style,
-  turns: List<(Role, Manner, Saying)>,
+  edition: ColonEdition,
+  turns: List<(PlainRole, Manner, Reply)>,
 ) {
-  speeches = turns.map(((role, manner, saying)) => {
+  speeches = turns.map(((role, manner, reply)) => {
     // A manner may name Lady Grey, and if she spoke, a comma would make that a joint label.
     title = role.title.replace("Lady", "Mrs.")
-    name: Text = if style.has_capitals { title.upper_ascii() } else { title }
+    name = edition.spell(title)
 
     // Only a name in capitals does without a plain label.
-    plain = if style.has_capitals { "" } else { "{name}: Amen.{style.between}" }
+    plain = if edition.has_capitals { "" } else { "{name}: Amen.{edition.between}" }
     plain
-      + "{name}{written(manner).strip_prefix(",").map(rest => "~{rest}") else ""}: {saying.written}"
+      + "{name}{written(manner).strip_prefix(",").map(rest => "~{rest}") else ""}: {reply.written()}"
   })
 
-  script = "ACT I\n\n{speeches.join(style.between)}"
+  script = "ACT I\n\n{speeches.join(edition.between)}"
   expect summary(script.replace("~", each(" -", " –", "—", "--")))
     == summary(script.replace("~", ","))
 }
