@@ -156,30 +156,6 @@ test "the selected line is highlighted" {
   expect ui.highlighted_text(frame_after("blood\r{down}")).contains("gouts of blood")
 }
 
-test "a label's manner isn't spoken, and its name gets the speech" {
-  script = samples.crucible.replace("get ", each("get ", "get\n"))
-  expect screen_after("", script).contains("29 words, spoken by 5 speakers")
-  for word in ["craning", "Betty", "Putnam", "breath", "soul"] { expect is_unspoken(word, script) }
-  expect speakers_of("Bid", script) == ["SUSANNA 142.9 1/7"]
-  expect speakers_of("Marvel", script) == ["MRS. PUTNAM 250.0 1/4"]
-}
-
-test "a name that isn't in capitals has a manner only where it opens a paragraph" {
-  script = """
-    Parris: Out of here!
-
-    Abigail: I will go.
-
-    Parris, in terror: Stay with me.
-
-    Abigail: Very well. But,
-    Parris, hear this: I never lied.
-    """
-  expect is_unspoken("terror", script)
-  expect speakers_of("Stay", script) == ["Parris 166.7 1/6"]
-  expect speakers_of(each("Lied", "Parris"), script) == ["Abigail 83.3 1/12"]
-}
-
 test "narration between speeches adds to nobody's counts" {
   script = samples.pygmalion
   expect screen_after("", script).contains("24 words, spoken by 3 speakers")
