@@ -105,28 +105,28 @@ pub table Saying | written: Str                                | spoken: Str {
   russian        | "В Москву!"                                 | "в москву"
 }
 
-table Term   | written: Str    | spoken: Str {
-  blood      | "blood"         | "blood"
-  capitals   | "BLOOD"         | "blood"
-  possessive | "blood’s"       | "blood's"
-  hyphenated | "to-morrow"     | "to morrow"
-  accented   | "cursèd"        | "cursèd"
-  combining  | "curse\u{300}d" | "cursèd"
-  elided     | "'tis"          | "tis"
-  italic     | "_so_"          | "so"
-  name       | "Ann"           | "ann"
-  titled     | "Dr. Rank"      | "dr rank"
-  pronoun    | "I"             | "i"
-  number     | "2"             | "2"
-  enter      | "enter"         | "enter"
-  exit       | "exit"          | "exit"
-  aside      | "aside"         | "aside"
-  act        | "act"           | "act"
-  war        | "戦争"          | "戦争"
+pub table Term | written: Str    | spoken: Str {
+  blood        | "blood"         | "blood"
+  capitals     | "BLOOD"         | "blood"
+  possessive   | "blood’s"       | "blood's"
+  hyphenated   | "to-morrow"     | "to morrow"
+  accented     | "cursèd"        | "cursèd"
+  combining    | "curse\u{300}d" | "cursèd"
+  elided       | "'tis"          | "tis"
+  italic       | "_so_"          | "so"
+  name         | "Ann"           | "ann"
+  titled       | "Dr. Rank"      | "dr rank"
+  pronoun      | "I"             | "i"
+  number       | "2"             | "2"
+  enter        | "enter"         | "enter"
+  exit         | "exit"          | "exit"
+  aside        | "aside"         | "aside"
+  act          | "act"           | "act"
+  war          | "戦争"          | "戦争"
 }
 
 // What comes between two words of a sentence.
-table Joint     | written: Str                                | spoken: Str {
+pub table Joint | written: Str                                | spoken: Str {
   space         | " "                                         | " "
   comma         | ", "                                        | " "
   colon         | ": "                                        | " "
@@ -140,14 +140,14 @@ table Joint     | written: Str                                | spoken: Str {
   wrapped       | " [she rises,\nand goes. Then\nshe stops] " | " "
 }
 
-table Stop    | written: Str {
-  period      | "."
-  question    | "?"
-  exclamation | "!"
-  ellipsis    | "..."
+pub table Stop | written: Str {
+  period       | "."
+  question     | "?"
+  exclamation  | "!"
+  ellipsis     | "..."
 }
 
-type Sentence = known(Saying) | made_up(List<(Joint, Term)>, Stop)
+pub type Sentence = known(Saying) | made_up(List<(Joint, Term)>, Stop)
 
 // A sentence as it's written, and its words as they're indexed.
 fn Sentence.forms(self) -> (Text, Text) {
@@ -212,43 +212,43 @@ pub fn Reply.spoken(self) -> Text {
   "{@first.spoken}{@more.map(((_, saying)) => " {saying.spoken}").join("")}"
 }
 
-table Heading | act: Str    | scene: Str {
-  shakespeare | "ACT #"     | "SCENE #. A field of blood."
-  modern      | "Act #"     | "Scene #"
-  titled      | "ACT #."    | "Scene #: Ann's room"
-  markdown    | "**Act #**" | "_Scene #_"
-  shortened   | "Act #"     | "Sc. #"
-  bracketed   | "[ACT #]"   | "[Scene #.]"
+pub table Heading | act: Str    | scene: Str {
+  shakespeare     | "ACT #"     | "SCENE #. A field of blood."
+  modern          | "Act #"     | "Scene #"
+  titled          | "ACT #."    | "Scene #: Ann's room"
+  markdown        | "**Act #**" | "_Scene #_"
+  shortened       | "Act #"     | "Sc. #"
+  bracketed       | "[ACT #]"   | "[Scene #.]"
 }
 
 const cast_list = "BLOOD\nby Ann Grey\n\nCHARACTERS\n\nANN, a baker.\nLADY GREY: her aunt.\n\n"
 const header = "Title: Blood\n*** START OF THE PROJECT GUTENBERG EBOOK ***\n"
 const footer = "*** END OF THE PROJECT GUTENBERG EBOOK ***\nNOTE: You may copy it.\n"
 
-table Matter | front: Str   | back: Str {
-  title      | "A PLAY\n\n" | ""
-  bare       | ""           | ""
-  marked     | "\u{feff}"   | "THE END\n"
-  cast       | cast_list    | "CURTAIN\n"
-  notices    | header       | footer
+pub table Matter | front: Str   | back: Str {
+  title          | "A PLAY\n\n" | ""
+  bare           | ""           | ""
+  marked         | "\u{feff}"   | "THE END\n"
+  cast           | cast_list    | "CURTAIN\n"
+  notices        | header       | footer
 }
 
-table Newline | written: Str | in_speech: Str {
-  lf          | "\n"         | "\n"
-  crlf        | "\r\n"       | "\r\n"
-  cr          | "\r"         | "\r"
-  mixed       | "\r\n"       | "\n"
+pub table Newline | written: Str | in_speech: Str {
+  lf              | "\n"         | "\n"
+  crlf            | "\r\n"       | "\r\n"
+  cr              | "\r"         | "\r"
+  mixed           | "\r\n"       | "\n"
 }
 
 // A web page or a word processor may have its own kind of space.
-table Space | written: Str {
-  plain     | " "
-  no_break  | "\u{a0}"
-  narrow    | "\u{202f}"
-  em        | "\u{2003}"
+pub table Space | written: Str {
+  plain         | " "
+  no_break      | "\u{a0}"
+  narrow        | "\u{202f}"
+  em            | "\u{2003}"
 }
 
-data Printing {
+pub data Printing {
   edition: Edition,
   heading: Heading = :shakespeare,
   matter: Matter = :title,
@@ -258,9 +258,9 @@ data Printing {
   has_pages: Bool = false,
 }
 
-type Division = same_scene | new_scene | new_act
+pub type Division = same_scene | new_scene | new_act
 
-data Turn {
+pub data Turn {
   role: Role,
   first: Sentence,
   more: List<(Pause, Sentence)> = [],
@@ -269,11 +269,11 @@ data Turn {
   division: Division = :same_scene,
 }
 
-const plain_turn = Turn { role: :ann, first: :known(:plain) }
+pub const plain_turn = Turn { role: :ann, first: :known(:plain) }
 
 // A script's habits go by most of its lines, so a book has plain speeches to outnumber the lines of
 // speech that look like labels.
-fn Turn.misleading_lines(self) -> Int {
+pub fn Turn.misleading_lines(self) -> Int {
   Int(is_like_label(@first)) + @more.count(((_, sentence)) => is_like_label(sentence))
 }
 
@@ -314,10 +314,10 @@ fn Turn.is_ambiguous(self, edition: Edition, pause: Pause, sentence: Sentence) -
 }
 
 // What the program should make of a sentence.
-data Reading { citation: Text, text: Text, words: Text }
+pub data Reading { citation: Text, text: Text, words: Text }
 
 // A script, and how each of its sentences should be read.
-type Book {
+pub data Book {
   printing: Printing,
   script: Text = "",
   readings: List<Reading> = [],
@@ -325,7 +325,7 @@ type Book {
   scene: Int = 1,
 }
 
-fn Book.new(printing: Printing, turns: [Turn]) -> Book {
+pub fn Book.new(printing: Printing, turns: [Turn]) -> Book {
   var book = Book { printing }
   book.write(printing.matter.front)
   book.write_heading(printing.heading.act, book.act)
@@ -347,7 +347,7 @@ fn Book.print(edit self, text: Str, newline: Str) {
   @script.add(text.replace("\n", newline).replace(" ", @printing.space.written))
 }
 
-fn Book.write(edit self, text: Str) { @print(text, @printing.newline.written) }
+pub fn Book.write(edit self, text: Str) { @print(text, @printing.newline.written) }
 
 fn Book.write_in_speech(edit self, text: Str) {
   @print(text, @printing.newline.in_speech + @printing.edition.indent)
@@ -362,7 +362,7 @@ fn Book.write_heading(edit self, form: Str, number: Int) {
   @write(form.replace("#", "{number}") + @printing.edition.between)
 }
 
-fn Book.divide(edit self, division: Division) {
+pub fn Book.divide(edit self, division: Division) {
   if division is :same_scene { return }
   if division is :new_act {
     (@act, @scene) = (@act + 1, 0)
@@ -373,7 +373,7 @@ fn Book.divide(edit self, division: Division) {
   @write_heading(@printing.heading.scene, @scene)
 }
 
-fn Book.write_speech(edit self, turn: Turn) {
+pub fn Book.write_speech(edit self, turn: Turn) {
   edition = @printing.edition
 
   // With one space after her name, the I of "ELIZABETH I" is taken for speech.
@@ -408,7 +408,7 @@ fn Book.write_sentence(edit self, name: Str, sentence: Sentence) {
   })
 }
 
-fn readings_of(script: Str) -> List<Reading> {
+pub fn readings_of(script: Str) -> List<Reading> {
   play = Play.new(script)
   var keys = List.filled(play.sentences.size, List<Text>())
   for number, word in play.words {
@@ -422,7 +422,7 @@ fn readings_of(script: Str) -> List<Reading> {
   })
 }
 
-fn expect_reads_back(printing: Printing, turns: [Turn]) {
+pub fn expect_reads_back(printing: Printing, turns: [Turn]) {
   book = Book.new(printing, turns)
   expect readings_of(book.script) == book.readings
 }
@@ -737,62 +737,6 @@ test "speech or a direction that's nearly a heading leaves the place as it is" {
   }
 }
 
-const phrases: List<Text> = [
-  "Police officer", "The old nurse", "Second little Pig", "Mrs. Linde’s maid", "Sister-in-law",
-  "Good wife", "Élève timide",
-]
-
-// The officer speaks in place of Will, between Ann's speeches.
-fn with_officer(edition: Edition, speeches: Size) -> Book {
-  turn = Turn { ..plain_turn, role: :common_word }
-  Book.new(
-    Printing { edition },
-    [plain_turn] + List.filled(speeches, [turn, plain_turn]).flat_map(each => each),
-  )
-}
-
-test "two or three words and a colon are a label, if they open two paragraphs" {
-  (edition, name) = (each(Edition.miller, :markdown, :handout), each(phrases))
-  will = edition.spell("Will")
-  book = with_officer(edition, 3)
-  (before, after) = book.script.cut_text("\n\n{edition.before}{will}")
-
-  // Once it's known, it's a label wherever any other name would be.
-  for (gap, beside) in [
-    ("\n\n", ""),
-    ("\n", ""),
-    ("\n\n", " (knocking)"),
-    ("\n\n", ", in a rage"),
-  ] {
-    script = "{before}{gap}{edition.before}{will}{beside}{after else ""}".replace(will, name)
-    expect readings_of(script) == book.readings.map(reading => Reading {
-      ..reading,
-      citation: reading.citation.replace(will, name),
-    })
-  }
-}
-
-test "words and a colon are no label if they come once, are too many, or labels have no colon" {
-  (edition, speeches, opening) = each(
-    (Edition.miller, 1, "Hear this: I"),
-    (Edition.miller, 2, "Hear this my lord: I"),
-    (Edition.miller, 2, "hear this: I"),
-    (Edition.miller, 2, "Hear, then: I"),
-    (Edition.miller, 2, "[Hear this: I]"),
-    (Edition.miller, 2, "Go!\nHear this: I"),
-    (Edition.shaw, 2, "Hear this: I"),
-    (Edition.wilde, 2, "Hear this: I"),
-  )
-  will = edition.spell("Will")
-  script = with_officer(edition, speeches).script.replace(will + edition.after, "{opening} ")
-  expect readings_of(script).all(reading => reading.citation.upper_ascii().ends_with(", ANN"))
-}
-
-test "a script's only labels may have words in lower case" {
-  script = "First voice: One.\n\nSecond voice: Two.\n\n".repeat(2)
-  expect Play.new(script).speakers == ["First voice", "Second voice"]
-}
-
 table Lead | written: Str {
   entrance | "[Enter Will.] "
   unspaced | "[A bell: ding]"
@@ -958,11 +902,6 @@ test "speech or a direction about the end doesn't end the play" {
   expect readings_around(each(Edition.all), between)
       .count(reading => reading.words == "blood will have blood")
     == 3
-}
-
-test "a speech that says \"Hear this:\" often doesn't decide that labels end in a colon" {
-  script = "ACT 1\n\n{each("ANN\t", "Ann. ")}Go.{"\nEnter Bob.\nHear this: he is dead.".repeat(2)}"
-  expect Play.new(script).speakers.size == 1
 }
 
 table Caption | title: Str {

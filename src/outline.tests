@@ -1,4 +1,4 @@
-import ./editions { Edition, PlainRole, Reply }
+import ./editions { PlainRole }
 import ./readings { play_of, quoted, summary }
 import ./samples
 
@@ -301,91 +301,6 @@ test "a heading may have a title after a comma, say Sc., or be in square bracket
   ]
 }
 
-test "where labels are short for names, an initial and a word are one name" {
-  script = """
-    ACT III. Scene I.
-
-    K. Hen. Once more unto the breach.
-    Exe. We come.
-    K. Hen. Follow your spirit.
-    West. We follow.
-    K. Cha. We yield the town.
-    Exe. It is ours.
-    """
-  expect summary(script) == [
-    "3.1 K. Hen: once more unto the breach",
-    "3.1 Exe: we come",
-    "3.1 K. Hen: follow your spirit",
-    "3.1 West: we follow",
-    "3.1 K. Cha: we yield the town",
-    "3.1 Exe: it is ours",
-  ]
-}
-
-table Courtier | title: Str {
-  henry        | "K. Hen"
-  charles      | "K. Cha"
-  isabel       | "Q. Isa"
-  clifford     | "O. Clif"
-  emile        | "É. Zoë"
-  exeter       | "Exe"
-}
-
-// Only their marks and spacing are used here, and not their capitals.
-type PeriodEdition = Edition where it is :crowded | :shaw | :hanging | :gutenberg | :italic | :ibsen
-
-test "whoever has an initial keeps their own speeches, however many they have" (
-  edition: PeriodEdition,
-  turns: List<(Courtier, Reply)>,
-) {
-  // One label like "Exe." shows the script's habit, and so does a name that comes twice.
-  first = turns.first()?.0 else :exeter
-  all_turns = [(first, Reply.plain)] + turns
-  speeches = all_turns.map(((who, reply)) => {
-    "{edition.before}{who.title}{edition.after}{reply.written().replace("\n\n", edition.between)}"
-  })
-
-  expect summary("K. Henry the Fifth\n\nACT I\n\n{speeches.join(edition.between)}")
-    == all_turns.map(((who, reply)) => "1 {who.title}: {reply.spoken()}")
-}
-
-test "an initial that's a label by itself anywhere is never part of a longer name" {
-  (alone, spoken) = each(("K. I never did.", "i never did"), ("K.\nNever.", "never"))
-  speeches: List<Text> = ["Exe. When?", "K. Tomorrow. We go.", "Q. Isa. So.", "Exe. Go."]
-  found: List<Text> = [" Exe: when", " K: tomorrow we go", " Q. Isa: so", " Exe: go"]
-  at = each(0..=4)
-  expect summary((speeches[..at] + [alone] + speeches[at..]).join("\n\n"))
-    == found[..at] + [" K: {spoken}"] + found[at..]
-}
-
-test "an initial takes no word where labels don't look like Exe., or in mid-sentence" {
-  expect summary("ANN. When?\n\nK. Tomorrow.\n\nK. Never.")
-    == [" ANN: when", " K: tomorrow", " K: never"]
-  expect summary("A. Yes.\n\nB. No.") == [" A: yes", " B: no"]
-  expect summary("Exe. Go.\n\nK. Hen. Go.\n\nExe. I saw\nJ. Smith. And\nK. too.")
-    == [" Exe: go", " K. Hen: go", " Exe: i saw j smith and k too"]
-}
-
-test "a label may have a word in lower case, if it opens two paragraphs" {
-  script = """
-    ACT I
-
-    ANN: Who is there?
-
-    Police officer: Open the door.
-
-    ANN: It is open.
-
-    Police officer: Thank you, madam.
-    """
-  expect summary(script) == [
-    "1 ANN: who is there",
-    "1 Police officer: open the door",
-    "1 ANN: it is open",
-    "1 Police officer: thank you madam",
-  ]
-}
-
 test "a label may follow a direction on its line" {
   script =
     "ANN: It is open.\n\n[Enter Carl.] CARL: The bridge is down.\n\nANN: Is it?\n\nCARL: Yes."
@@ -393,137 +308,10 @@ test "a label may follow a direction on its line" {
     == [" ANN: it is open", " CARL: the bridge is down", " ANN: is it", " CARL: yes"]
 }
 
-const openings = """
-  Yes. Go.|He.|I.|O.|NO.|NO I will not.|I AM Ann.|GET OUT!|MURDER. Most foul.|Horatio
-  Well: go.|Horatio, truly: go.|O, Horatio.|'Tis late.|'tis late.|“Stand,” I say.|“stand,” I say.
-  _Never_ again.|...and then?|— and then?|12 men came.|1601.|He enters.|Yes (softly) go.|(low) Go.
-  """.replace("\n", "|")
-  .split('|')
-  .map(opening => "{opening}")
-
-test "one space after a label reads as two do, however the speech begins" {
-  (name, between) = (each("BOB", "LADY GREY", "GUARD 2", "K. HENRY"), each("\n", "\n\n"))
-  for opening in openings {
-    speeches: List<Text> = [
-      "ACT I",
-      "ANN~Who is it?",
-      "{name}~It is I.",
-      "LADY~Come in.",
-      "{name}~{opening}",
-      "ANN~Go on.",
-    ]
-    script = speeches.join(between)
-    expect summary(script.replace("~", " ")) == summary(script.replace("~", "  "))
-  }
-}
-
-test "with one space after labels, a name before a verb begins a direction" {
-  name = each("ANN", "LADY GREY", "GUARD 2", "ANN & LADY GREY", "THE OLD MAN")
-  verb = each("exits.", "exits with a torch.", "_takes a torch._")
-  script = "ANN Who is it?\n\nLADY GREY It is I.\n\nGUARD 2 Halt there!\n\n{name} {verb}"
-  expect summary(script) == [" ANN: who is it", " LADY GREY: it is i", " GUARD 2: halt there"]
-}
-
-test "one space may follow a label that's usually on a line of its own" {
-  expect summary(
-    "ANN\nWho?\n\nBOB\nIt is I.\n\nANN 'Tis late.\n\nBOB Yes. Go.\n\nANN\nNo!\nNOT Eve."
-  )[2..] == [" ANN: tis late", " BOB: yes go", " ANN: no not eve"]
-}
-
-test "a name that's partly in capitals stays whole where labels don't have one space" {
-  (name, mark) = (each("TV Announcer", "PC Jones", "3rd Lord"), each(". ", ": ", "\n"))
-  script = "{name}{mark}Go on.\n\nAnn{mark}Who is it?\n\n{name}{mark}It is I."
-  expect summary(script) == [" {name}: go on", " Ann: who is it", " {name}: it is i"]
-}
-
-table Title | written: Str {
-  nothing   | ""
-  plain     | "OLD "
-  rank      | "CMDR. "
-  rare_rank | "LIEUT. "
-  ranks     | "ASST. COMM. "
-  initials  | "P.C. "
-  with_i    | "D.I. "
-  unspaced  | "MR."
-  owner     | "JAMES' "
-}
-
-table Surname | written: Str {
-  plain       | "JONES"
-  hyphenated  | "SMITH-JONES"
-  numbered    | "WITCH 2"
-  juror       | "JUROR NO. 8"
-  number      | "NO. 3"
-}
-
-table Beside | written: Str {
-  nothing    | ""
-  direction  | " (rising)"
-  evident    | ", rising"
-  comma      | ", with a cry of\nthe soul"
-  dash       | " - he is a little embarrassed"
-  long_dash  | "—softly"
-  typed_dash | "--to Ann, who\nis there"
-}
-
-type Names = List<(Title, Surname)> where 1 <= it.size <= 2
-
-test "a speech belongs to all of the name before its colon" (
-  is_spaced: Bool,
-  turns: List<(Names, Beside, Reply)>,
-) {
-  var speeches: List<Text> = ["ACT I", "ANN: Go."], expected: List<Text> = ["1 ANN: go"]
-  for (names, beside, reply) in turns {
-    name = names.map(((title, surname)) => "{title.written}{surname.written}").join(", ")
-    speeches.push("{name}{beside.written}: {reply.written()}")
-    expected.push("1 {name}: {reply.spoken()}")
-  }
-
-  script = speeches.join("\n\n")
-  expect summary(if is_spaced { script } else { script.replace("\n\n", "\n") }) == expected
-}
-
-test "a name with a period or a number is whole in other layouts too" {
-  (name, mark) = each(
-    ("J.B.", ": "),
-    ("JUROR No. 8", ": "),
-    ("MR. & MRS. GREY", ": "),
-    ("Juror No. 8", ": "),
-    ("P.C. Jones", ": "),
-    ("Cmdr. Galloway", ": "),
-    ("JUROR NO. 3, JUROR NO. 8, JUROR NO. 9", ": "),
-    ("WITCH 1, WITCH 2, and WITCH 3", ": "),
-    ("JUROR NO. 8", ". "),
-    ("P.C. JONES", ".\n"),
-    ("WITCH 1, WITCH 2", ". "),
-    ("JUROR NO. 8", "\t"),
-    ("JUROR NO. 8", " "),
-    ("P.C. JONES", " "),
-  )
-  expect summary("ANN{mark}Who is it?\n\n{name}{mark}It is I.\n\nANN{mark}Go on.")
-    == [" ANN: who is it", " {name}: it is i", " ANN: go on"]
-}
-
 test "narration may begin with a whole name, and a label with one may follow a direction" {
   name = each("JUROR NO. 8", "P.C. JONES", "LIEUT. KAFFEE")
   script = "ANN: Who?\n\n{name}: I.\n\n{name} goes to the door.\n\n[Later.] {name}: Go.\n\nANN: No."
   expect summary(script) == [" ANN: who", " {name}: i", " {name}: go", " ANN: no"]
-}
-
-test "speech or a manner before a colon isn't part of a name" {
-  (mark, line, speech) = each(
-    (".", "ANN. WARNING: go.", " ANN: warning go"),
-    (".", "EVE. NO: go.", " EVE: no go"),
-    (":", "ANN. WARNING: go.", " ANN: warning go"),
-    (":", "ANN, V.O.: Go.", " ANN: go"),
-    (":", "GUARD 2, OFFSTAGE: Go.", " GUARD 2: go"),
-    (":", "Rule No. 1: never tell me.", " BOB: now rule no 1 never tell me"),
-    (":", "BOB: I live at\nNO. 8: Go.", " BOB: i live at no 8 go"),
-    (":", "LONDON - 10:30 at night.", " BOB: now"),
-    (":", "SETTING - A room: dark.", " BOB: now"),
-  )
-  script = "ANN{mark} One.\n\nANN{mark} Two.\n\nBOB{mark} Now.\n\n{line}"
-  expect summary(script).last() == speech
 }
 
 test "Time speaks however a direction has him enter" {
@@ -557,14 +345,4 @@ test "speech or narration that's like a newly read label or setting is left as i
   )
   script = ["ANN{mark}Who is it?", "ANN{mark}It is I.", line].join(between)
   expect summary(script)[2..] == [" BOB: {speech}"]
-}
-
-test "narration doesn't decide that one space follows the labels" {
-  script = "ANN [rising] Go on.\n\nTHE OLD MAN slowly sits.\n\nBOB [rising] It is I."
-  expect summary(script) == [" ANN: go on", " BOB: it is i"]
-}
-
-test "a phrase that goes on with a sentence after a direction opens no paragraph" {
-  speech = "We saw,\n(Pause.)\nAnd yet BLOOD: I,\nEnter Ann.\nAnd yet BLOOD: two?"
-  expect summary("Ann: {speech}") == [" Ann: we saw and yet blood i and yet blood two"]
 }

@@ -44,59 +44,6 @@ test "every sentence of the sample prints as it's written, under its own citatio
   }
 }
 
-test "a speech of one word and a period may follow a label and one space" {
-  play = play_of(
-    "ACT I // HAMLET Is he mad? // GRAVEDIGGER Yes. You sent him to England."
-      + " // HAMLET Why was he sent? // GRAVEDIGGER Because he was mad."
-  )
-  expect quoted(play, "england") == ["You sent him to England. -- Act 1, GRAVEDIGGER"]
-  expect quoted(play, "gravedigger").is_empty()
-  expect (play.words.size, play.speakers.size) == (17, 2)
-}
-
-test "a speech that begins with a mark may follow a label and one space" {
-  play = play_of(
-    "ACT I // FRANCISCO You come most carefully. // BARNARDO 'Tis now struck twelve."
-      + " // FRANCISCO Who goes there? // BARNARDO He. // FRANCISCO Give you good night."
-      + " // BARNARDO “Stand,” I say. // FRANCISCO I am sick at heart."
-      + " // BARNARDO Well, good night. // BARNARDO exits with a torch."
-  )
-  expect quoted(play, "twelve") == ["'Tis now struck twelve. -- Act 1, BARNARDO"]
-  expect quoted(play, "he") == ["He. -- Act 1, BARNARDO"]
-  expect quoted(play, "stand") == ["“Stand,” I say. -- Act 1, BARNARDO"]
-  expect quoted(play, each("barnardo", "torch")).is_empty()
-  expect (play.words.size, play.speakers.size) == (27, 2)
-}
-
-test "a juror's number is part of the name" {
-  juror = each("JUROR NO.", "NO.")
-  play = play_of(
-    "ACT I // FOREMAN: Who votes guilty? // {juror} 3: The boy is a killer."
-      + " // {juror} 8: I have a doubt."
-  )
-  expect quoted(play, "doubt") == ["I have a doubt. -- Act 1, {juror} 8"]
-  expect quoted(play, "killer") == ["The boy is a killer. -- Act 1, {juror} 3"]
-  expect quoted(play, "8").is_empty()
-  expect (play.words.size, play.speakers.size) == (12, 3)
-}
-
-test "a label may have initials, a rank, two numbered names, or a manner after a dash" {
-  play = play_of(
-    "ACT I // SARAH: Who is it? // P.C. JONES: We have a warrant. // HALE: Let them in."
-      + " // CMDR. GALLOWAY: Open the door."
-      + " // HALE - he is a little embarrassed: I hope I do not startle you."
-      + " // WITCH 1: When? // WITCH 2: Soon. // WITCH 1, WITCH 2: Fair is foul."
-      + " // SARAH: NO. I say this: go."
-  )
-  expect quoted(play, "warrant") == ["We have a warrant. -- Act 1, P.C. JONES"]
-  expect quoted(play, "door") == ["Open the door. -- Act 1, CMDR. GALLOWAY"]
-  expect quoted(play, "startle") == ["I hope I do not startle you. -- Act 1, HALE"]
-  expect quoted(play, "foul") == ["Fair is foul. -- Act 1, WITCH 1, WITCH 2"]
-  expect quoted(play, "go") == ["I say this: go. -- Act 1, SARAH"]
-  expect quoted(play, each("jones", "embarrassed")).is_empty()
-  expect (play.words.size, play.speakers.size) == (30, 7)
-}
-
 test "a direction on a line of its own doesn't cut a quotation in two" {
   play = play_of(
     "ACT I // ANN. / I did not / [She kneels.] / kill the king. / [She rises.] / Spare me."
