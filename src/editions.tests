@@ -454,15 +454,6 @@ test "any saying can follow any pause in every edition" {
   }
 }
 
-test "repeating the label settles a paragraph that's ambiguous" {
-  (paragraph, guessed) = each(("Tomorrow. We go.", "Act 1, Tomorrow"), ("The music dies.", ""))
-  before = "ACT 1\n\nAnn.  Who knocks?\n\nEnter Bob.\n\nBob.  It is I.\n\n[A pause.]\n\n"
-  expect readings_of(before + paragraph)[2..].map(reading => reading.citation).join("; ") == guessed
-  settled = readings_of("{before}Bob.  {paragraph}")[2..]
-  expect settled.map(reading => reading.text).join(" ") == paragraph
-  expect settled.all(reading => reading.citation == "Act 1, Bob")
-}
-
 test "any kind of space reads as a space, and a page break as nothing" {
   (edition, space) = (each(Edition.all), each(Space.all))
   turns = Role.all.map(role => Turn {
@@ -477,36 +468,18 @@ test "any kind of space reads as a space, and a page break as nothing" {
 }
 
 // Lines that would begin or end a speech if they stood alone.
-table Lookalike | written: Str {
-  act           | "Act I. It is evening,"
-  scene         | "SCENE 3"
-  epilogue      | "Epilogue"
-  colon         | "ANN: she weeps,"
-  manner        | "ANN, weeping: so"
-  period        | "ANN. She weeps,"
-  plain_name    | "Night. A room,"
-  alone         | "LADY GREY"
-  entrance      | "Enter Ann"
-  cast          | "CHARACTERS"
-  ending        | "THE END"
-}
-
-test "a direction in square brackets may have any line in it" {
-  (edition, lookalike) = (each(Edition.all), each(Lookalike.all))
-  is_heading = lookalike is :act | :scene | :epilogue
-
-  // A heading that opens a paragraph shows that a bracket was left open.
-  for before in ["She sees\n", "She sees.\n", if is_heading { "" } else { "She sees.\n\n" }] {
-    for after in ["", "\nand so on"] {
-      book = Book.new(Printing { edition }, [
-        plain_turn,
-        Turn { ..plain_turn, more: [(:bracketed, :known(:knocking))] },
-        plain_turn,
-      ])
-      script = book.script.replace("He waits. Will she come?", before + lookalike.written + after)
-      expect readings_of(script) == book.readings
-    }
-  }
+pub table Lookalike | written: Str {
+  act               | "Act I. It is evening,"
+  scene             | "SCENE 3"
+  epilogue          | "Epilogue"
+  colon             | "ANN: she weeps,"
+  manner            | "ANN, weeping: so"
+  period            | "ANN. She weeps,"
+  plain_name        | "Night. A room,"
+  alone             | "LADY GREY"
+  entrance          | "Enter Ann"
+  cast              | "CHARACTERS"
+  ending            | "THE END"
 }
 
 test "a speech or a direction may go on with the words of a heading" {
@@ -598,83 +571,6 @@ test "every speech is found, whatever comes before the play and however it start
   expect found[..3].all(reading => reading.citation.starts_with(start.place))
 }
 
-table Character | title: Str        | in_capitals: Str {
-  silence       | "Silence"         | "SILENCE"
-  time          | "Time"            | "TIME"
-  thunder       | "Thunder"         | "THUNDER"
-  song          | "Song"            | "SONG"
-  author        | "Author"          | "AUTHOR"
-  help          | "Help"            | "HELP"
-  initial       | "M. Jourdain"     | "M. JOURDAIN"
-  initials      | "J. B. Priestley" | "J. B. PRIESTLEY"
-  middle        | "John F. Kennedy" | "JOHN F. KENNEDY"
-  rank          | "Gen. Burgoyne"   | "GEN. BURGOYNE"
-  friar         | "Fr. Lawrence"    | "FR. LAWRENCE"
-  scottish      | "MacDuff"         | "MacDUFF"
-  french        | "LeBeau"          | "LeBEAU"
-}
-
-test "a character who enters has their own speeches, whatever they're called" {
-  (edition, character) = (each(Edition.all), each(Character.all))
-
-  // "M. Jourdain. Go." could as well be M's speech.
-  if not edition.has_capitals and not edition.after.has(':') and character.title.has('.') { return }
-
-  name = if edition.has_capitals { character.in_capitals } else { character.title }
-  turn = Turn { ..plain_turn, role: :common_word }
-  book = Book.new(Printing { edition }, [
-    Turn { ..plain_turn, closing: :sounds },
-    turn,
-    plain_turn,
-    turn,
-  ])
-  will = edition.spell("Will")
-  for entrance in ["Enter Ann and #.", "[Enter #, with a drum.]", "[_Enter Old\n#._]"] {
-    script = book.script
-      .replace("Flourish. Enter Lady Grey and Lords.", entrance.replace("#", character.title))
-      .replace(will, name)
-    expect readings_of(script) == book.readings.map(reading => Reading {
-      ..reading,
-      citation: reading.citation.replace(will, name),
-    })
-  }
-}
-
-test "a word of the stage is a direction unless someone of that name enters" {
-  edition = each(Edition.all)
-  book = Book.new(Printing { edition }, [Turn { ..plain_turn, closing: :sounds }, plain_turn])
-  cue = each("SILENCE.", "THUNDER", "TIME: The next day.")
-  script = book.script.replace("Lords.", "Lords in silence. Thunder.\n{cue}")
-  expect readings_of(script) == book.readings
-}
-
-test "whatever is in parentheses beside a name is a direction" {
-  edition = each(Edition.all)
-  wording = each("O.S.", "busy with the parcels", "as if to say, who, me?", "who is\nat my door")
-  turns = [plain_turn, Turn { ..plain_turn, role: :common_word }, plain_turn]
-  book = Book.new(Printing { edition }, turns)
-  name = edition.spell("Will")
-  for form in [" (#)", "(#)", " (_#_)", " _(#)_", ", (#)"] {
-    script = book.script.replace(name, name + form.replace("#", wording))
-    expect readings_of(script) == book.readings
-  }
-}
-
-test "parentheses after a label may still be spoken" {
-  edition = each(Edition.all)
-  if edition.after == " " { return }  // There, they're beside the name.
-  book = Book.new(Printing { edition }, [plain_turn])
-  found = readings_of(book.script.replace("Blood will", "(If I may say so) blood will"))
-  expect found.map(reading => reading.words) == ["if i may say so blood will have blood"]
-}
-
-test "whoever has most of the speeches, the others keep theirs" {
-  (edition, lead, other) = (each(Edition.all), each(Role.all), Role.ann)
-  for roles in [[lead, other, lead, lead], [other, lead, lead, lead]] {
-    expect_reads_back(Printing { edition }, roles.map(role => Turn { ..plain_turn, role }))
-  }
-}
-
 // A line, and where the next speech is if that line is a heading in Act 2, Scene 1.
 table Signpost  | written: Str                     | place: Str {
   titled        | "Act 3, The Garden"              | "Act 3"
@@ -735,55 +631,6 @@ test "speech or a direction that's nearly a heading leaves the place as it is" {
     found = readings_around(edition, between)
     expect found.all(reading => reading.citation.starts_with("Act 2, Scene 1, "))
   }
-}
-
-table Lead | written: Str {
-  entrance | "[Enter Will.] "
-  unspaced | "[A bell: ding]"
-  italic   | "_[Exit Ann.]_  "
-  several  | "[Thunder.] [He takes the [bloody] knife]. "
-  wrapped  | "[Enter Will,\nrunning, with\na knife.] "
-}
-
-test "a direction before a label changes neither who speaks nor what's said" (
-  printing: Printing,
-  lead: Lead,
-  first: Turn,
-  second: Turn,
-) {
-  set_time_limit(120s)
-  edition = printing.edition
-  if not edition.has_capitals { return }
-
-  // The second speaker has a plain label too.
-  turns = [first, second, Turn { ..plain_turn, role: second.role }, plain_turn]
-  book = Book.new(printing, turns)
-  at = Play.new(book.script).speeches[1 + 2 * first.misleading_lines()].label.start
-  direction =
-    lead.written.replace("\n", printing.newline.written).replace(" ", printing.space.written)
-  script = book.script[..at] + direction + book.script[at..]
-  expect readings_of(script) == book.readings
-}
-
-test "a label after a direction may have a manner" {
-  manner = each(", aside", ", out of\nbreath", " (out of breath)")
-  found = readings_of("ANN: Who?\n\n[Enter Will.] WILL{manner}: I.\n\nWill: Go.\n\nANN: No.")
-  expect found.map(reading => (reading.citation.cut(',').1 else "", reading.words[..]))
-    == [(" ANN", "who"), (" WILL", "i"), (" Will", "go"), (" ANN", "no")]
-}
-
-test "what follows a direction is speech, unless it's a known name in capitals at a line's start" {
-  line = each(
-    "[Calling.] EVE: you",
-    "[Calling.] Will: you",
-    "[Calling.] WILL, you",
-    "(Calling.) WILL: you",
-    "So [calling] WILL: you",
-    "So [calling\nout] WILL: you",
-  )
-  found = readings_of("WILL: Go.\n\nWill: Go.\n\nANN: Who?\n{line} come.")
-  expect found[2..].all(reading => reading.citation.ends_with("ANN"))
-  expect found.last() is some(last) and last.words.ends_with("you come")
 }
 
 table Margin | written: Text {

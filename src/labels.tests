@@ -1,3 +1,6 @@
+import ./editions { Book, Edition, Printing, Turn, plain_turn, readings_of }
+import ./readings { summary }
+
 // The name in a line's label, and what's left of the line.
 fn split_label(line: Str) -> (Text, Text)? {
   candidate = try parse(line)
@@ -42,4 +45,31 @@ test "one space is enough after a name in capitals" {
 test "a label may have a role or a manner in lower case" {
   expect split_label("Old man: Hm.") == ("Old man", "Hm.")
   expect split_label("NURSE, calling: Juliet!") == ("NURSE", "Juliet!")
+}
+
+test "a direction in a label isn't spoken" {
+  expect summary("ANN (O.S.): Go.") == [" ANN: go"]
+  script = "_Nora (busy opening some parcels)_. Yes.\n\n_Helmer_ _(calls out)_. Is that my lark?"
+  expect summary("_Nora_. Go.\n\n{script}")
+    == [" Nora: go", " Nora: yes", " Helmer: is that my lark"]
+}
+
+test "whatever is in parentheses beside a name is a direction" {
+  edition = each(Edition.all)
+  wording = each("O.S.", "busy with the parcels", "as if to say, who, me?", "who is\nat my door")
+  turns = [plain_turn, Turn { ..plain_turn, role: :common_word }, plain_turn]
+  book = Book.new(Printing { edition }, turns)
+  name = edition.spell("Will")
+  for form in [" (#)", "(#)", " (_#_)", " _(#)_", ", (#)"] {
+    script = book.script.replace(name, name + form.replace("#", wording))
+    expect readings_of(script) == book.readings
+  }
+}
+
+test "parentheses after a label may still be spoken" {
+  edition = each(Edition.all)
+  if edition.after == " " { return }  // There, they're beside the name.
+  book = Book.new(Printing { edition }, [plain_turn])
+  found = readings_of(book.script.replace("Blood will", "(If I may say so) blood will"))
+  expect found.map(reading => reading.words) == ["if i may say so blood will have blood"]
 }

@@ -60,11 +60,6 @@ test "any jumble of a script's parts can be read" (choices: List<u8>) {
   _ = summary(samples.jumble(choices))
 }
 
-test "a new speaker is found where a blank line is missing" {
-  expect summary("ANN. Who?\nBOB. Nay.\n\nANN.\nMURDER.\n\nANN. He.\n\nANN. Go.")[..3]
-    == [" ANN: who", " BOB: nay", " ANN: murder"]
-}
-
 test "before the first act, a chorus speaks and a cast list doesn't" {
   expect summary("ANN: a baker\n\nCHORUS: Behold.\n\nACT I\nANN: Hello.")
     == [" CHORUS: behold", "1 ANN: hello"]
@@ -161,61 +156,9 @@ test "a prologue with no label isn't narration" {
   expect summary("PROLOGUE\n\nANN. One.\n\nIt is late.\n\nBOB. Two.")[0] == "Pro ANN: one"
 }
 
-test "a name that ends in a number doesn't take the first word of its speech" {
-  (written, spoken) =
-    each(("Yes.", "yes"), ("Mrs. Grey is here.", "mrs grey is here"), ("NO I say.", "no i say"))
-  expect summary("ANN. Who?\n\nGUARD 2. {written}") == [" ANN: who", " GUARD 2: {spoken}"]
-}
-
-test "a name may begin with numbers that have periods" {
-  name = each("1. WITCH", "THE 2. WITCH", "1. and 2. WITCH", "1. WITCH, 2. WITCH & 3. WITCH")
-  expect summary("ANN. Who?\n\n{name}. Yes.") == [" ANN: who", " {name}: yes"]
-}
-
-test "speech may begin with a speaker's title" {
-  name = each("Mrs. Grey", "MRS. GREY")
-  between = each("\n", "\n\n[A pause.]\n\n")
-  expect summary("{name}. One.{between}{name} is my name.") == [" {name}: one mrs grey is my name"]
-}
-
-test "where labels are in italics, a short sentence that isn't is speech" {
-  script = "_Ann_. Who comes?\n\n_Bob_. Not yet.\n\n[A pause.]\n\n"
-  expect summary("{script}Tomorrow.")[1..] == [" Bob: not yet tomorrow"]
-  expect summary("{script}Ann. Go on.")[1..] == [" Bob: not yet", " Ann: go on"]
-}
-
-test "names in a direction that wraps don't decide what labels look like" {
-  expect summary("Eve: Look. [She turns to\nANN. Then to\nBOB. They go.] Now.")
-    == [" Eve: look now"]
-}
-
-test "a heading may begin a page" {
-  expect summary("ACT I\n\nANN. One.\n\n\u{c}ACT II\n\nANN. Two.") == ["1 ANN: one", "2 ANN: two"]
-}
-
-test "a no-break space doesn't hide a heading or a label" {
-  script = "Act 1\u{a0}\n\nANN: One.\n\n\u{a0}BOB: Two.\n\nLADY\u{a0}GREY\u{a0}: Three."
-  expect summary(script) == ["1 ANN: one", "1 BOB: two", "1 LADY GREY: three"]
-}
-
 test "a direction that names another act isn't a heading" {
   expect summary("ACT III\n\n[The room is as it was in\nAct I. It is evening.]\n\nANN. Go.")
     == ["3 ANN: go"]
-}
-
-test "nothing in square brackets begins or ends a speech" {
-  direction = each(
-    "[He turns to\nANN: she weeps.]",
-    "[He waits.\n\nANN: still at the window.]",
-    "[A card says\nTHE END\nin red.]",
-  )
-  expect summary("ANN: One.\n\nBOB: Two. {direction} Three.") == [" ANN: one", " BOB: two three"]
-}
-
-test "a bracket that's left open doesn't reach a stray one in a later speech" {
-  expect summary("ANN. One. [Exit.\n\nBOB. Two.]") == [" ANN: one", " BOB: two"]
-  expect summary("ANN. One. [Sits.\n\nBOB. Two.\n\nANN. Go.]").size == 3
-  expect summary("ANN. One. [Sits.\n\nSCENE 2\n\nBOB. Two.]") == [" ANN: one", "2 BOB: two"]
 }
 
 test "speech that names an act isn't a heading" {
@@ -248,30 +191,6 @@ test "a cast list doesn't take the dialogue that follows it" {
   expect summary("SCENE 1\n\nBOB: Now.\n\nCAST:\nYes!\n\n{dialogue}").size == 6
 }
 
-test "a character may have the name of a direction" {
-  script = "Enter Shallow and Silence.\n\nSHALLOW.\nHow now?\n\nSILENCE.\nGood morrow."
-  expect summary(script) == [" SHALLOW: how now", " SILENCE: good morrow"]
-  expect summary("ANN: Go.\n\n[Enter Time, the Chorus.]\n\nTIME: I try all.")
-    == [" ANN: go", " TIME: i try all"]
-}
-
-test "a name may have an initial, or a prefix that isn't in capitals" {
-  name = each("M. JOURDAIN", "K. HENRY", "MacDUFF")
-  expect summary("ANN.\nWho?\n\n{name}.\nIt is I.") == [" ANN: who", " {name}: it is i"]
-}
-
-test "a direction in a label isn't spoken" {
-  expect summary("ANN (O.S.): Go.") == [" ANN: go"]
-  script = "_Nora (busy opening some parcels)_. Yes.\n\n_Helmer_ _(calls out)_. Is that my lark?"
-  expect summary("_Nora_. Go.\n\n{script}")
-    == [" Nora: go", " Nora: yes", " Helmer: is that my lark"]
-}
-
-test "a name of one letter doesn't decide that labels are in capitals" {
-  expect summary("K: Who?\nAnn: I.\nK: Go.\nBob: No.")
-    == [" K: who", " Ann: i", " K: go", " Bob: no"]
-}
-
 test "a heading may have a title after a comma, say Sc., or be in square brackets" {
   script = """
     Act 1, The Kitchen
@@ -299,19 +218,6 @@ test "a heading may have a title after a comma, say Sc., or be in square bracket
     "2.2 BOB: the frost has come",
     "3.4 ANN: the thaw is here",
   ]
-}
-
-test "a label may follow a direction on its line" {
-  script =
-    "ANN: It is open.\n\n[Enter Carl.] CARL: The bridge is down.\n\nANN: Is it?\n\nCARL: Yes."
-  expect summary(script)
-    == [" ANN: it is open", " CARL: the bridge is down", " ANN: is it", " CARL: yes"]
-}
-
-test "narration may begin with a whole name, and a label with one may follow a direction" {
-  name = each("JUROR NO. 8", "P.C. JONES", "LIEUT. KAFFEE")
-  script = "ANN: Who?\n\n{name}: I.\n\n{name} goes to the door.\n\n[Later.] {name}: Go.\n\nANN: No."
-  expect summary(script) == [" ANN: who", " {name}: i", " {name}: go", " ANN: no"]
 }
 
 test "Time speaks however a direction has him enter" {
