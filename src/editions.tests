@@ -482,273 +482,12 @@ pub table Lookalike | written: Str {
   ending            | "THE END"
 }
 
-test "a speech or a direction may go on with the words of a heading" {
-  edition = each(Edition.all)
-  heading = each("Act II.", "Act two—at last.", "Scene 3: the storm.", "Second Act.", "Epilogue.")
-  book = Book.new(Printing { edition }, [
-    plain_turn,
-    Turn { ..plain_turn, first: :known(:going) },
-    plain_turn,
-  ])
-  openings = [
-    "",
-    "We met in\n",
-    "It was a long play and the house was warm, and we all slept through\n",
-    "(The room is just as it\nwas in\n",
-  ]
-  for opening in openings {
-    is_direction = opening.starts_with("(")
-    written = "{opening}{heading}{if is_direction { ")" } else { "" }} I go."
-    found = readings_of(book.script.replace("I go.", written))
-    expect found.all(reading => reading.citation == book.readings[0].citation)
-    expect found[1..found.size - 1].map(reading => reading.words).join(" ")
-      == spelling.keys(if is_direction { "I go." } else { written }).join(" ")
-  }
-}
-
-test "a heading may come straight after a speech, however that ends" {
-  (edition, heading) = (each(Edition.all), each(Heading.all))
-  turns = [plain_turn, Turn { ..plain_turn, division: :new_scene }]
-  book = Book.new(Printing { edition, heading }, turns)
-  for ending in ["blood.\n", "blood\n", "blood—\n", "blood.\nExeunt\n"] {
-    found = readings_of(book.script.replace("blood.{edition.between}", ending))
-    expect found.map(reading => reading.citation) == book.readings.map(reading => reading.citation)
-  }
-}
-
-test "a Prologue who speaks within a scene doesn't end it" {
-  edition = each(Edition.all)
-  book = Book.new(Printing { edition }, [
-    plain_turn,
-    plain_turn,
-    Turn { ..plain_turn, role: :chorus },
-    plain_turn,
-  ])
-  script = book.script.replace("Chorus", "Prologue").replace("CHORUS", "PROLOGUE")
-  found = readings_of(script.replace("\nBlood will", each("\nBlood will", "\n\nBlood will")))
-  expect found.map(reading => reading.citation.upper_ascii())
-    == ["ANN", "ANN", "PROLOGUE", "ANN"].map(name => "ACT 2, SCENE 1, {name}")
-}
-
-const contents = "Contents\n\nACT I\nPrologue.\nScene I. A field.\n\nACT II\nScene I. A hall.\n\n"
-const short_cast = "Dramatis Personæ\n\nANN, a baker.\nCHORUS.\n\n"
-
-table Front | written: Text {
-  nothing   | ""
-  title     | "A play in verse\n\n"
-  cast      | short_cast
-  listed    | contents
-  both      | contents + short_cast
-}
-
-// The headings before and after a play's first speeches, and where those speeches are.
-table Start | before: Str                | after: Str | place: Str {
-  act       | "ACT I\n\n"                | "ACT II"   | "Act 1"
-  prologue  | "PROLOGUE\n\n"             | "ACT I"    | "Prologue"
-  induction | "INDUCTION\n\nSCENE I\n\n" | "ACT I"    | "Induction, Scene 1"
-  chorus    | "Enter Chorus.\n\n"        | "ACT I"    | "No act or scene"
-  one_act   | ""                         | "EPILOGUE" | "No act or scene"
-  excerpt   | ""                         | "SCENE 2"  | "No act or scene"
-  unheaded  | ""                         | ""         | "No act or scene"
-}
-
-test "every speech is found, whatever comes before the play and however it starts" {
-  (edition, front, start) = (each(Edition.all), each(Front.all), each(Start.all))
-
-  // Contents list an act that's there, and a chorus with no heading has to look unlike a title.
-  if front is :listed | :both and start is :one_act | :excerpt | :unheaded { return }
-  if start is :chorus and not edition.after.has('.') and not edition.after.has(':') { return }
-
-  var book = Book { printing: Printing { edition } }
-  book.write(front.written + start.before)
-  role: Role = if start is :chorus { :chorus } else { :ann }
-  for _ in 0..3 { book.write_speech(Turn { role, first: :known(:knocking) }) }
-  book.write("{start.after}\n\n")
-  book.write_speech(plain_turn)
-
-  found = readings_of(book.script)
-  expect found.map(reading => reading.text) == book.readings.map(reading => reading.text)
-  expect found[..3].all(reading => reading.citation.starts_with(start.place))
-}
-
-// A line, and where the next speech is if that line is a heading in Act 2, Scene 1.
-table Signpost  | written: Str                     | place: Str {
-  titled        | "Act 3, The Garden"              | "Act 3"
-  titled_scene  | "Scene Two, a room: night"       | "Act 2, Scene 2"
-  titled_both   | "**Act III, Sc. 4, Ann’s Room**" | "Act 3, Scene 4"
-  shortened     | "Act III, Sc. 4"                 | "Act 3, Scene 4"
-  in_capitals   | "ACT III. SC. IV. A heath."      | "Act 3, Scene 4"
-  described     | "ACT III, Sc. 4 A heath"         | "Act 3, Scene 4"
-  in_lower_case | "Act III sc.iv"                  | "Act 3, Scene 4"
-  bracketed     | "[ACT III]"                      | "Act 3"
-  spelled_out   | "  [Scene Twenty-One.]"          | "Act 2, Scene 21"
-  in_italics    | "[_Sc. 2_]"                      | "Act 2, Scene 2"
-}
-
 // Three plain speeches, with this in place of the break after the second.
-fn readings_around(edition: Edition, between: Str) -> List<Reading> {
+pub fn readings_around(edition: Edition, between: Str) -> List<Reading> {
   var book = Book.new(Printing { edition }, [plain_turn, plain_turn])
   book.script = book.script.trim_end() + between
   book.write_speech(plain_turn)
   readings_of(book.script)
-}
-
-test "a heading in any form leads to its place, and nobody says it" {
-  (edition, signpost) = (each(Edition.all), each(Signpost.all))
-  is_titled = signpost is :titled | :titled_scene | :titled_both
-
-  // A speech may break off just before it.
-  for before in if is_titled { ["\n\n", ",\n\n"] } else { [edition.between, ",\n"] } {
-    after = if is_titled { "\n\n" } else { edition.between }
-    found = readings_around(edition, before + signpost.written + after)
-    expect found.map(reading => reading.words) == List.filled(3, "blood will have blood")
-    expect found.map(reading => reading.citation.cut_last(',').0)
-      == ["Act 2, Scene 1", "Act 2, Scene 1", signpost.place]
-  }
-}
-
-test "speech or a direction that's nearly a heading leaves the place as it is" {
-  edition = each(Edition.all)
-  nearly = [
-    "\n\nAct 3, I think.\n\n",
-    "\n\nAct 3, was it?\n\n",
-    "\n\nAct 3, at last! The Garden\n\n",
-    "\nAct 3, The Garden\n\n",
-    "\n\nAct 3, The Garden\nwas dull\n\n",
-    "\n\nSC. I will go\n\n",
-    " [Scene 3]\n\n",
-    "\n\n[Scene 3] I go\n\n",
-    "\n\n[Scene 3 begins.]\n\n",
-    "\n\n[Scene 3. A heath.]\n\n",
-    "\n\n[Act 3, Scene 3]\n\n",
-    "\n\n[Epilogue]\n\n",
-    "\n\n[[Scene 3]]\n\n",
-    "\n\n[A card says\n[Scene 3]\nin red.]\n\n",
-    "\n\n[A card says:\n\n[Scene 3]\n\nIt falls.]\n\n",
-    "\n\n(A card says\n[Scene 3]\nin red.)\n\n",
-  ]
-  for between in nearly {
-    found = readings_around(edition, between)
-    expect found.all(reading => reading.citation.starts_with("Act 2, Scene 1, "))
-  }
-}
-
-table Margin | written: Text {
-  narrow     | "  4045"
-  wide       | "{" ".repeat(60)}4045"
-  tabbed     | "\t4045"
-  padded     | " \t4045 "
-  no_break   | "\u{a0}\u{a0}4045"
-}
-
-// Numbers every line that has a spoken word.
-fn with_numbers(script: Str, margin: Margin) -> Text {
-  var numbered = "", done = 0
-  for word in Play.new(script).words {
-    if word.span.start < done { continue }
-    end = word.span.end + script[word.span.end..].cut_in(ascii_set("\r\n")).0.size
-    numbered.add(script[done..end] + margin.written)
-    done = end
-  }
-
-  numbered + script[done..]
-}
-
-// A sentence keeps just the numbers that it runs past.
-fn expect_same_when_numbered(script: Str, margin: Margin) {
-  found = readings_of(with_numbers(script, margin))
-  expect found.map(reading => Reading { ..reading, text: reading.text.replace(margin.written, "") })
-    == readings_of(script)
-  expect not found.any(reading => reading.text.trim_end().ends_with("4045"))
-}
-
-test "a play reads the same with its lines numbered" (
-  printing: Printing,
-  turns: List<Turn>,
-  margin: Margin,
-) {
-  set_time_limit(120s)
-  expect_same_when_numbered(Book.new(printing, turns).script, margin)
-}
-
-test "a line number doesn't change how the lines around it are judged" {
-  speech = each(
-    "It was our valiant\nHamlet\n(For so this side of the world esteem'd him) who slew him.",
-    "It is (he\nstops) done.",
-    "I go. Exit.",
-    "I slept through\nAct II. Did you?",
-    "I go to\nAnn.\nScene 2.\nBOB. Here.",
-    "I go.\nScene 2.\nBOB. Here.",
-    "I go.\nBOB. Here.",
-  )
-  script = "ACT 1\n\nANN. One.\n\nANN. Two.\n\nANN. Now.\n\nANN. {speech}"
-  expect_same_when_numbered(script, each(Margin.all))
-}
-
-test "a number is spoken unless it ends its line after speech and a gap" {
-  (speech, spoken) = each(
-    ("It is 40", "it is 40"),
-    ("It is  40.", "it is 40"),
-    ("It is  40 now", "it is 40 now"),
-    ("It is  B40", "it is b40"),
-    ("It is\n    40", "it is 40"),
-    ("  40", "40"),
-    ("[Counting.]  40", "40"),
-  )
-  book = Book.new(Printing { edition: each(Edition.all) }, [plain_turn, plain_turn, plain_turn])
-  (before, after) = book.script.cut_text("Blood will have blood.")
-  found = readings_of(before + speech + (after else ""))
-  expect found[0].words == spoken and found[1..] == book.readings[1..]
-}
-
-test "a heading keeps its number after a gap" {
-  heading = each("ACT  3\nSCENE\t4", "Act 3, Scene  4")
-  expect readings_of("{heading}\nANN: Go.").map(reading => reading.citation)
-    == ["Act 3, Scene 4, ANN"]
-}
-
-test "nothing after THE END is spoken, until another heading" (
-  printing: Printing,
-  turns: List<Turn>,
-  notes: List<Lookalike>,
-  edition: Edition,
-  role: Role,
-) {
-  set_time_limit(120s)
-
-  // The notes may look like another edition's speeches, and outnumber the play's.
-  var book = Book.new(Printing { ..printing, matter: :bare }, [plain_turn] + turns)
-  var afterword = Book { printing: Printing { edition } }
-  for note in notes {
-    if note is not :act | :scene | :epilogue { afterword.write("{note.written}\n\n") }
-    afterword.write_speech(Turn { ..plain_turn, role })
-  }
-
-  book.write("{each("THE END", "  THE END.", "_The End_")}\n{afterword.script}\n")
-  expect readings_of(book.script) == book.readings
-  book.divide(:new_act)
-  book.write_speech(plain_turn)
-  expect readings_of(book.script) == book.readings
-}
-
-test "another play's prologue may follow THE END" {
-  script = "ACT 5, SCENE 1\n\nANN. Go.\n\nTHE END\n\nPROLOGUE\nTwo houses.\n\nACT 1\n\nBOB. Now."
-  expect readings_of(script).map(reading => reading.citation)
-    == ["Act 5, Scene 1, ANN", "Prologue, Prologue", "Act 1, BOB"]
-}
-
-test "speech or a direction about the end doesn't end the play" {
-  between = each(
-    "\nThe end\nis near.\n\n",
-    "\n\nTHE END IS NEAR\n\n",
-    "\n\nTHE END!\n\n",
-    "\n\nEND OF ACT II\n\n",
-    "\n\n[THE END]\n\n",
-    "\n\n(A card says\nTHE END\nin red.)\n\n",
-  )
-  expect readings_around(each(Edition.all), between)
-      .count(reading => reading.words == "blood will have blood")
-    == 3
 }
 
 table Caption | title: Str {

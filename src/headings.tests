@@ -1,3 +1,8 @@
+import ./editions {
+  Book, Edition, Heading, Printing, Turn, plain_turn, readings_around, readings_of,
+}
+import ./readings { summary }
+
 fn title_after(lines: [Str]) -> Text {
   var place = Place {}
   for line in lines {
@@ -156,4 +161,152 @@ test "after a mark, a year is no scene's number" {
   expect parse("SCENE: {each("1692", "1692.", "1692. Salem.", "476 - Rome")}") is none
   expect parse("SCENE: 120") == Place { scene: 120 }
   expect parse("SCENE: 3.2") == Place { act: 3, scene: 2 }
+}
+
+test "a heading may have a title after a comma, say Sc., or be in square brackets" {
+  script = """
+    Act 1, The Kitchen
+
+    ANN: The kettle is on.
+
+    BOB: Good.
+
+    Act 2, The Garden
+
+    ANN: The roses are out.
+
+    [Scene 2]
+
+    BOB: The frost has come.
+
+    Act III, Sc. 4
+
+    ANN: The thaw is here.
+    """
+  expect summary(script) == [
+    "1 ANN: the kettle is on",
+    "1 BOB: good",
+    "2 ANN: the roses are out",
+    "2.2 BOB: the frost has come",
+    "3.4 ANN: the thaw is here",
+  ]
+}
+
+// A line, and where the next speech is if that line is a heading in Act 2, Scene 1.
+table Signpost  | written: Str                     | place: Str {
+  titled        | "Act 3, The Garden"              | "Act 3"
+  titled_scene  | "Scene Two, a room: night"       | "Act 2, Scene 2"
+  titled_both   | "**Act III, Sc. 4, Ann’s Room**" | "Act 3, Scene 4"
+  shortened     | "Act III, Sc. 4"                 | "Act 3, Scene 4"
+  in_capitals   | "ACT III. SC. IV. A heath."      | "Act 3, Scene 4"
+  described     | "ACT III, Sc. 4 A heath"         | "Act 3, Scene 4"
+  in_lower_case | "Act III sc.iv"                  | "Act 3, Scene 4"
+  bracketed     | "[ACT III]"                      | "Act 3"
+  spelled_out   | "  [Scene Twenty-One.]"          | "Act 2, Scene 21"
+  in_italics    | "[_Sc. 2_]"                      | "Act 2, Scene 2"
+}
+
+test "a heading in any form leads to its place, and nobody says it" {
+  (edition, signpost) = (each(Edition.all), each(Signpost.all))
+  is_titled = signpost is :titled | :titled_scene | :titled_both
+
+  // A speech may break off just before it.
+  for before in if is_titled { ["\n\n", ",\n\n"] } else { [edition.between, ",\n"] } {
+    after = if is_titled { "\n\n" } else { edition.between }
+    found = readings_around(edition, before + signpost.written + after)
+    expect found.map(reading => reading.words) == List.filled(3, "blood will have blood")
+    expect found.map(reading => reading.citation.cut_last(',').0)
+      == ["Act 2, Scene 1", "Act 2, Scene 1", signpost.place]
+  }
+}
+
+test "speech or a direction that's nearly a heading leaves the place as it is" {
+  edition = each(Edition.all)
+  nearly = [
+    "\n\nAct 3, I think.\n\n",
+    "\n\nAct 3, was it?\n\n",
+    "\n\nAct 3, at last! The Garden\n\n",
+    "\nAct 3, The Garden\n\n",
+    "\n\nAct 3, The Garden\nwas dull\n\n",
+    "\n\nSC. I will go\n\n",
+    " [Scene 3]\n\n",
+    "\n\n[Scene 3] I go\n\n",
+    "\n\n[Scene 3 begins.]\n\n",
+    "\n\n[Scene 3. A heath.]\n\n",
+    "\n\n[Act 3, Scene 3]\n\n",
+    "\n\n[Epilogue]\n\n",
+    "\n\n[[Scene 3]]\n\n",
+    "\n\n[A card says\n[Scene 3]\nin red.]\n\n",
+    "\n\n[A card says:\n\n[Scene 3]\n\nIt falls.]\n\n",
+    "\n\n(A card says\n[Scene 3]\nin red.)\n\n",
+  ]
+  for between in nearly {
+    found = readings_around(edition, between)
+    expect found.all(reading => reading.citation.starts_with("Act 2, Scene 1, "))
+  }
+}
+
+test "a direction that names another act isn't a heading" {
+  expect summary("ACT III\n\n[The room is as it was in\nAct I. It is evening.]\n\nANN. Go.")
+    == ["3 ANN: go"]
+}
+
+test "speech that names an act isn't a heading" {
+  script = "ACT III\n\nANN. I fell asleep in the middle of\nAct II. Did you?\n\nBOB. No."
+  expect summary(script) == ["3 ANN: i fell asleep in the middle of act ii did you", "3 BOB: no"]
+  expect summary("ACT I\n\nANN.\nAct two. Places!\n\nANN.\nGo.")
+    == ["1 ANN: act two places", "1 ANN: go"]
+}
+
+test "a speech or a direction may go on with the words of a heading" {
+  edition = each(Edition.all)
+  heading = each("Act II.", "Act two—at last.", "Scene 3: the storm.", "Second Act.", "Epilogue.")
+  book = Book.new(Printing { edition }, [
+    plain_turn,
+    Turn { ..plain_turn, first: :known(:going) },
+    plain_turn,
+  ])
+  openings = [
+    "",
+    "We met in\n",
+    "It was a long play and the house was warm, and we all slept through\n",
+    "(The room is just as it\nwas in\n",
+  ]
+  for opening in openings {
+    is_direction = opening.starts_with("(")
+    written = "{opening}{heading}{if is_direction { ")" } else { "" }} I go."
+    found = readings_of(book.script.replace("I go.", written))
+    expect found.all(reading => reading.citation == book.readings[0].citation)
+    expect found[1..found.size - 1].map(reading => reading.words).join(" ")
+      == words.keys(if is_direction { "I go." } else { written }).join(" ")
+  }
+}
+
+test "a heading may come straight after a speech, however that ends" {
+  (edition, heading) = (each(Edition.all), each(Heading.all))
+  turns = [plain_turn, Turn { ..plain_turn, division: :new_scene }]
+  book = Book.new(Printing { edition, heading }, turns)
+  for ending in ["blood.\n", "blood\n", "blood—\n", "blood.\nExeunt\n"] {
+    found = readings_of(book.script.replace("blood.{edition.between}", ending))
+    expect found.map(reading => reading.citation) == book.readings.map(reading => reading.citation)
+  }
+}
+
+test "a Prologue who speaks within a scene doesn't end it" {
+  edition = each(Edition.all)
+  book = Book.new(Printing { edition }, [
+    plain_turn,
+    plain_turn,
+    Turn { ..plain_turn, role: :chorus },
+    plain_turn,
+  ])
+  script = book.script.replace("Chorus", "Prologue").replace("CHORUS", "PROLOGUE")
+  found = readings_of(script.replace("\nBlood will", each("\nBlood will", "\n\nBlood will")))
+  expect found.map(reading => reading.citation.upper_ascii())
+    == ["ANN", "ANN", "PROLOGUE", "ANN"].map(name => "ACT 2, SCENE 1, {name}")
+}
+
+test "the Prologue of a play within the play may have a blank line after his label" {
+  script = "ACT 3\n\nSCENE 2\n\nHAMLET\n\nHush.\n\nPROLOGUE\n\nFor us.\n\nHAMLET\n\nIs this all?"
+  expect summary(script) == ["3.2 HAMLET: hush", "3.2 PROLOGUE: for us", "3.2 HAMLET: is this all"]
 }

@@ -1,7 +1,7 @@
 import ./editions { ColonEdition, PlainRole, Reply, Role }
 import ./readings { summary }
 import ./samples
-import ./screens { is_unspoken, screen_after, speakers_of }
+import ./screens { finds_nothing, screen_after, speakers_of }
 import ./words
 
 // A manner's words include some that could pass for a name, a label or a direction.
@@ -198,7 +198,10 @@ test "a manner may begin on the line after its dash, unless that's the next spee
 test "a label's manner isn't spoken, and its name gets the speech" {
   script = samples.crucible.replace("get ", each("get ", "get\n"))
   expect screen_after("", script).contains("29 words, spoken by 5 speakers")
-  for word in ["craning", "Betty", "Putnam", "breath", "soul"] { expect is_unspoken(word, script) }
+  for word in ["craning", "Betty", "Putnam", "breath", "soul"] {
+    expect finds_nothing(word, script)
+  }
+
   expect speakers_of("Bid", script) == ["SUSANNA 142.9 1/7"]
   expect speakers_of("Marvel", script) == ["MRS. PUTNAM 250.0 1/4"]
 }
@@ -214,7 +217,7 @@ test "a name that isn't in capitals has a manner only where it opens a paragraph
     Abigail: Very well. But,
     Parris, hear this: I never lied.
     """
-  expect is_unspoken("terror", script)
+  expect finds_nothing("terror", script)
   expect speakers_of("Stay", script) == ["Parris 166.7 1/6"]
   expect speakers_of(each("Lied", "Parris"), script) == ["Abigail 83.3 1/12"]
 }

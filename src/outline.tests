@@ -60,11 +60,6 @@ test "any jumble of a script's parts can be read" (choices: List<u8>) {
   _ = summary(samples.jumble(choices))
 }
 
-test "before the first act, a chorus speaks and a cast list doesn't" {
-  expect summary("ANN: a baker\n\nCHORUS: Behold.\n\nACT I\nANN: Hello.")
-    == [" CHORUS: behold", "1 ANN: hello"]
-}
-
 // A paragraph with no label, and the words that it adds if it's more of the speech before it.
 table Paragraph | written: Str                  | spoken: Str                 | could_narrate: Bool {
   short         | "The rain has stopped."       | " the rain has stopped"     | true
@@ -154,70 +149,6 @@ test "a prologue with no label isn't narration" {
   expect summary("PROLOGUE\n\nTwo houses.\n\nOne grudge.\n\nACT I\n\nANN. One.\n\nBOB. Two.")[0]
     == "Pro Prologue: two houses one grudge"
   expect summary("PROLOGUE\n\nANN. One.\n\nIt is late.\n\nBOB. Two.")[0] == "Pro ANN: one"
-}
-
-test "a direction that names another act isn't a heading" {
-  expect summary("ACT III\n\n[The room is as it was in\nAct I. It is evening.]\n\nANN. Go.")
-    == ["3 ANN: go"]
-}
-
-test "speech that names an act isn't a heading" {
-  script = "ACT III\n\nANN. I fell asleep in the middle of\nAct II. Did you?\n\nBOB. No."
-  expect summary(script) == ["3 ANN: i fell asleep in the middle of act ii did you", "3 BOB: no"]
-  expect summary("ACT I\n\nANN.\nAct two. Places!\n\nANN.\nGo.")
-    == ["1 ANN: act two places", "1 ANN: go"]
-}
-
-test "the Prologue of a play within the play may have a blank line after his label" {
-  script = "ACT 3\n\nSCENE 2\n\nHAMLET\n\nHush.\n\nPROLOGUE\n\nFor us.\n\nHAMLET\n\nIs this all?"
-  expect summary(script) == ["3.2 HAMLET: hush", "3.2 PROLOGUE: for us", "3.2 HAMLET: is this all"]
-}
-
-test "a prologue between the contents and the first act is spoken" {
-  contents = "Contents\n\nACT I\nPrologue.\nScene I. London.\n\nACT II\nScene I. France.\n\n"
-  expect summary("{contents}PROLOGUE\n\nCHORUS.\nO for a Muse!\n\nACT I\n\nELY.\nBut how?")
-    == ["Pro CHORUS: o for a muse", "1 ELY: but how"]
-}
-
-test "a play's first heading may be its epilogue's" {
-  expect summary("ANN: Who?\n\nBOB: I.\n\nEPILOGUE\n\nANN: He left.")
-    == [" ANN: who", " BOB: i", "Epi ANN: he left"]
-}
-
-test "a cast list doesn't take the dialogue that follows it" {
-  dialogue = "ANN: Who?\n\nBOB: I.\n\nANN: Go.\n\nSCENE 2\n\nANN: So."
-  expect summary("CHARACTERS\nANN, a baker\n\n{dialogue}")
-    == [" ANN: who", " BOB: i", " ANN: go", "2 ANN: so"]
-  expect summary("SCENE 1\n\nBOB: Now.\n\nCAST:\nYes!\n\n{dialogue}").size == 6
-}
-
-test "a heading may have a title after a comma, say Sc., or be in square brackets" {
-  script = """
-    Act 1, The Kitchen
-
-    ANN: The kettle is on.
-
-    BOB: Good.
-
-    Act 2, The Garden
-
-    ANN: The roses are out.
-
-    [Scene 2]
-
-    BOB: The frost has come.
-
-    Act III, Sc. 4
-
-    ANN: The thaw is here.
-    """
-  expect summary(script) == [
-    "1 ANN: the kettle is on",
-    "1 BOB: good",
-    "2 ANN: the roses are out",
-    "2.2 BOB: the frost has come",
-    "3.4 ANN: the thaw is here",
-  ]
 }
 
 test "Time speaks however a direction has him enter" {

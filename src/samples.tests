@@ -64,3 +64,17 @@ const scraps = (
 pub fn jumble(choices: [u8]) -> Text {
   choices.map(choice => scraps[choice % scraps.size]).join("")
 }
+
+// It has line numbers in its margin.
+pub const numbered = """
+  ACT I
+
+  LADY MACBETH.
+  The raven himself is hoarse
+  That croaks the fatal entrance of Duncan     40
+  Under my battlements.
+  Make thick my blood.                         45
+
+  MACBETH.
+  The year is 1606
+  """

@@ -58,6 +58,6 @@ pub fn speakers_of(word: Str, script: Str) -> List<Text> {
   })
 }
 
-pub fn is_unspoken(word: Str, script: Str) -> Bool {
+pub fn finds_nothing(word: Str, script: Str) -> Bool {
   screen_after("{word}\r", script).contains("Nobody says \"{word}\"")
 }

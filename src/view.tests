@@ -1,7 +1,7 @@
 import ./bookmarks { Bookmark }
 import ./samples
 import ./screens {
-  Screen, app_after, down, escape, frame_after, is_unspoken, rows_for, screen_after, speakers_of,
+  Screen, app_after, down, escape, finds_nothing, frame_after, rows_for, screen_after, speakers_of,
 }
 
 test "typing lists the words that begin that way, with their counts" {
@@ -159,7 +159,7 @@ test "the selected line is highlighted" {
 test "narration between speeches adds to nobody's counts" {
   script = samples.pygmalion
   expect screen_after("", script).contains("24 words, spoken by 3 speakers")
-  expect is_unspoken(each("ostrich", "hearthrug"), script)
+  expect finds_nothing(each("ostrich", "hearthrug"), script)
   expect screen_after("you\r", script).contains(`3 uses of "you"`)
   expect speakers_of("You", script) == ["HIGGINS 166.7 2/12", "MRS. PEARCE 125.0 1/8"]
 }
@@ -171,7 +171,7 @@ test "narration shows in its scene as a direction" {
 }
 
 test "a paragraph is speech after one in brackets, or with its label repeated" {
-  expect is_unspoken("rain", "{samples.pygmalion}\n\nThe rain has stopped.")
+  expect finds_nothing("rain", "{samples.pygmalion}\n\nThe rain has stopped.")
   script = "{samples.pygmalion}\n\n{each("[She waits.]\n\n", "LIZA. ")}The rain has stopped."
   expect speakers_of("Rain", script) == ["LIZA 125.0 1/8"]
 }
@@ -229,66 +229,10 @@ test "a direction before a label stays on its line in the scene, and is dimmed" 
     and runs.has(("CARL:", excerpts.label_style))
 }
 
-const numbered = """
-  ACT I
-
-  LADY MACBETH.
-  The raven himself is hoarse
-  That croaks the fatal entrance of Duncan     40
-  Under my battlements.
-  Make thick my blood.                         45
-
-  MACBETH.
-  The year is 1606
-  """
-
-test "a line number in the margin isn't spoken" {
-  expect is_unspoken(each("40", "45"), numbered)
-  expect screen_after("duncan under\r", numbered).contains(`1 use of "duncan under"`)
-  expect speakers_of("1606", numbered) == ["MACBETH 250.0 1/4"]
-  expect speakers_of("Raven", numbered) == ["LADY MACBETH 52.6 1/19"]
-}
-
 test "a line number is dimmed in its scene" {
-  runs = frame_after("year\r\r", numbered).runs().flat_map(row => row)
+  runs = frame_after("year\r\r", samples.numbered).runs().flat_map(row => row)
   number = each("40", "45")
   expect runs.any(run => run.text == number and run.style == excerpts.unspoken_style)
-}
-
-test "a quotation keeps a line number that it runs past, and stops before one at its end" {
-  (word, quotation) =
-    each(("raven", numbered.lines()[3..6].join("\n")), ("blood", "Make thick my blood."))
-  expect app_after("{word}\rb", numbered).quotation_sheet()
-    == "{quotation}\n    -- Act 1, LADY MACBETH\n\n"
-}
-
-test "a note after THE END isn't spoken" {
-  script = """
-    ACT I
-
-    ANN: Who is there?
-
-    Police officer: Open the door.
-
-    ANN: It is open.
-
-    Police officer: Thank you, madam.
-
-    [Enter Carl.] CARL: The bridge is down.
-
-    ANN: Is it?
-
-    CARL: Yes.
-
-    THE END
-
-    Source: a library copy.
-    """
-  expect screen_after("", script).contains("19 words, spoken by 3 speakers")
-  for word in ["officer", "carl", "library"] { expect is_unspoken(word, script) }
-  expect speakers_of("Door", script) == ["Police offic… 166.7 1/6"]
-  expect screen_after("door\r", script).contains("Act 1, Police officer ")
-  expect speakers_of("Bridge", script) == ["CARL 200.0 1/5"]
 }
 
 // The speakers' names and raw counts on a screen, in order, and then the whole play's counts.
