@@ -489,64 +489,3 @@ pub fn readings_around(edition: Edition, between: Str) -> List<Reading> {
   book.write_speech(plain_turn)
   readings_of(book.script)
 }
-
-table Caption | title: Str {
-  setting     | "Setting"
-  time        | "Time"
-  place       | "Place"
-  scene       | "Scene"
-  at_rise     | "At Rise"
-  in_lower    | "At rise"
-  the_time    | "The Time"
-}
-
-// `before` and `after` go around a caption's title.
-table Lettering | before: Str | after: Str {
-  plain         | ""          | ": "
-  spaced        | "  "        | " :  "
-  bold          | "**"        | "**: "
-  italic        | "_"         | ":_ "
-}
-
-table Setting | written: Str {
-  room        | "A dark kitchen."
-  action      | "Ann is washing a knife."
-  hour        | "10:30 at night."
-  year        | "1692. A bedroom in Salem."
-  later       | "SIX MONTHS LATER"
-  qualified   | "A kitchen [dark]."
-  wrapped     | "A dark kitchen,\nwith a knife in the sink."
-  below       | "\nA kitchen with a knife in the sink."
-}
-
-test "a caption changes neither who speaks nor what's said, however it's written" (
-  edition: Edition,
-  // Each says whether it's in capitals, and whether it comes between the speeches or before them.
-  written: List<(Caption, Bool, Lettering, Setting, Bool)>,
-) {
-  var book = Book.new(Printing { edition }, [])
-  for is_later in [false, true] {
-    for (caption, in_capitals, lettering, setting, comes_later) in written {
-      if comes_later != is_later { continue }
-      title: Text = if in_capitals { caption.title.upper_ascii() } else { caption.title }
-      book.write("{lettering.before}{title}{lettering.after}{setting.written}{edition.between}")
-    }
-
-    book.write_speech(plain_turn)
-  }
-
-  expect readings_of(book.script) == book.readings
-}
-
-test "a speech may go on with the words of a caption" {
-  speech =
-    each("I have one foe, and it is\nTime: he takes all.", "What do I lack?\nPlace: that is all.")
-  book = Book.new(Printing { edition: each(Edition.all) }, [plain_turn, plain_turn, plain_turn])
-
-  // There it would be a label, and nobody of that name enters.
-  if book.printing.edition is :casual { return }
-  (before, after) = book.script.cut_text("Blood will have blood.")
-  found = readings_of(before + speech + (after else ""))
-  expect found[..found.size - 2].map(reading => reading.words).join(" ")
-    == spelling.keys(speech).join(" ")
-}

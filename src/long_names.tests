@@ -115,6 +115,11 @@ test "speech or a manner before a colon isn't part of a name" {
   expect summary(script).last() == speech
 }
 
+test "P.S. is no name" {
+  expect summary("ANN: Who is it?\nANN: It is I.\nBOB: Go on.\nP.S.: I love you.")[2..]
+    == [" BOB: go on p s i love you"]
+}
+
 test "where labels are short for names, an initial and a word are one name" {
   script = """
     ACT III. Scene I.

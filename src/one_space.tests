@@ -71,3 +71,12 @@ test "a speech that begins with a mark may follow a label and one space" {
   expect quoted(play, each("barnardo", "torch")).is_empty()
   expect (play.words.size, play.speakers.size) == (27, 2)
 }
+
+test "speech or narration that's like a label before one space is left as it is" {
+  (line, speech) = each(
+    ("\nBBC News.", "go on bbc news"),
+    ("\n\nANN “accidentally” drops the tray.", "go on"),
+    ("\n\nANN - alone now - sits down.", "go on"),
+  )
+  expect summary("ANN Who is it?\n\nANN It is I.\n\nBOB Go on.{line}")[2..] == [" BOB: {speech}"]
+}

@@ -1,4 +1,5 @@
 import ./directions
+import ./readings { play_of, quoted }
 
 fn sentences_of(speech: Str) -> List<Str> {
   whole = Span.of(speech)
@@ -83,4 +84,22 @@ test "a sentence ends before a line of direction, however the next begins" {
 test "a blank line ends a sentence beside a direction or inside one" {
   between = each("\n[Sits.]\n \n", "\r\r[Sits.]\r", " [Sits.\n\nRises.] ", "\n* * *\n", "\n\u{c}\n")
   expect sentences_of("I did not{between}kill") == ["I did not", "kill"]
+}
+
+test "a direction on a line of its own doesn't cut a quotation in two" {
+  play = play_of(
+    "ACT I // ANN. / I did not / [She kneels.] / kill the king. / [She rises.] / Spare me."
+      + " // BOB. / Go."
+  )
+  expect quoted(play, each("king", "did"))
+    == ["I did not / [She kneels.] / kill the king. -- Act 1, ANN"]
+  expect quoted(play, "spare") == ["Spare me. -- Act 1, ANN"]
+  expect quoted(play, "kneels").is_empty()
+}
+
+test "nor does a direction that wraps over three lines" {
+  sentence = "I did not [she rises, and crosses / slowly to the window, where she stands"
+    + " / looking out] kill the king."
+  expect quoted(play_of("ACT I // ANN. {sentence} // BOB. Go."), "king")
+    == ["{sentence} -- Act 1, ANN"]
 }

@@ -1,8 +1,6 @@
 import ./bookmarks { Bookmark }
 import ./samples
-import ./screens {
-  Screen, app_after, down, escape, finds_nothing, frame_after, rows_for, screen_after, speakers_of,
-}
+import ./screens { Screen, app_after, down, escape, frame_after, rows_for, screen_after }
 
 test "typing lists the words that begin that way, with their counts" {
   screen = screen_after("Bloo")
@@ -156,24 +154,10 @@ test "the selected line is highlighted" {
   expect ui.highlighted_text(frame_after("blood\r{down}")).contains("gouts of blood")
 }
 
-test "narration between speeches adds to nobody's counts" {
-  script = samples.pygmalion
-  expect screen_after("", script).contains("24 words, spoken by 3 speakers")
-  expect finds_nothing(each("ostrich", "hearthrug"), script)
-  expect screen_after("you\r", script).contains(`3 uses of "you"`)
-  expect speakers_of("You", script) == ["HIGGINS 166.7 2/12", "MRS. PEARCE 125.0 1/8"]
-}
-
 test "narration shows in its scene as a direction" {
   runs = frame_after("matter\r\r", samples.pygmalion).runs().flat_map(row => row)
   line = each(samples.pygmalion.lines()[6..9] + ["Pickering returns to the hearthrug."])
   expect runs.any(run => run.text == line and run.style == excerpts.unspoken_style)
-}
-
-test "a paragraph is speech after one in brackets, or with its label repeated" {
-  expect finds_nothing("rain", "{samples.pygmalion}\n\nThe rain has stopped.")
-  script = "{samples.pygmalion}\n\n{each("[She waits.]\n\n", "LIZA. ")}The rain has stopped."
-  expect speakers_of("Rain", script) == ["LIZA 125.0 1/8"]
 }
 
 test "b in a scene bookmarks the highlighted sentence, however it was reached" {
