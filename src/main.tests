@@ -112,6 +112,20 @@ test "a damaged file of bookmarks is reported, and left alone" with scenarios {
 const bell = "The bell invites me.\n    -- Act 2, Scene 1, MACBETH\n\n"
 const murky = "Hell is murky!\n    -- Act 5, Scene 1, LADY MACBETH\n\n"
 
+test "README.md's example goes from a word to a sheet" with scenarios {
+  with_machine(() => {
+    process = open_macbeth()
+    press(process, "hand\r", `8 uses of "hand"`)
+    press(process, "\t\r", `2 uses of "hand" near "come"`)
+    press(process, "\t\r", `1 use of "hand" near "come" by LADY MACBETH`)
+    press(process, "\tbp", "Printed to macbeth-quotations.txt.")
+    process.type_text("q")
+    expect process.wait_for_exit(5s) == 0
+    expect read_file("macbeth-quotations.txt")
+      == "Come, come, come, come,\ngive me your hand.\n    -- Act 5, Scene 1, LADY MACBETH\n\n"
+  })
+}
+
 test "quotations print in the play's order, and never over another file" with scenarios {
   with_machine(() => {
     process = open_macbeth()
