@@ -33,6 +33,30 @@ test "an excerpt may begin before any heading" {
   expect summary("").is_empty()
 }
 
+test "the script that README.md calls safe to copy is read as it's meant" {
+  script = """
+    ACT I
+
+    SCENE 1
+
+    [A kitchen at night. Enter Ann and Bob.]
+
+    ANN: Who is at the door?
+
+    BOB: [He listens.] Only the wind.
+    It has blown all night.
+
+    SCENE 2
+
+    ANN: The wind has stopped.
+    """
+  expect summary(script) == [
+    "1.1 ANN: who is at the door",
+    "1.1 BOB: only the wind it has blown all night",
+    "1.2 ANN: the wind has stopped",
+  ]
+}
+
 test "one script may have single spaces, line numbers, a caption and a label after a direction" {
   play = play_of(
     "ACT I // ANN Who is there?   5 // JUROR NO. 8 'Tis I.   10 // [Enter Ann.] ANN Come in."
