@@ -8,14 +8,14 @@ import ./sightings
 import ./wording
 import ./words
 
-const titles: List<Text> = ["SCENE", "SETTING", "TIME", "PLACE", "AT RISE"]
+const caption_titles: List<Text> = ["SCENE", "SETTING", "TIME", "PLACE", "AT RISE"]
 
 // The title and the rest of a line such as "At Rise: Ann is asleep."
 fn cut(line: Str) -> (Str, Str)? {
   (before, some(after)) = line.cut(':') else return none
   title = before.trim_chars(decoration)
   if not words.is_capitalized(title) { return none }
-  if not titles.has(title.upper_ascii().trim_prefix("THE ")) { return none }
+  if not caption_titles.has(title.upper_ascii().trim_prefix("THE ")) { return none }
   (title, after.trim_chars(decoration))
 }
 
@@ -27,7 +27,7 @@ pub fn is_caption(line: Str) -> Bool {
   is_setting = text.strip_prefix("SCENE") is some(setting)
     and (setting.starts_with(".")
       or (punctuation.begins_with_dash_or(setting, ",") and not wording.sounds_spoken(setting)))
-  (is_setting or titles.has(text)) and not text.has('[')
+  (is_setting or caption_titles.has(text)) and not text.has('[')
 }
 
 // Whether the number in a line such as "SCENE: 10 Downing Street" begins a setting, so that the
@@ -49,8 +49,8 @@ pub fn number_begins_setting(before: Str, number: Int, after: Str) -> Bool {
 }
 
 // Whether what looks like a name and its manner is a caption, as in "SETTING - A room: dark."
-pub fn is_title_before_dash(name: Name, line: Str, speakers: Roster) -> Bool {
-  titles.has(name.text)
+pub fn is_caption_before_dash(name: Name, line: Str, speakers: Roster) -> Bool {
+  caption_titles.has(name.text)
     and labels.after_dash(line[name.end..]) is not none
     and not speakers.has(name.text)
 }

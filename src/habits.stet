@@ -5,7 +5,6 @@ import ./layout { Line }
 import ./names { Roster, Trust }
 import ./sightings { Position, Sighting }
 
-// How a script writes its labels.
 pub type Habits {
   form: Form,
   indent: Size,

@@ -28,7 +28,7 @@ pub fn Candidate.new(line: Str, name: Name, ending: Ending, size: Size) -> Candi
     name: name.text,
     trust: name.trust,
     size,
-    form: Form { is_in_capitals: names.is_in_capitals(name.text), ending },
+    form: Form { is_in_capitals: names.is_name_in_capitals(name.text), ending },
     indent: indent(line),
     has_manner: begins_manner(line.first_bytes(size)[name.end..]),
     is_emphasized: line.trim_start().bytes.first() is some(mark) and emphasis.has(mark),
@@ -114,10 +114,10 @@ fn can_end(name: Name, ending: Ending) -> Bool {
 
   // "K. HENRY." is a label, but "K. Tomorrow." is K's speech.
   is_simple = name.trust is :sure and not names.may_hold_label(name.text)
-  if ending is not :space { return is_simple or names.is_in_capitals(name.text) }
+  if ending is not :space { return is_simple or names.is_name_in_capitals(name.text) }
 
   // Only its capitals set a name off from one space.
-  is_simple and names.is_in_capitals(name.text) and not names.is_always_capital(name.last_word)
+  is_simple and names.is_name_in_capitals(name.text) and not names.is_always_capital(name.last_word)
 }
 
 pub fn Candidate.with_size(self, size: Size) -> Candidate { Candidate { ..self, size } }

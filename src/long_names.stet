@@ -73,7 +73,9 @@ fn parse_initial_and_word(line: Str, below: Str) -> Candidate? {
   word = try words.split(rest).first()
   after = try rest.strip_prefix(word)
   (:period, size) = try labels.parse_ending(after, below) else return none
-  if not names.is_initial(initial) or not words.is_capitalized(word) or names.is_in_capitals(word) {
+  if not names.is_initial(initial)
+      or not words.is_capitalized(word)
+      or names.is_name_in_capitals(word) {
     return none
   }
 

@@ -71,7 +71,7 @@ pub fn parse(line: Str, size: Size, habits: Habits) -> Candidate? {
   })
 
   if begins_joint_label(name.text, line, habits.speakers)
-      or captions.is_title_before_dash(name, line, habits.speakers) {
+      or captions.is_caption_before_dash(name, line, habits.speakers) {
     return none
   }
 
@@ -89,7 +89,8 @@ fn begins_joint_label(name: Str, line: Str, speakers: Roster) -> Bool {
 // Whether a comma in this name is between names, as it isn't in "PARRIS, Betty" or "PARRIS, 45".
 fn joins_only_names(name: Str) -> Bool {
   not name.has(',')
-    or (names.is_in_capitals(name) and name.split(',').all(part => part.trim().to_int() is none))
+    or (names.is_name_in_capitals(name)
+      and name.split(',').all(part => part.trim().to_int() is none))
 }
 
 // `previous` is the line before, and `plain_names` has the names in the script's plain labels. It

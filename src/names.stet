@@ -22,6 +22,7 @@ pub fn Trust.once_confirmed(self) -> Trust {
 
 pub fn Trust.is_confirmed(self) -> Bool { @is_at_least(:confirmed) }
 
+// A doubt still counts against a confirmed name as evidence of the script's habits.
 pub fn Trust.is_doubtful(self) -> Bool { self is :doubtful | :confirmed_despite_doubt }
 
 // Some names, compared as words are, so that their case doesn't matter.
@@ -47,8 +48,10 @@ pub data Name {
 // The names that a line could begin with, from the shortest. One that's `known` is read whatever it
 // looks like. Any other has to look like a name, and be trusted at least as far as `least`.
 pub fn leading(line: Str, known: Roster, least: Trust) -> List<Name> {
+  // With no name known, it would only waste time to read past a link that's too weak.
+  weakest: Trust = if known.keys.is_empty() { least } else { :doubtful }
   var found = List<Name>()
-  for name in linked_openings(line, if known.keys.is_empty() { least } else { :doubtful }) {
+  for name in linked_openings(line, weakest) {
     if not name.looks_like_name() and not known.has(name.text) { continue }
     if name.text.to_int() is not none { continue }
     found.push(name)
@@ -222,7 +225,7 @@ pub fn may_begin_longer_name(name: Str) -> Bool {
 const prefixes = words.split("De Di Du Fitz La Le Mac Mc Van").map(prefix => "{prefix}")
 
 // Unlike `words.is_in_capitals`, this is true of "MacDUFF", "3rd LORD" and "ROSS and ANGUS".
-pub fn is_in_capitals(name: Str) -> Bool {
+pub fn is_name_in_capitals(name: Str) -> Bool {
   words.split(name).all(word => {
     words.is_in_capitals(word)
       or prefixes.any(prefix => words.is_in_capitals(word.trim_prefix(prefix)))

@@ -138,7 +138,7 @@ fn mark_missed(edit lines: [Line], spaced: [Sighting], habits: Habits) {
 pub fn parse(line: Str, below: Str, known: Roster, speakers: Roster) -> Candidate? {
   var longest: Candidate? = none
   for name in names.leading(line, known, :evident) {
-    if not names.is_in_capitals(name.text) { break }
+    if not names.is_name_in_capitals(name.text) { break }
     if words.key(name.text) == name.text { continue }  // The "3rd" of "3rd Lord" has no capitals.
     is_speaker = speakers.has(name.text)
     is_exclaimed = longest is some(shorter) and precedes_interjection(shorter, line)

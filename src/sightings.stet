@@ -91,7 +91,7 @@ pub fn position(script: Str, lines: [Line], at: Size, enclosed: [Span]) -> Posit
   follows_direction = previous.span.end == lines[at].span.start
   if follows_direction or is_break(script, previous) { return :after_break }
   if previous.kind is not :blank {
-    return if ends_sentence(script, previous) { :after_sentence } else { :mid_paragraph }
+    return if speech_ends_sentence(script, previous) { :after_sentence } else { :mid_paragraph }
   }
 
   // Even a script that doesn't space its speeches may put a blank line after a heading.
@@ -102,7 +102,7 @@ pub fn position(script: Str, lines: [Line], at: Size, enclosed: [Span]) -> Posit
   }
 }
 
-fn ends_sentence(script: Str, line: Line) -> Bool {
+fn speech_ends_sentence(script: Str, line: Line) -> Bool {
   wording.ends_sentence(script[line.body_start()..line.span.end])
 }
 
