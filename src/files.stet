@@ -1,5 +1,4 @@
 // The files that go with a script.
-import cli
 import io
 import settings
 import ./bookmarks { Bookmark, Change }
@@ -11,6 +10,7 @@ import ./sheets { Printed, Sheet }
 pub type Files {
   data_folder: Path,
   pub readonly script_path: Path,
+  // The last part of that path, as it was typed.
   script_name: Text,
   // Changes that couldn't be saved last for this run.
   unsaved: Map<Bookmark, Change> = Map(),
@@ -19,16 +19,11 @@ pub type Files {
   is_history_current: Bool = true,
 }
 
-pub fn Files.new(script_file: cli.File) -> Files {
+pub fn Files.new(script_path: Path, script_name: Str) -> Files {
   data_folder = settings.path("XDG_DATA_HOME/concordance")
     else settings.path("HOME/.local/share/concordance")
     else fail settings.invalid("HOME", "it isn't set")
-  typed = script_file.text()
-  Files {
-    data_folder,
-    script_path: script_file.path(),
-    script_name: typed.cut_last('/').1 else typed,
-  }
+  Files { data_folder, script_path, script_name }
 }
 
 // A script that came from a pipe can't be read again, and nor can one that has been moved.

@@ -121,7 +121,8 @@ fn print_quotations(app: App) {
 
 fn run(options: Options) -> u8 {
   loaded = load_play(options.script_file.path())
-  files = Files.new(options.script_file) catch e {
+  typed = options.script_file.text()
+  files = Files.new(options.script_file.path(), typed.cut_last('/').1 else typed) catch e {
     fail Failure { message: "there's nowhere to keep bookmarks: {e}" }
   }
 
